@@ -1,0 +1,15 @@
+# Notes
+
+## Open questions about the spec
+- **What is "within tolerance"?** The spec gives no number. Here each equation has to hold to 1e-13 of the size of its row times the largest unknown. How near that puts an answer to another solver's depends on the matrix's condition, as it does for any solver.
+- **What is "singular"?** Rounding hides most exact zeros, so here it also covers a matrix whose condition number is 1e15 or more after its rows and columns are scaled. Its answer could have no correct digit.
+- **What are the "leftover errors"?** Here, one number for each system: the most by which the two sides of any of its equations differ.
+
+## Rules that must always hold
+1. I get one answer for each system, in the order that I gave them, and each solution is as long as its system.
+2. A solution satisfies my equations within the tolerance, agrees with a plain solver's, and comes with its true leftover error.
+3. A small or zero pivot never costs me an answer: if my system is well conditioned, it's solved.
+4. A singular system is reported as singular, and never given numbers.
+5. My system's answer doesn't depend on what else is in the batch, even if that's singular or full of NaNs.
+6. Kept factors give the same answers as solving afresh, however often I use them.
+7. A spline passes through my points, has no jump in its slope or curvature, and ends as I asked.
