@@ -1,0 +1,64 @@
+// The left side of a system, in which each unknown is tied only to its two neighbors.
+
+// Equation i is `lower[i] * x[i - 1] + diagonal[i] * x[i] + upper[i] * x[i + 1]`. In a ring the
+// indexes wrap around. An open matrix has zeros in the two places that would wrap.
+pub type Matrix {
+  pub readonly lower: List<F64>,
+  pub readonly diagonal: List<F64>,
+  pub readonly upper: List<F64>,
+  pub readonly is_ring: Bool,
+} where lower.size == diagonal.size and upper.size == diagonal.size
+
+// The sizes of the lower and upper diagonals that were given, and the size that both should have.
+pub data BadDiagonals { lower: Size, upper: Size, expected: Size }
+
+BadDiagonals is Shown {
+  fn text(self) -> Text {
+    "the lower and upper diagonals have {@lower} and {@upper} numbers, and need {@expected} each"
+  }
+}
+
+// Makes a matrix whose first and last unknowns have one neighbor each. So `lower` and `upper` are
+// one shorter than `diagonal`: `lower` starts at the second equation, and `upper` at the first.
+pub fn Matrix.open(lower: [F64], diagonal: [F64], upper: [F64]) -> Matrix fails BadDiagonals {
+  claim succeeds == (lower.size == max(diagonal.size - 1, 0) and upper.size == lower.size)
+  claim if succeeds { result.size() == diagonal.size and not result.is_ring }
+
+  expected = max(diagonal.size - 1, 0)
+  if lower.size != expected or upper.size != expected {
+    fail BadDiagonals { lower: lower.size, upper: upper.size, expected }
+  }
+
+  corner = List.filled(diagonal.size - expected, 0.0)
+  Matrix { lower: corner + lower, diagonal, upper: upper + corner, is_ring: false }
+}
+
+// Makes a matrix whose first and last unknowns are neighbors. Each list has a number for every
+// equation, so `lower[0]` multiplies the last unknown, and the last of `upper` multiplies the
+// first.
+pub fn Matrix.ring(lower: [F64], diagonal: [F64], upper: [F64]) -> Matrix fails BadDiagonals {
+  claim succeeds == (lower.size == diagonal.size and upper.size == diagonal.size)
+  claim if succeeds { result.size() == diagonal.size and result.is_ring }
+
+  if lower.size != diagonal.size or upper.size != diagonal.size {
+    fail BadDiagonals { lower: lower.size, upper: upper.size, expected: diagonal.size }
+  }
+
+  Matrix { lower, diagonal, upper, is_ring: true }
+}
+
+// The number of equations, which is also the number of unknowns.
+pub fn Matrix.size(self) -> Size { @diagonal.size }
+
+// Returns the left side of each equation, for these values of the unknowns.
+pub fn Matrix.times(self, x: [F64]) -> List<F64> {
+  require x.size == @size()
+
+  claim result.size == x.size
+
+  List.filled_by(x.size, i => {
+    before = if i > 0 { x[i - 1] } else if @is_ring { x[x.size - 1] } else { 0.0 }
+    after = if i + 1 < x.size { x[i + 1] } else if @is_ring { x[0] } else { 0.0 }
+    @lower[i] * before + @diagonal[i] * x[i] + @upper[i] * after
+  })
+}
