@@ -1,0 +1,75 @@
+// Gaussian elimination with row swaps, for a matrix whose entries are all within two places of its
+// diagonal.
+
+// One row's entries, from two places left of the diagonal to two places right of it.
+pub type BandRow = [F64; 5]
+
+// How one column was cleared. The row that was `swap` places down became the pivot row, and
+// `multipliers` times it were taken from the two rows below. `row` starts at the pivot.
+type Step { swap: u8, multipliers: [F64; 2], row: [F64; 5] }
+
+pub type Band { steps: List<Step> }
+
+// Returns none if a column has no pivot but zero.
+pub fn Band.factor(rows: [BandRow]) -> Band? {
+  var steps = List<Step>()
+  steps.reserve(rows.size)
+
+  // Only three rows have an entry in the column that's being cleared. Each starts at that column.
+  var window = [shifted(shifted(row_at(rows, 0))), shifted(row_at(rows, 1)), row_at(rows, 2)]
+  for column in 0..rows.size {
+    var swap: u8 = 0
+    if window[1][0].abs() > window[0][0].abs() { swap = 1 }
+    if window[2][0].abs() > window[swap][0].abs() { swap = 2 }
+    window.swap(0, swap)
+
+    row = window[0]
+    if row[0] == 0.0 { return none }
+
+    multipliers = [window[1][0] / row[0], window[2][0] / row[0]]
+    steps.push(Step { swap, multipliers, row })
+    window = [
+      reduced(window[1], multipliers[0], row),
+      reduced(window[2], multipliers[1], row),
+      row_at(rows, column + 3),
+    ]
+  }
+
+  Band { steps }
+}
+
+// Rows of zeros follow the last one, so that the last columns aren't special.
+fn row_at(rows: [BandRow], at: Int) -> BandRow {
+  if at < rows.size { rows[at] } else { [0.0; 5] }
+}
+
+fn shifted(row: [F64; 5]) -> [F64; 5] { [row[1], row[2], row[3], row[4], 0.0] }
+
+// Takes a multiple of the pivot row from a row, and drops the entry that this cleared.
+fn reduced(row: [F64; 5], multiplier: F64, pivot_row: [F64; 5]) -> [F64; 5] {
+  var rest = [0.0; 5]
+  for k in 0..4 { rest[k] = row[k + 1] - multiplier * pivot_row[k + 1] }
+  rest
+}
+
+// Turns a right side into the solution.
+pub fn Band.solve(self, take right_side: List<F64>) -> List<F64> {
+  require right_side.size == @steps.size
+
+  var x = right_side
+  x.grow_by(4, 0.0)
+  for i, step in @steps {
+    x.swap(i, i + step.swap)
+    x[i + 1] -= step.multipliers[0] * x[i]
+    x[i + 2] -= step.multipliers[1] * x[i]
+  }
+
+  for i, step in reverse @steps {
+    var rest = x[i]
+    for k in reverse 1..5 { rest -= step.row[k] * x[i + k] }
+    x[i] = rest / step.row[0]
+  }
+
+  x.truncate(@steps.size)
+  x
+}
