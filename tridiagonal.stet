@@ -2,7 +2,45 @@
 
 pub module
 
+import ./solver/answer
+import ./solver/careful { Careful }
 import ./solver/matrix
 
 pub type Matrix = matrix.Matrix
 pub type BadDiagonals = matrix.BadDiagonals
+pub type Answer = answer.Answer
+pub type Solution = answer.Solution
+pub type Method = answer.Method
+pub type Reason = answer.Reason
+
+// In a solution, the two sides of each equation differ by at most this much, times the sum of the
+// magnitudes of that equation's coefficients, times the magnitude of the largest unknown.
+pub const tolerance = answer.tolerance
+
+// The right sides don't match the matrices, in number or in one system's size.
+pub type Mismatch =
+  | count(matrices: Size, right_sides: Size)
+  | size(system: Size, matrix: Size, right_side: Size)
+
+Mismatch is Shown {
+  fn text(self) -> Text {
+    match self {
+      :count(matrices, right_sides) => "there are {matrices} matrices and {right_sides} right sides"
+      :size(system, matrix, right_side) =>
+        "system {system} has {matrix} equations, and {right_side} numbers on its right side"
+    }
+  }
+}
+
+// Solves `matrices[i] x = right_sides[i]` for each i, and returns the answers in that order.
+pub fn solve(matrices: [Matrix], right_sides: [List<F64>]) -> List<Answer> fails Mismatch {
+  check_sizes(matrices.map(each => each.size()), right_sides)
+  List.filled_by(matrices.size, i => Careful.factor(matrices[i]).solve(right_sides[i]))
+}
+
+fn check_sizes(sizes: [Size], right_sides: [List<F64>]) fails Mismatch {
+  if sizes.size != right_sides.size { fail :count(sizes.size, right_sides.size) }
+  for system, size in sizes {
+    if right_sides[system].size != size { fail :size(system, size, right_sides[system].size) }
+  }
+}

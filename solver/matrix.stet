@@ -62,3 +62,15 @@ pub fn Matrix.times(self, x: [F64]) -> List<F64> {
     @lower[i] * before + @diagonal[i] * x[i] + @upper[i] * after
   })
 }
+
+// Returns a matrix whose row i has been divided by 2^exponents[i].
+internal fn Matrix.scaled_down(self, exponents: [Int]) -> Matrix {
+  require exponents.size == @size()
+
+  Matrix {
+    lower: List.filled_by(@size(), i => @lower[i].ldexp(-exponents[i])),
+    diagonal: List.filled_by(@size(), i => @diagonal[i].ldexp(-exponents[i])),
+    upper: List.filled_by(@size(), i => @upper[i].ldexp(-exponents[i])),
+    is_ring: @is_ring,
+  }
+}

@@ -1,0 +1,36 @@
+// What a caller gets for each system.
+
+// In a solution, the two sides of each equation differ by at most this much, times the sum of the
+// magnitudes of that equation's coefficients, times the magnitude of the largest unknown.
+pub const tolerance = 1e-13
+
+pub type Answer = solved(Solution) | unsolved(Reason)
+
+// `residual` is the leftover error: the most by which the two sides of any equation differ.
+pub data Solution { x: List<F64>, residual: F64, method: Method }
+
+// Whether a solution came from the fast elimination, or had to be found with row swaps.
+pub type Method = lanes | pivoting
+
+// - `singular`: the matrix is singular, or so nearly that an answer could have no correct digit.
+// - `not_finite`: the matrix or the right side holds a NaN or an infinity.
+// - `overflow`: the solution is too large to work out in an F64.
+pub type Reason = singular | not_finite | overflow
+
+Reason is Shown {
+  fn text(self) -> Text {
+    match self {
+      :singular => "the matrix is singular"
+      :not_finite => "the system holds a NaN or an infinity"
+      :overflow => "the solution is too large"
+    }
+  }
+}
+
+// Returns the solution, for a caller to whom an unsolved system is a failure.
+pub fn Answer.solution(self) -> read Solution fails Reason {
+  match self {
+    :solved(solution) => solution
+    :unsolved(reason) => fail reason
+  }
+}

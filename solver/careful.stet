@@ -1,0 +1,110 @@
+// The careful solver, which takes one system at a time, scales its rows and swaps them.
+
+import ./answer { Answer, Reason, Solution, tolerance }
+import ./band { Band, BandRow }
+import ./matrix { Matrix }
+
+// A matrix's factors, or the reason that it has none.
+pub type Careful = factored(Pivoted) | refused(Reason)
+
+// Row i of `scaled` is the caller's row divided by 2^exponents[i], which rounds nothing. So the
+// units that an equation is written in hardly affect the choice of pivots.
+pub type Pivoted { scaled: Matrix, exponents: List<Int>, band: Band }
+
+pub fn Careful.factor(matrix: Matrix) -> Careful {
+  if not (is_finite(matrix.lower) and is_finite(matrix.diagonal) and is_finite(matrix.upper)) {
+    return :refused(:not_finite)
+  }
+
+  exponents = List.filled_by(matrix.size(), i => {
+    max(matrix.diagonal[i].abs(), max(matrix.lower[i].abs(), matrix.upper[i].abs())).frexp().1
+  })
+
+  scaled = matrix.scaled_down(exponents)
+  band = Band.factor(band_rows(scaled)) else return :refused(:singular)
+  :factored(Pivoted { scaled, exponents, band })
+}
+
+pub fn Careful.solve(self, right_side: [F64]) -> Answer {
+  if not is_finite(right_side) { return :unsolved(:not_finite) }
+
+  match self {
+    :factored(pivoted) => pivoted.solve(right_side)
+    :refused(reason) => :unsolved(reason)
+  }
+}
+
+fn is_finite(numbers: [F64]) -> Bool { numbers.all(number => number.is_finite()) }
+
+// Where unknown i and its equation go in the band. A ring is folded in half, in the order 0, n - 1,
+// 1, n - 2 and so on, which puts all neighbors within two places of each other. Row swaps can then
+// only make an entry a few times larger, however long the ring is.
+fn place(matrix: Matrix, i: Int) -> Int {
+  size = matrix.size()
+  if not matrix.is_ring { i } else if 2 * i < size { 2 * i } else { 2 * (size - i) - 1 }
+}
+
+fn band_rows(matrix: Matrix) -> List<BandRow> {
+  size = matrix.size()
+  var rows = List.filled(size, [0.0; 5])
+  for i in 0..size {
+    at = place(matrix, i)
+    edit row = rows[at]
+    row[2] = matrix.diagonal[i]
+
+    // These add, since in a ring of one or two, several entries multiply the same unknown.
+    if i > 0 or matrix.is_ring {
+      row[2 + place(matrix, if i > 0 { i - 1 } else { size - 1 }) - at] += matrix.lower[i]
+    }
+
+    if i + 1 < size or matrix.is_ring {
+      row[2 + place(matrix, if i + 1 < size { i + 1 } else { 0 }) - at] += matrix.upper[i]
+    }
+  }
+
+  rows
+}
+
+fn Pivoted.solve(self, right_side: [F64]) -> Answer {
+  wanted = List.filled_by(right_side.size, i => right_side[i].ldexp(-@exponents[i]))
+
+  // The first pass solves the system. A row that was swapped all the way down a long matrix has
+  // gathered rounding from every step, so if need be, a second pass solves for what's left over.
+  var x = List.filled(wanted.size, 0.0), leftover = copy wanted
+  for _ in 0..2 {
+    for i, change in @substitute(leftover) { x[i] += change }
+    for i, left_side in @scaled.times(x) { leftover[i] = wanted[i] - left_side }
+    if not (is_finite(x) and is_finite(leftover)) { return :unsolved(:overflow) }
+
+    if @is_within_tolerance(x, leftover) {
+      var residual = 0.0
+      for i, error in leftover { residual = max(residual, error.abs().ldexp(@exponents[i])) }
+      if not residual.is_finite() { return :unsolved(:overflow) }
+      return :solved(Solution { x, residual, method: :pivoting })
+    }
+  }
+
+  // A correction only fails to help when the factors say next to nothing about the matrix.
+  :unsolved(:singular)
+}
+
+fn Pivoted.substitute(self, right_side: [F64]) -> List<F64> {
+  var placed = List.filled(right_side.size, 0.0)
+  for i, number in right_side { placed[place(@scaled, i)] = number }
+  solved = @band.solve(placed)
+  List.filled_by(solved.size, i => solved[place(@scaled, i)])
+}
+
+fn Pivoted.is_within_tolerance(self, x: [F64], leftover: [F64]) -> Bool {
+  var largest = 0.0
+  for unknown in x { largest = max(largest, unknown.abs()) }
+
+  // Unknowns below the smallest normal number have too few digits to meet a relative tolerance.
+  allowance = tolerance * largest + F64.smallest_normal()
+  for i, error in leftover {
+    weight = @scaled.lower[i].abs() + @scaled.diagonal[i].abs() + @scaled.upper[i].abs()
+    if error.abs() > weight * allowance { return false }
+  }
+
+  true
+}

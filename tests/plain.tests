@@ -1,0 +1,91 @@
+// The plain solver that the package is compared with. It writes the whole matrix out, and shares
+// none of the package's arithmetic.
+
+import math
+import tridiagonal { Matrix, Solution }
+
+fn dense(matrix: Matrix) -> List<List<F64>> {
+  n = matrix.size()
+  var rows = List.filled(n, List.filled(n, 0.0))
+  for i in 0..n {
+    rows[i][i] += matrix.diagonal[i]
+    if matrix.is_ring or i > 0 { rows[i][(i + n - 1) % n] += matrix.lower[i] }
+    if matrix.is_ring or i < n - 1 { rows[i][(i + 1) % n] += matrix.upper[i] }
+  }
+
+  rows
+}
+
+// Gauss-Jordan elimination, with row swaps. Returns none at a zero pivot.
+pub fn inverse(matrix: Matrix) -> List<List<F64>>? {
+  n = matrix.size()
+  var rows = dense(matrix)
+  for i in 0..n {
+    rows[i].append(List.filled_by(n, j => if i == j { 1.0 } else { 0.0 }))
+  }
+
+  for column in 0..n {
+    best = try rows[column..].find_max_by(row => row[column].abs())
+    rows.swap(column, column + best)
+    pivot = rows[column][column]
+    if pivot == 0.0 { return none }
+
+    pivot_row = rows[column].map(entry => entry / pivot)
+    for edit row in rows {
+      multiplier = row[column]
+      for j in column..2 * n { row[j] -= multiplier * pivot_row[j] }
+    }
+
+    rows[column] = pivot_row
+  }
+
+  rows.map(row => copy row[n..])
+}
+
+pub fn largest(numbers: [F64]) -> F64 { numbers.map(number => number.abs()).max() else 0.0 }
+
+fn weight(matrix: Matrix, i: Int) -> F64 {
+  matrix.lower[i].abs() + matrix.diagonal[i].abs() + matrix.upper[i].abs()
+}
+
+// Skeel's condition number: how much a small change to each row can be magnified in the solution.
+pub fn condition(matrix: Matrix, inverted: [List<F64>]) -> F64 {
+  weights = List.filled_by(matrix.size(), i => weight(matrix, i))
+  largest(inverted.map(row => math.dot(row.map(entry => entry.abs()), weights)))
+}
+
+// Expects each equation to hold within the tolerance, and the residual to be the true one. The
+// errors are worked out exactly, and the package's own may be off by a few roundings.
+pub fn expect_satisfies(matrix: Matrix, right_side: [F64], solution: Solution) {
+  n = matrix.size()
+  x = solution.x
+  expect x.size == n
+
+  size = largest(x)
+  var at_least = 0.0, at_most = 0.0
+  for i in 0..n {
+    var sum = math.ExactSum.new()
+    sum.add(-right_side[i])
+    sum.add_product(matrix.diagonal[i], x[i])
+    if matrix.is_ring or i > 0 { sum.add_product(matrix.lower[i], x[(i + n - 1) % n]) }
+    if matrix.is_ring or i < n - 1 { sum.add_product(matrix.upper[i], x[(i + 1) % n]) }
+
+    error = sum.value().abs()
+    rounding = 4.0 * F64.epsilon() * size * weight(matrix, i)
+    expect error <= 1e-13 * size * weight(matrix, i) + rounding
+    at_least = max(at_least, error - rounding)
+    at_most = max(at_most, error + rounding)
+  }
+
+  expect at_least <= solution.residual <= at_most
+}
+
+// Expects the plain solver's answer, as nearly as the matrix's condition allows.
+pub fn expect_agrees(matrix: Matrix, right_side: [F64], solution: Solution) {
+  expect_satisfies(matrix, right_side, solution)
+
+  inverted = inverse(matrix) else panic("the plain solver found it singular")
+  x = inverted.map(row => math.dot(row, right_side))
+  allowed = 2e-13 * condition(matrix, inverted) * largest(x)
+  for i, unknown in x { expect solution.x[i].is_near(unknown, allowed) }
+}

@@ -1,0 +1,47 @@
+// Systems for the tests to solve.
+
+import random { Rng }
+import tridiagonal { Matrix }
+
+// - `dominant`: each diagonal entry outweighs the rest of its row, so no pivot is small.
+// - `arbitrary`: any entries.
+// - `small_pivots`: about a third of the diagonal entries are tiny.
+pub type Kind = dominant | arbitrary | small_pivots
+
+pub type Length = Int where 0 <= it <= 20
+pub data Shape { kind: Kind, size: Length, is_ring: Bool }
+pub type Shapes = List<Shape> where it.size <= 40
+
+pub fn numbers(edit rng: Rng, size: Size) -> List<F64> {
+  List.filled_by(size, _ => 2.0 * rng.float() - 1.0)
+}
+
+// Takes a number for each row in all three lists, and drops the corners if it isn't a ring.
+pub fn matrix_of(lower: [F64], diagonal: [F64], upper: [F64], is_ring: Bool) -> Matrix {
+  if is_ring { return Matrix.ring(lower, diagonal, upper) }
+  links = max(diagonal.size - 1, 0)
+  Matrix.open(lower.last_items(links), diagonal, upper.first_items(links))
+}
+
+// A matrix whose rows are all the same.
+pub fn uniform(size: Size, lower: F64, diagonal: F64, upper: F64, is_ring: Bool) -> Matrix {
+  matrix_of([lower].repeat(size), [diagonal].repeat(size), [upper].repeat(size), is_ring)
+}
+
+pub fn sample(edit rng: Rng, kind: Kind, size: Size, is_ring: Bool) -> Matrix {
+  diagonal = numbers(edit rng, size).map(entry => match kind {
+    :dominant => entry + F64(2.1).copysign(entry)
+    :arbitrary => entry
+    :small_pivots => if rng.chance(0.3) { entry * F64(10.0).powi(-rng.below(20)) } else { entry }
+  })
+
+  matrix_of(numbers(edit rng, size), diagonal, numbers(edit rng, size), is_ring)
+}
+
+pub fn batch(edit rng: Rng, shapes: [Shape]) -> List<Matrix> {
+  shapes.map(shape => sample(edit rng, shape.kind, shape.size, shape.is_ring))
+}
+
+pub fn right_sides_for(edit rng: Rng, matrices: [Matrix]) -> List<List<F64>> {
+  matrices.map(matrix => numbers(edit rng, matrix.size()))
+}
