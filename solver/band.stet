@@ -1,6 +1,8 @@
 // Gaussian elimination with row swaps, for a matrix whose entries are all within two places of its
 // diagonal.
 
+import random
+
 // One row's entries, from two places left of the diagonal to two places right of it.
 pub type BandRow = [F64; 5]
 
@@ -72,4 +74,41 @@ pub fn Band.solve(self, take right_side: List<F64>) -> List<F64> {
 
   x.truncate(@steps.size)
   x
+}
+
+// Solves with the matrix's transpose, by going through the steps of `solve` backward.
+fn Band.solve_transposed(self, take right_side: List<F64>) -> List<F64> {
+  require right_side.size == @steps.size
+
+  var x = right_side
+  x.grow_by(4, 0.0)
+  for i, step in @steps {
+    x[i] /= step.row[0]
+    for k in 1..5 { x[i + k] -= step.row[k] * x[i] }
+  }
+
+  for i, step in reverse @steps {
+    x[i] -= step.multipliers[0] * x[i + 1] + step.multipliers[1] * x[i + 2]
+    x.swap(i, i + step.swap)
+  }
+
+  x.truncate(@steps.size)
+  x
+}
+
+// Estimates the 1-norm condition number that the matrix would have if each column were divided by
+// its size. This is one round of Hager's method. It's never too high, and it's close when the
+// matrix is nearly singular, since one direction then dominates the inverse. It's NaN or infinite
+// if the inverse overflows.
+pub fn Band.condition(self, column_sizes: [F64]) -> F64 {
+  require column_sizes.size == @steps.size
+
+  // The probe is irregular, so that a symmetry of the matrix can't hide that direction from it.
+  var rng = random.new(0)
+  response = @solve(List.filled_by(column_sizes.size, _ => 1.0 + rng.float()))
+  signed = List.filled_by(response.size, i => column_sizes[i].copysign(response[i]))
+
+  var estimate = 0.0
+  for sum in @solve_transposed(signed) { estimate = max(estimate, sum.abs()) }
+  estimate
 }

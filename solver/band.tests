@@ -18,3 +18,14 @@ test "a matrix with zeros all down its diagonal is solved by swapping rows" {
 test "a matrix with two equal rows has no factors" {
   expect Band.factor([[0.0, 0.0, 1.0, 2.0, 0.0], [0.0, 1.0, 2.0, 0.0, 0.0]]) is none
 }
+
+test "the transposed solve uses the columns as equations" {
+  band = Band.factor(rows) else panic("it isn't singular")
+  x = band.solve_transposed([12.0, 12.0, 8.0, 9.0])
+  for i, expected in [1.0, 2.0, 3.0, 4.0] { expect x[i].is_near(expected, 1e-14) }
+}
+
+test "the condition of a nearly singular matrix is found" {
+  band = Band.factor([[0.0, 0.0, 1.0, 1.0, 0.0], [0.0, 1.0, 1.000001, 0.0, 0.0]]) else panic("none")
+  expect band.condition([2.0, 2.0]).is_near(4e6, 10.0)
+}

@@ -4,6 +4,10 @@ import ./answer { Answer, Reason, Solution, tolerance }
 import ./band { Band, BandRow }
 import ./matrix { Matrix }
 
+// Rounding turns most singular matrices into ones whose condition is 1e16 or more, and whose pivots
+// needn't look small. So a matrix is judged by its condition, with some room to spare.
+const singular_condition = 1e15
+
 // A matrix's factors, or the reason that it has none.
 pub type Careful = factored(Pivoted) | refused(Reason)
 
@@ -22,6 +26,9 @@ pub fn Careful.factor(matrix: Matrix) -> Careful {
 
   scaled = matrix.scaled_down(exponents)
   band = Band.factor(band_rows(scaled)) else return :refused(:singular)
+  is_regular = band.condition(column_sizes(scaled)) < singular_condition  // False for a NaN.
+  if not is_regular { return :refused(:singular) }
+
   :factored(Pivoted { scaled, exponents, band })
 }
 
@@ -63,6 +70,20 @@ fn band_rows(matrix: Matrix) -> List<BandRow> {
   }
 
   rows
+}
+
+// The sum of the magnitudes in each column of the band. They're taken before a small ring's entries
+// are added together, so that entries which cancel out count as singular.
+fn column_sizes(matrix: Matrix) -> List<F64> {
+  size = matrix.size()
+  var sizes = List.filled(size, 0.0)
+  for i in 0..size {
+    above = matrix.upper[if i > 0 { i - 1 } else { size - 1 }]
+    below = matrix.lower[if i + 1 < size { i + 1 } else { 0 }]
+    sizes[place(matrix, i)] = above.abs() + matrix.diagonal[i].abs() + below.abs()
+  }
+
+  sizes
 }
 
 fn Pivoted.solve(self, right_side: [F64]) -> Answer {

@@ -4,7 +4,7 @@
 import math
 import tridiagonal { Matrix, Solution }
 
-fn dense(matrix: Matrix) -> List<List<F64>> {
+pub fn dense(matrix: Matrix) -> List<List<F64>> {
   n = matrix.size()
   var rows = List.filled(n, List.filled(n, 0.0))
   for i in 0..n {

@@ -1,12 +1,13 @@
 // Systems for the tests to solve.
 
 import random { Rng }
-import tridiagonal { Matrix }
+import tridiagonal { Answer, Matrix, solve }
 
 // - `dominant`: each diagonal entry outweighs the rest of its row, so no pivot is small.
 // - `arbitrary`: any entries.
 // - `small_pivots`: about a third of the diagonal entries are tiny.
-pub type Kind = dominant | arbitrary | small_pivots
+// - `sparse`: many diagonal entries are zero, so the matrix is often singular.
+pub type Kind = dominant | arbitrary | small_pivots | sparse
 
 pub type Length = Int where 0 <= it <= 20
 pub data Shape { kind: Kind, size: Length, is_ring: Bool }
@@ -33,6 +34,7 @@ pub fn sample(edit rng: Rng, kind: Kind, size: Size, is_ring: Bool) -> Matrix {
     :dominant => entry + F64(2.1).copysign(entry)
     :arbitrary => entry
     :small_pivots => if rng.chance(0.3) { entry * F64(10.0).powi(-rng.below(20)) } else { entry }
+    :sparse => if rng.chance(0.7) { 0.0 } else { entry }
   })
 
   matrix_of(numbers(edit rng, size), diagonal, numbers(edit rng, size), is_ring)
@@ -44,4 +46,8 @@ pub fn batch(edit rng: Rng, shapes: [Shape]) -> List<Matrix> {
 
 pub fn right_sides_for(edit rng: Rng, matrices: [Matrix]) -> List<List<F64>> {
   matrices.map(matrix => numbers(edit rng, matrix.size()))
+}
+
+pub fn solve_one(matrix: Matrix, right_side: [F64]) -> Answer {
+  solve([matrix], [copy right_side])[0]
 }

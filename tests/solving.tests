@@ -1,9 +1,7 @@
 import random
-import tridiagonal { Answer, Matrix, solve }
+import tridiagonal { Matrix, solve }
 import ./plain { expect_agrees, expect_satisfies }
-import ./samples { Shapes, numbers, uniform }
-
-fn solve_one(matrix: Matrix, right_side: [F64]) -> Answer { solve([matrix], [copy right_side])[0] }
+import ./samples { Shapes, numbers, solve_one, uniform }
 
 test "a mixed batch agrees with the plain solver, in order" (shapes: Shapes, seed: u32) {
   var rng = random.new(seed)

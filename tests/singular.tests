@@ -1,0 +1,97 @@
+import random { Rng }
+import tridiagonal { Matrix }
+import ./plain { expect_agrees, expect_satisfies }
+import ./samples { matrix_of, numbers, sample, solve_one, uniform }
+
+type SmallSize = Int where 1 <= it <= 7
+type LongSize = Int where 2 <= it <= 300
+
+fn whole_numbers(edit rng: Rng, size: Size, limit: Int) -> List<F64> {
+  List.filled_by(size, _ => F64(rng.below(2 * limit + 1) - limit))
+}
+
+// Expands by minors, which is exact for small whole numbers.
+fn determinant(rows: [List<F64>]) -> F64 {
+  if rows.is_empty() { return 1.0 }
+
+  var sum = 0.0
+  for j, entry in rows[0] {
+    if entry == 0.0 { continue }
+    minor = rows[1..].map(row => row[..j] + row[j + 1..])
+    sum += (if j % 2 == 0 { entry } else { -entry }) * determinant(minor)
+  }
+
+  sum
+}
+
+test "a small matrix is singular just when its determinant is 0" (size: SmallSize, seed: u32) {
+  var rng = random.new(seed)
+  for _ in 0..10 {
+    lists = List.filled_by(4, _ => whole_numbers(edit rng, size, 3))
+    matrix = matrix_of(lists[0], lists[1], lists[2], rng.chance(0.5))
+    answer = solve_one(matrix, lists[3])
+    if determinant(plain.dense(matrix)) == 0.0 {
+      expect answer == :unsolved(:singular)
+    } else {
+      expect_agrees(matrix, lists[3], answer.solution())
+    }
+  }
+}
+
+test "rounding doesn't hide a singular matrix" (size: LongSize, is_ring: Bool, seed: u32) {
+  // The diagonal is chosen so that the matrix takes a list of 1s and -1s exactly to zero.
+  var rng = random.new(seed)
+  lower = whole_numbers(edit rng, size, 1000)
+  upper = whole_numbers(edit rng, size, 1000)
+  signs = numbers(edit rng, size).map(number => F64(1.0).copysign(number))
+  rest = matrix_of(lower, [0.0].repeat(size), upper, is_ring).times(signs)
+  matrix = matrix_of(lower, List.filled_by(size, i => -rest[i] * signs[i]), upper, is_ring)
+
+  expect solve_one(matrix, numbers(edit rng, size)) == :unsolved(:singular)
+  expect solve_one(matrix, matrix.times(numbers(edit rng, size))) == :unsolved(:singular)
+}
+
+test "steady heat flow with no way out is singular" (size: LongSize, is_ring: Bool, seed: u32) {
+  var rng = random.new(seed)
+  var upper = List.filled_by(size, _ => -0.5 - rng.float())
+  if not is_ring { upper[size - 1] = 0.0 }
+  lower = upper[size - 1..] + upper[..size - 1]
+  matrix = matrix_of(lower, List.filled_by(size, i => -lower[i] - upper[i]), upper, is_ring)
+  expect solve_one(matrix, numbers(edit rng, size)) == :unsolved(:singular)
+}
+
+test "a matrix whose inverse is huge is singular, though its pivots are all 1" {
+  matrix = uniform(each(100, 2000), 0.0, 1.0, -2.0, is_ring: false)
+  expect solve_one(matrix, [1.0].repeat(matrix.size())) == :unsolved(:singular)
+}
+
+test "a ring of one whose entries cancel out is singular" {
+  expect solve_one(Matrix.ring([0.1], [0.2], [-0.3]), [1.0]) == :unsolved(:singular)
+}
+
+test "a matrix that's nearly singular, but leaves some digits, is solved" {
+  matrix = uniform(10, -1.0, 2.0 + each(1e-6, 1e-13), -1.0, is_ring: true)
+  expect_agrees(matrix, [1.0; 10], solve_one(matrix, [1.0; 10]).solution())
+}
+
+test "the units of an equation don't change the answer" (is_ring: Bool, seed: u32) {
+  var rng = random.new(seed)
+  matrix = sample(edit rng, :dominant, 8, is_ring)
+  right_side = numbers(edit rng, 8)
+  units = List.filled_by(8, _ => F64(10.0).powi(rng.below(281) - 140))
+  lists = [matrix.lower, matrix.diagonal, matrix.upper, right_side].map(
+    list => List.filled_by(8, i => list[i] * units[i])
+  )
+
+  scaled = matrix_of(lists[0], lists[1], lists[2], is_ring)
+  solution = solve_one(scaled, lists[3]).solution()
+  expect_satisfies(scaled, lists[3], solution)
+  for i, unknown in solve_one(matrix, right_side).solution().x {
+    expect solution.x[i].is_near(unknown, 1e-13)
+  }
+}
+
+test "an unknown in much smaller units doesn't make a matrix singular" {
+  x = solve_one(Matrix.open([1.0], [1.0, -1e-30], [1e-30]), [3.0, 1.0]).solution().x
+  expect x[0].is_near(2.0, 1e-14) and x[1].is_near(1e30, 1e16)
+}
