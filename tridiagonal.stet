@@ -3,8 +3,9 @@
 pub module
 
 import ./solver/answer
-import ./solver/careful { Careful }
+import ./solver/block { Block }
 import ./solver/matrix
+import ./solver/plan { Group }
 
 pub type Matrix = matrix.Matrix
 pub type BadDiagonals = matrix.BadDiagonals
@@ -35,7 +36,22 @@ Mismatch is Shown {
 // Solves `matrices[i] x = right_sides[i]` for each i, and returns the answers in that order.
 pub fn solve(matrices: [Matrix], right_sides: [List<F64>]) -> List<Answer> fails Mismatch {
   check_sizes(matrices.map(each => each.size()), right_sides)
-  List.filled_by(matrices.size, i => Careful.factor(matrices[i]).solve(right_sides[i]))
+  groups = plan.groups(matrices)
+  answers = groups.map(group => Block.factor(matrices, group).solve(right_sides, group))
+  in_callers_order(groups, answers, matrices.size)
+}
+
+fn in_callers_order(
+  groups: [Group],
+  take answers: List<List<Answer>>,
+  count: Size,
+) -> List<Answer> {
+  var placed = List<Answer?>.filled(count, none)
+  for at, of_group in take answers {
+    for lane, each_answer in take of_group { placed[groups[at][lane]] = each_answer }
+  }
+
+  List.filled_by(count, system => placed[system].take() else panic("each system is in a group"))
 }
 
 fn check_sizes(sizes: [Size], right_sides: [List<F64>]) fails Mismatch {

@@ -4,7 +4,8 @@
 // fills with NaNs, and is found out afterward.
 
 import ./answer { tolerance }
-import ./interleave { interleave }
+import ./interleave { interleave, lane_of }
+import ./matrix { Matrix }
 
 // A pivot is dangerously small if clearing the entry below it changes the next row by more than
 // this many times that row's size. Rounding errors grow by about as much.
@@ -33,6 +34,9 @@ pub data Health<n> { is_sound: [Bool; n], condition: [F64; n], bounds: List<[F64
 
 // For each lane, the largest error in an equation, and whether they were all within the tolerance.
 pub data Leftover<n> { residual: [F64; n], is_small: [Bool; n] }
+
+// The unknowns, interleaved and padded. They mean nothing in a lane whose leftover isn't small.
+pub data Attempt<n> { x: List<[F64; n]>, leftover: Leftover<n> }
 
 // Each list has a number for every equation, and the first lane's are the longest. The first of
 // `lower` and the last of `upper` are left out.
@@ -101,6 +105,13 @@ simd fn Chains.eliminate(edit self) -> Health<n> {
   Health { is_sound, condition, bounds }
 }
 
+pub fn Chains.solve(self, right_sides: [[F64]; n]) -> Attempt<n> {
+  right_side = interleave(right_sides, @diagonal.size, 0.0)
+  (x, largest) = @substitute(right_side)
+  leftover = @leftover(right_side, x, largest)
+  Attempt { x, leftover }
+}
+
 // Returns the unknowns, and the magnitude of each lane's largest.
 pub simd fn Chains.substitute(self, right_side: [[F64; n]]) -> (List<[F64; n]>, [F64; n]) {
   require right_side.size == @diagonal.size
@@ -156,6 +167,16 @@ pub simd fn Chains.leftover(
   var is_small = [false; n]
   for k in 0..n { is_small[k] = misses[k] == 0.0 }
   Leftover { residual, is_small }
+}
+
+// Returns the matrix that's in a lane, which has `size` equations.
+pub fn Chains.matrix(self, lane: Size, size: Size) -> Matrix {
+  Matrix.of_rows(
+    lane_of(@lower[..size], lane),
+    lane_of(@diagonal[..size], lane),
+    lane_of(@upper[..size], lane),
+    is_ring: false,
+  )
 }
 
 // This subtracts, so that an infinite error fails even when the allowance is infinite too.

@@ -28,12 +28,10 @@ pub simd fn interleave<n>(sources: [[F64]; n], size: Size, padding: F64) -> List
   rows
 }
 
-// Appends the numbers in one lane to a list.
-pub fn copy_lane<n>(rows: [[F64; n]], lane: Size, edit to: List<F64>) {
+pub fn lane_of<n>(rows: [[F64; n]], lane: Size) -> List<F64> {
   require lane < n
 
-  to.reserve_exact(rows.size)
-  for row in rows { to.push(row[lane]) }
+  rows.map(row => row[lane])
 }
 
 inline fn four_at(source: [F64], at: Size) -> [F64; 4] {

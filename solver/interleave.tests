@@ -9,9 +9,7 @@ test "each list fills its own lane, and is then padded" (shortest: Extra, extras
   expect rows.size == size
 
   for lane, list in lists {
-    var found = List<F64>()
-    copy_lane(rows, lane, edit found)
-    expect found == list + [-1.0].repeat(size - list.size)
+    expect lane_of(rows, lane) == list + [-1.0].repeat(size - list.size)
   }
 }
 

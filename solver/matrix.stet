@@ -47,6 +47,16 @@ pub fn Matrix.ring(lower: [F64], diagonal: [F64], upper: [F64]) -> Matrix fails 
   Matrix { lower, diagonal, upper, is_ring: true }
 }
 
+// Takes the fields as they are, so an open matrix's corners have to be zero already.
+internal fn Matrix.of_rows(
+  take lower: List<F64>,
+  take diagonal: List<F64>,
+  take upper: List<F64>,
+  is_ring: Bool,
+) -> Matrix {
+  Matrix { lower, diagonal, upper, is_ring }
+}
+
 // The number of equations, which is also the number of unknowns.
 pub fn Matrix.size(self) -> Size { @diagonal.size }
 

@@ -15,9 +15,8 @@ test "a mixed batch agrees with the plain solver, in order" (shapes: Shapes, see
       :solved(solution) => expect_agrees(matrix, right_sides[i], solution)
       :unsolved(reason) => {
         expect reason == :singular
-        if plain.inverse(matrix) is some(inverted) {
-          expect plain.condition(matrix, inverted) > 1e13
-        }
+        condition = plain.inverse(matrix).map(inverted => plain.condition(matrix, inverted))
+        expect (condition else F64.infinity()) > 1e13
       }
     }
   }

@@ -1,0 +1,72 @@
+import random
+import tridiagonal { Matrix, solve }
+import ./plain { expect_satisfies }
+import ./samples { Shapes, numbers, right_sides_for, sample, solve_one, uniform }
+
+test "an answer doesn't depend on the rest of the batch" (shapes: Shapes, seed: u32) {
+  var rng = random.new(seed)
+  matrices = samples.batch(edit rng, shapes)
+  var right_sides = right_sides_for(edit rng, matrices)
+  for edit right_side in right_sides {
+    if not right_side.is_empty() and rng.chance(0.2) {
+      right_side[rng.below(right_side.size)] = [F64.nan(), F64.infinity(), 1e308][rng.below(3)]
+    }
+  }
+
+  for i, answer in solve(matrices, right_sides) {
+    expect answer == solve_one(matrices[i], right_sides[i])
+  }
+}
+
+test "only the troublesome system leaves the lanes" {
+  var rng = random.new(1)
+  is_ring = false
+  var matrices = List.filled_by(8, i => sample(edit rng, :dominant, 6 + i % 3, is_ring))
+  bad = each(0..8)
+  (diagonal, expected) = each((0.0, "pivoting"), (1e-9, "pivoting"), (F64.nan(), "not_finite"))
+  matrices[bad] = uniform(6, 1.0, diagonal, 1.0, is_ring)
+
+  right_sides = right_sides_for(edit rng, matrices)
+  for i, answer in solve(matrices, right_sides) {
+    outcome = match answer {
+      :solved(solution) => {
+        expect_satisfies(matrices[i], right_sides[i], solution)
+        solution.method.name
+      }
+      :unsolved(reason) => reason.name
+    }
+
+    expect outcome == if i == bad { expected } else { "lanes" }
+  }
+}
+
+test "a dominant diagonal stays in the lanes, at every length and count" {
+  var rng = random.new(2)
+  is_ring = false
+  matrices = List.filled_by(each(0, 1, 2, 3, 7, 8, 9, 100), _ => {
+    sample(edit rng, :dominant, 2 + rng.below(70), is_ring)
+  })
+
+  right_sides = right_sides_for(edit rng, matrices)
+  answers = solve(matrices, right_sides)
+  expect answers.size == matrices.size
+  for i, answer in answers {
+    expect answer.solution().method == :lanes
+    expect_satisfies(matrices[i], right_sides[i], answer.solution())
+  }
+}
+
+test "a right side that overflows in a lane is solved carefully" {
+  matrix = uniform(4, -3e10, 7e10, -3e10, is_ring: false)
+  x = [4e297; 4]
+  right_side = uniform(4, -3.0, 7.0, -3.0, matrix.is_ring).times(x).map(side => side * 1e10)
+  solution = solve_one(matrix, right_side).solution()
+  expect solution.method == :pivoting
+  expect solution.x.all(unknown => unknown.is_near(4e297, 1e283))
+}
+
+test "a solution that has all but decayed to zero is still solved" {
+  matrix = uniform(4, -1.0, 3.0, -1.0, is_ring: each(false, true))
+  x = solve_one(matrix, [1e-320, 0.0, 0.0, 0.0]).solution().x
+  expect x[0] > 3e-321 and x.all(unknown => 0.0 <= unknown < 1e-320)
+}
