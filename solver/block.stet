@@ -7,6 +7,7 @@ import ./chains { Chains }
 import ./interleave { lane_of }
 import ./matrix { Matrix }
 import ./plan { Group, fits_a_lane, lane_count }
+import ./rings { Rings }
 
 pub type Block = wide(Lanes<lane_count>) | narrow(Lanes<1>) | careful(Careful)
 
@@ -31,7 +32,9 @@ pub fn Block.solve(self, right_sides: [List<F64>], group: Group) -> List<Answer>
 }
 
 // `rerouted` has the careful factors of each system whose lane isn't sound.
-pub type Lanes<n> { chains: Chains<n>, rerouted: List<Careful?> }
+pub type Lanes<n> { factors: LaneFactors<n>, rerouted: List<Careful?> }
+
+type LaneFactors<n> = open(Chains<n>) | ring(Rings<n>)
 
 // The system in each lane. Spare lanes repeat the last one, so that no lane is special.
 fn seating<n>(group: Group) -> [Size; n] {
@@ -40,31 +43,47 @@ fn seating<n>(group: Group) -> [Size; n] {
 
 fn Lanes.factor(matrices: [Matrix], group: Group) -> Lanes<n> {
   seats = seating<n>(group)
-  (chains, health) = Chains<n>.factor(
-    arrays.map(seats, system => matrices[system].lower[..]),
-    arrays.map(seats, system => matrices[system].diagonal[..]),
-    arrays.map(seats, system => matrices[system].upper[..]),
-  )
+  lower = arrays.map(seats, system => matrices[system].lower[..])
+  diagonal = arrays.map(seats, system => matrices[system].diagonal[..])
+  upper = arrays.map(seats, system => matrices[system].upper[..])
 
-  rerouted: List<Careful?> = List.filled_by(group.size, lane => {
-    if health.is_sound[lane] { none } else { some(Careful.factor(matrices[group[lane]])) }
+  if matrices[group[0]].is_ring {
+    (rings, is_sound) = Rings<n>.factor(lower, diagonal, upper)
+    Lanes { factors: :ring(rings), rerouted: reroute(matrices, group, is_sound) }
+  } else {
+    (chains, health) = Chains<n>.factor(lower, diagonal, upper)
+    Lanes { factors: :open(chains), rerouted: reroute(matrices, group, health.is_sound) }
+  }
+}
+
+fn reroute(matrices: [Matrix], group: Group, is_sound: [Bool]) -> List<Careful?> {
+  List.filled_by(group.size, lane => {
+    if is_sound[lane] { none } else { some(Careful.factor(matrices[group[lane]])) }
   })
-
-  Lanes { chains, rerouted }
 }
 
 fn Lanes.solve(self, right_sides: [List<F64>], group: Group) -> List<Answer> {
-  solved = @chains.solve(arrays.map(seating<n>(group), system => right_sides[system][..]))
+  seated = arrays.map(seating<n>(group), system => right_sides[system][..])
+  attempt = match @factors {
+    :open(chains) => chains.solve(seated)
+    :ring(rings) => rings.solve(seated)
+  }
+
   List.filled_by(group.size, lane => {
-    right_side = right_sides[group[lane]]
+    right_side = seated[lane]
     if @rerouted[lane] is some(careful) { return careful.solve(right_side) }
 
     // The factors were sound, so it's probably this right side that's troublesome.
-    if not solved.leftover.is_small[lane] {
-      return Careful.factor(@chains.matrix(lane, right_side.size)).solve(right_side)
+    if not attempt.leftover.is_small[lane] {
+      matrix = match @factors {
+        :open(chains) => chains.matrix(lane, right_side.size)
+        :ring(rings) => rings.matrix(lane)
+      }
+
+      return Careful.factor(matrix).solve(right_side)
     }
 
-    x = lane_of(solved.x[..right_side.size], lane)
-    :solved(Solution { x, residual: solved.leftover.residual[lane], method: :lanes })
+    x = lane_of(attempt.x[..right_side.size], lane)
+    :solved(Solution { x, residual: attempt.leftover.residual[lane], method: :lanes })
   })
 }

@@ -107,20 +107,36 @@ simd fn Chains.eliminate(edit self) -> Health<n> {
 
 pub fn Chains.solve(self, right_sides: [[F64]; n]) -> Attempt<n> {
   right_side = interleave(right_sides, @diagonal.size, 0.0)
-  (x, largest) = @substitute(right_side)
+  var x = List.filled(right_side.size, [0.0; n])
+  largest = @substitute(right_side, edit x)
   leftover = @leftover(right_side, x, largest)
   Attempt { x, leftover }
 }
 
-// Returns the unknowns, and the magnitude of each lane's largest.
-pub simd fn Chains.substitute(self, right_side: [[F64; n]]) -> (List<[F64; n]>, [F64; n]) {
-  require right_side.size == @diagonal.size
+// Writes the unknowns to x, and returns the magnitude of each lane's largest.
+pub simd fn Chains.substitute(self, right_side: [[F64; n]], edit x: [[F64; n]]) -> [F64; n] {
+  @sweep(right_side, edit x, unknown => unknown)
+}
+
+// The same, for unknowns that start near 1 and fade along the chain. They'd end up as subnormal
+// numbers, whose arithmetic is tens of times slower, so they're dropped once they can't matter.
+pub simd fn Chains.substitute_fading(self, right_side: [[F64; n]], edit x: [[F64; n]]) -> [F64; n] {
+  @sweep(right_side, edit x, unknown => if unknown.abs() < 1e-100 { 0.0 } else { unknown })
+}
+
+inline fn Chains.sweep(
+  self,
+  right_side: [[F64; n]],
+  edit x: [[F64; n]],
+  kept: fn(F64) -> F64,
+) -> [F64; n] {
+  require right_side.size == @diagonal.size, x.size == @diagonal.size
 
   // The parentheses leave one product and one subtraction that have to wait for the row before.
-  var x = List.filled(right_side.size, [0.0; n]), last = [0.0; n]
+  var last = [0.0; n]
   for i, wanted in right_side {
     for k in 0..n {
-      last[k] = wanted[k] * @inverse[i][k] - (@lower[i][k] * @inverse[i][k]) * last[k]
+      last[k] = kept(wanted[k] * @inverse[i][k] - (@lower[i][k] * @inverse[i][k]) * last[k])
     }
 
     x[i] = last
@@ -130,14 +146,14 @@ pub simd fn Chains.substitute(self, right_side: [[F64; n]]) -> (List<[F64; n]>, 
   last = [0.0; n]
   for i in reverse 0..x.size {
     for k in 0..n {
-      last[k] = x[i][k] - (@upper[i][k] * @inverse[i][k]) * last[k]
+      last[k] = kept(x[i][k] - (@upper[i][k] * @inverse[i][k]) * last[k])
       largest[k] = larger(last[k].abs(), largest[k])
     }
 
     x[i] = last
   }
 
-  (x, largest)
+  largest
 }
 
 // Puts the unknowns back into the equations.

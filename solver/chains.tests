@@ -9,7 +9,8 @@ test "two systems of different lengths are solved side by side" {
   expect health.is_sound == [true, true]
 
   right_side = [[4.0, 10.0], [8.0, 0.0], [8.0, 0.0]]
-  (x, largest) = chains.substitute(right_side)
+  var x = [[0.0; 2]; 3]
+  largest = chains.substitute(right_side, edit x)
   for i, expected in [1.0, 2.0, 3.0] { expect x[i][0].is_near(expected, 1e-14) }
   expect x.map(row => row[1]) == [5.0, 0.0, 0.0]
   expect chains.leftover(right_side, x, largest).is_small == [true, true]

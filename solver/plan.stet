@@ -31,8 +31,8 @@ pub fn groups(matrices: [Matrix]) -> List<Group> {
   found
 }
 
-// The lanes don't take rings yet.
-pub fn fits_a_lane(matrix: Matrix) -> Bool { not matrix.is_ring }
+// A lane solves a ring by cutting one unknown out of it, so there has to be another.
+pub fn fits_a_lane(matrix: Matrix) -> Bool { not matrix.is_ring or matrix.size() >= 2 }
 
 fn add_groups(edit found: List<Group>, take systems: List<Size>, matrices: [Matrix]) {
   var order = systems

@@ -20,7 +20,7 @@ test "an answer doesn't depend on the rest of the batch" (shapes: Shapes, seed: 
 
 test "only the troublesome system leaves the lanes" {
   var rng = random.new(1)
-  is_ring = false
+  is_ring = each(false, true)
   var matrices = List.filled_by(8, i => sample(edit rng, :dominant, 6 + i % 3, is_ring))
   bad = each(0..8)
   (diagonal, expected) = each((0.0, "pivoting"), (1e-9, "pivoting"), (F64.nan(), "not_finite"))
@@ -42,7 +42,7 @@ test "only the troublesome system leaves the lanes" {
 
 test "a dominant diagonal stays in the lanes, at every length and count" {
   var rng = random.new(2)
-  is_ring = false
+  is_ring = each(false, true)
   matrices = List.filled_by(each(0, 1, 2, 3, 7, 8, 9, 100), _ => {
     sample(edit rng, :dominant, 2 + rng.below(70), is_ring)
   })
@@ -57,7 +57,7 @@ test "a dominant diagonal stays in the lanes, at every length and count" {
 }
 
 test "a right side that overflows in a lane is solved carefully" {
-  matrix = uniform(4, -3e10, 7e10, -3e10, is_ring: false)
+  matrix = uniform(4, -3e10, 7e10, -3e10, is_ring: each(false, true))
   x = [4e297; 4]
   right_side = uniform(4, -3.0, 7.0, -3.0, matrix.is_ring).times(x).map(side => side * 1e10)
   solution = solve_one(matrix, right_side).solution()

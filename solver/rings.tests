@@ -1,0 +1,16 @@
+test "a lane gives back the ring that it was given" {
+  size = each(2, 3, 4)
+  lower = [1.0, 2.0, 3.0, 4.0][..size]
+  diagonal = [50.0, 60.0, 70.0, 80.0][..size]
+  upper = [5.0, 6.0, 7.0, 8.0][..size]
+  long = [1.0; 9]
+  (rings, is_sound) = Rings<2>.factor([long[..], lower], [long[..], diagonal], [long[..], upper])
+  expect is_sound == [false, true]
+  expect rings.matrix(1) == Matrix.ring(lower, diagonal, upper)
+}
+
+test "a long ring's spike has no subnormal numbers, which would slow every solve" {
+  (sides, diagonal) = (List.filled(4000, -1.0), List.filled(4000, 2.2))
+  (rings, _) = Rings<1>.factor([sides[..]], [diagonal[..]], [sides[..]])
+  expect rings.spike.all(row => row[0] == 0.0 or row[0].abs() >= F64.smallest_normal())
+}
