@@ -41,6 +41,25 @@ pub fn solve(matrices: [Matrix], right_sides: [List<F64>]) -> List<Answer> fails
   in_callers_order(groups, answers, matrices.size)
 }
 
+// A batch of matrices with their factors. It has its own copy of all that it needs.
+pub type Factors { sizes: List<Size>, groups: List<Group>, blocks: List<Block> }
+  where blocks.size == groups.size
+
+// Does the part of `solve` that doesn't depend on the right sides. A matrix that can't be solved is
+// kept too, and each answer for it gives the reason.
+pub fn factor(matrices: [Matrix]) -> Factors {
+  groups = plan.groups(matrices)
+  blocks = groups.map(group => Block.factor(matrices, group))
+  Factors { sizes: matrices.map(each => each.size()), groups, blocks }
+}
+
+// Gives the answers that `solve` would for the matrices that were factored.
+pub fn Factors.solve(self, right_sides: [List<F64>]) -> List<Answer> fails Mismatch {
+  check_sizes(@sizes, right_sides)
+  answers = List.filled_by(@blocks.size, at => @blocks[at].solve(right_sides, @groups[at]))
+  in_callers_order(@groups, answers, @sizes.size)
+}
+
 fn in_callers_order(
   groups: [Group],
   take answers: List<List<Answer>>,

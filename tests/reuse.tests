@@ -1,0 +1,42 @@
+import math { tau }
+import random
+import tridiagonal { factor, solve }
+import ./samples { Shapes, right_sides_for, uniform }
+
+test "kept factors give the same answers as solving afresh" (shapes: Shapes, seed: u32) {
+  var rng = random.new(seed)
+  matrices = samples.batch(edit rng, shapes)
+  factors = factor(matrices)
+  for round in 0..3 {
+    var right_sides = right_sides_for(edit rng, matrices)
+    if round == 1 {
+      for edit right_side in right_sides { right_side.fill(F64.nan()) }
+    }
+
+    expect factors.solve(right_sides) == solve(matrices, right_sides)
+  }
+}
+
+test "a wave of heat on a ring fades at the rate that theory gives" {
+  sizes = [16, 17, 24, 25]
+  factors = factor(sizes.map(size => uniform(size, -0.5, 2.0, -0.5, is_ring: true)))
+  start = sizes.map(size => List.filled_by(size, i => (tau * F64(i) / F64(size)).cos()))
+
+  var heat = copy start
+  for _ in 0..50 {
+    heat = factors.solve(heat).map(answer => copy answer.solution().x)
+  }
+
+  for system, size in sizes {
+    fading = (2.0 - (tau / F64(size)).cos()).powi(-50)
+    for i in 0..size {
+      expect heat[system][i].is_near(fading * start[system][i], 1e-13)
+    }
+  }
+}
+
+test "kept factors refuse right sides that don't match" {
+  factors = factor([uniform(2, 1.0, 4.0, 1.0, false)])
+  expect factors.solve([]) fails :count(1, 0)
+  expect factors.solve([[1.0]]) fails :size(0, 2, 1)
+}
