@@ -31,8 +31,10 @@ pub fn Block.solve(self, right_sides: [List<F64>], group: Group) -> List<Answer>
   }
 }
 
-// `rerouted` has the careful factors of each system whose lane isn't sound.
-pub type Lanes<n> { factors: LaneFactors<n>, rerouted: List<Careful?> }
+pub type Lanes<n> { factors: LaneFactors<n>, rerouted: List<Rerouted> }
+
+// The careful factors of a system whose lane isn't sound.
+type Rerouted { lane: Size, careful: Careful }
 
 type LaneFactors<n> = open(Chains<n>) | ring(Rings<n>)
 
@@ -56,10 +58,15 @@ fn Lanes.factor(matrices: [Matrix], group: Group) -> Lanes<n> {
   }
 }
 
-fn reroute(matrices: [Matrix], group: Group, is_sound: [Bool]) -> List<Careful?> {
-  List.filled_by(group.size, lane => {
-    if is_sound[lane] { none } else { some(Careful.factor(matrices[group[lane]])) }
-  })
+fn reroute(matrices: [Matrix], group: Group, is_sound: [Bool]) -> List<Rerouted> {
+  var rerouted = List<Rerouted>()
+  for lane, system in group {
+    if not is_sound[lane] {
+      rerouted.push(Rerouted { lane, careful: Careful.factor(matrices[system]) })
+    }
+  }
+
+  rerouted
 }
 
 fn Lanes.solve(self, right_sides: [List<F64>], group: Group) -> List<Answer> {
@@ -71,7 +78,9 @@ fn Lanes.solve(self, right_sides: [List<F64>], group: Group) -> List<Answer> {
 
   List.filled_by(group.size, lane => {
     right_side = seated[lane]
-    if @rerouted[lane] is some(careful) { return careful.solve(right_side) }
+    if @rerouted.first_where(each => each.lane == lane) is some(rerouted) {
+      return rerouted.careful.solve(right_side)
+    }
 
     // The factors were sound, so it's probably this right side that's troublesome.
     if not attempt.leftover.is_small[lane] {

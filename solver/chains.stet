@@ -135,6 +135,9 @@ inline fn Chains.sweep(
   // The parentheses leave one product and one subtraction that have to wait for the row before.
   var last = [0.0; n]
   for i, wanted in right_side {
+    // The later passes read these, and it's quicker to wait for all four lists at once.
+    @upper.prefetch(i)
+    @diagonal.prefetch(i)
     for k in 0..n {
       last[k] = kept(wanted[k] * @inverse[i][k] - (@lower[i][k] * @inverse[i][k]) * last[k])
     }

@@ -2,6 +2,12 @@
 
 // Lane k of row i is `sources[k][i]`, or `padding` if that list has ended.
 pub simd fn interleave<n>(sources: [[F64]; n], size: Size, padding: F64) -> List<[F64; n]> {
+  // The lists are scattered in memory, and often end before the processor would fetch ahead itself.
+  // So this asks for the first 2 KB of all of them, a cache line at a time.
+  for at in 0..min(size, 256) by 8 {
+    for source in sources { source.prefetch(at) }
+  }
+
   var rows = List.filled(size, [padding; n])
 
   // As far as all the lists reach, four numbers from each of four lists are moved at once.
