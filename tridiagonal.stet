@@ -2,6 +2,7 @@
 
 pub module
 
+import parallel
 import ./solver/answer
 import ./solver/block { Block }
 import ./solver/matrix
@@ -37,7 +38,7 @@ Mismatch is Shown {
 pub fn solve(matrices: [Matrix], right_sides: [List<F64>]) -> List<Answer> fails Mismatch {
   check_sizes(matrices.map(each => each.size()), right_sides)
   groups = plan.groups(matrices)
-  answers = groups.map(group => Block.factor(matrices, group).solve(right_sides, group))
+  answers = parallel.map(groups, group => Block.factor(matrices, group).solve(right_sides, group))
   in_callers_order(groups, answers, matrices.size)
 }
 
@@ -49,14 +50,14 @@ pub type Factors { sizes: List<Size>, groups: List<Group>, blocks: List<Block> }
 // kept too, and each answer for it gives the reason.
 pub fn factor(matrices: [Matrix]) -> Factors {
   groups = plan.groups(matrices)
-  blocks = groups.map(group => Block.factor(matrices, group))
+  blocks = parallel.map(groups, group => Block.factor(matrices, group))
   Factors { sizes: matrices.map(each => each.size()), groups, blocks }
 }
 
 // Gives the answers that `solve` would for the matrices that were factored.
 pub fn Factors.solve(self, right_sides: [List<F64>]) -> List<Answer> fails Mismatch {
   check_sizes(@sizes, right_sides)
-  answers = List.filled_by(@blocks.size, at => @blocks[at].solve(right_sides, @groups[at]))
+  answers = parallel.filled_by(@blocks.size, at => @blocks[at].solve(right_sides, @groups[at]))
   in_callers_order(@groups, answers, @sizes.size)
 }
 

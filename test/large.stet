@@ -1,0 +1,78 @@
+// Solves batches of a realistic size and beyond, on all cores, and checks every answer against a
+// solution that was chosen beforehand.
+
+import random { Rng }
+import tridiagonal { Matrix }
+
+type Wrong { what: Text }
+
+fn numbers(edit rng: Rng, size: Size, middle: F64) -> List<F64> {
+  List.filled_by(size, _ => middle + rng.float() - 0.5)
+}
+
+// The diagonal is all zeros, but each row and column has one large entry, so the matrix is well
+// conditioned. Its size is even.
+fn troublesome(size: Size, is_ring: Bool) -> Matrix {
+  lower = List.filled_by(size, i => if i % 2 == 0 { 0.25 } else { 1.0 })
+  upper = List.filled_by(size, i => if i % 2 == 0 { 1.0 } else { 0.25 })
+  diagonal = List.filled(size, 0.0)
+  if is_ring { return Matrix.ring(lower, diagonal, upper) }
+  Matrix.open(lower[1..], diagonal, upper[..size - 1])
+}
+
+fn dominant(edit rng: Rng, size: Size, is_ring: Bool) -> Matrix {
+  links = if is_ring { size } else { size - 1 }
+  (lower, upper) = (numbers(edit rng, links, -1.0), numbers(edit rng, links, -1.0))
+  diagonal = numbers(edit rng, size, 4.0)
+  if is_ring { return Matrix.ring(lower, diagonal, upper) }
+  Matrix.open(lower, diagonal, upper)
+}
+
+fn check_batch(count: Size, shortest: Size, longest: Size, troublesome_every: Size) {
+  var rng = random.new(count)
+  matrices = List.filled_by(count, system => {
+    size = rng.between(shortest, longest)
+    if system % troublesome_every == 0 { return troublesome(size + size % 2, rng.chance(0.5)) }
+    dominant(edit rng, size, rng.chance(0.5))
+  })
+
+  chosen = matrices.map(matrix => numbers(edit rng, matrix.size(), 0.0))
+  right_sides = List.filled_by(count, system => matrices[system].times(chosen[system]))
+  answers = tridiagonal.solve(matrices, right_sides)
+  if answers.size != count {
+    fail Wrong { what: "{answers.size} answers for {count} systems" }
+  }
+
+  if tridiagonal.factor(matrices).solve(right_sides) != answers {
+    fail Wrong { what: "kept factors gave other answers" }
+  }
+
+  for system, answer in answers {
+    solution = answer.solution()
+    is_right = solution.x.size == chosen[system].size
+      and List
+        .filled_by(solution.x.size, i => solution.x[i] - chosen[system][i])
+        .all(error => error.abs() < 1e-13)
+      and solution.residual < 1e-13
+      and (solution.method == :pivoting) == (system % troublesome_every == 0)
+    if not is_right { fail Wrong { what: "system {system} of {count}" } }
+  }
+}
+
+// Steady heat flow with no way out. The longer it is, the more rounding there is to hide that.
+fn check_singular(size: Size) {
+  var rng = random.new(size)
+  upper = numbers(edit rng, size, -1.0)
+  lower = upper[size - 1..] + upper[..size - 1]
+  matrix = Matrix.ring(lower, List.filled_by(size, i => -lower[i] - upper[i]), upper)
+  if tridiagonal.solve([matrix], [numbers(edit rng, size, 0.0)]) != [:unsolved(:singular)] {
+    fail Wrong { what: "a singular ring of {size} was solved" }
+  }
+}
+
+fn main() {
+  check_batch(20_000, 2, 300, troublesome_every: 50)
+  check_batch(12, 100_000, 120_000, troublesome_every: 5)
+  check_batch(2, 1_000_000, 1_000_000, troublesome_every: 2)
+  check_singular(1_000_000)
+}
