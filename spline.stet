@@ -1,0 +1,185 @@
+// Fits cubic splines through points, many curves at a time.
+
+pub module
+
+import ./tridiagonal { Matrix }
+
+// What a spline does at its first and last points.
+//
+// - `natural`: it has no curvature there.
+// - `clamped`: it has these slopes there.
+// - `periodic`: it carries on to the first point again, one period after it. Don't repeat that
+//   point.
+pub type Ends = natural | clamped(first_slope: F64, last_slope: F64) | periodic(period: F64)
+
+// At least two points, in order of increasing x.
+pub data Curve { xs: List<F64>, ys: List<F64>, ends: Ends = :natural }
+
+// `overflow` means that the curve's width or one of its slopes is too large for an F64.
+pub type Problem =
+  | sizes_differ
+  | too_few_points
+  | not_finite
+  | not_increasing(point: Size)
+  | period_too_short
+  | overflow
+
+// `curve` is a position in the list that was given.
+pub data BadCurve { curve: Size, problem: Problem }
+
+Problem is Shown {
+  fn text(self) -> Text {
+    match self {
+      :sizes_differ => "xs and ys have different sizes"
+      :too_few_points => "a spline needs at least two points"
+      :not_finite => "a number is NaN or infinite"
+      :not_increasing(point) => "point {point} isn't to the right of the one before"
+      :period_too_short => "the period doesn't reach past the last point"
+      :overflow => "the curve is too wide or too steep"
+    }
+  }
+}
+
+BadCurve is Shown {
+  fn text(self) -> Text { "curve {@curve}: {@problem}" }
+}
+
+// Between two knots, the spline is the cubic that has their values and slopes. A periodic one has
+// its first knot again at the end.
+pub type Spline { xs: List<F64>, ys: List<F64>, slopes: List<F64>, period: F64? }
+  where xs.size >= 2 and ys.size == xs.size and slopes.size == xs.size
+
+// Returns a spline for each curve, in order. Their systems are solved as one batch.
+pub fn fit_all(curves: [Curve]) -> List<Spline> fails BadCurve {
+  var matrices = List<Matrix>(), right_sides = List<List<F64>>()
+  for at, curve in curves {
+    if problem_with(curve) is some(problem) { fail BadCurve { curve: at, problem } }
+
+    (matrix, right_side) = slope_equations(curve)
+    matrices.push(matrix)
+    right_sides.push(right_side)
+  }
+
+  answers = tridiagonal.solve(matrices, right_sides) catch _ { panic("the sizes match") }
+  List.filled_by(curves.size, at => match answers[at] {
+    :solved(solution) => with_slopes(curves[at], solution.x)
+    :unsolved(:not_finite | :overflow) => fail BadCurve { curve: at, problem: :overflow }
+    :unsolved(:singular) => panic("each diagonal entry is at least twice the rest of its row")
+  })
+}
+
+pub fn fit(xs: [F64], ys: [F64], ends: Ends = :natural) -> Spline fails Problem {
+  var splines = fit_all([Curve { xs, ys, ends }]) catch bad { fail bad.problem }
+  splines.remove(0)
+}
+
+fn problem_with(curve: Curve) -> Problem? {
+  (xs, ys) = (curve.xs[..], curve.ys[..])
+  if xs.size != ys.size { return :sizes_differ }
+  if xs.size < 2 { return :too_few_points }
+  if not (xs.all(x => x.is_finite()) and ys.all(y => y.is_finite())) { return :not_finite }
+  for point in 1..xs.size {
+    if xs[point] <= xs[point - 1] { return :not_increasing(point) }
+  }
+
+  var end = xs[xs.size - 1]
+  match curve.ends {
+    :natural => {}
+    :clamped(first, last) => if not (first.is_finite() and last.is_finite()) { return :not_finite }
+    :periodic(period) => {
+      if not period.is_finite() { return :not_finite }
+      if xs[0] + period <= end { return :period_too_short }
+      end = xs[0] + period
+    }
+  }
+
+  if (end - xs[0]).is_finite() { none } else { :overflow }
+}
+
+// The unknowns are the slopes at the points. Each point's equation says that the cubics on its two
+// sides have the same curvature there, and is scaled so that uneven gaps can't upset the pivots.
+fn slope_equations(curve: Curve) -> (Matrix, List<F64>) {
+  (xs, ys) = (curve.xs[..], curve.ys[..])
+  last = xs.size - 1
+  var gaps = List.filled_by(last, i => xs[i + 1] - xs[i])
+  var chords = List.filled_by(last, i => (ys[i + 1] - ys[i]) / gaps[i])
+  if curve.ends is :periodic(period) {
+    gaps.push(xs[0] + period - xs[last])
+    chords.push((ys[0] - ys[last]) / gaps[last])
+  }
+
+  var lower = List.filled(xs.size, 0.0), upper = copy lower, right_side = copy lower
+  for i in (if curve.ends is :periodic(_) { 0 } else { 1 })..gaps.size {
+    before = if i > 0 { i - 1 } else { last }
+    lower[i] = gaps[i] / (gaps[before] + gaps[i])
+    upper[i] = gaps[before] / (gaps[before] + gaps[i])
+    right_side[i] = 3.0 * (lower[i] * chords[before] + upper[i] * chords[i])
+  }
+
+  match curve.ends {
+    :natural => {
+      (upper[0], right_side[0]) = (1.0, 3.0 * chords[0])
+      (lower[last], right_side[last]) = (1.0, 3.0 * chords[last - 1])
+    }
+    :clamped(first_slope, last_slope) => {
+      (right_side[0], right_side[last]) = (2.0 * first_slope, 2.0 * last_slope)
+    }
+    :periodic(_) => {}
+  }
+
+  diagonal = List.filled(xs.size, 2.0)
+  matrix = (if curve.ends is :periodic(_) {
+    Matrix.ring(lower, diagonal, upper)
+  } else {
+    Matrix.open(lower[1..], diagonal, upper[..last])
+  }) catch _ {
+    panic("the sizes match")
+  }
+
+  (matrix, right_side)
+}
+
+fn with_slopes(curve: Curve, slopes: [F64]) -> Spline {
+  :periodic(period) = curve.ends
+    else return Spline { xs: curve.xs, ys: curve.ys, slopes, period: none }
+  Spline {
+    xs: curve.xs + [curve.xs[0] + period],
+    ys: curve.ys + [curve.ys[0]],
+    slopes: slopes + [slopes[0]],
+    period,
+  }
+}
+
+// A spline's value at some x, and its first and second derivatives there.
+pub data Sample { value: F64, slope: F64, curvature: F64 }
+
+// Beyond its points, a periodic spline repeats, and any other carries on in a straight line.
+pub fn Spline.at(self, x: F64) -> Sample {
+  last = @xs.size - 1
+  if @xs[0] <= x <= @xs[last] { return @within(x) }
+  if @period is some(period) { return @within(@xs[0] + (x - @xs[0]).floor_mod(period)) }
+
+  end = if x < @xs[0] { 0 } else { last }
+  Sample { value: @ys[end] + @slopes[end] * (x - @xs[end]), slope: @slopes[end], curvature: 0.0 }
+}
+
+pub fn Spline.value(self, x: F64) -> F64 { @at(x).value }
+
+fn Spline.within(self, x: F64) -> Sample {
+  i = @xs[1..@xs.size - 1].partition_point(knot => knot <= x)
+  gap = @xs[i + 1] - @xs[i]
+  rise = @ys[i + 1] - @ys[i]
+  t = (x - @xs[i]) / gap
+  rest = 1.0 - t
+
+  // The cubic is the chord plus a bulge. Measuring from the nearer knot makes it exact at both.
+  chord = rise / gap
+  on_chord = if t < 0.5 { @ys[i] + t * rise } else { @ys[i + 1] - rest * rise }
+  (leaving, arriving) = (@slopes[i] - chord, chord - @slopes[i + 1])
+  bulge = rest * leaving + t * arriving
+  Sample {
+    value: on_chord + gap * t * rest * bulge,
+    slope: chord + (rest - t) * bulge + t * rest * (arriving - leaving),
+    curvature: 2.0 * ((rest - t) * (arriving - leaving) - bulge) / gap,
+  }
+}

@@ -1,0 +1,115 @@
+import math { tau }
+import random { Rng }
+
+type Kind = natural | clamped | periodic
+type PointCount = Int where 2 <= it <= 30
+
+fn random_curve(edit rng: Rng, kind: Kind, count: Size) -> Curve {
+  var x = 10.0 * rng.normal()
+  xs = List.filled_by(count, _ => {
+    x += 0.1 + rng.float()
+    x
+  })
+
+  ends: Ends = match kind {
+    :natural => :natural
+    :clamped => :clamped(rng.normal(), rng.normal())
+    :periodic => :periodic(x - xs[0] + 0.1 + rng.float())
+  }
+
+  Curve { xs, ys: List.filled_by(count, _ => rng.normal()), ends }
+}
+
+fn expect_alike(a: Sample, b: Sample) {
+  expect a.value.is_near(b.value, 1e-9)
+  expect a.slope.is_near(b.slope, 1e-8)
+  expect a.curvature.is_near(b.curvature, 1e-7)
+}
+
+test "a spline passes smoothly through its points, and ends as asked" (
+  shapes: [(Kind, PointCount)],
+  seed: u32,
+) {
+  var rng = random.new(seed)
+  curves = shapes.map(((kind, count)) => random_curve(edit rng, kind, count))
+  splines = fit_all(curves)
+  expect splines.size == curves.size
+
+  for at, curve in curves {
+    spline = splines[at]
+    for i, x in curve.xs {
+      expect spline.value(x) == curve.ys[i]
+      if curve.ends is :periodic(_) or 0 < i < curve.xs.size - 1 {
+        expect_alike(spline.at(x - 1e-13), spline.at(x + 1e-13))
+      }
+    }
+
+    (first, last) = (spline.at(curve.xs[0]), spline.at(curve.xs[curve.xs.size - 1]))
+    match curve.ends {
+      :natural => expect first.curvature.abs() < 1e-10 and last.curvature.abs() < 1e-10
+      :clamped(a, b) => expect first.slope.is_near(a, 1e-12) and last.slope.is_near(b, 1e-12)
+      :periodic(period) => {
+        x = curve.xs[0] + period * rng.float()
+        expect_alike(spline.at(x), spline.at(x + F64(rng.between(-3, 3)) * period))
+      }
+    }
+  }
+}
+
+test "a clamped spline through a cubic is that cubic" {
+  xs = [-2.0, -1.5, 0.0, 0.25, 3.0]
+  spline = fit(xs, xs.map(x => x * x * x - 2.0 * x), :clamped(10.0, 25.0))
+  for step in -20..=30 {
+    x = F64(step) / 10.0
+    expect_alike(spline.at(x), Sample {
+      value: x * x * x - 2.0 * x,
+      slope: 3.0 * x * x - 2.0,
+      curvature: 6.0 * x,
+    })
+  }
+}
+
+test "a natural spline has the textbook's values, and carries on straight" {
+  spline = fit([0.0, 1.0, 2.0], [0.0, 1.0, 0.0])
+  expect_alike(spline.at(0.5), Sample { value: 0.6875, slope: 1.125, curvature: -1.5 })
+  expect_alike(spline.at(-2.0), Sample { value: -3.0, slope: 1.5, curvature: 0.0 })
+  expect_alike(spline.at(3.0), Sample { value: -1.5, slope: -1.5, curvature: 0.0 })
+}
+
+test "a periodic spline follows a sine wave" {
+  xs = List.filled_by(32, i => tau * F64(i) / 32.0)
+  spline = fit(xs, xs.map(x => x.sin()), :periodic(tau))
+  for step in -100..100 {
+    expect spline.value(F64(step) / 7.0).is_near((F64(step) / 7.0).sin(), 1e-5)
+  }
+}
+
+test "gaps of wildly different sizes still give a straight line" {
+  xs = [0.0, 1e-200, 1e-100, 1.0, 1e100, 1e200]
+  spline = fit(xs, xs.map(x => 2.0 * x))
+  for x in [5e-201, 0.5, 5e150] { expect (spline.value(x) / x).is_near(2.0, 1e-14) }
+}
+
+test "a spline's value at NaN is NaN" {
+  expect fit([0.0, 1.0], [0.0, 1.0], each(Ends.natural, :periodic(2.0))).value(F64.nan()).is_nan()
+}
+
+test "a bad curve is refused" {
+  (two, nan) = ([0.0, 1.0], F64.nan())
+  expect fit(two, [1.0]) fails :sizes_differ
+  expect fit([1.0], [1.0]) fails :too_few_points
+  expect fit([0.0, nan], two) fails :not_finite
+  expect fit(two, [0.0, F64.infinity()]) fails :not_finite
+  expect fit(two, two, :clamped(0.0, nan)) fails :not_finite
+  expect fit(two, two, :periodic(nan)) fails :not_finite
+  expect fit([0.0, 1.0, 1.0], [0.0; 3]) fails :not_increasing(2)
+  expect fit(two, two, :periodic(1.0)) fails :period_too_short
+  expect fit([-1e308, 1e308], two) fails :overflow
+  expect fit([0.0, 1e-300], [0.0, 1e300]) fails :overflow
+}
+
+test "the failure says which curve is bad" {
+  good = Curve { xs: [0.0, 1.0], ys: [0.0, 1.0] }
+  bad = Curve { ..good, xs: [1.0, 0.0] }
+  expect fit_all([good, bad]) fails BadCurve { curve: 1, problem: :not_increasing(1) }
+}
