@@ -51,6 +51,8 @@ pub type Spline { xs: List<F64>, ys: List<F64>, slopes: List<F64>, period: F64? 
 
 // Returns a spline for each curve, in order. Their systems are solved as one batch.
 pub fn fit_all(curves: [Curve]) -> List<Spline> fails BadCurve {
+  claim if succeeds { result.size == curves.size }
+
   var matrices = List<Matrix>(), right_sides = List<List<F64>>()
   for at, curve in curves {
     if problem_with(curve) is some(problem) { fail BadCurve { curve: at, problem } }

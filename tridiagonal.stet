@@ -36,6 +36,11 @@ Mismatch is Shown {
 
 // Solves `matrices[i] x = right_sides[i]` for each i, and returns the answers in that order.
 pub fn solve(matrices: [Matrix], right_sides: [List<F64>]) -> List<Answer> fails Mismatch {
+  claim succeeds
+    == (right_sides.size == matrices.size
+      and every i in 0..matrices.size { right_sides[i].size == matrices[i].size() })
+  claim if succeeds { result.size == matrices.size }
+
   check_sizes(matrices.map(each => each.size()), right_sides)
   groups = plan.groups(matrices)
   answers = parallel.map(groups, group => Block.factor(matrices, group).solve(right_sides, group))
@@ -43,12 +48,15 @@ pub fn solve(matrices: [Matrix], right_sides: [List<F64>]) -> List<Answer> fails
 }
 
 // A batch of matrices with their factors. It has its own copy of all that it needs.
-pub type Factors { sizes: List<Size>, groups: List<Group>, blocks: List<Block> }
+pub type Factors { pub readonly sizes: List<Size>, groups: List<Group>, blocks: List<Block> }
   where blocks.size == groups.size
 
 // Does the part of `solve` that doesn't depend on the right sides. A matrix that can't be solved is
 // kept too, and each answer for it gives the reason.
 pub fn factor(matrices: [Matrix]) -> Factors {
+  claim result.sizes.size == matrices.size
+  claim every i, each in matrices { result.sizes[i] == each.size() }
+
   groups = plan.groups(matrices)
   blocks = parallel.map(groups, group => Block.factor(matrices, group))
   Factors { sizes: matrices.map(each => each.size()), groups, blocks }
@@ -56,6 +64,11 @@ pub fn factor(matrices: [Matrix]) -> Factors {
 
 // Gives the answers that `solve` would for the matrices that were factored.
 pub fn Factors.solve(self, right_sides: [List<F64>]) -> List<Answer> fails Mismatch {
+  claim succeeds
+    == (right_sides.size == @sizes.size
+      and every i in 0..@sizes.size { right_sides[i].size == @sizes[i] })
+  claim if succeeds { result.size == @sizes.size }
+
   check_sizes(@sizes, right_sides)
   answers = parallel.filled_by(@blocks.size, at => @blocks[at].solve(right_sides, @groups[at]))
   in_callers_order(@groups, answers, @sizes.size)

@@ -4,7 +4,7 @@
 import random { Rng }
 import tridiagonal { Matrix }
 
-type Wrong { what: Text }
+data Wrong { what: Text }
 
 fn numbers(edit rng: Rng, size: Size, middle: F64) -> List<F64> {
   List.filled_by(size, _ => middle + rng.float() - 0.5)
