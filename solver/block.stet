@@ -1,10 +1,9 @@
 // One group of systems, factored: in lanes where that's safe, and carefully where it isn't.
 
-import arrays
 import ./answer { Answer, Solution }
 import ./careful { Careful }
 import ./chains { Chains }
-import ./interleave { lane_of }
+import ./interleave { lane_of, per_lane }
 import ./matrix { Matrix }
 import ./plan { Group, fits_a_lane, lane_count }
 import ./rings { Rings }
@@ -38,16 +37,13 @@ type Rerouted { lane: Size, careful: Careful }
 
 type LaneFactors<n> = open(Chains<n>) | ring(Rings<n>)
 
-// The system in each lane. Spare lanes repeat the last one, so that no lane is special.
-fn seating<n>(group: Group) -> [Size; n] {
-  arrays.filled_by(lane => group[min(lane, group.size - 1)])
-}
+// The system in a lane. Spare lanes repeat the last one, so that no lane is special.
+fn seated(group: Group, lane: Size) -> Size { group[min(lane, group.size - 1)] }
 
 fn Lanes.factor(matrices: [Matrix], group: Group) -> Lanes<n> {
-  seats = seating<n>(group)
-  lower = arrays.map(seats, system => matrices[system].lower[..])
-  diagonal = arrays.map(seats, system => matrices[system].diagonal[..])
-  upper = arrays.map(seats, system => matrices[system].upper[..])
+  lower: [[F64]; n] = per_lane(lane => matrices[seated(group, lane)].lower[..])
+  diagonal: [[F64]; n] = per_lane(lane => matrices[seated(group, lane)].diagonal[..])
+  upper: [[F64]; n] = per_lane(lane => matrices[seated(group, lane)].upper[..])
 
   if matrices[group[0]].is_ring {
     (rings, is_sound) = Rings<n>.factor(lower, diagonal, upper)
@@ -70,14 +66,14 @@ fn reroute(matrices: [Matrix], group: Group, is_sound: [Bool]) -> List<Rerouted>
 }
 
 fn Lanes.solve(self, right_sides: [List<F64>], group: Group) -> List<Answer> {
-  seated = arrays.map(seating<n>(group), system => right_sides[system][..])
+  sides: [[F64]; n] = per_lane(lane => right_sides[seated(group, lane)][..])
   attempt = match @factors {
-    :open(chains) => chains.solve(seated)
-    :ring(rings) => rings.solve(seated)
+    :open(chains) => chains.solve(sides)
+    :ring(rings) => rings.solve(sides)
   }
 
   List.filled_by(group.size, lane => {
-    right_side = seated[lane]
+    right_side = sides[lane]
     if @rerouted.first_where(each => each.lane == lane) is some(rerouted) {
       return rerouted.careful.solve(right_side)
     }

@@ -1,5 +1,12 @@
 // Moves numbers between the caller's lists and rows that hold one number from each system.
 
+// Returns `f(lane)` for each lane.
+pub inline fn per_lane<n, T: Copy>(f: fn(Size) -> T) -> [T; n] {
+  var all = [f(0); n]
+  for lane in 1..n { all[lane] = f(lane) }
+  all
+}
+
 // Lane k of row i is `sources[k][i]`, or `padding` if that list has ended.
 pub simd fn interleave<n>(sources: [[F64]; n], size: Size, padding: F64) -> List<[F64; n]> {
   // The lists are scattered in memory, and often end before the processor would fetch ahead itself.

@@ -1,11 +1,10 @@
-import arrays
-
 type Extra = Int where 0 <= it <= 9
 
 test "each list fills its own lane, and is then padded" (shortest: Extra, extras: [Extra; 8]) {
   lists = List.filled_by(8, k => List.filled_by(shortest + extras[k], i => F64(100 * k + i)))
   size = lists.map(list => list.size).max() else 0
-  rows = interleave<8>(arrays.map([0, 1, 2, 3, 4, 5, 6, 7], k => lists[k][..]), size, -1.0)
+  sources: [[F64]; 8] = per_lane(k => lists[k][..])
+  rows = interleave(sources, size, -1.0)
   expect rows.size == size
 
   for lane, list in lists {

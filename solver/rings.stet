@@ -4,9 +4,8 @@
 // unknowns are then `y - spike * first`, where y solves the chain as if `first` were 0, and putting
 // that into the first equation gives `first`.
 
-import arrays
 import ./chains { Attempt, Chains, is_tolerable, larger, max_condition, max_growth }
-import ./interleave { interleave }
+import ./interleave { interleave, per_lane }
 import ./matrix { Matrix }
 
 // What was cut out of one ring: the first equation, and what multiplies the first unknown in the
@@ -25,13 +24,8 @@ pub fn Rings.factor(
   diagonal: [[F64]; n],
   upper: [[F64]; n],
 ) -> (Rings<n>, [Bool; n]) {
-  (chains, health) = Chains<n>.factor(
-    arrays.map(lower, own => own[1..]),
-    arrays.map(diagonal, own => own[1..]),
-    arrays.map(upper, own => own[1..]),
-  )
-
-  cuts: [Cut; n] = arrays.filled_by(k => Cut {
+  (chains, health) = Chains<n>.factor(tails(lower), tails(diagonal), tails(upper))
+  cuts: [Cut; n] = per_lane(k => Cut {
     lower: lower[k][0],
     diagonal: diagonal[k][0],
     upper: upper[k][0],
@@ -40,8 +34,9 @@ pub fn Rings.factor(
     end: upper[k].size - 2,
   })
 
+  // The spike solves the chain with the first unknown's column as its right side.
   var column = List.filled(diagonal[0].size - 1, [0.0; n]), spike = copy column
-  add_first_column(edit column, cuts, [1.0; n])
+  subtract_first_column(edit column, cuts, [-1.0; n])
   tallest = chains.substitute_fading(column, edit spike)
 
   var inverse = [0.0; n], is_sound = [false; n]
@@ -59,11 +54,13 @@ pub fn Rings.factor(
   (Rings { chains, cuts, spike, inverse }, is_sound)
 }
 
-// Adds a multiple of the first unknown's column to the chain's rows.
-fn add_first_column<n>(edit rows: [[F64; n]], cuts: [Cut; n], multiples: [F64; n]) {
+fn tails<n>(lists: [[F64]; n]) -> [[F64]; n] { per_lane(k => lists[k][1..]) }
+
+// Takes a multiple of the first unknown's column from the chain's rows.
+fn subtract_first_column<n>(edit rows: [[F64; n]], cuts: [Cut; n], multiples: [F64; n]) {
   for k, cut in cuts {
-    rows[0][k] += cut.at_start * multiples[k]
-    rows[cut.end][k] += cut.at_end * multiples[k]
+    rows[0][k] -= cut.at_start * multiples[k]
+    rows[cut.end][k] -= cut.at_end * multiples[k]
   }
 }
 
@@ -82,7 +79,7 @@ pub fn Rings.solve(self, right_sides: [[F64]; n]) -> Attempt<n> {
   largest = subtract_spike(edit x[1..], @spike, first)
 
   // With the first unknown moved to the right side, the chain can check its own equations.
-  add_first_column(edit right_side[1..], @cuts, arrays.map(first, unknown => -unknown))
+  subtract_first_column(edit right_side[1..], @cuts, first)
   var leftover = @chains.leftover(right_side[1..], x[1..], largest)
   for k, cut in @cuts {
     left_side = cut.lower * x[cut.end + 1][k] + cut.diagonal * first[k] + cut.upper * x[1][k]
