@@ -111,5 +111,7 @@ test "a bad curve is refused" {
 test "the failure says which curve is bad" {
   good = Curve { xs: [0.0, 1.0], ys: [0.0, 1.0] }
   bad = Curve { ..good, xs: [1.0, 0.0] }
+  failure = BadCurve { curve: 1, problem: :not_increasing(1) }
   expect fit_all([good, bad]) fails BadCurve { curve: 1, problem: :not_increasing(1) }
+  expect "{failure}" == "curve 1: point 1 isn't to the right of the one before"
 }

@@ -70,9 +70,21 @@ fn check_singular(size: Size) {
   }
 }
 
+// The first row is swapped all the way down, and gathers more rounding than the tolerance allows.
+// So this only passes if the careful solver corrects its first answer.
+fn check_carried_row(size: Size) {
+  var rng = random.new(1), diagonal = List.filled(size, -0.9), upper = List.filled(size - 1, 0.0)
+  (diagonal[0], upper[0]) = (0.0, 0.5)
+  matrix = Matrix.open(List.filled(size - 1, 0.9), diagonal, upper)
+  answers = tridiagonal.solve([matrix], [matrix.times(List.filled_by(size, _ => rng.float()))])
+  residual = answers[0].solution().residual
+  if residual > 1e-14 { fail Wrong { what: "a carried row is off by {residual}" } }
+}
+
 fn main() {
   check_batch(20_000, 2, 300, troublesome_every: 50)
   check_batch(12, 100_000, 120_000, troublesome_every: 5)
   check_batch(2, 1_000_000, 1_000_000, troublesome_every: 2)
   check_singular(1_000_000)
+  check_carried_row(2_000_000)
 }

@@ -1,5 +1,5 @@
 import random
-import tridiagonal { Matrix, solve }
+import tridiagonal { Matrix, Mismatch, Reason, solve }
 import ./plain { expect_agrees, expect_satisfies }
 import ./samples { Shapes, numbers, solve_one, uniform }
 
@@ -58,4 +58,10 @@ test "right sides that don't match the matrices are refused" {
   matrices = [uniform(1, 1.0, 4.0, 1.0, false), uniform(2, 1.0, 4.0, 1.0, true)]
   expect solve(matrices, [[1.0]]) fails :count(2, 1)
   expect solve(matrices, [[1.0], [1.0, 2.0, 3.0]]) fails :size(1, 2, 3)
+}
+
+test "failures read as sentences" {
+  expect "{Mismatch.count(2, 1)}" == "there are 2 matrices and 1 right sides"
+  expect "{Mismatch.size(1, 2, 3)}" == "system 1 has 2 equations, and 3 numbers on its right side"
+  expect "{Reason.singular}" == "the matrix is singular"
 }

@@ -1,0 +1,42 @@
+import random
+import ./plain { largest }
+import ./samples { Shape, matrix_of, numbers, sample, solve_one }
+
+type Exponent = Int where -1000 <= it <= 1000
+
+test "any numbers at all get an answer, and never a NaN" (rows: [[F64; 4]], is_ring: Bool) {
+  lists = List.filled_by(4, k => rows.map(row => row[k]))
+  matrix = matrix_of(lists[0], lists[1], lists[2], is_ring)
+  is_finite = (matrix.lower + matrix.diagonal + matrix.upper + lists[3]).all(x => x.is_finite())
+  answer = solve_one(matrix, lists[3])
+  expect (answer == :unsolved(:not_finite)) == not is_finite
+  if answer is :solved(solution) {
+    expect solution.x.size == rows.size and solution.x.all(x => x.is_finite())
+    expect solution.residual.is_finite()
+  }
+}
+
+test "huge or tiny numbers are solved as well as ordinary ones" (
+  shape: Shape,
+  left: Exponent,
+  right: Exponent,
+  seed: u32,
+) {
+  var rng = random.new(seed)
+  ordinary = sample(edit rng, :dominant, shape.size, shape.is_ring)
+  right_side = numbers(edit rng, shape.size)
+  lists =
+    [ordinary.lower, ordinary.diagonal, ordinary.upper].map(list => list.map(x => x.ldexp(left)))
+  matrix = matrix_of(lists[0], lists[1], lists[2], shape.is_ring)
+  answer = solve_one(matrix, right_side.map(x => x.ldexp(right)))
+
+  expected = solve_one(ordinary, right_side).solution().x.map(x => x.ldexp(right - left))
+  match answer {
+    :solved(solution) => {
+      expect largest(expected).is_finite()
+      allowed = 1e-13 * largest(expected) + F64.smallest_normal()
+      for i, unknown in expected { expect solution.x[i].is_near(unknown, allowed) }
+    }
+    :unsolved(reason) => expect reason == :overflow and largest(expected) > 1e306
+  }
+}
