@@ -13,3 +13,12 @@
 5. My system's answer doesn't depend on what else is in the batch, even if that's singular or full of NaNs.
 6. Kept factors give the same answers as solving afresh, however often I use them.
 7. A spline passes through my points, has no jump in its slope or curvature, and ends as I asked.
+
+## Other rules that a user would notice
+- A system leaves the lanes if a pivot changes the next row by more than 64 times its size, if its condition may be above 1e12, or if its answer misses the tolerance. A ring also does if cutting out its first unknown leaves such a system, or one whose unknowns move over 64 times as far as that one.
+- A ring of one or two is allowed, and entries that multiply the same unknown add up. A ring of fewer than two always goes to the careful solver.
+- An empty batch has no answers, and an empty system has an empty solution.
+- A singular system is reported even if its right side happens to have solutions. A NaN or an infinity is reported in preference to that.
+- Unknowns or errors below about 1e-308 have too few digits for the tolerance, and are accepted as they round.
+- The same input gives the same answer on any number of cores.
+- One bad curve fails all of `fit_all`, and the failure says which it is.
