@@ -4,9 +4,9 @@ pub module
 
 import parallel
 import ./solver/answer
-import ./solver/block { Block }
 import ./solver/matrix
-import ./solver/plan { Group }
+import ./solver/part { Part }
+import ./solver/plan
 
 pub type Matrix = matrix.Matrix
 pub type BadDiagonals = matrix.BadDiagonals
@@ -41,15 +41,21 @@ pub fn solve(matrices: [Matrix], right_sides: [List<F64>]) -> List<Answer> fails
       and every i in 0..matrices.size { right_sides[i].size == matrices[i].size() })
   claim if succeeds { result.size == matrices.size }
 
-  check_sizes(matrices.map(each => each.size()), right_sides)
-  groups = plan.groups(matrices)
-  answers = parallel.map(groups, group => Block.factor(matrices, group).solve(right_sides, group))
-  in_callers_order(groups, answers, matrices.size)
+  sizes = matrices.map(each => each.size())
+  check_sizes(sizes, right_sides)
+  bounds = plan.part_bounds(sizes)
+  var answers = blank_answers(sizes.size)
+  parallel.parts(edit answers, bounds, (k, edit own) => {
+    (start, end) = (bounds[k], bounds[k + 1])
+    part.solve_afresh(matrices[start..end], right_sides[start..end], edit own)
+  })
+
+  answers
 }
 
 // A batch of matrices with their factors. It has its own copy of all that it needs.
-pub type Factors { pub readonly sizes: List<Size>, groups: List<Group>, blocks: List<Block> }
-  where blocks.size == groups.size
+pub type Factors { pub readonly sizes: List<Size>, bounds: List<Int>, parts: List<Part> }
+  where bounds.size == parts.size + 1
 
 // Does the part of `solve` that doesn't depend on the right sides. A matrix that can't be solved is
 // kept too, and each answer for it gives the reason.
@@ -57,9 +63,10 @@ pub fn factor(matrices: [Matrix]) -> Factors {
   claim result.sizes.size == matrices.size
   claim every i, each in matrices { result.sizes[i] == each.size() }
 
-  groups = plan.groups(matrices)
-  blocks = parallel.map(groups, group => Block.factor(matrices, group))
-  Factors { sizes: matrices.map(each => each.size()), groups, blocks }
+  sizes = matrices.map(each => each.size())
+  bounds = plan.part_bounds(sizes)
+  parts = parallel.filled_by(bounds.size - 1, k => Part.factor(matrices[bounds[k]..bounds[k + 1]]))
+  Factors { sizes, bounds, parts }
 }
 
 // Gives the answers that `solve` would for the matrices that were factored.
@@ -70,22 +77,16 @@ pub fn Factors.solve(self, right_sides: [List<F64>]) -> List<Answer> fails Misma
   claim if succeeds { result.size == @sizes.size }
 
   check_sizes(@sizes, right_sides)
-  answers = parallel.filled_by(@blocks.size, at => @blocks[at].solve(right_sides, @groups[at]))
-  in_callers_order(@groups, answers, @sizes.size)
+  var answers = blank_answers(@sizes.size)
+  parallel.parts(edit answers, @bounds, (k, edit own) => {
+    @parts[k].solve(right_sides[@bounds[k]..@bounds[k + 1]], edit own)
+  })
+
+  answers
 }
 
-fn in_callers_order(
-  groups: [Group],
-  take answers: List<List<Answer>>,
-  count: Size,
-) -> List<Answer> {
-  var placed = List<Answer?>.filled(count, none)
-  for at, of_group in take answers {
-    for lane, each_answer in take of_group { placed[groups[at][lane]] = each_answer }
-  }
-
-  List.filled_by(count, system => placed[system].take() else panic("each system is in a group"))
-}
+// Each of these is overwritten, since each system is in a group of some part.
+fn blank_answers(count: Size) -> List<Answer> { List.filled(count, Answer.unsolved(:singular)) }
 
 fn check_sizes(sizes: [Size], right_sides: [List<F64>]) fails Mismatch {
   if sizes.size != right_sides.size { fail :count(sizes.size, right_sides.size) }

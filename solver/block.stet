@@ -21,13 +21,15 @@ pub fn Block.factor(matrices: [Matrix], group: Group) -> Block {
   }
 }
 
-// Returns an answer for each system of the group that the block was made from.
-pub fn Block.solve(self, right_sides: [List<F64>], group: Group) -> List<Answer> {
-  match self {
+// Answers each system of the group that the block was made from.
+pub fn Block.solve(self, right_sides: [List<F64>], group: Group, edit answers: [Answer]) {
+  solved = match self {
     :wide(lanes) => lanes.solve(right_sides, group)
     :narrow(lanes) => lanes.solve(right_sides, group)
     :careful(careful) => [careful.solve(right_sides[group[0]])]
   }
+
+  for lane, each_answer in take solved { answers[group[lane]] = each_answer }
 }
 
 pub type Lanes<n> { factors: LaneFactors<n>, rerouted: List<Rerouted> }

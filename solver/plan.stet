@@ -10,7 +10,37 @@ pub const lane_count = 8
 // times the systems' own rows, they'd be no faster than solving the systems one by one.
 const max_padding = 3
 
-// The positions of some systems in the caller's list, longest first. They're all rings or all open.
+// This many systems have enough of each length to need little padding, and their lists are still
+// near each other in memory.
+const max_part_systems = 512
+
+// Fewer systems than this seldom fill their lanes well.
+const min_part_systems = 32
+
+// Less work than this isn't worth waking a core for.
+const min_part_rows = 4096
+
+// Cuts a batch into runs of systems, each of which one core groups and solves by itself. Part k is
+// `bounds[k]..bounds[k + 1]`.
+pub fn part_bounds(sizes: [Size]) -> List<Int> {
+  total = sizes.sum(size => Int(size))
+  var bounds: List<Int> = [0], count = 0, rows = 0
+  for system, size in sizes {
+    count += 1
+    rows += size
+
+    // A large batch gets at least 32 parts. One of a few long systems still gets about four.
+    share = if count >= min_part_systems { total / 32 } else { total / 5 }
+    if count == max_part_systems or rows >= max(share, min_part_rows) or system == sizes.size - 1 {
+      bounds.push(system + 1)
+      (count, rows) = (0, 0)
+    }
+  }
+
+  bounds
+}
+
+// The positions of some systems in their part, longest first. They're all rings or all open.
 pub type Group = List<Size> where 1 <= it.size <= lane_count
 
 // Puts each system in one group, with others of the same length or the nearest lengths.

@@ -34,3 +34,16 @@ test "each system is in one group, of its own kind and with little padding" (sha
 
   expect seen.sorted() == List.filled_by(matrices.size, i => Size(i))
 }
+
+test "the parts cover the batch, in order" (sizes: [u16], copies: u8) {
+  all = sizes.first_items(20).map(size => Size(size)).repeat(copies)
+  bounds = part_bounds(all)
+  expect bounds[0] == 0 and bounds[bounds.size - 1] == all.size
+  for k in 1..bounds.size { expect 1 <= bounds[k] - bounds[k - 1] <= max_part_systems }
+}
+
+test "a small batch is one part, and a few long systems are shared out" {
+  expect part_bounds(List.filled(100, Size(16))) == [0, 100]
+  expect part_bounds(List.filled(3, Size(1_000_000))) == [0, 1, 2, 3]
+  expect part_bounds(List.filled(32, Size(100_000))) == [0, 7, 14, 21, 28, 32]
+}
