@@ -2,34 +2,40 @@
 
 import ./answer { Answer, Solution }
 import ./careful { Careful }
-import ./chains { Chains }
-import ./interleave { lane_of, per_lane }
+import ./chains { Chains, Scratch }
+import ./interleave { deinterleave, per_lane }
 import ./matrix { Matrix }
 import ./plan { Group, fits_a_lane, lane_count }
 import ./rings { Rings }
 
 pub type Block = wide(Lanes<lane_count>) | narrow(Lanes<1>) | careful(Careful)
 
-pub fn Block.factor(matrices: [Matrix], group: Group) -> Block {
+pub data Workspace { wide: Scratch<lane_count> = Scratch {}, narrow: Scratch<1> = Scratch {} }
+
+pub fn Block.factor(matrices: [Matrix], group: Group, edit workspace: Workspace) -> Block {
   first = matrices[group[0]]
   if not fits_a_lane(first) {
     :careful(Careful.factor(first))
   } else if group.size == 1 {
-    :narrow(Lanes<1>.factor(matrices, group))
+    :narrow(Lanes<1>.factor(matrices, group, edit workspace.narrow))
   } else {
-    :wide(Lanes<lane_count>.factor(matrices, group))
+    :wide(Lanes<lane_count>.factor(matrices, group, edit workspace.wide))
   }
 }
 
 // Answers each system of the group that the block was made from.
-pub fn Block.solve(self, right_sides: [List<F64>], group: Group, edit answers: [Answer]) {
-  solved = match self {
-    :wide(lanes) => lanes.solve(right_sides, group)
-    :narrow(lanes) => lanes.solve(right_sides, group)
-    :careful(careful) => [careful.solve(right_sides[group[0]])]
+pub fn Block.solve(
+  self,
+  right_sides: [List<F64>],
+  group: Group,
+  edit workspace: Workspace,
+  edit answers: [Answer],
+) {
+  match self {
+    :wide(lanes) => lanes.solve(right_sides, group, edit workspace.wide, edit answers)
+    :narrow(lanes) => lanes.solve(right_sides, group, edit workspace.narrow, edit answers)
+    :careful(careful) => answers[group[0]] = careful.solve(right_sides[group[0]])
   }
-
-  for lane, each_answer in take solved { answers[group[lane]] = each_answer }
 }
 
 pub type Lanes<n> { factors: LaneFactors<n>, rerouted: List<Rerouted> }
@@ -42,16 +48,18 @@ type LaneFactors<n> = open(Chains<n>) | ring(Rings<n>)
 // The system in a lane. Spare lanes repeat the last one, so that no lane is special.
 fn seated(group: Group, lane: Size) -> Size { group[min(lane, group.size - 1)] }
 
-fn Lanes.factor(matrices: [Matrix], group: Group) -> Lanes<n> {
+fn Lanes.factor(matrices: [Matrix], group: Group, edit scratch: Scratch<n>) -> Lanes<n> {
   lower: [[F64]; n] = per_lane(lane => matrices[seated(group, lane)].lower[..])
   diagonal: [[F64]; n] = per_lane(lane => matrices[seated(group, lane)].diagonal[..])
   upper: [[F64]; n] = per_lane(lane => matrices[seated(group, lane)].upper[..])
 
+  scratch.make_room(diagonal[0].size)
   if matrices[group[0]].is_ring {
-    (rings, is_sound) = Rings<n>.factor(lower, diagonal, upper)
+    (rings, is_sound) = Rings<n>.factor(lower, diagonal, upper, edit scratch)
     Lanes { factors: :ring(rings), rerouted: reroute(matrices, group, is_sound) }
   } else {
-    (chains, health) = Chains<n>.factor(lower, diagonal, upper)
+    chains = Chains<n>.factor(lower, diagonal, upper)
+    health = chains.health(edit scratch.ratios[..diagonal[0].size])
     Lanes { factors: :open(chains), rerouted: reroute(matrices, group, health.is_sound) }
   }
 }
@@ -67,30 +75,38 @@ fn reroute(matrices: [Matrix], group: Group, is_sound: [Bool]) -> List<Rerouted>
   rerouted
 }
 
-fn Lanes.solve(self, right_sides: [List<F64>], group: Group) -> List<Answer> {
+fn Lanes.solve(
+  self,
+  right_sides: [List<F64>],
+  group: Group,
+  edit scratch: Scratch<n>,
+  edit answers: [Answer],
+) {
   sides: [[F64]; n] = per_lane(lane => right_sides[seated(group, lane)][..])
-  attempt = match @factors {
-    :open(chains) => chains.solve(sides)
-    :ring(rings) => rings.solve(sides)
+  scratch.make_room(sides[0].size)
+  leftover = match @factors {
+    :open(chains) => chains.solve(sides, edit scratch)
+    :ring(rings) => rings.solve(sides, edit scratch)
   }
 
-  List.filled_by(group.size, lane => {
-    right_side = sides[lane]
-    if @rerouted.first_where(each => each.lane == lane) is some(rerouted) {
-      return rerouted.careful.solve(right_side)
+  var xs = [List<F64>(); n]
+  for lane, side in sides { xs[lane] = List.filled(side.size, 0.0) }
+  deinterleave(scratch.x[..sides[0].size], edit xs)
+  for lane, system in group {
+    answers[system] = if @rerouted.first_where(each => each.lane == lane) is some(rerouted) {
+      rerouted.careful.solve(sides[lane])
+    } else if leftover.is_small[lane] {
+      :solved(Solution { x: xs[lane].take(), residual: leftover.residual[lane], method: :lanes })
+    } else {
+      // The factors were sound, so it's probably this right side that's troublesome.
+      Careful.factor(@matrix(lane, sides[lane].size)).solve(sides[lane])
     }
+  }
+}
 
-    // The factors were sound, so it's probably this right side that's troublesome.
-    if not attempt.leftover.is_small[lane] {
-      matrix = match @factors {
-        :open(chains) => chains.matrix(lane, right_side.size)
-        :ring(rings) => rings.matrix(lane)
-      }
-
-      return Careful.factor(matrix).solve(right_side)
-    }
-
-    x = lane_of(attempt.x[..right_side.size], lane)
-    :solved(Solution { x, residual: attempt.leftover.residual[lane], method: :lanes })
-  })
+fn Lanes.matrix(self, lane: Size, size: Size) -> Matrix {
+  match @factors {
+    :open(chains) => chains.matrix(lane, size)
+    :ring(rings) => rings.matrix(lane)
+  }
 }

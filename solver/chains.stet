@@ -4,7 +4,7 @@
 // fills with NaNs, and is found out afterward.
 
 import ./answer { tolerance }
-import ./interleave { interleave, lane_of }
+import ./interleave { interleave, interleaved, lane_of }
 import ./matrix { Matrix }
 
 // A pivot is dangerously small if clearing the entry below it changes the next row by more than
@@ -15,18 +15,21 @@ pub const max_growth = 64.0
 // careful solver. With `max_growth`, rounding leaves a singular matrix's condition above 1e13.
 pub const max_condition = 1e12
 
-// A shorter system is padded with the equation `x = 0`, which its own equations don't mention.
-// `inverse` holds 1 over each pivot. The rest of the factors are products of it with the matrix,
-// which has to be kept anyway to measure the leftover errors.
+// A shorter system is padded with equations that each set one unknown to its right side.
+//
+// The factors are the pivots, and their quotients with `lower` and `upper`. Measuring the leftover
+// errors takes the diagonal too, but that can nearly always be worked back from the pivots,
+// exactly. `diagonal` is then empty, which leaves a quarter less for each solve to fetch from
+// memory.
 pub type Chains<n> {
   lower: List<[F64; n]>,
-  diagonal: List<[F64; n]>,
+  pivots: List<[F64; n]>,
   upper: List<[F64; n]>,
-  inverse: List<[F64; n]>,
+  diagonal: List<[F64; n]>,
 }
-  where lower.size == diagonal.size
-    and upper.size == diagonal.size
-    and inverse.size == diagonal.size
+  where lower.size == pivots.size
+    and upper.size == pivots.size
+    and (diagonal.size == 0 or diagonal.size == pivots.size)
 
 // What factoring found out about each lane. `bounds[i]` is at least how much a relative change to
 // the equations can be magnified in unknown i, and `condition` is the largest of those.
@@ -35,61 +38,97 @@ pub data Health<n> { is_sound: [Bool; n], condition: [F64; n], bounds: List<[F64
 // For each lane, the largest error in an equation, and whether they were all within the tolerance.
 pub data Leftover<n> { residual: [F64; n], is_small: [Bool; n] }
 
-// The unknowns, interleaved and padded. They mean nothing in a lane whose leftover isn't small.
-pub data Attempt<n> { x: List<[F64; n]>, leftover: Leftover<n> }
+// The rows that a solve works in. One block after another uses them, so they stay in the cache.
+// `ratios` holds each entry of `upper` over its pivot.
+pub data Scratch<n> {
+  right_side: List<[F64; n]> = [],
+  x: List<[F64; n]> = [],
+  ratios: List<[F64; n]> = [],
+}
 
-// Each list has a number for every equation, and the first lane's are the longest. The first of
-// `lower` and the last of `upper` are left out.
-pub fn Chains.factor(
-  lower: [[F64]; n],
-  diagonal: [[F64]; n],
-  upper: [[F64]; n],
-) -> (Chains<n>, Health<n>) {
-  size = diagonal[0].size
-  var lower_rows = interleave(lower, size, 0.0), upper_rows = interleave(upper, size, 0.0)
-  for lane, own in diagonal {
-    if own.is_empty() { continue }
-    lower_rows[0][lane] = 0.0
-    upper_rows[own.size - 1][lane] = 0.0
-  }
+pub fn Scratch.make_room(edit self, size: Size) {
+  if size <= @x.size { return }
+  @right_side = List.filled(size, [0.0; n])
+  @x = List.filled(size, [0.0; n])
+  @ratios = List.filled(size, [0.0; n])
+}
 
+// Each list has a number for every equation, and the lanes come longest first. The first of `lower`
+// and the last of `upper` multiply an unknown outside the chain, which only a ring has.
+pub fn Chains.factor(lower: [[F64]; n], diagonal: [[F64]; n], upper: [[F64]; n]) -> Chains<n> {
   var chains = Chains {
-    lower: lower_rows,
-    diagonal: interleave(diagonal, size, 1.0),
-    upper: upper_rows,
-    inverse: List.filled(size, [0.0; n]),
+    lower: interleaved(lower, 0.0),
+    pivots: interleaved(diagonal, 1.0),
+    upper: interleaved(upper, 0.0),
+    diagonal: [],
   }
 
-  health = chains.eliminate()
-  (chains, health)
+  if not eliminate(chains.lower, edit chains.pivots, chains.upper) {
+    chains.diagonal = interleaved(diagonal, 1.0)
+  }
+
+  chains
+}
+
+// Turns the diagonal into the pivots, and returns whether all of it can be worked back from them.
+// It can if no pivot is larger than its diagonal entry, apart from a rare tie in rounding.
+simd fn eliminate<n>(lower: [[F64; n]], edit pivots: [[F64; n]], upper: [[F64; n]]) -> Bool {
+  require lower.size == pivots.size, upper.size == pivots.size
+
+  var ratio = [0.0; n], losses = [0.0; n]
+  for i in 0..pivots.size {
+    (below, diagonal, above) = (lower[i], pivots[i], upper[i])
+    var pivot = [0.0; n]
+    for k in 0..n {
+      pivot[k] = (-below[k]).mul_add(ratio[k], diagonal[k])
+      losses[k] = if below[k].mul_add(ratio[k], pivot[k]) == diagonal[k] { losses[k] } else { 1.0 }
+      ratio[k] = above[k] * (1.0 / pivot[k])
+    }
+
+    pivots[i] = pivot
+  }
+
+  losses.all(loss => loss == 0.0)
+}
+
+// Row i of the diagonal, given the ratios of the row before.
+inline fn Chains.diagonal_at(self, i: Size, ratio: [F64; n]) -> [F64; n] {
+  require i < @pivots.size
+
+  if not @diagonal.is_empty() { return @diagonal[i] }
+  var diagonal = [0.0; n]
+  for k in 0..n { diagonal[k] = @lower[i][k].mul_add(ratio[k], @pivots[i][k]) }
+  diagonal
 }
 
 // The bounds come from solving with the magnitudes of the factors, so that nothing can cancel.
-simd fn Chains.eliminate(edit self) -> Health<n> {
-  var bounds = List.filled(@diagonal.size, [0.0; n])
+pub simd fn Chains.health(self, edit ratios: [[F64; n]]) -> Health<n> {
+  require ratios.size == @pivots.size
+
+  var bounds = List.filled(@pivots.size, [0.0; n])
   var ratio = [0.0; n], bound = [0.0; n], excess = [0.0; n]
-  for i in 0..@diagonal.size {
-    (lower, diagonal, upper) = (@lower[i], @diagonal[i], @upper[i])
-    var inverse = [0.0; n]
+  for i in 0..@pivots.size {
+    (lower, diagonal, upper) = (@lower[i], @diagonal_at(i, ratio), @upper[i])
     for k in 0..n {
       change = lower[k] * ratio[k]
-      inverse[k] = 1.0 / (diagonal[k] - change)
-      ratio[k] = upper[k] * inverse[k]
+      inverse = 1.0 / @pivots[i][k]
+      ratio[k] = upper[k] * inverse
 
       weight = lower[k].abs() + diagonal[k].abs() + upper[k].abs()
       excess[k] = larger(change.abs() * (1.0 / max_growth) - weight, excess[k])
-      bound[k] = (weight + change.abs() + lower[k].abs() * bound[k]) * inverse[k].abs()
+      bound[k] = (weight + change.abs() + lower[k].abs() * bound[k]) * inverse.abs()
     }
 
-    @inverse[i] = inverse
+    ratios[i] = ratio
     bounds[i] = bound
   }
 
-  var condition = [0.0; n]
-  bound = [0.0; n]
-  for i in reverse 0..@diagonal.size {
+  // A row of padding has a bound of 1. Starting from that treats the longest lane like the others.
+  var condition = [1.0; n]
+  bound = [1.0; n]
+  for i in reverse 0..@pivots.size {
     for k in 0..n {
-      bound[k] = bounds[i][k] + (@upper[i][k] * @inverse[i][k]).abs() * bound[k]
+      bound[k] = bounds[i][k] + ratios[i][k].abs() * bound[k]
       condition[k] = larger(bound[k], condition[k])
     }
 
@@ -105,51 +144,49 @@ simd fn Chains.eliminate(edit self) -> Health<n> {
   Health { is_sound, condition, bounds }
 }
 
-pub fn Chains.solve(self, right_sides: [[F64]; n]) -> Attempt<n> {
-  right_side = interleave(right_sides, @diagonal.size, 0.0)
-  var x = List.filled(right_side.size, [0.0; n])
-  largest = @substitute(right_side, edit x)
-  leftover = @leftover(right_side, x, largest)
-  Attempt { x, leftover }
+// Leaves the unknowns in `scratch.x`. They mean nothing in a lane whose leftover isn't small.
+pub fn Chains.solve(self, right_sides: [[F64]; n], edit scratch: Scratch<n>) -> Leftover<n> {
+  edit right_side = scratch.right_side[..@pivots.size]
+  edit x = scratch.x[..@pivots.size]
+  edit ratios = scratch.ratios[..@pivots.size]
+  interleave(right_sides, 0.0, edit right_side)
+  largest = @substitute(right_side, [0.0; n], 0.0, edit x, edit ratios)
+  @leftover(right_side, [0.0; n], x, ratios, largest)
 }
 
-// Writes the unknowns to x, and returns the magnitude of each lane's largest.
-pub simd fn Chains.substitute(self, right_side: [[F64; n]], edit x: [[F64; n]]) -> [F64; n] {
-  @sweep(right_side, edit x, unknown => unknown)
-}
-
-// The same, for unknowns that start near 1 and fade along the chain. They'd end up as subnormal
-// numbers, whose arithmetic is tens of times slower, so they're dropped once they can't matter.
-pub simd fn Chains.substitute_fading(self, right_side: [[F64; n]], edit x: [[F64; n]]) -> [F64; n] {
-  @sweep(right_side, edit x, unknown => if unknown.abs() < 1e-100 { 0.0 } else { unknown })
-}
-
-inline fn Chains.sweep(
+// Works out the unknowns, given the one that's `outside` both ends of the chain. Returns the
+// magnitude of each lane's largest, counting that one. Any that are smaller than `floor` become 0.
+pub simd fn Chains.substitute(
   self,
   right_side: [[F64; n]],
+  outside: [F64; n],
+  floor: F64,
   edit x: [[F64; n]],
-  kept: fn(F64) -> F64,
+  edit ratios: [[F64; n]],
 ) -> [F64; n] {
-  require right_side.size == @diagonal.size, x.size == @diagonal.size
+  require right_side.size == @pivots.size, x.size == @pivots.size, ratios.size == @pivots.size
 
-  // The parentheses leave one product and one subtraction that have to wait for the row before.
-  var last = [0.0; n]
+  // Only the `mul_add` has to wait for the row before.
+  var last = outside
   for i, wanted in right_side {
-    // The later passes read these, and it's quicker to wait for all four lists at once.
-    @upper.prefetch(i)
-    @diagonal.prefetch(i)
+    (lower, pivot, upper) = (@lower[i], @pivots[i], @upper[i])
+    var ratio = [0.0; n]
     for k in 0..n {
-      last[k] = kept(wanted[k] * @inverse[i][k] - (@lower[i][k] * @inverse[i][k]) * last[k])
+      inverse = 1.0 / pivot[k]
+      ratio[k] = upper[k] * inverse
+      last[k] = dropped((-(lower[k] * inverse)).mul_add(last[k], wanted[k] * inverse), floor)
     }
 
     x[i] = last
+    ratios[i] = ratio
   }
 
   var largest = [0.0; n]
-  last = [0.0; n]
+  for k in 0..n { largest[k] = outside[k].abs() }
+  last = outside
   for i in reverse 0..x.size {
     for k in 0..n {
-      last[k] = kept(x[i][k] - (@upper[i][k] * @inverse[i][k]) * last[k])
+      last[k] = dropped((-ratios[i][k]).mul_add(last[k], x[i][k]), floor)
       largest[k] = larger(last[k].abs(), largest[k])
     }
 
@@ -159,21 +196,27 @@ inline fn Chains.sweep(
   largest
 }
 
+inline fn dropped(unknown: F64, floor: F64) -> F64 {
+  if unknown.abs() < floor { 0.0 } else { unknown }
+}
+
 // Puts the unknowns back into the equations.
 pub simd fn Chains.leftover(
   self,
   right_side: [[F64; n]],
+  outside: [F64; n],
   x: [[F64; n]],
+  ratios: [[F64; n]],
   largest: [F64; n],
 ) -> Leftover<n> {
-  require right_side.size == @diagonal.size, x.size == @diagonal.size
+  require right_side.size == @pivots.size, x.size == @pivots.size, ratios.size == @pivots.size
 
-  var residual = [0.0; n], misses = [0.0; n], before = [0.0; n]
+  var residual = [0.0; n], misses = [0.0; n], before = outside, ratio = [0.0; n]
   for i, here in x {
-    after = if i + 1 < x.size { x[i + 1] } else { [0.0; n] }
-    (lower, diagonal, upper) = (@lower[i], @diagonal[i], @upper[i])
+    after = if i + 1 < x.size { x[i + 1] } else { outside }
+    (lower, diagonal, upper) = (@lower[i], @diagonal_at(i, ratio), @upper[i])
     for k in 0..n {
-      left_side = lower[k] * before[k] + diagonal[k] * here[k] + upper[k] * after[k]
+      left_side = upper[k].mul_add(after[k], lower[k].mul_add(before[k], diagonal[k] * here[k]))
       error = (right_side[i][k] - left_side).abs()
       weight = lower[k].abs() + diagonal[k].abs() + upper[k].abs()
       residual[k] = larger(error, residual[k])
@@ -181,6 +224,7 @@ pub simd fn Chains.leftover(
     }
 
     before = here
+    ratio = ratios[i]
   }
 
   var is_small = [false; n]
@@ -188,14 +232,22 @@ pub simd fn Chains.leftover(
   Leftover { residual, is_small }
 }
 
-// Returns the matrix that's in a lane, which has `size` equations.
+// Returns the open matrix that's in a lane, which has `size` equations.
 pub fn Chains.matrix(self, lane: Size, size: Size) -> Matrix {
-  Matrix.of_rows(
-    lane_of(@lower[..size], lane),
-    lane_of(@diagonal[..size], lane),
-    lane_of(@upper[..size], lane),
-    is_ring: false,
-  )
+  (lower, diagonal, upper) = @diagonals(lane, size)
+  Matrix.of_rows(lower, diagonal, upper, is_ring: false)
+}
+
+// Returns the three diagonals that are in a lane, which has `size` equations.
+pub fn Chains.diagonals(self, lane: Size, size: Size) -> (List<F64>, List<F64>, List<F64>) {
+  var ratio = [0.0; n]
+  diagonal = List.filled_by(size, i => {
+    entry = @diagonal_at(i, ratio)[lane]
+    ratio[lane] = @upper[i][lane] * (1.0 / @pivots[i][lane])
+    entry
+  })
+
+  (lane_of(@lower[..size], lane), diagonal, lane_of(@upper[..size], lane))
 }
 
 // This subtracts, so that an infinite error fails even when the allowance is infinite too.

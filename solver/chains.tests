@@ -1,19 +1,20 @@
 fn factor_one(lower: [F64], diagonal: [F64], upper: [F64]) -> (Chains<1>, Health<1>) {
-  Chains<1>.factor([lower], [diagonal], [upper])
+  chains = Chains<1>.factor([lower], [diagonal], [upper])
+  var ratios = List.filled(diagonal.size, [0.0])
+  (chains, chains.health(edit ratios))
 }
 
 test "two systems of different lengths are solved side by side" {
-  (ones, twos) = ([1.0; 3], [2.0; 3])
-  (chains, health) =
-    Chains<2>.factor([ones[..], ones[..1]], [twos[..], twos[..1]], [ones[..], ones[..1]])
-  expect health.is_sound == [true, true]
+  (lower, twos, upper) = ([0.0, 1.0, 1.0], [2.0; 3], [1.0, 1.0, 0.0])
+  chains = Chains<2>.factor([lower[..], lower[..1]], [twos[..], twos[..1]], [upper[..], upper[2..]])
+  var x = [[0.0; 2]; 3], ratios = [[0.0; 2]; 3]
+  expect chains.health(edit ratios).is_sound == [true, true]
 
   right_side = [[4.0, 10.0], [8.0, 0.0], [8.0, 0.0]]
-  var x = [[0.0; 2]; 3]
-  largest = chains.substitute(right_side, edit x)
+  largest = chains.substitute(right_side, [0.0; 2], 0.0, edit x, edit ratios)
   for i, expected in [1.0, 2.0, 3.0] { expect x[i][0].is_near(expected, 1e-14) }
   expect x.map(row => row[1]) == [5.0, 0.0, 0.0]
-  expect chains.leftover(right_side, x, largest).is_small == [true, true]
+  expect chains.leftover(right_side, [0.0; 2], x, ratios, largest).is_small == [true, true]
 }
 
 test "a lane isn't sound if a pivot is small, zero or not a number" {
@@ -30,12 +31,26 @@ test "the condition of the second difference is found" {
 
 test "a wrong unknown shows in the leftover" {
   (chains, _) = factor_one([0.0, 1.0], [2.0, 4.0], [1.0, 0.0])
-  right_side = [[3.0], [5.0]]
-  expect chains.leftover(right_side, [[1.0], [1.0]], [1.0])
+  (right_side, ratios) = ([[3.0], [5.0]], [[0.5], [0.0]])
+  expect chains.leftover(right_side, [0.0], [[1.0], [1.0]], ratios, [1.0])
     == Leftover { residual: [0.0], is_small: [true] }
-  expect chains.leftover(right_side, [[1.0], [1.5]], [1.5])
+  expect chains.leftover(right_side, [0.0], [[1.0], [1.5]], ratios, [1.5])
     == Leftover { residual: [2.0], is_small: [false] }
 
   wrong = each(1.0 + 1e-12, F64.infinity(), F64.nan())
-  expect chains.leftover(right_side, [[1.0], [wrong]], [wrong]).is_small == [false]
+  expect chains.leftover(right_side, [0.0], [[1.0], [wrong]], ratios, [wrong]).is_small == [false]
+}
+
+test "the diagonal comes back exactly, whether or not it had to be kept" (rows: [[F64; 3]]) {
+  lists = List.filled_by(3, k => rows.map(row => if row[k].is_nan() { 1.0 } else { row[k] }))
+  (chains, _) = factor_one(lists[0], lists[1], lists[2])
+  expect chains.diagonals(0, rows.size) == (lists[0], lists[1], lists[2])
+}
+
+test "the diagonal is only kept if the pivots have lost some of it" {
+  (shrinking, _) = factor_one([0.0, 0.3, 0.7], [2.1, 2.3, 2.7], [0.1, 0.9, 0.0])
+  expect shrinking.diagonal.is_empty()
+
+  (growing, _) = factor_one([0.0, 0.3], [0.7, 1e-9], [0.9, 0.0])
+  expect growing.diagonal == [[0.7], [1e-9]]
 }

@@ -7,38 +7,74 @@ pub inline fn per_lane<n, T: Copy>(f: fn(Size) -> T) -> [T; n] {
   all
 }
 
-// Lane k of row i is `sources[k][i]`, or `padding` if that list has ended.
-pub simd fn interleave<n>(sources: [[F64]; n], size: Size, padding: F64) -> List<[F64; n]> {
-  // The lists are scattered in memory, and often end before the processor would fetch ahead itself.
-  // So this asks for the first 2 KB of all of them, a cache line at a time.
-  for at in 0..min(size, 256) by 8 {
+// Sets lane k of row i to `sources[k][i]`, or to `padding` if that list has ended. The lists come
+// longest first.
+pub simd fn interleave<n>(sources: [[F64]; n], padding: F64, edit rows: [[F64; n]]) {
+  require sources[0].size == rows.size
+
+  for at in 0..min(rows.size, 256) by 8 {
     for source in sources { source.prefetch(at) }
   }
 
-  var rows = List.filled(size, [padding; n])
+  tiled = tiled_size(n, sources[n - 1].size)
+  if tiled > 0 {
+    for next in 0..tiled by 8 {
+      at = min(next, tiled - 8)
+      var tile = [[0.0; 8]; 8]
+      for k in 0..n {
+        eight = sources[k][at..at + 8]
+        for i in 0..8 { tile[k][i] = eight[i] }
+      }
 
-  // As far as all the lists reach, four numbers from each of four lists are moved at once.
-  var tiled = if n % 4 == 0 { size } else { 0 }
-  for source in sources { tiled = min(tiled, source.size - source.size % 4) }
-  for quarter in 0..n / 4 {
-    lane = 4 * quarter
-    a = sources[lane][..tiled]
-    b = sources[lane + 1][..tiled]
-    c = sources[lane + 2][..tiled]
-    d = sources[lane + 3][..tiled]
-    for at in 0..tiled - 3 by 4 {
-      tile = transposed([four_at(a, at), four_at(b, at), four_at(c, at), four_at(d, at)])
-      for i in 0..4 {
-        for k in 0..4 { rows[at + i][lane + k] = tile[i][k] }
+      turned = transposed(tile)
+      edit out = rows[at..at + 8]
+      for i in 0..8 {
+        for k in 0..n { out[i][k] = turned[i][k] }
       }
     }
+  }
+
+  for i in tiled..rows.size {
+    for k in 0..n { rows[i][k] = padding }
   }
 
   for lane, source in sources {
     for i in tiled..source.size { rows[i][lane] = source[i] }
   }
+}
 
+pub fn interleaved<n>(sources: [[F64]; n], padding: F64) -> List<[F64; n]> {
+  var rows = List.filled(sources[0].size, [0.0; n])
+  interleave(sources, padding, edit rows)
   rows
+}
+
+// The opposite: fills each list from its lane.
+pub simd fn deinterleave<n>(rows: [[F64; n]], edit lists: [List<F64>; n]) {
+  require lists[0].size == rows.size
+
+  tiled = tiled_size(n, lists[n - 1].size)
+  if tiled > 0 {
+    for next in 0..tiled by 8 {
+      at = min(next, tiled - 8)
+      var tile = [[0.0; 8]; 8]
+      eight_rows = rows[at..at + 8]
+      for i in 0..8 {
+        for k in 0..n { tile[i][k] = eight_rows[i][k] }
+      }
+
+      turned = transposed(tile)
+      for k in 0..n {
+        edit eight = lists[k][at..at + 8]
+        for i in 0..8 { eight[i] = turned[k][i] }
+      }
+    }
+  }
+
+  for lane in 0..n {
+    edit list = lists[lane][..]
+    for i in tiled..list.size { list[i] = rows[i][lane] }
+  }
 }
 
 pub fn lane_of<n>(rows: [[F64; n]], lane: Size) -> List<F64> {
@@ -47,24 +83,50 @@ pub fn lane_of<n>(rows: [[F64; n]], lane: Size) -> List<F64> {
   rows.map(row => row[lane])
 }
 
-inline fn four_at(source: [F64], at: Size) -> [F64; 4] {
-  require at + 4 <= source.size
-
-  var four = [0.0; 4]
-  for k in 0..4 { four[k] = source[at + k] }
-  four
+// As far as all the lists reach, eight numbers from each of eight lists are moved at once. The last
+// of those tiles may overlap the one before.
+inline fn tiled_size(lanes: Size, shortest: Size) -> Size {
+  if lanes == 8 and shortest >= 8 { shortest } else { 0 }
 }
 
-// Each of the eight inner arrays that this makes is one shuffle instruction.
-inline fn transposed(tile: [[F64; 4]; 4]) -> [[F64; 4]; 4] {
-  even_top = [tile[0][0], tile[1][0], tile[0][2], tile[1][2]]
-  odd_top = [tile[0][1], tile[1][1], tile[0][3], tile[1][3]]
-  even_bottom = [tile[2][0], tile[3][0], tile[2][2], tile[3][2]]
-  odd_bottom = [tile[2][1], tile[3][1], tile[2][3], tile[3][3]]
+type Eight = [F64; 8]
+
+// With AVX-512, each call of a helper here is one shuffle instruction.
+inline fn transposed(tile: [Eight; 8]) -> [Eight; 8] { dealt(dealt(paired(tile))) }
+
+inline fn paired(t: [Eight; 8]) -> [Eight; 8] {
   [
-    [even_top[0], even_top[1], even_bottom[0], even_bottom[1]],
-    [odd_top[0], odd_top[1], odd_bottom[0], odd_bottom[1]],
-    [even_top[2], even_top[3], even_bottom[2], even_bottom[3]],
-    [odd_top[2], odd_top[3], odd_bottom[2], odd_bottom[3]],
+    evens(t[0], t[1]),
+    evens(t[2], t[3]),
+    evens(t[4], t[5]),
+    evens(t[6], t[7]),
+    odds(t[0], t[1]),
+    odds(t[2], t[3]),
+    odds(t[4], t[5]),
+    odds(t[6], t[7]),
   ]
+}
+
+inline fn dealt(t: [Eight; 8]) -> [Eight; 8] {
+  [
+    even_pairs(t[0], t[1]),
+    even_pairs(t[2], t[3]),
+    even_pairs(t[4], t[5]),
+    even_pairs(t[6], t[7]),
+    odd_pairs(t[0], t[1]),
+    odd_pairs(t[2], t[3]),
+    odd_pairs(t[4], t[5]),
+    odd_pairs(t[6], t[7]),
+  ]
+}
+
+inline fn evens(a: Eight, b: Eight) -> Eight { [a[0], b[0], a[2], b[2], a[4], b[4], a[6], b[6]] }
+inline fn odds(a: Eight, b: Eight) -> Eight { [a[1], b[1], a[3], b[3], a[5], b[5], a[7], b[7]] }
+
+inline fn even_pairs(a: Eight, b: Eight) -> Eight {
+  [a[0], a[1], a[4], a[5], b[0], b[1], b[4], b[5]]
+}
+
+inline fn odd_pairs(a: Eight, b: Eight) -> Eight {
+  [a[2], a[3], a[6], a[7], b[2], b[3], b[6], b[7]]
 }

@@ -1,123 +1,109 @@
 // Elimination without row swaps, for n rings at once, one in each lane.
 //
 // Cutting the first unknown and its equation out of a ring leaves an open chain. The chain's
-// unknowns are then `y - spike * first`, where y solves the chain as if `first` were 0, and putting
-// that into the first equation gives `first`.
+// unknowns are then `y + spike * first`, where y solves the chain as if `first` were 0, and putting
+// that into the first equation gives `first`. Solving the chain again then gives the rest, which
+// saves keeping the spike.
 
-import ./chains { Attempt, Chains, is_tolerable, larger, max_condition, max_growth }
+import ./chains { Chains, Leftover, Scratch, is_tolerable, larger, max_condition, max_growth }
 import ./interleave { interleave, per_lane }
 import ./matrix { Matrix }
 
-// What was cut out of one ring: the first equation, and what multiplies the first unknown in the
-// chain's first and last equations. `end` is the chain's last row, before any padding.
-data Cut { lower: F64, diagonal: F64, upper: F64, at_start: F64, at_end: F64, end: Size }
+// The equation that was cut out of one ring. `last` is the ring's last row, before any padding.
+data Cut { lower: F64, diagonal: F64, upper: F64, last: Size }
 
 fn Cut.weight(self) -> F64 { @lower.abs() + @diagonal.abs() + @upper.abs() }
 
 // `inverse` is 1 over the first equation's pivot.
-pub type Rings<n> { chains: Chains<n>, cuts: [Cut; n], spike: List<[F64; n]>, inverse: [F64; n] }
+pub type Rings<n> { chains: Chains<n>, cuts: [Cut; n], inverse: [F64; n] }
 
-// Each ring has at least two equations, and the first lane's is the longest. Also returns whether
-// each lane is sound.
+// The spike starts near 1 and fades along the chain. It would end up as subnormal numbers, whose
+// arithmetic is tens of times slower, so it's dropped once it can't matter.
+const spike_floor = 1e-100
+
+// Each ring has at least two equations, and the lanes come longest first. Also returns whether each
+// lane is sound.
 pub fn Rings.factor(
   lower: [[F64]; n],
   diagonal: [[F64]; n],
   upper: [[F64]; n],
+  edit scratch: Scratch<n>,
 ) -> (Rings<n>, [Bool; n]) {
-  (chains, health) = Chains<n>.factor(tails(lower), tails(diagonal), tails(upper))
+  size = diagonal[0].size
+  chains = Chains<n>.factor(tails(lower), tails(diagonal), tails(upper))
   cuts: [Cut; n] = per_lane(k => Cut {
     lower: lower[k][0],
     diagonal: diagonal[k][0],
     upper: upper[k][0],
-    at_start: lower[k][1],
-    at_end: upper[k][upper[k].size - 1],
-    end: upper[k].size - 2,
+    last: diagonal[k].size - 1,
   })
 
-  // The spike solves the chain with the first unknown's column as its right side.
-  var column = List.filled(diagonal[0].size - 1, [0.0; n]), spike = copy column
-  subtract_first_column(edit column, cuts, [-1.0; n])
-  tallest = chains.substitute_fading(column, edit spike)
+  edit right_side = scratch.right_side[..size]
+  edit spike = scratch.x[..size]
+  edit ratios = scratch.ratios[1..size]
+  right_side.fill([0.0; n])
+  pad_with(edit right_side, cuts, [1.0; n])
+  tallest = chains.substitute(right_side[1..], [1.0; n], spike_floor, edit spike[1..], edit ratios)
+  health = chains.health(edit ratios)
 
   var inverse = [0.0; n], is_sound = [false; n]
   for k, cut in cuts {
-    change = cut.upper * spike[0][k] + cut.lower * spike[cut.end][k]
-    inverse[k] = 1.0 / (cut.diagonal - change)
+    change = cut.upper * spike[1][k] + cut.lower * spike[cut.last][k]
+    inverse[k] = 1.0 / (cut.diagonal + change)
 
     // This carries the chain's bounds on to the first unknown, and from there back along the spike.
-    carried = cut.upper.abs() * health.bounds[0][k] + cut.lower.abs() * health.bounds[cut.end][k]
+    (at_start, at_end) = (health.bounds[0][k], health.bounds[cut.last - 1][k])
+    carried = cut.upper.abs() * at_start + cut.lower.abs() * at_end
     bound = (cut.weight() + change.abs() + carried) * inverse[k].abs()
-    condition = health.condition[k] + bound * max(tallest[k], 1.0)
+    condition = health.condition[k] + bound * tallest[k]
     is_sound[k] = health.is_sound[k] and tallest[k] <= max_growth and condition <= max_condition
   }
 
-  (Rings { chains, cuts, spike, inverse }, is_sound)
+  (Rings { chains, cuts, inverse }, is_sound)
 }
 
 fn tails<n>(lists: [[F64]; n]) -> [[F64]; n] { per_lane(k => lists[k][1..]) }
 
-// Takes a multiple of the first unknown's column from the chain's rows.
-fn subtract_first_column<n>(edit rows: [[F64; n]], cuts: [Cut; n], multiples: [F64; n]) {
+// A shorter ring's last equation finds the first unknown in the padding that follows it.
+fn pad_with<n>(edit right_side: [[F64; n]], cuts: [Cut; n], first: [F64; n]) {
   for k, cut in cuts {
-    rows[0][k] -= cut.at_start * multiples[k]
-    rows[cut.end][k] -= cut.at_end * multiples[k]
+    if cut.last + 1 < right_side.size { right_side[cut.last + 1][k] = first[k] }
   }
 }
 
-pub fn Rings.solve(self, right_sides: [[F64]; n]) -> Attempt<n> {
-  var right_side = interleave(right_sides, @spike.size + 1, 0.0)
-  var x = List.filled(right_side.size, [0.0; n])
-  _ = @chains.substitute(right_side[1..], edit x[1..])
+// Leaves the unknowns in `scratch.x`. They mean nothing in a lane whose leftover isn't small.
+pub fn Rings.solve(self, right_sides: [[F64]; n], edit scratch: Scratch<n>) -> Leftover<n> {
+  size = right_sides[0].size
+  edit right_side = scratch.right_side[..size]
+  edit x = scratch.x[..size]
+  edit ratios = scratch.ratios[1..size]
+  interleave(right_sides, 0.0, edit right_side)
+  _ = @chains.substitute(right_side[1..], [0.0; n], 0.0, edit x[1..], edit ratios)
 
   var first = [0.0; n]
   for k, cut in @cuts {
-    neighbors = (cut.upper * @inverse[k]) * x[1][k] + (cut.lower * @inverse[k]) * x[cut.end + 1][k]
+    neighbors = (cut.upper * @inverse[k]) * x[1][k] + (cut.lower * @inverse[k]) * x[cut.last][k]
     first[k] = right_side[0][k] * @inverse[k] - neighbors
   }
 
   x[0] = first
-  largest = subtract_spike(edit x[1..], @spike, first)
+  pad_with(edit right_side, @cuts, first)
+  largest = @chains.substitute(right_side[1..], first, 0.0, edit x[1..], edit ratios)
 
-  // With the first unknown moved to the right side, the chain can check its own equations.
-  subtract_first_column(edit right_side[1..], @cuts, first)
-  var leftover = @chains.leftover(right_side[1..], x[1..], largest)
+  var leftover = @chains.leftover(right_side[1..], first, x[1..], ratios, largest)
   for k, cut in @cuts {
-    left_side = cut.lower * x[cut.end + 1][k] + cut.diagonal * first[k] + cut.upper * x[1][k]
+    left_side = cut.lower * x[cut.last][k] + cut.diagonal * first[k] + cut.upper * x[1][k]
     error = (right_side[0][k] - left_side).abs()
     leftover.residual[k] = larger(error, leftover.residual[k])
     if not is_tolerable(error, cut.weight(), largest[k]) { leftover.is_small[k] = false }
   }
 
-  Attempt { x, leftover }
-}
-
-// Returns the magnitude of each lane's largest unknown, counting the first.
-simd fn subtract_spike<n>(edit x: [[F64; n]], spike: [[F64; n]], first: [F64; n]) -> [F64; n] {
-  require x.size == spike.size
-
-  var largest = [0.0; n]
-  for k in 0..n { largest[k] = first[k].abs() }
-  for i in 0..x.size {
-    var row = x[i]
-    for k in 0..n {
-      row[k] -= spike[i][k] * first[k]
-      largest[k] = larger(row[k].abs(), largest[k])
-    }
-
-    x[i] = row
-  }
-
-  largest
+  leftover
 }
 
 // Returns the matrix that's in a lane.
 pub fn Rings.matrix(self, lane: Size) -> Matrix {
   cut = @cuts[lane]
-  chain = @chains.matrix(lane, cut.end + 1)
-  Matrix.of_rows(
-    [cut.lower, cut.at_start] + chain.lower[1..],
-    [cut.diagonal] + chain.diagonal,
-    [cut.upper] + chain.upper[..cut.end] + [cut.at_end],
-    is_ring: true,
-  )
+  (lower, diagonal, upper) = @chains.diagonals(lane, cut.last)
+  Matrix.of_rows([cut.lower] + lower, [cut.diagonal] + diagonal, [cut.upper] + upper, is_ring: true)
 }
