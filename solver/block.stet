@@ -2,11 +2,20 @@
 
 import ./answer { Answer, Solution }
 import ./careful { Careful }
-import ./chains { Chains, Scratch }
-import ./interleave { deinterleave, per_lane }
+import ./chains { Chains, Leftover, Scratch }
+import ./interleave { deinterleave, interleave, lane_of, per_lane }
 import ./matrix { Matrix }
 import ./plan { Group, fits_a_lane, lane_count }
 import ./rings { Rings }
+
+// Far from a single hot cell, unknowns fade into the subnormal numbers, whose arithmetic is tens of
+// times slower. So the lanes multiply each right side by this power of two, which rounds nothing,
+// and drop any unknown that would be subnormal at its true size.
+const magnification = F64(2.0).powi(256)
+const magnified_floor = magnification * F64.smallest_normal()
+
+// If a solution's largest unknown is at least this, what was dropped is far below its last digit.
+const least_magnified = 1e28 * magnified_floor
 
 pub type Block = wide(Lanes<lane_count>) | narrow(Lanes<1>) | careful(Careful)
 
@@ -83,25 +92,59 @@ fn Lanes.solve(
   edit answers: [Answer],
 ) {
   sides: [[F64]; n] = per_lane(lane => right_sides[seated(group, lane)][..])
-  scratch.make_room(sides[0].size)
-  leftover = match @factors {
-    :open(chains) => chains.solve(sides, edit scratch)
-    :ring(rings) => rings.solve(sides, edit scratch)
-  }
+  leftover = @attempt(sides, magnification, magnified_floor, edit scratch)
 
   var xs = [List<F64>(); n]
   for lane, side in sides { xs[lane] = List.filled(side.size, 0.0) }
-  deinterleave(scratch.x[..sides[0].size], edit xs)
+  deinterleave(scratch.x[..sides[0].size], 1.0 / magnification, edit xs)
   for lane, system in group {
-    answers[system] = if @rerouted.first_where(each => each.lane == lane) is some(rerouted) {
-      rerouted.careful.solve(sides[lane])
-    } else if leftover.is_small[lane] {
-      :solved(Solution { x: xs[lane].take(), residual: leftover.residual[lane], method: :lanes })
+    answers[system] = if @is_settled(leftover, lane) {
+      residual = leftover.residual[lane] * (1.0 / magnification)
+      :solved(Solution { x: xs[lane].take(), residual, method: :lanes })
     } else {
-      // The factors were sound, so it's probably this right side that's troublesome.
-      Careful.factor(@matrix(lane, sides[lane].size)).solve(sides[lane])
+      @solve_again(lane, sides[lane])
     }
   }
+}
+
+// Leaves the unknowns in `scratch.x`, multiplied by `scale`.
+fn Lanes.attempt(
+  self,
+  sides: [[F64]; n],
+  scale: F64,
+  floor: F64,
+  edit scratch: Scratch<n>,
+) -> Leftover<n> {
+  scratch.make_room(sides[0].size)
+  interleave(sides, scale, 0.0, edit scratch.right_side[..sides[0].size])
+  match @factors {
+    :open(chains) => chains.solve(floor, edit scratch)
+    :ring(rings) => rings.solve(floor, edit scratch)
+  }
+}
+
+// Whether a lane's magnified attempt is its answer.
+inline fn Lanes.is_settled(self, leftover: Leftover<n>, lane: Size) -> Bool {
+  largest = leftover.largest[lane]
+  leftover.is_small[lane]
+    and (largest >= least_magnified or largest == 0.0)
+    and not @rerouted.any(each => each.lane == lane)
+}
+
+fn Lanes.solve_again(self, lane: Size, right_side: [F64]) -> Answer {
+  if @rerouted.first_where(each => each.lane == lane) is some(rerouted) {
+    return rerouted.careful.solve(right_side)
+  }
+
+  // The factors were sound, so it's this right side that's troublesome. It may only be too large to
+  // magnify, or too small to drop anything from.
+  matrix = @matrix(lane, right_side.size)
+  var scratch = Scratch<1> {}
+  alone = Lanes<1>.factor([matrix], [0], edit scratch)
+  leftover = alone.attempt([right_side], 1.0, 0.0, edit scratch)
+  if not leftover.is_small[0] { return Careful.factor(matrix).solve(right_side) }
+
+  :solved(Solution { x: lane_of(scratch.x, 0), residual: leftover.residual[0], method: :lanes })
 }
 
 fn Lanes.matrix(self, lane: Size, size: Size) -> Matrix {

@@ -4,7 +4,7 @@
 // fills with NaNs, and is found out afterward.
 
 import ./answer { tolerance }
-import ./interleave { interleave, interleaved, lane_of }
+import ./interleave { interleaved, lane_of }
 import ./matrix { Matrix }
 
 // A pivot is dangerously small if clearing the entry below it changes the next row by more than
@@ -35,8 +35,9 @@ pub type Chains<n> {
 // the equations can be magnified in unknown i, and `condition` is the largest of those.
 pub data Health<n> { is_sound: [Bool; n], condition: [F64; n], bounds: List<[F64; n]> }
 
-// For each lane, the largest error in an equation, and whether they were all within the tolerance.
-pub data Leftover<n> { residual: [F64; n], is_small: [Bool; n] }
+// For each lane, the largest error in an equation, and whether they were all within the tolerance,
+// which is relative to the `largest` unknown.
+pub data Leftover<n> { residual: [F64; n], is_small: [Bool; n], largest: [F64; n] }
 
 // The rows that a solve works in. One block after another uses them, so they stay in the cache.
 // `ratios` holds each entry of `upper` over its pivot.
@@ -144,13 +145,12 @@ pub simd fn Chains.health(self, edit ratios: [[F64; n]]) -> Health<n> {
   Health { is_sound, condition, bounds }
 }
 
-// Leaves the unknowns in `scratch.x`. They mean nothing in a lane whose leftover isn't small.
-pub fn Chains.solve(self, right_sides: [[F64]; n], edit scratch: Scratch<n>) -> Leftover<n> {
-  edit right_side = scratch.right_side[..@pivots.size]
+// Solves for the right sides in `scratch`, and leaves the unknowns there too.
+pub fn Chains.solve(self, floor: F64, edit scratch: Scratch<n>) -> Leftover<n> {
+  right_side = scratch.right_side[..@pivots.size]
   edit x = scratch.x[..@pivots.size]
   edit ratios = scratch.ratios[..@pivots.size]
-  interleave(right_sides, 0.0, edit right_side)
-  largest = @substitute(right_side, [0.0; n], 0.0, edit x, edit ratios)
+  largest = @substitute(right_side, [0.0; n], floor, edit x, edit ratios)
   @leftover(right_side, [0.0; n], x, ratios, largest)
 }
 
@@ -166,7 +166,8 @@ pub simd fn Chains.substitute(
 ) -> [F64; n] {
   require right_side.size == @pivots.size, x.size == @pivots.size, ratios.size == @pivots.size
 
-  // Only the `mul_add` has to wait for the row before.
+  // Each row waits for the `mul_add` of the one before. Dropping takes twice as long again, so
+  // what's carried from row to row is only dropped once in four.
   var last = outside
   for i, wanted in right_side {
     (lower, pivot, upper) = (@lower[i], @pivots[i], @upper[i])
@@ -174,9 +175,10 @@ pub simd fn Chains.substitute(
     for k in 0..n {
       inverse = 1.0 / pivot[k]
       ratio[k] = upper[k] * inverse
-      last[k] = dropped((-(lower[k] * inverse)).mul_add(last[k], wanted[k] * inverse), floor)
+      last[k] = (-(lower[k] * inverse)).mul_add(last[k], wanted[k] * inverse)
     }
 
+    if i % 4 == 0 { last = dropped(last, floor) }
     x[i] = last
     ratios[i] = ratio
   }
@@ -186,18 +188,25 @@ pub simd fn Chains.substitute(
   last = outside
   for i in reverse 0..x.size {
     for k in 0..n {
-      last[k] = dropped((-ratios[i][k]).mul_add(last[k], x[i][k]), floor)
+      last[k] = (-ratios[i][k]).mul_add(last[k], x[i][k])
       largest[k] = larger(last[k].abs(), largest[k])
     }
 
-    x[i] = last
+    kept = dropped(last, floor)
+    x[i] = kept
+    if i % 4 == 0 { last = copy kept }
   }
 
   largest
 }
 
-inline fn dropped(unknown: F64, floor: F64) -> F64 {
-  if unknown.abs() < floor { 0.0 } else { unknown }
+pub inline fn dropped<n>(row: [F64; n], floor: F64) -> [F64; n] {
+  var kept = [0.0; n]
+  for k in 0..n {
+    kept[k] = if row[k].abs() < floor { 0.0 } else { row[k] }
+  }
+
+  kept
 }
 
 // Puts the unknowns back into the equations.
@@ -229,7 +238,7 @@ pub simd fn Chains.leftover(
 
   var is_small = [false; n]
   for k in 0..n { is_small[k] = misses[k] == 0.0 }
-  Leftover { residual, is_small }
+  Leftover { residual, is_small, largest }
 }
 
 // Returns the open matrix that's in a lane, which has `size` equations.

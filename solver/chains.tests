@@ -33,9 +33,9 @@ test "a wrong unknown shows in the leftover" {
   (chains, _) = factor_one([0.0, 1.0], [2.0, 4.0], [1.0, 0.0])
   (right_side, ratios) = ([[3.0], [5.0]], [[0.5], [0.0]])
   expect chains.leftover(right_side, [0.0], [[1.0], [1.0]], ratios, [1.0])
-    == Leftover { residual: [0.0], is_small: [true] }
+    == Leftover { residual: [0.0], is_small: [true], largest: [1.0] }
   expect chains.leftover(right_side, [0.0], [[1.0], [1.5]], ratios, [1.5])
-    == Leftover { residual: [2.0], is_small: [false] }
+    == Leftover { residual: [2.0], is_small: [false], largest: [1.5] }
 
   wrong = each(1.0 + 1e-12, F64.infinity(), F64.nan())
   expect chains.leftover(right_side, [0.0], [[1.0], [wrong]], ratios, [wrong]).is_small == [false]

@@ -7,9 +7,9 @@ pub inline fn per_lane<n, T: Copy>(f: fn(Size) -> T) -> [T; n] {
   all
 }
 
-// Sets lane k of row i to `sources[k][i]`, or to `padding` if that list has ended. The lists come
-// longest first.
-pub simd fn interleave<n>(sources: [[F64]; n], padding: F64, edit rows: [[F64; n]]) {
+// Sets lane k of row i to `scale * sources[k][i]`, or to `padding` if that list has ended. The
+// lists come longest first.
+pub simd fn interleave<n>(sources: [[F64]; n], scale: F64, padding: F64, edit rows: [[F64; n]]) {
   require sources[0].size == rows.size
 
   for at in 0..min(rows.size, 256) by 8 {
@@ -29,7 +29,7 @@ pub simd fn interleave<n>(sources: [[F64]; n], padding: F64, edit rows: [[F64; n
       turned = transposed(tile)
       edit out = rows[at..at + 8]
       for i in 0..8 {
-        for k in 0..n { out[i][k] = turned[i][k] }
+        for k in 0..n { out[i][k] = scale * turned[i][k] }
       }
     }
   }
@@ -39,18 +39,18 @@ pub simd fn interleave<n>(sources: [[F64]; n], padding: F64, edit rows: [[F64; n
   }
 
   for lane, source in sources {
-    for i in tiled..source.size { rows[i][lane] = source[i] }
+    for i in tiled..source.size { rows[i][lane] = scale * source[i] }
   }
 }
 
 pub fn interleaved<n>(sources: [[F64]; n], padding: F64) -> List<[F64; n]> {
   var rows = List.filled(sources[0].size, [0.0; n])
-  interleave(sources, padding, edit rows)
+  interleave(sources, 1.0, padding, edit rows)
   rows
 }
 
-// The opposite: fills each list from its lane.
-pub simd fn deinterleave<n>(rows: [[F64; n]], edit lists: [List<F64>; n]) {
+// The opposite: fills each list from its lane, times `scale`.
+pub simd fn deinterleave<n>(rows: [[F64; n]], scale: F64, edit lists: [List<F64>; n]) {
   require lists[0].size == rows.size
 
   tiled = tiled_size(n, lists[n - 1].size)
@@ -60,7 +60,7 @@ pub simd fn deinterleave<n>(rows: [[F64; n]], edit lists: [List<F64>; n]) {
       var tile = [[0.0; 8]; 8]
       eight_rows = rows[at..at + 8]
       for i in 0..8 {
-        for k in 0..n { tile[i][k] = eight_rows[i][k] }
+        for k in 0..n { tile[i][k] = scale * eight_rows[i][k] }
       }
 
       turned = transposed(tile)
@@ -73,7 +73,7 @@ pub simd fn deinterleave<n>(rows: [[F64; n]], edit lists: [List<F64>; n]) {
 
   for lane in 0..n {
     edit list = lists[lane][..]
-    for i in tiled..list.size { list[i] = rows[i][lane] }
+    for i in tiled..list.size { list[i] = scale * rows[i][lane] }
   }
 }
 

@@ -5,8 +5,10 @@
 // that into the first equation gives `first`. Solving the chain again then gives the rest, which
 // saves keeping the spike.
 
-import ./chains { Chains, Leftover, Scratch, is_tolerable, larger, max_condition, max_growth }
-import ./interleave { interleave, per_lane }
+import ./chains {
+  Chains, Leftover, Scratch, dropped, is_tolerable, larger, max_condition, max_growth,
+}
+import ./interleave { per_lane }
 import ./matrix { Matrix }
 
 // The equation that was cut out of one ring. `last` is the ring's last row, before any padding.
@@ -71,14 +73,13 @@ fn pad_with<n>(edit right_side: [[F64; n]], cuts: [Cut; n], first: [F64; n]) {
   }
 }
 
-// Leaves the unknowns in `scratch.x`. They mean nothing in a lane whose leftover isn't small.
-pub fn Rings.solve(self, right_sides: [[F64]; n], edit scratch: Scratch<n>) -> Leftover<n> {
-  size = right_sides[0].size
+// Solves for the right sides in `scratch`, and leaves the unknowns there too.
+pub fn Rings.solve(self, floor: F64, edit scratch: Scratch<n>) -> Leftover<n> {
+  size = @cuts[0].last + 1
   edit right_side = scratch.right_side[..size]
   edit x = scratch.x[..size]
   edit ratios = scratch.ratios[1..size]
-  interleave(right_sides, 0.0, edit right_side)
-  _ = @chains.substitute(right_side[1..], [0.0; n], 0.0, edit x[1..], edit ratios)
+  _ = @chains.substitute(right_side[1..], [0.0; n], floor, edit x[1..], edit ratios)
 
   var first = [0.0; n]
   for k, cut in @cuts {
@@ -86,9 +87,10 @@ pub fn Rings.solve(self, right_sides: [[F64]; n], edit scratch: Scratch<n>) -> L
     first[k] = right_side[0][k] * @inverse[k] - neighbors
   }
 
+  first = dropped(first, floor)
   x[0] = first
   pad_with(edit right_side, @cuts, first)
-  largest = @chains.substitute(right_side[1..], first, 0.0, edit x[1..], edit ratios)
+  largest = @chains.substitute(right_side[1..], first, floor, edit x[1..], edit ratios)
 
   var leftover = @chains.leftover(right_side[1..], first, x[1..], ratios, largest)
   for k, cut in @cuts {

@@ -42,6 +42,23 @@ pub fn inverse(matrix: Matrix) -> List<List<F64>>? {
   rows.map(row => copy row[n..])
 }
 
+// The Thomas algorithm, for an open matrix that needs no row swaps and is too long to write out.
+pub fn textbook(matrix: Matrix, right_side: [F64]) -> List<F64> {
+  var pivots = copy matrix.diagonal, x = copy right_side
+  for i in 1..x.size {
+    multiplier = matrix.lower[i] / pivots[i - 1]
+    pivots[i] -= multiplier * matrix.upper[i - 1]
+    x[i] -= multiplier * x[i - 1]
+  }
+
+  for i in reverse 0..x.size {
+    if i + 1 < x.size { x[i] -= matrix.upper[i] * x[i + 1] }
+    x[i] /= pivots[i]
+  }
+
+  x
+}
+
 pub fn largest(numbers: [F64]) -> F64 { numbers.map(number => number.abs()).max() else 0.0 }
 
 fn weight(matrix: Matrix, i: Int) -> F64 {
