@@ -2,7 +2,7 @@
 
 import ./answer { Answer, Solution }
 import ./careful { Careful }
-import ./chains { Chains, Leftover, Scratch }
+import ./chains { Chains, Diagonals, Leftover, Limits, Scratch, Upcoming }
 import ./interleave { deinterleave, interleave, lane_of, per_lane }
 import ./matrix { Matrix }
 import ./plan { Group, fits_a_lane, lane_count }
@@ -16,19 +16,26 @@ const magnified_floor = magnification * F64.smallest_normal()
 
 // If a solution's largest unknown is at least this, what was dropped is far below its last digit.
 const least_magnified = 1e28 * magnified_floor
+const magnified_limits = Limits { floor: magnified_floor, least: least_magnified }
 
 pub type Block = wide(Lanes<lane_count>) | narrow(Lanes<1>) | careful(Careful)
 
 pub data Workspace { wide: Scratch<lane_count> = Scratch {}, narrow: Scratch<1> = Scratch {} }
 
-pub fn Block.factor(matrices: [Matrix], group: Group, edit workspace: Workspace) -> Block {
+// Here and below, the lists of the `next` group are only fetched from memory.
+pub fn Block.factor(
+  matrices: [Matrix],
+  group: Group,
+  next: Group,
+  edit workspace: Workspace,
+) -> Block {
   first = matrices[group[0]]
   if not fits_a_lane(first) {
     :careful(Careful.factor(first))
   } else if group.size == 1 {
-    :narrow(Lanes<1>.factor(matrices, group, edit workspace.narrow))
+    :narrow(Lanes<1>.factor(matrices, group, next, edit workspace.narrow))
   } else {
-    :wide(Lanes<lane_count>.factor(matrices, group, edit workspace.wide))
+    :wide(Lanes<lane_count>.factor(matrices, group, next, edit workspace.wide))
   }
 }
 
@@ -37,12 +44,13 @@ pub fn Block.solve(
   self,
   right_sides: [List<F64>],
   group: Group,
+  next: Group,
   edit workspace: Workspace,
   edit answers: [Answer],
 ) {
   match self {
-    :wide(lanes) => lanes.solve(right_sides, group, edit workspace.wide, edit answers)
-    :narrow(lanes) => lanes.solve(right_sides, group, edit workspace.narrow, edit answers)
+    :wide(lanes) => lanes.solve(right_sides, group, next, edit workspace.wide, edit answers)
+    :narrow(lanes) => lanes.solve(right_sides, group, next, edit workspace.narrow, edit answers)
     :careful(careful) => answers[group[0]] = careful.solve(right_sides[group[0]])
   }
 }
@@ -57,18 +65,33 @@ type LaneFactors<n> = open(Chains<n>) | ring(Rings<n>)
 // The system in a lane. Spare lanes repeat the last one, so that no lane is special.
 fn seated(group: Group, lane: Size) -> Size { group[min(lane, group.size - 1)] }
 
-fn Lanes.factor(matrices: [Matrix], group: Group, edit scratch: Scratch<n>) -> Lanes<n> {
-  lower: [[F64]; n] = per_lane(lane => matrices[seated(group, lane)].lower[..])
-  diagonal: [[F64]; n] = per_lane(lane => matrices[seated(group, lane)].diagonal[..])
-  upper: [[F64]; n] = per_lane(lane => matrices[seated(group, lane)].upper[..])
+inline fn diagonals_of<n>(matrices: [Matrix], group: Group) -> Diagonals<n> {
+  Diagonals {
+    lower: per_lane(lane => matrices[seated(group, lane)].lower[..]),
+    diagonal: per_lane(lane => matrices[seated(group, lane)].diagonal[..]),
+    upper: per_lane(lane => matrices[seated(group, lane)].upper[..]),
+  }
+}
 
-  scratch.make_room(diagonal[0].size)
+inline fn lists_of<n>(lists: [List<F64>], group: Group) -> [[F64]; n] {
+  per_lane(lane => lists[seated(group, lane)][..])
+}
+
+fn Lanes.factor(
+  matrices: [Matrix],
+  group: Group,
+  next: Group,
+  edit scratch: Scratch<n>,
+) -> Lanes<n> {
+  (given, upcoming) = (diagonals_of<n>(matrices, group), diagonals_of<n>(matrices, next))
+  size = given.diagonal[0].size
+  scratch.make_room(size)
   if matrices[group[0]].is_ring {
-    (rings, is_sound) = Rings<n>.factor(lower, diagonal, upper, edit scratch)
+    (rings, is_sound) = Rings<n>.factor(given, upcoming, edit scratch)
     Lanes { factors: :ring(rings), rerouted: reroute(matrices, group, is_sound) }
   } else {
-    chains = Chains<n>.factor(lower, diagonal, upper)
-    health = chains.health(edit scratch.ratios[..diagonal[0].size])
+    chains = Chains<n>.factor(given, upcoming)
+    health = chains.health(edit scratch.ratios[..size])
     Lanes { factors: :open(chains), rerouted: reroute(matrices, group, health.is_sound) }
   }
 }
@@ -88,14 +111,22 @@ fn Lanes.solve(
   self,
   right_sides: [List<F64>],
   group: Group,
+  next: Group,
   edit scratch: Scratch<n>,
   edit answers: [Answer],
 ) {
-  sides: [[F64]; n] = per_lane(lane => right_sides[seated(group, lane)][..])
-  leftover = @attempt(sides, magnification, magnified_floor, edit scratch)
-
+  // The solutions' memory is reserved first, so that it's in the cache by the time it's written.
+  sides = lists_of<n>(right_sides, group)
   var xs = [List<F64>(); n]
-  for lane, side in sides { xs[lane] = List.filled(side.size, 0.0) }
+  for lane, side in sides { xs[lane].reserve_exact(side.size) }
+  upcoming = Upcoming<n> {
+    right_sides: lists_of(right_sides, next),
+    solutions: per_lane(lane => xs[lane][..]),
+  }
+
+  leftover = @attempt(sides, magnification, magnified_limits, upcoming, edit scratch)
+
+  for lane, side in sides { xs[lane].grow_by(side.size, 0.0) }
   deinterleave(scratch.x[..sides[0].size], 1.0 / magnification, edit xs)
   for lane, system in group {
     answers[system] = if @is_settled(leftover, lane) {
@@ -112,22 +143,22 @@ fn Lanes.attempt(
   self,
   sides: [[F64]; n],
   scale: F64,
-  floor: F64,
+  limits: Limits,
+  upcoming: Upcoming<n>,
   edit scratch: Scratch<n>,
 ) -> Leftover<n> {
   scratch.make_room(sides[0].size)
   interleave(sides, scale, 0.0, edit scratch.right_side[..sides[0].size])
   match @factors {
-    :open(chains) => chains.solve(floor, edit scratch)
-    :ring(rings) => rings.solve(floor, edit scratch)
+    :open(chains) => chains.solve(limits, upcoming, edit scratch)
+    :ring(rings) => rings.solve(limits, upcoming, edit scratch)
   }
 }
 
 // Whether a lane's magnified attempt is its answer.
 inline fn Lanes.is_settled(self, leftover: Leftover<n>, lane: Size) -> Bool {
-  largest = leftover.largest[lane]
   leftover.is_small[lane]
-    and (largest >= least_magnified or largest == 0.0)
+    and (leftover.largest[lane] > least_magnified or leftover.residual[lane] == 0.0)
     and not @rerouted.any(each => each.lane == lane)
 }
 
@@ -137,11 +168,16 @@ fn Lanes.solve_again(self, lane: Size, right_side: [F64]) -> Answer {
   }
 
   // The factors were sound, so it's this right side that's troublesome. It may only be too large to
-  // magnify, or too small to drop anything from.
+  // magnify, or too small to drop anything from. The first attempt finds the largest unknown, so
+  // that the second can judge every equation by it.
   matrix = @matrix(lane, right_side.size)
   var scratch = Scratch<1> {}
-  alone = Lanes<1>.factor([matrix], [0], edit scratch)
-  leftover = alone.attempt([right_side], 1.0, 0.0, edit scratch)
+  alone = Lanes<1>.factor([matrix], [0], [0], edit scratch)
+  sides = [right_side]
+  upcoming = Upcoming { right_sides: sides, solutions: sides }
+  var limits = Limits { floor: 0.0, least: 0.0 }
+  limits.least = alone.attempt(sides, 1.0, limits, upcoming, edit scratch).largest[0]
+  leftover = alone.attempt(sides, 1.0, limits, upcoming, edit scratch)
   if not leftover.is_small[0] { return Careful.factor(matrix).solve(right_side) }
 
   :solved(Solution { x: lane_of(scratch.x, 0), residual: leftover.residual[0], method: :lanes })

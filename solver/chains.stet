@@ -4,7 +4,7 @@
 // fills with NaNs, and is found out afterward.
 
 import ./answer { tolerance }
-import ./interleave { interleaved, lane_of }
+import ./interleave { interleaved, lane_of, prefetch_for_row }
 import ./matrix { Matrix }
 
 // A pivot is dangerously small if clearing the entry below it changes the next row by more than
@@ -39,6 +39,15 @@ pub data Health<n> { is_sound: [Bool; n], condition: [F64; n], bounds: List<[F64
 // which is relative to the `largest` unknown.
 pub data Leftover<n> { residual: [F64; n], is_small: [Bool; n], largest: [F64; n] }
 
+// An unknown that's smaller than `floor` becomes 0. The largest is taken to be at least `least`.
+pub data Limits { floor: F64, least: F64 }
+
+// A list for each lane and each diagonal, with a number for every equation.
+pub data Diagonals<n> { lower: [[F64]; n], diagonal: [[F64]; n], upper: [[F64]; n] }
+
+// Lists that will be needed after a solve, and that it fetches from memory as it works.
+pub data Upcoming<n> { right_sides: [[F64]; n], solutions: [[F64]; n] }
+
 // The rows that a solve works in. One block after another uses them, so they stay in the cache.
 // `ratios` holds each entry of `upper` over its pivot.
 pub data Scratch<n> {
@@ -54,18 +63,18 @@ pub fn Scratch.make_room(edit self, size: Size) {
   @ratios = List.filled(size, [0.0; n])
 }
 
-// Each list has a number for every equation, and the lanes come longest first. The first of `lower`
-// and the last of `upper` multiply an unknown outside the chain, which only a ring has.
-pub fn Chains.factor(lower: [[F64]; n], diagonal: [[F64]; n], upper: [[F64]; n]) -> Chains<n> {
+// The lanes come longest first. The first of `lower` and the last of `upper` multiply an unknown
+// outside the chain, which only a ring has. `upcoming` is only fetched from memory.
+pub fn Chains.factor(given: Diagonals<n>, upcoming: Diagonals<n>) -> Chains<n> {
   var chains = Chains {
-    lower: interleaved(lower, 0.0),
-    pivots: interleaved(diagonal, 1.0),
-    upper: interleaved(upper, 0.0),
+    lower: interleaved(given.lower, 0.0),
+    pivots: interleaved(given.diagonal, 1.0),
+    upper: interleaved(given.upper, 0.0),
     diagonal: [],
   }
 
-  if not eliminate(chains.lower, edit chains.pivots, chains.upper) {
-    chains.diagonal = interleaved(diagonal, 1.0)
+  if not eliminate(chains.lower, edit chains.pivots, chains.upper, upcoming) {
+    chains.diagonal = interleaved(given.diagonal, 1.0)
   }
 
   chains
@@ -73,11 +82,19 @@ pub fn Chains.factor(lower: [[F64]; n], diagonal: [[F64]; n], upper: [[F64]; n])
 
 // Turns the diagonal into the pivots, and returns whether all of it can be worked back from them.
 // It can if no pivot is larger than its diagonal entry, apart from a rare tie in rounding.
-simd fn eliminate<n>(lower: [[F64; n]], edit pivots: [[F64; n]], upper: [[F64; n]]) -> Bool {
+simd fn eliminate<n>(
+  lower: [[F64; n]],
+  edit pivots: [[F64; n]],
+  upper: [[F64; n]],
+  upcoming: Diagonals<n>,
+) -> Bool {
   require lower.size == pivots.size, upper.size == pivots.size
 
   var ratio = [0.0; n], losses = [0.0; n]
   for i in 0..pivots.size {
+    prefetch_for_row(upcoming.lower, i)
+    prefetch_for_row(upcoming.diagonal, i)
+    prefetch_for_row(upcoming.upper, i)
     (below, diagonal, above) = (lower[i], pivots[i], upper[i])
     var pivot = [0.0; n]
     for k in 0..n {
@@ -146,99 +163,132 @@ pub simd fn Chains.health(self, edit ratios: [[F64; n]]) -> Health<n> {
 }
 
 // Solves for the right sides in `scratch`, and leaves the unknowns there too.
-pub fn Chains.solve(self, floor: F64, edit scratch: Scratch<n>) -> Leftover<n> {
+pub fn Chains.solve(
+  self,
+  limits: Limits,
+  upcoming: Upcoming<n>,
+  edit scratch: Scratch<n>,
+) -> Leftover<n> {
   right_side = scratch.right_side[..@pivots.size]
   edit x = scratch.x[..@pivots.size]
   edit ratios = scratch.ratios[..@pivots.size]
-  largest = @substitute(right_side, [0.0; n], floor, edit x, edit ratios)
-  @leftover(right_side, [0.0; n], x, ratios, largest)
+  @sweep_down(right_side, [0.0; n], limits.floor, edit x, edit ratios, upcoming.right_sides)
+  @sweep_up_and_check(right_side, [0.0; n], limits, edit x, ratios, upcoming.solutions)
 }
 
-// Works out the unknowns, given the one that's `outside` both ends of the chain. Returns the
-// magnitude of each lane's largest, counting that one. Any that are smaller than `floor` become 0.
-pub simd fn Chains.substitute(
+// The first half of a solve, given the unknown that's `outside` both ends of the chain.
+pub simd fn Chains.sweep_down(
   self,
   right_side: [[F64; n]],
   outside: [F64; n],
   floor: F64,
   edit x: [[F64; n]],
   edit ratios: [[F64; n]],
-) -> [F64; n] {
+  upcoming: [[F64]; n],
+) {
   require right_side.size == @pivots.size, x.size == @pivots.size, ratios.size == @pivots.size
 
-  // Each row waits for the `mul_add` of the one before. Dropping takes twice as long again, so
-  // what's carried from row to row is only dropped once in four.
+  // The division doesn't have to wait for the row before.
   var last = outside
   for i, wanted in right_side {
+    prefetch_for_row(upcoming, i)
     (lower, pivot, upper) = (@lower[i], @pivots[i], @upper[i])
     var ratio = [0.0; n]
     for k in 0..n {
       inverse = 1.0 / pivot[k]
       ratio[k] = upper[k] * inverse
-      last[k] = (-(lower[k] * inverse)).mul_add(last[k], wanted[k] * inverse)
+      last[k] = dropped((-(lower[k] * inverse)).mul_add(last[k], wanted[k] * inverse), floor)
     }
 
-    if i % 4 == 0 { last = dropped(last, floor) }
     x[i] = last
     ratios[i] = ratio
   }
+}
 
-  var largest = [0.0; n]
+// The second half, which leaves the unknowns in x. Returns the magnitude of each lane's largest,
+// counting the one outside.
+pub simd fn sweep_up<n>(
+  outside: [F64; n],
+  floor: F64,
+  edit x: [[F64; n]],
+  ratios: [[F64; n]],
+) -> [F64; n] {
+  require ratios.size == x.size
+
+  var last = outside, largest = [0.0; n]
   for k in 0..n { largest[k] = outside[k].abs() }
-  last = outside
   for i in reverse 0..x.size {
-    for k in 0..n {
-      last[k] = (-ratios[i][k]).mul_add(last[k], x[i][k])
-      largest[k] = larger(last[k].abs(), largest[k])
-    }
-
-    kept = dropped(last, floor)
-    x[i] = kept
-    if i % 4 == 0 { last = copy kept }
+    last = unknown_above(last, x[i], ratios[i], floor)
+    for k in 0..n { largest[k] = larger(last[k].abs(), largest[k]) }
+    x[i] = last
   }
 
   largest
 }
 
-pub inline fn dropped<n>(row: [F64; n], floor: F64) -> [F64; n] {
-  var kept = [0.0; n]
-  for k in 0..n {
-    kept[k] = if row[k].abs() < floor { 0.0 } else { row[k] }
-  }
-
-  kept
-}
-
-// Puts the unknowns back into the equations.
-pub simd fn Chains.leftover(
+// The same, and puts the unknowns back into each equation as soon as it has all three. An equation
+// is judged by the largest unknown so far, which is stricter than the tolerance asks.
+pub simd fn Chains.sweep_up_and_check(
   self,
   right_side: [[F64; n]],
   outside: [F64; n],
-  x: [[F64; n]],
+  limits: Limits,
+  edit x: [[F64; n]],
   ratios: [[F64; n]],
-  largest: [F64; n],
+  upcoming: [[F64]; n],
 ) -> Leftover<n> {
   require right_side.size == @pivots.size, x.size == @pivots.size, ratios.size == @pivots.size
 
-  var residual = [0.0; n], misses = [0.0; n], before = outside, ratio = [0.0; n]
-  for i, here in x {
-    after = if i + 1 < x.size { x[i + 1] } else { outside }
+  var after = outside, here = outside
+  if not x.is_empty() {
+    here = unknown_above(outside, x[x.size - 1], ratios[x.size - 1], limits.floor)
+  }
+
+  var largest = [0.0; n], residual = [0.0; n], misses = [0.0; n]
+  for k in 0..n {
+    largest[k] = larger(here[k].abs(), larger(outside[k].abs(), limits.least))
+  }
+
+  for i in reverse 0..x.size {
+    prefetch_for_row(upcoming, x.size - 1 - i)
+    x[i] = here
+    ratio = if i > 0 { ratios[i - 1] } else { [0.0; n] }
+    before = if i > 0 { unknown_above(here, x[i - 1], ratio, limits.floor) } else { outside }
     (lower, diagonal, upper) = (@lower[i], @diagonal_at(i, ratio), @upper[i])
     for k in 0..n {
       left_side = upper[k].mul_add(after[k], lower[k].mul_add(before[k], diagonal[k] * here[k]))
       error = (right_side[i][k] - left_side).abs()
       weight = lower[k].abs() + diagonal[k].abs() + upper[k].abs()
+      largest[k] = larger(before[k].abs(), largest[k])
       residual[k] = larger(error, residual[k])
       misses[k] = if is_tolerable(error, weight, largest[k]) { misses[k] } else { 1.0 }
     }
 
-    before = here
-    ratio = ratios[i]
+    (after, here) = (here, before)
   }
 
   var is_small = [false; n]
   for k in 0..n { is_small[k] = misses[k] == 0.0 }
   Leftover { residual, is_small, largest }
+}
+
+// `swept` is what the first half left in that unknown's row.
+inline fn unknown_above<n>(
+  below: [F64; n],
+  swept: [F64; n],
+  ratio: [F64; n],
+  floor: F64,
+) -> [F64; n] {
+  var unknown = [0.0; n]
+  for k in 0..n {
+    unknown[k] = dropped((-ratio[k]).mul_add(below[k], swept[k]), floor)
+  }
+
+  unknown
+}
+
+pub inline fn dropped(unknown: F64, floor: F64) -> F64 {
+  if unknown.abs() < floor { 0.0 } else { unknown }
 }
 
 // Returns the open matrix that's in a lane, which has `size` equations.

@@ -1,20 +1,30 @@
+const no_limits = Limits { floor: 0.0, least: 0.0 }
+
 fn factor_one(lower: [F64], diagonal: [F64], upper: [F64]) -> (Chains<1>, Health<1>) {
-  chains = Chains<1>.factor([lower], [diagonal], [upper])
+  given = Diagonals { lower: [lower], diagonal: [diagonal], upper: [upper] }
+  chains = Chains<1>.factor(given, given)
   var ratios = List.filled(diagonal.size, [0.0])
   (chains, chains.health(edit ratios))
 }
 
 test "two systems of different lengths are solved side by side" {
   (lower, twos, upper) = ([0.0, 1.0, 1.0], [2.0; 3], [1.0, 1.0, 0.0])
-  chains = Chains<2>.factor([lower[..], lower[..1]], [twos[..], twos[..1]], [upper[..], upper[2..]])
+  given = Diagonals {
+    lower: [lower[..], lower[..1]],
+    diagonal: [twos[..], twos[..1]],
+    upper: [upper[..], upper[2..]],
+  }
+
+  chains = Chains<2>.factor(given, given)
   var x = [[0.0; 2]; 3], ratios = [[0.0; 2]; 3]
   expect chains.health(edit ratios).is_sound == [true, true]
 
   right_side = [[4.0, 10.0], [8.0, 0.0], [8.0, 0.0]]
-  largest = chains.substitute(right_side, [0.0; 2], 0.0, edit x, edit ratios)
+  chains.sweep_down(right_side, [0.0; 2], 0.0, edit x, edit ratios, given.lower)
+  leftover = chains.sweep_up_and_check(right_side, [0.0; 2], no_limits, edit x, ratios, given.lower)
   for i, expected in [1.0, 2.0, 3.0] { expect x[i][0].is_near(expected, 1e-14) }
   expect x.map(row => row[1]) == [5.0, 0.0, 0.0]
-  expect chains.leftover(right_side, [0.0; 2], x, ratios, largest).is_small == [true, true]
+  expect leftover.is_small == [true, true]
 }
 
 test "a lane isn't sound if a pivot is small, zero or not a number" {
@@ -29,16 +39,27 @@ test "the condition of the second difference is found" {
   expect health.condition[0].is_near(625_000.0, 1000.0)
 }
 
-test "a wrong unknown shows in the leftover" {
+// Checks these unknowns against 2x + y = 3 and x + 4y = 5. With no ratios, the sweep keeps them.
+fn leftover_of(x: F64, y: F64) -> Leftover<1> {
   (chains, _) = factor_one([0.0, 1.0], [2.0, 4.0], [1.0, 0.0])
-  (right_side, ratios) = ([[3.0], [5.0]], [[0.5], [0.0]])
-  expect chains.leftover(right_side, [0.0], [[1.0], [1.0]], ratios, [1.0])
-    == Leftover { residual: [0.0], is_small: [true], largest: [1.0] }
-  expect chains.leftover(right_side, [0.0], [[1.0], [1.5]], ratios, [1.5])
-    == Leftover { residual: [2.0], is_small: [false], largest: [1.5] }
+  var unknowns = [[x], [y]]
+  Chains { ..chains, diagonal: [[2.0], [4.0]] }.sweep_up_and_check(
+    [[3.0], [5.0]],
+    [0.0],
+    no_limits,
+    edit unknowns,
+    [[0.0]; 2],
+    [[x][..]],
+  )
+}
+
+test "a wrong unknown shows in the leftover" {
+  expect leftover_of(1.0, 1.0) == Leftover { residual: [0.0], is_small: [true], largest: [1.0] }
+  expect leftover_of(1.0, 1.5) == Leftover { residual: [2.0], is_small: [false], largest: [1.5] }
 
   wrong = each(1.0 + 1e-12, F64.infinity(), F64.nan())
-  expect chains.leftover(right_side, [0.0], [[1.0], [wrong]], ratios, [wrong]).is_small == [false]
+  expect leftover_of(1.0, wrong).is_small == [false]
+  expect leftover_of(wrong, 1.0).is_small == [false]
 }
 
 test "the diagonal comes back exactly, whether or not it had to be kept" (rows: [[F64; 3]]) {

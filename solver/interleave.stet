@@ -7,14 +7,16 @@ pub inline fn per_lane<n, T: Copy>(f: fn(Size) -> T) -> [T; n] {
   all
 }
 
+// The lists are scattered in memory, and often end before the processor would fetch ahead itself.
+// A loop that calls this for each row asks for all of them, one cache line at a time.
+pub inline fn prefetch_for_row<n>(lists: [[F64]; n], row: Size) {
+  if n > 1 { lists[row % n].prefetch(row) }
+}
+
 // Sets lane k of row i to `scale * sources[k][i]`, or to `padding` if that list has ended. The
 // lists come longest first.
 pub simd fn interleave<n>(sources: [[F64]; n], scale: F64, padding: F64, edit rows: [[F64; n]]) {
   require sources[0].size == rows.size
-
-  for at in 0..min(rows.size, 256) by 8 {
-    for source in sources { source.prefetch(at) }
-  }
 
   tiled = tiled_size(n, sources[n - 1].size)
   if tiled > 0 {

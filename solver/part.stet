@@ -8,9 +8,11 @@ import ./plan { Group }
 // Each block is dropped once it's been used, so its factors never leave the cache.
 pub fn solve_afresh(matrices: [Matrix], right_sides: [List<F64>], edit answers: [Answer]) {
   var workspace = Workspace {}
-  for group in plan.groups(matrices) {
-    factored = Block.factor(matrices, group, edit workspace)
-    factored.solve(right_sides, group, edit workspace, edit answers)
+  groups = plan.groups(matrices)
+  for at, group in groups {
+    next = following(groups, at)
+    factored = Block.factor(matrices, group, next, edit workspace)
+    factored.solve(right_sides, group, next, edit workspace, edit answers)
   }
 }
 
@@ -19,13 +21,19 @@ pub type Part { groups: List<Group>, blocks: List<Block> } where blocks.size == 
 pub fn Part.factor(matrices: [Matrix]) -> Part {
   groups = plan.groups(matrices)
   var workspace = Workspace {}
-  blocks = groups.map(group => Block.factor(matrices, group, edit workspace))
+  blocks = List.filled_by(groups.size, at => {
+    Block.factor(matrices, groups[at], following(groups, at), edit workspace)
+  })
+
   Part { groups, blocks }
 }
 
 pub fn Part.solve(self, right_sides: [List<F64>], edit answers: [Answer]) {
   var workspace = Workspace {}
   for at, factored in @blocks {
-    factored.solve(right_sides, @groups[at], edit workspace, edit answers)
+    factored.solve(right_sides, @groups[at], following(@groups, at), edit workspace, edit answers)
   }
 }
+
+// The group whose lists are worth fetching while this one is solved. The last has only its own.
+fn following(groups: [Group], at: Size) -> read Group { groups[min(at + 1, groups.size - 1)] }

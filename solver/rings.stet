@@ -6,7 +6,8 @@
 // saves keeping the spike.
 
 import ./chains {
-  Chains, Leftover, Scratch, dropped, is_tolerable, larger, max_condition, max_growth,
+  Chains, Diagonals, Leftover, Limits, Scratch, Upcoming, dropped, is_tolerable, larger,
+  max_condition, max_growth, sweep_up,
 }
 import ./interleave { per_lane }
 import ./matrix { Matrix }
@@ -26,13 +27,14 @@ const spike_floor = 1e-100
 // Each ring has at least two equations, and the lanes come longest first. Also returns whether each
 // lane is sound.
 pub fn Rings.factor(
-  lower: [[F64]; n],
-  diagonal: [[F64]; n],
-  upper: [[F64]; n],
+  given: Diagonals<n>,
+  upcoming: Diagonals<n>,
   edit scratch: Scratch<n>,
 ) -> (Rings<n>, [Bool; n]) {
+  Diagonals { lower, diagonal, upper } = given
   size = diagonal[0].size
-  chains = Chains<n>.factor(tails(lower), tails(diagonal), tails(upper))
+  rest = Diagonals { lower: tails(lower), diagonal: tails(diagonal), upper: tails(upper) }
+  chains = Chains<n>.factor(rest, upcoming)
   cuts: [Cut; n] = per_lane(k => Cut {
     lower: lower[k][0],
     diagonal: diagonal[k][0],
@@ -45,7 +47,15 @@ pub fn Rings.factor(
   edit ratios = scratch.ratios[1..size]
   right_side.fill([0.0; n])
   pad_with(edit right_side, cuts, [1.0; n])
-  tallest = chains.substitute(right_side[1..], [1.0; n], spike_floor, edit spike[1..], edit ratios)
+  chains.sweep_down(
+    right_side[1..],
+    [1.0; n],
+    spike_floor,
+    edit spike[1..],
+    edit ratios,
+    upcoming.lower,
+  )
+  tallest = sweep_up([1.0; n], spike_floor, edit spike[1..], ratios)
   health = chains.health(edit ratios)
 
   var inverse = [0.0; n], is_sound = [false; n]
@@ -74,30 +84,56 @@ fn pad_with<n>(edit right_side: [[F64; n]], cuts: [Cut; n], first: [F64; n]) {
 }
 
 // Solves for the right sides in `scratch`, and leaves the unknowns there too.
-pub fn Rings.solve(self, floor: F64, edit scratch: Scratch<n>) -> Leftover<n> {
+pub fn Rings.solve(
+  self,
+  limits: Limits,
+  upcoming: Upcoming<n>,
+  edit scratch: Scratch<n>,
+) -> Leftover<n> {
   size = @cuts[0].last + 1
   edit right_side = scratch.right_side[..size]
   edit x = scratch.x[..size]
   edit ratios = scratch.ratios[1..size]
-  _ = @chains.substitute(right_side[1..], [0.0; n], floor, edit x[1..], edit ratios)
+  @chains.sweep_down(
+    right_side[1..],
+    [0.0; n],
+    limits.floor,
+    edit x[1..],
+    edit ratios,
+    upcoming.right_sides,
+  )
+  _ = sweep_up([0.0; n], limits.floor, edit x[1..], ratios)
 
   var first = [0.0; n]
   for k, cut in @cuts {
     neighbors = (cut.upper * @inverse[k]) * x[1][k] + (cut.lower * @inverse[k]) * x[cut.last][k]
-    first[k] = right_side[0][k] * @inverse[k] - neighbors
+    first[k] = dropped(right_side[0][k] * @inverse[k] - neighbors, limits.floor)
   }
 
-  first = dropped(first, floor)
   x[0] = first
   pad_with(edit right_side, @cuts, first)
-  largest = @chains.substitute(right_side[1..], first, floor, edit x[1..], edit ratios)
+  @chains.sweep_down(
+    right_side[1..],
+    first,
+    limits.floor,
+    edit x[1..],
+    edit ratios,
+    upcoming.right_sides,
+  )
 
-  var leftover = @chains.leftover(right_side[1..], first, x[1..], ratios, largest)
+  var leftover = @chains.sweep_up_and_check(
+    right_side[1..],
+    first,
+    limits,
+    edit x[1..],
+    ratios,
+    upcoming.solutions,
+  )
   for k, cut in @cuts {
     left_side = cut.lower * x[cut.last][k] + cut.diagonal * first[k] + cut.upper * x[1][k]
     error = (right_side[0][k] - left_side).abs()
     leftover.residual[k] = larger(error, leftover.residual[k])
-    if not is_tolerable(error, cut.weight(), largest[k]) { leftover.is_small[k] = false }
+    if not is_tolerable(error, cut.weight(), leftover.largest[k]) { leftover.is_small[k] = false }
   }
 
   leftover

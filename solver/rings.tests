@@ -6,8 +6,13 @@ test "a lane gives back the ring that it was given" {
   long = [1.0; 9]
   var scratch = Scratch<2> {}
   scratch.make_room(9)
-  (rings, is_sound) =
-    Rings<2>.factor([long[..], lower], [long[..], diagonal], [long[..], upper], edit scratch)
+  given = Diagonals {
+    lower: [long[..], lower],
+    diagonal: [long[..], diagonal],
+    upper: [long[..], upper],
+  }
+
+  (rings, is_sound) = Rings<2>.factor(given, given, edit scratch)
   expect is_sound == [false, true]
   expect rings.matrix(1) == Matrix.ring(lower, diagonal, upper)
 }
@@ -16,7 +21,8 @@ test "a long ring's spike has no subnormal numbers, which would slow the factori
   (sides, diagonal) = (List.filled(4000, -1.0), List.filled(4000, 2.2))
   var scratch = Scratch<1> {}
   scratch.make_room(4000)
-  _ = Rings<1>.factor([sides[..]], [diagonal[..]], [sides[..]], edit scratch)
+  given = Diagonals { lower: [sides[..]], diagonal: [diagonal[..]], upper: [sides[..]] }
+  _ = Rings<1>.factor(given, given, edit scratch)
   expect scratch.x[1][0] > 0.1
   expect scratch.x.all(row => row[0] == 0.0 or row[0].abs() >= F64.smallest_normal())
 }
