@@ -90,9 +90,12 @@ fn Lanes.factor(
     (rings, is_sound) = Rings<n>.factor(given, upcoming, edit scratch)
     Lanes { factors: :ring(rings), rerouted: reroute(matrices, group, is_sound) }
   } else {
-    chains = Chains<n>.factor(given, upcoming)
+    (chains, is_dominant) = Chains<n>.factor(given, upcoming)
+    if is_dominant == [true; n] { return Lanes { factors: :open(chains), rerouted: [] } }
+
     health = chains.health(edit scratch.ratios[..size])
-    Lanes { factors: :open(chains), rerouted: reroute(matrices, group, health.is_sound) }
+    is_sound: [Bool; n] = per_lane(lane => is_dominant[lane] or health.is_sound[lane])
+    Lanes { factors: :open(chains), rerouted: reroute(matrices, group, is_sound) }
   }
 }
 

@@ -4,7 +4,7 @@
 // fills with NaNs, and is found out afterward.
 
 import ./answer { tolerance }
-import ./interleave { interleaved, lane_of, prefetch_for_row }
+import ./interleave { interleaved, lane_of, per_lane, prefetch_for_row }
 import ./matrix { Matrix }
 
 // A pivot is dangerously small if clearing the entry below it changes the next row by more than
@@ -14,6 +14,10 @@ pub const max_growth = 64.0
 // A lane has no way to tell a singular matrix from a nearly singular one, so it leaves both to the
 // careful solver. With `max_growth`, rounding leaves a singular matrix's condition above 1e13.
 pub const max_condition = 1e12
+
+// A row is dominant if its diagonal entry has more than this share of its weight. A matrix of such
+// rows has no growth and a condition under 1e10, even as a ring, so it needs no closer look.
+const dominant_share = 0.50001
 
 // A shorter system is padded with equations that each set one unknown to its right side.
 //
@@ -64,8 +68,9 @@ pub fn Scratch.make_room(edit self, size: Size) {
 }
 
 // The lanes come longest first. The first of `lower` and the last of `upper` multiply an unknown
-// outside the chain, which only a ring has. `upcoming` is only fetched from memory.
-pub fn Chains.factor(given: Diagonals<n>, upcoming: Diagonals<n>) -> Chains<n> {
+// outside the chain, which only a ring has. `upcoming` is only fetched from memory. Also returns
+// whether all of each lane's rows are dominant.
+pub fn Chains.factor(given: Diagonals<n>, upcoming: Diagonals<n>) -> (Chains<n>, [Bool; n]) {
   var chains = Chains {
     lower: interleaved(given.lower, 0.0),
     pivots: interleaved(given.diagonal, 1.0),
@@ -73,24 +78,25 @@ pub fn Chains.factor(given: Diagonals<n>, upcoming: Diagonals<n>) -> Chains<n> {
     diagonal: [],
   }
 
-  if not eliminate(chains.lower, edit chains.pivots, chains.upper, upcoming) {
-    chains.diagonal = interleaved(given.diagonal, 1.0)
-  }
-
-  chains
+  found = eliminate(chains.lower, edit chains.pivots, chains.upper, upcoming)
+  if not found.is_reversible { chains.diagonal = interleaved(given.diagonal, 1.0) }
+  (chains, found.is_dominant)
 }
 
-// Turns the diagonal into the pivots, and returns whether all of it can be worked back from them.
-// It can if no pivot is larger than its diagonal entry, apart from a rare tie in rounding.
+// `is_reversible` says whether all of the diagonal can be worked back from the pivots. It can if no
+// pivot is larger than its diagonal entry, apart from a rare tie in rounding.
+data Elimination<n> { is_reversible: Bool, is_dominant: [Bool; n] }
+
+// Turns the diagonal into the pivots.
 simd fn eliminate<n>(
   lower: [[F64; n]],
   edit pivots: [[F64; n]],
   upper: [[F64; n]],
   upcoming: Diagonals<n>,
-) -> Bool {
+) -> Elimination<n> {
   require lower.size == pivots.size, upper.size == pivots.size
 
-  var ratio = [0.0; n], losses = [0.0; n]
+  var ratio = [0.0; n], losses = [0.0; n], misses = [0.0; n]
   for i in 0..pivots.size {
     prefetch_for_row(upcoming.lower, i)
     prefetch_for_row(upcoming.diagonal, i)
@@ -100,13 +106,22 @@ simd fn eliminate<n>(
     for k in 0..n {
       pivot[k] = (-below[k]).mul_add(ratio[k], diagonal[k])
       losses[k] = if below[k].mul_add(ratio[k], pivot[k]) == diagonal[k] { losses[k] } else { 1.0 }
+      misses[k] = if is_dominant(below[k], diagonal[k], above[k]) { misses[k] } else { 1.0 }
       ratio[k] = above[k] * (1.0 / pivot[k])
     }
 
     pivots[i] = pivot
   }
 
-  losses.all(loss => loss == 0.0)
+  Elimination {
+    is_reversible: losses.all(loss => loss == 0.0),
+    is_dominant: per_lane(k => misses[k] == 0.0),
+  }
+}
+
+// This is false if the row's weight is NaN or infinite.
+pub inline fn is_dominant(lower: F64, diagonal: F64, upper: F64) -> Bool {
+  diagonal.abs() > dominant_share * (lower.abs() + diagonal.abs() + upper.abs())
 }
 
 // Row i of the diagonal, given the ratios of the row before.

@@ -1,8 +1,10 @@
+import random
+
 const no_limits = Limits { floor: 0.0, least: 0.0 }
 
 fn factor_one(lower: [F64], diagonal: [F64], upper: [F64]) -> (Chains<1>, Health<1>) {
   given = Diagonals { lower: [lower], diagonal: [diagonal], upper: [upper] }
-  chains = Chains<1>.factor(given, given)
+  (chains, _) = Chains<1>.factor(given, given)
   var ratios = List.filled(diagonal.size, [0.0])
   (chains, chains.health(edit ratios))
 }
@@ -15,7 +17,7 @@ test "two systems of different lengths are solved side by side" {
     upper: [upper[..], upper[2..]],
   }
 
-  chains = Chains<2>.factor(given, given)
+  (chains, _) = Chains<2>.factor(given, given)
   var x = [[0.0; 2]; 3], ratios = [[0.0; 2]; 3]
   expect chains.health(edit ratios).is_sound == [true, true]
 
@@ -74,4 +76,24 @@ test "the diagonal is only kept if the pivots have lost some of it" {
 
   (growing, _) = factor_one([0.0, 0.3], [0.7, 1e-9], [0.9, 0.0])
   expect growing.diagonal == [[0.7], [1e-9]]
+}
+
+test "a lane that's barely dominant would pass the closer look too" (size: u8, seed: u32) {
+  var rng = random.new(seed)
+  links = List.filled_by(2, _ => List.filled_by(size, _ => rng.normal().powi(3)))
+  diagonal = List.filled_by(size, i => {
+    (1.00005 * (links[0][i].abs() + links[1][i].abs())).copysign(rng.normal())
+  })
+
+  given = Diagonals { lower: [links[0][..]], diagonal: [diagonal[..]], upper: [links[1][..]] }
+  expect Chains<1>.factor(given, given).1 == [true]
+
+  (_, health) = factor_one(links[0], diagonal, links[1])
+  expect health.is_sound == [true] and health.condition[0] < 2e5
+}
+
+test "a row isn't dominant if it's only balanced, or its weight isn't finite" {
+  expect is_dominant(-1.0, 2.001, -1.0)
+  expect not is_dominant(-1.0, 2.0, -1.0) and not is_dominant(0.0, 0.0, 0.0)
+  expect not is_dominant(1e308, each(1.5e308, F64.infinity(), F64.nan()), 0.0)
 }

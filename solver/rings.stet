@@ -6,8 +6,8 @@
 // saves keeping the spike.
 
 import ./chains {
-  Chains, Diagonals, Leftover, Limits, Scratch, Upcoming, dropped, is_tolerable, larger,
-  max_condition, max_growth, sweep_up,
+  Chains, Diagonals, Leftover, Limits, Scratch, Upcoming, dropped, is_dominant, is_tolerable,
+  larger, max_condition, max_growth, sweep_up,
 }
 import ./interleave { per_lane }
 import ./matrix { Matrix }
@@ -34,7 +34,7 @@ pub fn Rings.factor(
   Diagonals { lower, diagonal, upper } = given
   size = diagonal[0].size
   rest = Diagonals { lower: tails(lower), diagonal: tails(diagonal), upper: tails(upper) }
-  chains = Chains<n>.factor(rest, upcoming)
+  (chains, is_chain_dominant) = Chains<n>.factor(rest, upcoming)
   cuts: [Cut; n] = per_lane(k => Cut {
     lower: lower[k][0],
     diagonal: diagonal[k][0],
@@ -56,19 +56,26 @@ pub fn Rings.factor(
     upcoming.lower,
   )
   tallest = sweep_up([1.0; n], spike_floor, edit spike[1..], ratios)
-  health = chains.health(edit ratios)
 
-  var inverse = [0.0; n], is_sound = [false; n]
+  var change = [0.0; n], inverse = [0.0; n], is_sound = [false; n]
   for k, cut in cuts {
-    change = cut.upper * spike[1][k] + cut.lower * spike[cut.last][k]
-    inverse[k] = 1.0 / (cut.diagonal + change)
+    change[k] = cut.upper * spike[1][k] + cut.lower * spike[cut.last][k]
+    inverse[k] = 1.0 / (cut.diagonal + change[k])
+    is_sound[k] = is_chain_dominant[k] and is_dominant(cut.lower, cut.diagonal, cut.upper)
+  }
 
-    // This carries the chain's bounds on to the first unknown, and from there back along the spike.
+  if is_sound == [true; n] { return (Rings { chains, cuts, inverse }, is_sound) }
+
+  // This carries the chain's bounds on to the first unknown, and from there back along the spike.
+  health = chains.health(edit ratios)
+  for k, cut in cuts {
     (at_start, at_end) = (health.bounds[0][k], health.bounds[cut.last - 1][k])
     carried = cut.upper.abs() * at_start + cut.lower.abs() * at_end
-    bound = (cut.weight() + change.abs() + carried) * inverse[k].abs()
+    bound = (cut.weight() + change[k].abs() + carried) * inverse[k].abs()
     condition = health.condition[k] + bound * tallest[k]
-    is_sound[k] = health.is_sound[k] and tallest[k] <= max_growth and condition <= max_condition
+    if health.is_sound[k] and tallest[k] <= max_growth and condition <= max_condition {
+      is_sound[k] = true
+    }
   }
 
   (Rings { chains, cuts, inverse }, is_sound)
