@@ -20,7 +20,8 @@ BadDiagonals is Shown {
 
 // Makes a matrix whose first and last unknowns have one neighbor each. So `lower` and `upper` are
 // one shorter than `diagonal`: `lower` starts at the second equation, and `upper` at the first.
-pub fn Matrix.open(lower: [F64], diagonal: [F64], upper: [F64]) -> Matrix fails BadDiagonals {
+pub fn Matrix.open(lower: [F64], take diagonal: List<F64>, upper: [F64]) -> Matrix
+    fails BadDiagonals {
   claim succeeds == (lower.size == max(diagonal.size - 1, 0) and upper.size == lower.size)
   claim if succeeds { result.size() == diagonal.size and not result.is_ring }
 
@@ -29,14 +30,25 @@ pub fn Matrix.open(lower: [F64], diagonal: [F64], upper: [F64]) -> Matrix fails 
     fail BadDiagonals { lower: lower.size, upper: upper.size, expected }
   }
 
-  corner = List.filled(diagonal.size - expected, 0.0)
-  Matrix { lower: corner + lower, diagonal, upper: upper + corner, is_ring: false }
+  // Joining lists with `+` would allocate each of them twice, and leave spare room.
+  var lower_rows = List<F64>(), upper_rows = List<F64>()
+  if not diagonal.is_empty() {
+    lower_rows.reserve_exact(diagonal.size)
+    lower_rows.push(0.0)
+    lower_rows.extend(lower)
+    upper_rows.reserve_exact(diagonal.size)
+    upper_rows.extend(upper)
+    upper_rows.push(0.0)
+  }
+
+  Matrix { lower: lower_rows, diagonal, upper: upper_rows, is_ring: false }
 }
 
 // Makes a matrix whose first and last unknowns are neighbors. Each list has a number for every
 // equation, so `lower[0]` multiplies the last unknown, and the last of `upper` multiplies the
 // first.
-pub fn Matrix.ring(lower: [F64], diagonal: [F64], upper: [F64]) -> Matrix fails BadDiagonals {
+pub fn Matrix.ring(take lower: List<F64>, take diagonal: List<F64>, take upper: List<F64>) -> Matrix
+    fails BadDiagonals {
   claim succeeds == (lower.size == diagonal.size and upper.size == diagonal.size)
   claim if succeeds { result.size() == diagonal.size and result.is_ring }
 

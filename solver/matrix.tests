@@ -25,3 +25,11 @@ test "diagonals of the wrong sizes are refused" {
   message = "{BadDiagonals { lower: 3, upper: 2, expected: 2 }}"
   expect message == "the lower and upper diagonals have 3 and 2 numbers, and need 2 each"
 }
+
+test "a matrix doesn't change with the list that it was made from" {
+  var ones = [1.0, 1.0].list()
+  matrices = [Matrix.ring(ones, ones, ones), Matrix.open(ones[1..], ones, ones[1..])]
+  ones[1] = 5.0
+  expect ones == [1.0, 5.0]
+  expect matrices.map(matrix => matrix.times([1.0, 10.0])) == [[21.0, 12.0], [11.0, 11.0]]
+}
