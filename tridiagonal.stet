@@ -12,6 +12,7 @@ pub type Matrix = matrix.Matrix
 pub type BadDiagonals = matrix.BadDiagonals
 pub type Answer = answer.Answer
 pub type Solution = answer.Solution
+pub type Outcome = answer.Outcome
 pub type Method = answer.Method
 pub type Reason = answer.Reason
 
@@ -83,6 +84,15 @@ pub fn Factors.solve(self, right_sides: [List<F64>]) -> List<Answer> fails Misma
   })
 
   answers
+}
+
+// The same, but writes each solution over its right side, as a model that steps through time needs.
+// That saves making and copying a list for each system. An unsolved system keeps its right side.
+pub fn Factors.solve_in_place(self, edit values: [List<F64>]) -> List<Outcome> fails Mismatch {
+  check_sizes(@sizes, values)
+  parallel
+    .map_parts(edit values, @bounds, (k, edit own) => @parts[k].solve_in_place(edit own))
+    .flatten()
 }
 
 // Each of these is overwritten, since each system is in a group of some part.

@@ -5,7 +5,8 @@ import random { Rng }
 import spline { Curve, Ends }
 import tridiagonal { Matrix }
 
-type Job = diffusion | changing | short | splines
+// `in_place` is the diffusion job again, with `solve_in_place` instead of `solve`.
+type Job = diffusion | in_place | changing | short | splines
 
 // Adds up the time for each part of a job.
 type Stopwatch { last: MonotonicTime, parts: Map<Text, Duration> = Map() }
@@ -47,7 +48,7 @@ fn matrix_for(body: Body, time_step: F64) -> Matrix {
   Matrix.open(lower[1..], diagonal, upper[..last])
 }
 
-fn diffusion(edit watch: Stopwatch) -> F64 {
+fn diffusion(edit watch: Stopwatch, is_in_place: Bool) -> F64 {
   var rng = random.new(1), model = bodies(20_000, 8, 512)
   for edit body in model {
     if rng.chance(0.5) {
@@ -63,10 +64,18 @@ fn diffusion(edit watch: Stopwatch) -> F64 {
   factors = tridiagonal.factor(matrices)
   watch.lap("factor")
   for _ in 0..100 {
-    answers = factors.solve(heat)
-    watch.lap("solve")
-    heat = answers.map(answer => copy answer.solution().x)
-    watch.lap("copy")
+    if is_in_place {
+      for outcome in factors.solve_in_place(edit heat) {
+        if outcome is :unsolved(reason) { fail reason }
+      }
+
+      watch.lap("solve")
+    } else {
+      answers = factors.solve(heat)
+      watch.lap("solve")
+      heat = answers.map(answer => copy answer.solution().x)
+      watch.lap("copy")
+    }
   }
 
   heat.sum(cells => cells.sum())
@@ -137,7 +146,8 @@ fn main() {
 
     var watch = Stopwatch { last: Clock.monotonic() }
     total = match job {
-      :diffusion => diffusion(edit watch)
+      :diffusion => diffusion(edit watch, is_in_place: false)
+      :in_place => diffusion(edit watch, is_in_place: true)
       :changing => changing(edit watch)
       :short => solve_afresh(edit watch, bodies(200_000, 4, 16), 5)
       :splines => splines(edit watch)

@@ -43,7 +43,9 @@ fn diffusion() {
       Console.print("{"{step}".pad_start(4)}  |{bars(heat[0])}|  |{bars(heat[1])}|")
     }
 
-    heat = factors.solve(heat).map(answer => copy answer.solution().x)
+    for outcome in factors.solve_in_place(edit heat) {
+      if outcome is :unsolved(reason) { fail reason }
+    }
   }
 }
 

@@ -9,6 +9,9 @@ pub type Answer = solved(Solution) | unsolved(Reason)
 // `residual` is the leftover error: the most by which the two sides of any equation differ.
 pub data Solution { x: List<F64>, residual: F64, method: Method }
 
+// An answer without its unknowns, for a system that was solved in place.
+pub type Outcome = solved(residual: F64, method: Method) | unsolved(Reason)
+
 // Whether a solution came from the fast elimination, or had to be found with row swaps.
 pub type Method = lanes | pivoting
 
@@ -32,5 +35,16 @@ pub fn Answer.solution(self) -> read Solution fails Reason {
   match self {
     :solved(solution) => solution
     :unsolved(reason) => fail reason
+  }
+}
+
+// Moves a solution's unknowns into `values`, which an unsolved system leaves alone.
+internal fn Answer.into_outcome(take self, edit values: List<F64>) -> Outcome {
+  match take self {
+    :solved(solution) => {
+      values = take solution.x
+      :solved(solution.residual, solution.method)
+    }
+    :unsolved(reason) => :unsolved(reason)
   }
 }

@@ -1,6 +1,6 @@
 // One group of systems, factored: in lanes where that's safe, and carefully where it isn't.
 
-import ./answer { Answer, Solution }
+import ./answer { Answer, Outcome, Solution }
 import ./careful { Careful }
 import ./chains { Chains, Diagonals, Leftover, Limits, Scratch, Upcoming }
 import ./interleave { deinterleave, interleave, lane_of, per_lane }
@@ -52,6 +52,26 @@ pub fn Block.solve(
     :wide(lanes) => lanes.solve(right_sides, group, next, edit workspace.wide, edit answers)
     :narrow(lanes) => lanes.solve(right_sides, group, next, edit workspace.narrow, edit answers)
     :careful(careful) => answers[group[0]] = careful.solve(right_sides[group[0]])
+  }
+}
+
+pub fn Block.solve_in_place(
+  self,
+  edit values: [List<F64>],
+  group: Group,
+  next: Group,
+  edit workspace: Workspace,
+  edit outcomes: [Outcome],
+) {
+  match self {
+    :wide(lanes) =>
+      lanes.solve_in_place(edit values, group, next, edit workspace.wide, edit outcomes)
+    :narrow(lanes) =>
+      lanes.solve_in_place(edit values, group, next, edit workspace.narrow, edit outcomes)
+    :careful(careful) => {
+      answer = careful.solve(values[group[0]])
+      outcomes[group[0]] = answer.into_outcome(edit values[group[0]])
+    }
   }
 }
 
@@ -132,13 +152,50 @@ fn Lanes.solve(
   for lane, side in sides { xs[lane].grow_by(side.size, 0.0) }
   deinterleave(scratch.x[..sides[0].size], 1.0 / magnification, edit xs)
   for lane, system in group {
-    answers[system] = if @is_settled(leftover, lane) {
-      residual = leftover.residual[lane] * (1.0 / magnification)
-      :solved(Solution { x: xs[lane].take(), residual, method: :lanes })
-    } else {
-      @solve_again(lane, sides[lane])
-    }
+    answers[system] = @answer(lane, leftover, xs[lane].take(), sides[lane])
   }
+}
+
+fn Lanes.solve_in_place(
+  self,
+  edit values: [List<F64>],
+  group: Group,
+  next: Group,
+  edit scratch: Scratch<n>,
+  edit outcomes: [Outcome],
+) {
+  following = lists_of<n>(values, next)
+  upcoming = Upcoming { right_sides: following, solutions: following }
+  sides = lists_of<n>(values, group)
+  leftover = @attempt(sides, magnification, magnified_limits, upcoming, edit scratch)
+
+  // A lane that isn't settled still needs its right side, so it's given a spare list to fill.
+  sizes: [Size; n] = per_lane(lane => values[seated(group, lane)].size)
+  var xs = [List<F64>(); n]
+  for lane, size in sizes {
+    is_kept = lane < group.size and @is_settled(leftover, lane)
+    xs[lane] = if is_kept { values[group[lane]].take() } else { List.filled(size, 0.0) }
+  }
+
+  deinterleave(scratch.x[..sizes[0]], 1.0 / magnification, edit xs)
+  for lane, system in group {
+    answer = @answer(lane, leftover, xs[lane].take(), values[system])
+    outcomes[system] = answer.into_outcome(edit values[system])
+  }
+}
+
+// x is the lane's magnified attempt, at its true size. The right side is only read if that won't
+// do.
+inline fn Lanes.answer(
+  self,
+  lane: Size,
+  leftover: Leftover<n>,
+  take x: List<F64>,
+  right_side: [F64],
+) -> Answer {
+  if not @is_settled(leftover, lane) { return @solve_again(lane, right_side) }
+
+  :solved(Solution { x, residual: leftover.residual[lane] * (1.0 / magnification), method: :lanes })
 }
 
 // Leaves the unknowns in `scratch.x`, multiplied by `scale`.

@@ -1,6 +1,6 @@
 // The work of one core: a run of the caller's systems, which it groups and solves by itself.
 
-import ./answer { Answer }
+import ./answer { Answer, Outcome }
 import ./block { Block, Workspace }
 import ./matrix { Matrix }
 import ./plan { Group }
@@ -33,6 +33,16 @@ pub fn Part.solve(self, right_sides: [List<F64>], edit answers: [Answer]) {
   for at, factored in @blocks {
     factored.solve(right_sides, @groups[at], following(@groups, at), edit workspace, edit answers)
   }
+}
+
+pub fn Part.solve_in_place(self, edit values: [List<F64>]) -> List<Outcome> {
+  var workspace = Workspace {}, outcomes = List.filled(values.size, Outcome.unsolved(:singular))
+  for at, factored in @blocks {
+    next = following(@groups, at)
+    factored.solve_in_place(edit values, @groups[at], next, edit workspace, edit outcomes)
+  }
+
+  outcomes
 }
 
 // The group whose lists are worth fetching while this one is solved. The last has only its own.

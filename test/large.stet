@@ -43,9 +43,13 @@ fn check_batch(count: Size, shortest: Size, longest: Size, troublesome_every: Si
     fail Wrong { what: "{answers.size} answers for {count} systems" }
   }
 
-  if tridiagonal.factor(matrices).solve(right_sides) != answers {
+  factors = tridiagonal.factor(matrices)
+  if factors.solve(right_sides) != answers {
     fail Wrong { what: "kept factors gave other answers" }
   }
+
+  var values = copy right_sides
+  outcomes = factors.solve_in_place(edit values)
 
   for system, answer in answers {
     solution = answer.solution()
@@ -54,6 +58,8 @@ fn check_batch(count: Size, shortest: Size, longest: Size, troublesome_every: Si
         .filled_by(solution.x.size, i => solution.x[i] - chosen[system][i])
         .all(error => error.abs() < 1e-13)
       and solution.residual < 1e-13
+      and values[system] == solution.x
+      and outcomes[system] == :solved(solution.residual, solution.method)
       and (solution.method == :pivoting) == (system % troublesome_every == 0)
     if not is_right { fail Wrong { what: "system {system} of {count}" } }
   }

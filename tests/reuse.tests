@@ -17,6 +17,31 @@ test "kept factors give the same answers as solving afresh" (shapes: Shapes, see
   }
 }
 
+test "solving in place gives the same answers, and leaves an unsolved right side alone" (
+  shapes: Shapes,
+  seed: u32,
+) {
+  var rng = random.new(seed)
+  matrices = samples.batch(edit rng, shapes)
+  right_sides = right_sides_for(edit rng, matrices).map(right_side => {
+    scale = [1.0, 1.0, 1.0, 1e300, 1e-290, F64.infinity()][rng.below(6)]
+    right_side.map(number => scale * number)
+  })
+
+  var values = copy right_sides
+  outcomes = factor(matrices).solve_in_place(edit values)
+  expect outcomes.size == matrices.size
+  for i, answer in solve(matrices, right_sides) {
+    match answer {
+      :solved(solution) => {
+        expect outcomes[i] == :solved(solution.residual, solution.method)
+        expect values[i] == solution.x
+      }
+      :unsolved(reason) => expect outcomes[i] == :unsolved(reason) and values[i] == right_sides[i]
+    }
+  }
+}
+
 test "a wave of heat on a ring fades at the rate that theory gives" {
   sizes = [16, 17, 24, 25]
   factors = factor(sizes.map(size => uniform(size, -0.5, 2.0, -0.5, is_ring: true)))
@@ -39,4 +64,8 @@ test "kept factors refuse right sides that don't match" {
   factors = factor([uniform(2, 1.0, 4.0, 1.0, false)])
   expect factors.solve([]) fails :count(1, 0)
   expect factors.solve([[1.0]]) fails :size(0, 2, 1)
+
+  var values: List<List<F64>> = [[1.0]]
+  expect factors.solve_in_place(edit values) fails :size(0, 2, 1)
+  expect values == [[1.0]]
 }
