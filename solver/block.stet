@@ -2,7 +2,7 @@
 
 import ./answer { Answer, Outcome, Solution }
 import ./careful { Careful }
-import ./chains { Chains, Diagonals, Leftover, Limits, Scratch, Upcoming }
+import ./chains { Chains, Diagonals, FactorRows, Leftover, Limits, Scratch, Upcoming }
 import ./interleave { deinterleave, interleave, lane_of, per_lane }
 import ./matrix { Matrix }
 import ./plan { Group, fits_a_lane, lane_count }
@@ -45,12 +45,15 @@ pub fn Block.solve(
   right_sides: [List<F64>],
   group: Group,
   next: Group,
+  next_factors: FactorRows<lane_count>,
   edit workspace: Workspace,
   edit answers: [Answer],
 ) {
   match self {
-    :wide(lanes) => lanes.solve(right_sides, group, next, edit workspace.wide, edit answers)
-    :narrow(lanes) => lanes.solve(right_sides, group, next, edit workspace.narrow, edit answers)
+    :wide(lanes) =>
+      lanes.solve(right_sides, group, next, next_factors, edit workspace.wide, edit answers)
+    :narrow(lanes) =>
+      lanes.solve(right_sides, group, next, [[]; 3], edit workspace.narrow, edit answers)
     :careful(careful) => answers[group[0]] = careful.solve(right_sides[group[0]])
   }
 }
@@ -60,19 +63,32 @@ pub fn Block.solve_in_place(
   edit values: [List<F64>],
   group: Group,
   next: Group,
+  next_factors: FactorRows<lane_count>,
   edit workspace: Workspace,
   edit outcomes: [Outcome],
 ) {
   match self {
-    :wide(lanes) =>
-      lanes.solve_in_place(edit values, group, next, edit workspace.wide, edit outcomes)
+    :wide(lanes) => lanes.solve_in_place(
+      edit values,
+      group,
+      next,
+      next_factors,
+      edit workspace.wide,
+      edit outcomes,
+    )
     :narrow(lanes) =>
-      lanes.solve_in_place(edit values, group, next, edit workspace.narrow, edit outcomes)
+      lanes.solve_in_place(edit values, group, next, [[]; 3], edit workspace.narrow, edit outcomes)
     :careful(careful) => {
       answer = careful.solve(values[group[0]])
       outcomes[group[0]] = answer.into_outcome(edit values[group[0]])
     }
   }
+}
+
+// What's worth fetching before this block is solved. The processor keeps up with one lane by
+// itself.
+pub fn Block.rows(self) -> FactorRows<lane_count> {
+  if self is :wide(lanes) { lanes.rows() } else { [[]; 3] }
 }
 
 pub type Lanes<n> { factors: LaneFactors<n>, rerouted: List<Rerouted> }
@@ -135,6 +151,7 @@ fn Lanes.solve(
   right_sides: [List<F64>],
   group: Group,
   next: Group,
+  next_factors: FactorRows<n>,
   edit scratch: Scratch<n>,
   edit answers: [Answer],
 ) {
@@ -145,6 +162,7 @@ fn Lanes.solve(
   upcoming = Upcoming<n> {
     right_sides: lists_of(right_sides, next),
     solutions: per_lane(lane => xs[lane][..]),
+    factors: next_factors,
   }
 
   leftover = @attempt(sides, magnification, magnified_limits, upcoming, edit scratch)
@@ -161,11 +179,12 @@ fn Lanes.solve_in_place(
   edit values: [List<F64>],
   group: Group,
   next: Group,
+  next_factors: FactorRows<n>,
   edit scratch: Scratch<n>,
   edit outcomes: [Outcome],
 ) {
   following = lists_of<n>(values, next)
-  upcoming = Upcoming { right_sides: following, solutions: following }
+  upcoming = Upcoming { right_sides: following, solutions: following, factors: next_factors }
   sides = lists_of<n>(values, group)
   leftover = @attempt(sides, magnification, magnified_limits, upcoming, edit scratch)
 
@@ -234,7 +253,7 @@ fn Lanes.solve_again(self, lane: Size, right_side: [F64]) -> Answer {
   var scratch = Scratch<1> {}
   alone = Lanes<1>.factor([matrix], [0], [0], edit scratch)
   sides = [right_side]
-  upcoming = Upcoming { right_sides: sides, solutions: sides }
+  upcoming = Upcoming { right_sides: sides, solutions: sides, factors: alone.rows() }
   var limits = Limits { floor: 0.0, least: 0.0 }
   limits.least = alone.attempt(sides, 1.0, limits, upcoming, edit scratch).largest[0]
   leftover = alone.attempt(sides, 1.0, limits, upcoming, edit scratch)
@@ -247,5 +266,12 @@ fn Lanes.matrix(self, lane: Size, size: Size) -> Matrix {
   match @factors {
     :open(chains) => chains.matrix(lane, size)
     :ring(rings) => rings.matrix(lane)
+  }
+}
+
+fn Lanes.rows(self) -> FactorRows<n> {
+  match @factors {
+    :open(chains) => chains.rows()
+    :ring(rings) => rings.chains.rows()
   }
 }

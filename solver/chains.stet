@@ -50,7 +50,11 @@ pub data Limits { floor: F64, least: F64 }
 pub data Diagonals<n> { lower: [[F64]; n], diagonal: [[F64]; n], upper: [[F64]; n] }
 
 // Lists that will be needed after a solve, and that it fetches from memory as it works.
-pub data Upcoming<n> { right_sides: [[F64]; n], solutions: [[F64]; n] }
+pub data Upcoming<n> { right_sides: [[F64]; n], solutions: [[F64]; n], factors: FactorRows<n> }
+
+pub type FactorRows<n> = [[[F64; n]]; 3]
+
+pub fn Chains.rows(self) -> FactorRows<n> { [@lower[..], @pivots[..], @upper[..]] }
 
 // The rows that a solve works in. One block after another uses them, so they stay in the cache.
 // `ratios` holds each entry of `upper` over its pivot.
@@ -188,7 +192,7 @@ pub fn Chains.solve(
   edit x = scratch.x[..@pivots.size]
   edit ratios = scratch.ratios[..@pivots.size]
   @sweep_down(right_side, [0.0; n], limits.floor, edit x, edit ratios, upcoming.right_sides)
-  @sweep_up_and_check(right_side, [0.0; n], limits, edit x, ratios, upcoming.solutions)
+  @sweep_up_and_check(right_side, [0.0; n], limits, edit x, ratios, upcoming)
 }
 
 // The first half of a solve, given the unknown that's `outside` both ends of the chain.
@@ -250,7 +254,7 @@ pub simd fn Chains.sweep_up_and_check(
   limits: Limits,
   edit x: [[F64; n]],
   ratios: [[F64; n]],
-  upcoming: [[F64]; n],
+  upcoming: Upcoming<n>,
 ) -> Leftover<n> {
   require right_side.size == @pivots.size, x.size == @pivots.size, ratios.size == @pivots.size
 
@@ -265,7 +269,12 @@ pub simd fn Chains.sweep_up_and_check(
   }
 
   for i in reverse 0..x.size {
-    prefetch_for_row(upcoming, x.size - 1 - i)
+    done = x.size - 1 - i
+    prefetch_for_row(upcoming.solutions, done)
+    if n > 1 {
+      for rows in upcoming.factors { rows.prefetch(done) }
+    }
+
     x[i] = here
     ratio = if i > 0 { ratios[i - 1] } else { [0.0; n] }
     before = if i > 0 { unknown_above(here, x[i - 1], ratio, limits.floor) } else { outside }

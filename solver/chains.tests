@@ -2,6 +2,10 @@ import random
 
 const no_limits = Limits { floor: 0.0, least: 0.0 }
 
+fn nothing_upcoming<n>() -> Upcoming<n> {
+  Upcoming { right_sides: [[]; n], solutions: [[]; n], factors: [[]; 3] }
+}
+
 fn factor_one(lower: [F64], diagonal: [F64], upper: [F64]) -> (Chains<1>, Health<1>) {
   given = Diagonals { lower: [lower], diagonal: [diagonal], upper: [upper] }
   (chains, _) = Chains<1>.factor(given, given)
@@ -23,7 +27,14 @@ test "two systems of different lengths are solved side by side" {
 
   right_side = [[4.0, 10.0], [8.0, 0.0], [8.0, 0.0]]
   chains.sweep_down(right_side, [0.0; 2], 0.0, edit x, edit ratios, given.lower)
-  leftover = chains.sweep_up_and_check(right_side, [0.0; 2], no_limits, edit x, ratios, given.lower)
+  leftover = chains.sweep_up_and_check(
+    right_side,
+    [0.0; 2],
+    no_limits,
+    edit x,
+    ratios,
+    nothing_upcoming<2>(),
+  )
   for i, expected in [1.0, 2.0, 3.0] { expect x[i][0].is_near(expected, 1e-14) }
   expect x.map(row => row[1]) == [5.0, 0.0, 0.0]
   expect leftover.is_small == [true, true]
@@ -51,7 +62,7 @@ fn leftover_of(x: F64, y: F64) -> Leftover<1> {
     no_limits,
     edit unknowns,
     [[0.0]; 2],
-    [[x][..]],
+    nothing_upcoming<1>(),
   )
 }
 

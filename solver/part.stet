@@ -12,7 +12,7 @@ pub fn solve_afresh(matrices: [Matrix], right_sides: [List<F64>], edit answers: 
   for at, group in groups {
     next = following(groups, at)
     factored = Block.factor(matrices, group, next, edit workspace)
-    factored.solve(right_sides, group, next, edit workspace, edit answers)
+    factored.solve(right_sides, group, next, factored.rows(), edit workspace, edit answers)
   }
 }
 
@@ -31,19 +31,20 @@ pub fn Part.factor(matrices: [Matrix]) -> Part {
 pub fn Part.solve(self, right_sides: [List<F64>], edit answers: [Answer]) {
   var workspace = Workspace {}
   for at, factored in @blocks {
-    factored.solve(right_sides, @groups[at], following(@groups, at), edit workspace, edit answers)
+    (next, rows) = (following(@groups, at), following(@blocks, at).rows())
+    factored.solve(right_sides, @groups[at], next, rows, edit workspace, edit answers)
   }
 }
 
 pub fn Part.solve_in_place(self, edit values: [List<F64>]) -> List<Outcome> {
   var workspace = Workspace {}, outcomes = List.filled(values.size, Outcome.unsolved(:singular))
   for at, factored in @blocks {
-    next = following(@groups, at)
-    factored.solve_in_place(edit values, @groups[at], next, edit workspace, edit outcomes)
+    (next, rows) = (following(@groups, at), following(@blocks, at).rows())
+    factored.solve_in_place(edit values, @groups[at], next, rows, edit workspace, edit outcomes)
   }
 
   outcomes
 }
 
-// The group whose lists are worth fetching while this one is solved. The last has only its own.
-fn following(groups: [Group], at: Size) -> read Group { groups[min(at + 1, groups.size - 1)] }
+// What's worth fetching from memory while this item is solved. The last has only itself.
+fn following<T>(items: [T], at: Size) -> read T { items[min(at + 1, items.size - 1)] }

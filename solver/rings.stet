@@ -18,7 +18,7 @@ data Cut { lower: F64, diagonal: F64, upper: F64, last: Size }
 fn Cut.weight(self) -> F64 { @lower.abs() + @diagonal.abs() + @upper.abs() }
 
 // `inverse` is 1 over the first equation's pivot.
-pub type Rings<n> { chains: Chains<n>, cuts: [Cut; n], inverse: [F64; n] }
+pub type Rings<n> { pub readonly chains: Chains<n>, cuts: [Cut; n], inverse: [F64; n] }
 
 // The spike starts near 1 and fades along the chain. It would end up as subnormal numbers, whose
 // arithmetic is tens of times slower, so it's dropped once it can't matter.
@@ -128,14 +128,8 @@ pub fn Rings.solve(
     upcoming.right_sides,
   )
 
-  var leftover = @chains.sweep_up_and_check(
-    right_side[1..],
-    first,
-    limits,
-    edit x[1..],
-    ratios,
-    upcoming.solutions,
-  )
+  var leftover =
+    @chains.sweep_up_and_check(right_side[1..], first, limits, edit x[1..], ratios, upcoming)
   for k, cut in @cuts {
     left_side = cut.lower * x[cut.last][k] + cut.diagonal * first[k] + cut.upper * x[1][k]
     error = (right_side[0][k] - left_side).abs()
