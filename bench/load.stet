@@ -5,8 +5,9 @@ import random { Rng }
 import spline { Curve, Ends }
 import tridiagonal { Matrix }
 
-// `in_place` is the diffusion job again, with `solve_in_place` instead of `solve`.
-type Job = diffusion | in_place | changing | short | splines
+// `in_place` is the diffusion job again, with `solve_in_place` instead of `solve`. `symmetric` is
+// that with no drift.
+type Job = diffusion | in_place | symmetric | changing | short | splines
 
 // Adds up the time for each part of a job.
 type Stopwatch { last: MonotonicTime, parts: Map<Text, Duration> = Map() }
@@ -35,12 +36,12 @@ fn bodies(count: Size, shortest: Size, longest: Size) -> List<Body> {
   })
 }
 
-// One implicit step, with a drift that makes the matrix unsymmetric.
-fn matrix_for(body: Body, time_step: F64) -> Matrix {
+// One implicit step, whose matrix is symmetric if heat has a `drift` of 1.
+fn matrix_for(body: Body, time_step: F64, drift: F64) -> Matrix {
   (links, last) = (body.links[..], body.links.size - 1)
   upper = links.map(link => -time_step * link)
-  var lower = List.filled(links.size, 1.1 * upper[last])
-  for i in 0..last { lower[i + 1] = 1.1 * upper[i] }
+  var lower = List.filled(links.size, drift * upper[last])
+  for i in 0..last { lower[i + 1] = drift * upper[i] }
   var diagonal = List.filled_by(links.size, i => 1.0 - lower[i] - upper[i])
   if body.needs_swaps { diagonal[0] = 0.0 }
 
@@ -48,7 +49,7 @@ fn matrix_for(body: Body, time_step: F64) -> Matrix {
   Matrix.open(lower[1..], diagonal, upper[..last])
 }
 
-fn diffusion(edit watch: Stopwatch, is_in_place: Bool) -> F64 {
+fn diffusion(edit watch: Stopwatch, is_in_place: Bool, drift: F64) -> F64 {
   var rng = random.new(1), model = bodies(20_000, 8, 512)
   for edit body in model {
     if rng.chance(0.5) {
@@ -58,7 +59,7 @@ fn diffusion(edit watch: Stopwatch, is_in_place: Bool) -> F64 {
   }
 
   watch.lap("setup")
-  matrices = model.map(body => matrix_for(body, 1.0))
+  matrices = model.map(body => matrix_for(body, 1.0, drift))
   var heat = model.map(body => copy body.heat)
   watch.lap("build")
   factors = tridiagonal.factor(matrices)
@@ -87,7 +88,7 @@ fn solve_afresh(edit watch: Stopwatch, model: [Body], rounds: Size) -> F64 {
 
   var total = 0.0
   for round in 0..rounds {
-    matrices = model.map(body => matrix_for(body, 1.0 + 0.1 * F64(round)))
+    matrices = model.map(body => matrix_for(body, 1.0 + 0.1 * F64(round), drift: 1.1))
     watch.lap("build")
     answers = tridiagonal.solve(matrices, heat)
     watch.lap("solve")
@@ -146,8 +147,9 @@ fn main() {
 
     var watch = Stopwatch { last: Clock.monotonic() }
     total = match job {
-      :diffusion => diffusion(edit watch, is_in_place: false)
-      :in_place => diffusion(edit watch, is_in_place: true)
+      :diffusion => diffusion(edit watch, is_in_place: false, drift: 1.1)
+      :in_place => diffusion(edit watch, is_in_place: true, drift: 1.1)
+      :symmetric => diffusion(edit watch, is_in_place: true, drift: 1.0)
       :changing => changing(edit watch)
       :short => solve_afresh(edit watch, bodies(200_000, 4, 16), 5)
       :splines => splines(edit watch)

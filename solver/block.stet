@@ -85,6 +85,12 @@ pub fn Block.solve_in_place(
   }
 }
 
+// Makes a block that's going to be kept take less memory, if it can.
+pub fn Block.shrink(edit self) {
+  if edit self is :wide(lanes) { lanes.shrink() }
+  if edit self is :narrow(lanes) { lanes.shrink() }
+}
+
 // What's worth fetching before this block is solved. The processor keeps up with one lane by
 // itself.
 pub fn Block.rows(self) -> FactorRows<lane_count> {
@@ -274,4 +280,9 @@ fn Lanes.rows(self) -> FactorRows<n> {
     :open(chains) => chains.rows()
     :ring(rings) => rings.chains.rows()
   }
+}
+
+fn Lanes.shrink(edit self) {
+  if edit @factors is :open(chains) { chains.shrink() }
+  if edit @factors is :ring(rings) { rings.chains.shrink() }
 }

@@ -25,15 +25,24 @@ const dominant_share = 0.50001
 // errors takes the diagonal too, but that can nearly always be worked back from the pivots,
 // exactly. `diagonal` is then empty, which leaves a quarter less for each solve to fetch from
 // memory.
+//
+// Each entry of a symmetric matrix's upper diagonal is the next row's `lower`, which saves a third
+// of the rest. `own_upper` is then empty, and `lower` has one more row for the last of them.
 pub type Chains<n> {
   lower: List<[F64; n]>,
   pivots: List<[F64; n]>,
-  upper: List<[F64; n]>,
+  own_upper: List<[F64; n]>,
   diagonal: List<[F64; n]>,
 }
-  where lower.size == pivots.size
-    and upper.size == pivots.size
+  where lower.size >= pivots.size
+    and (own_upper.size == pivots.size or (own_upper.size == 0 and lower.size == pivots.size + 1))
     and (diagonal.size == 0 or diagonal.size == pivots.size)
+
+inline fn Chains.upper(self) -> [[F64; n]] {
+  claim result.size == @pivots.size
+
+  if @own_upper.size == @pivots.size { @own_upper[..] } else { @lower[1..] }
+}
 
 // What factoring found out about each lane. `bounds[i]` is at least how much a relative change to
 // the equations can be magnified in unknown i, and `condition` is the largest of those.
@@ -54,7 +63,7 @@ pub data Upcoming<n> { right_sides: [[F64]; n], solutions: [[F64]; n], factors: 
 
 pub type FactorRows<n> = [[[F64; n]]; 3]
 
-pub fn Chains.rows(self) -> FactorRows<n> { [@lower[..], @pivots[..], @upper[..]] }
+pub fn Chains.rows(self) -> FactorRows<n> { [@lower[..], @pivots[..], @own_upper[..]] }
 
 // The rows that a solve works in. One block after another uses them, so they stay in the cache.
 // `ratios` holds each entry of `upper` over its pivot.
@@ -78,11 +87,11 @@ pub fn Chains.factor(given: Diagonals<n>, upcoming: Diagonals<n>) -> (Chains<n>,
   var chains = Chains {
     lower: interleaved(given.lower, 0.0),
     pivots: interleaved(given.diagonal, 1.0),
-    upper: interleaved(given.upper, 0.0),
+    own_upper: interleaved(given.upper, 0.0),
     diagonal: [],
   }
 
-  found = eliminate(chains.lower, edit chains.pivots, chains.upper, upcoming)
+  found = eliminate(chains.lower, edit chains.pivots, chains.own_upper, upcoming)
   if not found.is_reversible { chains.diagonal = interleaved(given.diagonal, 1.0) }
   (chains, found.is_dominant)
 }
@@ -128,6 +137,18 @@ pub inline fn is_dominant(lower: F64, diagonal: F64, upper: F64) -> Bool {
   diagonal.abs() > dominant_share * (lower.abs() + diagonal.abs() + upper.abs())
 }
 
+// Drops the upper diagonal if every lane is symmetric. That only pays for factors that are kept.
+pub fn Chains.shrink(edit self) {
+  size = @own_upper.size
+  if size == 0 or @lower[1..size] != @own_upper[..size - 1] { return }
+
+  var lower = List<[F64; n]>()
+  lower.reserve_exact(size + 1)
+  lower.push(@lower[0])
+  lower.extend(@own_upper)
+  (@lower, @own_upper) = (lower, [])
+}
+
 // Row i of the diagonal, given the ratios of the row before.
 inline fn Chains.diagonal_at(self, i: Size, ratio: [F64; n]) -> [F64; n] {
   require i < @pivots.size
@@ -145,7 +166,7 @@ pub simd fn Chains.health(self, edit ratios: [[F64; n]]) -> Health<n> {
   var bounds = List.filled(@pivots.size, [0.0; n])
   var ratio = [0.0; n], bound = [0.0; n], excess = [0.0; n]
   for i in 0..@pivots.size {
-    (lower, diagonal, upper) = (@lower[i], @diagonal_at(i, ratio), @upper[i])
+    (lower, diagonal, upper) = (@lower[i], @diagonal_at(i, ratio), @upper()[i])
     for k in 0..n {
       change = lower[k] * ratio[k]
       inverse = 1.0 / @pivots[i][k]
@@ -211,7 +232,7 @@ pub simd fn Chains.sweep_down(
   var last = outside
   for i, wanted in right_side {
     prefetch_for_row(upcoming, i)
-    (lower, pivot, upper) = (@lower[i], @pivots[i], @upper[i])
+    (lower, pivot, upper) = (@lower[i], @pivots[i], @upper()[i])
     var ratio = [0.0; n]
     for k in 0..n {
       inverse = 1.0 / pivot[k]
@@ -278,7 +299,7 @@ pub simd fn Chains.sweep_up_and_check(
     x[i] = here
     ratio = if i > 0 { ratios[i - 1] } else { [0.0; n] }
     before = if i > 0 { unknown_above(here, x[i - 1], ratio, limits.floor) } else { outside }
-    (lower, diagonal, upper) = (@lower[i], @diagonal_at(i, ratio), @upper[i])
+    (lower, diagonal, upper) = (@lower[i], @diagonal_at(i, ratio), @upper()[i])
     for k in 0..n {
       left_side = upper[k].mul_add(after[k], lower[k].mul_add(before[k], diagonal[k] * here[k]))
       error = (right_side[i][k] - left_side).abs()
@@ -326,11 +347,11 @@ pub fn Chains.diagonals(self, lane: Size, size: Size) -> (List<F64>, List<F64>, 
   var ratio = [0.0; n]
   diagonal = List.filled_by(size, i => {
     entry = @diagonal_at(i, ratio)[lane]
-    ratio[lane] = @upper[i][lane] * (1.0 / @pivots[i][lane])
+    ratio[lane] = @upper()[i][lane] * (1.0 / @pivots[i][lane])
     entry
   })
 
-  (lane_of(@lower[..size], lane), diagonal, lane_of(@upper[..size], lane))
+  (lane_of(@lower[..size], lane), diagonal, lane_of(@upper()[..size], lane))
 }
 
 // This subtracts, so that an infinite error fails even when the allowance is infinite too.

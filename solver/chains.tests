@@ -108,3 +108,13 @@ test "a row isn't dominant if it's only balanced, or its weight isn't finite" {
   expect not is_dominant(-1.0, 2.0, -1.0) and not is_dominant(0.0, 0.0, 0.0)
   expect not is_dominant(1e308, each(1.5e308, F64.infinity(), F64.nan()), 0.0)
 }
+
+test "a symmetric matrix keeps its two outer diagonals in one list" {
+  middle = each(0.7, 0.8)
+  (lower, diagonal, upper) =
+    ([0.2, 0.3, 0.7].list(), [2.1, 2.3, 2.7].list(), [0.3, middle, 0.5].list())
+  var chains = factor_one(lower, diagonal, upper).0
+  chains.shrink()
+  expect chains.own_upper.is_empty() == (middle == 0.7)
+  expect chains.diagonals(0, 3) == (lower, diagonal, upper)
+}

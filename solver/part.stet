@@ -22,7 +22,9 @@ pub fn Part.factor(matrices: [Matrix]) -> Part {
   groups = plan.groups(matrices)
   var workspace = Workspace {}
   blocks = List.filled_by(groups.size, at => {
-    Block.factor(matrices, groups[at], following(groups, at), edit workspace)
+    var factored = Block.factor(matrices, groups[at], following(groups, at), edit workspace)
+    factored.shrink()
+    factored
   })
 
   Part { groups, blocks }

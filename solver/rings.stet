@@ -18,7 +18,7 @@ data Cut { lower: F64, diagonal: F64, upper: F64, last: Size }
 fn Cut.weight(self) -> F64 { @lower.abs() + @diagonal.abs() + @upper.abs() }
 
 // `inverse` is 1 over the first equation's pivot.
-pub type Rings<n> { pub readonly chains: Chains<n>, cuts: [Cut; n], inverse: [F64; n] }
+pub type Rings<n> { pub chains: Chains<n>, cuts: [Cut; n], inverse: [F64; n] }
 
 // The spike starts near 1 and fades along the chain. It would end up as subnormal numbers, whose
 // arithmetic is tens of times slower, so it's dropped once it can't matter.

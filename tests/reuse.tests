@@ -17,6 +17,21 @@ test "kept factors give the same answers as solving afresh" (shapes: Shapes, see
   }
 }
 
+test "so do those of symmetric matrices, which are kept in less memory" (
+  shapes: Shapes,
+  seed: u32,
+) {
+  var rng = random.new(seed)
+  matrices = samples.batch(edit rng, shapes).map(matrix => {
+    var lower = copy matrix.upper
+    if not lower.is_empty() { lower.rotate_right(1) }
+    samples.matrix_of(lower, matrix.diagonal, matrix.upper, matrix.is_ring)
+  })
+
+  right_sides = right_sides_for(edit rng, matrices)
+  expect factor(matrices).solve(right_sides) == solve(matrices, right_sides)
+}
+
 test "solving in place gives the same answers, and leaves an unsolved right side alone" (
   shapes: Shapes,
   seed: u32,
