@@ -2,6 +2,8 @@
 
 pub module
 
+import hint
+import ./solver/knots { Knots }
 import ./tridiagonal { Matrix }
 
 // What a spline does at its first and last points.
@@ -46,8 +48,7 @@ BadCurve is Shown {
 
 // Between two knots, the spline is the cubic that has their values and slopes. A periodic one has
 // its first knot again at the end.
-pub type Spline { xs: List<F64>, ys: List<F64>, slopes: List<F64>, period: F64? }
-  where xs.size >= 2 and ys.size == xs.size and slopes.size == xs.size
+pub type Spline { knots: Knots, period: F64? }
 
 // Returns a spline for each curve, in order. Their systems are solved as one batch.
 pub fn fit_all(curves: [Curve]) -> List<Spline> fails BadCurve {
@@ -143,13 +144,9 @@ fn slope_equations(curve: Curve) -> (Matrix, List<F64>) {
 
 fn with_slopes(curve: Curve, slopes: [F64]) -> Spline {
   :periodic(period) = curve.ends
-    else return Spline { xs: curve.xs, ys: curve.ys, slopes, period: none }
-  Spline {
-    xs: curve.xs + [curve.xs[0] + period],
-    ys: curve.ys + [curve.ys[0]],
-    slopes: slopes + [slopes[0]],
-    period,
-  }
+    else return Spline { knots: Knots(curve.xs, curve.ys, slopes), period: none }
+  knots = Knots(curve.xs + [curve.xs[0] + period], curve.ys + [curve.ys[0]], slopes + [slopes[0]])
+  Spline { knots, period }
 }
 
 // A spline's value at some x, and its first and second derivatives there.
@@ -157,30 +154,37 @@ pub data Sample { value: F64, slope: F64, curvature: F64 }
 
 // Beyond its points, a periodic spline repeats, and any other carries on in a straight line.
 pub fn Spline.at(self, x: F64) -> Sample {
-  last = @xs.size - 1
-  if @xs[0] <= x <= @xs[last] { return @within(x) }
-  if @period is some(period) { return @within(@xs[0] + (x - @xs[0]).floor_mod(period)) }
+  (first, last) = (@knots.first(), @knots.last())
+  if first.x <= x <= last.x { return @within(x) }
+  if @period is some(period) { return @within(first.x + (x - first.x).floor_mod(period)) }
 
-  end = if x < @xs[0] { 0 } else { last }
-  Sample { value: @ys[end] + @slopes[end] * (x - @xs[end]), slope: @slopes[end], curvature: 0.0 }
+  end = if x < first.x { first } else { last }
+  Sample { value: end.y + end.slope * (x - end.x), slope: end.slope, curvature: 0.0 }
 }
 
-pub fn Spline.value(self, x: F64) -> F64 { @at(x).value }
+pub inline fn Spline.value(self, x: F64) -> F64 {
+  if @knots.is_quick_at(x) { @knots.before(x).cubic(x) } else { @value_otherwise(x) }
+}
+
+fn Spline.value_otherwise(self, x: F64) -> F64 {
+  hint.no_inline()
+  @at(x).value
+}
 
 fn Spline.within(self, x: F64) -> Sample {
-  i = @xs[1..@xs.size - 1].partition_point(knot => knot <= x)
-  gap = @xs[i + 1] - @xs[i]
-  rise = @ys[i + 1] - @ys[i]
-  t = (x - @xs[i]) / gap
+  (left, right) = @knots.around(x)
+  gap = right.x - left.x
+  rise = right.y - left.y
+  t = (x - left.x) / gap
   rest = 1.0 - t
 
   // The cubic is the chord plus a bulge. Measuring from the nearer knot makes it exact at both.
   chord = rise / gap
-  on_chord = if t < 0.5 { @ys[i] + t * rise } else { @ys[i + 1] - rest * rise }
-  (leaving, arriving) = (@slopes[i] - chord, chord - @slopes[i + 1])
+  on_chord = if t < 0.5 { left.y + t * rise } else { right.y - rest * rise }
+  (leaving, arriving) = (left.slope - chord, chord - right.slope)
   bulge = rest * leaving + t * arriving
   Sample {
-    value: on_chord + gap * t * rest * bulge,
+    value: if @knots.is_quick_at(x) { left.cubic(x) } else { on_chord + gap * t * rest * bulge },
     slope: chord + (rest - t) * bulge + t * rest * (arriving - leaving),
     curvature: 2.0 * ((rest - t) * (arriving - leaving) - bulge) / gap,
   }

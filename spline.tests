@@ -1,5 +1,7 @@
 import math { tau }
 import random { Rng }
+import ./tests/plain
+import ./tests/samples
 
 type Kind = natural | clamped | periodic
 type PointCount = Int where 2 <= it <= 30
@@ -52,6 +54,87 @@ test "a spline passes smoothly through its points, and ends as asked" (
         x = curve.xs[0] + period * rng.float()
         expect_alike(spline.at(x), spline.at(x + F64(rng.between(-3, 3)) * period))
       }
+    }
+  }
+}
+
+// The textbook's spline, whose unknowns are the curvatures at its knots.
+data PlainSpline { xs: List<F64>, ys: List<F64>, curvatures: List<F64> }
+
+fn plain_fit(curve: Curve) -> PlainSpline {
+  var xs = copy curve.xs, ys = copy curve.ys
+  if curve.ends is :periodic(period) {
+    xs.push(xs[0] + period)
+    ys.push(ys[0])
+  }
+
+  // An end has an empty gap beyond it, unless the curve carries on.
+  var gaps = List.filled_by(xs.size - 1, i => xs[i + 1] - xs[i])
+  var chords = List.filled_by(gaps.size, i => (ys[i + 1] - ys[i]) / gaps[i])
+  (gaps, chords) = match curve.ends {
+    :natural => ([0.0] + gaps + [0.0], [0.0] + chords + [0.0])
+    :clamped(first, last) => ([0.0] + gaps + [0.0], [first] + chords + [last])
+    :periodic(_) => (gaps.last_items(1) + gaps, chords.last_items(1) + chords)
+  }
+
+  n = curve.xs.size
+  var lower = copy gaps[..n], upper = copy gaps[1..]
+  var right_side = List.filled_by(n, i => 6.0 * (chords[i + 1] - chords[i]))
+  diagonal = List.filled_by(n, i => 2.0 * (lower[i] + upper[i]))
+  if curve.ends is :natural {
+    (upper[0], right_side[0], lower[n - 1], right_side[n - 1]) = (0.0, 0.0, 0.0, 0.0)
+  }
+
+  matrix = samples.matrix_of(lower, diagonal, upper, curve.ends is :periodic(_))
+  inverse = plain.inverse(matrix) else panic("it's dominant")
+  curvatures = List.filled_by(xs.size, i => math.dot(inverse[i % n], right_side))
+  PlainSpline { xs, ys, curvatures }
+}
+
+fn PlainSpline.value(self, x: F64) -> F64 {
+  i = @xs[1..@xs.size - 1].count(knot => knot <= x)
+  gap = @xs[i + 1] - @xs[i]
+  (a, b) = ((@xs[i + 1] - x) / gap, (x - @xs[i]) / gap)
+  bend = (a * a * a - a) * @curvatures[i] + (b * b * b - b) * @curvatures[i + 1]
+  a * @ys[i] + b * @ys[i + 1] + bend * gap * gap / 6.0
+}
+
+fn stretched(curve: Curve, across: F64, up: F64) -> Curve {
+  ends: Ends = match curve.ends {
+    :natural => :natural
+    :clamped(first, last) => :clamped(first * up / across, last * up / across)
+    :periodic(period) => :periodic(period * across)
+  }
+
+  Curve { xs: curve.xs.map(x => x * across), ys: curve.ys.map(y => y * up), ends }
+}
+
+// Most of these scales would overflow or underflow a cubic's coefficients.
+test "a spline agrees with the textbook's, at any scale" (
+  kind: Kind,
+  count: PointCount,
+  seed: u32,
+) {
+  var rng = random.new(seed)
+  curve = random_curve(edit rng, kind, count)
+  expected = plain_fit(curve)
+  (start, end) = (expected.xs[0], expected.xs[expected.xs.size - 1])
+
+  for (x_bits, y_bits) in [
+    (0, 0),
+    (-95, 660),
+    (95, -660),
+    (-400, 0),
+    (400, 0),
+    (-900, -900),
+    (20, 990),
+  ] {
+    (across, up) = (F64(1.0).ldexp(x_bits), F64(1.0).ldexp(y_bits))
+    spline = fit_all([stretched(curve, across, up)])[0]
+    for _ in 0..20 {
+      x = start + (end - start) * rng.float()
+      expect (spline.value(x * across) / up).is_near(expected.value(x), 1e-11)
+      expect spline.value(x * across) == spline.at(x * across).value
     }
   }
 }

@@ -1,0 +1,124 @@
+// A spline's knots, laid out so that a value takes no search and no division.
+
+import hint
+
+// From one knot to the next, the spline is `y + slope d + square d^2 + cube d^3`, where d is the
+// distance past x.
+pub data Knot { x: F64, y: F64, slope: F64, square: F64, cube: F64 }
+
+pub inline fn Knot.cubic(self, x: F64) -> F64 {
+  d = x - @x
+  (d * d).mul_add(@cube.mul_add(d, @square), @slope.mul_add(d, @y))
+}
+
+const cells_per_gap = 2
+
+// A curve is usually read from left to right, so each read fetches a later knot from memory.
+const knots_ahead = 40
+
+// The span of the knots is cut into equal cells. A cell's hint is the last knot that's in an
+// earlier cell, or else the first knot. On a curve that's too long for a u16, a search goes on from
+// there.
+//
+// `quick_end` is the last knot's x, or the first's if `Knot.cubic` can't be trusted on this curve.
+pub type Knots {
+  all: List<Knot>,
+  hints: List<u16>,
+  cells_per_unit: F64,
+  start: F64,
+  quick_end: F64,
+} where all.size >= 2 and hints.size >= 1
+
+// The xs increase, and their span is finite.
+pub simd fn Knots.new(xs: [F64], ys: [F64], slopes: [F64]) -> Knots {
+  require xs.size >= 2, ys.size == xs.size, slopes.size == xs.size
+
+  last = xs.size - 1
+  var all = List<Knot>(), extremes = 0
+  all.reserve_exact(xs.size)
+  for i in 0..last {
+    gap = xs[i + 1] - xs[i]
+    inverse = 1.0 / gap
+    chord = (ys[i + 1] - ys[i]) * inverse
+    (leaving, arriving) = (slopes[i] - chord, chord - slopes[i + 1])
+    square = (arriving - 2.0 * leaving) * inverse
+    cube = (leaving - arriving) * inverse * inverse
+    all.push(Knot { x: xs[i], y: ys[i], slope: slopes[i], square, cube })
+
+    height = ys[i].abs() + ys[i + 1].abs() + gap * (slopes[i].abs() + slopes[i + 1].abs())
+    extremes |= Int(not is_moderate(gap, height))
+  }
+
+  all.push(Knot { x: xs[last], y: ys[last], slope: slopes[last], square: 0.0, cube: 0.0 })
+
+  cells_per_unit = F64(cells_per_gap * last) / (xs[last] - xs[0])
+  Knots {
+    all,
+    hints: hints_for(xs, cells_per_unit),
+    cells_per_unit,
+    start: xs[0],
+    quick_end: if extremes == 0 { xs[last] } else { xs[0] },
+  }
+}
+
+// Whether dividing a piece's height by the cube of its gap is sure not to overflow or underflow.
+inline fn is_moderate(gap: F64, height: F64) -> Bool {
+  (gap >= 1e-30) & (gap <= 1e30) & (height <= 1e200) & ((height >= 1e-200) | (height == 0.0))
+}
+
+// A longer distance is never in an earlier cell, however the product rounds.
+inline fn cell_of(distance: F64, cells_per_unit: F64, cells: Size) -> Size {
+  require cells >= 1
+
+  claim result < cells
+
+  (distance * cells_per_unit).to_int_clamped(0, cells - 1)
+}
+
+// Each knot marks the cell after its own, and the marks are then carried on through the other
+// cells.
+fn hints_for(xs: [F64], cells_per_unit: F64) -> List<u16> {
+  cells = cells_per_gap * (xs.size - 1) + 1
+  var hints = List.filled(cells + 1, u16(0))
+  for i in 1..min(xs.size - 1, u16.max_value()) {
+    hints[cell_of(xs[i] - xs[0], cells_per_unit, cells) + 1] = u16(i)
+  }
+
+  var latest: u16 = 0
+  for edit mark in hints {
+    latest = max(latest, mark)
+    mark = latest
+  }
+
+  hints.truncate(cells)
+  hints
+}
+
+pub fn Knots.first(self) -> Knot { @all[0] }
+pub fn Knots.last(self) -> Knot { @all[@all.size - 1] }
+
+// Whether x has a knot `before` it, whose `cubic` is the spline's value.
+pub inline fn Knots.is_quick_at(self, x: F64) -> Bool { @start <= x < @quick_end }
+
+// The last knot that isn't past x, which is at least the first knot's and less than the last's.
+pub inline fn Knots.before(self, x: F64) -> read Knot { @all[@position(x)] }
+
+// The two knots whose piece covers x. From the last knot on, that's the last piece.
+pub fn Knots.around(self, x: F64) -> (Knot, Knot) {
+  i = if x < @last().x { @position(x) } else { @all.size - 2 }
+  (@all[i], @all[i + 1])
+}
+
+inline fn Knots.position(self, x: F64) -> Size {
+  var i = Int(@hints[cell_of(x - @start, @cells_per_unit, @hints.size)])
+
+  // A cell seldom holds more than one knot. A branch on that one would be too hard to predict.
+  i += Int(@all[i + 1].x <= x)
+  @all.prefetch(i + knots_ahead)
+  if @all[i + 1].x <= x {
+    hint.cold_path()
+    i += @all[i + 1..].partition_point(knot => knot.x <= x)
+  }
+
+  i
+}
