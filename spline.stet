@@ -3,8 +3,12 @@
 pub module
 
 import hint
+import parallel
+import ./solver/answer { Answer }
 import ./solver/knots { Knots }
-import ./tridiagonal { Matrix }
+import ./solver/matrix { Matrix }
+import ./solver/part
+import ./solver/plan
 
 // What a spline does at its first and last points.
 //
@@ -50,25 +54,52 @@ BadCurve is Shown {
 // its first knot again at the end.
 pub type Spline { knots: Knots, period: F64? }
 
-// Returns a spline for each curve, in order. Their systems are solved as one batch.
+// Returns a spline for each curve, in order. Their systems are solved side by side, on all cores.
 pub fn fit_all(curves: [Curve]) -> List<Spline> fails BadCurve {
   claim if succeeds { result.size == curves.size }
 
-  var matrices = List<Matrix>(), right_sides = List<List<F64>>()
-  for at, curve in curves {
-    if problem_with(curve) is some(problem) { fail BadCurve { curve: at, problem } }
+  bounds = plan.part_bounds(curves.map(curve => curve.xs.size), max_part_curves)
+  var splines = List<Spline?>.filled(curves.size, none)
+  parallel.parts(edit splines, bounds, (k, edit own) => {
+    fit_part(curves[bounds[k]..bounds[k + 1]], bounds[k], edit own)
+  }) catch bad {
+    // What's plainly wrong with any curve is reported before what only solving finds.
+    check_each(curves, 0)
+    fail bad
+  }
 
+  List.filled_by(curves.size, at => splines[at].take() else panic("each curve is in a part"))
+}
+
+// The equations of this many curves stay in a core's cache until they've been solved.
+const max_part_curves = 64
+
+// The work of one core. `start` is the position of the first of these curves among them all.
+fn fit_part(curves: [Curve], start: Size, edit splines: [Spline?]) fails BadCurve {
+  check_each(curves, start)
+
+  var matrices = List<Matrix>(), right_sides = List<List<F64>>()
+  for curve in curves {
     (matrix, right_side) = slope_equations(curve)
     matrices.push(matrix)
     right_sides.push(right_side)
   }
 
-  answers = tridiagonal.solve(matrices, right_sides) catch _ { panic("the sizes match") }
-  List.filled_by(curves.size, at => match answers[at] {
-    :solved(solution) => with_slopes(curves[at], solution.x)
-    :unsolved(:not_finite | :overflow) => fail BadCurve { curve: at, problem: :overflow }
-    :unsolved(:singular) => panic("each diagonal entry is at least twice the rest of its row")
-  })
+  var answers = List.filled(curves.size, Answer.unsolved(:singular))
+  part.solve_afresh(matrices, right_sides, edit answers)
+  for at, answer in answers {
+    splines[at] = match answer {
+      :solved(solution) => with_slopes(curves[at], solution.x)
+      :unsolved(:not_finite | :overflow) => fail BadCurve { curve: start + at, problem: :overflow }
+      :unsolved(:singular) => panic("each diagonal entry is at least twice the rest of its row")
+    }
+  }
+}
+
+fn check_each(curves: [Curve], start: Size) fails BadCurve {
+  for at, curve in curves {
+    if problem_with(curve) is some(problem) { fail BadCurve { curve: start + at, problem } }
+  }
 }
 
 pub fn fit(xs: [F64], ys: [F64], ends: Ends = :natural) -> Spline fails Problem {
@@ -80,9 +111,11 @@ fn problem_with(curve: Curve) -> Problem? {
   (xs, ys) = (curve.xs[..], curve.ys[..])
   if xs.size != ys.size { return :sizes_differ }
   if xs.size < 2 { return :too_few_points }
-  if not (xs.all(x => x.is_finite()) and ys.all(y => y.is_finite())) { return :not_finite }
-  for point in 1..xs.size {
-    if xs[point] <= xs[point - 1] { return :not_increasing(point) }
+  if not are_points_sound(xs, ys) {
+    if not (xs.all(x => x.is_finite()) and ys.all(y => y.is_finite())) { return :not_finite }
+    for point in 1..xs.size {
+      if xs[point] <= xs[point - 1] { return :not_increasing(point) }
+    }
   }
 
   var end = xs[xs.size - 1]
@@ -99,33 +132,50 @@ fn problem_with(curve: Curve) -> Problem? {
   if (end - xs[0]).is_finite() { none } else { :overflow }
 }
 
+// Whether the points are finite and the xs increase. With no early exit, this works in vectors.
+simd fn are_points_sound(xs: [F64], ys: [F64]) -> Bool {
+  require xs.size >= 1, ys.size == xs.size
+
+  var flaws = 0
+  for i in 1..xs.size { flaws |= Int(not ((xs[i - 1] < xs[i]) & ys[i].is_finite())) }
+  flaws == 0 and ys[0].is_finite() and xs[0].is_finite() and xs[xs.size - 1].is_finite()
+}
+
 // The unknowns are the slopes at the points. Each point's equation says that the cubics on its two
 // sides have the same curvature there, and is scaled so that uneven gaps can't upset the pivots.
-fn slope_equations(curve: Curve) -> (Matrix, List<F64>) {
+simd fn slope_equations(curve: Curve) -> (Matrix, List<F64>) {
   (xs, ys) = (curve.xs[..], curve.ys[..])
   last = xs.size - 1
-  var gaps = List.filled_by(last, i => xs[i + 1] - xs[i])
-  var chords = List.filled_by(last, i => (ys[i + 1] - ys[i]) / gaps[i])
-  if curve.ends is :periodic(period) {
-    gaps.push(xs[0] + period - xs[last])
-    chords.push((ys[0] - ys[last]) / gaps[last])
+
+  // Point i is between gaps i and i + 1. Only a periodic curve uses the two at the ends.
+  var gaps = List.filled(xs.size + 1, 1.0), chords = List.filled(xs.size + 1, 0.0)
+  for i in 1..xs.size {
+    gaps[i] = xs[i] - xs[i - 1]
+    chords[i] = (ys[i] - ys[i - 1]) / gaps[i]
   }
 
-  var lower = List.filled(xs.size, 0.0), upper = copy lower, right_side = copy lower
-  for i in (if curve.ends is :periodic(_) { 0 } else { 1 })..gaps.size {
-    before = if i > 0 { i - 1 } else { last }
-    lower[i] = gaps[i] / (gaps[before] + gaps[i])
-    upper[i] = gaps[before] / (gaps[before] + gaps[i])
-    right_side[i] = 3.0 * (lower[i] * chords[before] + upper[i] * chords[i])
+  if curve.ends is :periodic(period) {
+    gaps[0] = xs[0] + period - xs[last]
+    chords[0] = (ys[0] - ys[last]) / gaps[0]
+    (gaps[last + 1], chords[last + 1]) = (gaps[0], chords[0])
+  }
+
+  var lower = List.filled(xs.size, 0.0), upper = List.filled(xs.size, 0.0)
+  var right_side = List.filled(xs.size, 0.0)
+  for i in 0..xs.size {
+    lower[i] = gaps[i + 1] / (gaps[i] + gaps[i + 1])
+    upper[i] = gaps[i] / (gaps[i] + gaps[i + 1])
+    right_side[i] = 3.0 * (lower[i] * chords[i] + upper[i] * chords[i + 1])
   }
 
   match curve.ends {
     :natural => {
-      (upper[0], right_side[0]) = (1.0, 3.0 * chords[0])
-      (lower[last], right_side[last]) = (1.0, 3.0 * chords[last - 1])
+      (upper[0], right_side[0]) = (1.0, 3.0 * chords[1])
+      (lower[last], right_side[last]) = (1.0, 3.0 * chords[last])
     }
     :clamped(first_slope, last_slope) => {
-      (right_side[0], right_side[last]) = (2.0 * first_slope, 2.0 * last_slope)
+      (upper[0], right_side[0]) = (0.0, 2.0 * first_slope)
+      (lower[last], right_side[last]) = (0.0, 2.0 * last_slope)
     }
     :periodic(_) => {}
   }
@@ -145,8 +195,23 @@ fn slope_equations(curve: Curve) -> (Matrix, List<F64>) {
 fn with_slopes(curve: Curve, slopes: [F64]) -> Spline {
   :periodic(period) = curve.ends
     else return Spline { knots: Knots(curve.xs, curve.ys, slopes), period: none }
-  knots = Knots(curve.xs + [curve.xs[0] + period], curve.ys + [curve.ys[0]], slopes + [slopes[0]])
+  knots = Knots(
+    with_last(curve.xs, curve.xs[0] + period),
+    with_last(curve.ys, curve.ys[0]),
+    with_last(slopes, slopes[0]),
+  )
   Spline { knots, period }
+}
+
+// Joining lists with `+` would allocate twice.
+fn with_last(numbers: [F64], last: F64) -> List<F64> {
+  claim result.size == numbers.size + 1
+
+  var all = List<F64>()
+  all.reserve_exact(numbers.size + 1)
+  all.extend(numbers)
+  all.push(last)
+  all
 }
 
 // A spline's value at some x, and its first and second derivatives there.
@@ -163,7 +228,10 @@ pub fn Spline.at(self, x: F64) -> Sample {
 }
 
 pub inline fn Spline.value(self, x: F64) -> F64 {
-  if @knots.is_quick_at(x) { @knots.before(x).cubic(x) } else { @value_otherwise(x) }
+  if @knots.is_quick_at(x) { return @knots.before(x).cubic(x) }
+
+  hint.cold_path()
+  @value_otherwise(x)
 }
 
 fn Spline.value_otherwise(self, x: F64) -> F64 {

@@ -198,3 +198,28 @@ test "the failure says which curve is bad" {
   expect fit_all([good, bad]) fails BadCurve { curve: 1, problem: :not_increasing(1) }
   expect "{failure}" == "curve 1: point 1 isn't to the right of the one before"
 }
+
+test "a batch that's shared among the cores gives each curve the spline that it gets alone" {
+  var rng = random.new(1)
+  curves = List.filled_by(300, at => random_curve(edit rng, Kind.all[at % 3], rng.between(2, 30)))
+  for at, spline in fit_all(curves) {
+    expect spline == fit(curves[at].xs, curves[at].ys, curves[at].ends)
+  }
+}
+
+test "it reports the first curve that's plainly bad, or else the first that's too steep" {
+  var curves = List.filled(300, Curve { xs: [0.0, 1.0], ys: [0.0, 1.0] })
+  for at in [200, 100] { curves[at] = Curve { xs: [0.0, 1e-300], ys: [0.0, 1e300] } }
+  expect fit_all(curves) fails BadCurve { curve: 100, problem: :overflow }
+
+  for at in [290, 220] { curves[at].xs.reverse() }
+  expect fit_all(curves) fails BadCurve { curve: 220, problem: :not_increasing(1) }
+}
+
+test "a NaN or an infinity is found at any point" {
+  xs = List.filled_by(19, i => F64(i))
+  var spoiled = copy xs
+  spoiled[each(0..19)] = each(F64.nan(), F64.infinity(), -F64.infinity())
+  expect fit(spoiled, xs) fails :not_finite
+  expect fit(xs, spoiled) fails :not_finite
+}

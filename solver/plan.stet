@@ -22,7 +22,7 @@ const min_part_rows = 4096
 
 // Cuts a batch into runs of systems, each of which one core groups and solves by itself. Part k is
 // `bounds[k]..bounds[k + 1]`.
-pub fn part_bounds(sizes: [Size]) -> List<Int> {
+pub fn part_bounds(sizes: [Size], most: Size = max_part_systems) -> List<Int> {
   total = sizes.sum(size => Int(size))
   var bounds: List<Int> = [0], count = 0, rows = 0
   for system, size in sizes {
@@ -31,7 +31,7 @@ pub fn part_bounds(sizes: [Size]) -> List<Int> {
 
     // A large batch gets at least 32 parts. One of a few long systems still gets about four.
     share = if count >= min_part_systems { total / 32 } else { total / 5 }
-    if count == max_part_systems or rows >= max(share, min_part_rows) or system == sizes.size - 1 {
+    if count == most or rows >= max(share, min_part_rows) or system == sizes.size - 1 {
       bounds.push(system + 1)
       (count, rows) = (0, 0)
     }
