@@ -3,6 +3,7 @@
 // No lane reads another's numbers, and no branch depends on them. A lane that divides by zero just
 // fills with NaNs, and is found out afterward.
 
+import hint
 import ./answer { tolerance }
 import ./interleave { interleaved, lane_of, per_lane, prefetch_for_row }
 import ./matrix { Matrix }
@@ -237,7 +238,7 @@ pub simd fn Chains.sweep_down(
     for k in 0..n {
       inverse = 1.0 / pivot[k]
       ratio[k] = upper[k] * inverse
-      last[k] = dropped((-(lower[k] * inverse)).mul_add(last[k], wanted[k] * inverse), floor)
+      last[k] = dropped<n>((-(lower[k] * inverse)).mul_add(last[k], wanted[k] * inverse), floor)
     }
 
     x[i] = last
@@ -326,14 +327,27 @@ inline fn unknown_above<n>(
 ) -> [F64; n] {
   var unknown = [0.0; n]
   for k in 0..n {
-    unknown[k] = dropped((-ratio[k]).mul_add(below[k], swept[k]), floor)
+    unknown[k] = dropped<n>((-ratio[k]).mul_add(below[k], swept[k]), floor)
   }
 
   unknown
 }
 
-pub inline fn dropped(unknown: F64, floor: F64) -> F64 {
-  if unknown.abs() < floor { 0.0 } else { unknown }
+// One lane by itself waits for each row's arithmetic. There a branch, unlike a choice between two
+// numbers, doesn't add to that wait.
+pub inline fn dropped<n>(unknown: F64, floor: F64) -> F64 {
+  if n == 1 and unknown.abs() < floor {
+    hint.cold_path()
+    return zero_by_a_call()
+  }
+
+  if n > 1 and unknown.abs() < floor { 0.0 } else { unknown }
+}
+
+// Without a call in it, the compiler turns that branch back into a choice.
+fn zero_by_a_call() -> F64 {
+  hint.no_inline()
+  0.0
 }
 
 // Returns the open matrix that's in a lane, which has `size` equations.

@@ -18,6 +18,11 @@ pub inline fn prefetch_for_row<n>(lists: [[F64]; n], row: Size) {
 pub simd fn interleave<n>(sources: [[F64]; n], scale: F64, padding: F64, edit rows: [[F64; n]]) {
   require sources[0].size == rows.size
 
+  if n == 1 {
+    for i, number in sources[0] { rows[i][0] = scale * number }
+    return
+  }
+
   tiled = tiled_size(n, sources[n - 1].size)
   if tiled > 0 {
     for next in 0..tiled by 8 {

@@ -114,7 +114,7 @@ pub fn Rings.solve(
   var first = [0.0; n]
   for k, cut in @cuts {
     neighbors = (cut.upper * @inverse[k]) * x[1][k] + (cut.lower * @inverse[k]) * x[cut.last][k]
-    first[k] = dropped(right_side[0][k] * @inverse[k] - neighbors, limits.floor)
+    first[k] = dropped<n>(right_side[0][k] * @inverse[k] - neighbors, limits.floor)
   }
 
   x[0] = first
