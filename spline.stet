@@ -60,6 +60,8 @@ pub fn fit_all(curves: [Curve]) -> List<Spline> fails BadCurve {
 
   bounds = plan.part_bounds(curves.map(curve => curve.xs.size), max_part_curves)
   var splines = List<Spline?>.filled(curves.size, none)
+
+  // allow(slow-guard): it checks one bound for each part
   parallel.parts(edit splines, bounds, (k, edit own) => {
     fit_part(curves[bounds[k]..bounds[k + 1]], bounds[k], edit own)
   }) catch bad {

@@ -46,6 +46,8 @@ pub fn solve(matrices: [Matrix], right_sides: [List<F64>]) -> List<Answer> fails
   check_sizes(sizes, right_sides)
   bounds = plan.part_bounds(sizes)
   var answers = blank_answers(sizes.size)
+
+  // allow(slow-guard): it checks one bound for each part
   parallel.parts(edit answers, bounds, (k, edit own) => {
     (start, end) = (bounds[k], bounds[k + 1])
     part.solve_afresh(matrices[start..end], right_sides[start..end], edit own)
@@ -79,6 +81,8 @@ pub fn Factors.solve(self, right_sides: [List<F64>]) -> List<Answer> fails Misma
 
   check_sizes(@sizes, right_sides)
   var answers = blank_answers(@sizes.size)
+
+  // allow(slow-guard): it checks one bound for each part
   parallel.parts(edit answers, @bounds, (k, edit own) => {
     @parts[k].solve(right_sides[@bounds[k]..@bounds[k + 1]], edit own)
   })
@@ -89,10 +93,21 @@ pub fn Factors.solve(self, right_sides: [List<F64>]) -> List<Answer> fails Misma
 // The same, but writes each solution over its right side, as a model that steps through time needs.
 // That saves making and copying a list for each system. An unsolved system keeps its right side.
 pub fn Factors.solve_in_place(self, edit values: [List<F64>]) -> List<Outcome> fails Mismatch {
+  claim succeeds
+    == ((old values).size == @sizes.size
+      and every i in 0..@sizes.size { (old values)[i].size == @sizes[i] })
+  claim if succeeds { result.size == @sizes.size }
+
   check_sizes(@sizes, values)
-  parallel
-    .map_parts(edit values, @bounds, (k, edit own) => @parts[k].solve_in_place(edit own))
-    .flatten()
+
+  // allow(slow-guard): it checks one bound for each part
+  by_part = parallel.map_parts(edit values, @bounds, (k, edit own) => {
+    @parts[k].solve_in_place(edit own)
+  })
+
+  var outcomes = List.filled(@sizes.size, Outcome.unsolved(:singular))
+  for k, own in by_part { outcomes[@bounds[k]..@bounds[k + 1]].copy_from(own) }
+  outcomes
 }
 
 // Each of these is overwritten, since each system is in a group of some part.
