@@ -2,7 +2,6 @@
 
 pub module
 
-import hint
 import parallel
 import ./solver/answer { Answer }
 import ./solver/knots { Knots }
@@ -230,15 +229,7 @@ pub fn Spline.at(self, x: F64) -> Sample {
 }
 
 pub inline fn Spline.value(self, x: F64) -> F64 {
-  if @knots.is_quick_at(x) { return @knots.before(x).cubic(x) }
-
-  hint.cold_path()
-  @value_otherwise(x)
-}
-
-fn Spline.value_otherwise(self, x: F64) -> F64 {
-  hint.no_inline()
-  @at(x).value
+  if @knots.is_quick_at(x) { @knots.before(x).cubic(x) } else { @at(x).value }
 }
 
 fn Spline.within(self, x: F64) -> Sample {

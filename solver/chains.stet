@@ -3,7 +3,6 @@
 // No lane reads another's numbers, and no branch depends on them. A lane that divides by zero just
 // fills with NaNs, and is found out afterward.
 
-import hint
 import ./answer { tolerance }
 import ./interleave { interleaved, lane_of, per_lane, prefetch_for_row }
 import ./matrix { Matrix }
@@ -333,21 +332,15 @@ inline fn unknown_above<n>(
   unknown
 }
 
-// One lane by itself waits for each row's arithmetic. There a branch, unlike a choice between two
-// numbers, doesn't add to that wait.
+// One lane by itself waits for each row's arithmetic, and a choice between two numbers would add to
+// that wait. The check here keeps this a branch, which the processor predicts.
 pub inline fn dropped<n>(unknown: F64, floor: F64) -> F64 {
-  if n == 1 and unknown.abs() < floor {
-    hint.cold_path()
-    return zero_by_a_call()
+  if unknown.abs() < floor {
+    if n == 1 and floor > 1.0 { panic("only a negligible unknown is dropped") }
+    return 0.0
   }
 
-  if n > 1 and unknown.abs() < floor { 0.0 } else { unknown }
-}
-
-// Without a call in it, the compiler turns that branch back into a choice.
-fn zero_by_a_call() -> F64 {
-  hint.no_inline()
-  0.0
+  unknown
 }
 
 // Returns the open matrix that's in a lane, which has `size` equations.

@@ -1,7 +1,5 @@
 // A spline's knots, laid out so that a value takes no search and no division.
 
-import hint
-
 // From one knot to the next, the spline is `y + slope d + square d^2 + cube d^3`, where d is the
 // distance past x.
 pub data Knot { x: F64, y: F64, slope: F64, square: F64, cube: F64 }
@@ -115,10 +113,7 @@ inline fn Knots.position(self, x: F64) -> Size {
   // A cell seldom holds more than one knot. A branch on that one would be too hard to predict.
   i += Int(@all[i + 1].x <= x)
   @all.prefetch(i + knots_ahead)
-  if @all[i + 1].x <= x {
-    hint.cold_path()
-    i += @all[i + 1..].partition_point(knot => knot.x <= x)
-  }
+  if @all[i + 1].x <= x { i += @all[i + 1..].partition_point(knot => knot.x <= x) }
 
   i
 }
