@@ -4,6 +4,7 @@
 - **What is "within tolerance"?** The spec gives no number. Here each equation has to hold to 1e-13 of the size of its row times the largest unknown. How near that puts an answer to another solver's depends on the matrix's condition, as it does for any solver.
 - **What is "singular"?** Rounding hides most exact zeros, so here it also covers a matrix whose condition number is 1e15 or more after its rows and columns are scaled. Its answer could have no correct digit.
 - **What are the "leftover errors"?** Here, one number for each system: the most by which the two sides of any of its equations differ.
+- **May an unknown below about 2e-308 come back as 0?** Here it may, where that's far below the last digit of its system's largest unknown, and so within the tolerance. Arithmetic on such numbers is tens of times slower, and heat from a single cell fades into them.
 
 ## Rules that must always hold
 1. I get one answer for each system, in the order that I gave them, and each solution is as long as its system.
@@ -11,14 +12,16 @@
 3. A small or zero pivot never costs me an answer: if my system is well conditioned, it's solved.
 4. A singular system is reported as singular, and never given numbers.
 5. My system's answer doesn't depend on what else is in the batch, even if that's singular or full of NaNs.
-6. Kept factors give the same answers as solving afresh, however often I use them.
+6. Kept factors give the same answers as solving afresh, however often I use them, and in place or not.
 7. A spline passes through my points, has no jump in its slope or curvature, and ends as I asked.
 
 ## Other rules that a user would notice
 - A system leaves the lanes if a pivot changes the next row by more than 64 times its size, if its condition may be above 1e12, or if its answer misses the tolerance. A ring also does if cutting out its first unknown leaves such a system, or one whose unknowns move over 64 times as far as that one.
+- A system in which each diagonal entry is more than 0.50001 of the sum of its row's magnitudes only leaves the lanes if its answer misses the tolerance.
 - A ring of one or two is allowed, and entries that multiply the same unknown add up. A ring of fewer than two always goes to the careful solver.
 - An empty batch has no answers, and an empty system has an empty solution.
 - A singular system is reported even if its right side happens to have solutions. A NaN or an infinity is reported in preference to that.
 - Unknowns or errors below about 1e-308 have too few digits for the tolerance, and are accepted as they round.
 - The same input gives the same answer on any number of cores.
-- One bad curve fails all of `fit_all`, and the failure says which it is.
+- One bad curve fails all of `fit_all`, and the failure says which it is: the first with bad points or ends, or else the first whose slopes overflow.
+- If the sizes don't match, `solve_in_place` changes nothing.

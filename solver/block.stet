@@ -91,8 +91,7 @@ pub fn Block.shrink(edit self) {
   if edit self is :narrow(lanes) { lanes.shrink() }
 }
 
-// What's worth fetching before this block is solved. The processor keeps up with one lane by
-// itself.
+// What's worth fetching before this block is solved. One lane needs no such help.
 pub fn Block.rows(self) -> FactorRows<lane_count> {
   if self is :wide(lanes) { lanes.rows() } else { [[]; 3] }
 }
@@ -209,8 +208,7 @@ fn Lanes.solve_in_place(
   }
 }
 
-// x is the lane's magnified attempt, at its true size. The right side is only read if that won't
-// do.
+// x is the lane's magnified attempt, at its true size. The right side is only read if x won't do.
 inline fn Lanes.answer(
   self,
   lane: Size,

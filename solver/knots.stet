@@ -73,8 +73,7 @@ inline fn cell_of(distance: F64, cells_per_unit: F64, cells: Size) -> Size {
   (distance * cells_per_unit).to_int_clamped(0, cells - 1)
 }
 
-// Each knot marks the cell after its own, and the marks are then carried on through the other
-// cells.
+// Each knot marks the cell after its own, and the marks are then carried on through the rest.
 fn hints_for(xs: [F64], cells_per_unit: F64) -> List<u16> {
   cells = cells_per_gap * (xs.size - 1) + 1
   var hints = List.filled(cells + 1, u16(0))
