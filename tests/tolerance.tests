@@ -1,0 +1,109 @@
+// Each way to a solution has its own check of the tolerance, and works out its own residual.
+
+import random
+import tridiagonal { Answer, Matrix, factor, solve }
+import ./plain { expect_satisfies }
+import ./samples { Shapes, numbers, right_sides_for }
+
+// The lanes magnify a right side of the first size. They solve each of the others again without
+// that, since it's too large to magnify, or too small to drop anything from.
+const scales = [1.0, 1e250, 1e-285]
+
+// Heat drifts both ways from the first cell to the far side of this ring. No pivot is small, but
+// cutting that cell out leaves a chain that's badly conditioned, and more so the longer it is.
+fn drifting_ring(size: Size) -> Matrix {
+  lower = List.filled_by(size, i => if 2 * i < size { -1.0 } else { -2.0 })
+  Matrix.ring(lower, [3.00001].repeat(size), lower.map(entry => -3.0 - entry))
+}
+
+// Solves afresh, and expects kept factors to give the same answers, in place or not.
+fn solve_every_way(matrices: [Matrix], right_sides: [List<F64>]) -> List<Answer> {
+  answers = solve(matrices, right_sides)
+  factors = factor(matrices)
+  expect factors.solve(right_sides) == answers
+
+  var values = copy right_sides
+  for i, outcome in factors.solve_in_place(edit values) {
+    match answers[i] {
+      :solved(solution) =>
+        expect outcome == :solved(solution.residual, solution.method) and values[i] == solution.x
+      :unsolved(reason) => expect outcome == :unsolved(reason) and values[i] == right_sides[i]
+    }
+  }
+
+  answers
+}
+
+test "a sound lane whose answer misses the tolerance is solved again with row swaps" {
+  var rng = random.new(1)
+  matrices = List.filled_by(each(1, 8), i => drifting_ring(50 + i))
+
+  // These stay in the lanes, so it isn't the factors that send the others away.
+  zeros = matrices.map(matrix => [0.0].repeat(matrix.size()))
+  for answer in solve(matrices, zeros) { expect answer.solution().method == :lanes }
+
+  scale = each(scales)
+  var rerouted = 0
+  for _ in 0..10 {
+    right_sides =
+      matrices.map(matrix => matrix.times(numbers(edit rng, matrix.size()).map(x => scale * x)))
+    for i, answer in solve_every_way(matrices, right_sides) {
+      expect_satisfies(matrices[i], right_sides[i], answer.solution())
+      if answer.solution().method == :pivoting { rerouted += 1 }
+    }
+  }
+
+  expect rerouted >= 5 * matrices.size
+}
+
+test "the tolerance holds at the lengths where the lanes begin to miss it" (seed: u32) {
+  var rng = random.new(seed)
+  matrices = List.filled_by(16, i => drifting_ring(16 + i))
+  for scale in scales {
+    right_sides =
+      matrices.map(matrix => matrix.times(numbers(edit rng, matrix.size()).map(x => scale * x)))
+    for i, answer in solve(matrices, right_sides) {
+      expect_satisfies(matrices[i], right_sides[i], answer.solution())
+    }
+  }
+}
+
+test "a huge or a tiny right side gets its true leftover error" (shapes: Shapes, seed: u32) {
+  var rng = random.new(seed)
+  matrices = samples.batch(edit rng, shapes)
+  right_sides = right_sides_for(edit rng, matrices).map(right_side => {
+    scale = scales[rng.below(scales.size)]
+    right_side.map(number => scale * number)
+  })
+
+  for i, answer in solve_every_way(matrices, right_sides) {
+    if answer is :solved(solution) { expect_satisfies(matrices[i], right_sides[i], solution) }
+  }
+}
+
+// `expect_satisfies` has to allow a few roundings, which is all that most residuals are. A power of
+// two rounds nothing, so this can ask for the last digit.
+test "doubling a right side doubles its solution and its residual" (shapes: Shapes, seed: u32) {
+  var rng = random.new(seed)
+  matrices = shapes.map(shape => samples.sample(edit rng, :dominant, shape.size, shape.is_ring))
+  right_sides = right_sides_for(edit rng, matrices)
+  ordinary = solve(matrices, right_sides)
+  for doublings in [1, 900, -935] {
+    scaled = right_sides.map(right_side => right_side.map(number => number.ldexp(doublings)))
+    for i, answer in solve(matrices, scaled) {
+      (solution, expected) = (answer.solution(), ordinary[i].solution())
+      expect solution.x == expected.x.map(unknown => unknown.ldexp(doublings))
+      expect solution.residual == expected.residual.ldexp(doublings)
+      expect solution.method == expected.method
+    }
+  }
+}
+
+test "a residual of a single rounding is reported, at any scale and by either method" {
+  // 49 times the nearest F64 to 1/49 falls short of 1. A ring of one is always solved carefully.
+  matrix = samples.uniform(1, 0.0, 49.0, 0.0, is_ring: each(false, true))
+  wanted = F64(1.0).ldexp(each(0, 900, -950))
+  solution = solve_every_way([matrix], [[wanted]])[0].solution()
+  expect solution.residual == wanted.ldexp(-53)
+  expect solution.method == if matrix.is_ring { :pivoting } else { :lanes }
+}
