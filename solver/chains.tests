@@ -109,6 +109,12 @@ test "a row isn't dominant if it's only balanced, or its weight isn't finite" {
   expect not is_dominant(1e308, each(1.5e308, F64.infinity(), F64.nan()), 0.0)
 }
 
+test "the least dominant row leaves a matrix's condition far under the lanes' limit" {
+  // A ring of these rows has a condition of about 4 over the excess.
+  excess = F64(1.0).ldexp(-each(1..=51))
+  expect not is_dominant(-1.0, 2.0 + excess, -1.0) or 4.0 / excess < 1e5
+}
+
 test "a symmetric matrix keeps its two outer diagonals in one list" {
   middle = each(0.7, 0.8)
   (lower, diagonal, upper) =

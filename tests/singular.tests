@@ -1,7 +1,7 @@
 import random { Rng }
-import tridiagonal { Matrix }
+import tridiagonal { Matrix, solve }
 import ./plain { expect_agrees, expect_satisfies }
-import ./samples { matrix_of, numbers, sample, solve_one, uniform }
+import ./samples { matrix_of, numbers, right_sides_for, sample, solve_one, uniform }
 
 type SmallSize = Int where 1 <= it <= 7
 type LongSize = Int where 2 <= it <= 300
@@ -67,6 +67,29 @@ test "a matrix whose inverse is huge is singular, though its pivots are all 1" {
 
 test "a ring of one whose entries cancel out is singular" {
   expect solve_one(Matrix.ring([0.1], [0.2], [-0.3]), [1.0]) == :unsolved(:singular)
+}
+
+test "a ring that's only dominant in its last digits is singular, alone or beside others" {
+  var rng = random.new(1)
+  size = each(3, 8, 50)
+  var matrices = List.filled_by(each(1, 8), _ => sample(edit rng, :dominant, size, is_ring: true))
+  matrices[0] = uniform(size, -1.0, each(2.0000000000000004, 2.000000000000001), -1.0, true)
+  expect solve(matrices, right_sides_for(edit rng, matrices))[0] == :unsolved(:singular)
+}
+
+test "as less heat leaks away, a system leaves the lanes, and then counts as singular" {
+  is_ring = each(false, true)
+  for bits in 1..=51 {
+    // Its condition is about 4 over the leak, which is 1e12 at 38 bits and 1e15 at 48.
+    leak = F64(1.0).ldexp(-bits)
+    diagonal = List.filled_by(8, i => leak + if is_ring or 0 < i < 7 { 2.0 } else { 1.0 })
+    answer = solve_one(matrix_of([-1.0; 8], diagonal, [-1.0; 8], is_ring), [1.0; 8])
+    if bits >= 48 {
+      expect answer == :unsolved(:singular)
+    } else {
+      expect answer.solution().method == if bits >= 38 { :pivoting } else { :lanes }
+    }
+  }
 }
 
 test "a matrix that's nearly singular, but leaves some digits, is solved" {
