@@ -1,6 +1,7 @@
 // Solves batches of a realistic size and beyond, on all cores, and checks every answer against a
 // solution that was chosen beforehand.
 
+import parallel
 import random { Rng }
 import tridiagonal { Matrix }
 
@@ -87,10 +88,24 @@ fn check_carried_row(size: Size) {
   if residual > 1e-14 { fail Wrong { what: "a carried row is off by {residual}" } }
 }
 
+// Several cores use the same factors at once, each for right sides of its own.
+fn check_shared_factors() {
+  var rng = random.new(1)
+  matrices = List.filled_by(2000, _ => dominant(edit rng, rng.between(2, 100), rng.chance(0.5)))
+  rounds = List.filled_by(16, _ => matrices.map(matrix => numbers(edit rng, matrix.size(), 0.0)))
+  factors = tridiagonal.factor(matrices)
+  for round, answers in parallel.map(rounds, right_sides => factors.solve(right_sides)) {
+    if answers != tridiagonal.solve(matrices, rounds[round]) {
+      fail Wrong { what: "shared factors gave other answers" }
+    }
+  }
+}
+
 fn main() {
   check_batch(20_000, 2, 300, troublesome_every: 50)
   check_batch(12, 100_000, 120_000, troublesome_every: 5)
   check_batch(2, 1_000_000, 1_000_000, troublesome_every: 2)
+  check_shared_factors()
   check_singular(1_000_000)
   check_carried_row(2_000_000)
 }

@@ -1,7 +1,7 @@
 import random
 import tridiagonal { Matrix, solve }
 import ./plain { expect_satisfies }
-import ./samples { Shapes, numbers, right_sides_for, sample, solve_one, uniform }
+import ./samples { Shapes, numbers, right_sides_for, sample, solve_every_way, solve_one, uniform }
 
 test "an answer doesn't depend on the rest of the batch" (shapes: Shapes, seed: u32) {
   var rng = random.new(seed)
@@ -14,6 +14,18 @@ test "an answer doesn't depend on the rest of the batch" (shapes: Shapes, seed: 
   }
 
   for i, answer in solve(matrices, right_sides) {
+    expect answer == solve_one(matrices[i], right_sides[i])
+  }
+}
+
+test "nor does it in a batch of several parts, with kept factors or in place" {
+  var rng = random.new(1)
+  matrices = List.filled_by(1100, _ => {
+    sample(edit rng, samples.Kind.all[rng.below(4)], rng.below(21), rng.chance(0.5))
+  })
+
+  right_sides = right_sides_for(edit rng, matrices)
+  for i, answer in solve_every_way(matrices, right_sides) {
     expect answer == solve_one(matrices[i], right_sides[i])
   }
 }

@@ -84,3 +84,20 @@ test "kept factors refuse right sides that don't match" {
   expect factors.solve_in_place(edit values) fails :size(0, 2, 1)
   expect values == [[1.0]]
 }
+
+test "a refusal changes nothing, wherever the wrong size is in a batch of several parts" {
+  var rng = random.new(1)
+  matrices = List.filled_by(1100, i => samples.sample(edit rng, :dominant, 3, is_ring: i % 3 == 0))
+  (factors, right_sides) = (factor(matrices), right_sides_for(edit rng, matrices))
+  for bad in [0, 511, 512, 1099] {
+    var given = copy right_sides
+    given[bad].push(1.0)
+    var values = copy given
+    expect factors.solve_in_place(edit values) fails :size(_, 3, 4)
+    expect values == given
+  }
+
+  var fewer = copy right_sides[1..]
+  expect factors.solve_in_place(edit fewer) fails :count(1100, 1099)
+  expect fewer == right_sides[1..]
+}

@@ -1,7 +1,7 @@
 // Systems for the tests to solve.
 
 import random { Rng }
-import tridiagonal { Answer, Matrix, solve }
+import tridiagonal { Answer, Matrix, factor, solve }
 
 // - `dominant`: each diagonal entry outweighs the rest of its row, so no pivot is small.
 // - `arbitrary`: any entries.
@@ -50,4 +50,22 @@ pub fn right_sides_for(edit rng: Rng, matrices: [Matrix]) -> List<List<F64>> {
 
 pub fn solve_one(matrix: Matrix, right_side: [F64]) -> Answer {
   solve([matrix], [copy right_side])[0]
+}
+
+// Solves afresh, and expects kept factors to give the same answers, in place or not.
+pub fn solve_every_way(matrices: [Matrix], right_sides: [List<F64>]) -> List<Answer> {
+  answers = solve(matrices, right_sides)
+  factors = factor(matrices)
+  expect factors.solve(right_sides) == answers
+
+  var values = copy right_sides
+  for i, outcome in factors.solve_in_place(edit values) {
+    match answers[i] {
+      :solved(solution) =>
+        expect outcome == :solved(solution.residual, solution.method) and values[i] == solution.x
+      :unsolved(reason) => expect outcome == :unsolved(reason) and values[i] == right_sides[i]
+    }
+  }
+
+  answers
 }

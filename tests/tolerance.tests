@@ -1,9 +1,9 @@
 // Each way to a solution has its own check of the tolerance, and works out its own residual.
 
 import random
-import tridiagonal { Answer, Matrix, factor, solve }
+import tridiagonal { Matrix, solve }
 import ./plain { expect_satisfies }
-import ./samples { Shapes, numbers, right_sides_for }
+import ./samples { Shapes, numbers, right_sides_for, solve_every_way }
 
 // The lanes magnify a right side of the first size. They solve each of the others again without
 // that, since it's too large to magnify, or too small to drop anything from.
@@ -14,24 +14,6 @@ const scales = [1.0, 1e250, 1e-285]
 fn drifting_ring(size: Size) -> Matrix {
   lower = List.filled_by(size, i => if 2 * i < size { -1.0 } else { -2.0 })
   Matrix.ring(lower, [3.00001].repeat(size), lower.map(entry => -3.0 - entry))
-}
-
-// Solves afresh, and expects kept factors to give the same answers, in place or not.
-fn solve_every_way(matrices: [Matrix], right_sides: [List<F64>]) -> List<Answer> {
-  answers = solve(matrices, right_sides)
-  factors = factor(matrices)
-  expect factors.solve(right_sides) == answers
-
-  var values = copy right_sides
-  for i, outcome in factors.solve_in_place(edit values) {
-    match answers[i] {
-      :solved(solution) =>
-        expect outcome == :solved(solution.residual, solution.method) and values[i] == solution.x
-      :unsolved(reason) => expect outcome == :unsolved(reason) and values[i] == right_sides[i]
-    }
-  }
-
-  answers
 }
 
 test "a sound lane whose answer misses the tolerance is solved again with row swaps" {
