@@ -24,4 +24,5 @@
 - Unknowns or errors below about 1e-308 have too few digits for the tolerance, and are accepted as they round.
 - The same input gives the same answer on any number of cores.
 - One bad curve fails all of `fit_all`, and the failure says which it is: the first with bad points or ends, or else the first whose slopes overflow.
+- A curve is refused as `:overflow` if it's too steep for an F64 between two points, even where its slopes at the points are finite.
 - If the sizes don't match, `solve_in_place` changes nothing.

@@ -89,11 +89,14 @@ fn fit_part(curves: [Curve], start: Size, edit splines: [Spline?]) fails BadCurv
   var answers = List.filled(curves.size, Answer.unsolved(:singular))
   part.solve_afresh(matrices, right_sides, edit answers)
   for at, answer in answers {
-    splines[at] = match answer {
+    fitted = match answer {
       :solved(solution) => with_slopes(curves[at], solution.x)
       :unsolved(:not_finite | :overflow) => fail BadCurve { curve: start + at, problem: :overflow }
       :unsolved(:singular) => panic("each diagonal entry is at least twice the rest of its row")
     }
+
+    if fitted.knots.is_too_steep() { fail BadCurve { curve: start + at, problem: :overflow } }
+    splines[at] = fitted
   }
 }
 

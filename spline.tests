@@ -223,3 +223,32 @@ test "a NaN or an infinity is found at any point" {
   expect fit(spoiled, xs) fails :not_finite
   expect fit(xs, spoiled) fails :not_finite
 }
+
+test "a curve that's too steep between its points is refused, though its slopes there are finite" {
+  expect fit([0.0, 1e-300], [0.0, 1e300], :clamped(0.0, 0.0)) fails :overflow
+  expect fit([0.0, 1.0], [-1e308, 1e308], :clamped(1.0, 1.0)) fails :overflow
+  expect fit([0.0, 1.0, 2.0], [0.0, -1.7e308, 1.0], :clamped(-5e307, -8e307)) fails :overflow
+}
+
+fn extreme_number(edit rng: Rng) -> F64 {
+  sizes = [0.0, 5e-324, 1e-308, 1e-150, 1e-20, 1.0, 2.0, 3.0, 1e20, 1e150, 1e300, 8e307, 1.7e308]
+  sizes[rng.below(sizes.size)].copysign(rng.normal())
+}
+
+test "a curve of extreme numbers is refused, or else passed through" (kind: Kind, seed: u32) {
+  var rng = random.new(seed)
+  for _ in 0..200 {
+    xs = List.filled_by(rng.between(2, 4), _ => extreme_number(edit rng)).sorted_by(x => x)
+    ys = xs.map(_ => extreme_number(edit rng))
+    ends: Ends = match kind {
+      :natural => :natural
+      :clamped => :clamped(extreme_number(edit rng), extreme_number(edit rng))
+      :periodic => :periodic(extreme_number(edit rng).abs())
+    }
+
+    spline = fit(xs, ys, ends) catch _ { continue }
+    for i, x in xs {
+      expect spline.value(x) == ys[i] and not spline.at(x).slope.is_nan()
+    }
+  }
+}
