@@ -4,7 +4,7 @@ pub module
 
 import parallel
 import ./solver/answer { Answer }
-import ./solver/knots { Knots }
+import ./solver/knots { Knots, is_increasing }
 import ./solver/matrix { Matrix }
 import ./solver/part
 import ./solver/plan
@@ -52,6 +52,30 @@ BadCurve is Shown {
 // Between two knots, the spline is the cubic that has their values and slopes. A periodic one has
 // its first knot again at the end.
 pub type Spline { knots: Knots, period: F64? }
+
+// Whether a spline's knots are this curve's points, and it repeats just if the curve does.
+pub spec fn Spline.has_points_of(self, curve: Curve) -> Bool {
+  (knots, count) = (@knots.all, curve.xs.size)
+  count >= 2
+    and curve.ys.size == count
+    and knots.size == count + Int(curve.ends is :periodic(_))
+    and (every i in 0..count { knots[i].is_at(curve.xs[i], curve.ys[i]) })
+    and match curve.ends {
+      :periodic(period) => @period is some(own)
+        and identical(own, period)
+        and knots[count].is_at(curve.xs[0] + period, curve.ys[0])
+      else => @period is none
+    }
+}
+
+// Whether a curve has enough points, in order, with a finite width and room in any period.
+pub spec fn Curve.is_in_order(self) -> Bool {
+  @xs.size >= 2 and @ys.size == @xs.size and is_increasing(@xs) and match @ends {
+    :periodic(period) =>
+      @xs[@xs.size - 1] < @xs[0] + period and (@xs[0] + period - @xs[0]).is_finite()
+    else => (@xs[@xs.size - 1] - @xs[0]).is_finite()
+  }
+}
 
 // Returns a spline for each curve, in order. Their systems are solved side by side, on all cores.
 pub fn fit_all(curves: [Curve]) -> List<Spline> fails BadCurve {
@@ -101,6 +125,10 @@ fn fit_part(curves: [Curve], start: Size, edit splines: [Spline?]) fails BadCurv
 }
 
 fn check_each(curves: [Curve], start: Size) fails BadCurve {
+  claim if succeeds {
+    every curve in curves { curve.is_in_order() }
+  }
+
   for at, curve in curves {
     if problem_with(curve) is some(problem) { fail BadCurve { curve: start + at, problem } }
   }
@@ -112,6 +140,8 @@ pub fn fit(xs: [F64], ys: [F64], ends: Ends = :natural) -> Spline fails Problem 
 }
 
 fn problem_with(curve: Curve) -> Problem? {
+  claim if result is none { curve.is_in_order() }
+
   (xs, ys) = (curve.xs[..], curve.ys[..])
   if xs.size != ys.size { return :sizes_differ }
   if xs.size < 2 { return :too_few_points }
@@ -140,8 +170,16 @@ fn problem_with(curve: Curve) -> Problem? {
 simd fn are_points_sound(xs: [F64], ys: [F64]) -> Bool {
   require xs.size >= 1, ys.size == xs.size
 
+  claim if result { is_increasing(xs) }
+
   var flaws = 0
-  for i in 1..xs.size { flaws |= Int(not ((xs[i - 1] < xs[i]) & ys[i].is_finite())) }
+  for i in 1..xs.size {
+    invariant 0 <= flaws <= 1
+    invariant if flaws == 0 { is_increasing(xs[..i]) }
+
+    flaws |= Int(not ((xs[i - 1] < xs[i]) & ys[i].is_finite()))
+  }
+
   flaws == 0 and ys[0].is_finite() and xs[0].is_finite() and xs[xs.size - 1].is_finite()
 }
 
@@ -197,6 +235,11 @@ simd fn slope_equations(curve: Curve) -> (Matrix, List<F64>) {
 }
 
 fn with_slopes(curve: Curve, slopes: [F64]) -> Spline {
+  require curve.xs.size >= 2, curve.ys.size == curve.xs.size, slopes.size == curve.xs.size
+  proved require curve.is_in_order()
+
+  claim result.has_points_of(curve)
+
   :periodic(period) = curve.ends
     else return Spline { knots: Knots(curve.xs, curve.ys, slopes), period: none }
   knots = Knots(
@@ -210,6 +253,7 @@ fn with_slopes(curve: Curve, slopes: [F64]) -> Spline {
 // Joining lists with `+` would allocate twice.
 fn with_last(numbers: [F64], last: F64) -> List<F64> {
   claim result.size == numbers.size + 1
+  claim identical(result, numbers + [last])
 
   var all = List<F64>()
   all.reserve_exact(numbers.size + 1)

@@ -39,3 +39,13 @@ test "they do for knots that double, or whose span is too small to divide by" {
 test "they do for more knots than a hint can count" {
   expect_found(List.filled_by(66_000, i => F64(i)))
 }
+
+// A hint that fell short would only make the reads slow, which no claim rules out.
+test "evenly spaced knots need no search" {
+  xs = List.filled_by(50, i => 0.1 * F64(i))
+  knots = Knots(xs, xs, xs)
+  for step in 0..490 {
+    x = 0.01 * F64(step)
+    expect knots.position(x) - knots.hints[cell_of(x, knots.cells_per_unit, knots.hints.size)] <= 1
+  }
+}
