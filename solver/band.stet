@@ -1,6 +1,8 @@
 // Gaussian elimination with row swaps, for a matrix whose entries are all within two places of its
 // diagonal.
 
+must only panic explicitly
+
 import random
 
 // One row's entries, from two places left of the diagonal to two places right of it.
@@ -8,12 +10,16 @@ pub type BandRow = [F64; 5]
 
 // How one column was cleared. The row that was `swap` places down became the pivot row, and
 // `multipliers` times it were taken from the two rows below. `row` starts at the pivot.
-type Step { swap: u8, multipliers: [F64; 2], row: [F64; 5] }
+type Step { swap: u8 where it <= 2, multipliers: [F64; 2], row: [F64; 5] }
 
 pub type Band { steps: List<Step> }
 
+pub fn Band.size(self) -> Size { @steps.size }
+
 // Returns none if a column has no pivot but zero.
 pub fn Band.factor(rows: [BandRow]) -> Band? {
+  claim if result is some(band) { band.size() == rows.size }
+
   var steps = List<Step>()
   steps.reserve(rows.size)
 
@@ -41,7 +47,7 @@ pub fn Band.factor(rows: [BandRow]) -> Band? {
 }
 
 // Rows of zeros follow the last one, so that the last columns aren't special.
-fn row_at(rows: [BandRow], at: Int) -> BandRow {
+fn row_at(rows: [BandRow], at: Size) -> BandRow {
   if at < rows.size { rows[at] } else { [0.0; 5] }
 }
 
@@ -57,6 +63,8 @@ fn reduced(row: [F64; 5], multiplier: F64, pivot_row: [F64; 5]) -> [F64; 5] {
 // Turns a right side into the solution.
 pub fn Band.solve(self, take right_side: List<F64>) -> List<F64> {
   require right_side.size == @steps.size
+
+  claim result.size == @steps.size
 
   var x = right_side
   x.grow_by(4, 0.0)

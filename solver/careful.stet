@@ -1,8 +1,10 @@
 // The careful solver, which takes one system at a time, scales its rows and swaps them.
 
+must only panic explicitly
+
 import ./answer { Answer, Reason, Solution, tolerance }
 import ./band { Band, BandRow }
-import ./matrix { Matrix }
+import ./matrix { Exponent, Matrix }
 
 // Rounding turns most singular matrices into ones whose condition is 1e16 or more, and whose pivots
 // needn't look small. So a matrix is judged by its condition, with some room to spare.
@@ -13,14 +15,22 @@ pub type Careful = factored(Pivoted) | refused(Reason)
 
 // Row i of `scaled` is the caller's row divided by 2^exponents[i], which rounds nothing. So the
 // units that an equation is written in hardly affect the choice of pivots.
-pub type Pivoted { scaled: Matrix, exponents: List<Int>, band: Band }
+pub type Pivoted { scaled: Matrix, exponents: List<Exponent>, band: Band }
+  where exponents.size == scaled.size() and band.size() == scaled.size()
+
+// Whether it can take a right side of this size.
+pub fn Careful.fits(self, size: Size) -> Bool {
+  if self is :factored(pivoted) { pivoted.scaled.size() == size } else { true }
+}
 
 pub fn Careful.factor(matrix: Matrix) -> Careful {
+  claim result.fits(matrix.size())
+
   if not (is_finite(matrix.lower) and is_finite(matrix.diagonal) and is_finite(matrix.upper)) {
     return :refused(:not_finite)
   }
 
-  exponents = List.filled_by(matrix.size(), i => {
+  exponents: List<Exponent> = List.filled_by(matrix.size(), i => {
     max(matrix.diagonal[i].abs(), max(matrix.lower[i].abs(), matrix.upper[i].abs())).frexp().1
   })
 
@@ -33,6 +43,12 @@ pub fn Careful.factor(matrix: Matrix) -> Careful {
 }
 
 pub fn Careful.solve(self, right_side: [F64]) -> Answer {
+  require @fits(right_side.size)
+
+  claim if result is :solved(solution) {
+    solution.x.size == right_side.size and solution.method == :pivoting
+  }
+
   if not is_finite(right_side) { return :unsolved(:not_finite) }
 
   match self {
@@ -47,11 +63,17 @@ fn is_finite(numbers: [F64]) -> Bool { numbers.all(number => number.is_finite())
 // 1, n - 2 and so on, which puts all neighbors within two places of each other. Row swaps can then
 // only make an entry a few times larger, however long the ring is.
 fn place(matrix: Matrix, i: Int) -> Int {
+  require 0 <= i < matrix.size()
+
+  claim 0 <= result < matrix.size()
+
   size = matrix.size()
   if not matrix.is_ring { i } else if 2 * i < size { 2 * i } else { 2 * (size - i) - 1 }
 }
 
 fn band_rows(matrix: Matrix) -> List<BandRow> {
+  claim result.size == matrix.size()
+
   size = matrix.size()
   var rows = List.filled(size, [0.0; 5])
   for i in 0..size {
@@ -75,6 +97,8 @@ fn band_rows(matrix: Matrix) -> List<BandRow> {
 // The sum of the magnitudes in each column of the band. They're taken before a small ring's entries
 // are added together, so that entries which cancel out count as singular.
 fn column_sizes(matrix: Matrix) -> List<F64> {
+  claim result.size == matrix.size()
+
   size = matrix.size()
   var sizes = List.filled(size, 0.0)
   for i in 0..size {
@@ -87,6 +111,12 @@ fn column_sizes(matrix: Matrix) -> List<F64> {
 }
 
 fn Pivoted.solve(self, right_side: [F64]) -> Answer {
+  require right_side.size == @scaled.size()
+
+  claim if result is :solved(solution) {
+    solution.x.size == right_side.size and solution.method == :pivoting
+  }
+
   wanted = List.filled_by(right_side.size, i => right_side[i].ldexp(-@exponents[i]))
 
   // The first pass solves the system. A row that was swapped all the way down a long matrix has
@@ -110,6 +140,10 @@ fn Pivoted.solve(self, right_side: [F64]) -> Answer {
 }
 
 fn Pivoted.substitute(self, right_side: [F64]) -> List<F64> {
+  require right_side.size == @scaled.size()
+
+  claim result.size == right_side.size
+
   var placed = List.filled(right_side.size, 0.0)
   for i, number in right_side { placed[place(@scaled, i)] = number }
   solved = @band.solve(placed)
@@ -117,6 +151,8 @@ fn Pivoted.substitute(self, right_side: [F64]) -> List<F64> {
 }
 
 fn Pivoted.is_within_tolerance(self, x: [F64], leftover: [F64]) -> Bool {
+  require leftover.size == @scaled.size()
+
   var largest = 0.0
   for unknown in x { largest = max(largest, unknown.abs()) }
 

@@ -1,5 +1,7 @@
 // A spline's knots, laid out so that a value takes no search and no division.
 
+must only panic explicitly
+
 // From one knot to the next, the spline is `y + slope d + square d^2 + cube d^3`, where d is the
 // distance past x.
 pub data Knot { x: F64, y: F64, slope: F64, square: F64, cube: F64 }

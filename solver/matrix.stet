@@ -1,5 +1,7 @@
 // The left side of a system, in which each unknown is tied only to its two neighbors.
 
+must only panic explicitly
+
 // Equation i is `lower[i] * x[i - 1] + diagonal[i] * x[i] + upper[i] * x[i + 1]`. In a ring the
 // indexes wrap around. An open matrix has zeros in the two places that would wrap.
 pub type Matrix {
@@ -66,6 +68,8 @@ internal fn Matrix.of_rows(
   take upper: List<F64>,
   is_ring: Bool,
 ) -> Matrix {
+  require lower.size == diagonal.size, upper.size == diagonal.size
+
   Matrix { lower, diagonal, upper, is_ring }
 }
 
@@ -85,9 +89,14 @@ pub fn Matrix.times(self, x: [F64]) -> List<F64> {
   })
 }
 
+// As much as `frexp` may return.
+internal type Exponent = Int where -1100 <= it <= 1100
+
 // Returns a matrix whose row i has been divided by 2^exponents[i].
-internal fn Matrix.scaled_down(self, exponents: [Int]) -> Matrix {
+internal fn Matrix.scaled_down(self, exponents: [Exponent]) -> Matrix {
   require exponents.size == @size()
+
+  claim result.size() == @size()
 
   Matrix {
     lower: List.filled_by(@size(), i => @lower[i].ldexp(-exponents[i])),
