@@ -1,5 +1,7 @@
 // Moves numbers between the caller's lists and rows that hold one number from each system.
 
+must only panic explicitly
+
 // Returns `f(lane)` for each lane.
 pub inline fn per_lane<n, T: Copy>(f: fn(Size) -> T) -> [T; n] {
   var all = [f(0); n]
@@ -13,10 +15,27 @@ pub inline fn prefetch_for_row<n>(lists: [[F64]; n], row: Size) {
   if n > 1 { lists[row % n].prefetch(row) }
 }
 
+// Whether a lane starts with these numbers, times `scale`.
+pub spec fn is_scaled_into<n>(list: [F64], scale: F64, rows: [[F64; n]], lane: Int) -> Bool {
+  0 <= lane < n
+    and list.size <= rows.size
+    and every i in 0..list.size { identical(rows[i][lane], scale * list[i]) }
+}
+
+// Whether these numbers are the start of a lane, times `scale`.
+pub spec fn is_scaled_from<n>(list: [F64], scale: F64, rows: [[F64; n]], lane: Int) -> Bool {
+  0 <= lane < n
+    and list.size <= rows.size
+    and every i in 0..list.size { identical(list[i], scale * rows[i][lane]) }
+}
+
 // Sets lane k of row i to `scale * sources[k][i]`, or to `padding` if that list has ended. The
-// lists come longest first.
+// first list is the longest, and the last is the shortest.
 pub simd fn interleave<n>(sources: [[F64]; n], scale: F64, padding: F64, edit rows: [[F64; n]]) {
   require sources[0].size == rows.size
+  proved require every k in 0..n { sources[n - 1].size <= sources[k].size <= rows.size }
+
+  claim every k in 0..n { is_scaled_into(sources[k], scale, rows, k) }
 
   if n == 1 {
     for i, number in sources[0] { rows[i][0] = scale * number }
@@ -26,6 +45,10 @@ pub simd fn interleave<n>(sources: [[F64]; n], scale: F64, padding: F64, edit ro
   tiled = tiled_size(n, sources[n - 1].size)
   if tiled > 0 {
     for next in 0..tiled by 8 {
+      invariant every k in 0..n {
+        every i in 0..min(next, tiled) { identical(rows[i][k], scale * sources[k][i]) }
+      }
+
       at = min(next, tiled - 8)
       var tile = [[0.0; 8]; 8]
       for k in 0..n {
@@ -51,18 +74,43 @@ pub simd fn interleave<n>(sources: [[F64]; n], scale: F64, padding: F64, edit ro
 }
 
 pub fn interleaved<n>(sources: [[F64]; n], padding: F64) -> List<[F64; n]> {
+  proved require every k in 0..n { sources[n - 1].size <= sources[k].size <= sources[0].size }
+
+  claim result.size == sources[0].size
+  claim every k in 0..n {
+    every i in 0..sources[k].size { identical(result[i][k], sources[k][i]) }
+  }
+
   var rows = List.filled(sources[0].size, [0.0; n])
   interleave(sources, 1.0, padding, edit rows)
+  prove every k in 0..n {
+    every i in 0..sources[k].size { identical(rows[i][k], sources[k][i]) }
+  } by {
+    prove is_scaled_into(sources[k], 1.0, rows, k)
+    one_changes_nothing(sources[k][i])
+  }
+
   rows
 }
+
+proof fn one_changes_nothing(number: F64) { claim identical(1.0 * number, number) }
 
 // The opposite: fills each list from its lane, times `scale`.
 pub simd fn deinterleave<n>(rows: [[F64; n]], scale: F64, edit lists: [List<F64>; n]) {
   require lists[0].size == rows.size
+  proved require every k in 0..n { lists[n - 1].size <= lists[k].size <= rows.size }
+
+  claim every k in 0..n { lists[k].size == (old lists)[k].size }
+  claim every k in 0..n { is_scaled_from(lists[k], scale, rows, k) }
 
   tiled = tiled_size(n, lists[n - 1].size)
   if tiled > 0 {
     for next in 0..tiled by 8 {
+      invariant every k in 0..n { lists[k].size == (old lists)[k].size }
+      invariant every k in 0..n {
+        every i in 0..min(next, tiled) { identical(lists[k][i], scale * rows[i][k]) }
+      }
+
       at = min(next, tiled - 8)
       var tile = [[0.0; 8]; 8]
       eight_rows = rows[at..at + 8]
@@ -79,8 +127,19 @@ pub simd fn deinterleave<n>(rows: [[F64; n]], scale: F64, edit lists: [List<F64>
   }
 
   for lane in 0..n {
+    invariant every k in 0..n { lists[k].size == (old lists)[k].size }
+    invariant every k in 0..n {
+      every i in 0..tiled { identical(lists[k][i], scale * rows[i][k]) }
+    }
+
+    invariant every k in 0..lane { is_scaled_from(lists[k], scale, rows, k) }
+
     edit list = lists[lane][..]
-    for i in tiled..list.size { list[i] = scale * rows[i][lane] }
+    for i in tiled..list.size {
+      invariant every j in 0..i { identical(list[j], scale * rows[j][lane]) }
+
+      list[i] = scale * rows[i][lane]
+    }
   }
 }
 
@@ -99,7 +158,13 @@ inline fn tiled_size(lanes: Size, shortest: Size) -> Size {
 type Eight = [F64; 8]
 
 // With AVX-512, each call of a helper here is one shuffle instruction.
-inline fn transposed(tile: [Eight; 8]) -> [Eight; 8] { dealt(dealt(paired(tile))) }
+inline fn transposed(tile: [Eight; 8]) -> [Eight; 8] {
+  claim every i in 0..8 {
+    every k in 0..8 { identical(result[i][k], tile[k][i]) }
+  }
+
+  dealt(dealt(paired(tile)))
+}
 
 inline fn paired(t: [Eight; 8]) -> [Eight; 8] {
   [
