@@ -3,9 +3,11 @@
 // No lane reads another's numbers, and no branch depends on them. A lane that divides by zero just
 // fills with NaNs, and is found out afterward.
 
-import ./answer { tolerance }
+must only panic explicitly
+
+import ./errors { Tally, fused_left_side, is_met, larger }
 import ./interleave { interleaved, lane_of, per_lane, prefetch_for_row }
-import ./matrix { Matrix }
+import ./matrix { Matrix, Row }
 
 // A pivot is dangerously small if clearing the entry below it changes the next row by more than
 // this many times that row's size. Rounding errors grow by about as much.
@@ -44,6 +46,34 @@ inline fn Chains.upper(self) -> [[F64; n]] {
   if @own_upper.size == @pivots.size { @own_upper[..] } else { @lower[1..] }
 }
 
+// The number of rows, which is the size of the longest system.
+pub fn Chains.size(self) -> Size { @pivots.size }
+
+spec fn Chains.ratio(self, i: Int, lane: Int) -> F64 {
+  require 0 <= i < @size(), 0 <= lane < n
+
+  @upper()[i][lane] * (1.0 / @pivots[i][lane])
+}
+
+// The equation that a lane holds in row i, however it's stored.
+internal spec fn Chains.row(self, i: Int, lane: Int) -> Row {
+  require 0 <= i < @size(), 0 <= lane < n
+
+  diagonal = if @diagonal.is_empty() {
+    worked_back(@lower, @pivots, @upper(), i, lane)
+  } else {
+    @diagonal[i][lane]
+  }
+
+  Row { lower: @lower[i][lane], diagonal, upper: @upper()[i][lane] }
+}
+
+internal spec fn Chains.has_ratios(self, ratios: [[F64; n]]) -> Bool {
+  ratios.size == @size() and every i in 0..@size() {
+    every k in 0..n { identical(ratios[i][k], @ratio(i, k)) }
+  }
+}
+
 // What factoring found out about each lane. `bounds[i]` is at least how much a relative change to
 // the equations can be magnified in unknown i, and `condition` is the largest of those.
 pub data Health<n> { is_sound: [Bool; n], condition: [F64; n], bounds: List<[F64; n]> }
@@ -53,10 +83,29 @@ pub data Health<n> { is_sound: [Bool; n], condition: [F64; n], bounds: List<[F64
 pub data Leftover<n> { residual: [F64; n], is_small: [Bool; n], largest: [F64; n] }
 
 // An unknown that's smaller than `floor` becomes 0. The largest is taken to be at least `least`.
-pub data Limits { floor: F64, least: F64 }
+pub data Limits { floor: F64, least: F64 where not (it < 0.0) }
 
 // A list for each lane and each diagonal, with a number for every equation.
 pub data Diagonals<n> { lower: [[F64]; n], diagonal: [[F64]; n], upper: [[F64]; n] }
+
+// Whether each lane's three lists are of one size, with the longest first and the shortest last.
+internal spec fn Diagonals.is_in_order(self) -> Bool {
+  every k in 0..n {
+    @lower[k].size == @diagonal[k].size
+      and @upper[k].size == @diagonal[k].size
+      and @diagonal[n - 1].size <= @diagonal[k].size <= @diagonal[0].size
+  }
+}
+
+internal spec fn Diagonals.has_row(self, i: Int, lane: Int, row: Row) -> Bool {
+  0 <= lane < n
+    and 0 <= i < min(@diagonal[lane].size, min(@lower[lane].size, @upper[lane].size))
+    and identical(row, Row {
+      lower: @lower[lane][i],
+      diagonal: @diagonal[lane][i],
+      upper: @upper[lane][i],
+    })
+}
 
 // Lists that will be needed after a solve, and that it fetches from memory as it works.
 pub data Upcoming<n> { right_sides: [[F64]; n], solutions: [[F64]; n], factors: FactorRows<n> }
@@ -73,8 +122,14 @@ pub data Scratch<n> {
   ratios: List<[F64; n]> = [],
 }
 
+pub fn Scratch.has_room(self, size: Size) -> Bool {
+  size <= @right_side.size and size <= @x.size and size <= @ratios.size
+}
+
 pub fn Scratch.make_room(edit self, size: Size) {
-  if size <= @x.size { return }
+  claim @has_room(size)
+
+  if @has_room(size) { return }
   @right_side = List.filled(size, [0.0; n])
   @x = List.filled(size, [0.0; n])
   @ratios = List.filled(size, [0.0; n])
@@ -84,6 +139,13 @@ pub fn Scratch.make_room(edit self, size: Size) {
 // outside the chain, which only a ring has. `upcoming` is only fetched from memory. Also returns
 // whether all of each lane's rows are dominant.
 pub fn Chains.factor(given: Diagonals<n>, upcoming: Diagonals<n>) -> (Chains<n>, [Bool; n]) {
+  proved require given.is_in_order()
+
+  claim result.0.size() == given.diagonal[0].size
+  claim every k in 0..n {
+    every i in 0..given.diagonal[k].size { given.has_row(i, k, result.0.row(i, k)) }
+  }
+
   var chains = Chains {
     lower: interleaved(given.lower, 0.0),
     pivots: interleaved(given.diagonal, 1.0),
@@ -97,8 +159,22 @@ pub fn Chains.factor(given: Diagonals<n>, upcoming: Diagonals<n>) -> (Chains<n>,
 }
 
 // `is_reversible` says whether all of the diagonal can be worked back from the pivots. It can if no
-// pivot is larger than its diagonal entry, apart from a rare tie in rounding.
+// pivot is larger than its diagonal entry, apart from a rare tie in rounding, or a zero, which may
+// come back with the other sign.
 data Elimination<n> { is_reversible: Bool, is_dominant: [Bool; n] }
+
+spec fn worked_back<n>(
+  lower: [[F64; n]],
+  pivots: [[F64; n]],
+  upper: [[F64; n]],
+  i: Int,
+  lane: Int,
+) -> F64 {
+  require 0 <= i < pivots.size, i < lower.size, i < upper.size, 0 <= lane < n
+
+  ratio = if i > 0 { upper[i - 1][lane] * (1.0 / pivots[i - 1][lane]) } else { 0.0 }
+  lower[i][lane].mul_add(ratio, pivots[i][lane])
+}
 
 // Turns the diagonal into the pivots.
 simd fn eliminate<n>(
@@ -109,8 +185,27 @@ simd fn eliminate<n>(
 ) -> Elimination<n> {
   require lower.size == pivots.size, upper.size == pivots.size
 
+  claim if result.is_reversible {
+    every k in 0..n {
+      every i in 0..pivots.size {
+        identical(worked_back(lower, pivots, upper, i, k), (old pivots)[i][k])
+      }
+    }
+  }
+
   var ratio = [0.0; n], losses = [0.0; n], misses = [0.0; n]
   for i in 0..pivots.size {
+    invariant every j in i..pivots.size { identical(pivots[j], (old pivots)[j]) }
+    invariant every k in 0..n {
+      identical(ratio[k], if i > 0 { upper[i - 1][k] * (1.0 / pivots[i - 1][k]) } else { 0.0 })
+    }
+
+    invariant every k in 0..n {
+      every j in 0..i {
+        losses[k] != 0.0 or identical(worked_back(lower, pivots, upper, j, k), (old pivots)[j][k])
+      }
+    }
+
     prefetch_for_row(upcoming.lower, i)
     prefetch_for_row(upcoming.diagonal, i)
     prefetch_for_row(upcoming.upper, i)
@@ -118,7 +213,8 @@ simd fn eliminate<n>(
     var pivot = [0.0; n]
     for k in 0..n {
       pivot[k] = (-below[k]).mul_add(ratio[k], diagonal[k])
-      losses[k] = if below[k].mul_add(ratio[k], pivot[k]) == diagonal[k] { losses[k] } else { 1.0 }
+      comes_back = (below[k].mul_add(ratio[k], pivot[k]) == diagonal[k]) & (diagonal[k] != 0.0)
+      losses[k] = if comes_back { losses[k] } else { 1.0 }
       misses[k] = if is_dominant(below[k], diagonal[k], above[k]) { misses[k] } else { 1.0 }
       ratio[k] = above[k] * (1.0 / pivot[k])
     }
@@ -139,14 +235,38 @@ pub inline fn is_dominant(lower: F64, diagonal: F64, upper: F64) -> Bool {
 
 // Drops the upper diagonal if every lane is symmetric. That only pays for factors that are kept.
 pub fn Chains.shrink(edit self) {
+  claim @size() == (old self).size()
+  claim every k in 0..n {
+    every i in 0..@size() { identical(@row(i, k), (old self).row(i, k)) }
+  }
+
   size = @own_upper.size
-  if size == 0 or @lower[1..size] != @own_upper[..size - 1] { return }
+  if size == 0 or not have_same_bits(@lower[1..size], @own_upper[..size - 1]) { return }
 
   var lower = List<[F64; n]>()
   lower.reserve_exact(size + 1)
   lower.push(@lower[0])
   lower.extend(@own_upper)
   (@lower, @own_upper) = (lower, [])
+}
+
+// Unlike `==`, this tells 0 from -0.
+simd fn have_same_bits<n>(rows: [[F64; n]], others: [[F64; n]]) -> Bool {
+  require others.size == rows.size
+
+  claim if result {
+    every i in 0..rows.size {
+      every k in 0..n { identical(rows[i][k], others[i][k]) }
+    }
+  }
+
+  for i, row in rows {
+    var is_same = true
+    for k in 0..n { is_same = is_same & (row[k].bits() == others[i][k].bits()) }
+    if not is_same { return false }
+  }
+
+  true
 }
 
 // Row i of the diagonal, given the ratios of the row before.
@@ -162,6 +282,8 @@ inline fn Chains.diagonal_at(self, i: Size, ratio: [F64; n]) -> [F64; n] {
 // The bounds come from solving with the magnitudes of the factors, so that nothing can cancel.
 pub simd fn Chains.health(self, edit ratios: [[F64; n]]) -> Health<n> {
   require ratios.size == @pivots.size
+
+  claim result.bounds.size == @pivots.size
 
   var bounds = List.filled(@pivots.size, [0.0; n])
   var ratio = [0.0; n], bound = [0.0; n], excess = [0.0; n]
@@ -202,6 +324,25 @@ pub simd fn Chains.health(self, edit ratios: [[F64; n]]) -> Health<n> {
   Health { is_sound, condition, bounds }
 }
 
+// Whether a lane's equation i is met by x, and by the unknown that's `outside` both of its ends.
+internal spec fn Chains.is_met_at(
+  self,
+  i: Int,
+  lane: Int,
+  right_side: [[F64; n]],
+  outside: F64,
+  x: [[F64; n]],
+  residual: F64,
+  largest: F64,
+) -> Bool {
+  if not (0 <= i < @size() <= min(x.size, right_side.size) and 0 <= lane < n) { return false }
+
+  before = if i > 0 { x[i - 1][lane] } else { outside }
+  after = if i + 1 < @size() { x[i + 1][lane] } else { outside }
+  left = fused_left_side(@row(i, lane), before, x[i][lane], after)
+  is_met(@row(i, lane), left, right_side[i][lane], residual, largest)
+}
+
 // Solves for the right sides in `scratch`, and leaves the unknowns there too.
 pub fn Chains.solve(
   self,
@@ -209,6 +350,26 @@ pub fn Chains.solve(
   upcoming: Upcoming<n>,
   edit scratch: Scratch<n>,
 ) -> Leftover<n> {
+  require scratch.has_room(@size())
+
+  claim scratch.has_room(@size())
+  claim every k in 0..n { not (result.largest[k] < 0.0) }
+  claim every k in 0..n {
+    every i in 0..@size() {
+      if result.is_small[k] {
+        @is_met_at(
+          i,
+          k,
+          old scratch.right_side,
+          0.0,
+          scratch.x,
+          result.residual[k],
+          result.largest[k],
+        )
+      }
+    }
+  }
+
   right_side = scratch.right_side[..@pivots.size]
   edit x = scratch.x[..@pivots.size]
   edit ratios = scratch.ratios[..@pivots.size]
@@ -228,9 +389,15 @@ pub simd fn Chains.sweep_down(
 ) {
   require right_side.size == @pivots.size, x.size == @pivots.size, ratios.size == @pivots.size
 
+  claim @has_ratios(ratios)
+
   // The division doesn't have to wait for the row before.
   var last = outside
   for i, wanted in right_side {
+    invariant every j in 0..i {
+      every k in 0..n { identical(ratios[j][k], @ratio(j, k)) }
+    }
+
     prefetch_for_row(upcoming, i)
     (lower, pivot, upper) = (@lower[i], @pivots[i], @upper()[i])
     var ratio = [0.0; n]
@@ -279,17 +446,53 @@ pub simd fn Chains.sweep_up_and_check(
 ) -> Leftover<n> {
   require right_side.size == @pivots.size, x.size == @pivots.size, ratios.size == @pivots.size
 
+  claim every k in 0..n {
+    every i in 0..@size() {
+      if @has_ratios(ratios) and result.is_small[k] {
+        @is_met_at(i, k, right_side, outside[k], x, result.residual[k], result.largest[k])
+      }
+    }
+  }
+
+  claim every k in 0..n { result.residual[k] >= 0.0 and not (result.largest[k] < 0.0) }
+
+  // The tolerance isn't judged by anything larger than the lane's own numbers, or `least`.
+  claim every k in 0..n {
+    identical(result.largest[k], limits.least)
+      or result.largest[k] == outside[k].abs()
+      or any i in 0..x.size { result.largest[k] == x[i][k].abs() }
+  }
+
   var after = outside, here = outside
   if not x.is_empty() {
     here = unknown_above(outside, x[x.size - 1], ratios[x.size - 1], limits.floor)
   }
 
-  var largest = [0.0; n], residual = [0.0; n], misses = [0.0; n]
+  var tally = Tally<n> { residual: [0.0; n], misses: [0.0; n], largest: [0.0; n] }
   for k in 0..n {
-    largest[k] = larger(here[k].abs(), larger(outside[k].abs(), limits.least))
+    tally.largest[k] = larger(here[k].abs(), larger(outside[k].abs(), limits.least))
   }
 
   for i in reverse 0..x.size {
+    invariant identical(after, if i < x.size { x[i] } else { outside })
+    invariant i > 0 or identical(here, outside)
+    invariant tally.has_no_negatives()
+    invariant every k in 0..n {
+      identical(tally.largest[k], limits.least)
+        or tally.largest[k] == outside[k].abs()
+        or tally.largest[k] == here[k].abs()
+        or any j in i..x.size { tally.largest[k] == x[j][k].abs() }
+    }
+
+    invariant every k in 0..n {
+      every j in i..x.size {
+        above = if j > i { x[j - 1][k] } else { here[k] }
+        below = if j + 1 < x.size { x[j + 1][k] } else { outside[k] }
+        left = fused_left_side(@row(j, k), above, x[j][k], below)
+        if @has_ratios(ratios) { tally.covers(k, @row(j, k), left, right_side[j][k]) }
+      }
+    }
+
     done = x.size - 1 - i
     prefetch_for_row(upcoming.solutions, done)
     if n > 1 {
@@ -300,21 +503,19 @@ pub simd fn Chains.sweep_up_and_check(
     ratio = if i > 0 { ratios[i - 1] } else { [0.0; n] }
     before = if i > 0 { unknown_above(here, x[i - 1], ratio, limits.floor) } else { outside }
     (lower, diagonal, upper) = (@lower[i], @diagonal_at(i, ratio), @upper()[i])
-    for k in 0..n {
-      left_side = upper[k].mul_add(after[k], lower[k].mul_add(before[k], diagonal[k] * here[k]))
-      error = (right_side[i][k] - left_side).abs()
-      weight = lower[k].abs() + diagonal[k].abs() + upper[k].abs()
-      largest[k] = larger(before[k].abs(), largest[k])
-      residual[k] = larger(error, residual[k])
-      misses[k] = if is_tolerable(error, weight, largest[k]) { misses[k] } else { 1.0 }
+    prove every k in 0..n {
+      if @has_ratios(ratios) {
+        identical(@row(i, k), Row { lower: lower[k], diagonal: diagonal[k], upper: upper[k] })
+      }
     }
 
+    tally.add(lower, diagonal, upper, before, here, after, right_side[i])
     (after, here) = (here, before)
   }
 
   var is_small = [false; n]
-  for k in 0..n { is_small[k] = misses[k] == 0.0 }
-  Leftover { residual, is_small, largest }
+  for k in 0..n { is_small[k] = tally.misses[k] == 0.0 }
+  Leftover { residual: tally.residual, is_small, largest: tally.largest }
 }
 
 // `swept` is what the first half left in that unknown's row.
@@ -345,28 +546,28 @@ pub inline fn dropped<n>(unknown: F64, floor: F64) -> F64 {
 
 // Returns the open matrix that's in a lane, which has `size` equations.
 pub fn Chains.matrix(self, lane: Size, size: Size) -> Matrix {
+  require lane < n, size <= @size()
+
+  claim result.size() == size and not result.is_ring
+  claim every i in 0..size { identical(result.row(i), @row(i, lane)) }
+
   (lower, diagonal, upper) = @diagonals(lane, size)
   Matrix.of_rows(lower, diagonal, upper, is_ring: false)
 }
 
 // Returns the three diagonals that are in a lane, which has `size` equations.
 pub fn Chains.diagonals(self, lane: Size, size: Size) -> (List<F64>, List<F64>, List<F64>) {
-  var ratio = [0.0; n]
+  require lane < n, size <= @size()
+
+  claim result.0.size == size and result.1.size == size and result.2.size == size
+  claim every i in 0..size {
+    identical(Row { lower: result.0[i], diagonal: result.1[i], upper: result.2[i] }, @row(i, lane))
+  }
+
   diagonal = List.filled_by(size, i => {
-    entry = @diagonal_at(i, ratio)[lane]
-    ratio[lane] = @upper()[i][lane] * (1.0 / @pivots[i][lane])
-    entry
+    ratio = if i > 0 { @upper()[i - 1][lane] * (1.0 / @pivots[i - 1][lane]) } else { 0.0 }
+    @diagonal_at(i, [ratio; n])[lane]
   })
 
   (lane_of(@lower[..size], lane), diagonal, lane_of(@upper()[..size], lane))
-}
-
-// This subtracts, so that an infinite error fails even when the allowance is infinite too.
-pub inline fn is_tolerable(error: F64, weight: F64, largest: F64) -> Bool {
-  error - weight * (tolerance * largest) <= 0.0
-}
-
-// Unlike `max`, this is one instruction, because it passes over a NaN in `next`.
-pub inline fn larger(next: F64, so_far: F64) -> F64 {
-  if next > so_far { next } else { so_far }
 }

@@ -76,6 +76,15 @@ internal fn Matrix.of_rows(
 // The number of equations, which is also the number of unknowns.
 pub fn Matrix.size(self) -> Size { @diagonal.size }
 
+// The coefficients of one equation.
+internal data Row { lower: F64, diagonal: F64, upper: F64 }
+
+internal spec fn Matrix.row(self, i: Int) -> Row {
+  require 0 <= i < @size()
+
+  Row { lower: @lower[i], diagonal: @diagonal[i], upper: @upper[i] }
+}
+
 // Returns the left side of each equation, for these values of the unknowns.
 pub fn Matrix.times(self, x: [F64]) -> List<F64> {
   require x.size == @size()

@@ -6,9 +6,10 @@
 // saves keeping the spike.
 
 import ./chains {
-  Chains, Diagonals, Leftover, Limits, Scratch, Upcoming, dropped, is_dominant, is_tolerable,
-  larger, max_condition, max_growth, sweep_up,
+  Chains, Diagonals, Leftover, Limits, Scratch, Upcoming, dropped, is_dominant, max_condition,
+  max_growth, sweep_up,
 }
+import ./errors { is_tolerable, larger }
 import ./interleave { per_lane }
 import ./matrix { Matrix }
 
