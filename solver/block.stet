@@ -282,5 +282,5 @@ fn Lanes.rows(self) -> FactorRows<n> {
 
 fn Lanes.shrink(edit self) {
   if edit @factors is :open(chains) { chains.shrink() }
-  if edit @factors is :ring(rings) { rings.chains.shrink() }
+  if edit @factors is :ring(rings) { rings.shrink() }
 }

@@ -5,13 +5,15 @@
 // that into the first equation gives `first`. Solving the chain again then gives the rest, which
 // saves keeping the spike.
 
+must only panic explicitly
+
 import ./chains {
   Chains, Diagonals, Leftover, Limits, Scratch, Upcoming, dropped, is_dominant, max_condition,
   max_growth, sweep_up,
 }
-import ./errors { is_tolerable, larger }
+import ./errors { fused_left_side, is_met, is_tolerable, larger, left_side }
 import ./interleave { per_lane }
-import ./matrix { Matrix }
+import ./matrix { Matrix, Row }
 
 // The equation that was cut out of one ring. `last` is the ring's last row, before any padding.
 data Cut { lower: F64, diagonal: F64, upper: F64, last: Size }
@@ -19,7 +21,49 @@ data Cut { lower: F64, diagonal: F64, upper: F64, last: Size }
 fn Cut.weight(self) -> F64 { @lower.abs() + @diagonal.abs() + @upper.abs() }
 
 // `inverse` is 1 over the first equation's pivot.
-pub type Rings<n> { pub chains: Chains<n>, cuts: [Cut; n], inverse: [F64; n] }
+pub type Rings<n> { pub readonly chains: Chains<n>, cuts: [Cut; n], inverse: [F64; n] }
+  claim @cuts[0].last == @chains.size()
+  claim every k in 0..n { 1 <= @cuts[k].last <= @chains.size() }
+
+// The size of the ring that's in a lane.
+internal spec fn Rings.size_of(self, lane: Int) -> Int {
+  require 0 <= lane < n
+
+  @cuts[lane].last + 1
+}
+
+// The equation that a lane holds in row i.
+internal spec fn Rings.row(self, i: Int, lane: Int) -> Row {
+  require 0 <= i <= @chains.size(), 0 <= lane < n
+
+  if i > 0 { return @chains.row(i - 1, lane) }
+  Row { lower: @cuts[lane].lower, diagonal: @cuts[lane].diagonal, upper: @cuts[lane].upper }
+}
+
+// Whether a lane's equation i is met by x. A shorter ring's last equation reads the padding.
+internal spec fn Rings.is_met_at(
+  self,
+  i: Int,
+  lane: Int,
+  right_side: [[F64; n]],
+  x: [[F64; n]],
+  residual: F64,
+  largest: F64,
+) -> Bool {
+  if not (0 <= i <= @chains.size() < min(x.size, right_side.size) and 0 <= lane < n) {
+    return false
+  }
+
+  (row, after) = (@row(i, lane), x[if i < @chains.size() { i + 1 } else { 0 }][lane])
+  left = if i == 0 {
+    left_side(row, x[@cuts[lane].last][lane], x[0][lane], after)
+  } else {
+    fused_left_side(row, x[i - 1][lane], x[i][lane], after)
+  }
+
+  is_met(row, left, right_side[i][lane], residual, largest)
+    and (i != @cuts[lane].last or after == x[0][lane])
+}
 
 // The spike starts near 1 and fades along the chain. It would end up as subnormal numbers, whose
 // arithmetic is tens of times slower, so it's dropped once it can't matter.
@@ -32,6 +76,14 @@ pub fn Rings.factor(
   upcoming: Diagonals<n>,
   edit scratch: Scratch<n>,
 ) -> (Rings<n>, [Bool; n]) {
+  require scratch.has_room(given.diagonal[0].size), given.diagonal[0].size >= 2
+  proved require given.is_in_order(), given.diagonal[n - 1].size >= 2
+
+  claim every k in 0..n { result.0.size_of(k) == given.diagonal[k].size }
+  claim every k in 0..n {
+    every i in 0..result.0.size_of(k) { given.has_row(i, k, result.0.row(i, k)) }
+  }
+
   Diagonals { lower, diagonal, upper } = given
   size = diagonal[0].size
   rest = Diagonals { lower: tails(lower), diagonal: tails(diagonal), upper: tails(upper) }
@@ -82,10 +134,22 @@ pub fn Rings.factor(
   (Rings { chains, cuts, inverse }, is_sound)
 }
 
-fn tails<n>(lists: [[F64]; n]) -> [[F64]; n] { per_lane(k => lists[k][1..]) }
+fn tails<n>(lists: [[F64]; n]) -> [[F64]; n] {
+  proved require every k in 0..n { lists[k].size >= 1 }
+
+  claim every k in 0..n { identical(result[k], lists[k][1..]) }
+
+  per_lane(k => lists[k][1..])
+}
 
 // A shorter ring's last equation finds the first unknown in the padding that follows it.
 fn pad_with<n>(edit right_side: [[F64; n]], cuts: [Cut; n], first: [F64; n]) {
+  claim every k in 0..n {
+    every i in 0..min(cuts[k].last + 1, right_side.size) {
+      identical(right_side[i][k], (old right_side)[i][k])
+    }
+  }
+
   for k, cut in cuts {
     if cut.last + 1 < right_side.size { right_side[cut.last + 1][k] = first[k] }
   }
@@ -98,7 +162,18 @@ pub fn Rings.solve(
   upcoming: Upcoming<n>,
   edit scratch: Scratch<n>,
 ) -> Leftover<n> {
-  size = @cuts[0].last + 1
+  require scratch.has_room(@chains.size() + 1)
+
+  claim scratch.has_room(@chains.size() + 1)
+  claim every k in 0..n {
+    every i in 0..@size_of(k) {
+      if result.is_small[k] {
+        @is_met_at(i, k, old scratch.right_side, scratch.x, result.residual[k], result.largest[k])
+      }
+    }
+  }
+
+  size = @chains.size() + 1
   edit right_side = scratch.right_side[..size]
   edit x = scratch.x[..size]
   edit ratios = scratch.ratios[1..size]
@@ -129,20 +204,80 @@ pub fn Rings.solve(
     upcoming.right_sides,
   )
 
-  var leftover =
-    @chains.sweep_up_and_check(right_side[1..], first, limits, edit x[1..], ratios, upcoming)
+  rest = @chains.sweep_up_and_check(right_side[1..], first, limits, edit x[1..], ratios, upcoming)
+  @check_cuts(right_side, x, rest)
+}
+
+// Adds each ring's first equation to what was found for the `rest`.
+inline fn Rings.check_cuts(
+  self,
+  right_side: [[F64; n]],
+  x: [[F64; n]],
+  rest: Leftover<n>,
+) -> Leftover<n> {
+  require right_side.size == @chains.size() + 1, x.size == right_side.size
+  proved require every k in 0..n { rest.residual[k] >= 0.0 }
+
+  claim identical(result.largest, rest.largest)
+  claim every k in 0..n { @is_cut_checked(k, right_side, x, rest, result) }
+
+  var leftover = rest
   for k, cut in @cuts {
-    left_side = cut.lower * x[cut.last][k] + cut.diagonal * first[k] + cut.upper * x[1][k]
-    error = (right_side[0][k] - left_side).abs()
+    invariant identical(leftover.largest, rest.largest)
+    invariant every j in k..n {
+      identical(leftover.residual[j], rest.residual[j]) and leftover.is_small[j] == rest.is_small[j]
+    }
+
+    invariant every j in 0..k { @is_cut_checked(j, right_side, x, rest, leftover) }
+
+    left = cut.lower * x[cut.last][k] + cut.diagonal * x[0][k] + cut.upper * x[1][k]
+    error = (right_side[0][k] - left).abs()
     leftover.residual[k] = larger(error, leftover.residual[k])
     if not is_tolerable(error, cut.weight(), leftover.largest[k]) { leftover.is_small[k] = false }
+
+    // A shorter ring's last equation was checked with the padding's copy of the first unknown.
+    copied = x[if cut.last + 1 < x.size { cut.last + 1 } else { 0 }][k]
+    if copied != x[0][k] { leftover.is_small[k] = false }
   }
 
   leftover
 }
 
+spec fn Rings.is_cut_checked(
+  self,
+  lane: Int,
+  right_side: [[F64; n]],
+  x: [[F64; n]],
+  rest: Leftover<n>,
+  all: Leftover<n>,
+) -> Bool {
+  require 0 <= lane < n, x.size == @chains.size() + 1
+
+  next = @cuts[lane].last + 1
+  if all.is_small[lane] {
+    rest.is_small[lane]
+      and rest.residual[lane] <= all.residual[lane]
+      and @is_met_at(0, lane, right_side, x, all.residual[lane], all.largest[lane])
+      and x[if next < x.size { next } else { 0 }][lane] == x[0][lane]
+  }
+}
+
+pub fn Rings.shrink(edit self) {
+  claim every k in 0..n { @size_of(k) == (old self).size_of(k) }
+  claim every k in 0..n {
+    every i in 0..@size_of(k) { identical(@row(i, k), (old self).row(i, k)) }
+  }
+
+  @chains.shrink()
+}
+
 // Returns the matrix that's in a lane.
 pub fn Rings.matrix(self, lane: Size) -> Matrix {
+  require lane < n
+
+  claim result.size() == @size_of(lane) and result.is_ring
+  claim every i in 0..result.size() { identical(result.row(i), @row(i, lane)) }
+
   cut = @cuts[lane]
   (lower, diagonal, upper) = @chains.diagonals(lane, cut.last)
   Matrix.of_rows([cut.lower] + lower, [cut.diagonal] + diagonal, [cut.upper] + upper, is_ring: true)
