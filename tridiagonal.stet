@@ -2,11 +2,14 @@
 
 pub module
 
+must only panic explicitly
+
 import parallel
 import ./solver/answer
 import ./solver/matrix
 import ./solver/part { Part }
-import ./solver/plan
+import ./solver/plan { is_cut_of }
+import ./solver/promise { are_answers_to, are_sides_for, is_answer_to, is_outcome_of }
 
 pub type Matrix = matrix.Matrix
 pub type BadDiagonals = matrix.BadDiagonals
@@ -41,6 +44,12 @@ pub fn solve(matrices: [Matrix], right_sides: [List<F64>]) -> List<Answer> fails
     == (right_sides.size == matrices.size
       and every i in 0..matrices.size { right_sides[i].size == matrices[i].size() })
   claim if succeeds { result.size == matrices.size }
+  claim if succeeds { are_answers_to(result, matrices, right_sides) }
+  claim if succeeds {
+    every i, each in result {
+      if each is :solved(solution) { solution.x.size == right_sides[i].size }
+    }
+  }
 
   sizes = matrices.map(each => each.size())
   check_sizes(sizes, right_sides)
@@ -49,6 +58,8 @@ pub fn solve(matrices: [Matrix], right_sides: [List<F64>]) -> List<Answer> fails
 
   // allow(slow-guard): it checks one bound for each part
   parallel.parts(edit answers, bounds, (k, edit own) => {
+    invariant every i in 0..bounds[k] { is_answer_to(answers[i], matrices[i], right_sides[i]) }
+
     (start, end) = (bounds[k], bounds[k + 1])
     part.solve_afresh(matrices[start..end], right_sides[start..end], edit own)
   })
@@ -57,19 +68,29 @@ pub fn solve(matrices: [Matrix], right_sides: [List<F64>]) -> List<Answer> fails
 }
 
 // A batch of matrices with their factors. It has its own copy of all that it needs.
-pub type Factors { pub readonly sizes: List<Size>, bounds: List<Int>, parts: List<Part> }
-  where bounds.size == parts.size + 1
+pub type Factors {
+  pub readonly sizes: List<Size>,
+  pub readonly matrices: ProofOnly<List<Matrix>>,
+  bounds: List<Int>,
+  parts: List<Part>,
+} where bounds.size == parts.size + 1
+  claim @sizes.size == @matrices.size and every i, each in @matrices { @sizes[i] == each.size() }
+  claim is_cut_of(@bounds, @sizes.size)
+  claim every k, each in @parts {
+    identical(each.matrices, @matrices[@bounds[k]..@bounds[k + 1]])
+  }
 
 // Does the part of `solve` that doesn't depend on the right sides. A matrix that can't be solved is
 // kept too, and each answer for it gives the reason.
 pub fn factor(matrices: [Matrix]) -> Factors {
+  claim identical(result.matrices, matrices)
   claim result.sizes.size == matrices.size
   claim every i, each in matrices { result.sizes[i] == each.size() }
 
   sizes = matrices.map(each => each.size())
   bounds = plan.part_bounds(sizes)
   parts = parallel.filled_by(bounds.size - 1, k => Part.factor(matrices[bounds[k]..bounds[k + 1]]))
-  Factors { sizes, bounds, parts }
+  Factors { sizes, matrices: proof_only(matrices), bounds, parts }
 }
 
 // Gives the answers that `solve` would for the matrices that were factored.
@@ -78,12 +99,20 @@ pub fn Factors.solve(self, right_sides: [List<F64>]) -> List<Answer> fails Misma
     == (right_sides.size == @sizes.size
       and every i in 0..@sizes.size { right_sides[i].size == @sizes[i] })
   claim if succeeds { result.size == @sizes.size }
+  claim if succeeds { are_answers_to(result, @matrices, right_sides) }
+  claim if succeeds {
+    every i, each in result {
+      if each is :solved(solution) { solution.x.size == right_sides[i].size }
+    }
+  }
 
   check_sizes(@sizes, right_sides)
   var answers = blank_answers(@sizes.size)
 
   // allow(slow-guard): it checks one bound for each part
   parallel.parts(edit answers, @bounds, (k, edit own) => {
+    invariant every i in 0..@bounds[k] { is_answer_to(answers[i], @matrices[i], right_sides[i]) }
+
     @parts[k].solve(right_sides[@bounds[k]..@bounds[k + 1]], edit own)
   })
 
@@ -97,23 +126,62 @@ pub fn Factors.solve_in_place(self, edit values: [List<F64>]) -> List<Outcome> f
     == ((old values).size == @sizes.size
       and every i in 0..@sizes.size { (old values)[i].size == @sizes[i] })
   claim if succeeds { result.size == @sizes.size }
+  claim if succeeds {
+    every i, each in result {
+      is_outcome_of(each, values[i], @matrices[i], (old values)[i])
+    }
+  }
+
+  // No list changes its length, and only a solution replaces a right side.
+  claim every i in 0..values.size { values[i].size == (old values)[i].size }
+  claim if succeeds {
+    every i, each in result {
+      if each is :unsolved(_) { identical(values[i], (old values)[i]) }
+    }
+  }
+
+  claim if fails { identical(values, old values) }
 
   check_sizes(@sizes, values)
 
   // allow(slow-guard): it checks one bound for each part
   by_part = parallel.map_parts(edit values, @bounds, (k, edit own) => {
+    invariant every i in @bounds[k]..values.size { identical(values[i], (old values)[i]) }
+
+    prove identical(own, (old values)[@bounds[k]..@bounds[k + 1]])
+    prove are_sides_for((old values)[@bounds[k]..@bounds[k + 1]], @parts[k].matrices)
     @parts[k].solve_in_place(edit own)
   })
 
+  prove by_part.size == @parts.size
+  prove every k, own in by_part { own.size == @bounds[k + 1] - @bounds[k] }
+  prove every k, own in by_part {
+    every i in @bounds[k]..@bounds[k + 1] {
+      is_outcome_of(own[i - @bounds[k]], values[i], @matrices[i], (old values)[i])
+    }
+  }
+
   var outcomes = List.filled(@sizes.size, Outcome.unsolved(:singular))
-  for k, own in by_part { outcomes[@bounds[k]..@bounds[k + 1]].copy_from(own) }
+  for k, own in by_part {
+    invariant outcomes.size == @sizes.size
+    invariant every i in 0..@bounds[k] {
+      is_outcome_of(outcomes[i], values[i], @matrices[i], (old values)[i])
+    }
+
+    outcomes[@bounds[k]..@bounds[k + 1]].copy_from(own)
+  }
+
   outcomes
 }
 
-// Each of these is overwritten, since each system is in a group of some part.
+// The claims above show that each of these is overwritten.
 fn blank_answers(count: Size) -> List<Answer> { List.filled(count, Answer.unsolved(:singular)) }
 
 fn check_sizes(sizes: [Size], right_sides: [List<F64>]) fails Mismatch {
+  claim succeeds
+    == (right_sides.size == sizes.size
+      and every i in 0..sizes.size { right_sides[i].size == sizes[i] })
+
   if sizes.size != right_sides.size { fail :count(sizes.size, right_sides.size) }
   for system, size in sizes {
     if right_sides[system].size != size { fail :size(system, size, right_sides[system].size) }

@@ -1,11 +1,16 @@
 // One group of systems, factored: in lanes where that's safe, and carefully where it isn't.
 
+must only panic explicitly
+
 import ./answer { Answer, Outcome, Solution }
 import ./careful { Careful }
 import ./chains { Chains, Diagonals, FactorRows, Leftover, Limits, Scratch, Upcoming }
-import ./interleave { deinterleave, interleave, lane_of, per_lane }
-import ./matrix { Matrix }
-import ./plan { Group, fits_a_lane, lane_count }
+import ./interleave {
+  deinterleave, interleave, is_scaled_from, is_scaled_into, lane_of, one_changes_nothing, per_lane,
+}
+import ./matrix { Matrix, Row }
+import ./plan { Group, fits_a_lane, is_group_of, lane_count }
+import ./promise { Check, is_answer_to, is_outcome_of }
 import ./rings { Rings }
 
 // Far from a single hot cell, unknowns fade into the subnormal numbers, whose arithmetic is tens of
@@ -20,6 +25,34 @@ const magnified_limits = Limits { floor: magnified_floor, least: least_magnified
 
 pub type Block = wide(Lanes<lane_count>) | narrow(Lanes<1>) | careful(Careful)
 
+// The matrices that it was made from, in the order of its lanes.
+pub spec fn Block.matrices(self) -> [Matrix] {
+  match self {
+    :wide(lanes) => lanes.matrices
+    :narrow(lanes) => lanes.matrices
+    :careful(careful) => [careful.matrix]
+  }
+}
+
+pub spec fn is_within(group: Group, count: Int) -> Bool {
+  every system in group { system < count }
+}
+
+pub spec fn are_members(members: [Matrix], group: Group, matrices: [Matrix]) -> Bool {
+  members.size == group.size and every lane, system in group {
+    system < matrices.size and identical(members[lane], matrices[system])
+  }
+}
+
+// Whether a group names a different list for each of these matrices, and one of the right size.
+pub spec fn is_seating(group: Group, members: [Matrix], lists: [List<F64>]) -> Bool {
+  members.size == group.size and every lane, system in group {
+    system < lists.size
+      and lists[system].size == members[lane].size()
+      and every earlier in 0..lane { group[earlier] != system }
+  }
+}
+
 pub data Workspace { wide: Scratch<lane_count> = Scratch {}, narrow: Scratch<1> = Scratch {} }
 
 // Here and below, the lists of the `next` group are only fetched from memory.
@@ -29,6 +62,10 @@ pub fn Block.factor(
   next: Group,
   edit workspace: Workspace,
 ) -> Block {
+  proved require is_group_of(group, matrices), is_within(next, matrices.size)
+
+  claim are_members(result.matrices(), group, matrices)
+
   first = matrices[group[0]]
   if not fits_a_lane(first) {
     :careful(Careful.factor(first))
@@ -49,6 +86,17 @@ pub fn Block.solve(
   edit workspace: Workspace,
   edit answers: [Answer],
 ) {
+  proved require is_seating(group, @matrices(), right_sides), is_within(next, right_sides.size)
+  proved require answers.size == right_sides.size
+
+  claim every lane, system in group {
+    is_answer_to(answers[system], @matrices()[lane], right_sides[system])
+  }
+
+  claim every other in 0..answers.size {
+    group.has(other) or identical(answers[other], (old answers)[other])
+  }
+
   match self {
     :wide(lanes) =>
       lanes.solve(right_sides, group, next, next_factors, edit workspace.wide, edit answers)
@@ -67,6 +115,19 @@ pub fn Block.solve_in_place(
   edit workspace: Workspace,
   edit outcomes: [Outcome],
 ) {
+  proved require is_seating(group, @matrices(), values), is_within(next, values.size)
+  proved require outcomes.size == values.size
+
+  claim every lane, system in group {
+    is_outcome_of(outcomes[system], values[system], @matrices()[lane], (old values)[system])
+  }
+
+  claim every other in 0..values.size {
+    group.has(other)
+      or (identical(values[other], (old values)[other])
+        and identical(outcomes[other], (old outcomes)[other]))
+  }
+
   match self {
     :wide(lanes) => lanes.solve_in_place(
       edit values,
@@ -87,6 +148,8 @@ pub fn Block.solve_in_place(
 
 // Makes a block that's going to be kept take less memory, if it can.
 pub fn Block.shrink(edit self) {
+  claim identical(@matrices(), (old self).matrices())
+
   if edit self is :wide(lanes) { lanes.shrink() }
   if edit self is :narrow(lanes) { lanes.shrink() }
 }
@@ -96,26 +159,61 @@ pub fn Block.rows(self) -> FactorRows<lane_count> {
   if self is :wide(lanes) { lanes.rows() } else { [[]; 3] }
 }
 
-pub type Lanes<n> { factors: LaneFactors<n>, rerouted: List<Rerouted> }
+pub type Lanes<n> {
+  matrices: ProofOnly<List<Matrix>>,
+  factors: LaneFactors<n>,
+  rerouted: List<Rerouted>,
+}
+  claim 1 <= @matrices.size <= n and @factors.size() == @matrices[0].size()
+  claim every lane, matrix in @matrices {
+    @factors.holds(lane, matrix) and matrix.size() >= @matrices[@matrices.size - 1].size()
+  }
+  claim every each in @rerouted {
+    each.lane < @matrices.size and identical(each.careful.matrix, @matrices[each.lane])
+  }
 
 // The careful factors of a system whose lane isn't sound.
 type Rerouted { lane: Size, careful: Careful }
 
 type LaneFactors<n> = open(Chains<n>) | ring(Rings<n>)
 
+spec fn LaneFactors.size(self) -> Int {
+  match self {
+    :open(chains) => chains.size()
+    :ring(rings) => rings.chains.size() + 1
+  }
+}
+
+// Whether a lane has just this matrix's equations, before any padding.
+spec fn LaneFactors.holds(self, lane: Int, matrix: Matrix) -> Bool {
+  0 <= lane < n and matrix.size() <= @size() and match self {
+    :open(chains) => not matrix.is_ring
+      and every i in 0..matrix.size() { identical(chains.row(i, lane), matrix.row(i)) }
+    :ring(rings) => matrix.is_ring
+      and matrix.size() == rings.size_of(lane)
+      and every i in 0..matrix.size() { identical(rings.row(i, lane), matrix.row(i)) }
+  }
+}
+
 // The system in a lane. Spare lanes repeat the last one, so that no lane is special.
 fn seated(group: Group, lane: Size) -> Size { group[min(lane, group.size - 1)] }
 
 inline fn diagonals_of<n>(matrices: [Matrix], group: Group) -> Diagonals<n> {
-  Diagonals {
-    lower: per_lane(lane => matrices[seated(group, lane)].lower[..]),
-    diagonal: per_lane(lane => matrices[seated(group, lane)].diagonal[..]),
-    upper: per_lane(lane => matrices[seated(group, lane)].upper[..]),
+  var all = Diagonals<n> { lower: [[]; n], diagonal: [[]; n], upper: [[]; n] }
+  for lane in 0..n {
+    system = seated(group, lane)
+    all.lower[lane] = matrices[system].lower[..]
+    all.diagonal[lane] = matrices[system].diagonal[..]
+    all.upper[lane] = matrices[system].upper[..]
   }
+
+  all
 }
 
 inline fn lists_of<n>(lists: [List<F64>], group: Group) -> [[F64]; n] {
-  per_lane(lane => lists[seated(group, lane)][..])
+  var all: [[F64]; n] = [[]; n]
+  for lane in 0..n { all[lane] = lists[seated(group, lane)][..] }
+  all
 }
 
 fn Lanes.factor(
@@ -124,23 +222,45 @@ fn Lanes.factor(
   next: Group,
   edit scratch: Scratch<n>,
 ) -> Lanes<n> {
+  proved require is_group_of(group, matrices), is_within(next, matrices.size)
+  proved require group.size <= n, fits_a_lane(matrices[group[0]])
+
+  claim are_members(result.matrices, group, matrices)
+
+  spec members = group.map(system => matrices[system])
   (given, upcoming) = (diagonals_of<n>(matrices, group), diagonals_of<n>(matrices, next))
   size = given.diagonal[0].size
   scratch.make_room(size)
   if matrices[group[0]].is_ring {
     (rings, is_sound) = Rings<n>.factor(given, upcoming, edit scratch)
-    Lanes { factors: :ring(rings), rerouted: reroute(matrices, group, is_sound) }
+    Lanes {
+      matrices: proof_only(members),
+      factors: :ring(rings),
+      rerouted: reroute(matrices, group, is_sound),
+    }
   } else {
     (chains, is_dominant) = Chains<n>.factor(given, upcoming)
-    if is_dominant == [true; n] { return Lanes { factors: :open(chains), rerouted: [] } }
+    if is_dominant == [true; n] {
+      return Lanes { matrices: proof_only(members), factors: :open(chains), rerouted: [] }
+    }
 
     health = chains.health(edit scratch.ratios[..size])
     is_sound: [Bool; n] = per_lane(lane => is_dominant[lane] or health.is_sound[lane])
-    Lanes { factors: :open(chains), rerouted: reroute(matrices, group, is_sound) }
+    Lanes {
+      matrices: proof_only(members),
+      factors: :open(chains),
+      rerouted: reroute(matrices, group, is_sound),
+    }
   }
 }
 
 fn reroute(matrices: [Matrix], group: Group, is_sound: [Bool]) -> List<Rerouted> {
+  proved require is_within(group, matrices.size), group.size <= is_sound.size
+
+  claim every each in result {
+    each.lane < group.size and identical(each.careful.matrix, matrices[group[each.lane]])
+  }
+
   var rerouted = List<Rerouted>()
   for lane, system in group {
     if not is_sound[lane] {
@@ -160,6 +280,17 @@ fn Lanes.solve(
   edit scratch: Scratch<n>,
   edit answers: [Answer],
 ) {
+  proved require is_seating(group, @matrices, right_sides), is_within(next, right_sides.size)
+  proved require answers.size == right_sides.size
+
+  claim every lane, system in group {
+    is_answer_to(answers[system], @matrices[lane], right_sides[system])
+  }
+
+  claim every other in 0..answers.size {
+    group.has(other) or identical(answers[other], (old answers)[other])
+  }
+
   // The solutions' memory is reserved first, so that it's in the cache by the time it's written.
   sides = lists_of<n>(right_sides, group)
   var xs = [List<F64>(); n]
@@ -174,7 +305,23 @@ fn Lanes.solve(
 
   for lane, side in sides { xs[lane].grow_by(side.size, 0.0) }
   deinterleave(scratch.x[..sides[0].size], 1.0 / magnification, edit xs)
+  prove every k in 0..group.size {
+    if @is_settled(leftover, k) { @is_borne_out(k, leftover, xs[k], right_sides[group[k]]) }
+  } by {
+    a_checked_lane_is_an_answer(self, k, scratch.x, leftover, xs[k], right_sides[group[k]])
+  }
+
+  spec filled = xs
   for lane, system in group {
+    invariant every k in lane..n { identical(xs[k], filled[k]) }
+    invariant every k in 0..lane {
+      is_answer_to(answers[group[k]], @matrices[k], right_sides[group[k]])
+    }
+
+    invariant every other in 0..answers.size {
+      group.has(other) or identical(answers[other], (old answers)[other])
+    }
+
     answers[system] = @answer(lane, leftover, xs[lane].take(), sides[lane])
   }
 }
@@ -188,6 +335,19 @@ fn Lanes.solve_in_place(
   edit scratch: Scratch<n>,
   edit outcomes: [Outcome],
 ) {
+  proved require is_seating(group, @matrices, values), is_within(next, values.size)
+  proved require outcomes.size == values.size
+
+  claim every lane, system in group {
+    is_outcome_of(outcomes[system], values[system], @matrices[lane], (old values)[system])
+  }
+
+  claim every other in 0..values.size {
+    group.has(other)
+      or (identical(values[other], (old values)[other])
+        and identical(outcomes[other], (old outcomes)[other]))
+  }
+
   following = lists_of<n>(values, next)
   upcoming = Upcoming { right_sides: following, solutions: following, factors: next_factors }
   sides = lists_of<n>(values, group)
@@ -197,12 +357,45 @@ fn Lanes.solve_in_place(
   sizes: [Size; n] = per_lane(lane => values[seated(group, lane)].size)
   var xs = [List<F64>(); n]
   for lane, size in sizes {
+    invariant every k in 0..lane { xs[k].size == sizes[k] }
+    invariant every k, system in group {
+      (k < lane and @is_settled(leftover, k)) or identical(values[system], (old values)[system])
+    }
+
+    invariant every other in 0..values.size {
+      group.has(other) or identical(values[other], (old values)[other])
+    }
+
     is_kept = lane < group.size and @is_settled(leftover, lane)
     xs[lane] = if is_kept { values[group[lane]].take() } else { List.filled(size, 0.0) }
   }
 
   deinterleave(scratch.x[..sizes[0]], 1.0 / magnification, edit xs)
+  prove every k in 0..group.size {
+    if @is_settled(leftover, k) { @is_borne_out(k, leftover, xs[k], (old values)[group[k]]) }
+  } by {
+    a_checked_lane_is_an_answer(self, k, scratch.x, leftover, xs[k], (old values)[group[k]])
+  }
+
   for lane, system in group {
+    invariant every k in lane..group.size {
+      if @is_settled(leftover, k) {
+        @is_borne_out(k, leftover, xs[k], (old values)[group[k]])
+      } else {
+        identical(values[group[k]], (old values)[group[k]])
+      }
+    }
+
+    invariant every k in 0..lane {
+      is_outcome_of(outcomes[group[k]], values[group[k]], @matrices[k], (old values)[group[k]])
+    }
+
+    invariant every other in 0..values.size {
+      group.has(other)
+        or (identical(values[other], (old values)[other])
+          and identical(outcomes[other], (old outcomes)[other]))
+    }
+
     answer = @answer(lane, leftover, xs[lane].take(), values[system])
     outcomes[system] = answer.into_outcome(edit values[system])
   }
@@ -221,6 +414,73 @@ inline fn Lanes.answer(
   :solved(Solution { x, residual: leftover.residual[lane] * (1.0 / magnification), method: :lanes })
 }
 
+// Whether x, with the residual of a lane's magnified attempt, is an answer to that lane's system.
+spec fn Lanes.is_borne_out(
+  self,
+  lane: Int,
+  leftover: Leftover<n>,
+  x: List<F64>,
+  right_side: [F64],
+) -> Bool {
+  require 0 <= lane < @matrices.size
+
+  residual = leftover.residual[lane] * (1.0 / magnification)
+  x.size == @matrices[lane].size()
+    and is_answer_to(:solved(Solution { x, residual, method: :lanes }), @matrices[lane], right_side)
+}
+
+// What an attempt put into a lane's equations, if it left these rows.
+spec fn Lanes.check_of(
+  self,
+  lane: Int,
+  rows: [[F64; n]],
+  leftover: Leftover<n>,
+  is_magnified: Bool,
+) -> Check {
+  require 0 <= lane < @matrices.size, @factors.size() <= rows.size
+
+  size = @matrices[lane].size()
+  beyond = if size < @factors.size() {
+    rows[size][lane]
+  } else if @factors is :ring(_) {
+    rows[0][lane]
+  } else {
+    0.0
+  }
+
+  Check {
+    is_magnified,
+    x: rows[..size].map(row => row[lane]),
+    beyond,
+    residual: leftover.residual[lane],
+  }
+}
+
+proof fn a_checked_lane_is_an_answer<n>(
+  lanes: Lanes<n>,
+  lane: Int,
+  rows: [[F64; n]],
+  leftover: Leftover<n>,
+  x: List<F64>,
+  side: [F64],
+) {
+  require 0 <= lane < lanes.matrices.size,
+    x.size == lanes.matrices[lane].size(),
+    lanes.factors.size() <= rows.size
+  require lanes.check_of(lane, rows, leftover, true).bounds_errors(lanes.matrices[lane], side)
+  require is_scaled_from(x, 1.0 / magnification, rows, lane)
+
+  claim lanes.is_borne_out(lane, leftover, x, side)
+
+  solution = Solution {
+    x,
+    residual: leftover.residual[lane] * (1.0 / magnification),
+    method: :lanes,
+  }
+
+  prove lanes.check_of(lane, rows, leftover, true).bears_out(solution, lanes.matrices[lane], side)
+}
+
 // Leaves the unknowns in `scratch.x`, multiplied by `scale`.
 fn Lanes.attempt(
   self,
@@ -230,22 +490,92 @@ fn Lanes.attempt(
   upcoming: Upcoming<n>,
   edit scratch: Scratch<n>,
 ) -> Leftover<n> {
+  proved require identical(scale, magnification) or identical(scale, 1.0)
+  proved require every k in 0..n {
+    sides[k].size == @matrices[min(k, @matrices.size - 1)].size()
+  }
+
+  claim scratch.has_room(sides[0].size)
+  claim every k in 0..n { not (result.largest[k] < 0.0) }
+  claim every lane, matrix in @matrices {
+    if result.is_small[lane] {
+      @check_of(lane, scratch.x, result, scale != 1.0).bounds_errors(matrix, sides[lane])
+    }
+  }
+
   scratch.make_room(sides[0].size)
   interleave(sides, scale, 0.0, edit scratch.right_side[..sides[0].size])
-  match @factors {
+  spec wanted = scratch.right_side
+  leftover = match @factors {
     :open(chains) => chains.solve(limits, upcoming, edit scratch)
     :ring(rings) => rings.solve(limits, upcoming, edit scratch)
+  }
+
+  prove every lane, matrix in @matrices {
+    if leftover.is_small[lane] {
+      @check_of(lane, scratch.x, leftover, scale != 1.0).bounds_errors(matrix, sides[lane])
+    }
+  } by {
+    a_lane_checks_its_own_system(self, lane, sides[lane], scale, wanted, scratch.x, leftover)
+  }
+
+  leftover
+}
+
+proof fn a_lane_checks_its_own_system<n>(
+  lanes: Lanes<n>,
+  lane: Int,
+  side: [F64],
+  scale: F64,
+  wanted: [[F64; n]],
+  x: [[F64; n]],
+  leftover: Leftover<n>,
+) {
+  require 0 <= lane < lanes.matrices.size,
+    side.size == lanes.matrices[lane].size(),
+    lanes.factors.size() <= x.size
+  require identical(scale, magnification) or identical(scale, 1.0)
+  require is_scaled_into(side, scale, wanted, lane)
+  require every i in 0..side.size {
+    (residual, largest) = (leftover.residual[lane], leftover.largest[lane])
+    match lanes.factors {
+      :open(chains) => chains.is_met_at(i, lane, wanted, 0.0, x, residual, largest)
+      :ring(rings) => rings.is_met_at(i, lane, wanted, x, residual, largest)
+    }
+  }
+
+  claim lanes.check_of(lane, x, leftover, scale != 1.0).bounds_errors(lanes.matrices[lane], side)
+
+  check = lanes.check_of(lane, x, leftover, scale != 1.0)
+  prove every i in 0..side.size {
+    identical(wanted[i][lane], if scale != 1.0 { magnification * side[i] } else { side[i] })
+  } by {
+    one_changes_nothing(side[i])
+  }
+
+  prove every i in 0..side.size {
+    (wanted[i][lane] - check.left_side_at(lanes.matrices[lane], i)).abs() <= check.residual
+  } by {
+    cases lanes.factors
   }
 }
 
 // Whether a lane's magnified attempt is its answer.
 inline fn Lanes.is_settled(self, leftover: Leftover<n>, lane: Size) -> Bool {
+  require lane < n
+
+  claim if result { leftover.is_small[lane] }
+
   leftover.is_small[lane]
     and (leftover.largest[lane] > least_magnified or leftover.residual[lane] == 0.0)
     and not @rerouted.any(each => each.lane == lane)
 }
 
 fn Lanes.solve_again(self, lane: Size, right_side: [F64]) -> Answer {
+  proved require lane < @matrices.size, right_side.size == @matrices[lane].size()
+
+  claim is_answer_to(result, @matrices[lane], right_side)
+
   if @rerouted.first_where(each => each.lane == lane) is some(rerouted) {
     return rerouted.careful.solve(right_side)
   }
@@ -263,10 +593,18 @@ fn Lanes.solve_again(self, lane: Size, right_side: [F64]) -> Answer {
   leftover = alone.attempt(sides, 1.0, limits, upcoming, edit scratch)
   if not leftover.is_small[0] { return Careful.factor(matrix).solve(right_side) }
 
-  :solved(Solution { x: lane_of(scratch.x, 0), residual: leftover.residual[0], method: :lanes })
+  :solved(Solution {
+    x: lane_of(scratch.x[..right_side.size], 0),
+    residual: leftover.residual[0],
+    method: :lanes,
+  })
 }
 
 fn Lanes.matrix(self, lane: Size, size: Size) -> Matrix {
+  proved require lane < @matrices.size, size == @matrices[lane].size()
+
+  claim identical(result, @matrices[lane])
+
   match @factors {
     :open(chains) => chains.matrix(lane, size)
     :ring(rings) => rings.matrix(lane)
@@ -281,6 +619,8 @@ fn Lanes.rows(self) -> FactorRows<n> {
 }
 
 fn Lanes.shrink(edit self) {
+  claim identical(@matrices, old @matrices)
+
   if edit @factors is :open(chains) { chains.shrink() }
   if edit @factors is :ring(rings) { rings.shrink() }
 }

@@ -10,20 +10,54 @@ import ./matrix { Exponent, Matrix }
 // needn't look small. So a matrix is judged by its condition, with some room to spare.
 const singular_condition = 1e15
 
+pub type Careful { pub readonly matrix: ProofOnly<Matrix>, verdict: Verdict }
+  claim identical(verdict_on(@matrix), some(@verdict))
+  claim @verdict.fits(@matrix.size())
+
+pub fn Careful.factor(matrix: Matrix) -> Careful {
+  claim identical(result.matrix, matrix)
+
+  Careful { matrix: proof_only(matrix), verdict: Verdict.on(matrix) }
+}
+
+pub fn Careful.solve(self, right_side: [F64]) -> Answer {
+  proved require right_side.size == @matrix.size()
+
+  claim is_careful_answer(result, @matrix, right_side)
+
+  @verdict.solve(right_side)
+}
+
+// Whether this is the answer that the careful solver gives to this very system.
+pub spec fn is_careful_answer(answer: Answer, matrix: Matrix, right_side: [F64]) -> Bool {
+  verdict_on(matrix) is some(verdict)
+    and identical(answer_from(verdict, right_side), some(answer))
+    and if answer is :solved(solution) {
+      solution.x.size == matrix.size() and solution.method == :pivoting
+    }
+}
+
+// These two are for claims, to which an optional result is none if the call doesn't return.
+fn verdict_on(matrix: Matrix) -> Verdict? { Verdict.on(matrix) }
+
+fn answer_from(verdict: Verdict, right_side: [F64]) -> Answer? {
+  if verdict.fits(right_side.size) { verdict.solve(right_side) } else { none }
+}
+
 // A matrix's factors, or the reason that it has none.
-pub type Careful = factored(Pivoted) | refused(Reason)
+type Verdict = factored(Pivoted) | refused(Reason)
 
 // Row i of `scaled` is the caller's row divided by 2^exponents[i], which rounds nothing. So the
 // units that an equation is written in hardly affect the choice of pivots.
-pub type Pivoted { scaled: Matrix, exponents: List<Exponent>, band: Band }
+type Pivoted { scaled: Matrix, exponents: List<Exponent>, band: Band }
   where exponents.size == scaled.size() and band.size() == scaled.size()
 
 // Whether it can take a right side of this size.
-pub fn Careful.fits(self, size: Size) -> Bool {
+fn Verdict.fits(self, size: Size) -> Bool {
   if self is :factored(pivoted) { pivoted.scaled.size() == size } else { true }
 }
 
-pub fn Careful.factor(matrix: Matrix) -> Careful {
+fn Verdict.on(matrix: Matrix) -> Verdict {
   claim result.fits(matrix.size())
 
   if not (is_finite(matrix.lower) and is_finite(matrix.diagonal) and is_finite(matrix.upper)) {
@@ -42,7 +76,7 @@ pub fn Careful.factor(matrix: Matrix) -> Careful {
   :factored(Pivoted { scaled, exponents, band })
 }
 
-pub fn Careful.solve(self, right_side: [F64]) -> Answer {
+fn Verdict.solve(self, right_side: [F64]) -> Answer {
   require @fits(right_side.size)
 
   claim if result is :solved(solution) {

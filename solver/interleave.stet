@@ -93,7 +93,7 @@ pub fn interleaved<n>(sources: [[F64]; n], padding: F64) -> List<[F64; n]> {
   rows
 }
 
-proof fn one_changes_nothing(number: F64) { claim identical(1.0 * number, number) }
+internal proof fn one_changes_nothing(number: F64) { claim identical(1.0 * number, number) }
 
 // The opposite: fills each list from its lane, times `scale`.
 pub simd fn deinterleave<n>(rows: [[F64; n]], scale: F64, edit lists: [List<F64>; n]) {

@@ -139,7 +139,9 @@ fn tails<n>(lists: [[F64]; n]) -> [[F64]; n] {
 
   claim every k in 0..n { identical(result[k], lists[k][1..]) }
 
-  per_lane(k => lists[k][1..])
+  var rest = lists
+  for k in 0..n { rest[k] = lists[k][1..] }
+  rest
 }
 
 // A shorter ring's last equation finds the first unknown in the padding that follows it.
@@ -165,6 +167,7 @@ pub fn Rings.solve(
   require scratch.has_room(@chains.size() + 1)
 
   claim scratch.has_room(@chains.size() + 1)
+  claim every k in 0..n { not (result.largest[k] < 0.0) }
   claim every k in 0..n {
     every i in 0..@size_of(k) {
       if result.is_small[k] {
