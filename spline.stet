@@ -2,6 +2,8 @@
 
 pub module
 
+must only panic explicitly
+
 import parallel
 import ./solver/answer { Answer }
 import ./solver/knots { Knots, is_increasing }
@@ -55,6 +57,8 @@ pub type Spline { knots: Knots, period: F64? }
 
 // Whether a spline's knots are this curve's points, and it repeats just if the curve does.
 pub spec fn Spline.has_points_of(self, curve: Curve) -> Bool {
+  opaque
+
   (knots, count) = (@knots.all, curve.xs.size)
   count >= 2
     and curve.ys.size == count
@@ -80,31 +84,65 @@ pub spec fn Curve.is_in_order(self) -> Bool {
 // Returns a spline for each curve, in order. Their systems are solved side by side, on all cores.
 pub fn fit_all(curves: [Curve]) -> List<Spline> fails BadCurve {
   claim if succeeds { result.size == curves.size }
-
-  bounds = plan.part_bounds(curves.map(curve => curve.xs.size), max_part_curves)
-  var splines = List<Spline?>.filled(curves.size, none)
-
-  // allow(slow-guard): it checks one bound for each part
-  parallel.parts(edit splines, bounds, (k, edit own) => {
-    fit_part(curves[bounds[k]..bounds[k + 1]], bounds[k], edit own)
-  }) catch bad {
-    // What's plainly wrong with any curve is reported before what only solving finds.
-    check_each(curves, 0)
-    fail bad
+  claim if succeeds {
+    every i, curve in curves { result[i].has_points_of(curve) }
   }
 
-  List.filled_by(curves.size, at => splines[at].take() else panic("each curve is in a part"))
+  bounds = plan.part_bounds(curves.map(curve => curve.xs.size), max_part_curves)
+  var fitted = List<Spline?>.filled(curves.size, none)
+
+  // allow(slow-guard): it checks one bound for each part
+  parallel.parts(edit fitted, bounds, (k, edit own) => {
+    invariant every i in 0..bounds[k] { is_none_or_fits(fitted[i], curves[i]) }
+
+    fit_part(curves[bounds[k]..bounds[k + 1]], edit own)
+  })
+
+  var splines = List<Spline>()
+  splines.reserve_exact(curves.size)
+  for at, each in take fitted {
+    invariant splines.size == at and every i in 0..at { splines[i].has_points_of(curves[i]) }
+
+    splines.push(each else fail first_bad_curve(curves, at))
+  }
+
+  splines
+}
+
+spec fn is_none_or_fits(spline: Spline?, curve: Curve) -> Bool {
+  if spline is some(found) { found.has_points_of(curve) }
+}
+
+// What's plainly wrong with any curve is reported before what only solving finds.
+fn first_bad_curve(curves: [Curve], first_unfitted: Size) -> BadCurve {
+  for at, curve in curves {
+    if problem_with(curve) is some(problem) { return BadCurve { curve: at, problem } }
+  }
+
+  BadCurve { curve: first_unfitted, problem: :overflow }
 }
 
 // The equations of this many curves stay in a core's cache until they've been solved.
 const max_part_curves = 64
 
-// The work of one core. `start` is the position of the first of these curves among them all.
-fn fit_part(curves: [Curve], start: Size, edit splines: [Spline?]) fails BadCurve {
-  check_each(curves, start)
+// The work of one core. A curve that overflows gets none, and so do all if any is plainly wrong.
+fn fit_part(curves: [Curve], edit splines: [Spline?]) {
+  require splines.size == curves.size
 
+  claim every i, curve in curves { is_none_or_fits(splines[i], curve) }
+
+  for edit spline in splines { spline = none }
   var matrices = List<Matrix>(), right_sides = List<List<F64>>()
-  for curve in curves {
+  for at, curve in curves {
+    invariant matrices.size == at and right_sides.size == at
+    invariant every i in 0..at {
+      curves[i].is_in_order()
+        and matrices[i].size() == curves[i].xs.size
+        and right_sides[i].size == curves[i].xs.size
+    }
+
+    if problem_with(curve) is not none { return }
+
     (matrix, right_side) = slope_equations(curve)
     matrices.push(matrix)
     right_sides.push(right_side)
@@ -113,28 +151,20 @@ fn fit_part(curves: [Curve], start: Size, edit splines: [Spline?]) fails BadCurv
   var answers = List.filled(curves.size, Answer.unsolved(:singular))
   part.solve_afresh(matrices, right_sides, edit answers)
   for at, answer in answers {
-    fitted = match answer {
-      :solved(solution) => with_slopes(curves[at], solution.x)
-      :unsolved(:not_finite | :overflow) => fail BadCurve { curve: start + at, problem: :overflow }
+    match answer {
+      :solved(solution) => {
+        spline = with_slopes(curves[at], solution.x)
+        if not spline.knots.is_too_steep() { splines[at] = spline }
+      }
+      :unsolved(:not_finite | :overflow) => {}
       :unsolved(:singular) => panic("each diagonal entry is at least twice the rest of its row")
     }
-
-    if fitted.knots.is_too_steep() { fail BadCurve { curve: start + at, problem: :overflow } }
-    splines[at] = fitted
-  }
-}
-
-fn check_each(curves: [Curve], start: Size) fails BadCurve {
-  claim if succeeds {
-    every curve in curves { curve.is_in_order() }
-  }
-
-  for at, curve in curves {
-    if problem_with(curve) is some(problem) { fail BadCurve { curve: start + at, problem } }
   }
 }
 
 pub fn fit(xs: [F64], ys: [F64], ends: Ends = :natural) -> Spline fails Problem {
+  claim if succeeds { result.has_points_of(Curve { xs, ys, ends }) }
+
   var splines = fit_all([Curve { xs, ys, ends }]) catch bad { fail bad.problem }
   splines.remove(0)
 }
@@ -186,6 +216,10 @@ simd fn are_points_sound(xs: [F64], ys: [F64]) -> Bool {
 // The unknowns are the slopes at the points. Each point's equation says that the cubics on its two
 // sides have the same curvature there, and is scaled so that uneven gaps can't upset the pivots.
 simd fn slope_equations(curve: Curve) -> (Matrix, List<F64>) {
+  require curve.xs.size >= 2, curve.ys.size == curve.xs.size
+
+  claim result.0.size() == curve.xs.size and result.1.size == curve.xs.size
+
   (xs, ys) = (curve.xs[..], curve.ys[..])
   last = xs.size - 1
 
@@ -228,7 +262,7 @@ simd fn slope_equations(curve: Curve) -> (Matrix, List<F64>) {
   } else {
     Matrix.open(lower[1..], diagonal, upper[..last])
   }) catch _ {
-    panic("the sizes match")
+    never
   }
 
   (matrix, right_side)

@@ -490,6 +490,7 @@ fn Lanes.attempt(
   upcoming: Upcoming<n>,
   edit scratch: Scratch<n>,
 ) -> Leftover<n> {
+  proved require limits.floor <= 1.0
   proved require identical(scale, magnification) or identical(scale, 1.0)
   proved require every k in 0..n {
     sides[k].size == @matrices[min(k, @matrices.size - 1)].size()

@@ -165,6 +165,7 @@ pub fn Rings.solve(
   edit scratch: Scratch<n>,
 ) -> Leftover<n> {
   require scratch.has_room(@chains.size() + 1)
+  proved require limits.floor <= 1.0
 
   claim scratch.has_room(@chains.size() + 1)
   claim every k in 0..n { not (result.largest[k] < 0.0) }
