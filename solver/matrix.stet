@@ -26,6 +26,10 @@ pub fn Matrix.open(lower: [F64], take diagonal: List<F64>, upper: [F64]) -> Matr
     fails BadDiagonals {
   claim succeeds == (lower.size == max(diagonal.size - 1, 0) and upper.size == lower.size)
   claim if succeeds { result.size() == diagonal.size and not result.is_ring }
+  claim if succeeds { identical(result.diagonal, diagonal) }
+  claim if succeeds and diagonal.size > 0 {
+    identical(result.lower, [0.0] + lower) and identical(result.upper, upper + [0.0])
+  }
 
   expected = max(diagonal.size - 1, 0)
   if lower.size != expected or upper.size != expected {
@@ -53,6 +57,9 @@ pub fn Matrix.ring(take lower: List<F64>, take diagonal: List<F64>, take upper: 
     fails BadDiagonals {
   claim succeeds == (lower.size == diagonal.size and upper.size == diagonal.size)
   claim if succeeds { result.size() == diagonal.size and result.is_ring }
+  claim if succeeds {
+    identical((result.lower, result.diagonal, result.upper), (lower, diagonal, upper))
+  }
 
   if lower.size != diagonal.size or upper.size != diagonal.size {
     fail BadDiagonals { lower: lower.size, upper: upper.size, expected: diagonal.size }
