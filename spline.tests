@@ -124,6 +124,7 @@ test "a spline agrees with the textbook's, at any scale" (
     (0, 0),
     (-95, 660),
     (95, -660),
+    (95, -900),
     (-400, 0),
     (400, 0),
     (-900, -900),

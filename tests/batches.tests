@@ -82,3 +82,9 @@ test "a solution that has all but decayed to zero is still solved" {
   x = solve_one(matrix, [1e-320, 0.0, 0.0, 0.0]).solution().x
   expect x[0] > 3e-321 and x.all(unknown => 0.0 <= unknown < 1e-320)
 }
+
+test "a ring leaves the lanes if an unknown moves over 64 times as far as its first" {
+  (pull, expected) = each((60.0, "lanes"), (70.0, "pivoting"))
+  matrix = Matrix.ring([0.0, pull, 0.0], [1.0; 3], [0.0; 3])
+  expect solve_one(matrix, [1.0; 3]).solution().method.name == expected
+}

@@ -89,3 +89,11 @@ test "a residual of a single rounding is reported, at any scale and by either me
   expect solution.residual == wanted.ldexp(-53)
   expect solution.method == if matrix.is_ring { :pivoting } else { :lanes }
 }
+
+test "a leftover error that's too large for an F64 is reported as an overflow" {
+  // The unknowns are finite, but the first equation's terms are about 1e330, and don't quite
+  // cancel.
+  huge = F64(1.0).ldexp(1000)
+  matrix = Matrix.open([0.0], [49.0 * huge, 1.0], [-huge])
+  expect solve_every_way([matrix], [[0.0, F64(1.0).ldexp(100)]]) == [:unsolved(:overflow)]
+}
