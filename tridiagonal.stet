@@ -67,7 +67,8 @@ pub fn solve(matrices: [Matrix], right_sides: [List<F64>]) -> List<Answer> fails
   answers
 }
 
-// A batch of matrices with their factors. It has its own copy of all that it needs.
+// A batch of matrices with their factors. It has its own copy of all that it needs. Only claims can
+// read `matrices`, which takes no memory.
 pub type Factors {
   pub readonly sizes: List<Size>,
   pub readonly matrices: ProofOnly<List<Matrix>>,

@@ -60,6 +60,7 @@ const magnification = F64(2.0).powi(256)
 
 // The numbers that a lane put into its equations, and the largest error that it found. `beyond` is
 // the last unknown's other neighbor, which an open matrix multiplies by 0.
+// A check also has to meet the tolerance, but these claims leave that out.
 pub data Check { is_magnified: Bool, x: List<F64>, beyond: F64, residual: F64 }
 
 pub spec fn Check.bears_out(self, solution: Solution, matrix: Matrix, right_side: [F64]) -> Bool {
