@@ -135,11 +135,6 @@ fn fit_part(curves: [Curve], edit splines: [Spline?]) {
   var matrices = List<Matrix>(), right_sides = List<List<F64>>()
   for at, curve in curves {
     invariant matrices.size == at and right_sides.size == at
-    invariant every i in 0..at {
-      curves[i].is_in_order()
-        and matrices[i].size() == curves[i].xs.size
-        and right_sides[i].size == curves[i].xs.size
-    }
 
     if problem_with(curve) is not none { return }
 

@@ -58,8 +58,6 @@ pub fn solve(matrices: [Matrix], right_sides: [List<F64>]) -> List<Answer> fails
 
   // allow(slow-guard): it checks one bound for each part
   parallel.parts(edit answers, bounds, (k, edit own) => {
-    invariant every i in 0..bounds[k] { is_answer_to(answers[i], matrices[i], right_sides[i]) }
-
     (start, end) = (bounds[k], bounds[k + 1])
     part.solve_afresh(matrices[start..end], right_sides[start..end], edit own)
   })
@@ -150,12 +148,9 @@ pub fn Factors.solve_in_place(self, edit values: [List<F64>]) -> List<Outcome> f
     invariant every i in @bounds[k]..values.size { identical(values[i], (old values)[i]) }
 
     prove identical(own, (old values)[@bounds[k]..@bounds[k + 1]])
-    prove are_sides_for((old values)[@bounds[k]..@bounds[k + 1]], @parts[k].matrices)
     @parts[k].solve_in_place(edit own)
   })
 
-  prove by_part.size == @parts.size
-  prove every k, own in by_part { own.size == @bounds[k + 1] - @bounds[k] }
   prove every k, own in by_part {
     every i in @bounds[k]..@bounds[k + 1] {
       is_outcome_of(own[i - @bounds[k]], values[i], @matrices[i], (old values)[i])
@@ -163,14 +158,7 @@ pub fn Factors.solve_in_place(self, edit values: [List<F64>]) -> List<Outcome> f
   }
 
   var outcomes = List.filled(@sizes.size, Outcome.unsolved(:singular))
-  for k, own in by_part {
-    invariant outcomes.size == @sizes.size
-    invariant every i in 0..@bounds[k] {
-      is_outcome_of(outcomes[i], values[i], @matrices[i], (old values)[i])
-    }
-
-    outcomes[@bounds[k]..@bounds[k + 1]].copy_from(own)
-  }
+  for k, own in by_part { outcomes[@bounds[k]..@bounds[k + 1]].copy_from(own) }
 
   outcomes
 }

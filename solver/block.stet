@@ -314,17 +314,7 @@ fn Lanes.solve(
     a_checked_lane_is_an_answer(self, k, scratch.x, leftover, xs[k], right_sides[group[k]])
   }
 
-  spec filled = xs
   for lane, system in group {
-    invariant every k in lane..n { identical(xs[k], filled[k]) }
-    invariant every k in 0..lane {
-      is_answer_to(answers[group[k]], @matrices[k], right_sides[group[k]])
-    }
-
-    invariant every other in 0..answers.size {
-      group.has(other) or identical(answers[other], (old answers)[other])
-    }
-
     answers[system] = @answer(lane, leftover, xs[lane].take(), sides[lane])
   }
 }
@@ -365,10 +355,6 @@ fn Lanes.solve_in_place(
       (k < lane and @is_settled(leftover, k)) or identical(values[system], (old values)[system])
     }
 
-    invariant every other in 0..values.size {
-      group.has(other) or identical(values[other], (old values)[other])
-    }
-
     is_kept = lane < group.size and @is_settled(leftover, lane)
     xs[lane] = if is_kept { values[group[lane]].take() } else { List.filled(size, 0.0) }
   }
@@ -391,12 +377,6 @@ fn Lanes.solve_in_place(
 
     invariant every k in 0..lane {
       is_outcome_of(outcomes[group[k]], values[group[k]], @matrices[k], (old values)[group[k]])
-    }
-
-    invariant every other in 0..values.size {
-      group.has(other)
-        or (identical(values[other], (old values)[other])
-          and identical(outcomes[other], (old outcomes)[other]))
     }
 
     answer = @answer(lane, leftover, xs[lane].take(), values[system])

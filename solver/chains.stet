@@ -195,7 +195,6 @@ simd fn eliminate<n>(
 
   var ratio = [0.0; n], losses = [0.0; n], misses = [0.0; n]
   for i in 0..pivots.size {
-    invariant every j in i..pivots.size { identical(pivots[j], (old pivots)[j]) }
     invariant every k in 0..n {
       identical(ratio[k], if i > 0 { upper[i - 1][k] * (1.0 / pivots[i - 1][k]) } else { 0.0 })
     }

@@ -62,17 +62,6 @@ internal inline fn Tally.add(
   claim every k in 0..n { @covers_all_of(old self, k) }
 
   for k in 0..n {
-    invariant every j in k..n {
-      identical(@residual[j], (old @residual)[j])
-        and identical(@largest[j], (old @largest)[j])
-        and identical(@misses[j], (old @misses)[j])
-    }
-
-    invariant every j in 0..k { @has_grown_from(old self, j) }
-    invariant every j in 0..k {
-      identical(@largest[j], (old @largest)[j]) or @largest[j] == before[j].abs()
-    }
-
     invariant every j in 0..k {
       row = Row { lower: lower[j], diagonal: diagonal[j], upper: upper[j] }
       @covers(j, row, fused_left_side(row, before[j], here[j], after[j]), right_side[j])

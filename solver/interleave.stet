@@ -86,7 +86,6 @@ pub fn interleaved<n>(sources: [[F64]; n], padding: F64) -> List<[F64; n]> {
   prove every k in 0..n {
     every i in 0..sources[k].size { identical(rows[i][k], sources[k][i]) }
   } by {
-    prove is_scaled_into(sources[k], 1.0, rows, k)
     one_changes_nothing(sources[k][i])
   }
 
@@ -106,7 +105,6 @@ pub simd fn deinterleave<n>(rows: [[F64; n]], scale: F64, edit lists: [List<F64>
   tiled = tiled_size(n, lists[n - 1].size)
   if tiled > 0 {
     for next in 0..tiled by 8 {
-      invariant every k in 0..n { lists[k].size == (old lists)[k].size }
       invariant every k in 0..n {
         every i in 0..min(next, tiled) { identical(lists[k][i], scale * rows[i][k]) }
       }
@@ -135,11 +133,7 @@ pub simd fn deinterleave<n>(rows: [[F64; n]], scale: F64, edit lists: [List<F64>
     invariant every k in 0..lane { is_scaled_from(lists[k], scale, rows, k) }
 
     edit list = lists[lane][..]
-    for i in tiled..list.size {
-      invariant every j in 0..i { identical(list[j], scale * rows[j][lane]) }
-
-      list[i] = scale * rows[i][lane]
-    }
+    for i in tiled..list.size { list[i] = scale * rows[i][lane] }
   }
 }
 

@@ -42,7 +42,6 @@ pub fn part_bounds(sizes: [Size], most: Size = max_part_systems) -> List<Int> {
   var bounds: List<Int> = [0], count = 0, rows = 0
   for system, size in sizes {
     invariant 0 <= count <= system and is_cut_of(bounds, system - count)
-    invariant system < sizes.size or count == 0
 
     count += 1
     rows += size
@@ -92,7 +91,6 @@ pub fn groups(matrices: [Matrix]) -> List<Group> {
   var open = List<Size>(), rings = List<Size>(), found = List<Group>()
   for system, matrix in matrices {
     invariant are_of_a_kind(open, matrices, false) and are_of_a_kind(rings, matrices, true)
-    invariant every group in found { is_group_of(group, matrices) }
     invariant every other in 0..matrices.size {
       seats(found, other) + open.count(each => each == other) + rings.count(each => each == other)
         == Int(other < system)
@@ -126,14 +124,11 @@ fn add_groups(edit found: List<Group>, take systems: List<Size>, matrices: [Matr
 
   var order = systems
   order.sort_by_int(system => -matrices[system].size())
-  prove are_longest_first(order, matrices)
   prove are_of_a_kind(order, matrices, false) or are_of_a_kind(order, matrices, true)
 
   var at: Size = 0
   while at < order.size {
     decreases order.size - at
-    invariant at <= order.size
-    invariant every group in found { is_group_of(group, matrices) }
     invariant every system in 0..matrices.size {
       seats(found, system) == seats(old found, system) + order[..at].count(each => each == system)
     }
