@@ -14,6 +14,7 @@
 5. My system's answer doesn't depend on what else is in the batch, even if that's singular or full of NaNs.
 6. Kept factors give the same answers as solving afresh, however often I use them, and in place or not.
 7. A spline passes through my points, has no jump in its slope or curvature, and ends as I asked.
+8. Solving in place only replaces a right side with its solution, and changes nothing if it refuses my sizes.
 
 ## Other rules that a user would notice
 - A system leaves the lanes if a pivot changes the next row by more than 64 times its size, if its condition may be above 1e12, or if its answer misses the tolerance. A ring also does if cutting out its first unknown leaves such a system, or one whose unknowns move over 64 times as far as that one.
@@ -25,4 +26,3 @@
 - The same input gives the same answer on any number of cores.
 - One bad curve fails all of `fit_all`, and the failure says which it is: the first with bad points or ends, or else the first whose slopes overflow.
 - A curve is refused as `:overflow` if it's too steep for an F64 between two points, even where its slopes at the points are finite.
-- If the sizes don't match, `solve_in_place` changes nothing.

@@ -1,7 +1,7 @@
 # tridiagonal
 A Stet package that solves many tridiagonal linear systems together, and fits cubic splines with them. The systems may have any lengths, and any of them may wrap around into a ring. They're grouped by length and solved eight at a time, one in each SIMD lane, on all cores. A system with a dangerously small pivot is solved again with row swaps, or reported as singular.
 
-Add it to your project with `stet add PATH/TO/THIS/FOLDER numerics/tridiagonal`. It needs no permissions.
+Add it to your project with `stet add PATH/TO/THIS/FOLDER numerics/tridiagonal`. It needs no permissions. Adding it, and your first `stet release`, each take a minute or two to prove its indexes safe.
 
 ```stet
 import numerics/tridiagonal { Matrix }
@@ -90,17 +90,27 @@ Kept factors usually take three numbers for each unknown, or two where the syste
 
 ## What's proved, checked and tested
 **Proved,** for calls that return:
-- `Matrix.open`, `Matrix.ring`, `solve`, `factors.solve` and `factors.solve_in_place` fail just when the sizes that they're given don't match.
-- `solve`, `factors.solve` and `factors.solve_in_place` return as many answers as there are systems, and `fit_all` as many splines as there are curves.
+- `Matrix.open`, `Matrix.ring`, `solve`, `factors.solve` and `factors.solve_in_place` fail just when the sizes that they're given don't match. A matrix holds the numbers that it was given.
+- All three ways of solving give one answer for each system, in your order, and each solution is as long as its system. No system is skipped or mistaken for another, since its answer is one of these:
+  - A `:lanes` solution that was put back into that system's own equations, none of which was off by more than its `residual`. That's as measured in floating point, and usually at 2^256 times the true size. That the residual is no larger than it should be is only tested.
+  - Just what the solver with row swaps gives for that system by itself. Only that solver can call a system singular, or leave it unsolved. That it's right to is only tested.
+- `factors.solve_in_place` keeps each list's length, leaves an unsolved system's right side alone, and changes nothing when it refuses.
+- `fit_all` returns a spline for each curve, in order, whose knots are that curve's points. The same goes for `fit`.
+- From a spline's first knot up to its last, the lookup finds the piece that covers x. The value that it reads from that piece is only tested.
+- No index or slice in the package is out of range.
 
-**Checked on every call:** each solution is put back into its equations, in floating point, and is only returned if it meets the tolerance.
+solver/promise.stet has the exact meaning of an answer. The proofs assume the claims of Stet's own libraries, and that work on several cores has a plain loop's result.
+
+**Checked on every call:**
+- Each solution is only returned if its equations meet the tolerance, in floating point. That the check measures them by the solution's own largest unknown is only tested.
+- `matrix.times(x)` panics if x has the wrong size.
+- Fitting a spline would panic if its equations were called singular. They're diagonally dominant, and no test has reached that, the package's only call of `panic`.
 
 **Only tested,** on generated batches, and on systems of up to two million unknowns:
-- Answers are in the caller's order and at their own lengths, agree with a plain dense solver, and have the true leftover error.
-- Small pivots are rerouted, and singular matrices are reported, including those that rounding disguises.
+- Solutions agree with a plain dense solver. In exact arithmetic too, they meet the tolerance and have the leftover error that's reported, to within a few roundings. That includes huge and tiny right sides, and systems whose first answer misses the tolerance.
+- Small pivots are rerouted, and singular matrices are reported, including those that rounding disguises, or that are dominant only in their last digits.
 - An answer doesn't depend on the rest of the batch, on whether the factors were kept, or on whether it's written in place.
-- Splines pass smoothly through their points, end as asked, and agree with the textbook's at any scale.
-- No numbers cause a panic. Indexes that aren't proved safe are checked as the code runs.
+- Good curves are fitted and bad ones refused. Splines pass smoothly through their points, end as asked, and agree with the textbook's at very large and very small scales.
 
 ## Where things are
-tridiagonal.stet and spline.stet are what callers import. In solver/, plan cuts a batch into parts and groups each part's systems, and part is one core's work. interleave puts a group in lanes, and chains and rings eliminate there. careful and band are the solver with row swaps, and block chooses between the two. knots lays a spline out for reading.
+tridiagonal.stet and spline.stet are what callers import. In solver/, plan cuts a batch into parts and groups each part's systems, and part is one core's work. interleave puts a group in lanes, chains and rings eliminate there, and errors checks their equations. careful and band are the solver with row swaps, and block chooses between the two. knots lays a spline out for reading. promise and proofs/ are only for claims.
