@@ -174,6 +174,14 @@ test "gaps of wildly different sizes still give a straight line" {
   for x in [5e-201, 0.5, 5e150] { expect (spline.value(x) / x).is_near(2.0, 1e-14) }
 }
 
+test "the curvature doesn't jump at two points that nearly coincide" {
+  xs = [-2.0, -1.0, 0.0, 1e-16, 1.0, 2.0]
+  spline = fit(xs, xs.map(x => x + x * x))
+  for x in [-1e-9, 0.0, 5e-17, 1e-16, 1e-9] {
+    expect spline.at(x).curvature.is_near(12.0 / 7.0, 1e-8)
+  }
+}
+
 test "a spline's value at NaN is NaN" {
   expect fit([0.0, 1.0], [0.0, 1.0], each(Ends.natural, :periodic(2.0))).value(F64.nan()).is_nan()
 }
