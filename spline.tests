@@ -140,6 +140,39 @@ test "a spline agrees with the textbook's, at any scale" (
   }
 }
 
+// Adds a point just before or after one of a curve's own. A periodic curve's first point has its
+// last gap before it.
+fn with_twin(curve: Curve, point: Size, offset: F64, slope: F64) -> Curve {
+  var twinned = copy curve
+  var x = curve.xs[point] + offset, at = point + Int(offset > 0.0)
+  if at == 0 and curve.ends is :periodic(period) { (x, at) = (x + period, curve.xs.size) }
+  twinned.xs.insert(at, x)
+  twinned.ys.insert(at, curve.ys[point] + slope * offset)
+  twinned
+}
+
+test "the curvature is the textbook's, however close two points are" (
+  kind: Kind,
+  count: PointCount,
+  seed: u32,
+) {
+  var rng = random.new(seed)
+  ordinary = random_curve(edit rng, kind, count)
+  for point in [0, rng.below(count), count - 1] {
+    offset = F64(10.0).powi(-rng.between(2, 13)).copysign(rng.normal())
+    curve = with_twin(ordinary, point, offset, rng.normal())
+    (spline, expected) = (fit_all([curve])[0], plain_fit(curve))
+    for i in 1..expected.xs.size {
+      (start, end) = (expected.xs[i - 1], expected.xs[i])
+      (first, last) = (expected.curvatures[i - 1], expected.curvatures[i])
+      for x in [start, start + (end - start) * rng.float(), end] {
+        curvature = first + (last - first) * (x - start) / (end - start)
+        expect spline.at(x).curvature.is_near(curvature, 1e-9 * (1.0 + first.abs() + last.abs()))
+      }
+    }
+  }
+}
+
 test "a clamped spline through a cubic is that cubic" {
   xs = [-2.0, -1.5, 0.0, 0.25, 3.0]
   spline = fit(xs, xs.map(x => x * x * x - 2.0 * x), :clamped(10.0, 25.0))
