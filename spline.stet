@@ -53,9 +53,9 @@ BadCurve is Shown {
 
 // Between two knots, the spline is the cubic that has their values and slopes. A periodic one has
 // its first knot again at the end.
-pub type Spline { knots: Knots, period: F64? }
+pub type Spline { knots: Knots, ends: Ends }
 
-// Whether a spline's knots are this curve's points, and it repeats just if the curve does.
+// Whether a spline's knots are this curve's points, and it has the same kind of ends.
 pub spec fn Spline.has_points_of(self, curve: Curve) -> Bool {
   opaque
 
@@ -64,12 +64,8 @@ pub spec fn Spline.has_points_of(self, curve: Curve) -> Bool {
     and curve.ys.size == count
     and knots.size == count + Int(curve.ends is :periodic(_))
     and (every i in 0..count { knots[i].is_at(curve.xs[i], curve.ys[i]) })
-    and match curve.ends {
-      :periodic(period) => @period is some(own)
-        and identical(own, period)
-        and knots[count].is_at(curve.xs[0] + period, curve.ys[0])
-      else => @period is none
-    }
+    and identical(@ends, curve.ends)
+    and if curve.ends is :periodic(period) { knots[count].is_at(curve.xs[0] + period, curve.ys[0]) }
 }
 
 // Whether a curve has enough points, in order, with a finite width and room in any period.
@@ -270,13 +266,13 @@ fn with_slopes(curve: Curve, slopes: [F64]) -> Spline {
   claim result.has_points_of(curve)
 
   :periodic(period) = curve.ends
-    else return Spline { knots: Knots(curve.xs, curve.ys, slopes), period: none }
+    else return Spline { knots: Knots(curve.xs, curve.ys, slopes), ends: curve.ends }
   knots = Knots(
     with_last(curve.xs, curve.xs[0] + period),
     with_last(curve.ys, curve.ys[0]),
     with_last(slopes, slopes[0]),
   )
-  Spline { knots, period }
+  Spline { knots, ends: curve.ends }
 }
 
 // Joining lists with `+` would allocate twice.
@@ -298,7 +294,7 @@ pub data Sample { value: F64, slope: F64, curvature: F64 }
 pub fn Spline.at(self, x: F64) -> Sample {
   (first, last) = (@knots.first(), @knots.last())
   if first.x <= x <= last.x { return @within(x) }
-  if @period is some(period) { return @within(first.x + (x - first.x).floor_mod(period)) }
+  if @ends is :periodic(period) { return @within(first.x + (x - first.x).floor_mod(period)) }
 
   end = if x < first.x { first } else { last }
   Sample { value: end.y + end.slope * (x - end.x), slope: end.slope, curvature: 0.0 }
@@ -309,7 +305,8 @@ pub inline fn Spline.value(self, x: F64) -> F64 {
 }
 
 fn Spline.within(self, x: F64) -> Sample {
-  (left, right) = @knots.around(x)
+  i = @knots.piece_at(x)
+  (left, right) = (@knots.all[i], @knots.all[i + 1])
   gap = right.x - left.x
   rise = right.y - left.y
   t = (x - left.x) / gap
@@ -323,6 +320,29 @@ fn Spline.within(self, x: F64) -> Sample {
   Sample {
     value: if @knots.is_quick_at(x) { left.cubic(x) } else { on_chord + gap * t * rest * bulge },
     slope: chord + (rest - t) * bulge + t * rest * (arriving - leaving),
-    curvature: 2.0 * ((rest - t) * (arriving - leaving) - bulge) / gap,
+    curvature: rest * @curvature_at(i) + t * @curvature_at(i + 1),
+  }
+}
+
+// The two pieces that meet at knot i have the same curvature there. It's taken from the wider one,
+// since dividing by a narrow gap would magnify the rounding in the slopes.
+inline fn Spline.curvature_at(self, i: Size) -> F64 {
+  require i < @knots.all.size
+
+  all = @knots.all[..]
+  last = all.size - 1
+  if not 0 < i < last {
+    if @ends is :natural { return 0.0 }
+    if @ends is :clamped(_, _) {
+      return all[i].curvature_toward(all[if i == 0 { 1 } else { i - 1 }])
+    }
+  }
+
+  // A periodic spline's first and last knots are the same point.
+  (ending, starting) = (if i == 0 { last } else { i }, if i == last { 0 } else { i })
+  if all[ending].x - all[ending - 1].x > all[starting + 1].x - all[starting].x {
+    all[ending].curvature_toward(all[ending - 1])
+  } else {
+    all[starting].curvature_toward(all[starting + 1])
   }
 }

@@ -11,6 +11,14 @@ pub inline fn Knot.cubic(self, x: F64) -> F64 {
   (d * d).mul_add(@cube.mul_add(d, @square), @slope.mul_add(d, @y))
 }
 
+// The curvature at this knot, of the piece that joins it to a neighbor on either side. The terms
+// are scaled down first, so that their sum can't overflow.
+pub inline fn Knot.curvature_toward(self, neighbor: Knot) -> F64 {
+  gap = neighbor.x - @x
+  chord = (neighbor.y - @y) / gap
+  8.0 * ((0.5 * (chord - @slope) + 0.25 * (chord - neighbor.slope)) / gap)
+}
+
 pub spec fn Knot.is_at(self, x: F64, y: F64) -> Bool { identical(@x, x) and identical(@y, y) }
 
 const cells_per_gap = 2
@@ -167,16 +175,13 @@ pub inline fn Knots.before(self, x: F64) -> read Knot {
   @all[@position(x)]
 }
 
-// The two knots whose piece covers x. From the last knot on, that's the last piece.
-pub fn Knots.around(self, x: F64) -> (Knot, Knot) {
-  claim any i in 0..@all.size - 1 {
-    identical(result, (@all[i], @all[i + 1]))
-      and (if @first().x <= x < @last().x { @covers(i, x) })
-      and (if x >= @last().x { i == @all.size - 2 })
-  }
+// The knot whose piece covers x. From the last knot on, that's the one before it.
+pub fn Knots.piece_at(self, x: F64) -> Size {
+  claim result < @all.size - 1
+  claim if @first().x <= x < @last().x { @covers(result, x) }
+  claim if x >= @last().x { result == @all.size - 2 }
 
-  i = if x < @last().x { @position(x) } else { @all.size - 2 }
-  (@all[i], @all[i + 1])
+  if x < @last().x { @position(x) } else { @all.size - 2 }
 }
 
 // Whether x is on the piece that starts at knot i.

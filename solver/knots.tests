@@ -10,9 +10,8 @@ fn expect_found(xs: [F64]) {
     middle = knot + 0.5 * (xs[min(i + 1, xs.size - 1)] - knot)
     for x in [knot.nextafter(xs[0]), knot, middle] {
       piece = xs[1..xs.size - 1].partition_point(other => other <= x)
-      (left, right) = knots.around(x)
-      expect (left.x, right.x) == (xs[piece], xs[piece + 1])
-      if knots.is_quick_at(x) { expect knots.before(x) == left }
+      expect knots.piece_at(x) == piece
+      if knots.is_quick_at(x) { expect knots.before(x) == knots.all[piece] }
     }
   }
 }
