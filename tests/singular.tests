@@ -118,3 +118,14 @@ test "an unknown in much smaller units doesn't make a matrix singular" {
   x = solve_one(Matrix.open([1.0], [1.0, -1e-30], [1e-30]), [3.0, 1.0]).solution().x
   expect x[0].is_near(2.0, 1e-14) and x[1].is_near(1e30, 1e16)
 }
+
+test "nor does it hide that a matrix is singular" {
+  unit = F64(1.0).ldexp(-1000)
+  matrix = Matrix.ring(
+    [-16.0, -560.0, 656.0 * unit],
+    [-907.0, 412.0 * unit, 160.0],
+    [923.0 * unit, 148.0, -816.0],
+  )
+  expect matrix.times([1.0, 1.0 / unit, 1.0]) == [0.0; 3]
+  expect solve_one(matrix, [-923.0, -412.0, -656.0]) == :unsolved(:singular)
+}
