@@ -38,17 +38,45 @@ test "a small matrix is singular just when its determinant is 0" (size: SmallSiz
   }
 }
 
-test "rounding doesn't hide a singular matrix" (size: LongSize, is_ring: Bool, seed: u32) {
-  // The diagonal is chosen so that the matrix takes a list of 1s and -1s exactly to zero.
-  var rng = random.new(seed)
+// The diagonal is chosen so that the matrix takes a list of 1s and -1s exactly to zero.
+fn singular_matrix(edit rng: Rng, size: Size, is_ring: Bool) -> Matrix {
   lower = whole_numbers(edit rng, size, 1000)
   upper = whole_numbers(edit rng, size, 1000)
   signs = numbers(edit rng, size).map(number => F64(1.0).copysign(number))
   rest = matrix_of(lower, [0.0].repeat(size), upper, is_ring).times(signs)
-  matrix = matrix_of(lower, List.filled_by(size, i => -rest[i] * signs[i]), upper, is_ring)
+  matrix_of(lower, List.filled_by(size, i => -rest[i] * signs[i]), upper, is_ring)
+}
 
+test "rounding doesn't hide a singular matrix" (size: LongSize, is_ring: Bool, seed: u32) {
+  var rng = random.new(seed)
+  matrix = singular_matrix(edit rng, size, is_ring)
   expect solve_one(matrix, numbers(edit rng, size)) == :unsolved(:singular)
   expect solve_one(matrix, matrix.times(numbers(edit rng, size))) == :unsolved(:singular)
+}
+
+// Multiplies row i by 2^rows[i], and column i by 2^columns[i].
+fn in_units(matrix: Matrix, rows: [Int], columns: [Int]) -> Matrix {
+  n = matrix.size()
+  matrix_of(
+    List.filled_by(n, i => matrix.lower[i].ldexp(rows[i] + columns[(i + n - 1) % n])),
+    List.filled_by(n, i => matrix.diagonal[i].ldexp(rows[i] + columns[i])),
+    List.filled_by(n, i => matrix.upper[i].ldexp(rows[i] + columns[(i + 1) % n])),
+    matrix.is_ring,
+  )
+}
+
+// No whole number is rounded by these powers of two, so the matrix stays exactly singular.
+test "nor do the units of its equations and unknowns" (size: SmallSize, is_ring: Bool, seed: u32) {
+  var rng = random.new(seed)
+  for _ in 0..50 {
+    rows = List.filled_by(size, _ => if rng.chance(0.5) { 0 } else { rng.below(1000) })
+    columns = List.filled_by(size, _ => {
+      [0, 0, -rng.below(1075), -rng.between(950, 1074)][rng.below(4)]
+    })
+
+    matrix = in_units(singular_matrix(edit rng, size, is_ring), rows, columns)
+    expect solve_one(matrix, matrix.times([1.0].repeat(size))) == :unsolved(:singular)
+  }
 }
 
 test "steady heat flow with no way out is singular" (size: LongSize, is_ring: Bool, seed: u32) {
