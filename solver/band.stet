@@ -104,6 +104,10 @@ fn Band.solve_transposed(self, take right_side: List<F64>) -> List<F64> {
   x
 }
 
+// Only the signs of the response to a probe are used, and an overflow loses them. With a probe this
+// faint, that takes a condition of over 1e130, however small a column is.
+const probe_size = F64(2.0).powi(-500)
+
 // Estimates the 1-norm condition number that the matrix would have if each column were divided by
 // its size. This is one round of Hager's method. It's never too high, and it's close when the
 // matrix is nearly singular, since one direction then dominates the inverse. It's NaN or infinite
@@ -113,7 +117,9 @@ pub fn Band.condition(self, column_sizes: [F64]) -> F64 {
 
   // The probe is irregular, so that a symmetry of the matrix can't hide that direction from it.
   var rng = random.new(0)
-  response = @solve(List.filled_by(column_sizes.size, _ => 1.0 + rng.float()))
+  response = @solve(List.filled_by(column_sizes.size, _ => probe_size * (1.0 + rng.float())))
+  if not response.all(number => number.is_finite()) { return F64.infinity() }
+
   signed = List.filled_by(response.size, i => column_sizes[i].copysign(response[i]))
 
   var estimate = 0.0

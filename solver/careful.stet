@@ -47,8 +47,9 @@ fn answer_from(verdict: Verdict, right_side: [F64]) -> Answer? {
 // A matrix's factors, or the reason that it has none.
 type Verdict = factored(Pivoted) | refused(Reason)
 
-// Row i of `scaled` is the caller's row divided by 2^exponents[i], which rounds nothing. So the
-// units that an equation is written in hardly affect the choice of pivots.
+// Row i of `scaled` is the caller's row divided by 2^exponents[i], which only rounds an entry that
+// becomes subnormal. So the units that an equation is written in hardly affect the choice of
+// pivots.
 type Pivoted { scaled: Matrix, exponents: List<Exponent>, band: Band }
   where exponents.size == scaled.size() and band.size() == scaled.size()
 
@@ -129,7 +130,8 @@ fn band_rows(matrix: Matrix) -> List<BandRow> {
 }
 
 // The sum of the magnitudes in each column of the band. They're taken before a small ring's entries
-// are added together, so that entries which cancel out count as singular.
+// are added together, so that entries which cancel out count as singular. A subnormal entry
+// is rounded as coarsely as the smallest normal number, so no column counts as smaller than that.
 fn column_sizes(matrix: Matrix) -> List<F64> {
   claim result.size == matrix.size()
 
@@ -138,7 +140,8 @@ fn column_sizes(matrix: Matrix) -> List<F64> {
   for i in 0..size {
     above = matrix.upper[if i > 0 { i - 1 } else { size - 1 }]
     below = matrix.lower[if i + 1 < size { i + 1 } else { 0 }]
-    sizes[place(matrix, i)] = above.abs() + matrix.diagonal[i].abs() + below.abs()
+    sum = above.abs() + matrix.diagonal[i].abs() + below.abs()
+    sizes[place(matrix, i)] = max(sum, F64.smallest_normal())
   }
 
   sizes

@@ -147,7 +147,13 @@ test "an unknown in much smaller units doesn't make a matrix singular" {
   expect x[0].is_near(2.0, 1e-14) and x[1].is_near(1e30, 1e16)
 }
 
-test "nor does it hide that a matrix is singular" {
+test "however small those units are" {
+  unit = F64(1.0).ldexp(-each(500, 1000, 1023, 1050))
+  x = solve_one(Matrix.open([1.0], [1.0, -unit], [unit]), [3.0 * unit, unit]).solution().x
+  expect x == [2.0 * unit, 1.0]
+}
+
+test "nor do such units hide that a matrix is singular" {
   unit = F64(1.0).ldexp(-1000)
   matrix = Matrix.ring(
     [-16.0, -560.0, 656.0 * unit],
