@@ -71,25 +71,45 @@ pub fn condition(matrix: Matrix, inverted: [List<F64>]) -> F64 {
   largest(inverted.map(row => math.dot(row.map(entry => entry.abs()), weights)))
 }
 
+// The coefficient and the unknown of each term of equation i.
+fn terms(matrix: Matrix, x: [F64], i: Int) -> List<(F64, F64)> {
+  n = matrix.size()
+  var all: List<(F64, F64)> = [(matrix.diagonal[i], x[i])]
+  if matrix.is_ring or i > 0 { all.push((matrix.lower[i], x[(i + n - 1) % n])) }
+  if matrix.is_ring or i < n - 1 { all.push((matrix.upper[i], x[(i + 1) % n])) }
+  all
+}
+
+fn exact_error(matrix: Matrix, right_side: [F64], x: [F64], i: Int) -> F64 {
+  var sum = math.ExactSum.new()
+  sum.add(-right_side[i])
+  for (coefficient, unknown) in terms(matrix, x, i) { sum.add_product(coefficient, unknown) }
+  sum.value().abs()
+}
+
 // Expects each equation to hold within the tolerance, and the residual to be the true one. The
 // errors are worked out exactly, and the package's own may be off by a few roundings.
 pub fn expect_satisfies(matrix: Matrix, right_side: [F64], solution: Solution) {
-  n = matrix.size()
-  x = solution.x
-  expect x.size == n
+  expect solution.x.size == matrix.size()
 
-  size = largest(x)
-  var at_least = 0.0, at_most = 0.0
-  for i in 0..n {
-    var sum = math.ExactSum.new()
-    sum.add(-right_side[i])
-    sum.add_product(matrix.diagonal[i], x[i])
-    if matrix.is_ring or i > 0 { sum.add_product(matrix.lower[i], x[(i + n - 1) % n]) }
-    if matrix.is_ring or i < n - 1 { sum.add_product(matrix.upper[i], x[(i + 1) % n]) }
-
-    error = sum.value().abs()
+  size = largest(solution.x)
+  for i in 0..matrix.size() {
     rounding = 4.0 * F64.epsilon() * size * weight(matrix, i)
-    expect error <= 1e-13 * size * weight(matrix, i) + rounding
+    expect exact_error(matrix, right_side, solution.x, i)
+      <= 1e-13 * size * weight(matrix, i) + rounding
+  }
+
+  expect_true_residual(matrix, right_side, solution)
+}
+
+// An equation's error may only be off by a few roundings of its own terms, and of itself.
+pub fn expect_true_residual(matrix: Matrix, right_side: [F64], solution: Solution) {
+  var at_least = 0.0, at_most = 0.0
+  for i in 0..matrix.size() {
+    error = exact_error(matrix, right_side, solution.x, i)
+    size = error
+      + terms(matrix, solution.x, i).sum(((coefficient, unknown)) => (coefficient * unknown).abs())
+    rounding = 2.0 * F64.epsilon() * size + 2e-323
     at_least = max(at_least, error - rounding)
     at_most = max(at_most, error + rounding)
   }

@@ -2,8 +2,8 @@
 
 import random
 import tridiagonal { Matrix, solve }
-import ./plain { expect_satisfies }
-import ./samples { Shapes, numbers, right_sides_for, solve_every_way }
+import ./plain { expect_satisfies, expect_true_residual }
+import ./samples { Shapes, matrix_of, numbers, right_sides_for, solve_every_way }
 
 // The lanes magnify a right side of the first size. They solve each of the others again without
 // that, since it's too large to magnify, or too small to drop anything from.
@@ -60,6 +60,24 @@ test "a huge or a tiny right side gets its true leftover error" (shapes: Shapes,
 
   for i, answer in solve_every_way(matrices, right_sides) {
     if answer is :solved(solution) { expect_satisfies(matrices[i], right_sides[i], solution) }
+  }
+}
+
+// Each entry has a size of its own, so a row's terms may be far apart, and unknowns may underflow.
+test "so does a system whose numbers are of any sizes" (is_ring: Bool, seed: u32) {
+  var rng = random.new(seed)
+  for _ in 0..40 {
+    size = rng.between(1, 5)
+    (left, right) = (rng.between(-500, 500), rng.between(-900, 0))
+    lists = [left, left, left, right].map(
+      bits => numbers(edit rng, size)
+        .map(number => number.ldexp(bits + rng.below(2) * rng.between(-500, 500)))
+    )
+
+    matrix = matrix_of(lists[0], lists[1], lists[2], is_ring)
+    if solve_every_way([matrix], [lists[3]])[0] is :solved(solution) {
+      expect_true_residual(matrix, lists[3], solution)
+    }
   }
 }
 
