@@ -47,11 +47,13 @@ fn answer_from(verdict: Verdict, right_side: [F64]) -> Answer? {
 // A matrix's factors, or the reason that it has none.
 type Verdict = factored(Pivoted) | refused(Reason)
 
-// Row i of `scaled` is the caller's row divided by 2^exponents[i], which only rounds an entry that
+// Row i of `scaled` is the `given` row divided by 2^exponents[i], which only rounds an entry that
 // becomes subnormal. So the units that an equation is written in hardly affect the choice of
 // pivots.
-type Pivoted { scaled: Matrix, exponents: List<Exponent>, band: Band }
-  where exponents.size == scaled.size() and band.size() == scaled.size()
+type Pivoted { given: Matrix, scaled: Matrix, exponents: List<Exponent>, band: Band }
+  where given.size() == scaled.size()
+    and exponents.size == scaled.size()
+    and band.size() == scaled.size()
 
 // Whether it can take a right side of this size.
 fn Verdict.fits(self, size: Size) -> Bool {
@@ -74,7 +76,7 @@ fn Verdict.on(matrix: Matrix) -> Verdict {
   is_regular = band.condition(column_sizes(scaled)) < singular_condition  // False for a NaN.
   if not is_regular { return :refused(:singular) }
 
-  :factored(Pivoted { scaled, exponents, band })
+  :factored(Pivoted { given: matrix, scaled, exponents, band })
 }
 
 fn Verdict.solve(self, right_side: [F64]) -> Answer {
@@ -130,8 +132,8 @@ fn band_rows(matrix: Matrix) -> List<BandRow> {
 }
 
 // The sum of the magnitudes in each column of the band. They're taken before a small ring's entries
-// are added together, so that entries which cancel out count as singular. A subnormal entry
-// is rounded as coarsely as the smallest normal number, so no column counts as smaller than that.
+// are added together, so that entries which cancel out count as singular. A subnormal entry is
+// rounded as coarsely as the smallest normal number, so no column counts as smaller than that.
 fn column_sizes(matrix: Matrix) -> List<F64> {
   claim result.size == matrix.size()
 
@@ -165,8 +167,7 @@ fn Pivoted.solve(self, right_side: [F64]) -> Answer {
     if not (is_finite(x) and is_finite(leftover)) { return :unsolved(:overflow) }
 
     if @is_within_tolerance(x, leftover) {
-      var residual = 0.0
-      for i, error in leftover { residual = max(residual, error.abs().ldexp(@exponents[i])) }
+      residual = @residual(right_side, x, leftover)
       if not residual.is_finite() { return :unsolved(:overflow) }
       return :solved(Solution { x, residual, method: :pivoting })
     }
@@ -174,6 +175,21 @@ fn Pivoted.solve(self, right_side: [F64]) -> Answer {
 
   // A correction only fails to help when the factors say next to nothing about the matrix.
   :unsolved(:singular)
+}
+
+// Scaling a row can round its error to zero, so that's measured again in the caller's own units.
+// The scaled `leftover` is only needed where a term overflows in those.
+fn Pivoted.residual(self, right_side: [F64], x: [F64], leftover: [F64]) -> F64 {
+  require right_side.size == @scaled.size(), x.size == right_side.size, leftover.size == x.size
+
+  var residual = 0.0
+  for i, left_side in @given.times(x) {
+    var error = right_side[i] - left_side
+    if not error.is_finite() { error = leftover[i].ldexp(@exponents[i]) }
+    residual = max(residual, error.abs())
+  }
+
+  residual
 }
 
 fn Pivoted.substitute(self, right_side: [F64]) -> List<F64> {

@@ -71,20 +71,30 @@ pub fn condition(matrix: Matrix, inverted: [List<F64>]) -> F64 {
   largest(inverted.map(row => math.dot(row.map(entry => entry.abs()), weights)))
 }
 
-// The coefficient and the unknown of each term of equation i.
-fn terms(matrix: Matrix, x: [F64], i: Int) -> List<(F64, F64)> {
-  n = matrix.size()
-  var all: List<(F64, F64)> = [(matrix.diagonal[i], x[i])]
-  if matrix.is_ring or i > 0 { all.push((matrix.lower[i], x[(i + n - 1) % n])) }
-  if matrix.is_ring or i < n - 1 { all.push((matrix.upper[i], x[(i + 1) % n])) }
-  all
-}
+// How far an equation's two sides differ in exact arithmetic, and how far a few roundings of its
+// terms could move that.
+data Miss { error: F64, rounding: F64 }
 
-fn exact_error(matrix: Matrix, right_side: [F64], x: [F64], i: Int) -> F64 {
-  var sum = math.ExactSum.new()
-  sum.add(-right_side[i])
-  for (coefficient, unknown) in terms(matrix, x, i) { sum.add_product(coefficient, unknown) }
-  sum.value().abs()
+fn miss(matrix: Matrix, right_side: [F64], x: [F64], i: Int) -> Miss {
+  n = matrix.size()
+  var terms: List<(F64, F64)> = [(matrix.diagonal[i], x[i])]
+  if matrix.is_ring or i > 0 { terms.push((matrix.lower[i], x[(i + n - 1) % n])) }
+  if matrix.is_ring or i < n - 1 { terms.push((matrix.upper[i], x[(i + 1) % n])) }
+
+  // An exact sum can't take a product that overflows.
+  bits = if terms.sum(((a, b)) => (a * b).abs()).is_finite() { 0 } else { 1000 }
+  var sum = math.ExactSum.new(), size = 0.0
+  sum.add(-right_side[i].ldexp(-bits))
+  for (coefficient, unknown) in terms {
+    sum.add_product(coefficient.ldexp(-bits), unknown)
+    size += (coefficient.ldexp(-bits) * unknown).abs()
+  }
+
+  error = sum.value().abs()
+  Miss {
+    error: error.ldexp(bits),
+    rounding: (2.0 * F64.epsilon() * (size + error)).ldexp(bits) + 2e-323,
+  }
 }
 
 // Expects each equation to hold within the tolerance, and the residual to be the true one. The
@@ -95,22 +105,18 @@ pub fn expect_satisfies(matrix: Matrix, right_side: [F64], solution: Solution) {
   size = largest(solution.x)
   for i in 0..matrix.size() {
     rounding = 4.0 * F64.epsilon() * size * weight(matrix, i)
-    expect exact_error(matrix, right_side, solution.x, i)
+    expect miss(matrix, right_side, solution.x, i).error
       <= 1e-13 * size * weight(matrix, i) + rounding
   }
 
   expect_true_residual(matrix, right_side, solution)
 }
 
-// An equation's error may only be off by a few roundings of its own terms, and of itself.
 pub fn expect_true_residual(matrix: Matrix, right_side: [F64], solution: Solution) {
   var at_least = 0.0, at_most = 0.0
   for i in 0..matrix.size() {
-    error = exact_error(matrix, right_side, solution.x, i)
-    size = error
-      + terms(matrix, solution.x, i).sum(((coefficient, unknown)) => (coefficient * unknown).abs())
-    rounding = 2.0 * F64.epsilon() * size + 2e-323
-    at_least = max(at_least, error - rounding)
+    Miss { error, rounding } = miss(matrix, right_side, solution.x, i)
+    if error > rounding { at_least = max(at_least, error - rounding) }
     at_most = max(at_most, error + rounding)
   }
 

@@ -116,6 +116,15 @@ test "a leftover error that's too large for an F64 is reported as an overflow" {
   expect solve_every_way([matrix], [[0.0, F64(1.0).ldexp(100)]]) == [:unsolved(:overflow)]
 }
 
+test "one that fits is reported, though its equation's terms don't" {
+  huge = F64(1.0).ldexp(1000)
+  matrix = Matrix.open([0.0], [49.0 * huge, 1.0], [-huge])
+  right_side = [0.0, F64(1.0).ldexp(30)]
+  solution = solve_every_way([matrix], [right_side])[0].solution()
+  expect solution.residual == F64(1.0).ldexp(977)
+  expect_true_residual(matrix, right_side, solution)
+}
+
 test "a solution that rounds to zero leaves all of its right side over" {
   solution = solve_every_way([Matrix.open([], [1e200], [])], [[1e-200]])[0].solution()
   expect solution.x == [0.0] and solution.residual == 1e-200
