@@ -40,3 +40,9 @@ test "huge or tiny numbers are solved as well as ordinary ones" (
     :unsolved(reason) => expect reason == :overflow and largest(expected) > 1e306
   }
 }
+
+test "a right side that's tiny beside its row isn't lost" {
+  // x = 0, and 1e200 x + y = 1e-150.
+  x = solve_one(matrix_of([0.0, 1e200], [1.0, 1.0], [0.0, 0.0], false), [0.0, 1e-150]).solution().x
+  expect x == [0.0, 1e-150]
+}
