@@ -1,6 +1,6 @@
 import random
 import ./plain { largest }
-import ./samples { Shape, matrix_of, numbers, sample, solve_one }
+import ./samples { Shape, in_units, matrix_of, numbers, sample, solve_one }
 
 type Exponent = Int where -1000 <= it <= 1000
 
@@ -39,6 +39,26 @@ test "huge or tiny numbers are solved as well as ordinary ones" (
     }
     :unsolved(reason) => expect reason == :overflow and largest(expected) > 1e306
   }
+}
+
+test "a smaller right side only makes the solution smaller, in any units" (
+  shape: Shape,
+  seed: u32,
+) {
+  var rng = random.new(seed)
+  (bits, unit) = (rng.below(1000), -rng.below(900))
+  rows = [bits].repeat(shape.size)
+  columns = List.filled_by(shape.size, _ => if rng.chance(0.2) { unit } else { 0 })
+  matrix = in_units(sample(edit rng, :dominant, shape.size, shape.is_ring), rows, columns)
+  right_side = numbers(edit rng, shape.size)
+
+  // This one is as large as the matrix's largest entries.
+  :solved(ordinary) = solve_one(matrix, right_side.map(x => x.ldexp(bits))) else return
+  halvings = rng.below(900)
+  solution = solve_one(matrix, right_side.map(x => x.ldexp(-halvings))).solution()
+  expected = ordinary.x.map(unknown => unknown.ldexp(-halvings - bits))
+  allowed = 1e-13 * largest(expected) + F64.smallest_normal()
+  for i, unknown in expected { expect solution.x[i].is_near(unknown, allowed) }
 }
 
 test "a right side that's tiny beside its row isn't lost" {

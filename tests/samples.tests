@@ -29,6 +29,17 @@ pub fn uniform(size: Size, lower: F64, diagonal: F64, upper: F64, is_ring: Bool)
   matrix_of([lower].repeat(size), [diagonal].repeat(size), [upper].repeat(size), is_ring)
 }
 
+// Multiplies row i by 2^rows[i], and column i by 2^columns[i].
+pub fn in_units(matrix: Matrix, rows: [Int], columns: [Int]) -> Matrix {
+  n = matrix.size()
+  matrix_of(
+    List.filled_by(n, i => matrix.lower[i].ldexp(rows[i] + columns[(i + n - 1) % n])),
+    List.filled_by(n, i => matrix.diagonal[i].ldexp(rows[i] + columns[i])),
+    List.filled_by(n, i => matrix.upper[i].ldexp(rows[i] + columns[(i + 1) % n])),
+    matrix.is_ring,
+  )
+}
+
 pub fn sample(edit rng: Rng, kind: Kind, size: Size, is_ring: Bool) -> Matrix {
   diagonal = numbers(edit rng, size).map(entry => match kind {
     :dominant => entry + F64(2.1).copysign(entry)

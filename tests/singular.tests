@@ -1,7 +1,7 @@
 import random { Rng }
 import tridiagonal { Matrix, solve }
 import ./plain { expect_agrees, expect_satisfies }
-import ./samples { matrix_of, numbers, right_sides_for, sample, solve_one, uniform }
+import ./samples { in_units, matrix_of, numbers, right_sides_for, sample, solve_one, uniform }
 
 type SmallSize = Int where 1 <= it <= 7
 type LongSize = Int where 2 <= it <= 300
@@ -52,17 +52,6 @@ test "rounding doesn't hide a singular matrix" (size: LongSize, is_ring: Bool, s
   matrix = singular_matrix(edit rng, size, is_ring)
   expect solve_one(matrix, numbers(edit rng, size)) == :unsolved(:singular)
   expect solve_one(matrix, matrix.times(numbers(edit rng, size))) == :unsolved(:singular)
-}
-
-// Multiplies row i by 2^rows[i], and column i by 2^columns[i].
-fn in_units(matrix: Matrix, rows: [Int], columns: [Int]) -> Matrix {
-  n = matrix.size()
-  matrix_of(
-    List.filled_by(n, i => matrix.lower[i].ldexp(rows[i] + columns[(i + n - 1) % n])),
-    List.filled_by(n, i => matrix.diagonal[i].ldexp(rows[i] + columns[i])),
-    List.filled_by(n, i => matrix.upper[i].ldexp(rows[i] + columns[(i + 1) % n])),
-    matrix.is_ring,
-  )
 }
 
 // No whole number is rounded by these powers of two, so the matrix stays exactly singular.
