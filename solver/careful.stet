@@ -156,7 +156,8 @@ fn Pivoted.solve(self, right_side: [F64]) -> Answer {
     solution.x.size == right_side.size and solution.method == :pivoting
   }
 
-  wanted = List.filled_by(right_side.size, i => right_side[i].ldexp(-@exponents[i]))
+  lift = @lift_for(right_side)
+  wanted = List.filled_by(right_side.size, i => right_side[i].ldexp(lift - @exponents[i]))
 
   // The first pass solves the system. A row that was swapped all the way down a long matrix has
   // gathered rounding from every step, so if need be, a second pass solves for what's left over.
@@ -167,7 +168,8 @@ fn Pivoted.solve(self, right_side: [F64]) -> Answer {
     if not (is_finite(x) and is_finite(leftover)) { return :unsolved(:overflow) }
 
     if @is_within_tolerance(x, leftover) {
-      residual = @residual(right_side, x, leftover)
+      for edit unknown in x { unknown = unknown.ldexp(-lift) }
+      residual = @residual(right_side, x, leftover, lift)
       if not residual.is_finite() { return :unsolved(:overflow) }
       return :solved(Solution { x, residual, method: :pivoting })
     }
@@ -177,15 +179,36 @@ fn Pivoted.solve(self, right_side: [F64]) -> Answer {
   :unsolved(:singular)
 }
 
+// Scaling the rows could round a tiny right side to zero. So it's multiplied by 2^lift, which takes
+// its largest number up to about 2^least_exponent. That leaves room for a tiny column's unknown.
+type Lift = Int where 0 <= it <= max_lift
+
+const max_lift = 2200  // The most by which two `Exponent`s can differ.
+const least_exponent = -100
+
+fn Pivoted.lift_for(self, right_side: [F64]) -> Lift {
+  require right_side.size == @scaled.size()
+
+  var lift: Lift = max_lift
+  for i, number in right_side {
+    if number == 0.0 { continue }
+    needed = least_exponent + @exponents[i] - number.frexp().1
+    if needed <= 0 { return 0 }
+    lift = min(lift, needed)
+  }
+
+  lift
+}
+
 // Scaling a row can round its error to zero, so that's measured again in the caller's own units.
 // The scaled `leftover` is only needed where a term overflows in those.
-fn Pivoted.residual(self, right_side: [F64], x: [F64], leftover: [F64]) -> F64 {
+fn Pivoted.residual(self, right_side: [F64], x: [F64], leftover: [F64], lift: Lift) -> F64 {
   require right_side.size == @scaled.size(), x.size == right_side.size, leftover.size == x.size
 
   var residual = 0.0
   for i, left_side in @given.times(x) {
     var error = right_side[i] - left_side
-    if not error.is_finite() { error = leftover[i].ldexp(@exponents[i]) }
+    if not error.is_finite() { error = leftover[i].ldexp(@exponents[i] - lift) }
     residual = max(residual, error.abs())
   }
 
@@ -209,8 +232,7 @@ fn Pivoted.is_within_tolerance(self, x: [F64], leftover: [F64]) -> Bool {
   var largest = 0.0
   for unknown in x { largest = max(largest, unknown.abs()) }
 
-  // Unknowns below the smallest normal number have too few digits to meet a relative tolerance.
-  allowance = tolerance * largest + F64.smallest_normal()
+  allowance = tolerance * largest
   for i, error in leftover {
     weight = @scaled.lower[i].abs() + @scaled.diagonal[i].abs() + @scaled.upper[i].abs()
     if error.abs() > weight * allowance { return false }
