@@ -270,6 +270,7 @@ test "a curve that's too steep between its points is refused, though its slopes 
   expect fit([0.0, 1e-300], [0.0, 1e300], :clamped(0.0, 0.0)) fails :overflow
   expect fit([0.0, 1.0], [-1e308, 1e308], :clamped(1.0, 1.0)) fails :overflow
   expect fit([0.0, 1.0, 2.0], [0.0, -1.7e308, 1.0], :clamped(-5e307, -8e307)) fails :overflow
+  expect fit([0.0, 1.0], [0.0, 1.7e308], :clamped(8.5e307, 8.5e307)) fails :overflow
 }
 
 fn extreme_number(edit rng: Rng) -> F64 {
