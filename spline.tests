@@ -295,3 +295,22 @@ test "a curve of extreme numbers is refused, or else passed through" (kind: Kind
     }
   }
 }
+
+test "a curve that's nearly too steep is refused, or else has a finite slope all along" (
+  kind: Kind,
+  seed: u32,
+) {
+  var rng = random.new(seed)
+  for _ in 0..200 {
+    huge = samples.numbers(edit rng, 5).map(number => number * F64.max_value())
+    xs = List.filled_by(rng.between(2, 3), i => F64(i))
+    ends: Ends = match kind {
+      :natural => :natural
+      :clamped => :clamped(0.5 * huge[3], 0.5 * huge[4])
+      :periodic => :periodic(3.0)
+    }
+
+    spline = fit(xs, huge[..xs.size], ends) catch _ { continue }
+    for step in 0..=48 { expect spline.at(F64(step) / 16.0).slope.is_finite() }
+  }
+}
