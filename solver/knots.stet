@@ -149,15 +149,16 @@ fn hints_for(xs: [F64], cells_per_unit: F64) -> List<u16> {
 pub fn Knots.first(self) -> Knot { @all[0] }
 pub fn Knots.last(self) -> Knot { @all[@all.size - 1] }
 
-// Whether a piece's chord, or its slopes' difference from that, overflows. Reading such a piece
-// would give NaNs, even at its knots. A curve that's quick to read is far from that.
+// Whether a piece's slope could overflow. It's a weighted average of `middle` and the slopes at the
+// two knots. A curve that's quick to read is far from that.
 pub fn Knots.is_too_steep(self) -> Bool {
   if @is_quick_at(@start) { return false }
 
   for i in 1..@all.size {
     (left, right) = (@all[i - 1], @all[i])
     chord = (right.y - left.y) / (right.x - left.x)
-    if not ((chord - right.slope) - (left.slope - chord)).is_finite() { return true }
+    middle = chord + ((chord - right.slope) - (left.slope - chord))
+    if not middle.is_finite() { return true }
   }
 
   false
