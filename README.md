@@ -48,7 +48,7 @@ A matrix keeps the `diagonal` that it's given, and a ring keeps all three lists,
 
 A solution has the unknowns `x`, the `method` that found them (`:lanes` or `:pivoting`), and the leftover error `residual`, which is the most by which the two sides of any equation differ. A system with no solution is `:singular`, `:not_finite` (it holds a NaN or an infinity) or `:overflow`, and doesn't affect the others.
 
-Each equation holds to within `tolerance` (1e-13), times the sum of its coefficients' magnitudes, times the largest unknown's. As with any solver, the error in `x` itself can be larger by the matrix's condition number. From about 1e15 on, that could leave no correct digit, and the matrix counts as singular.
+Each equation holds to within `tolerance` (1e-13), times the sum of its coefficients' magnitudes, times the largest unknown's. As with any solver, the error in `x` itself can be larger by the matrix's condition number. From about 1e15 on, that could leave no correct digit, and the matrix counts as singular. That's judged after scaling each row, and then each column. So keep neighboring unknowns in units that are far less than 1e15 apart: beyond that, a solvable system may be called singular, or an unknown with tiny coefficients may come back with no correct digit.
 
 ## Splines
 | Call | What it does |
@@ -84,9 +84,9 @@ These are nanoseconds for each unknown, from bench/main.stet. The textbook loop 
 | 1,000 that need row swaps | | 84 | 29 | 28 | 9.1 |
 | One of 1,000,000 | 15 | 37 | 35 | 16 | 17 |
 
-Large batches mostly wait for memory. Very short systems and lone ones are slower than the textbook loop, since each still gets its pivots and its leftover error checked.
+Large batches mostly wait for memory. Very short systems and lone ones are slower than the textbook loop, since each still gets its pivots and its leftover error checked. A solution that has faded below about 1e-280 everywhere takes up to 80 times as long, so stop stepping a model before then.
 
-Kept factors usually take three numbers for each unknown, or two where the systems that share the lanes are all symmetric. A spline takes 44 bytes for each point, so that reading a value needs no division and seldom a search.
+Kept factors usually take three numbers for each unknown, or two where the systems that share the lanes are all symmetric. A system that needs row swaps takes about 15 more. A spline takes 44 bytes for each point, so that reading a value needs no division and seldom a search.
 
 ## What's proved, checked and tested
 **Proved,** for calls that return:
@@ -95,22 +95,22 @@ Kept factors usually take three numbers for each unknown, or two where the syste
   - A `:lanes` solution that was put back into that system's own equations, none of which was off by more than its `residual`. That's as measured in floating point, and usually at 2^256 times the true size. That the residual is no larger than it should be is only tested.
   - Just what the solver with row swaps gives for that system by itself. Only that solver can call a system singular, or leave it unsolved. That it's right to is only tested.
 - `factors.solve_in_place` keeps each list's length, leaves an unsolved system's right side alone, and changes nothing when it refuses.
-- `fit_all` returns a spline for each curve, in order, whose knots are that curve's points. The same goes for `fit`.
-- From a spline's first knot up to its last, the lookup finds the piece that covers x. The value that it reads from that piece is only tested.
+- If `fit_all` accepts the curves, it returns a spline for each, in order, whose knots are that curve's points. The same goes for `fit`.
+- From a spline's first knot up to its last, the lookup finds the piece that covers x. The value, slope and curvature that it reads there are only tested.
 - No index or slice in the package is out of range.
 
 solver/promise.stet has the exact meaning of an answer. The proofs assume the claims of Stet's own libraries, and that work on several cores has a plain loop's result.
 
 **Checked on every call:**
-- Each solution is only returned if its equations meet the tolerance, in floating point. That the check measures them by the solution's own largest unknown is only tested.
+- Each solution is only returned if its equations meet the tolerance, in floating point. Unknowns below about 1e-308 may then round by more than that. That the check measures them by the solution's own largest unknown is only tested.
 - `matrix.times(x)` panics if x has the wrong size.
 - Fitting a spline would panic if its equations were called singular. They're diagonally dominant, and no test has reached that, the package's only call of `panic`.
 
 **Only tested,** on generated batches, and on systems of up to two million unknowns:
-- Solutions agree with a plain dense solver. In exact arithmetic too, they meet the tolerance and have the leftover error that's reported, to within a few roundings. That includes huge and tiny right sides, and systems whose first answer misses the tolerance.
-- Small pivots are rerouted, and singular matrices are reported, including those that rounding disguises, or that are dominant only in their last digits.
+- Solutions agree with a plain dense solver. In exact arithmetic too, they meet the tolerance and have the leftover error that's reported, to within a few roundings. That includes huge and tiny right sides, entries of very different sizes, and systems whose first answer misses the tolerance.
+- Small pivots are rerouted, and singular matrices are reported, including those that rounding or their units disguise, or that are dominant only in their last digits.
 - An answer doesn't depend on the rest of the batch, on whether the factors were kept, or on whether it's written in place.
-- Good curves are fitted and bad ones refused. Splines pass smoothly through their points, end as asked, and agree with the textbook's at very large and very small scales.
+- Good curves are fitted and bad ones refused. Splines pass smoothly through their points, end as asked, and agree with the textbook's at very large and very small scales. So does their curvature where two points nearly coincide.
 
 ## Where things are
 tridiagonal.stet and spline.stet are what callers import. In solver/, plan cuts a batch into parts and groups each part's systems, and part is one core's work. interleave puts a group in lanes, chains and rings eliminate there, and errors checks their equations. careful and band are the solver with row swaps, and block chooses between the two. knots lays a spline out for reading. promise and proofs/ are only for claims.
