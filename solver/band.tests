@@ -29,3 +29,10 @@ test "the condition of a nearly singular matrix is found" {
   band = Band.factor([[0.0, 0.0, 1.0, 1.0, 0.0], [0.0, 1.0, 1.000001, 0.0, 0.0]]) else panic("none")
   expect band.condition([2.0, 2.0]).is_near(4e6, 10.0)
 }
+
+test "the condition is infinite if the inverse overflows" {
+  tiny = F64(1.0).ldexp(-600)
+  steep = [[0.0, 0.0, tiny, 1.0, 0.0]; 5]
+  band = Band.factor(steep[..] + [[0.0, 0.0, 1.0, 0.0, 0.0]]) else panic("no pivot is zero")
+  expect band.condition([tiny, 1.0, 1.0, 1.0, 1.0, 2.0]) == F64.infinity()
+}
