@@ -233,6 +233,31 @@ test "a bad curve is refused" {
   expect fit([0.0, 1e-300], [0.0, 1e300]) fails :overflow
 }
 
+// One period of a sine wave, at steps of 0.1. An eleventh x is 0.9999999999999999.
+fn sine_by_tenths(count: Size) -> Curve {
+  var xs: List<F64> = [0.0]
+  for i in 1..count { xs.push(xs[i - 1] + 0.1) }
+  Curve { xs, ys: xs.map(x => (tau * x).sin()), ends: :periodic(1.0) }
+}
+
+test "a periodic curve that repeats its first point just short of the period is refused" {
+  var curve = sine_by_tenths(11)
+  expect curve.xs[10] == 0.9999999999999999
+  curve.ys[10] = each(curve.ys[10], 0.0, 0.001)
+  expect fit(curve.xs, curve.ys, curve.ends) fails :period_too_short
+  expect fit(curve.xs, curve.ys, :natural).value(curve.xs[10]) == curve.ys[10]
+
+  good = sine_by_tenths(10)
+  expect fit_all([good, curve, good]) fails BadCurve { curve: 1, problem: :period_too_short }
+  expect "{Problem.period_too_short}".contains("the first point may have been repeated")
+}
+
+test "without the repeated point, it's fitted" {
+  spline = fit_all([sine_by_tenths(10)])[0]
+  expect spline.value(0.05).is_near(0.308878784254, 1e-12)
+  expect spline.at(0.0).slope.is_near(6.277483405791, 1e-11)
+}
+
 test "the failure says which curve is bad" {
   good = Curve { xs: [0.0, 1.0], ys: [0.0, 1.0] }
   bad = Curve { ..good, xs: [1.0, 0.0] }
