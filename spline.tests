@@ -258,6 +258,63 @@ test "without the repeated point, it's fitted" {
   expect spline.at(0.0).slope.is_near(6.277483405791, 1e-11)
 }
 
+test "a last point needs 1e-9 of the period after it, in any units of x" (
+  count: PointCount,
+  seed: u32,
+) {
+  var rng = random.new(seed)
+  ordinary = random_curve(edit rng, :periodic, count)
+  :periodic(period) = ordinary.ends else panic("it's periodic")
+  for share in [-1e-3, 0.0, 1e-16, 1e-9 * rng.float().powi(9), 0.999e-9, 1.001e-9, 1e-6] {
+    for unit in [1.0, F64(10.0).pow(600.0 * rng.float() - 300.0), 1e-309, 1e306] {
+      var curve = copy ordinary
+      curve.xs.push(curve.xs[0] + period * (1.0 - share))
+      curve.ys.push(rng.normal())
+      curve = stretched(curve, unit, min(unit, 1.0))
+      if share < 1e-9 {
+        expect fit(curve.xs, curve.ys, curve.ends) fails :period_too_short
+      } else {
+        expect fit(curve.xs, curve.ys, curve.ends).value(curve.xs[count]) == curve.ys[count]
+      }
+    }
+  }
+}
+
+test "an even grid that ends on its first point again is refused, however it rounds" (
+  count: PointCount,
+  seed: u32,
+) {
+  var rng = random.new(seed)
+  period = F64(10.0).pow(40.0 * rng.float() - 20.0)
+  var xs: List<F64> = [100.0 * period * rng.normal()]
+  for i in 0..count { xs.push(xs[i] + period / F64(count)) }
+  ys = samples.numbers(edit rng, xs.size)
+  expect fit(xs, ys, :periodic(period)) fails :period_too_short
+  expect fit(xs[..count], ys[..count], :periodic(period)).value(xs[0]) == ys[0]
+}
+
+test "the limit is a share of the period, and a gap of just that much is enough" {
+  ys = [0.0, 1.0, 0.0]
+  grids = [-20, -19].map(bits => [0.0, 512.0, 1024.0 - F64(1.0).ldexp(bits)])
+  expect fit(grids[0], ys, :periodic(1024.0)) fails :period_too_short
+  expect fit(grids[1], ys, :periodic(1024.0)).value(512.0) == 1.0
+  expect fit([0.0, 1e-12, 2e-12], ys, :periodic(3e-12)).value(5e-13).is_near(0.625, 1e-13)
+  expect fit([0.0, 1.0, 1e9 - 1.0], ys, :periodic(1e9)).value(1.0) == 1.0
+}
+
+test "a short period is reported after bad points, and before an overflow" {
+  (last, huge) = (1.0 - 1e-12, F64.max_value())
+  expect fit([0.0, last], [0.0, F64.nan()], :periodic(1.0)) fails :not_finite
+  expect fit([0.0, 0.0, last], [0.0; 3], :periodic(1.0)) fails :not_increasing(1)
+  expect fit([0.0, last], [0.0, 1e308], :periodic(1.0)) fails :period_too_short
+  expect fit([0.0, 1.0], [0.0; 2], :periodic(each(0.0, -2.0))) fails :period_too_short
+  expect fit([-huge, huge], [0.0; 2], :periodic(huge)) fails :period_too_short
+
+  // Both of these periods end beyond the largest F64.
+  expect fit([0.5 * huge, huge], [0.0; 2], :periodic(0.5 * huge / last)) fails :period_too_short
+  expect fit([0.5 * huge, huge], [0.0; 2], :periodic(huge)) fails :overflow
+}
+
 test "the failure says which curve is bad" {
   good = Curve { xs: [0.0, 1.0], ys: [0.0, 1.0] }
   bad = Curve { ..good, xs: [1.0, 0.0] }
