@@ -6,7 +6,6 @@
 - **Should the units of an unknown matter?** Here they can, once neighbors' units are about 1e15 apart. Rows of (1, 4, 1) whose first column is multiplied by 1e16 count as singular, though a plain solver gets every digit. Yet `x = 1, 1e16 x + y = 1e16 + 1` is solved, with y = 0, since rounding has lost y from the right side. Trying the columns first as well would solve more of the first kind. Not scaling the columns would refuse both.
 - **What are the "leftover errors"?** Here, one number for each system: the most by which the two sides of any of its equations differ.
 - **May an unknown below about 2e-308 come back as 0?** Here it may, where that's far below the last digit of its system's largest unknown, and so within the tolerance. Arithmetic on such numbers is tens of times slower, and heat from a single cell fades into them. A solution that's all below about 1e-280 keeps them, and takes up to 80 times as long.
-- **Should a periodic curve be refused if its last point is within rounding of the period's end?** Here it's fitted as given. So a first point that's repeated by mistake, at 49 * (1 / 49) with a period of 1, distorts the curve near that seam, with no warning.
 - **Should a curve be refused if its slopes are too small for an F64?** Here they round to 0, as for heights of 1e-200 that are 1e200 apart, and its values then follow straight lines between the points.
 
 ## Rules that must always hold
@@ -18,6 +17,7 @@
 6. Kept factors give the same answers as solving afresh, however often I use them, and in place or not.
 7. A spline passes through my points, has no jump in its slope or curvature, and ends as I asked.
 8. Solving in place only replaces a right side with its solution, and changes nothing if it refuses my sizes.
+9. A periodic curve whose last point all but repeats its first is refused, in any units of x.
 
 ## Other rules that a user would notice
 - A system leaves the lanes if a pivot changes the next row by more than 64 times its size, if its condition may be above 1e12, or if its answer misses the tolerance. A ring also does if cutting out its first unknown leaves such a system, or one whose unknowns move over 64 times as far as that one.
@@ -28,6 +28,7 @@
 - Unknowns or errors below about 1e-308 have too few digits for the tolerance, and are accepted as they round.
 - The same input gives the same answer on any number of cores.
 - One bad curve fails all of `fit_all`, and the failure says which it is: the first with bad points or ends, or else the first whose slopes overflow.
+- A period that's too short is reported after any problem with the points themselves, and before an overflow.
 - A curve is refused as `:overflow` if it's too steep for an F64 between two points, or within a few times of that, even where its slopes at the points are finite.
 - A spline reads as NaN or infinite at an x that's further from its points than an F64 can hold. So does the curvature on a piece where that overflows.
 - The curvature at a point is only as exact as the slopes, divided by the wider of the gaps beside it. So it's mostly rounding where both gaps are tiny, or a clamped end's only gap is.

@@ -57,6 +57,8 @@ Each equation holds to within `tolerance` (1e-13), times the sum of its coeffici
 | `spline.fit_all(curves)` | A spline for each `Curve { xs, ys, ends }`, fitted side by side on all cores. |
 | `s.value(x)`, `s.at(x)` | The value, or the value, slope and curvature. Beyond its points, a periodic spline repeats, and any other carries on in a straight line. |
 
+A periodic curve is refused as `:period_too_short` if the gap from its last point to the end of its period is less than 1e-9 of the period. That catches a first point that's repeated and falls just short by rounding, unless the xs are so far from 0, at about a million periods, that they round by more. Points may be as close as you like anywhere else.
+
 ## Speed
 All of these are from a busy four-core Xeon with AVX-512, where runs differ by a third or more.
 

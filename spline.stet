@@ -16,7 +16,7 @@ import ./solver/plan
 // - `natural`: it has no curvature there.
 // - `clamped`: it has these slopes there.
 // - `periodic`: it carries on to the first point again, one period after it. Don't repeat that
-//   point.
+//   point: the last one has to leave a gap of at least 1e-9 of the period.
 pub type Ends = natural | clamped(first_slope: F64, last_slope: F64) | periodic(period: F64)
 
 // At least two points, in order of increasing x.
@@ -41,7 +41,7 @@ Problem is Shown {
       :too_few_points => "a spline needs at least two points"
       :not_finite => "a number is NaN or infinite"
       :not_increasing(point) => "point {point} isn't to the right of the one before"
-      :period_too_short => "the period doesn't reach past the last point"
+      :period_too_short => "the period is too short: the first point may have been repeated"
       :overflow => "the curve is too wide or too steep"
     }
   }
@@ -179,12 +179,21 @@ fn problem_with(curve: Curve) -> Problem? {
     :clamped(first, last) => if not (first.is_finite() and last.is_finite()) { return :not_finite }
     :periodic(period) => {
       if not period.is_finite() { return :not_finite }
-      if xs[0] + period <= end { return :period_too_short }
+      if is_too_short(period, xs[0], end) { return :period_too_short }
       end = xs[0] + period
     }
   }
 
   if (end - xs[0]).is_finite() { none } else { :overflow }
+}
+
+// A last point that's within this share of the period from its end is taken to be the first point
+// again, a little off by rounding. Fitting both would distort the curve around them.
+const min_seam_share = 1e-9
+
+fn is_too_short(period: F64, first_x: F64, last_x: F64) -> Bool {
+  // The gap is measured from the first point, since the period's end may round or overflow.
+  first_x + period <= last_x or (period - (last_x - first_x)) / period < min_seam_share
 }
 
 // Whether the points are finite and the xs increase. With no early exit, this works in vectors.

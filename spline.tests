@@ -161,6 +161,11 @@ test "the curvature is the textbook's, however close two points are" (
   for point in [0, rng.below(count), count - 1] {
     offset = F64(10.0).powi(-rng.between(2, 13)).copysign(rng.normal())
     curve = with_twin(ordinary, point, offset, rng.normal())
+    if curve.ends is :periodic(period) and point == 0 and -1e-9 * period < offset < 0.0 {
+      expect fit_all([curve]) fails BadCurve { curve: 0, problem: :period_too_short }
+      continue
+    }
+
     (spline, expected) = (fit_all([curve])[0], plain_fit(curve))
     for i in 1..expected.xs.size {
       (start, end) = (expected.xs[i - 1], expected.xs[i])
