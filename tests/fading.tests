@@ -1,7 +1,7 @@
 import random
-import tridiagonal { Matrix, solve }
-import ./plain { expect_satisfies, textbook }
-import ./samples { matrix_of, numbers, solve_one, uniform }
+import tridiagonal { Matrix, factor, solve }
+import ./plain { expect_satisfies, largest, textbook }
+import ./samples { matrix_of, numbers, solve_every_way, solve_one, uniform }
 
 type Cells = Int where 2 <= it <= 400
 
@@ -48,4 +48,26 @@ test "a huge or a faint source of heat stays in the lanes" {
     expect answer.solution().method == :lanes
     expect_satisfies(matrix, right_side, answer.solution())
   }
+}
+
+test "a rod whose ends are held at zero cools all the way" {
+  factors = factor([uniform(16, -1.0, 3.0, -1.0, is_ring: false)])
+  var heat = [[1.0].repeat(16)]
+  for step in 1..=30_000 {
+    expect factors.solve_in_place(edit heat)[0] is :solved(_, :lanes)
+    if step == 20_000 { expect largest(heat[0]).is_near(1.734248472e-291, 1e-300) }
+  }
+
+  expect largest(heat[0]) == 0.0
+}
+
+test "a faint system keeps its digits, alone or beside a warm one" {
+  matrix = uniform(3, 1.0, 4.0, 1.0, is_ring: false)
+  (faint, warm) = ([6e-300, 12e-300, 14e-300].list(), [6.0, 12.0, 14.0].list())
+  answer = solve_every_way([matrix], [faint])[0]
+  for i, unknown in [1e-300, 2e-300, 3e-300] {
+    expect answer.solution().x[i].is_near(unknown, 1e-14 * unknown)
+  }
+
+  expect solve_every_way([matrix; 4], [warm, faint, warm, warm])[1] == answer
 }
