@@ -61,6 +61,10 @@ pub fn textbook(matrix: Matrix, right_side: [F64]) -> List<F64> {
 
 pub fn largest(numbers: [F64]) -> F64 { numbers.map(number => number.abs()).max() else 0.0 }
 
+pub fn doubled(numbers: [F64], times: Int) -> List<F64> {
+  numbers.map(number => number.ldexp(times))
+}
+
 fn weight(matrix: Matrix, i: Int) -> F64 {
   matrix.lower[i].abs() + matrix.diagonal[i].abs() + matrix.upper[i].abs()
 }
@@ -97,16 +101,33 @@ fn miss(matrix: Matrix, right_side: [F64], x: [F64], i: Int) -> Miss {
   }
 }
 
+// An unknown that's smaller than this may come back as 0.
+pub const faintest = 2.3e-308
+
+// The sum of the magnitudes of an equation's coefficients whose unknowns are 0.
+fn weight_of_zeros(matrix: Matrix, x: [F64], i: Int) -> F64 {
+  n = matrix.size()
+  terms = [
+    (matrix.lower[i], x[(i + n - 1) % n]),
+    (matrix.diagonal[i], x[i]),
+    (matrix.upper[i], x[(i + 1) % n]),
+  ]
+  terms.sum(((coefficient, unknown)) => if unknown == 0.0 { coefficient.abs() } else { 0.0 })
+}
+
 // Expects each equation to hold within the tolerance, and the residual to be the true one. The
 // errors are worked out exactly, and the package's own may be off by a few roundings.
 pub fn expect_satisfies(matrix: Matrix, right_side: [F64], solution: Solution) {
   expect solution.x.size == matrix.size()
 
-  size = largest(solution.x)
+  // A faint solution is enlarged, so that nothing here underflows.
+  bits = if largest(solution.x) < 1e-200 { 600 } else { 0 }
+  (wanted, x) = (doubled(right_side, bits), doubled(solution.x, bits))
+  size = largest(x)
   for i in 0..matrix.size() {
     rounding = 4.0 * F64.epsilon() * size * weight(matrix, i)
-    expect miss(matrix, right_side, solution.x, i).error
-      <= 1e-13 * size * weight(matrix, i) + rounding
+    lost = faintest.ldexp(bits) * weight_of_zeros(matrix, x, i)
+    expect miss(matrix, wanted, x, i).error <= 1e-13 * size * weight(matrix, i) + rounding + lost
   }
 
   expect_true_residual(matrix, right_side, solution)

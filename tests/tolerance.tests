@@ -5,9 +5,9 @@ import tridiagonal { Matrix, solve }
 import ./plain { expect_satisfies, expect_true_residual }
 import ./samples { Shapes, matrix_of, numbers, right_sides_for, solve_every_way }
 
-// The lanes magnify a right side of the first size. They solve each of the others again without
-// that, since it's too large to magnify, or too small to drop anything from.
-const scales = [1.0, 1e250, 1e-285]
+// The second is too large for the lanes to magnify, so they solve it again without that. At the
+// last, an error could be far beyond the tolerance and still less than the smallest normal number.
+const scales = [1.0, 1e250, 1e-285, 1e-305]
 
 // Heat drifts both ways from the first cell to the far side of this ring. No pivot is small, but
 // cutting that cell out leaves a chain that's badly conditioned, and more so the longer it is.
