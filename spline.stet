@@ -121,6 +121,12 @@ fn first_bad_curve(curves: [Curve], first_unfitted: Size) -> BadCurve {
 // The equations of this many curves stay in a core's cache until they've been solved.
 const max_part_curves = 64
 
+// The solver may return 0 for a subnormal unknown, but slopes that small still shape a curve whose
+// points are far apart. So if a whole right side is under `faint`, it's solved at `lift` times its
+// size.
+const faint = 1e-250
+const lift = F64(2.0).powi(256)
+
 // The work of one core. A curve that overflows gets none, and so do all if any is plainly wrong.
 fn fit_part(curves: [Curve], edit splines: [Spline?]) {
   require splines.size == curves.size
@@ -128,15 +134,17 @@ fn fit_part(curves: [Curve], edit splines: [Spline?]) {
   claim every i, curve in curves { is_none_or_fits(splines[i], curve) }
 
   for edit spline in splines { spline = none }
-  var matrices = List<Matrix>(), right_sides = List<List<F64>>()
+  var matrices = List<Matrix>(), right_sides = List<List<F64>>(), are_lifted = List<Bool>()
   for at, curve in curves {
-    invariant matrices.size == at and right_sides.size == at
+    invariant matrices.size == at and right_sides.size == at and are_lifted.size == at
 
     if problem_with(curve) is not none { return }
 
     (matrix, right_side) = slope_equations(curve)
     matrices.push(matrix)
-    right_sides.push(right_side)
+    is_faint = right_side.all(number => number.abs() < faint)
+    right_sides.push(if is_faint { right_side.map(number => number * lift) } else { right_side })
+    are_lifted.push(is_faint)
   }
 
   var answers = List.filled(curves.size, Answer.unsolved(:singular))
@@ -144,7 +152,12 @@ fn fit_part(curves: [Curve], edit splines: [Spline?]) {
   for at, answer in answers {
     match answer {
       :solved(solution) => {
-        spline = with_slopes(curves[at], solution.x)
+        spline = if are_lifted[at] {
+          with_slopes(curves[at], solution.x.map(slope => slope / lift))
+        } else {
+          with_slopes(curves[at], solution.x)
+        }
+
         if not spline.knots.is_too_steep() { splines[at] = spline }
       }
       :unsolved(:not_finite | :overflow) => {}

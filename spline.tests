@@ -109,7 +109,8 @@ fn stretched(curve: Curve, across: F64, up: F64) -> Curve {
   Curve { xs: curve.xs.map(x => x * across), ys: curve.ys.map(y => y * up), ends }
 }
 
-// Most of these scales would overflow or underflow a cubic's coefficients.
+// Most of these scales would overflow or underflow a cubic's coefficients. The last two make its
+// slopes subnormal.
 test "a spline agrees with the textbook's, at any scale" (
   kind: Kind,
   count: PointCount,
@@ -129,6 +130,8 @@ test "a spline agrees with the textbook's, at any scale" (
     (400, 0),
     (-900, -900),
     (20, 990),
+    (400, -622),
+    (30, -997),
   ] {
     (across, up) = (F64(1.0).ldexp(x_bits), F64(1.0).ldexp(y_bits))
     spline = fit_all([stretched(curve, across, up)])[0]
@@ -210,6 +213,11 @@ test "gaps of wildly different sizes still give a straight line" {
   xs = [0.0, 1e-200, 1e-100, 1.0, 1e100, 1e200]
   spline = fit(xs, xs.map(x => 2.0 * x))
   for x in [5e-201, 0.5, 5e150] { expect (spline.value(x) / x).is_near(2.0, 1e-14) }
+}
+
+test "slopes that are too small for an F64 leave straight lines between the points" {
+  spline = fit([0.0, 1e200, 2e200], [0.0, 1e-200, 0.0])
+  expect spline.value(2.5e199).is_near(2.5e-201, 1e-215) and spline.at(2.5e199).slope == 0.0
 }
 
 test "the curvature doesn't jump at two points that nearly coincide" {
