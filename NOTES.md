@@ -5,7 +5,6 @@
 - **What is "singular"?** Rounding hides most exact zeros, so here it also covers a matrix whose condition number is 1e15 or more after its rows, and then its columns, are scaled. Its answer could have no correct digit.
 - **Should the units of an unknown matter?** Here they can, once neighbors' units are about 1e15 apart. Rows of (1, 4, 1) whose first column is multiplied by 1e16 count as singular, though a plain solver gets every digit. Yet `x = 1, 1e16 x + y = 1e16 + 1` is solved, with y = 0, since rounding has lost y from the right side. Trying the columns first as well would solve more of the first kind. Not scaling the columns would refuse both.
 - **What are the "leftover errors"?** Here, one number for each system: the most by which the two sides of any of its equations differ.
-- **May an unknown below about 2e-308 come back as 0?** Here it may, where that's far below the last digit of its system's largest unknown, and so within the tolerance. Arithmetic on such numbers is tens of times slower, and heat from a single cell fades into them. A solution that's all below about 1e-280 keeps them, and takes up to 80 times as long.
 - **Should a curve be refused if its slopes are too small for an F64?** Here they round to 0, as for heights of 1e-200 that are 1e200 apart, and its values then follow straight lines between the points.
 
 ## Rules that must always hold
@@ -18,6 +17,8 @@
 7. A spline passes through my points, has no jump in its slope or curvature, and ends as I asked.
 8. Solving in place only replaces a right side with its solution, and changes nothing if it refuses my sizes.
 9. A periodic curve whose last point all but repeats its first is refused, in any units of x.
+10. However faint my solution is, it satisfies my equations within the tolerance, and comes with its true leftover error. The tolerance allows for an unknown under 2.3e-308 coming back as 0, and for no more.
+11. A faint system's answer is the same alone, beside warm ones, from kept factors, and in place.
 
 ## Other rules that a user would notice
 - A system leaves the lanes if a pivot changes the next row by more than 64 times its size, if its condition may be above 1e12, or if its answer misses the tolerance. A ring also does if cutting out its first unknown leaves such a system, or one whose unknowns move over 64 times as far as that one.
@@ -25,7 +26,8 @@
 - A ring of one or two is allowed, and entries that multiply the same unknown add up. A ring of fewer than two always goes to the careful solver.
 - An empty batch has no answers, and an empty system has an empty solution.
 - A singular system is reported even if its right side happens to have solutions. A NaN or an infinity is reported in preference to that.
-- Unknowns or errors below about 1e-308 have too few digits for the tolerance, and are accepted as they round.
+- No unknown is subnormal, by either method: one under 2.2250738585072014e-308 is 0. Its neighbors are worked out before it's dropped. A leftover error can be subnormal, and then has fewer digits.
+- An error that's too small for an F64, as it can be with tiny coefficients, is accepted as it rounds.
 - The same input gives the same answer on any number of cores.
 - One bad curve fails all of `fit_all`, and the failure says which it is: the first with bad points or ends, or else the first whose slopes overflow.
 - A period that's too short is reported after any problem with the points themselves, and before an overflow.

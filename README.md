@@ -50,6 +50,8 @@ A solution has the unknowns `x`, the `method` that found them (`:lanes` or `:piv
 
 Each equation holds to within `tolerance` (1e-13), times the sum of its coefficients' magnitudes, times the largest unknown's. As with any solver, the error in `x` itself can be larger by the matrix's condition number. From about 1e15 on, that could leave no correct digit, and the matrix counts as singular. That's judged after scaling each row, and then each column. So keep neighboring unknowns in units that are far less than 1e15 apart: beyond that, a solvable system may be called singular, or an unknown with tiny coefficients may come back with no correct digit.
 
+An unknown smaller than 2.3e-308 may come back as 0, whatever the size of the others, which keeps a cooling model fast. So an equation may also be off by 2.3e-308 times the coefficient of each of its unknowns that's 0, and by no more. Larger unknowns keep their digits, and `residual` is the leftover error of the numbers that you get back.
+
 ## Splines
 | Call | What it does |
 |-|-|
@@ -86,7 +88,12 @@ These are nanoseconds for each unknown, from bench/main.stet. The textbook loop 
 | 1,000 that need row swaps | | 84 | 29 | 28 | 9.1 |
 | One of 1,000,000 | 15 | 37 | 35 | 16 | 17 |
 
-Large batches mostly wait for memory. Very short systems and lone ones are slower than the textbook loop, since each still gets its pivots and its leftover error checked. A solution that has faded below about 1e-280 everywhere takes up to 80 times as long, so stop stepping a model before then.
+Large batches mostly wait for memory. Very short systems and lone ones are slower than the textbook loop, since each still gets its pivots and its leftover error checked.
+
+Stepping a model costs about the same all the way down to nothing, and at most three times its cost at the start, for rods and rings and all three ways of solving. These cases can be slower than that once they're faint:
+- A system that's solved with row swaps (`:pivoting`), which includes a ring of one. It's about ten times slower than the lanes to begin with, and slower still while its unknowns are between about 1e-290 and 0.
+- A right side that itself holds subnormal numbers, which takes about three times as long. A solution never holds any, but scaling one down between steps can make them.
+- A matrix with entries under about 1e-50, other than zeros.
 
 Kept factors usually take three numbers for each unknown, or two where the systems that share the lanes are all symmetric. A system that needs row swaps takes about 15 more. A spline takes 44 bytes for each point, so that reading a value needs no division and seldom a search.
 
@@ -104,15 +111,16 @@ Kept factors usually take three numbers for each unknown, or two where the syste
 solver/promise.stet has the exact meaning of an answer. The proofs assume the claims of Stet's own libraries, and that work on several cores has a plain loop's result.
 
 **Checked on every call:**
-- Each solution is only returned if its equations meet the tolerance, in floating point. Unknowns below about 1e-308 may then round by more than that. That the check measures them by the solution's own largest unknown is only tested.
+- Each solution is only returned if its equations meet the tolerance, in floating point. The lanes check the numbers that you get back, and the solver with row swaps checks them just before it turns those under 2.3e-308 to 0. That the check measures them by the solution's own largest unknown, and allows no more than it should for those zeros, is only tested.
 - `matrix.times(x)` panics if x has the wrong size.
 - Fitting a spline would panic if its equations were called singular. They're diagonally dominant, and no test has reached that, the package's only call of `panic`.
 
 **Only tested,** on generated batches, and on systems of up to two million unknowns:
 - Solutions agree with a plain dense solver. In exact arithmetic too, they meet the tolerance and have the leftover error that's reported, to within a few roundings. That includes huge and tiny right sides, entries of very different sizes, and systems whose first answer misses the tolerance.
+- A faint solution has the digits of a warmer copy of its system, apart from the unknowns that come back as 0. Cooling rods and rings reach 0, and test/cooling.stet times them on the way.
 - Small pivots are rerouted, and singular matrices are reported, including those that rounding or their units disguise, or that are dominant only in their last digits.
 - An answer doesn't depend on the rest of the batch, on whether the factors were kept, or on whether it's written in place.
-- Good curves are fitted and bad ones refused. Splines pass smoothly through their points, end as asked, and agree with the textbook's at very large and very small scales. So does their curvature where two points nearly coincide.
+- Good curves are fitted and bad ones refused, including a periodic one that repeats its first point, in any units. Splines pass smoothly through their points, end as asked, and agree with the textbook's at very large and very small scales. So does their curvature where two points nearly coincide.
 
 ## Where things are
 tridiagonal.stet and spline.stet are what callers import. In solver/, plan cuts a batch into parts and groups each part's systems, and part is one core's work. interleave puts a group in lanes, chains and rings eliminate there, and errors checks their equations. careful and band are the solver with row swaps, and block chooses between the two. knots lays a spline out for reading. promise and proofs/ are only for claims.

@@ -20,7 +20,8 @@ pub type Method = answer.Method
 pub type Reason = answer.Reason
 
 // In a solution, the two sides of each equation differ by at most this much, times the sum of the
-// magnitudes of that equation's coefficients, times the magnitude of the largest unknown.
+// magnitudes of that equation's coefficients, times the magnitude of the largest unknown. They
+// may also differ by what they lost when an unknown under 2.3e-308 came back as 0.
 pub const tolerance = answer.tolerance
 
 // The right sides don't match the matrices, in number or in one system's size.

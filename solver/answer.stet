@@ -1,8 +1,16 @@
 // What a caller gets for each system.
 
 // In a solution, the two sides of each equation differ by at most this much, times the sum of the
-// magnitudes of that equation's coefficients, times the magnitude of the largest unknown.
+// magnitudes of that equation's coefficients, times the magnitude of the largest unknown. They
+// may also differ by what they lost when an unknown under 2.3e-308 came back as 0.
 pub const tolerance = 1e-13
+
+// Arithmetic on subnormal numbers is tens of times slower, and a model that's stepped through time
+// would get stuck at them. So an unknown under `smallest`, at its true size the smallest normal
+// number, comes back as 0.
+internal inline fn flushed(unknown: F64, smallest: F64) -> F64 {
+  if unknown.abs() < smallest { 0.0 } else { unknown }
+}
 
 pub type Answer = solved(Solution) | unsolved(Reason)
 

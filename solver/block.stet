@@ -15,15 +15,19 @@ import ./plan { Group, fits_a_lane, is_group_of, lane_count }
 import ./promise { Check, is_answer_to, is_outcome_of }
 import ./rings { Rings }
 
-// Far from a single hot cell, unknowns fade into the subnormal numbers, whose arithmetic is tens of
-// times slower. So the lanes multiply each right side by this power of two, which rounds nothing,
-// and drop any unknown that would be subnormal at its true size.
+// As a rod cools, or far from a single hot cell, unknowns fade into the subnormal numbers, whose
+// arithmetic is tens of times slower. So the lanes multiply each right side by this power of two,
+// which rounds nothing, and flush any unknown that would be subnormal at its true size.
 const magnification = F64(2.0).powi(256)
-const magnified_floor = magnification * F64.smallest_normal()
+const magnified_smallest = magnification * F64.smallest_normal()
 
-// If a solution's largest unknown is at least this, what was dropped is far below its last digit.
-const least_magnified = 1e28 * magnified_floor
-const magnified_limits = Limits { floor: magnified_floor, least: least_magnified }
+// What the sweeps drop is far below the last digit of any unknown that's kept, even at the lanes'
+// worst condition.
+const magnified_limits = Limits {
+  floor: 1e-28 * magnified_smallest,
+  smallest: magnified_smallest,
+  least: magnified_smallest,
+}
 
 pub type Block = wide(Lanes<lane_count>) | narrow(Lanes<1>) | careful(Careful)
 
@@ -308,6 +312,7 @@ fn Lanes.solve(
 
   for lane, side in sides { xs[lane].grow_by(side.size, 0.0) }
   deinterleave(scratch.x[..sides[0].size], 1.0 / magnification, edit xs)
+  residuals = at_true_size(leftover.residual)
   prove every k in 0..group.size {
     if @is_settled(leftover, k) { @is_borne_out(k, leftover, xs[k], right_sides[group[k]]) }
   } by {
@@ -315,7 +320,7 @@ fn Lanes.solve(
   }
 
   for lane, system in group {
-    answers[system] = @answer(lane, leftover, xs[lane].take(), sides[lane])
+    answers[system] = @answer(lane, leftover, xs[lane].take(), residuals[lane], sides[lane])
   }
 }
 
@@ -360,6 +365,7 @@ fn Lanes.solve_in_place(
   }
 
   deinterleave(scratch.x[..sizes[0]], 1.0 / magnification, edit xs)
+  residuals = at_true_size(leftover.residual)
   prove every k in 0..group.size {
     if @is_settled(leftover, k) { @is_borne_out(k, leftover, xs[k], (old values)[group[k]]) }
   } by {
@@ -379,22 +385,34 @@ fn Lanes.solve_in_place(
       is_outcome_of(outcomes[group[k]], values[group[k]], @matrices[k], (old values)[group[k]])
     }
 
-    answer = @answer(lane, leftover, xs[lane].take(), values[system])
+    answer = @answer(lane, leftover, xs[lane].take(), residuals[lane], values[system])
     outcomes[system] = answer.into_outcome(edit values[system])
   }
 }
 
-// x is the lane's magnified attempt, at its true size. The right side is only read if x won't do.
+// x and `residual` are the lane's magnified attempt, at their true size. The right side is only
+// read if they won't do.
 inline fn Lanes.answer(
   self,
   lane: Size,
   leftover: Leftover<n>,
   take x: List<F64>,
+  residual: F64,
   right_side: [F64],
 ) -> Answer {
   if not @is_settled(leftover, lane) { return @solve_again(lane, right_side) }
 
-  :solved(Solution { x, residual: leftover.residual[lane] * (1.0 / magnification), method: :lanes })
+  :solved(Solution { x, residual, method: :lanes })
+}
+
+// A leftover error is subnormal long before its unknowns are, and a multiplication that gives a
+// subnormal number takes longer than solving a short system. In a vector, all the lanes share one.
+simd fn at_true_size<n>(residuals: [F64; n]) -> [F64; n] {
+  claim every k in 0..n { identical(result[k], residuals[k] * (1.0 / magnification)) }
+
+  var all = [0.0; n]
+  for k in 0..n { all[k] = residuals[k] * (1.0 / magnification) }
+  all
 }
 
 // Leaves the unknowns in `scratch.x`, multiplied by `scale`.
@@ -433,7 +451,16 @@ fn Lanes.attempt(
       @check_of(lane, scratch.x, leftover, scale != 1.0).bounds_errors(matrix, sides[lane])
     }
   } by {
-    a_lane_checks_its_own_system(self, lane, sides[lane], scale, wanted, scratch.x, leftover)
+    a_lane_checks_its_own_system(
+      self,
+      lane,
+      sides[lane],
+      scale,
+      wanted,
+      scratch.x,
+      limits.smallest,
+      leftover,
+    )
   }
 
   leftover
@@ -445,9 +472,7 @@ inline fn Lanes.is_settled(self, leftover: Leftover<n>, lane: Size) -> Bool {
 
   claim if result { leftover.is_small[lane] }
 
-  leftover.is_small[lane]
-    and (leftover.largest[lane] > least_magnified or leftover.residual[lane] == 0.0)
-    and not @rerouted.any(each => each.lane == lane)
+  leftover.is_small[lane] and not @rerouted.any(each => each.lane == lane)
 }
 
 fn Lanes.solve_again(self, lane: Size, right_side: [F64]) -> Answer {
@@ -460,14 +485,14 @@ fn Lanes.solve_again(self, lane: Size, right_side: [F64]) -> Answer {
   }
 
   // The factors were sound, so it's this right side that's troublesome. It may only be too large to
-  // magnify, or too small to drop anything from. The first attempt finds the largest unknown, so
-  // that the second can judge every equation by it.
+  // magnify. The first attempt finds the largest unknown, so that the second can judge every
+  // equation by it.
   matrix = @matrix(lane, right_side.size)
   var scratch = Scratch<1> {}
   alone = Lanes<1>.factor([matrix], [0], [0], edit scratch)
   sides = [right_side]
   upcoming = Upcoming { right_sides: sides, solutions: sides, factors: alone.rows() }
-  var limits = Limits { floor: 0.0, least: 0.0 }
+  var limits = Limits { floor: 0.0, smallest: F64.smallest_normal(), least: F64.smallest_normal() }
   limits.least = alone.attempt(sides, 1.0, limits, upcoming, edit scratch).largest[0]
   leftover = alone.attempt(sides, 1.0, limits, upcoming, edit scratch)
   if not leftover.is_small[0] { return Careful.factor(matrix).solve(right_side) }

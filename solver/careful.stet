@@ -2,7 +2,7 @@
 
 must only panic explicitly
 
-import ./answer { Answer, Reason, Solution, tolerance }
+import ./answer { Answer, Reason, Solution, flushed, tolerance }
 import ./band { Band, BandRow }
 import ./matrix { Exponent, Matrix }
 
@@ -168,7 +168,10 @@ fn Pivoted.solve(self, right_side: [F64]) -> Answer {
     if not (is_finite(x) and is_finite(leftover)) { return :unsolved(:overflow) }
 
     if @is_within_tolerance(x, leftover) {
-      for edit unknown in x { unknown = unknown.ldexp(-lift) }
+      for edit unknown in x {
+        unknown = flushed(unknown.ldexp(-lift), F64.smallest_normal())
+      }
+
       residual = @residual(right_side, x, leftover, lift)
       if not residual.is_finite() { return :unsolved(:overflow) }
       return :solved(Solution { x, residual, method: :pivoting })

@@ -5,7 +5,8 @@
 
 must only panic explicitly
 
-import ./errors { Tally, fused_left_side, is_met, larger }
+import ./answer { flushed }
+import ./errors { Equation, Tally, flushing_loss, fused_left_side, is_met, larger }
 import ./interleave { interleaved, lane_of, per_lane, prefetch_for_row }
 import ./matrix { Matrix, Row }
 
@@ -82,8 +83,9 @@ pub data Health<n> { is_sound: [Bool; n], condition: [F64; n], bounds: List<[F64
 // which is relative to the `largest` unknown.
 pub data Leftover<n> { residual: [F64; n], is_small: [Bool; n], largest: [F64; n] }
 
-// An unknown that's smaller than `floor` becomes 0. The largest is taken to be at least `least`.
-pub data Limits { floor: F64, least: F64 where not (it < 0.0) }
+// The sweeps drop any number under `floor`. An unknown under `smallest` is flushed to 0, but only
+// once its neighbors have been worked out from it. The largest is taken to be at least `least`.
+pub data Limits { floor: F64, smallest: F64, least: F64 where not (it < 0.0) }
 
 // A list for each lane and each diagonal, with a number for every equation.
 pub data Diagonals<n> { lower: [[F64]; n], diagonal: [[F64]; n], upper: [[F64]; n] }
@@ -331,6 +333,7 @@ internal spec fn Chains.is_met_at(
   right_side: [[F64; n]],
   outside: F64,
   x: [[F64; n]],
+  smallest: F64,
   residual: F64,
   largest: F64,
 ) -> Bool {
@@ -339,7 +342,8 @@ internal spec fn Chains.is_met_at(
   before = if i > 0 { x[i - 1][lane] } else { outside }
   after = if i + 1 < @size() { x[i + 1][lane] } else { outside }
   left = fused_left_side(@row(i, lane), before, x[i][lane], after)
-  is_met(@row(i, lane), left, right_side[i][lane], residual, largest)
+  loss = flushing_loss(@row(i, lane), before, x[i][lane], after, smallest)
+  is_met(@row(i, lane), left, right_side[i][lane], loss, residual, largest)
 }
 
 // Solves for the right sides in `scratch`, and leaves the unknowns there too.
@@ -363,6 +367,7 @@ pub fn Chains.solve(
           old scratch.right_side,
           0.0,
           scratch.x,
+          limits.smallest,
           result.residual[k],
           result.largest[k],
         )
@@ -435,8 +440,9 @@ pub simd fn sweep_up<n>(
   largest
 }
 
-// The same, and puts the unknowns back into each equation as soon as it has all three. An equation
-// is judged by the largest unknown so far, which is stricter than the tolerance asks.
+// The same, and flushes the unknowns and puts them back into each equation as soon as it has all
+// three. An equation is judged by the largest unknown so far, which is stricter than the tolerance
+// asks.
 pub simd fn Chains.sweep_up_and_check(
   self,
   right_side: [[F64; n]],
@@ -452,7 +458,17 @@ pub simd fn Chains.sweep_up_and_check(
   claim every k in 0..n {
     every i in 0..@size() {
       if @has_ratios(ratios) and result.is_small[k] {
-        @is_met_at(i, k, right_side, outside[k], x, result.residual[k], result.largest[k])
+        edge = flushed(outside[k], limits.smallest)
+        @is_met_at(
+          i,
+          k,
+          right_side,
+          edge,
+          x,
+          limits.smallest,
+          result.residual[k],
+          result.largest[k],
+        )
       }
     }
   }
@@ -462,27 +478,30 @@ pub simd fn Chains.sweep_up_and_check(
   // The tolerance isn't judged by anything larger than the lane's own numbers, or `least`.
   claim every k in 0..n {
     identical(result.largest[k], limits.least)
-      or result.largest[k] == outside[k].abs()
+      or result.largest[k] == flushed(outside[k], limits.smallest).abs()
       or any i in 0..x.size { result.largest[k] == x[i][k].abs() }
   }
 
-  var after = outside, here = outside
+  var unflushed = outside
   if not x.is_empty() {
-    here = unknown_above(outside, x[x.size - 1], ratios[x.size - 1], limits.floor)
+    unflushed = unknown_above(outside, x[x.size - 1], ratios[x.size - 1], limits.floor)
   }
+
+  edge = all_flushed(outside, limits.smallest)
+  var after = edge, here = if x.is_empty() { edge } else { all_flushed(unflushed, limits.smallest) }
 
   var tally = Tally<n> { residual: [0.0; n], misses: [0.0; n], largest: [0.0; n] }
   for k in 0..n {
-    tally.largest[k] = larger(here[k].abs(), larger(outside[k].abs(), limits.least))
+    tally.largest[k] = larger(here[k].abs(), larger(edge[k].abs(), limits.least))
   }
 
   for i in reverse 0..x.size {
-    invariant identical(after, if i < x.size { x[i] } else { outside })
-    invariant i > 0 or identical(here, outside)
+    invariant identical(after, if i < x.size { x[i] } else { edge })
+    invariant i > 0 or identical(here, edge)
     invariant tally.has_no_negatives()
     invariant every k in 0..n {
       identical(tally.largest[k], limits.least)
-        or tally.largest[k] == outside[k].abs()
+        or tally.largest[k] == edge[k].abs()
         or tally.largest[k] == here[k].abs()
         or any j in i..x.size { tally.largest[k] == x[j][k].abs() }
     }
@@ -490,9 +509,16 @@ pub simd fn Chains.sweep_up_and_check(
     invariant every k in 0..n {
       every j in i..x.size {
         above = if j > i { x[j - 1][k] } else { here[k] }
-        below = if j + 1 < x.size { x[j + 1][k] } else { outside[k] }
-        left = fused_left_side(@row(j, k), above, x[j][k], below)
-        if @has_ratios(ratios) { tally.covers(k, @row(j, k), left, right_side[j][k]) }
+        below = if j + 1 < x.size { x[j + 1][k] } else { edge[k] }
+        equation = Equation {
+          row: @row(j, k),
+          before: above,
+          here: x[j][k],
+          after: below,
+          right: right_side[j][k],
+        }
+
+        if @has_ratios(ratios) { tally.covers(k, equation, limits.smallest) }
       }
     }
 
@@ -504,7 +530,11 @@ pub simd fn Chains.sweep_up_and_check(
 
     x[i] = here
     ratio = if i > 0 { ratios[i - 1] } else { [0.0; n] }
-    before = if i > 0 { unknown_above(here, x[i - 1], ratio, limits.floor) } else { outside }
+    if i > 0 {
+      unflushed = unknown_above(unflushed, x[i - 1], ratio, limits.floor)
+    }
+
+    before = if i > 0 { all_flushed(unflushed, limits.smallest) } else { edge }
     (lower, diagonal, upper) = (@lower[i], @diagonal_at(i, ratio), @upper()[i])
     prove every k in 0..n {
       if @has_ratios(ratios) {
@@ -512,7 +542,7 @@ pub simd fn Chains.sweep_up_and_check(
       }
     }
 
-    tally.add(lower, diagonal, upper, before, here, after, right_side[i])
+    tally.add(lower, diagonal, upper, before, here, after, right_side[i], limits.smallest)
     (after, here) = (here, before)
   }
 
@@ -536,6 +566,14 @@ inline fn unknown_above<n>(
   }
 
   unknown
+}
+
+pub inline fn all_flushed<n>(unknowns: [F64; n], smallest: F64) -> [F64; n] {
+  claim every k in 0..n { identical(result[k], flushed(unknowns[k], smallest)) }
+
+  var all = [0.0; n]
+  for k in 0..n { all[k] = flushed(unknowns[k], smallest) }
+  all
 }
 
 // One lane by itself waits for each row's arithmetic, and a choice between two numbers would add to

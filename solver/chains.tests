@@ -1,6 +1,6 @@
 import random
 
-const no_limits = Limits { floor: 0.0, least: 0.0 }
+const no_limits = Limits { floor: 0.0, smallest: 0.0, least: 0.0 }
 
 fn nothing_upcoming<n>() -> Upcoming<n> {
   Upcoming { right_sides: [[]; n], solutions: [[]; n], factors: [[]; 3] }

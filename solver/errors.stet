@@ -14,12 +14,36 @@ internal spec fn fused_left_side(row: Row, before: F64, here: F64, after: F64) -
   row.upper.mul_add(after, row.lower.mul_add(before, row.diagonal * here))
 }
 
-// Whether an equation's two sides differ by no more than `residual`, and no more than the tolerance
-// allows if the largest unknown is `largest`. It's false if either side is NaN.
-internal spec fn is_met(row: Row, left: F64, right: F64, residual: F64, largest: F64) -> Bool {
+// The most that an equation's left side can have lost, if each of its unknowns that's 0 was flushed
+// from under `smallest`.
+internal inline fn flushing_loss(
+  row: Row,
+  before: F64,
+  here: F64,
+  after: F64,
+  smallest: F64,
+) -> F64 {
+  lower = if before == 0.0 { row.lower.abs() } else { 0.0 }
+  diagonal = if here == 0.0 { row.diagonal.abs() } else { 0.0 }
+  upper = if after == 0.0 { row.upper.abs() } else { 0.0 }
+  smallest * (lower + diagonal + upper)
+}
+
+// Whether an equation's two sides differ by no more than `residual`, and, apart from its flushing
+// `loss`, by no more than the tolerance allows if the largest unknown is `largest`. It's false if
+// either side is NaN.
+internal spec fn is_met(
+  row: Row,
+  left: F64,
+  right: F64,
+  loss: F64,
+  residual: F64,
+  largest: F64,
+) -> Bool {
   error = (right - left).abs()
   weight = row.lower.abs() + row.diagonal.abs() + row.upper.abs()
-  error <= residual and not (error > weight * (tolerance * largest))
+  allowed = weight * (tolerance * largest)
+  error <= residual and not (error > allowed and error - loss > allowed)
 }
 
 // What the equations so far have shown in each lane. `misses` isn't 0 once one has missed the
@@ -30,10 +54,18 @@ internal spec fn Tally.has_no_negatives(self) -> Bool {
   every k in 0..n { @residual[k] >= 0.0 and not (@largest[k] < 0.0) }
 }
 
+// An equation, with the numbers that were put into it.
+internal data Equation { row: Row, before: F64, here: F64, after: F64, right: F64 }
+
 // Whether this equation is met, or else its lane has a miss.
-internal spec fn Tally.covers(self, lane: Int, row: Row, left: F64, right: F64) -> Bool {
+internal spec fn Tally.covers(self, lane: Int, equation: Equation, smallest: F64) -> Bool {
+  opaque
+
+  Equation { row, before, here, after, right } = equation
+  left = fused_left_side(row, before, here, after)
+  loss = flushing_loss(row, before, here, after, smallest)
   0 <= lane < n
-    and (@misses[lane] != 0.0 or is_met(row, left, right, @residual[lane], @largest[lane]))
+    and (@misses[lane] != 0.0 or is_met(row, left, right, loss, @residual[lane], @largest[lane]))
 }
 
 // Checks one more equation in each lane, whose unknown `before` hasn't been seen yet.
@@ -46,6 +78,7 @@ internal inline fn Tally.add(
   here: [F64; n],
   after: [F64; n],
   right_side: [F64; n],
+  smallest: F64,
 ) {
   proved require @has_no_negatives()
 
@@ -56,27 +89,57 @@ internal inline fn Tally.add(
 
   claim every k in 0..n {
     row = Row { lower: lower[k], diagonal: diagonal[k], upper: upper[k] }
-    @covers(k, row, fused_left_side(row, before[k], here[k], after[k]), right_side[k])
+    @covers(
+      k,
+      Equation { row, before: before[k], here: here[k], after: after[k], right: right_side[k] },
+      smallest,
+    )
   }
 
-  claim every k in 0..n { @covers_all_of(old self, k) }
+  claim every k in 0..n { @covers_all_of(old self, k, smallest) }
 
+  var errors = [0.0; n], weights = [0.0; n], are_all_tolerable = true
   for k in 0..n {
     invariant every j in 0..k {
       row = Row { lower: lower[j], diagonal: diagonal[j], upper: upper[j] }
-      @covers(j, row, fused_left_side(row, before[j], here[j], after[j]), right_side[j])
+      identical(
+        errors[j],
+        (right_side[j] - fused_left_side(row, before[j], here[j], after[j])).abs(),
+      )
+        and identical(weights[j], lower[j].abs() + diagonal[j].abs() + upper[j].abs())
+        and not (errors[j] > @residual[j])
+        and if are_all_tolerable { is_tolerable(errors[j], weights[j], @largest[j]) }
     }
 
     left = upper[k].mul_add(after[k], lower[k].mul_add(before[k], diagonal[k] * here[k]))
-    error = (right_side[k] - left).abs()
-    weight = lower[k].abs() + diagonal[k].abs() + upper[k].abs()
+    errors[k] = (right_side[k] - left).abs()
+    weights[k] = lower[k].abs() + diagonal[k].abs() + upper[k].abs()
     @largest[k] = larger(before[k].abs(), @largest[k])
-    @residual[k] = larger(error, @residual[k])
-    @misses[k] = if is_tolerable(error, weight, @largest[k]) { @misses[k] } else { 1.0 }
+    @residual[k] = larger(errors[k], @residual[k])
+    are_all_tolerable = are_all_tolerable & is_tolerable(errors[k], weights[k], @largest[k])
   }
 
-  prove every k in 0..n { @covers_all_of(old self, k) } by {
-    growing_loses_nothing(old self, self, k)
+  // Few rows need their loss, and working it out for all of them would slow a solve by a tenth. It
+  // only excuses an error, so a lane's verdict doesn't depend on whether another brings it here.
+  if not are_all_tolerable {
+    for k in 0..n {
+      invariant every j in 0..k {
+        row = Row { lower: lower[j], diagonal: diagonal[j], upper: upper[j] }
+        @covers(
+          j,
+          Equation { row, before: before[j], here: here[j], after: after[j], right: right_side[j] },
+          smallest,
+        )
+      }
+
+      row = Row { lower: lower[k], diagonal: diagonal[k], upper: upper[k] }
+      excess = errors[k] - flushing_loss(row, before[k], here[k], after[k], smallest)
+      @misses[k] = if is_tolerable(excess, weights[k], @largest[k]) { @misses[k] } else { 1.0 }
+    }
+  }
+
+  prove every k in 0..n { @covers_all_of(old self, k, smallest) } by {
+    growing_loses_nothing(old self, self, k, smallest)
   }
 }
 
@@ -98,46 +161,46 @@ spec fn Tally.has_grown_from(self, earlier: Tally<n>, lane: Int) -> Bool {
     and (earlier.misses[lane] == 0.0 or @misses[lane] != 0.0)
 }
 
-spec fn Tally.covers_all_of(self, earlier: Tally<n>, lane: Int) -> Bool {
-  every row: Row {
-    every left: F64 {
-      every right: F64 {
-        if earlier.covers(lane, row, left, right) { @covers(lane, row, left, right) }
-      }
-    }
+spec fn Tally.covers_all_of(self, earlier: Tally<n>, lane: Int, smallest: F64) -> Bool {
+  every equation: Equation {
+    if earlier.covers(lane, equation, smallest) { @covers(lane, equation, smallest) }
   }
 }
 
-proof fn growing_loses_nothing<n>(earlier: Tally<n>, later: Tally<n>, lane: Int) {
+proof fn growing_loses_nothing<n>(earlier: Tally<n>, later: Tally<n>, lane: Int, smallest: F64) {
   require later.has_grown_from(earlier, lane)
 
-  claim later.covers_all_of(earlier, lane)
+  claim later.covers_all_of(earlier, lane, smallest)
 
-  prove every row: Row {
-    every left: F64 {
-      every right: F64 {
-        if earlier.covers(lane, row, left, right) and earlier.misses[lane] == 0.0 {
-          later.covers(lane, row, left, right)
-        }
-      }
+  prove every each: Equation {
+    if earlier.covers(lane, each, smallest) and earlier.misses[lane] == 0.0 {
+      later.covers(lane, each, smallest)
     }
   } by {
     stays_met(
-      row,
-      left,
-      right,
+      each.row,
+      fused_left_side(each.row, each.before, each.here, each.after),
+      each.right,
+      flushing_loss(each.row, each.before, each.here, each.after, smallest),
       (earlier.residual[lane], later.residual[lane]),
       (earlier.largest[lane], later.largest[lane]),
     )
   }
 }
 
-proof fn stays_met(row: Row, left: F64, right: F64, residuals: (F64, F64), largests: (F64, F64)) {
-  require is_met(row, left, right, residuals.0, largests.0)
+proof fn stays_met(
+  row: Row,
+  left: F64,
+  right: F64,
+  loss: F64,
+  residuals: (F64, F64),
+  largests: (F64, F64),
+) {
+  require is_met(row, left, right, loss, residuals.0, largests.0)
   require residuals.0 <= residuals.1,
     identical(largests.0, largests.1) or 0.0 <= largests.0 < largests.1
 
-  claim is_met(row, left, right, residuals.1, largests.1)
+  claim is_met(row, left, right, loss, residuals.1, largests.1)
 
   weight = row.lower.abs() + row.diagonal.abs() + row.upper.abs()
   prove not (weight < 0.0)

@@ -8,15 +8,17 @@
 must only panic explicitly
 
 import ./chains {
-  Chains, Diagonals, Leftover, Limits, Scratch, Upcoming, dropped, is_dominant, max_condition,
-  max_growth, sweep_up,
+  Chains, Diagonals, Leftover, Limits, Scratch, Upcoming, all_flushed, dropped, is_dominant,
+  max_condition, max_growth, sweep_up,
 }
-import ./errors { fused_left_side, is_met, is_tolerable, larger, left_side }
+import ./errors { flushing_loss, fused_left_side, is_met, is_tolerable, larger, left_side }
 import ./interleave { per_lane }
 import ./matrix { Matrix, Row }
 
 // The equation that was cut out of one ring. `last` is the ring's last row, before any padding.
 data Cut { lower: F64, diagonal: F64, upper: F64, last: Size }
+
+fn Cut.row(self) -> Row { Row { lower: @lower, diagonal: @diagonal, upper: @upper } }
 
 fn Cut.weight(self) -> F64 { @lower.abs() + @diagonal.abs() + @upper.abs() }
 
@@ -37,7 +39,7 @@ internal spec fn Rings.row(self, i: Int, lane: Int) -> Row {
   require 0 <= i <= @chains.size(), 0 <= lane < n
 
   if i > 0 { return @chains.row(i - 1, lane) }
-  Row { lower: @cuts[lane].lower, diagonal: @cuts[lane].diagonal, upper: @cuts[lane].upper }
+  @cuts[lane].row()
 }
 
 // Whether a lane's equation i is met by x. A shorter ring's last equation reads the padding.
@@ -47,6 +49,7 @@ internal spec fn Rings.is_met_at(
   lane: Int,
   right_side: [[F64; n]],
   x: [[F64; n]],
+  smallest: F64,
   residual: F64,
   largest: F64,
 ) -> Bool {
@@ -55,14 +58,21 @@ internal spec fn Rings.is_met_at(
   }
 
   (row, after) = (@row(i, lane), x[if i < @chains.size() { i + 1 } else { 0 }][lane])
+  (before, here) = (x[if i > 0 { i - 1 } else { @cuts[lane].last }][lane], x[i][lane])
   left = if i == 0 {
-    left_side(row, x[@cuts[lane].last][lane], x[0][lane], after)
+    left_side(row, before, here, after)
   } else {
-    fused_left_side(row, x[i - 1][lane], x[i][lane], after)
+    fused_left_side(row, before, here, after)
   }
 
-  is_met(row, left, right_side[i][lane], residual, largest)
-    and (i != @cuts[lane].last or after == x[0][lane])
+  is_met(
+    row,
+    left,
+    right_side[i][lane],
+    flushing_loss(row, before, here, after, smallest),
+    residual,
+    largest,
+  ) and (i != @cuts[lane].last or after == x[0][lane])
 }
 
 // The spike starts near 1 and fades along the chain. It would end up as subnormal numbers, whose
@@ -172,11 +182,20 @@ pub fn Rings.solve(
   claim every k in 0..n {
     every i in 0..@size_of(k) {
       if result.is_small[k] {
-        @is_met_at(i, k, old scratch.right_side, scratch.x, result.residual[k], result.largest[k])
+        @is_met_at(
+          i,
+          k,
+          old scratch.right_side,
+          scratch.x,
+          limits.smallest,
+          result.residual[k],
+          result.largest[k],
+        )
       }
     }
   }
 
+  spec wanted = scratch.right_side
   size = @chains.size() + 1
   edit right_side = scratch.right_side[..size]
   edit x = scratch.x[..size]
@@ -197,7 +216,6 @@ pub fn Rings.solve(
     first[k] = dropped<n>(right_side[0][k] * @inverse[k] - neighbors, limits.floor)
   }
 
-  x[0] = first
   pad_with(edit right_side, @cuts, first)
   @chains.sweep_down(
     right_side[1..],
@@ -208,8 +226,23 @@ pub fn Rings.solve(
     upcoming.right_sides,
   )
 
+  // The padding's equation is checked too, and mustn't add to the ring's leftover error.
+  x[0] = all_flushed(first, limits.smallest)
+  pad_with(edit right_side, @cuts, x[0])
+  prove every k in 0..n {
+    every i in 0..@size_of(k) { identical(right_side[i][k], wanted[i][k]) }
+  }
+
   rest = @chains.sweep_up_and_check(right_side[1..], first, limits, edit x[1..], ratios, upcoming)
-  @check_cuts(right_side, x, rest)
+  prove every k in 0..n {
+    every i in 1..@size_of(k) {
+      if rest.is_small[k] and x[if @size_of(k) < size { @size_of(k) } else { 0 }][k] == x[0][k] {
+        @is_met_at(i, k, right_side, x, limits.smallest, rest.residual[k], rest.largest[k])
+      }
+    }
+  }
+
+  @check_cuts(right_side, x, limits.smallest, rest)
 }
 
 // Adds each ring's first equation to what was found for the `rest`.
@@ -217,13 +250,14 @@ inline fn Rings.check_cuts(
   self,
   right_side: [[F64; n]],
   x: [[F64; n]],
+  smallest: F64,
   rest: Leftover<n>,
 ) -> Leftover<n> {
   require right_side.size == @chains.size() + 1, x.size == right_side.size
   proved require every k in 0..n { rest.residual[k] >= 0.0 }
 
   claim identical(result.largest, rest.largest)
-  claim every k in 0..n { @is_cut_checked(k, right_side, x, rest, result) }
+  claim every k in 0..n { @is_cut_checked(k, right_side, x, smallest, rest, result) }
 
   var leftover = rest
   for k, cut in @cuts {
@@ -232,12 +266,15 @@ inline fn Rings.check_cuts(
       identical(leftover.residual[j], rest.residual[j]) and leftover.is_small[j] == rest.is_small[j]
     }
 
-    invariant every j in 0..k { @is_cut_checked(j, right_side, x, rest, leftover) }
+    invariant every j in 0..k { @is_cut_checked(j, right_side, x, smallest, rest, leftover) }
 
     left = cut.lower * x[cut.last][k] + cut.diagonal * x[0][k] + cut.upper * x[1][k]
     error = (right_side[0][k] - left).abs()
     leftover.residual[k] = larger(error, leftover.residual[k])
-    if not is_tolerable(error, cut.weight(), leftover.largest[k]) { leftover.is_small[k] = false }
+    loss = flushing_loss(cut.row(), x[cut.last][k], x[0][k], x[1][k], smallest)
+    if not is_tolerable(error - loss, cut.weight(), leftover.largest[k]) {
+      leftover.is_small[k] = false
+    }
 
     // A shorter ring's last equation was checked with the padding's copy of the first unknown.
     copied = x[if cut.last + 1 < x.size { cut.last + 1 } else { 0 }][k]
@@ -252,6 +289,7 @@ spec fn Rings.is_cut_checked(
   lane: Int,
   right_side: [[F64; n]],
   x: [[F64; n]],
+  smallest: F64,
   rest: Leftover<n>,
   all: Leftover<n>,
 ) -> Bool {
@@ -261,7 +299,7 @@ spec fn Rings.is_cut_checked(
   if all.is_small[lane] {
     rest.is_small[lane]
       and rest.residual[lane] <= all.residual[lane]
-      and @is_met_at(0, lane, right_side, x, all.residual[lane], all.largest[lane])
+      and @is_met_at(0, lane, right_side, x, smallest, all.residual[lane], all.largest[lane])
       and x[if next < x.size { next } else { 0 }][lane] == x[0][lane]
   }
 }

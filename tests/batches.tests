@@ -79,8 +79,8 @@ test "a right side that overflows in a lane is solved carefully" {
 
 test "a solution that has all but decayed to zero is still solved" {
   matrix = uniform(4, -1.0, 3.0, -1.0, is_ring: each(false, true))
-  x = solve_one(matrix, [1e-320, 0.0, 0.0, 0.0]).solution().x
-  expect x[0] > 3e-321 and x.all(unknown => 0.0 <= unknown < 1e-320)
+  solution = solve_one(matrix, [1e-320, 0.0, 0.0, 0.0]).solution()
+  expect solution.x == [0.0; 4] and solution.residual == 1e-320
 }
 
 test "a ring leaves the lanes if an unknown moves over 64 times as far as its first" {

@@ -76,6 +76,7 @@ proof fn a_lane_checks_its_own_system<n>(
   scale: F64,
   wanted: [[F64; n]],
   x: [[F64; n]],
+  smallest: F64,
   leftover: Leftover<n>,
 ) {
   require 0 <= lane < lanes.matrices.size,
@@ -86,8 +87,8 @@ proof fn a_lane_checks_its_own_system<n>(
   require every i in 0..side.size {
     (residual, largest) = (leftover.residual[lane], leftover.largest[lane])
     match lanes.factors {
-      :open(chains) => chains.is_met_at(i, lane, wanted, 0.0, x, residual, largest)
-      :ring(rings) => rings.is_met_at(i, lane, wanted, x, residual, largest)
+      :open(chains) => chains.is_met_at(i, lane, wanted, 0.0, x, smallest, residual, largest)
+      :ring(rings) => rings.is_met_at(i, lane, wanted, x, smallest, residual, largest)
     }
   }
 
