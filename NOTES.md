@@ -1,11 +1,7 @@
 # Notes
 
 ## Open questions about the spec
-- **What is "within tolerance"?** The spec gives no number. Here each equation has to hold to 1e-13 of the size of its row times the largest unknown. How near that puts an answer to another solver's depends on the matrix's condition, as it does for any solver.
-- **What is "singular"?** Rounding hides most exact zeros, so here it also covers a matrix whose condition number is 1e15 or more after its rows, and then its columns, are scaled. Its answer could have no correct digit.
-- **Should the units of an unknown matter?** Here they can, once neighbors' units are about 1e15 apart. Rows of (1, 4, 1) whose first column is multiplied by 1e16 count as singular, though a plain solver gets every digit. Yet `x = 1, 1e16 x + y = 1e16 + 1` is solved, with y = 0, since rounding has lost y from the right side. Trying the columns first as well would solve more of the first kind. Not scaling the columns would refuse both.
-- **What are the "leftover errors"?** Here, one number for each system: the most by which the two sides of any of its equations differ.
-- **Should a curve be refused if its slopes are too small for an F64?** Here they round to 0, as for heights of 1e-200 that are 1e200 apart, and its values then follow straight lines between the points.
+None.
 
 ## Rules that must always hold
 1. I get one answer for each system, in the order that I gave them, and each solution is as long as its system.
@@ -21,6 +17,10 @@
 11. A faint system's answer is the same alone, beside warm ones, from kept factors, and in place.
 
 ## Other rules that a user would notice
+- The tolerance is 1e-13 for each equation, of the size of its row times the largest unknown. The leftover error is the largest of any equation.
+- A matrix is singular from a condition of 1e15, after its rows and then its columns are scaled. So the units of an unknown may matter: rows of (1, 4, 1) whose first column is multiplied by 1e16 count as singular.
+- A curve whose slopes are too small for an F64 is fitted.
+- Adding the package may take a minute or two, to prove its indexes safe.
 - A system leaves the lanes if a pivot changes the next row by more than 64 times its size, if its condition may be above 1e12, or if its answer misses the tolerance. A ring also does if cutting out its first unknown leaves such a system, or one whose unknowns move over 64 times as far as that one.
 - A system in which each diagonal entry is more than 0.50001 of the sum of its row's magnitudes only leaves the lanes if its answer misses the tolerance.
 - A ring of one or two is allowed, and entries that multiply the same unknown add up. A ring of fewer than two always goes to the careful solver.

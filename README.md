@@ -59,7 +59,9 @@ An unknown smaller than 2.3e-308 may come back as 0, whatever the size of the ot
 | `spline.fit_all(curves)` | A spline for each `Curve { xs, ys, ends }`, fitted side by side on all cores. |
 | `s.value(x)`, `s.at(x)` | The value, or the value, slope and curvature. Beyond its points, a periodic spline repeats, and any other carries on in a straight line. |
 
-A periodic curve is refused as `:period_too_short` if the gap from its last point to the end of its period is less than 1e-9 of the period. That catches a first point that's repeated and falls just short by rounding, unless the xs are so far from 0, at about a million periods, that they round by more. Points may be as close as you like anywhere else.
+A periodic curve is refused as `:period_too_short` if the gap from its last point to the end of its period is less than 1e-9 of the period. That catches a first point that's repeated and falls just short by rounding, unless the xs are so far from 0, at about a million periods or more, that they round by more. Points may be as close as you like anywhere else.
+
+A curve whose slopes are too small for an F64 is still fitted. They lose digits below about 2e-308, and are 0 below about 5e-324, as for heights of 1e-200 that are 1e200 apart. Its values then follow straight lines between the points.
 
 ## Speed
 All of these are from a busy four-core Xeon with AVX-512, where runs differ by a third or more.
