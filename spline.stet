@@ -135,9 +135,7 @@ fn fit_part(curves: [Curve], edit splines: [Spline?]) {
 
   for edit spline in splines { spline = none }
   var matrices = List<Matrix>(), right_sides = List<List<F64>>(), are_lifted = List<Bool>()
-  for at, curve in curves {
-    invariant matrices.size == at and right_sides.size == at and are_lifted.size == at
-
+  for curve in curves {
     if problem_with(curve) is not none { return }
 
     (matrix, right_side) = slope_equations(curve)

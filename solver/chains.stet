@@ -498,7 +498,6 @@ pub simd fn Chains.sweep_up_and_check(
   for i in reverse 0..x.size {
     invariant identical(after, if i < x.size { x[i] } else { edge })
     invariant i > 0 or identical(here, edge)
-    invariant tally.has_no_negatives()
     invariant every k in 0..n {
       identical(tally.largest[k], limits.least)
         or tally.largest[k] == edge[k].abs()

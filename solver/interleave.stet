@@ -125,7 +125,6 @@ pub simd fn deinterleave<n>(rows: [[F64; n]], scale: F64, edit lists: [List<F64>
   }
 
   for lane in 0..n {
-    invariant every k in 0..n { lists[k].size == (old lists)[k].size }
     invariant every k in 0..n {
       every i in 0..tiled { identical(lists[k][i], scale * rows[i][k]) }
     }

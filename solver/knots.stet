@@ -200,7 +200,6 @@ inline fn Knots.position(self, x: F64) -> Size {
 
   // The hint's knot is in an earlier cell than x, so it can't be past x.
   prove if @start <= x { @all[i].x <= x } by {
-    prove every j in 0..@all.size { @start <= @all[j].x }
     prove every j in i..@all.size { @all[i].x <= @all[j].x }
     if x < @all[i].x {
       cells_are_in_order(@start, x, @all[i].x, @cells_per_unit, @hints.size)
