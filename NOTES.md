@@ -15,6 +15,13 @@ None.
 9. A periodic curve whose last point all but repeats its first is refused, in any units of x.
 10. However faint my solution is, it satisfies my equations within the tolerance, and comes with its true leftover error. The tolerance allows for an unknown under 2.3e-308 coming back as 0, and for no more.
 11. A faint system's answer is the same alone, beside warm ones, from kept factors, and in place.
+12. I get one outcome for each rod, in my order. A rod that isn't solved keeps its temperatures, and a call that's refused changes nothing.
+13. A step satisfies each cell's equation within the tolerance.
+14. However long the step, a rod's heat changes by what's reported through its ends plus what its sources gave, to within 1e-12 of the summed magnitudes of those amounts and of each cell's heat, before and after.
+15. With no sources or fed flow, no cell leaves the range of its rod's previous and outside temperatures, even by rounding. This rule and the two before allow for a temperature under 2.3e-308 becoming 0.
+16. A rod's answer doesn't depend on the other rods, even bad ones.
+17. No step would change a steady state. A rod with no held or exchanging end keeps its heat there, or has none if its sources and fed flows add up to more than 1e-12 of their magnitudes.
+18. Stepping a large, ordinary batch takes at most three times as long as solving its systems in place, and fades as they do.
 
 ## Other rules that a user would notice
 - The tolerance is 1e-13 for each equation, of the size of its row times the largest unknown. The leftover error is the largest of any equation.
@@ -34,3 +41,6 @@ None.
 - A curve is refused as `:overflow` if it's too steep for an F64 between two points, or within a few times of that, even where its slopes at the points are finite.
 - A spline reads as NaN or infinite at an x that's further from its points than an F64 can hold. So does the curvature on a piece where that overflows.
 - The curvature at a point is only as exact as the slopes, divided by the wider of the gaps beside it. So it's mostly rounding where both gaps are tiny, or a clamped end's only gap is.
+- A rod's trouble is reported by each step, and not by preparing. So a NaN source, flow or outside temperature can be replaced, and the rod then carries on.
+- A NaN temperature is reported even for a steady state that wouldn't depend on it.
+- Where sources and fed flows nearly balance, the steady state is that of ones that do: each gives up a share of the excess, in proportion to its magnitude. The flows that are reported are the ones that were given.
