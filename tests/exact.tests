@@ -1,0 +1,54 @@
+// Fractions, for tests that can't afford to round.
+
+import big { Integer }
+
+pub type Exact { top: Integer, bottom: Integer }
+
+pub fn Exact.new(number: F64) -> Exact {
+  (fraction, exponent) = number.frexp()
+  digits = Integer.from_float(fraction.ldexp(53)) else panic("{number} isn't finite")
+  Exact { top: digits, bottom: Integer.from_int(1) }.doubled(exponent - 53)
+}
+
+pub fn Exact.doubled(self, times: Int) -> Exact {
+  reduced(@top.shl(max(times, 0)), @bottom.shl(max(-times, 0)))
+}
+
+// Only twos are canceled, since looking for other factors costs more than carrying them.
+fn reduced(top: Integer, bottom: Integer) -> Exact {
+  top_twos = top.magnitude.trailing_zeros() else return Exact { top, bottom: Integer.from_int(1) }
+  twos = min(top_twos, bottom.magnitude.trailing_zeros() else panic("a division by 0"))
+  Exact {
+    top: if bottom.negative { top.shr(twos).neg() } else { top.shr(twos) },
+    bottom: bottom.abs().shr(twos),
+  }
+}
+
+pub fn Exact.plus(self, other: Exact) -> Exact {
+  reduced(@top.mul(other.bottom).add(other.top.mul(@bottom)), @bottom.mul(other.bottom))
+}
+
+pub fn Exact.minus(self, other: Exact) -> Exact { @plus(Exact { ..other, top: other.top.neg() }) }
+
+pub fn Exact.times(self, other: Exact) -> Exact {
+  reduced(@top.mul(other.top), @bottom.mul(other.bottom))
+}
+
+pub fn Exact.over(self, other: Exact) -> Exact {
+  reduced(@top.mul(other.bottom), @bottom.mul(other.top))
+}
+
+pub fn Exact.abs(self) -> Exact { Exact { ..self, top: @top.abs() } }
+pub fn Exact.is_at_most(self, other: Exact) -> Bool { @minus(other).top.sign() <= 0 }
+
+pub fn Exact.is_near(self, other: Exact, allowed: Exact) -> Bool {
+  @minus(other).abs().is_at_most(allowed)
+}
+
+pub fn total(terms: [Exact]) -> Exact {
+  var sum = Exact(0.0)
+  for term in terms { sum = sum.plus(term) }
+  sum
+}
+
+pub fn magnitude(terms: [Exact]) -> Exact { total(terms.map(term => term.abs())) }
