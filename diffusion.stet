@@ -1,0 +1,90 @@
+// Steps heat, or anything else that diffuses, along many rods at a time.
+
+pub module
+
+must only panic explicitly
+
+import parallel
+import ./solver/plan { is_cut_of }
+import ./solver/rods/careful
+import ./solver/rods/rod
+
+pub type Rod = rod.Rod
+pub type Ends = rod.Ends
+pub type End = rod.End
+pub type Outcome = rod.Outcome
+pub type Reason = rod.Reason
+
+// Why a whole call was refused, and changed nothing. `rod` is a position in the batch.
+pub type Refusal =
+  | bad_time_step
+  | no_cells(rod: Size)
+  | sizes_differ(rod: Size)
+  | count(rods: Size, temperatures: Size)
+  | size(rod: Size, cells: Size, given: Size)
+
+Refusal is Shown {
+  fn text(self) -> Text {
+    match self {
+      :bad_time_step => "the time step isn't finite and positive"
+      :no_cells(at) => "rod {at} has no cells"
+      :sizes_differ(at) => "the lists of rod {at} have different sizes"
+      :count(rods, temperatures) => "there are {rods} rods and {temperatures} lists of temperatures"
+      :size(at, cells, given) => "rod {at} has {cells} cells, and was given {given} numbers"
+    }
+  }
+}
+
+// A batch of rods that's ready to be stepped.
+pub type Model { pub readonly rods: List<Rod>, pub readonly time_step: F64, bounds: List<Int> }
+  claim are_whole(@rods) and is_cut_of(@bounds, @rods.size)
+
+// Whether each rod has cells, and its lists agree on how many.
+pub spec fn are_whole(rods: [Rod]) -> Bool {
+  every each in rods { each.is_whole() }
+}
+
+// Whether there's a list for each rod, with a number for each cell.
+pub spec fn are_sized_for(temperatures: [List<F64>], rods: [Rod]) -> Bool {
+  temperatures.size == rods.size and every i, each in rods { temperatures[i].size == each.size() }
+}
+
+// A rod with bad numbers is kept too, and each step gives the reason.
+pub fn prepare(take rods: List<Rod>, time_step: F64) -> Model fails Refusal {
+  if not (time_step.is_finite() and time_step > 0.0) { fail :bad_time_step }
+  check_rods(rods)
+
+  bounds = plan.part_bounds(rods.map(each => each.size()))
+  Model { rods, time_step, bounds }
+}
+
+// Moves each rod's temperatures on by one time step, and returns the heat that came in through its
+// ends, or the reason that it kept them.
+pub fn Model.step(self, edit temperatures: [List<F64>]) -> List<Outcome> fails Refusal {
+  check_sizes(@rods, temperatures)
+
+  by_part = parallel.map_parts(edit temperatures, @bounds, (k, edit own) => {
+    rods = @rods[@bounds[k]..@bounds[k + 1]]
+    List.filled_by(rods.size, i => careful.step(rods[i], @time_step, edit own[i]))
+  })
+
+  by_part.join([])
+}
+
+fn check_rods(rods: [Rod]) fails Refusal {
+  claim succeeds == are_whole(rods)
+
+  for at, each in rods {
+    if each.size() == 0 { fail :no_cells(at) }
+    if not each.is_whole() { fail :sizes_differ(at) }
+  }
+}
+
+fn check_sizes(rods: [Rod], temperatures: [List<F64>]) fails Refusal {
+  claim succeeds == are_sized_for(temperatures, rods)
+
+  if temperatures.size != rods.size { fail :count(rods.size, temperatures.size) }
+  for at, each in rods {
+    if temperatures[at].size != each.size() { fail :size(at, each.size(), temperatures[at].size) }
+  }
+}

@@ -1,0 +1,148 @@
+// Steps one rod in wide numbers.
+
+must only panic explicitly
+
+import ./network { Network, Solution }
+import ./rod { End, Outcome, Rod }
+import ./wide { Wide, one, sum, zero }
+
+// A rod's heat is accounted for to this share of the amounts involved.
+pub const heat_tolerance = 1e-12
+
+// Sources that give and take this many times those amounts would hide them in their own rounding.
+const max_cancellation = 1e18
+
+pub fn step(rod: Rod, time_step: F64, edit temperatures: List<F64>) -> Outcome {
+  require rod.is_whole(), temperatures.size == rod.size()
+
+  if rod.flaw(temperatures) is some(reason) { return :unsolved(reason) }
+
+  (network, time) = (Network(rod), Wide(time_step))
+  cells = List.filled_by(rod.size(), i => Cell {
+    mass: network.masses[i],
+    start: Wide(temperatures[i]),
+    gain: time.times(network.supplies[i]),
+  })
+
+  var solution = match rod.ends {
+    :ring => step_ring(cells, network.resistances[..cells.size].map(each => time.over(each)))
+    :open(first, last) => {
+      var links = network.resistances.map(resistance => time.over(resistance))
+      if first is :fed(_) { links[0] = zero }
+      if last is :fed(_) { links[cells.size] = zero }
+      step_open(cells, links, network.first_outside, network.last_outside)
+    }
+  }
+
+  if not keeps_heat(cells, solution) { return :unsolved(:singular) }
+
+  // So far, fed flows have counted as sources.
+  if rod.ends is :open(first, last) {
+    solution.first = solution.first.plus(time.times(Wide(first.flow())))
+    solution.last = solution.last.plus(time.times(Wide(last.flow())))
+  }
+
+  solution.deliver(rod, edit temperatures)
+}
+
+// `gain` is the heat that a cell's supply gives it in one step.
+data Cell { mass: Wide, start: Wide, gain: Wide }
+
+fn Cell.heat_with_gain(self) -> Wide { @mass.times(@start).plus(@gain) }
+
+// The heat that it would take from its neighbors to end at this temperature.
+fn Cell.need(self, temperature: Wide) -> Wide {
+  @mass.times(temperature.minus(@start)).minus(@gain)
+}
+
+// `links[i]` is the heat that crosses face i in a step, for each degree of difference.
+//
+// The heat through an end isn't taken from its difference in temperature, which a long step leaves
+// with no digits. The end supplies a share of what each cell needs to reach its temperature, and
+// that share is how far the cell would follow it.
+fn step_open(cells: [Cell], links: [Wide], first_outside: Wide, last_outside: Wide) -> Solution {
+  require cells.size >= 1, links.size == cells.size + 1
+
+  claim result.temperatures.size == cells.size
+
+  chain = Chain(cells, links)
+  by_first = chain.solve(_ => zero, one, zero)
+  by_last = chain.solve(_ => zero, zero, one)
+  through = links[0].times(by_last[0]).times(first_outside.minus(last_outside))
+  Solution {
+    temperatures: chain.solve(i => cells[i].heat_with_gain(), first_outside, last_outside),
+    first: sum(cells.size, i => by_first[i].times(cells[i].need(first_outside))).plus(through),
+    last: sum(cells.size, i => by_last[i].times(cells[i].need(last_outside))).minus(through),
+  }
+}
+
+// The other cells are a chain whose ends are both held at the last cell's new temperature.
+fn step_ring(cells: [Cell], links: [Wide]) -> Solution {
+  require cells.size >= 1, links.size == cells.size
+
+  claim result.temperatures.size == cells.size
+
+  chain = Chain(cells[..cells.size - 1], links)
+  shares = chain.solve(_ => zero, one, one) + [one]
+  heat = sum(cells.size, i => shares[i].times(cells[i].heat_with_gain()))
+  last = heat.over(sum(cells.size, i => shares[i].times(cells[i].mass)))
+  Solution { temperatures: chain.solve(i => cells[i].heat_with_gain(), last, last) + [last] }
+}
+
+// The factors of a run of cells between two given temperatures.
+type Chain { first_link: Wide, factors: List<Factor> }
+
+// `onward` is the link to the next cell, over the pivot.
+data Factor { pivot: Wide, onward: Wide }
+
+// The usual elimination adds a cell's mass to its links, and then subtracts most of a link again,
+// which is where a long step loses heat. This only adds, multiplies and divides.
+fn Chain.new(cells: [Cell], links: [Wide]) -> Chain {
+  require links.size == cells.size + 1
+
+  claim result.factors.size == cells.size
+
+  var behind = links[0]
+  factors = List.filled_by(cells.size, i => {
+    own = cells[i].mass.plus(behind)
+    pivot = own.plus(links[i + 1])
+    onward = links[i + 1].over(pivot)
+    behind = own.times(onward)
+    Factor { pivot, onward }
+  })
+
+  Chain { first_link: links[0], factors }
+}
+
+fn Chain.solve(self, heat_of: fn(Size) -> Wide, before: Wide, after: Wide) -> List<Wide> {
+  claim result.size == @factors.size
+
+  var temperatures = List.filled(@factors.size, zero), carried = @first_link.times(before)
+  for i, factor in @factors {
+    heat = heat_of(i).plus(carried)
+    temperatures[i] = heat.over(factor.pivot)
+    carried = heat.times(factor.onward)
+  }
+
+  var next = after
+  for i, factor in reverse @factors {
+    next = temperatures[i].plus(factor.onward.times(next))
+    temperatures[i] = next
+  }
+
+  temperatures
+}
+
+// The gains only count toward the tolerance by their total, so that large ones which cancel can't
+// excuse a loss. Half of the tolerance is left for rounding the answer.
+fn keeps_heat(cells: [Cell], solution: Solution) -> Bool {
+  require solution.temperatures.size == cells.size
+
+  Solution { temperatures, first, last } = solution
+  needed = sum(cells.size, i => cells[i].need(temperatures[i]))
+  heat = sum(cells.size, i => cells[i].mass.times(cells[i].start.abs().plus(temperatures[i].abs())))
+  amounts = heat.plus(first.abs()).plus(last.abs()).plus(sum(cells.size, i => cells[i].gain).abs())
+  not needed.minus(first).minus(last).abs().is_above(amounts.times(Wide(0.5 * heat_tolerance)))
+    and not sum(cells.size, i => cells[i].gain.abs())
+      .is_above(amounts.times(Wide(max_cancellation)))
+}

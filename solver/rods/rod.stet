@@ -1,0 +1,88 @@
+// A rod as its caller describes it, and what the caller gets back for it.
+
+must only panic explicitly
+
+// Each list has a number for every cell. A source is heat per unit of time, and a rod that has none
+// can leave that list empty.
+pub data Rod {
+  widths: List<F64>,
+  conductivities: List<F64>,
+  capacities: List<F64>,
+  ends: Ends,
+  sources: List<F64> = [],
+}
+
+// A ring's last cell neighbors its first.
+pub type Ends = ring | open(first: End, last: End)
+
+// - `held`: the outside temperature is reached through the end cell's half resistance.
+// - `exchanging`: it's reached through that, plus 1 / `coefficient`.
+// - `fed`: this much heat flows in, per unit of time. A flow of 0 insulates the end.
+pub type End = held(outside: F64) | exchanging(outside: F64, coefficient: F64) | fed(flow: F64)
+
+// `first` and `last` are what came in through each end: heat in a step, or a flow in a steady
+// state.
+pub type Outcome = solved(first: F64, last: F64) | solved_ring | unsolved(Reason)
+
+// Why a rod kept its temperatures. It's the first of these that applies.
+pub type Reason = not_finite | not_positive | overflow | singular
+
+Reason is Shown {
+  fn text(self) -> Text {
+    match self {
+      :not_finite => "the rod holds a NaN or an infinity"
+      :not_positive => "a width, conductivity, capacity or coefficient isn't positive"
+      :overflow => "the answer is too large"
+      :singular => "the rod is too stiff to solve"
+    }
+  }
+}
+
+pub fn Rod.size(self) -> Size { @widths.size }
+
+// Whether it has cells, and its lists agree on how many.
+pub fn Rod.is_whole(self) -> Bool {
+  @size() >= 1
+    and @conductivities.size == @size()
+    and @capacities.size == @size()
+    and (@sources.size == @size() or @sources.is_empty())
+}
+
+internal fn End.outside(self) -> F64? {
+  match self {
+    :held(outside) | :exchanging(outside, _) => outside
+    :fed(_) => none
+  }
+}
+
+internal fn End.flow(self) -> F64 {
+  if self is :fed(flow) { flow } else { 0.0 }
+}
+
+fn Rod.has_end(self, test: fn(End) -> Bool) -> Bool {
+  @ends is :open(first, last) and (test(first) or test(last))
+}
+
+// Whether each width, conductivity, capacity and coefficient passes a test.
+internal fn Rod.is_made_of(self, test: fn(F64) -> Bool) -> Bool {
+  @widths.all(test)
+    and @conductivities.all(test)
+    and @capacities.all(test)
+    and not @has_end(end => end is :exchanging(_, coefficient) and not test(coefficient))
+}
+
+// What's plainly wrong with its numbers.
+internal fn Rod.flaw(self, temperatures: [F64]) -> Reason? {
+  is_finite = temperatures.all(temperature => temperature.is_finite())
+    and @sources.all(source => source.is_finite())
+    and @is_made_of(number => number.is_finite())
+    and not @has_end(end => not (end.outside() else end.flow()).is_finite())
+  if not is_finite { return :not_finite }
+  if not @is_made_of(number => number > 0.0) { return :not_positive }
+  none
+}
+
+// Whether it has a source or a fed flow.
+internal fn Rod.is_driven(self) -> Bool {
+  @sources.any(source => source != 0.0) or @has_end(end => end.flow() != 0.0)
+}
