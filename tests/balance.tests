@@ -1,0 +1,165 @@
+// The ticket's rules for a rod, in exact arithmetic. This shares none of the package's own.
+
+import diffusion { End, Outcome, Rod }
+import ./exact { Exact, magnitude, total }
+import ./plain { faintest, largest }
+import ./rods
+
+// Heat flows to a cell from another, or else from an outside temperature.
+data Contact { conductance: Exact, cell: Size? = none, outside: F64 = 0.0 }
+
+fn half_resistance(rod: Rod, i: Size) -> Exact {
+  Exact(rod.widths[i]).over(Exact(2.0).times(Exact(rod.conductivities[i])))
+}
+
+fn with_cell(rod: Rod, i: Size, cell: Size) -> Contact {
+  Contact {
+    conductance: Exact(1.0).over(half_resistance(rod, i).plus(half_resistance(rod, cell))),
+    cell,
+  }
+}
+
+fn with_end(rod: Rod, i: Size, end: End) -> Contact {
+  (one, half) = (Exact(1.0), half_resistance(rod, i))
+  match end {
+    :held(outside) => Contact { conductance: one.over(half), outside }
+    :exchanging(outside, coefficient) => Contact {
+      conductance: one.over(half.plus(one.over(Exact(coefficient)))),
+      outside,
+    }
+    :fed(_) => Contact { conductance: Exact(0.0) }
+  }
+}
+
+fn contacts(rod: Rod, i: Size) -> [Contact; 2] {
+  n = rod.size()
+  var both = [with_cell(rod, i, (i + n - 1) % n), with_cell(rod, i, (i + 1) % n)]
+  if rod.ends is :open(first, last) {
+    if i == 0 { both[0] = with_end(rod, i, first) }
+    if i == n - 1 { both[1] = with_end(rod, i, last) }
+  }
+
+  both
+}
+
+fn ends_of(rod: Rod) -> List<End> {
+  if rod.ends is :open(first, last) { [first, last] } else { [] }
+}
+
+fn fed_flow(end: End) -> F64 {
+  if end is :fed(flow) { flow } else { 0.0 }
+}
+
+fn mass(rod: Rod, i: Size) -> Exact { Exact(rod.widths[i]).times(Exact(rod.capacities[i])) }
+
+// A cell's source, and any flows that it's fed.
+fn supplies(rod: Rod, i: Size) -> List<Exact> {
+  var all = [Exact(rod.sources.get(i) else 0.0)].list()
+  for side, end in ends_of(rod) {
+    if i == side * (rod.size() - 1) { all.push(Exact(fed_flow(end))) }
+  }
+
+  all
+}
+
+// The flow into a cell with its supplies, the sum of the magnitudes of the temperatures'
+// coefficients in that, and the same for just the temperatures that are 0.
+data Inflow { net: Exact, weight: Exact, weight_of_zeros: Exact }
+
+fn inflow(rod: Rod, i: Size, temperatures: [F64]) -> Inflow {
+  var flows = supplies(rod, i), terms = List<(Exact, F64)>()
+  for Contact { conductance, cell, outside } in contacts(rod, i) {
+    other = if cell is some(at) { temperatures[at] } else { outside }
+    flows.push(conductance.times(Exact(other).minus(Exact(temperatures[i]))))
+    terms.push((conductance, temperatures[i]))
+    if cell is not none { terms.push((conductance, other)) }
+  }
+
+  Inflow {
+    net: total(flows),
+    weight: total(terms.map(term => term.0)),
+    weight_of_zeros: total(terms.filter(term => term.1 == 0.0).map(term => term.0)),
+  }
+}
+
+fn expect_equations_hold(rod: Rod, time: Exact, before: [F64], after: [F64]) {
+  for i, temperature in after {
+    (flow, own) = (inflow(rod, i, after), mass(rod, i))
+    growth = own.times(Exact(temperature).minus(Exact(before[i])))
+    weight = own.plus(time.times(flow.weight))
+    zeros = time.times(flow.weight_of_zeros).plus(if temperature == 0.0 { own } else { Exact(0.0) })
+    allowed = weight.times(Exact(1e-13)).times(Exact(largest(after)))
+    expect growth.is_near(time.times(flow.net), allowed.plus(zeros.times(Exact(faintest))))
+  }
+}
+
+// `given` has what came in through each end, and what all the sources gave.
+pub fn expect_keeps_heat(rod: Rod, before: [F64], after: [F64], given: [Exact]) {
+  heats_before = List.filled_by(rod.size(), i => mass(rod, i).times(Exact(before[i])))
+  heats_after = List.filled_by(rod.size(), i => mass(rod, i).times(Exact(after[i])))
+  var allowed = magnitude(heats_before + heats_after + given).times(Exact(1e-12))
+  for i, temperature in after {
+    if temperature == 0.0 { allowed = allowed.plus(mass(rod, i).times(Exact(faintest))) }
+  }
+
+  // A subnormal amount can only be reported to the nearest 5e-324.
+  expect total(heats_after)
+    .minus(total(heats_before))
+    .is_near(total(given), allowed.plus(Exact(5e-324)))
+}
+
+pub fn expect_in_range(rod: Rod, before: [F64], after: [F64]) {
+  expect after.all(temperature => temperature == 0.0 or temperature.abs() >= F64.smallest_normal())
+  if rod.sources.any(source => source != 0.0) or ends_of(rod).any(end => fed_flow(end) != 0.0) {
+    return
+  }
+
+  var known = copy before
+  for end in ends_of(rod) {
+    if end is :held(outside) | :exchanging(outside, _) { known.push(outside) }
+  }
+
+  for temperature in after {
+    slack = if temperature == 0.0 { faintest } else { 0.0 }
+    expect known.any(other => other <= temperature + slack)
+    expect known.any(other => other >= temperature - slack)
+  }
+}
+
+// Nothing comes through a ring's ends, or an end that's fed, but what it's fed. What's reported for
+// any other is its flow over this time, as nearly as its cell's temperature can show.
+fn expect_true_inflows(rod: Rod, time: Exact, after: [F64], outcome: Outcome) {
+  :open(first, last) = rod.ends else {
+    expect outcome == :solved_ring
+    return
+  }
+
+  [at_first, at_last] = rods.inflows(outcome)
+  for (end, i, found) in [(first, 0, at_first), (last, rod.size() - 1, at_last)] {
+    Contact { conductance, outside, .. } = with_end(rod, i, end)
+    flow = conductance.times(Exact(outside).minus(Exact(after[i]))).plus(Exact(fed_flow(end)))
+    blur =
+      Exact(1e-12).times(magnitude([Exact(largest(after)), Exact(outside)])).plus(Exact(faintest))
+    allowed = conductance.times(blur).plus(flow.abs().times(Exact(1e-15)))
+    expect Exact(found).is_near(time.times(flow), time.times(allowed).plus(Exact(5e-324)))
+  }
+}
+
+pub fn expect_stepped(rod: Rod, time_step: F64, before: [F64], after: [F64], outcome: Outcome) {
+  time = Exact(time_step)
+  expect_true_inflows(rod, time, after, outcome)
+  expect_equations_hold(rod, time, before, after)
+  expect_in_range(rod, before, after)
+
+  var given = [time.times(total(rod.sources.map(source => Exact(source))))].list()
+  if outcome is :solved(first, last) { given.extend([Exact(first), Exact(last)]) }
+  expect_keeps_heat(rod, before, after, given)
+}
+
+// The most that any cell exchanges with a neighbor in a step, for each degree, over its own mass.
+pub fn is_stiffer_than(rod: Rod, time_step: F64, limit: F64) -> Bool {
+  List.filled_by(rod.size(), i => i).any(i => contacts(rod, i).any(contact => {
+    exchanged = Exact(time_step).times(contact.conductance)
+    contact.cell is not none and not exchanged.is_at_most(mass(rod, i).times(Exact(limit)))
+  }))
+}

@@ -1,0 +1,63 @@
+import diffusion { Rod }
+import random
+import ./balance { expect_stepped, is_stiffer_than }
+import ./rods { drawn, expect_near, inflows, plain, scaled, step_one }
+
+type Cells = Int where 1 <= it <= 12
+
+fn expect_steps(rod: Rod, time_step: F64, before: [F64]) {
+  (after, outcome) = step_one(rod, time_step, before)
+  if outcome is :unsolved(:singular) {
+    expect is_stiffer_than(rod, time_step, 1e17) and after == before
+  } else {
+    expect_stepped(rod, time_step, before, after, outcome)
+  }
+}
+
+test "any rod meets its equations, keeps its heat and stays in range" (cells: Cells, seed: u32) {
+  var rng = random.new(seed)
+  for decades in [0.0, 1.0, 6.0, 25.0] {
+    (rod, before) = drawn(edit rng, cells, decades)
+    expect_steps(rod, scaled(edit rng, 20.0), before)
+  }
+}
+
+test "so does one whose temperatures are huge or faint" (cells: Cells, seed: u32) {
+  var rng = random.new(seed)
+  for warmth in [1e250, 1e150, 1e-290, 1e-305, 1e-310] {
+    (rod, before) = drawn(edit rng, cells, 2.0, warmth)
+    expect_steps(rod, scaled(edit rng, 14.0), before)
+  }
+}
+
+test "so does one whose units are beyond an F64" (cells: Cells, seed: u32) {
+  var rng = random.new(seed)
+  (rod, before) = drawn(edit rng, cells, 1.0)
+  (width, conductivity) = (scaled(edit rng, 300.0), scaled(edit rng, 300.0))
+  stretched = Rod {
+    widths: rod.widths.map(each => each * width),
+    conductivities: rod.conductivities.map(each => each * conductivity),
+    capacities: rod.capacities.map(each => each * conductivity),
+    ends: if rod.ends is :ring { :ring } else { rods.insulated },
+  }
+
+  expect_steps(stretched, scaled(edit rng, 300.0), before)
+}
+
+test "a source that all but cancels a cell's heat leaves the right digits" {
+  rod = Rod { ..plain(2, rods.insulated, [-0.3, -0.3]), capacities: [0.1, 0.1] }
+  expect_steps(rod, 0.7, [2.1, each(2.1, 2.1000001)])
+}
+
+test "each of two held ends reports its own share of a long step's heat" {
+  // Cell i is (2i + 1) / 8 of the way along, and takes that share of its heat from the last end.
+  rod = plain(4, :open(:held(1.0), :held(1.0)))
+  (_, outcome) = step_one(rod, each(1e14, 1e25, 1e200), [0.0, 1.0, 1.0, 0.5])
+  expect_near(inflows(outcome), [7.0 / 8.0 + 1.0 / 16.0, 1.0 / 8.0 + 7.0 / 16.0])
+}
+
+test "a slight leak is reported with all its digits, beside much more heat" {
+  coefficient = each(1e-20, 1e-100)
+  (_, outcome) = step_one(plain(3, :open(:exchanging(0.0, coefficient), :held(5.0))), 2.0, [5.0; 3])
+  expect_near([inflows(outcome)[0]], [-10.0 * coefficient])
+}
