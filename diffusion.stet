@@ -15,6 +15,8 @@ pub type End = rod.End
 pub type Outcome = rod.Outcome
 pub type Reason = rod.Reason
 
+pub type Side = first | last
+
 // Why a whole call was refused, and changed nothing. `rod` is a position in the batch.
 pub type Refusal =
   | bad_time_step
@@ -22,6 +24,8 @@ pub type Refusal =
   | sizes_differ(rod: Size)
   | count(rods: Size, temperatures: Size)
   | size(rod: Size, cells: Size, given: Size)
+  | no_such_rod(rod: Size)
+  | no_such_end(rod: Size)
 
 Refusal is Shown {
   fn text(self) -> Text {
@@ -31,6 +35,8 @@ Refusal is Shown {
       :sizes_differ(at) => "the lists of rod {at} have different sizes"
       :count(rods, temperatures) => "there are {rods} rods and {temperatures} lists of temperatures"
       :size(at, cells, given) => "rod {at} has {cells} cells, and was given {given} numbers"
+      :no_such_rod(at) => "there's no rod {at}"
+      :no_such_end(at) => "rod {at} doesn't have that kind of end there"
     }
   }
 }
@@ -69,6 +75,45 @@ pub fn Model.step(self, edit temperatures: [List<F64>]) -> List<Outcome> fails R
   })
 
   by_part.join([])
+}
+
+// Changes the outside temperature of an end that's held or exchanging.
+pub fn Model.set_outside(edit self, at: Size, side: Side, outside: F64) fails Refusal {
+  end: End = match @end(at, side) {
+    :held(_) => :held(outside)
+    :exchanging(_, coefficient) => :exchanging(outside, coefficient)
+    :fed(_) => fail :no_such_end(at)
+  }
+
+  @set_end(at, side, end)
+}
+
+// Changes the flow into an end that's fed.
+pub fn Model.set_flow(edit self, at: Size, side: Side, flow: F64) fails Refusal {
+  if @end(at, side) is not :fed(_) { fail :no_such_end(at) }
+  @set_end(at, side, :fed(flow))
+}
+
+// Replaces all of a rod's sources. An empty list removes them.
+pub fn Model.set_sources(edit self, at: Size, take sources: List<F64>) fails Refusal {
+  if at >= @rods.size { fail :no_such_rod(at) }
+  cells = @rods[at].size()
+  if not (sources.size == cells or sources.is_empty()) { fail :size(at, cells, sources.size) }
+  @rods[at].sources = sources
+}
+
+fn Model.end(self, at: Size, side: Side) -> End fails Refusal {
+  if at >= @rods.size { fail :no_such_rod(at) }
+  :open(first, last) = @rods[at].ends else fail :no_such_end(at)
+  if side is :first { first } else { last }
+}
+
+fn Model.set_end(edit self, at: Size, side: Side, end: End) {
+  require at < @rods.size
+
+  if @rods[at].ends is :open(first, last) {
+    @rods[at].ends = if side is :first { :open(end, last) } else { :open(first, end) }
+  }
 }
 
 fn check_rods(rods: [Rod]) fails Refusal {
