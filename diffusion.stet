@@ -8,6 +8,7 @@ import parallel
 import ./solver/plan { is_cut_of }
 import ./solver/rods/careful
 import ./solver/rods/rod
+import ./solver/rods/steady
 
 pub type Rod = rod.Rod
 pub type Ends = rod.Ends
@@ -72,6 +73,21 @@ pub fn Model.step(self, edit temperatures: [List<F64>]) -> List<Outcome> fails R
   by_part = parallel.map_parts(edit temperatures, @bounds, (k, edit own) => {
     rods = @rods[@bounds[k]..@bounds[k + 1]]
     List.filled_by(rods.size, i => careful.step(rods[i], @time_step, edit own[i]))
+  })
+
+  by_part.join([])
+}
+
+// Replaces each rod's temperatures with those that no step would change, and returns the flow in
+// through its ends, or the reason that it kept them.
+pub fn settle(rods: [Rod], edit temperatures: [List<F64>]) -> List<Outcome> fails Refusal {
+  check_rods(rods)
+  check_sizes(rods, temperatures)
+
+  bounds = plan.part_bounds(rods.map(each => each.size()))
+  by_part = parallel.map_parts(edit temperatures, bounds, (k, edit own) => {
+    own_rods = rods[bounds[k]..bounds[k + 1]]
+    List.filled_by(own_rods.size, i => steady.settle(own_rods[i], edit own[i]))
   })
 
   by_part.join([])

@@ -156,6 +156,33 @@ pub fn expect_stepped(rod: Rod, time_step: F64, before: [F64], after: [F64], out
   expect_keeps_heat(rod, before, after, given)
 }
 
+// The package may leave this much of a closed rod's supplies unbalanced.
+const max_imbalance = 1e-12
+
+pub fn expect_settled(rod: Rod, before: [F64], after: [F64], outcome: Outcome) {
+  all_supplies = List.filled_by(rod.size(), i => supplies(rod, i)).join([])
+  is_closed = ends_of(rod).all(end => end is :fed(_))
+  excess = if is_closed { total(all_supplies).abs() } else { Exact(0.0) }
+  if not excess.is_at_most(magnitude(all_supplies).times(Exact(max_imbalance))) {
+    expect outcome == :unsolved(:no_steady_state) and after == before
+    return
+  }
+
+  expect_true_inflows(rod, Exact(1.0), after, outcome)
+  expect_in_range(rod, before, after)
+  if is_closed { expect_keeps_heat(rod, before, after, []) }
+  for i in 0..rod.size() {
+    Inflow { net, weight, weight_of_zeros } = inflow(rod, i, after)
+    allowed = weight.times(Exact(1e-13)).times(Exact(largest(after)))
+    expect net.abs().is_at_most(total([allowed, weight_of_zeros.times(Exact(faintest)), excess]))
+  }
+
+  if outcome is :solved(first, last) and not is_closed {
+    flows = [Exact(first), Exact(last)] + rod.sources.map(source => Exact(source))
+    expect total(flows).abs().is_at_most(magnitude(flows).times(Exact(1e-15)).plus(Exact(5e-324)))
+  }
+}
+
 // The most that any cell exchanges with a neighbor in a step, for each degree, over its own mass.
 pub fn is_stiffer_than(rod: Rod, time_step: F64, limit: F64) -> Bool {
   List.filled_by(rod.size(), i => i).any(i => contacts(rod, i).any(contact => {

@@ -1,7 +1,7 @@
 import diffusion { Rod }
 import random
 import ./balance { expect_stepped, is_stiffer_than }
-import ./rods { drawn, expect_near, inflows, plain, scaled, step_one }
+import ./rods { drawn, expect_near, inflows, plain_rod, scaled, step_one }
 
 type Cells = Int where 1 <= it <= 12
 
@@ -45,19 +45,20 @@ test "so does one whose units are beyond an F64" (cells: Cells, seed: u32) {
 }
 
 test "a source that all but cancels a cell's heat leaves the right digits" {
-  rod = Rod { ..plain(2, rods.insulated, [-0.3, -0.3]), capacities: [0.1, 0.1] }
+  rod = Rod { ..plain_rod(2, rods.insulated, [-0.3, -0.3]), capacities: [0.1, 0.1] }
   expect_steps(rod, 0.7, [2.1, each(2.1, 2.1000001)])
 }
 
 test "each of two held ends reports its own share of a long step's heat" {
   // Cell i is (2i + 1) / 8 of the way along, and takes that share of its heat from the last end.
-  rod = plain(4, :open(:held(1.0), :held(1.0)))
+  rod = plain_rod(4, :open(:held(1.0), :held(1.0)))
   (_, outcome) = step_one(rod, each(1e14, 1e25, 1e200), [0.0, 1.0, 1.0, 0.5])
   expect_near(inflows(outcome), [7.0 / 8.0 + 1.0 / 16.0, 1.0 / 8.0 + 7.0 / 16.0])
 }
 
 test "a slight leak is reported with all its digits, beside much more heat" {
   coefficient = each(1e-20, 1e-100)
-  (_, outcome) = step_one(plain(3, :open(:exchanging(0.0, coefficient), :held(5.0))), 2.0, [5.0; 3])
+  (_, outcome) =
+    step_one(plain_rod(3, :open(:exchanging(0.0, coefficient), :held(5.0))), 2.0, [5.0; 3])
   expect_near([inflows(outcome)[0]], [-10.0 * coefficient])
 }

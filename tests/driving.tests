@@ -2,7 +2,7 @@
 
 import diffusion { Side, prepare }
 import random
-import ./rods { drawn, expect_near, inflows, insulated, plain, wall }
+import ./rods { drawn, expect_near, inflows, insulated, plain_rod, wall }
 
 test "an outside temperature is changed without preparing again" {
   var model = prepare([wall(19.0)], 1.5), temperatures: List<List<F64>> = [[0.0, 0.0]]
@@ -58,7 +58,7 @@ test "a rod carries on once its NaN has been replaced" {
 }
 
 test "a change that doesn't fit its rod is refused" {
-  given = [wall(1.0), plain(2, insulated), plain(2, :ring)]
+  given = [wall(1.0), plain_rod(2, insulated), plain_rod(2, :ring)]
   var model = prepare(given, 1.0)
   side = each(Side.all)
   expect model.set_flow(0, side, 1.0) fails :no_such_end(0)

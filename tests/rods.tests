@@ -6,7 +6,7 @@ import random { Rng }
 pub const insulated = Ends.open(:fed(0.0), :fed(0.0))
 
 // Each cell has a width, a conductivity and a capacity of 1.
-pub fn plain(cells: Size, ends: Ends, sources: [F64] = []) -> Rod {
+pub fn plain_rod(cells: Size, ends: Ends, sources: [F64] = []) -> Rod {
   ones = [1.0].repeat(cells)
   Rod { widths: ones, conductivities: ones, capacities: ones, ends, sources }
 }

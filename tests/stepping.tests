@@ -1,9 +1,14 @@
 import diffusion { Ends, Outcome, Rod, prepare }
 import math
-import ./rods { expect_near, inflows, insulated, plain, step_one, wall }
+import ./rods { expect_near, inflows, insulated, plain_rod, step_one, wall }
 
 test "rods and rings of any length are stepped together" {
-  rods = [plain(3, insulated), plain(3, :ring), plain(2, :ring), plain(1, :ring, [2.0])]
+  rods = [
+    plain_rod(3, insulated),
+    plain_rod(3, :ring),
+    plain_rod(2, :ring),
+    plain_rod(1, :ring, [2.0]),
+  ]
   var temperatures: List<List<F64>> = [[4.0, 0.0, 0.0], [4.0, 0.0, 0.0], [5.0, 0.0], [5.0]]
   outcomes = prepare(rods, 1.0).step(edit temperatures)
   expect outcomes == [:solved(0.0, 0.0), :solved_ring, :solved_ring, :solved_ring]
@@ -20,7 +25,7 @@ test "a wall takes heat from a held end, and gives it to an exchanging one" {
 }
 
 test "fed flows and sources add their heat" {
-  rod = plain(2, :open(:fed(3.0), :fed(-1.0)), [0.0, 4.0])
+  rod = plain_rod(2, :open(:fed(3.0), :fed(-1.0)), [0.0, 4.0])
   (temperatures, outcome) = step_one(rod, 0.5, [0.0, 0.0])
   expect_near(temperatures, [1.5, 1.5])
   expect outcome == :solved(1.5, -0.5)
@@ -28,13 +33,13 @@ test "fed flows and sources add their heat" {
 
 test "a long step keeps an insulated rod's heat" {
   time_step = each(1e12, 1e20, 1e300)
-  (temperatures, _) = step_one(plain(100, insulated), time_step, [100.0] + [0.0; 99])
+  (temperatures, _) = step_one(plain_rod(100, insulated), time_step, [100.0] + [0.0; 99])
   expect temperatures.all(temperature => temperature.is_near(1.0, 1e-7))
   expect math.exact_sum(temperatures).is_near(100.0, 2e-10)
 }
 
 test "a long step reports the heat that a held end gave" {
-  rod = plain(100, :open(:held(1.0), :fed(0.0)))
+  rod = plain_rod(100, :open(:held(1.0), :fed(0.0)))
   (temperatures, outcome) = step_one(rod, each(1e12, 1e20, 1e300), [0.0; 100])
   expect temperatures.all(temperature => 1.0 - 1e-7 <= temperature <= 1.0)
   [first, last] = inflows(outcome)
@@ -44,7 +49,7 @@ test "a long step reports the heat that a held end gave" {
 
 test "an even temperature stays exactly as it is" {
   held = Ends.open(:held(20.1), :exchanging(20.1, 0.3))
-  model = prepare([plain(100, insulated), plain(100, :ring), plain(100, held)], 7.7)
+  model = prepare([plain_rod(100, insulated), plain_rod(100, :ring), plain_rod(100, held)], 7.7)
   var temperatures = List.filled(3, [20.1].repeat(100))
   for _ in 0..1000 {
     expect model.step(edit temperatures) == [:solved(0.0, 0.0), :solved_ring, :solved(0.0, 0.0)]
@@ -54,7 +59,7 @@ test "an even temperature stays exactly as it is" {
 }
 
 test "a bad rod keeps its temperatures, and doesn't affect the others" {
-  good = plain(3, insulated)
+  good = plain_rod(3, insulated)
   bad = Rod { ..good, conductivities: [1.0, 0.0, 1.0] }
   start: List<F64> = [4.0, 0.0, 0.0]
   var temperatures = [start, start, [4.0, F64.nan(), 0.0], start]
@@ -99,19 +104,19 @@ test "each width, conductivity, capacity and coefficient has to be positive" {
 }
 
 test "a temperature or an end's heat that's too large is an overflow" {
-  rod = each(plain(2, :ring, [1e300, 0.0]), plain(2, :open(:held(1e300), :held(0.0))))
+  rod = each(plain_rod(2, :ring, [1e300, 0.0]), plain_rod(2, :open(:held(1e300), :held(0.0))))
   expect step_one(rod, 1e10, [1.0, 2.0]) == ([1.0, 2.0], :unsolved(:overflow))
 }
 
 test "sources that cancel are too stiff only for the very longest steps" {
-  ring = plain(4, :ring, [1.0, 0.0, -1.0, 0.0])
+  ring = plain_rod(4, :ring, [1.0, 0.0, -1.0, 0.0])
   (temperatures, _) = step_one(ring, each(1e14, 1e17), [8.0, 0.0, 0.0, 0.0])
   expect_near(temperatures, [2.5, 2.0, 1.5, 2.0])
   expect step_one(ring, 1e40, [8.0; 4]) == ([8.0; 4], :unsolved(:singular))
 }
 
 test "temperatures of the wrong size refuse the whole call" {
-  model = prepare([plain(3, insulated); 4], 1.0)
+  model = prepare([plain_rod(3, insulated); 4], 1.0)
   given: List<List<F64>> = [[4.0, 0.0, 0.0], [4.0, 0.0, 0.0], [4.0, 0.0, 0.0], [4.0, 0.0]]
   var temperatures = copy given
   expect model.step(edit temperatures) fails :size(3, 3, 2)
@@ -120,9 +125,9 @@ test "temperatures of the wrong size refuse the whole call" {
 }
 
 test "a bad time step or a rod's own sizes refuse the batch" {
-  good = plain(2, :ring)
+  good = plain_rod(2, :ring)
   expect prepare([good], each(0.0, -1.0, F64.nan(), F64.infinity())) fails :bad_time_step
-  expect prepare([good, plain(0, :ring)], 1.0) fails :no_cells(1)
+  expect prepare([good, plain_rod(0, :ring)], 1.0) fails :no_cells(1)
   expect prepare([Rod { ..good, conductivities: [1.0] }], 1.0) fails :sizes_differ(0)
   expect prepare([Rod { ..good, capacities: [1.0; 3] }], 1.0) fails :sizes_differ(0)
   expect prepare([Rod { ..good, sources: [1.0] }], 1.0) fails :sizes_differ(0)

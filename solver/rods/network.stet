@@ -1,4 +1,4 @@
-// A rod in wide numbers, which a careful step starts from and hands its answer back to.
+// A rod in wide numbers, which is how its steady state and its careful steps are worked out.
 
 must only panic explicitly
 
@@ -30,10 +30,7 @@ pub fn Network.new(rod: Rod) -> Network {
 
   var network = Network {
     masses: List.filled_by(size, i => Wide(rod.widths[i]).times(Wide(rod.capacities[i]))),
-    supplies: List.filled_by(
-      size,
-      i => Wide(if rod.sources.is_empty() { 0.0 } else { rod.sources[i] }),
-    ),
+    supplies: List.filled_by(size, i => Wide(rod.source(i))),
     resistances: List.filled(size + 1, zero),
   }
 

@@ -25,13 +25,15 @@ pub type End = held(outside: F64) | exchanging(outside: F64, coefficient: F64) |
 pub type Outcome = solved(first: F64, last: F64) | solved_ring | unsolved(Reason)
 
 // Why a rod kept its temperatures. It's the first of these that applies.
-pub type Reason = not_finite | not_positive | overflow | singular
+pub type Reason = not_finite | not_positive | no_steady_state | overflow | singular
 
 Reason is Shown {
   fn text(self) -> Text {
     match self {
       :not_finite => "the rod holds a NaN or an infinity"
       :not_positive => "a width, conductivity, capacity or coefficient isn't positive"
+      :no_steady_state =>
+        "the rod's sources and fed flows don't balance, and it has no other way out"
       :overflow => "the answer is too large"
       :singular => "the rod is too stiff to solve"
     }
@@ -59,7 +61,13 @@ internal fn End.flow(self) -> F64 {
   if self is :fed(flow) { flow } else { 0.0 }
 }
 
-fn Rod.has_end(self, test: fn(End) -> Bool) -> Bool {
+internal fn Rod.source(self, cell: Size) -> F64 {
+  require @is_whole(), cell < @size()
+
+  if @sources.is_empty() { 0.0 } else { @sources[cell] }
+}
+
+internal fn Rod.has_end(self, test: fn(End) -> Bool) -> Bool {
   @ends is :open(first, last) and (test(first) or test(last))
 }
 
