@@ -6,7 +6,7 @@ must only panic explicitly
 
 import parallel
 import ./solver/plan { is_cut_of }
-import ./solver/rods/careful
+import ./solver/rods/part { Part }
 import ./solver/rods/rod
 import ./solver/rods/steady
 
@@ -43,7 +43,13 @@ Refusal is Shown {
 }
 
 // A batch of rods that's ready to be stepped.
-pub type Model { pub readonly rods: List<Rod>, pub readonly time_step: F64, bounds: List<Int> }
+pub type Model {
+  pub readonly rods: List<Rod>,
+  pub readonly time_step: F64,
+  sizes: List<Size>,
+  bounds: List<Int>,
+  parts: List<Part>,
+}
   claim are_whole(@rods) and is_cut_of(@bounds, @rods.size)
 
 // Whether each rod has cells, and its lists agree on how many.
@@ -61,18 +67,22 @@ pub fn prepare(take rods: List<Rod>, time_step: F64) -> Model fails Refusal {
   if not (time_step.is_finite() and time_step > 0.0) { fail :bad_time_step }
   check_rods(rods)
 
-  bounds = plan.part_bounds(rods.map(each => each.size()))
-  Model { rods, time_step, bounds }
+  sizes = rods.map(each => each.size())
+  bounds = plan.part_bounds(sizes)
+  parts = parallel.filled_by(
+    bounds.size - 1,
+    k => Part.prepare(rods[bounds[k]..bounds[k + 1]], time_step),
+  )
+  Model { rods, time_step, sizes, bounds, parts }
 }
 
 // Moves each rod's temperatures on by one time step, and returns the heat that came in through its
 // ends, or the reason that it kept them.
 pub fn Model.step(self, edit temperatures: [List<F64>]) -> List<Outcome> fails Refusal {
-  check_sizes(@rods, temperatures)
+  check_sizes(@sizes, temperatures)
 
   by_part = parallel.map_parts(edit temperatures, @bounds, (k, edit own) => {
-    rods = @rods[@bounds[k]..@bounds[k + 1]]
-    List.filled_by(rods.size, i => careful.step(rods[i], @time_step, edit own[i]))
+    @parts[k].step(@rods[@bounds[k]..@bounds[k + 1]], @time_step, edit own)
   })
 
   by_part.join([])
@@ -82,9 +92,10 @@ pub fn Model.step(self, edit temperatures: [List<F64>]) -> List<Outcome> fails R
 // through its ends, or the reason that it kept them.
 pub fn settle(rods: [Rod], edit temperatures: [List<F64>]) -> List<Outcome> fails Refusal {
   check_rods(rods)
-  check_sizes(rods, temperatures)
+  sizes = rods.map(each => each.size())
+  check_sizes(sizes, temperatures)
 
-  bounds = plan.part_bounds(rods.map(each => each.size()))
+  bounds = plan.part_bounds(sizes)
   by_part = parallel.map_parts(edit temperatures, bounds, (k, edit own) => {
     own_rods = rods[bounds[k]..bounds[k + 1]]
     List.filled_by(own_rods.size, i => steady.settle(own_rods[i], edit own[i]))
@@ -141,11 +152,12 @@ fn check_rods(rods: [Rod]) fails Refusal {
   }
 }
 
-fn check_sizes(rods: [Rod], temperatures: [List<F64>]) fails Refusal {
-  claim succeeds == are_sized_for(temperatures, rods)
+fn check_sizes(sizes: [Size], temperatures: [List<F64>]) fails Refusal {
+  claim succeeds
+    == (temperatures.size == sizes.size and every i, size in sizes { temperatures[i].size == size })
 
-  if temperatures.size != rods.size { fail :count(rods.size, temperatures.size) }
-  for at, each in rods {
-    if temperatures[at].size != each.size() { fail :size(at, each.size(), temperatures[at].size) }
+  if temperatures.size != sizes.size { fail :count(sizes.size, temperatures.size) }
+  for at, size in sizes {
+    if temperatures[at].size != size { fail :size(at, size, temperatures[at].size) }
   }
 }

@@ -10,7 +10,7 @@ pub const lane_count = 8
 
 // Every lane is padded to its group's longest system. Once the padded lanes would hold this many
 // times the systems' own rows, they'd be no faster than solving the systems one by one.
-const max_padding = 3
+pub const max_padding = 3
 
 // This many systems have enough of each length to need little padding, and their lists are still
 // near each other in memory.

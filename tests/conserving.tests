@@ -49,6 +49,16 @@ test "a source that all but cancels a cell's heat leaves the right digits" {
   expect_steps(rod, 0.7, [2.1, each(2.1, 2.1000001)])
 }
 
+test "a source and fed flows that cancel in one cell leave the rest of its gain" {
+  (source, first, last) = each((1.0, 1e20, -1e20), (-1e20, 1e20, 1.0), (1e20, 1.0, -1e20))
+  expect step_one(plain_rod(1, :open(:fed(first), :fed(last)), [source]), 1.0, [2.0]).0 == [3.0]
+}
+
+test "a fed end's heat can overflow, even if a source takes it all away" {
+  rod = plain_rod(2, :open(:fed(1e300), :fed(0.0)), [-1e300, 0.0])
+  expect step_one(rod, 1e10, [1.0, 2.0]) == ([1.0, 2.0], :unsolved(:overflow))
+}
+
 test "each of two held ends reports its own share of a long step's heat" {
   // Cell i is (2i + 1) / 8 of the way along, and takes that share of its heat from the last end.
   rod = plain_rod(4, :open(:held(1.0), :held(1.0)))

@@ -1,0 +1,68 @@
+import random
+import /tests/rods { drawn, insulated, plain_rod, scaled }
+import ./rod { End, Ends }
+
+type Cells = Int where 1 <= it <= 40
+type Sizes = List<Cells> where it.size <= 20
+
+// Steps only the rods that the lanes can.
+fn step_in_lanes(rods: [Rod], time_step: F64, edit temperatures: [List<F64>]) -> List<Outcome?> {
+  part = Part.prepare(rods, time_step)
+  var outcomes = List<Outcome?>.filled(rods.size, none)
+  step_all(part.wide, rods, time_step, edit temperatures, edit outcomes)
+  step_all(part.narrow, rods, time_step, edit temperatures, edit outcomes)
+  outcomes
+}
+
+// Nothing here is below 0, and the outside temperatures are 0, so no digits cancel.
+test "the lanes agree with the careful step, to each cell's own digits" (sizes: Sizes, seed: u32) {
+  var rng = random.new(seed), rods = List<Rod>(), starts = List<List<F64>>()
+  warmth = [1.0, 1e100, 1e-290, 1e-303][rng.below(4)]
+  for size in sizes {
+    (rod, start) = drawn(edit rng, size, 2.0, warmth)
+    kinds = [End.held(0.0), End.exchanging(0.0, 0.1), End.fed(0.0), End.fed(warmth)]
+    ends: Ends = if rod.ends is :ring {
+      :ring
+    } else {
+      :open(kinds[rng.below(4)], kinds[rng.below(4)])
+    }
+
+    rods.push(Rod { ..rod, ends, sources: rod.sources.map(source => source.abs()) })
+    starts.push(start.map(temperature => temperature.abs()))
+  }
+
+  time_step = scaled(edit rng, 25.0)
+  var temperatures = copy starts
+  for at, outcome in step_in_lanes(rods, time_step, edit temperatures) {
+    wanted = careful.step(rods[at], time_step, edit starts[at])
+    for i, temperature in starts[at] {
+      expect temperatures[at][i].is_near(temperature, 1e-13 * temperature)
+    }
+
+    :solved(first, last) = wanted else {
+      expect outcome == wanted
+      continue
+    }
+
+    expect outcome is some(:solved(found_first, found_last))
+      and found_first.is_near(first, 1e-13 * first.abs() + 1e-322)
+      and found_last.is_near(last, 1e-13 * last.abs() + 1e-322)
+  }
+}
+
+test "an ordinary rod stays in the lanes, whatever its signs" (sizes: Sizes, seed: u32) {
+  var rng = random.new(seed), rods = List<Rod>(), temperatures = List<List<F64>>()
+  for size in sizes {
+    rods.push(drawn(edit rng, size + 8, 0.5).0)
+    temperatures.push(List.filled_by(size + 8, _ => 2.0 * rng.float() - 1.0))
+  }
+
+  expect not step_in_lanes(rods, scaled(edit rng, 1.0), edit temperatures).has(none)
+}
+
+test "a long step of thousands of even cells stays in the lanes" {
+  ends = each(insulated, :ring, :open(:held(1.0), :fed(0.0)), :open(:held(1.0), :held(2.0)))
+  rod = Rod { ..plain_rod(4000, ends), capacities: [0.1].repeat(4000) }
+  var temperatures = [[100.0] + [0.3].repeat(3999)]
+  expect step_in_lanes([rod], each(7.7, 3e7, 1e12, 1e25), edit temperatures) != [none]
+}

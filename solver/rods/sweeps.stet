@@ -1,0 +1,331 @@
+// One step of n rods at once, one in each lane. It's the careful step's arithmetic in F64s, and
+// then a check of whether they were enough. No lane reads another's numbers.
+
+must only panic explicitly
+
+import ../answer { flushed, tolerance }
+import ../chains { dropped }
+import ../errors { larger }
+import ../interleave { prefetch_for_row }
+import ./careful { heat_tolerance }
+
+// As in block.stet, the lanes work at a larger size to stay clear of subnormal numbers. Here that
+// has to leave room for multiplying by a mass too.
+pub const magnification = F64(2.0).powi(512)
+const smallest = magnification * F64.smallest_normal()
+
+// Products of numbers in this range are far from overflowing, or from losing digits.
+const min_ordinary = 1e-30
+const max_ordinary = 1e30
+
+pub fn is_ordinary(number: F64) -> Bool { min_ordinary <= number <= max_ordinary }
+
+// The sweeps drop a temperature that's under its floor, and heat that would raise no cell by as
+// much. They read these from their factors, since `dropped` would lose its branch if it saw a
+// constant.
+pub type Floors { temperature: F64, heat: F64 }
+  claim @temperature <= 1.0 and @heat <= 1.0
+
+pub const floors = Floors {
+  temperature: 1e-20 * smallest,
+  heat: 1e-20 * smallest * min_ordinary * min_ordinary,
+}
+
+// At most this share of an amount is rounding, by the time that it's checked.
+const rounding = 4.0 * F64.epsilon()
+
+// One cell of each rod. `link` leads to the next cell or the last end, and `inverse` is 1 over the
+// pivot. Of the heat that reaches the cell from there on, it hands the share `back` toward the
+// first end.
+//
+// A row with no inverse just takes the temperature that follows it. That's so for a ring's last
+// cell, which is worked out beforehand, and for padding, which has no mass either.
+pub data Row<n> { mass: [F64; n], link: [F64; n], inverse: [F64; n], back: [F64; n] }
+
+// A rod that's by itself is never padded.
+inline fn Row.is_padding(self, lane: Size) -> Bool {
+  require lane < n
+
+  n > 1 and @mass[lane] == 0.0
+}
+
+// Of the heat that reaches a cell from before it, it hands this share toward the last end.
+pub inline fn Row.onward(self, lane: Size) -> F64 {
+  require lane < n
+
+  if @inverse[lane] == 0.0 { 1.0 } else { @link[lane] * @inverse[lane] }
+}
+
+// A ring's `first_link` is its seam, and its `uptake` is the heat that it takes to warm its last
+// cell by a degree, with what the others draw from that. An open rod has no uptake.
+pub data Factors<n> {
+  rows: List<Row<n>>,
+  first_link: [F64; n],
+  last_link: [F64; n],
+  uptake: [F64; n],
+  floors: Floors = floors,
+}
+
+// A number for each end of each rod.
+pub data Pair<n> { first: [F64; n], last: [F64; n] }
+
+// The temperatures before a step, the heat that sources and fed flows give, and the temperatures
+// after it. One group after another uses these, so they stay in the cache.
+pub data Scratch<n> {
+  starts: List<[F64; n]> = [],
+  gains: List<[F64; n]> = [],
+  x: List<[F64; n]> = [],
+}
+
+pub fn Scratch.make_room(edit self, size: Size) {
+  claim size <= @starts.size and size <= @gains.size and size <= @x.size
+
+  @starts.grow_to(size, [0.0; n])
+  @gains.grow_to(size, [0.0; n])
+  @x.grow_to(size, [0.0; n])
+}
+
+// What the next group will need, which is only fetched from memory.
+pub data Upcoming<n> { rows: [Row<n>], temperatures: [[F64]; n], sources: [[F64]; n] }
+
+// Whether each lane's answer will do, and the heat that came in through its ends.
+pub data Verdict<n> { is_sound: [Bool; n], inflows: Pair<n> }
+
+// Leaves the new temperatures in `scratch.x`. All of `scratch` is magnified. An end with no outside
+// temperature has 0 for it. `fed` is the heat that each end is fed, which `scratch.gains` includes.
+pub simd fn Factors.step(
+  self,
+  given_outside: Pair<n>,
+  fed: Pair<n>,
+  upcoming: Upcoming<n>,
+  edit scratch: Scratch<n>,
+) -> Verdict<n> {
+  require 1 <= @rows.size <= min(scratch.starts.size, min(scratch.gains.size, scratch.x.size))
+
+  claim scratch.x.size == (old scratch).x.size
+
+  starts = scratch.starts[..@rows.size]
+  gains = scratch.gains[..@rows.size]
+  edit x = scratch.x[..@rows.size]
+  var outside = given_outside.scaled(magnification)
+  var (inflows, limits) = @survey(starts, gains, outside, upcoming)
+
+  // A ring's ends are both held at its last cell's temperature, where they give it nothing.
+  for k in 0..n {
+    is_ring = @uptake[k] != 0.0
+    heat = -(inflows.first[k] + inflows.last[k])
+    seam = dropped<n>(heat / if is_ring { @uptake[k] } else { 1.0 }, @floors.temperature)
+    outside.first[k] = if is_ring { seam } else { outside.first[k] }
+    outside.last[k] = if is_ring { seam } else { outside.last[k] }
+    inflows.first[k] = if is_ring { 0.0 } else { inflows.first[k] }
+    inflows.last[k] = if is_ring { 0.0 } else { inflows.last[k] }
+  }
+
+  @sweep_down(starts, gains, outside.first, edit x, upcoming)
+  largest = @sweep_up(outside.last, limits, edit x, upcoming)
+
+  // The check takes a ring's two ends from the temperatures that it will return.
+  for k in 0..n {
+    is_ring = @uptake[k] != 0.0
+    outside.first[k] = if is_ring { limits.applied(k, outside.last[k]) } else { outside.first[k] }
+    outside.last[k] = if is_ring { x[0][k] } else { outside.last[k] }
+  }
+
+  var is_sound = @check_and_flush(starts, gains, outside, inflows, largest, edit x)
+  inflows = inflows.scaled(1.0 / magnification)
+  for k in 0..n {
+    inflows.first[k] += fed.first[k]
+    inflows.last[k] += fed.last[k]
+    is_sound[k] = is_sound[k] & inflows.first[k].is_finite() & inflows.last[k].is_finite()
+  }
+
+  Verdict { is_sound, inflows }
+}
+
+inline fn Pair.scaled(self, scale: F64) -> Pair<n> {
+  var pair = self
+  for k in 0..n {
+    (pair.first[k], pair.last[k]) = (scale * @first[k], scale * @last[k])
+  }
+
+  pair
+}
+
+// The range that each rod's true temperatures are in. A rod with any gains has no limits.
+data Limits<n> { low: [F64; n], high: [F64; n] }
+
+// This only undoes rounding, and leaves a NaN for the check to find.
+inline fn Limits.applied(self, lane: Size, temperature: F64) -> F64 {
+  require lane < n
+
+  smaller(@high[lane], larger(@low[lane], temperature))
+}
+
+inline fn smaller(next: F64, so_far: F64) -> F64 {
+  if next < so_far { next } else { so_far }
+}
+
+// Returns the heat that comes from each outside temperature. Each end gives its share of what every
+// cell needs to reach that temperature, the other end included.
+inline fn Factors.survey(
+  self,
+  starts: [[F64; n]],
+  gains: [[F64; n]],
+  outside: Pair<n>,
+  upcoming: Upcoming<n>,
+) -> (Pair<n>, Limits<n>) {
+  require starts.size == @rows.size, gains.size == @rows.size, @rows.size >= 1
+
+  var first = [0.0; n], last = [0.0; n], low = starts[0], high = starts[0], most_gain = [0.0; n]
+  for k in 0..n {
+    difference = outside.first[k] - outside.last[k]
+    first[k] = dropped<n>(@last_link[k] * difference, @floors.heat)
+    last[k] = dropped<n>(@first_link[k] * -difference, @floors.heat)
+  }
+
+  // The two sums start from opposite ends, and each fills the time that the other waits.
+  for i, row in @rows {
+    prefetch_for_row(upcoming.temperatures, i)
+    prefetch_for_row(upcoming.sources, i)
+    for k in 0..n {
+      need = row.mass[k].mul_add(outside.last[k] - starts[i][k], -gains[i][k])
+      last[k] = dropped<n>((last[k] + need) * row.onward(k), @floors.heat)
+
+      start = if row.is_padding(k) { starts[0][k] } else { starts[i][k] }
+      (low[k], high[k]) = (smaller(start, low[k]), larger(start, high[k]))
+      most_gain[k] = larger(gains[i][k].abs(), most_gain[k])
+    }
+
+    j = @rows.size - 1 - i
+    for k in 0..n {
+      need = @rows[j].mass[k].mul_add(outside.first[k] - starts[j][k], -gains[j][k])
+      first[k] = dropped<n>((first[k] + need) * @rows[j].back[k], @floors.heat)
+    }
+  }
+
+  for k in 0..n {
+    is_open = @uptake[k] == 0.0
+    before = if is_open & (@first_link[k] != 0.0) { outside.first[k] } else { low[k] }
+    after = if is_open & (@last_link[k] != 0.0) { outside.last[k] } else { low[k] }
+    is_driven = most_gain[k] != 0.0
+    low[k] = if is_driven { -F64.infinity() } else { smaller(before, smaller(after, low[k])) }
+    high[k] = if is_driven { F64.infinity() } else { larger(before, larger(after, high[k])) }
+  }
+
+  (Pair { first, last }, Limits { low, high })
+}
+
+inline fn Factors.sweep_down(
+  self,
+  starts: [[F64; n]],
+  gains: [[F64; n]],
+  first_outside: [F64; n],
+  edit x: [[F64; n]],
+  upcoming: Upcoming<n>,
+) {
+  require starts.size == @rows.size, gains.size == @rows.size, x.size == @rows.size
+
+  var heat = first_outside, share = @first_link
+  for i, row in @rows {
+    if n > 1 and i % 2 == 0 { upcoming.rows.prefetch(i / 2) }
+    var swept = [0.0; n]
+    for k in 0..n {
+      own = row.mass[k].mul_add(starts[i][k], gains[i][k])
+      heat[k] = dropped<n>(share[k].mul_add(heat[k], own), @floors.heat)
+      swept[k] = heat[k] * row.inverse[k]
+      share[k] = row.onward(k)
+    }
+
+    x[i] = swept
+  }
+}
+
+// Returns the magnitude of each lane's largest temperature, or a NaN if one overflowed.
+inline fn Factors.sweep_up(
+  self,
+  last_outside: [F64; n],
+  limits: Limits<n>,
+  edit x: [[F64; n]],
+  upcoming: Upcoming<n>,
+) -> [F64; n] {
+  require x.size == @rows.size
+
+  var next = last_outside, largest = [smallest; n]
+  for i, row in reverse @rows {
+    if n > 1 and i % 2 == 0 { upcoming.rows.prefetch(@rows.size - 1 - i / 2) }
+    var here = x[i]
+    for k in 0..n {
+      next[k] = dropped<n>(row.onward(k).mul_add(next[k], here[k]), @floors.temperature)
+      here[k] = limits.applied(k, next[k])
+      largest[k] = larger(if row.is_padding(k) { 0.0 } else { here[k].abs() }, largest[k])
+    }
+
+    x[i] = here
+  }
+
+  // An overflow in any row has been carried to the first, though the limits may have hidden it.
+  for k in 0..n {
+    largest[k] = if next[k].is_finite() { largest[k] } else { F64.nan() }
+  }
+
+  largest
+}
+
+// Returns whether each lane meets its equations and keeps its heat, with room for the rounding in
+// its factors and in this check. As in the careful step, gains only count by their total.
+inline fn Factors.check_and_flush(
+  self,
+  starts: [[F64; n]],
+  gains: [[F64; n]],
+  outside: Pair<n>,
+  inflows: Pair<n>,
+  largest: [F64; n],
+  edit x: [[F64; n]],
+) -> [Bool; n] {
+  require starts.size == @rows.size, gains.size == @rows.size, x.size == @rows.size
+
+  // `taken` is a compensated sum, since a plain one's rounding would grow with the rod's length.
+  // A NaN stays in `excess`.
+  var taken = [0.0; n], lost = [0.0; n], heat = [0.0; n], net = [0.0; n], gross = [0.0; n]
+  var after = outside.last, excess = [0.0; n]
+  for i, row in reverse @rows {
+    (start, gain) = (starts[i], gains[i])
+    (before, link) = if i > 0 {
+      (x[i - 1], @rows[i - 1].link)
+    } else {
+      (outside.first, @first_link)
+    }
+
+    var here = x[i]
+    for k in 0..n {
+      (mass, onward_link) = (row.mass[k], row.link[k])
+      need = mass.mul_add(here[k] - start[k], -gain[k])
+      inflow = link[k].mul_add(before[k] - here[k], onward_link * (after[k] - here[k]))
+      neighbors = link[k].mul_add(before[k].abs(), onward_link * after[k].abs())
+      terms = mass.mul_add(start[k].abs(), gain[k].abs() + neighbors)
+      error = rounding.mul_add(terms, (need - inflow).abs())
+      allowed = (mass + link[k] + onward_link) * (0.9 * tolerance * largest[k])
+      excess[k] += if row.is_padding(k) { 0.0 } else { larger(0.0, error - allowed) }
+
+      term = need - lost[k]
+      sum = taken[k] + term
+      (taken[k], lost[k]) = (sum, (sum - taken[k]) - term)
+      heat[k] = mass.mul_add(start[k].abs() + larger(here[k].abs(), smallest), heat[k])
+      (net[k], gross[k]) = (net[k] + gain[k], gross[k] + gain[k].abs())
+
+      after[k] = if row.is_padding(k) { after[k] } else { here[k] }
+      here[k] = flushed(here[k], smallest)
+    }
+
+    x[i] = here
+  }
+
+  var is_sound = [false; n]
+  for k in 0..n {
+    amounts = heat[k] + net[k].abs() + inflows.first[k].abs() + inflows.last[k].abs()
+    error = (taken[k] - inflows.first[k] - inflows.last[k]).abs() + rounding * (gross[k] + amounts)
+    is_sound[k] = (excess[k] == 0.0) & (error - 0.9 * heat_tolerance * amounts <= 0.0)
+  }
+
+  is_sound
+}
