@@ -1,0 +1,136 @@
+// Checks that a step of many rods costs at most three times as much as solving their systems in
+// place, and at most three times as much once they've cooled as at the start.
+
+import diffusion { End, Ends, Model, Rod }
+import random
+import tridiagonal { Factors, Matrix }
+
+data Wrong { what: Text }
+
+fn plain_rod(cells: Size, ends: Ends) -> Rod {
+  ones = [1.0].repeat(cells)
+  Rod { widths: ones, conductivities: ones, capacities: ones, ends }
+}
+
+fn advance(model: Model, edit temperatures: [List<F64>]) {
+  for outcome in model.step(edit temperatures) {
+    if outcome is :unsolved(reason) { fail reason }
+  }
+}
+
+fn time_step(model: Model, from: [List<F64>]) -> Duration {
+  var temperatures = copy from
+  start = Clock.monotonic()
+  advance(model, edit temperatures)
+  Clock.monotonic() - start
+}
+
+fn time_solve(factors: Factors, from: [List<F64>]) -> Duration {
+  var values = copy from
+  start = Clock.monotonic()
+  _ = factors.solve_in_place(edit values)
+  Clock.monotonic() - start
+}
+
+// The two take turns, and each keeps its best time, so that a busy machine can't fail this.
+fn keeps_pace<E>(
+  time_base: fn() -> Duration fails E,
+  time_other: fn() -> Duration fails E,
+) -> Bool {
+  var best_base = 1h, best_other = 1h
+  for round in 1..=200 {
+    best_base = min(best_base, time_base())
+    best_other = min(best_other, time_other())
+    if round >= 3 and best_other <= best_base * 3 { return true }
+  }
+
+  false
+}
+
+fn check_beside_systems(count: Size, shortest: Size, longest: Size, step: F64) {
+  var rng = random.new(count)
+  kinds = [End.held(1.0), End.exchanging(0.5, 2.0), End.fed(0.0), End.fed(0.1)]
+  rods = List.filled_by(count, _ => {
+    cells = rng.between(shortest, longest)
+    ends: Ends = if rng.chance(0.25) {
+      :ring
+    } else {
+      :open(kinds[rng.below(4)], kinds[rng.below(4)])
+    }
+
+    Rod {
+      ..plain_rod(cells, ends),
+      sources: List.filled_by(cells * rng.below(2), _ => rng.float()),
+    }
+  })
+
+  // Dominant, symmetric systems are the quickest of their size.
+  factors = tridiagonal.factor(rods.map(rod => {
+    (links, diagonal) = ([-1.0].repeat(rod.size()), [3.0].repeat(rod.size()))
+    if rod.ends is :ring { return Matrix.ring(links, diagonal, links) }
+    Matrix.open(links[1..], diagonal, links[1..])
+  }))
+
+  model = diffusion.prepare(rods, step)
+  warm = rods.map(rod => List.filled_by(rod.size(), _ => rng.float()))
+  if not keeps_pace(() => time_solve(factors, warm), () => time_step(model, warm)) {
+    fail Wrong { what: "{count} rods of up to {longest} cells are slow" }
+  }
+}
+
+// Starts every cell at 1, and times one step in every `stride`.
+fn check_cools_to_nothing(rods: [Rod], step: F64, steps: Size, stride: Size) {
+  name = "{rods.size} rods from {rods[0].size()} cells"
+  model = diffusion.prepare(copy rods, step)
+  warm = rods.map(rod => [1.0].repeat(rod.size()))
+  var temperatures = copy warm
+  for done in 1..=steps {
+    advance(model, edit temperatures)
+    if temperatures.any(cells => cells.any(cell => cell < 0.0)) {
+      fail Wrong { what: "{name} went below 0 after {done} steps" }
+    }
+
+    if done % stride == 0
+        and not keeps_pace(() => time_step(model, warm), () => time_step(model, temperatures)) {
+      fail Wrong { what: "{name} are slow after {done} steps" }
+    }
+  }
+
+  if temperatures.any(cells => cells.any(cell => cell != 0.0)) {
+    fail Wrong { what: "{name} still have heat after {steps} steps" }
+  }
+}
+
+// Heat from one cell fades to nothing long before the far end, or the far side of a ring.
+fn check_fading_with_distance(count: Size, ends: Ends) {
+  model = diffusion.prepare([plain_rod(3000, ends)].repeat(count), 0.1)
+  warm = List.filled(count, [1.0].repeat(3000))
+  spike =
+    List.filled_by(count, at => List.filled_by(3000, i => if i == 14 * at { 1.0 } else { 0.0 }))
+  if not keeps_pace(() => time_step(model, warm), () => time_step(model, spike)) {
+    fail Wrong { what: "{count} rods with one hot cell are slow" }
+  }
+}
+
+fn main() {
+  check_beside_systems(20_000, 8, 512, step: 1.0)
+  check_beside_systems(2000, 8, 256, step: 1e12)
+  check_beside_systems(100_000, 4, 16, step: 1.0)
+
+  cold = Ends.open(:held(0.0), :held(0.0))
+  check_cools_to_nothing([plain_rod(16, cold)].repeat(1000), 1.0, 30_000, stride: 250)
+
+  // These lose at least a third of their heat in each step. The last has a lane to itself.
+  check_cools_to_nothing([plain_rod(1, cold)].repeat(500), 0.2, 1800, stride: 10)
+  check_cools_to_nothing(
+    List.filled_by(100, i => plain_rod(8 + i % 57, cold)),
+    300.0,
+    1800,
+    stride: 10,
+  )
+  check_cools_to_nothing([plain_rod(3000, cold)], 6e5, 1800, stride: 10)
+
+  for count in [1, 200] {
+    for ends in [cold, :ring] { check_fading_with_distance(count, ends) }
+  }
+}
