@@ -7,7 +7,7 @@ must only panic explicitly
 import parallel
 import ./solver/plan { is_cut_of }
 import ./solver/rods/part { Part }
-import ./solver/rods/rod
+import ./solver/rods/rod { are_sized_for, are_whole, is_outcome_for }
 import ./solver/rods/steady
 
 pub type Rod = rod.Rod
@@ -49,21 +49,18 @@ pub type Model {
   sizes: List<Size>,
   bounds: List<Int>,
   parts: List<Part>,
-}
+} where bounds.size == parts.size + 1
   claim are_whole(@rods) and is_cut_of(@bounds, @rods.size)
-
-// Whether each rod has cells, and its lists agree on how many.
-pub spec fn are_whole(rods: [Rod]) -> Bool {
-  every each in rods { each.is_whole() }
-}
-
-// Whether there's a list for each rod, with a number for each cell.
-pub spec fn are_sized_for(temperatures: [List<F64>], rods: [Rod]) -> Bool {
-  temperatures.size == rods.size and every i, each in rods { temperatures[i].size == each.size() }
-}
+  claim @sizes.size == @rods.size and every i, each in @rods { @sizes[i] == each.size() }
+  claim every k, each in @parts { each.fits(@rods[@bounds[k]..@bounds[k + 1]]) }
 
 // A rod with bad numbers is kept too, and each step gives the reason.
 pub fn prepare(take rods: List<Rod>, time_step: F64) -> Model fails Refusal {
+  claim succeeds == (time_step.is_finite() and time_step > 0.0 and are_whole(rods))
+  claim if succeeds {
+    identical(result.rods, rods) and result.time_step == time_step
+  }
+
   if not (time_step.is_finite() and time_step > 0.0) { fail :bad_time_step }
   check_rods(rods)
 
@@ -79,33 +76,82 @@ pub fn prepare(take rods: List<Rod>, time_step: F64) -> Model fails Refusal {
 // Moves each rod's temperatures on by one time step, and returns the heat that came in through its
 // ends, or the reason that it kept them.
 pub fn Model.step(self, edit temperatures: [List<F64>]) -> List<Outcome> fails Refusal {
+  claim succeeds == are_sized_for(old temperatures, @rods)
+  claim if succeeds { result.size == @rods.size }
+  claim if succeeds {
+    every i, each in result {
+      is_outcome_for(each, @rods[i], (old temperatures)[i], temperatures[i])
+    }
+  }
+
+  claim if fails { identical(temperatures, old temperatures) }
+
   check_sizes(@sizes, temperatures)
 
   by_part = parallel.map_parts(edit temperatures, @bounds, (k, edit own) => {
+    invariant every i in @bounds[k]..temperatures.size {
+      identical(temperatures[i], (old temperatures)[i])
+    }
+
+    prove identical(own, (old temperatures)[@bounds[k]..@bounds[k + 1]])
     @parts[k].step(@rods[@bounds[k]..@bounds[k + 1]], @time_step, edit own)
   })
 
-  by_part.join([])
+  prove every k, own in by_part {
+    every i in @bounds[k]..@bounds[k + 1] {
+      is_outcome_for(own[i - @bounds[k]], @rods[i], (old temperatures)[i], temperatures[i])
+    }
+  }
+
+  var outcomes = List.filled(@rods.size, Outcome.solved_ring)
+  for k, own in by_part { outcomes[@bounds[k]..@bounds[k + 1]].copy_from(own) }
+
+  outcomes
 }
 
 // Replaces each rod's temperatures with those that no step would change, and returns the flow in
 // through its ends, or the reason that it kept them.
 pub fn settle(rods: [Rod], edit temperatures: [List<F64>]) -> List<Outcome> fails Refusal {
+  claim succeeds == (are_whole(rods) and are_sized_for(old temperatures, rods))
+  claim if succeeds { result.size == rods.size }
+  claim if succeeds {
+    every i, each in result {
+      is_outcome_for(each, rods[i], (old temperatures)[i], temperatures[i])
+    }
+  }
+
+  claim if fails { identical(temperatures, old temperatures) }
+
   check_rods(rods)
   sizes = rods.map(each => each.size())
   check_sizes(sizes, temperatures)
 
   bounds = plan.part_bounds(sizes)
   by_part = parallel.map_parts(edit temperatures, bounds, (k, edit own) => {
-    own_rods = rods[bounds[k]..bounds[k + 1]]
-    List.filled_by(own_rods.size, i => steady.settle(own_rods[i], edit own[i]))
+    invariant every i in bounds[k]..temperatures.size {
+      identical(temperatures[i], (old temperatures)[i])
+    }
+
+    prove identical(own, (old temperatures)[bounds[k]..bounds[k + 1]])
+    steady.settle_all(rods[bounds[k]..bounds[k + 1]], edit own)
   })
 
-  by_part.join([])
+  prove every k, own in by_part {
+    every i in bounds[k]..bounds[k + 1] {
+      is_outcome_for(own[i - bounds[k]], rods[i], (old temperatures)[i], temperatures[i])
+    }
+  }
+
+  var outcomes = List.filled(rods.size, Outcome.solved_ring)
+  for k, own in by_part { outcomes[bounds[k]..bounds[k + 1]].copy_from(own) }
+
+  outcomes
 }
 
 // Changes the outside temperature of an end that's held or exchanging.
 pub fn Model.set_outside(edit self, at: Size, side: Side, outside: F64) fails Refusal {
+  claim if fails { identical(self, old self) }
+
   end: End = match @end(at, side) {
     :held(_) => :held(outside)
     :exchanging(_, coefficient) => :exchanging(outside, coefficient)
@@ -117,12 +163,16 @@ pub fn Model.set_outside(edit self, at: Size, side: Side, outside: F64) fails Re
 
 // Changes the flow into an end that's fed.
 pub fn Model.set_flow(edit self, at: Size, side: Side, flow: F64) fails Refusal {
+  claim if fails { identical(self, old self) }
+
   if @end(at, side) is not :fed(_) { fail :no_such_end(at) }
   @set_end(at, side, :fed(flow))
 }
 
 // Replaces all of a rod's sources. An empty list removes them.
 pub fn Model.set_sources(edit self, at: Size, take sources: List<F64>) fails Refusal {
+  claim if fails { identical(self, old self) }
+
   if at >= @rods.size { fail :no_such_rod(at) }
   cells = @rods[at].size()
   if not (sources.size == cells or sources.is_empty()) { fail :size(at, cells, sources.size) }

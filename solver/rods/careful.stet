@@ -3,7 +3,7 @@
 must only panic explicitly
 
 import ./network { Network, Solution }
-import ./rod { End, Outcome, Rod }
+import ./rod { End, Outcome, Rod, is_outcome_for }
 import ./wide { Wide, one, sum, zero }
 
 // A rod's heat is accounted for to this share of the amounts involved.
@@ -14,6 +14,8 @@ const max_cancellation = 1e18
 
 pub fn step(rod: Rod, time_step: F64, edit temperatures: List<F64>) -> Outcome {
   require rod.is_whole(), temperatures.size == rod.size()
+
+  claim is_outcome_for(result, rod, old temperatures, temperatures)
 
   if rod.flaw(temperatures) is some(reason) { return :unsolved(reason) }
 

@@ -5,14 +5,47 @@ must only panic explicitly
 import math
 import ../interleave { deinterleave, interleave, per_lane }
 import ../plan { Group }
-import ./rod { End, Outcome, Rod }
+import ./rod { End, Outcome, Rod, are_sized_for, are_whole }
 import ./sweeps { Factors, Pair, Row, Scratch, Upcoming, Verdict, magnification }
 
-// `seats` has the rod in each lane, longest first. Spare lanes repeat the last one.
-pub type Lanes<n> { seats: [Size; n], count: Size, factors: Factors<n> }
+// `seats` has the position of the rod in each lane. Lanes from `count` on repeat the last one.
+pub type Lanes<n> { seats: [Size; n], sizes: [Size; n], count: Size, factors: Factors<n> }
+  claim @factors.rows.size == @sizes[0]
+  claim every k in 0..n { 1 <= @sizes[n - 1] <= @sizes[k] <= @sizes[0] }
+  claim every k in 0..n {
+    every earlier in 0..k { k >= @count or @seats[earlier] != @seats[k] }
+  }
+
+// Whether it was prepared for rods of these sizes.
+pub spec fn Lanes.fits(self, rods: [Rod]) -> Bool {
+  every k in 0..n {
+    @seats[k] < rods.size and rods[@seats[k]].size() == @sizes[k]
+  }
+}
+
+// Whether these are the positions of different rods, longest first.
+pub spec fn is_lineup(seats: [Size], rods: [Rod]) -> Bool {
+  (every seat in seats { seat < rods.size }) and every j in 0..seats.size {
+    every i in 0..j {
+      seats[i] != seats[j] and rods[seats[i]].size() >= rods[seats[j]].size()
+    }
+  }
+}
+
+pub spec fn is_stepped(outcome: Outcome?, rod: Rod, temperatures: [F64]) -> Bool {
+  temperatures.size == rod.size() and match outcome {
+    some(:solved(_, _)) => rod.ends is not :ring
+    some(:solved_ring) => rod.ends is :ring
+    else => false
+  }
+}
 
 // The rods and the time step have to be ordinary.
 pub fn Lanes.prepare(rods: [Rod], group: Group, time_step: F64) -> Lanes<n> {
+  proved require are_whole(rods), is_lineup(group, rods)
+
+  claim result.fits(rods)
+
   seats: [Size; n] = per_lane(lane => group[min(lane, group.size - 1)])
   (zeros, ones) = ([0.0; n], [1.0; n])
   padding = Row<n> { mass: zeros, link: zeros, inverse: zeros, back: ones }
@@ -24,7 +57,7 @@ pub fn Lanes.prepare(rods: [Rod], group: Group, time_step: F64) -> Lanes<n> {
   }
 
   for lane, seat in seats { fill_lane(edit factors, lane, rods[seat], time_step) }
-  Lanes { seats, count: group.size, factors }
+  Lanes { seats, sizes: per_lane(lane => rods[seats[lane]].size()), count: group.size, factors }
 }
 
 // The heat that crosses each face in a step, for each degree of difference. Face i comes before
@@ -103,11 +136,65 @@ pub fn Lanes.step(
   edit temperatures: [List<F64>],
   edit outcomes: [Outcome?],
 ) {
-  sizes: [Size; n] = per_lane(lane => temperatures[@seats[lane]].size)
-  scratch.make_room(sizes[0])
-  starts: [[F64]; n] = per_lane(lane => temperatures[@seats[lane]][..])
-  interleave(starts, magnification, 0.0, edit scratch.starts[..sizes[0]])
-  @gather_gains(rods, sizes, magnification * time_step, edit scratch.gains[..sizes[0]])
+  proved require are_whole(rods), @fits(rods), next.fits(rods)
+  proved require are_sized_for(temperatures, rods), outcomes.size == rods.size
+
+  claim every i, rod in rods {
+    (identical(outcomes[i], (old outcomes)[i])
+        and identical(temperatures[i], (old temperatures)[i]))
+      or is_stepped(outcomes[i], rod, temperatures[i])
+  }
+
+  Verdict { is_sound, inflows } = @attempt(rods, time_step, next, temperatures, edit scratch)
+
+  // A lane that isn't sound still needs its temperatures, so it's given a spare list to fill.
+  var lists = [List<F64>(); n]
+  for lane, seat in @seats {
+    invariant every k in 0..lane { lists[k].size == @sizes[k] }
+    invariant every i in 0..rods.size {
+      identical(temperatures[i], (old temperatures)[i])
+        or any k in 0..lane { k < @count and is_sound[k] and @seats[k] == i }
+    }
+
+    is_kept = lane < @count and is_sound[lane]
+    lists[lane] = if is_kept { temperatures[seat].take() } else { List.filled(@sizes[lane], 0.0) }
+  }
+
+  deinterleave(scratch.x[..@sizes[0]], 1.0 / magnification, edit lists)
+  for lane, seat in @seats {
+    invariant every k in lane..n { lists[k].size == @sizes[k] }
+    invariant every i, rod in rods {
+      (identical(outcomes[i], (old outcomes)[i])
+          and identical(temperatures[i], (old temperatures)[i]))
+        or is_stepped(outcomes[i], rod, temperatures[i])
+        or any k in lane..n { k < @count and is_sound[k] and @seats[k] == i }
+    }
+
+    if not (lane < @count and is_sound[lane]) { continue }
+
+    temperatures[seat] = lists[lane].take()
+    (first, last) = (inflows.first[lane], inflows.last[lane])
+    outcomes[seat] = if rods[seat].ends is :ring { :solved_ring } else { :solved(first, last) }
+  }
+}
+
+// Leaves the new temperatures in `scratch.x`, magnified.
+fn Lanes.attempt(
+  self,
+  rods: [Rod],
+  time_step: F64,
+  next: Lanes<n>,
+  temperatures: [List<F64>],
+  edit scratch: Scratch<n>,
+) -> Verdict<n> {
+  proved require are_whole(rods), @fits(rods), next.fits(rods)
+  proved require are_sized_for(temperatures, rods)
+
+  claim @sizes[0] <= scratch.x.size
+
+  scratch.make_room(@sizes[0])
+  interleave(@lists_in(temperatures), magnification, 0.0, edit scratch.starts[..@sizes[0]])
+  @gather_gains(rods, magnification * time_step, edit scratch.gains[..@sizes[0]])
 
   var outside = Pair<n> { first: [0.0; n], last: [0.0; n] }, fed = copy outside
   for lane, seat in @seats {
@@ -118,38 +205,36 @@ pub fn Lanes.step(
 
   upcoming = Upcoming<n> {
     rows: next.factors.rows[..],
-    temperatures: per_lane(lane => temperatures[next.seats[lane]][..]),
-    sources: per_lane(lane => rods[next.seats[lane]].sources[..]),
+    temperatures: next.lists_in(temperatures),
+    sources: next.sources_in(rods),
   }
 
-  Verdict { is_sound, inflows } = @factors.step(outside, fed, upcoming, edit scratch)
+  @factors.step(outside, fed, upcoming, edit scratch)
+}
 
-  // A lane that isn't sound still needs its temperatures, so it's given a spare list to fill.
-  var lists = [List<F64>(); n]
-  for lane, seat in @seats {
-    is_kept = lane < @count and is_sound[lane]
-    lists[lane] = if is_kept { temperatures[seat].take() } else { List.filled(sizes[lane], 0.0) }
-  }
+inline fn Lanes.lists_in(self, lists: [List<F64>]) -> [[F64]; n] {
+  var all: [[F64]; n] = [[]; n]
+  for lane, seat in @seats { all[lane] = lists[seat][..] }
+  all
+}
 
-  deinterleave(scratch.x[..sizes[0]], 1.0 / magnification, edit lists)
-  for lane, seat in @seats {
-    if not (lane < @count and is_sound[lane]) { continue }
-
-    temperatures[seat] = lists[lane].take()
-    (first, last) = (inflows.first[lane], inflows.last[lane])
-    outcomes[seat] = if rods[seat].ends is :ring { :solved_ring } else { :solved(first, last) }
-  }
+inline fn Lanes.sources_in(self, rods: [Rod]) -> [[F64]; n] {
+  var all: [[F64]; n] = [[]; n]
+  for lane, seat in @seats { all[lane] = rods[seat].sources[..] }
+  all
 }
 
 // Each gain is `scale` times a cell's source and fed flows. Those are added first, and with one
 // rounding, since they may cancel.
-fn Lanes.gather_gains(self, rods: [Rod], sizes: [Size; n], scale: F64, edit gains: [[F64; n]]) {
-  var sources: [[F64]; n] = per_lane(lane => rods[@seats[lane]].sources[..])
+fn Lanes.gather_gains(self, rods: [Rod], scale: F64, edit gains: [[F64; n]]) {
+  proved require are_whole(rods), @fits(rods), gains.size == @sizes[0]
+
+  var sources = @sources_in(rods)
   if sources.all(each => each.is_empty()) {
     gains.fill([0.0; n])
   } else {
-    zeros = List.filled(if sources.any(each => each.is_empty()) { sizes[0] } else { 0 }, 0.0)
-    for lane, size in sizes {
+    zeros = List.filled(if sources.any(each => each.is_empty()) { @sizes[0] } else { 0 }, 0.0)
+    for lane, size in @sizes {
       if sources[lane].is_empty() { sources[lane] = zeros[..size] }
     }
 
@@ -158,11 +243,11 @@ fn Lanes.gather_gains(self, rods: [Rod], sizes: [Size; n], scale: F64, edit gain
 
   for lane, seat in @seats {
     :open(first, last) = rods[seat].ends else continue
-    for (cell, flow) in [(0, first.flow()), (sizes[lane] - 1, last.flow())] {
+    for (cell, flow) in [(0, first.flow()), (@sizes[lane] - 1, last.flow())] {
       if flow != 0.0 { gains[cell][lane] = scale * (rods[seat].source(cell) + flow) }
     }
 
-    if sizes[lane] == 1 and first.flow() != 0.0 and last.flow() != 0.0 {
+    if @sizes[lane] == 1 and first.flow() != 0.0 and last.flow() != 0.0 {
       gains[0][lane] = scale * math.exact_sum([rods[seat].source(0), first.flow(), last.flow()])
     }
   }

@@ -3,7 +3,7 @@
 must only panic explicitly
 
 import ../answer { flushed }
-import ./rod { End, Outcome, Rod }
+import ./rod { End, Outcome, Rod, is_outcome_for }
 import ./wide { Wide, one, zero }
 
 // A cell's mass is its width times its capacity, and its supply is its source plus any flow that
@@ -59,6 +59,10 @@ pub data Solution { temperatures: List<Wide>, first: Wide = zero, last: Wide = z
 
 // Rounds it, and replaces a rod's temperatures, unless it overflows.
 pub fn Solution.deliver(self, rod: Rod, edit temperatures: List<F64>) -> Outcome {
+  require temperatures.size == @temperatures.size
+
+  claim is_outcome_for(result, rod, old temperatures, temperatures)
+
   var rounded = @temperatures.map(temperature => temperature.rounded())
   (first, last) = (@first.rounded(), @last.rounded())
   if not rod.is_driven() { keep_in_range(edit rounded, rod, temperatures) }

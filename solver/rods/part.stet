@@ -5,22 +5,31 @@ must only panic explicitly
 
 import ../plan { Group, lane_count, max_padding }
 import ./careful
-import ./lanes { Lanes }
-import ./rod { Outcome, Rod }
+import ./lanes { Lanes, is_lineup, is_stepped }
+import ./rod { Outcome, Rod, are_sized_for, are_whole, is_outcome_for }
 import ./sweeps { Scratch, is_ordinary }
 
 pub type Part { wide: List<Lanes<lane_count>> = [], narrow: List<Lanes<1>> = [] }
 
-pub fn Part.prepare(rods: [Rod], time_step: F64) -> Part {
-  var order = List<Size>(), part = Part {}
-  for at, each in rods {
-    if is_ordinary(time_step) and each.is_made_of(is_ordinary) { order.push(at) }
-  }
+// Whether it was prepared for rods of these sizes.
+pub spec fn Part.fits(self, rods: [Rod]) -> Bool { all_fit(@wide, rods) and all_fit(@narrow, rods) }
 
-  order.sort_by_int(at => -rods[at].size())
-  var done: Size = 0
+spec fn all_fit<n>(groups: [Lanes<n>], rods: [Rod]) -> Bool {
+  every group in groups { group.fits(rods) }
+}
+
+pub fn Part.prepare(rods: [Rod], time_step: F64) -> Part {
+  proved require are_whole(rods)
+
+  claim result.fits(rods)
+
+  if not is_ordinary(time_step) { return Part {} }
+
+  order = ordinary_rods(rods)
+  var part = Part {}, done: Size = 0
   while done < order.size {
     decreases order.size - done
+    invariant part.fits(rods)
 
     next = order[done..].first_items(lane_count)
     own_rows = next.sum(at => Int(rods[at].size()))
@@ -36,22 +45,44 @@ pub fn Part.prepare(rods: [Rod], time_step: F64) -> Part {
   part
 }
 
+fn ordinary_rods(rods: [Rod]) -> List<Size> {
+  claim is_lineup(result, rods)
+
+  var order = List<Size>()
+  for at, each in rods {
+    invariant every j in 0..order.size {
+      order[j] < at and every i in 0..j { order[i] != order[j] }
+    }
+
+    if each.is_made_of(is_ordinary) { order.push(at) }
+  }
+
+  order.sort_by_int(at => -rods[at].size())
+  order
+}
+
 pub fn Part.step(
   self,
   rods: [Rod],
   time_step: F64,
   edit temperatures: [List<F64>],
 ) -> List<Outcome> {
+  proved require are_whole(rods), @fits(rods), are_sized_for(temperatures, rods)
+
+  claim result.size == temperatures.size
+  claim every i, rod in rods {
+    is_outcome_for(result[i], rod, (old temperatures)[i], temperatures[i])
+  }
+
   // The groups read the rods out of order, which the processor wouldn't fetch ahead for.
   for i in 0..rods.size { rods.prefetch(i) }
 
   var outcomes = List<Outcome?>.filled(rods.size, none)
   step_all(@wide, rods, time_step, edit temperatures, edit outcomes)
   step_all(@narrow, rods, time_step, edit temperatures, edit outcomes)
-  List.filled_by(
-    rods.size,
-    i => outcomes[i] else careful.step(rods[i], time_step, edit temperatures[i]),
-  )
+  List.filled_by(rods.size, i => {
+    outcomes[i] else careful.step(rods[i], time_step, edit temperatures[i])
+  })
 }
 
 fn step_all<n>(
@@ -61,6 +92,15 @@ fn step_all<n>(
   edit temperatures: [List<F64>],
   edit outcomes: [Outcome?],
 ) {
+  proved require are_whole(rods), all_fit(groups, rods)
+  proved require are_sized_for(temperatures, rods), outcomes.size == rods.size
+
+  claim every i, rod in rods {
+    (identical(outcomes[i], (old outcomes)[i])
+        and identical(temperatures[i], (old temperatures)[i]))
+      or is_stepped(outcomes[i], rod, temperatures[i])
+  }
+
   var scratch = Scratch<n> {}
   for at, group in groups {
     next = groups[min(at + 1, groups.size - 1)]

@@ -50,6 +50,25 @@ pub fn Rod.is_whole(self) -> Bool {
     and (@sources.size == @size() or @sources.is_empty())
 }
 
+// Whether each rod has cells, and its lists agree on how many.
+pub spec fn are_whole(rods: [Rod]) -> Bool {
+  every each in rods { each.is_whole() }
+}
+
+// Whether there's a list for each rod, with a number for each cell.
+pub spec fn are_sized_for(temperatures: [List<F64>], rods: [Rod]) -> Bool {
+  temperatures.size == rods.size and every i, each in rods { temperatures[i].size == each.size() }
+}
+
+// Whether an outcome is for this kind of rod, and only a solution has replaced its temperatures.
+pub spec fn is_outcome_for(outcome: Outcome, rod: Rod, before: [F64], after: [F64]) -> Bool {
+  after.size == before.size and match outcome {
+    :solved(_, _) => rod.ends is not :ring
+    :solved_ring => rod.ends is :ring
+    :unsolved(_) => identical(after, before)
+  }
+}
+
 internal fn End.outside(self) -> F64? {
   match self {
     :held(outside) | :exchanging(outside, _) => outside

@@ -6,14 +6,27 @@
 must only panic explicitly
 
 import ./network { Network, Solution }
-import ./rod { Outcome, Rod }
+import ./rod { Outcome, Rod, are_sized_for, are_whole, is_outcome_for }
 import ./wide { Wide, sum, zero }
 
 // Sources and fed flows balance if their sum is within this share of their magnitudes.
 const max_imbalance = 1e-12
 
-pub fn settle(rod: Rod, edit temperatures: List<F64>) -> Outcome {
+pub fn settle_all(rods: [Rod], edit temperatures: [List<F64>]) -> List<Outcome> {
+  proved require are_whole(rods), are_sized_for(temperatures, rods)
+
+  claim result.size == temperatures.size
+  claim every i, rod in rods {
+    is_outcome_for(result[i], rod, (old temperatures)[i], temperatures[i])
+  }
+
+  List.filled_by(rods.size, i => settle(rods[i], edit temperatures[i]))
+}
+
+fn settle(rod: Rod, edit temperatures: List<F64>) -> Outcome {
   require rod.is_whole(), temperatures.size == rod.size()
+
+  claim is_outcome_for(result, rod, old temperatures, temperatures)
 
   if rod.flaw(temperatures) is some(reason) { return :unsolved(reason) }
 
