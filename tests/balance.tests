@@ -63,22 +63,28 @@ fn supplies(rod: Rod, i: Size) -> List<Exact> {
 }
 
 // The flow into a cell with its supplies, the sum of the magnitudes of the temperatures'
-// coefficients in that, and the same for just the temperatures that are 0.
-data Inflow { net: Exact, weight: Exact, weight_of_zeros: Exact }
+// coefficients in that, and the same for just the temperatures that are 0. `given` sums the
+// magnitudes of the terms that are on the equation's right side.
+data Inflow { net: Exact, weight: Exact, weight_of_zeros: Exact, given: Exact }
+
+// The tolerance is for a right side that's been rounded. This is far less than an F64 rounds by.
+const right_side_rounding = 1e-30
 
 fn inflow(rod: Rod, i: Size, temperatures: [F64]) -> Inflow {
-  var flows = supplies(rod, i), terms = List<(Exact, F64)>()
+  var flows = supplies(rod, i), terms = List<(Exact, F64)>(), given = supplies(rod, i)
   for Contact { conductance, cell, outside } in contacts(rod, i) {
     other = if cell is some(at) { temperatures[at] } else { outside }
     flows.push(conductance.times(Exact(other).minus(Exact(temperatures[i]))))
     terms.push((conductance, temperatures[i]))
     if cell is not none { terms.push((conductance, other)) }
+    if cell is none { given.push(conductance.times(Exact(outside))) }
   }
 
   Inflow {
     net: total(flows),
     weight: total(terms.map(term => term.0)),
     weight_of_zeros: total(terms.filter(term => term.1 == 0.0).map(term => term.0)),
+    given: magnitude(given),
   }
 }
 
@@ -88,8 +94,10 @@ fn expect_equations_hold(rod: Rod, time: Exact, before: [F64], after: [F64]) {
     growth = own.times(Exact(temperature).minus(Exact(before[i])))
     weight = own.plus(time.times(flow.weight))
     zeros = time.times(flow.weight_of_zeros).plus(if temperature == 0.0 { own } else { Exact(0.0) })
+    given = own.times(Exact(before[i].abs())).plus(time.times(flow.given))
     allowed = weight.times(Exact(1e-13)).times(Exact(largest(after)))
-    expect growth.is_near(time.times(flow.net), allowed.plus(zeros.times(Exact(faintest))))
+    slack = zeros.times(Exact(faintest)).plus(given.times(Exact(right_side_rounding)))
+    expect growth.is_near(time.times(flow.net), allowed.plus(slack))
   }
 }
 
@@ -172,9 +180,10 @@ pub fn expect_settled(rod: Rod, before: [F64], after: [F64], outcome: Outcome) {
   expect_in_range(rod, before, after)
   if is_closed { expect_keeps_heat(rod, before, after, []) }
   for i in 0..rod.size() {
-    Inflow { net, weight, weight_of_zeros } = inflow(rod, i, after)
+    Inflow { net, weight, weight_of_zeros, given } = inflow(rod, i, after)
     allowed = weight.times(Exact(1e-13)).times(Exact(largest(after)))
-    expect net.abs().is_at_most(total([allowed, weight_of_zeros.times(Exact(faintest)), excess]))
+    slack = weight_of_zeros.times(Exact(faintest)).plus(given.times(Exact(right_side_rounding)))
+    expect net.abs().is_at_most(total([allowed, slack, excess]))
   }
 
   if outcome is :solved(first, last) and not is_closed {

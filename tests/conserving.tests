@@ -1,4 +1,4 @@
-import diffusion { Rod }
+import diffusion { Ends, Rod }
 import random
 import ./balance { expect_stepped, is_stiffer_than }
 import ./rods { drawn, expect_near, inflows, plain_rod, scaled, step_one }
@@ -52,6 +52,18 @@ test "a source that all but cancels a cell's heat leaves the right digits" {
 test "a source and fed flows that cancel in one cell leave the rest of its gain" {
   (source, first, last) = each((1.0, 1e20, -1e20), (-1e20, 1e20, 1.0), (1e20, 1.0, -1e20))
   expect step_one(plain_rod(1, :open(:fed(first), :fed(last)), [source]), 1.0, [2.0]).0 == [3.0]
+}
+
+test "a cell between opposite temperatures keeps the digits of what little heat is left" {
+  ends = Ends.open(:held(-320682938252.1982), :held(320682938252.1982))
+  rod = Rod {
+    ..plain_rod(1, ends),
+    widths: [256.8888837496515],
+    conductivities: [5391965604.621737],
+  }
+
+  expect step_one(rod, 0.30189597761736753, [0.0]).0 == [0.0]
+  expect_near(step_one(plain_rod(1, ends), 1e40, [4.0]).0, [1e-40])
 }
 
 test "a fed end's heat can overflow, even if a source takes it all away" {

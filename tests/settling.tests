@@ -83,6 +83,13 @@ test "wrong sizes refuse the whole call" {
   expect temperatures == [[4.0, 0.0], []]
 }
 
+test "a cell between ends that differ in their 34th digit is right to 30 digits of theirs" {
+  rod = plain_rod(1, :open(:exchanging(0.011, 6.7e33), :held(-0.011)))
+  (after, outcome) = settle_one(Rod { ..rod, conductivities: [0.3] }, [1.0])
+  expect after[0].abs() < 1e-32
+  expect_near(inflows(outcome), [0.0066, -0.0066])
+}
+
 // Changes the last source so that it cancels the other supplies, apart from rounding.
 fn balanced(rod: Rod) -> Rod {
   var sources = if rod.sources.is_empty() { [0.0].repeat(rod.size()) } else { copy rod.sources }

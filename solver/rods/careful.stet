@@ -92,7 +92,7 @@ fn step_ring(cells: [Cell], links: [Wide]) -> Solution {
 }
 
 // The factors of a run of cells between two given temperatures.
-type Chain { first_link: Wide, factors: List<Factor> }
+type Chain { first_link: Wide, last_link: Wide, factors: List<Factor> }
 
 // `onward` is the link to the next cell, over the pivot.
 data Factor { pivot: Wide, onward: Wide }
@@ -113,7 +113,7 @@ fn Chain.new(cells: [Cell], links: [Wide]) -> Chain {
     Factor { pivot, onward }
   })
 
-  Chain { first_link: links[0], factors }
+  Chain { first_link: links[0], last_link: links[cells.size], factors }
 }
 
 fn Chain.solve(self, heat_of: fn(Size) -> Wide, before: Wide, after: Wide) -> List<Wide> {
@@ -121,12 +121,14 @@ fn Chain.solve(self, heat_of: fn(Size) -> Wide, before: Wide, after: Wide) -> Li
 
   var temperatures = List.filled(@factors.size, zero), carried = @first_link.times(before)
   for i, factor in @factors {
+    // A lone cell's two ends may cancel, so they're added before its own heat.
+    if i == @factors.size - 1 { carried = carried.plus(@last_link.times(after)) }
     heat = heat_of(i).plus(carried)
     temperatures[i] = heat.over(factor.pivot)
     carried = heat.times(factor.onward)
   }
 
-  var next = after
+  var next = zero
   for i, factor in reverse @factors {
     next = temperatures[i].plus(factor.onward.times(next))
     temperatures[i] = next

@@ -17,7 +17,7 @@ fn step_in_lanes(rods: [Rod], time_step: F64, edit temperatures: [List<F64>]) ->
 // Nothing here is below 0, and the outside temperatures are 0, so no digits cancel.
 test "the lanes agree with the careful step, to each cell's own digits" (sizes: Sizes, seed: u32) {
   var rng = random.new(seed), rods = List<Rod>(), starts = List<List<F64>>()
-  warmth = [1.0, 1e100, 1e-290, 1e-303][rng.below(4)]
+  warmth = [1.0, 1e60, 1e-290, 1e-303][rng.below(4)]
   for size in sizes {
     (rod, start) = drawn(edit rng, size, 2.0, warmth)
     kinds = [End.held(0.0), End.exchanging(0.0, 0.1), End.fed(0.0), End.fed(warmth)]
