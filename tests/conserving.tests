@@ -66,6 +66,24 @@ test "a cell between opposite temperatures keeps the digits of what little heat 
   expect_near(step_one(plain_rod(1, ends), 1e40, [4.0]).0, [1e-40])
 }
 
+test "sources or fed flows that cancel don't drift a rod's heat in a long step" {
+  rod = each(plain_rod(3, :ring, [0.3, 0.0, -0.3]), plain_rod(3, :open(:fed(0.3), :fed(-0.3))))
+  (after, _) =
+    step_one(Rod { ..rod, conductivities: [0.7, 1.1, 1.3] }, each(1e3, 1e6, 1e12), [9.0, 0.0, 0.0])
+  expect_near([after.sum()], [9.0])
+}
+
+test "the lightest cells keep their digits when they're faint" {
+  rod = Rod {
+    ..plain_rod(2, :ring),
+    widths: [1e-29; 2],
+    conductivities: [1e-29; 2],
+    capacities: [1e-29; 2],
+  }
+
+  expect_near(step_one(rod, 1e-29, [5e-305, 0.0]).0, [2.5e-305, 2.5e-305])
+}
+
 test "a fed end's heat can overflow, even if a source takes it all away" {
   rod = plain_rod(2, :open(:fed(1e300), :fed(0.0)), [-1e300, 0.0])
   expect step_one(rod, 1e10, [1.0, 2.0]) == ([1.0, 2.0], :unsolved(:overflow))

@@ -90,6 +90,20 @@ test "a cell between ends that differ in their 34th digit is right to 30 digits 
   expect_near(inflows(outcome), [0.0066, -0.0066])
 }
 
+test "a cell that all but insulates doesn't upset the rest of a steady state" {
+  rod = plain_rod(3, :open(:held(3.0), :held(7.0)))
+  walled = Rod { ..rod, conductivities: [0.3, 1e-60, 0.3], sources: [0.6, 0.0, 1.2] }
+  (after, outcome) = settle_one(walled, [0.0; 3])
+  expect_near(after, [4.0, 6.5, 9.0])
+  expect_near(inflows(outcome), [-0.6, -1.2])
+}
+
+test "a slight imbalance isn't sent to a cell that has no part in it" {
+  rod = plain_rod(3, insulated, [1.0, -1.0 + 1e-13, 0.0])
+  (after, _) = settle_one(Rod { ..rod, conductivities: [1.0, 1.0, 1e-10] }, [1.0; 3])
+  expect_near(after, [5.0 / 3.0, 2.0 / 3.0, 2.0 / 3.0])
+}
+
 // Changes the last source so that it cancels the other supplies, apart from rounding.
 fn balanced(rod: Rod) -> Rod {
   var sources = if rod.sources.is_empty() { [0.0].repeat(rod.size()) } else { copy rod.sources }
@@ -117,7 +131,13 @@ test "a step leaves a steady state as it is, and a long one arrives there" (
   (given, before) = drawn(edit rng, cells, 0.5)
   rod = balanced(given)
   (steady, _) = settle_one(rod, before)
-  size = largest(steady + before + rod.sources)
+  var size = largest(steady + before + rod.sources)
+  if rod.ends is :open(first, last) {
+    for end in [first, last] {
+      if end is :held(outside) | :exchanging(outside, _) { size = max(size, outside.abs()) }
+    }
+  }
+
   (same, _) = step_one(rod, scaled(edit rng, 1.0), steady)
   for i, temperature in steady { expect same[i].is_near(temperature, 1e-12 * size) }
 
