@@ -73,6 +73,24 @@ test "sources or fed flows that cancel don't drift a rod's heat in a long step" 
   expect_near([after.sum()], [9.0])
 }
 
+test "an end's heat agrees with its cell's temperature, though sources cancel beside it" {
+  source = 8.265619861581565e24
+  rod = Rod {
+    widths: [8.964337407158239e-6, 5.340391176261674e-25, 3483695.291567851, 1.2600680780056896e-8],
+    conductivities: [
+      24773.174205408606, 1983869621.5327349, 96164482034.90218, 7.937779674545215e23,
+    ],
+    capacities: [
+      7.222610201683225e-6, 646199723947657.8, 6.484755748268188e-14, 5.875916805324157e18,
+    ],
+    ends: :open(:exchanging(0.0, 623.3781381456653), :held(0.0)),
+    sources: [-source, source, 0.0, source],
+  }
+
+  warmth = 21859111334.301044
+  expect_steps(rod, 0.0010522407562597743, [-warmth, warmth, 0.0, -warmth])
+}
+
 test "the lightest cells keep their digits when they're faint" {
   rod = Rod {
     ..plain_rod(2, :ring),

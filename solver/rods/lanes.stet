@@ -209,7 +209,7 @@ fn Lanes.attempt(
     sources: next.sources_in(rods),
   }
 
-  @factors.step(outside, fed, upcoming, edit scratch)
+  @factors.step(@sizes, outside, fed, upcoming, edit scratch)
 }
 
 inline fn Lanes.lists_in(self, lists: [List<F64>]) -> [[F64]; n] {

@@ -95,12 +95,14 @@ pub data Verdict<n> { is_sound: [Bool; n], inflows: Pair<n> }
 // temperature has 0 for it. `fed` is the heat that each end is fed, which `scratch.gains` includes.
 pub simd fn Factors.step(
   self,
+  sizes: [Size; n],
   given_outside: Pair<n>,
   fed: Pair<n>,
   upcoming: Upcoming<n>,
   edit scratch: Scratch<n>,
 ) -> Verdict<n> {
   require 1 <= @rows.size <= min(scratch.starts.size, min(scratch.gains.size, scratch.x.size))
+  proved require every size in sizes { 1 <= size <= @rows.size }
 
   claim scratch.x.size == (old scratch).x.size
 
@@ -124,6 +126,10 @@ pub simd fn Factors.step(
   @sweep_down(starts, gains, outside.first, edit x, upcoming)
   largest = @sweep_up(outside.last, limits, edit x, upcoming)
 
+  var edges = Pair<n> { first: x[0], last: [0.0; n] }
+  for k, size in sizes { edges.last[k] = x[size - 1][k] }
+  are_borne_out = @check_inflows(inflows, outside, edges, largest)
+
   // The check takes a ring's two ends from the temperatures that it will return.
   for k in 0..n {
     is_ring = @uptake[k] != 0.0
@@ -136,7 +142,8 @@ pub simd fn Factors.step(
   for k in 0..n {
     inflows.first[k] += fed.first[k]
     inflows.last[k] += fed.last[k]
-    is_sound[k] = is_sound[k] & inflows.first[k].is_finite() & inflows.last[k].is_finite()
+    is_finite = inflows.first[k].is_finite() & inflows.last[k].is_finite()
+    is_sound[k] = is_sound[k] & are_borne_out[k] & is_finite
   }
 
   Verdict { is_sound, inflows }
@@ -269,6 +276,31 @@ inline fn Factors.sweep_up(
   }
 
   largest
+}
+
+// Returns whether the heat through each end is what its `edges`, the end cells' temperatures, would
+// let in, as nearly as they can show. Sources that cancel can leave the two apart.
+inline fn Factors.check_inflows(
+  self,
+  inflows: Pair<n>,
+  outside: Pair<n>,
+  edges: Pair<n>,
+  largest: [F64; n],
+) -> [Bool; n] {
+  var all = [false; n]
+  for k in 0..n {
+    first =
+      is_let_in(inflows.first[k], @first_link[k], outside.first[k], edges.first[k], largest[k])
+    last = is_let_in(inflows.last[k], @last_link[k], outside.last[k], edges.last[k], largest[k])
+    all[k] = (first & last) | (@uptake[k] != 0.0)
+  }
+
+  all
+}
+
+inline fn is_let_in(heat: F64, link: F64, outside: F64, edge: F64, largest: F64) -> Bool {
+  (heat - link * (outside - edge)).abs()
+    <= link * (0.9 * heat_tolerance * (largest + outside.abs()))
 }
 
 // Returns whether each lane meets its equations and keeps its heat, with room for the rounding in
