@@ -1,5 +1,6 @@
 // Solves a mixed batch, spreads heat along a rod and round a ring, and fits a spline.
 
+import diffusion { Rod }
 import spline
 import tridiagonal { Matrix }
 
@@ -29,12 +30,12 @@ fn mixed_batch() {
   }
 }
 
-// Each step of implicit diffusion has the same matrices, so they're factored only once.
-fn diffusion() {
+// The rod and the ring have the same cells, and the rod's ends are insulated.
+fn spread_heat() {
   cells = 48
-  rod = Matrix.open([-1.0; cells - 1], [2.0] + [3.0; cells - 2] + [2.0], [-1.0; cells - 1])
-  ring = Matrix.ring([-1.0; cells], [3.0; cells], [-1.0; cells])
-  factors = tridiagonal.factor([rod, ring])
+  ones = [1.0].repeat(cells)
+  ring = Rod { widths: ones, conductivities: ones, capacities: ones, ends: :ring }
+  model = diffusion.prepare([Rod { ..ring, ends: :open(:fed(0.0), :fed(0.0)) }, ring], 1.0)
 
   var heat = List.filled(2, List.filled_by(cells, i => if 2 <= i < 14 { 1.0 } else { 0.0 }))
   Console.print("\nstep  {"rod".pad_end(cells + 4)}ring")
@@ -43,7 +44,7 @@ fn diffusion() {
       Console.print("{"{step}".pad_start(4)}  |{bars(heat[0])}|  |{bars(heat[1])}|")
     }
 
-    for outcome in factors.solve_in_place(edit heat) {
+    for outcome in model.step(edit heat) {
       if outcome is :unsolved(reason) { fail reason }
     }
   }
@@ -69,6 +70,6 @@ fn bars(levels: [F64]) -> Text {
 
 fn main() {
   mixed_batch()
-  diffusion()
+  spread_heat()
   curve()
 }
