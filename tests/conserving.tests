@@ -9,6 +9,11 @@ fn expect_steps(rod: Rod, time_step: F64, before: [F64]) {
   (after, outcome) = step_one(rod, time_step, before)
   if outcome is :unsolved(:singular) {
     expect is_stiffer_than(rod, time_step, 1e17) and after == before
+
+    var supplies = copy rod.sources
+    if rod.ends is :open(:fed(flow), _) { supplies.push(flow) }
+    if rod.ends is :open(_, :fed(flow)) { supplies.push(flow) }
+    expect supplies.any(supply => supply > 0.0) and supplies.any(supply => supply < 0.0)
   } else {
     expect_stepped(rod, time_step, before, after, outcome)
   }
