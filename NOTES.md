@@ -1,7 +1,7 @@
 # Notes
 
 ## Open questions about the spec
-None.
+- Does a rod's tolerance allow for rounding its right side? I took it that it does, since a plain system's is given as F64s. An equation may also be off by 1e-30 of the terms there: a cell's heat, its sources and its ends. That only shows if they cancel to 17 digits in every cell.
 
 ## Rules that must always hold
 1. I get one answer for each system, in the order that I gave them, and each solution is as long as its system.
@@ -42,5 +42,8 @@ None.
 - A spline reads as NaN or infinite at an x that's further from its points than an F64 can hold. So does the curvature on a piece where that overflows.
 - The curvature at a point is only as exact as the slopes, divided by the wider of the gaps beside it. So it's mostly rounding where both gaps are tiny, or a clamped end's only gap is.
 - A rod's trouble is reported by each step, and not by preparing. So a NaN source, flow or outside temperature can be replaced, and the rod then carries on.
+- Sources and fed flows that cancel count toward the 1e-12 of rule 14 only by their total, so they can't drift a rod's heat. Where that can't be met, the rod is too stiff.
+- Heat through an end that's too small for an F64 is reported as it rounds, and can be subnormal.
+- A bad time step is reported before a rod's sizes, and those before the temperatures'.
 - A NaN temperature is reported even for a steady state that wouldn't depend on it.
 - Where sources and fed flows nearly balance, the steady state is that of ones that do: each gives up a share of the excess, in proportion to its magnitude. The flows that are reported are the ones that were given.

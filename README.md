@@ -1,5 +1,5 @@
 # tridiagonal
-A Stet package that solves many tridiagonal linear systems together, and fits cubic splines with them. The systems may have any lengths, and any of them may wrap around into a ring. They're grouped by length and solved eight at a time, one in each SIMD lane, on all cores. A system with a dangerously small pivot is solved again with row swaps, or reported as singular.
+A Stet package that solves many tridiagonal linear systems together, fits cubic splines with them, and steps diffusion along rods. The systems may have any lengths, and any of them may wrap around into a ring. They're grouped by length and solved eight at a time, one in each SIMD lane, on all cores. A system with a dangerously small pivot is solved again with row swaps, or reported as singular.
 
 Add it to your project with `stet add PATH/TO/THIS/FOLDER numerics/tridiagonal`. It needs no permissions. Adding it, and your first `stet release`, each take a minute or two to prove its indexes safe.
 
@@ -63,6 +63,65 @@ A periodic curve is refused as `:period_too_short` if the gap from its last poin
 
 A curve whose slopes are too small for an F64 is still fitted. They lose digits below about 2e-308, and are 0 below about 5e-324, as for heights of 1e-200 that are 1e200 apart. Its values then follow straight lines between the points.
 
+## Rods
+```stet
+import numerics/tridiagonal/diffusion { Rod }
+
+fn main() {
+  wall = Rod {
+    widths: [1.0, 2.0],
+    conductivities: [1.0, 4.0],
+    capacities: [2.0, 1.0],
+    ends: :open(:held(19.0), :exchanging(outside: 0.0, coefficient: 2.0)),
+  }
+
+  var model = diffusion.prepare([wall], time_step: 1.5)
+  var temperatures: List<List<F64>> = [[0.0, 0.0]]
+  for outcome in model.step(edit temperatures) {
+    match outcome {
+      :solved(first, last) => Console.print("{first} and {last} came in")  // 30 and -6
+      :solved_ring => {}
+      :unsolved(reason) => fail reason
+    }
+  }
+
+  Console.print("{temperatures[0]}")  // 9 and 3
+
+  model.set_outside(0, :first, 10.0)
+  flows = diffusion.settle(model.rods, edit temperatures)
+  Console.print("{temperatures[0]}, {flows[0]}")  // 7.5 and 3.75, with flows in of 5 and -5
+}
+```
+
+A cell's heat is its width × capacity × temperature, and its half resistance is width / (2 × conductivity). The flow between neighbors is their difference in temperature, over the sum of their half resistances. A rod may also have `sources`, with the heat that each cell is given per unit of time. Its `ends` are `:ring`, or `:open(first, last)` with two of these:
+
+| End | What it does |
+|-|-|
+| `:held(outside)` | Reaches an outside temperature through the end cell's half resistance. |
+| `:exchanging(outside, coefficient)` | Reaches one through that, plus 1 / `coefficient`. |
+| `:fed(flow)` | Takes in this flow, which may be negative. `:fed(0.0)` is insulated. |
+
+| Call | What it does |
+|-|-|
+| `diffusion.prepare(rods, time_step)` | A model of a mixed batch, which keeps the rods as `model.rods`. |
+| `model.step(edit temperatures)` | Adds to each cell's heat the time step × its source and its inflows at the new temperatures. Returns an outcome for each rod, with the heat that came in through each end. |
+| `model.set_outside(rod, side, temperature)`, `model.set_flow(rod, side, flow)` | Changes an end between steps. `side` is `:first` or `:last`, and has to be that kind of end. |
+| `model.set_sources(rod, sources)` | Replaces a rod's sources. An empty list removes them. |
+| `diffusion.settle(rods, edit temperatures)` | Finds the temperatures that no step would change, and returns the flow in through each end. A rod with no held or exchanging end keeps its heat. |
+
+Mismatched sizes, a rod with no cells, or a time step that isn't finite and positive fail the whole call, and change nothing. Any other trouble is one rod's own. It keeps its temperatures, and is `:unsolved` for the first of these that applies:
+1. `:not_finite`: it holds a NaN or an infinity.
+2. `:not_positive`: a width, conductivity, capacity or coefficient isn't positive.
+3. `:no_steady_state`: it has no held or exchanging end, and its sources and fed flows add up to more than 1e-12 of their magnitudes.
+4. `:overflow`, if a temperature or what came through an end is too large for an F64, or `:singular`, if it's too stiff.
+
+**The limit on stiffness is 1e17.** A rod's stiffness is the time step × the conductance between two neighbors, over the width × capacity of either, wherever that's largest. No rod is too stiff below that. Above it, a rod is still stepped, by any time step, unless it has sources or fed flows that cancel each other. It's `:singular` once what those give and take in a step is about 1e18 times its heat and all else that comes in. A steady state has no such limit.
+
+In a step:
+- Each cell's equation holds to the same `tolerance` as a system's. As there, a temperature under 2.3e-308 may become 0. If the terms on its right side cancel, it may also be off by 1e-30 of them.
+- A rod's heat changes by what's reported through its ends plus what its sources gave, however long the step. That's to within 1e-12 of the summed magnitudes of those amounts and of each cell's heat, before and after.
+- With no sources or fed flow, no cell leaves the range of its rod's previous and outside temperatures, even by rounding. That goes for a steady state too.
+
 ## Speed
 All of these are from a busy four-core Xeon with AVX-512, where runs differ by a third or more.
 
@@ -97,6 +156,22 @@ Stepping a model costs about the same all the way down to nothing, and at most t
 - A right side that itself holds subnormal numbers, which takes about three times as long. A solution never holds any, but scaling one down between steps can make them.
 - A matrix with entries under about 1e-50, other than zeros.
 
+These are nanoseconds for each cell on four cores, from bench/rods.stet. A quarter of the rods are rings, and all have sources.
+
+| Rods | `solve_in_place` of such systems | `step` | `prepare` | `settle` |
+|-|-:|-:|-:|-:|
+| 20,000 of 8 to 512 cells | 1.4 | 2.7 | 25 | 30 |
+| 200,000 of 4 to 16 | 3.3 | 7.8 | 47 | 38 |
+| 1,000 of 1,000 to 4,000 | 2.4 | 4.4 | 23 | 28 |
+| One of 1,000,000 | 11 | 29 | 53 | 147 |
+
+Rods also cost about the same all the way down to nothing. A rod is stepped by itself in numbers of 31 digits, which takes about 40 times as long, where F64s wouldn't keep the rules above:
+- Its time step, or a width, conductivity, capacity or coefficient, is outside 1e-30 to 1e30, or its heat or temperatures are above about 1e150.
+- Its sources and fed flows cancel, and give and take over about 1,000 times its heat in one step.
+- It has more than some thousands of cells, and a step that's long enough to spread heat across them.
+
+A model takes seven numbers for each cell, or eight with sources. While a rod is settled or stepped by itself, it needs up to about 30 more.
+
 Kept factors usually take three numbers for each unknown, or two where the systems that share the lanes are all symmetric. A system that needs row swaps takes about 15 more. A spline takes 44 bytes for each point, so that reading a value needs no division and seldom a search.
 
 ## What's proved, checked and tested
@@ -108,12 +183,15 @@ Kept factors usually take three numbers for each unknown, or two where the syste
 - `factors.solve_in_place` keeps each list's length, leaves an unsolved system's right side alone, and changes nothing when it refuses.
 - If `fit_all` accepts the curves, it returns a spline for each, in order, whose knots are that curve's points. The same goes for `fit`.
 - From a spline's first knot up to its last, the lookup finds the piece that covers x. The value, slope and curvature that it reads there are only tested.
+- `diffusion.prepare`, `model.step` and `diffusion.settle` fail just when the sizes don't match, a rod has no cells or the time step is bad. They then change nothing, and nor does a `set_` call that fails.
+- `model.step` and `diffusion.settle` give one outcome for each rod, in your order, and only a ring gets a ring's. Each list keeps its length, and an unsolved rod keeps its temperatures. The new temperatures and the reasons are only checked or tested, as below.
 - No index or slice in the package is out of range.
 
 solver/promise.stet has the exact meaning of an answer. The proofs assume the claims of Stet's own libraries, and that work on several cores has a plain loop's result.
 
 **Checked on every call:**
 - Each solution is only returned if its equations meet the tolerance, in floating point. The lanes check the numbers that you get back, and the solver with row swaps checks them just before it turns those under 2.3e-308 to 0. That the check measures them by the solution's own largest unknown, and allows no more than it should for those zeros, is only tested.
+- A rod's step is only returned if its heat adds up, in floating point. The lanes check its equations too, and the heat through its ends. That's all before temperatures under 2.3e-308 become 0, and for a rod that's stepped by itself, before they're rounded to F64s.
 - `matrix.times(x)` panics if x has the wrong size.
 - Fitting a spline would panic if its equations were called singular. They're diagonally dominant, and no test has reached that, the package's only call of `panic`.
 
@@ -123,6 +201,10 @@ solver/promise.stet has the exact meaning of an answer. The proofs assume the cl
 - Small pivots are rerouted, and singular matrices are reported, including those that rounding or their units disguise, or that are dominant only in their last digits.
 - An answer doesn't depend on the rest of the batch, on whether the factors were kept, or on whether it's written in place.
 - Good curves are fitted and bad ones refused, including a periodic one that repeats its first point, in any units. Splines pass smoothly through their points, end as asked, and agree with the textbook's at very large and very small scales. So does their curvature where two points nearly coincide.
+- In exact arithmetic, steps and steady states of drawn rods meet their equations, keep their heat, stay in range, and report what their ends let in. That includes huge and faint temperatures, and cells of very different sizes. None is too stiff below the limit, or without sources and fed flows of both signs. test/long_rods.stet checks rods of a million cells.
+- A rod's answer doesn't depend on the rest of its batch, its troubles are reported in order, and a model that's been changed steps like one that was prepared that way. test/rod_pace.stet times steps beside solves, and as rods cool.
 
 ## Where things are
-tridiagonal.stet and spline.stet are what callers import. In solver/, plan cuts a batch into parts and groups each part's systems, and part is one core's work. interleave puts a group in lanes, chains and rings eliminate there, and errors checks their equations. careful and band are the solver with row swaps, and block chooses between the two. knots lays a spline out for reading. promise and proofs/ are only for claims.
+tridiagonal.stet, spline.stet and diffusion.stet are what callers import. In solver/, plan cuts a batch into parts and groups each part's systems, and part is one core's work. interleave puts a group in lanes, chains and rings eliminate there, and errors checks their equations. careful and band are the solver with row swaps, and block chooses between the two. knots lays a spline out for reading. promise and proofs/ are only for claims.
+
+Rods don't use those matrices, since a diagonal that adds a cell's capacity to a long step's conductances has already lost its heat. In solver/rods/, rod describes one, and part is one core's work. lanes puts a group in lanes, and sweeps steps and checks it there. careful steps a rod by itself and steady settles one, both from its network, in wide numbers.
