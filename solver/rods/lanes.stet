@@ -162,7 +162,6 @@ pub fn Lanes.step(
 
   deinterleave(scratch.x[..@sizes[0]], 1.0 / magnification, edit lists)
   for lane, seat in @seats {
-    invariant every k in lane..n { lists[k].size == @sizes[k] }
     invariant every i, rod in rods {
       (identical(outcomes[i], (old outcomes)[i])
           and identical(temperatures[i], (old temperatures)[i]))

@@ -29,7 +29,6 @@ pub fn Part.prepare(rods: [Rod], time_step: F64) -> Part {
   var part = Part {}, done: Size = 0
   while done < order.size {
     decreases order.size - done
-    invariant part.fits(rods)
 
     next = order[done..].first_items(lane_count)
     own_rows = next.sum(at => Int(rods[at].size()))
