@@ -1,7 +1,7 @@
 # Notes
 
 ## Open questions about the spec
-- Does a rod's tolerance allow for rounding its right side? I took it that it does, since a plain system's is given as F64s. An equation may also be off by 1e-30 of the terms there: a cell's heat, its sources and its ends. That only shows if they cancel to 17 digits in every cell.
+- May a centered step overshoot? A long one can leave the range of rule 15: a plain cell at 1, between ends held at 0, would go to -1/3 in a step of 1. The ticket for centered steps doesn't name that rule, so I kept it. Such a rod gets a backward step, and is reported that way. A rod with a source or a fed flow has no such range, so it stays centered, and can swing back and forth.
 
 ## Rules that must always hold
 1. I get one answer for each system, in the order that I gave them, and each solution is as long as its system.
@@ -16,12 +16,13 @@
 10. However faint my solution is, it satisfies my equations within the tolerance, and comes with its true leftover error. The tolerance allows for an unknown under 2.3e-308 coming back as 0, and for no more.
 11. A faint system's answer is the same alone, beside warm ones, from kept factors, and in place.
 12. I get one outcome for each rod, in my order. A rod that isn't solved keeps its temperatures, and a call that's refused changes nothing.
-13. A step satisfies each cell's equation within the tolerance.
-14. However long the step, a rod's heat changes by what's reported through its ends plus what its sources gave, to within 1e-12 of the summed magnitudes of those amounts and of each cell's heat, before and after.
-15. With no sources or fed flow, no cell leaves the range of its rod's previous and outside temperatures, even by rounding. This rule and the two before allow for a temperature under 2.3e-308 becoming 0.
-16. A rod's answer doesn't depend on the other rods, even bad ones.
+13. A step satisfies each cell's equation within the tolerance, plus 1e-30 of its right side's terms. A backward step takes the inflows at the new temperatures. A centered one averages those and the previous ones, and its tolerance goes by the largest temperature before or after.
+14. However long the step, and of either kind, a rod's heat changes by what's reported through its ends plus what its sources gave, to within 1e-12 of the summed magnitudes of those amounts and of each cell's heat, before and after.
+15. With no sources or fed flow, no cell leaves the range of its rod's previous and outside temperatures, in either kind of step, even by rounding. This rule and the two before allow for a temperature under 2.3e-308 becoming 0.
+16. A rod's answer, and the kind of step that it gets, don't depend on the other rods, even bad ones.
 17. No step would change a steady state. A rod with no held or exchanging end keeps its heat there, or has none if its sources and fed flows add up to more than 1e-12 of their magnitudes.
-18. Stepping a large, ordinary batch takes at most three times as long as solving its systems in place, and fades as they do.
+18. Stepping a large, ordinary batch takes at most three times as long as solving its systems in place, and fades as they do. With centered steps it takes at most three times as long again, and fades likewise.
+19. If I choose centered steps, a rod gets one unless that would overflow or break rule 14 or 15. Otherwise it gets just the backward step, or the reason, that it would without the option. I can tell which kind it got.
 
 ## Other rules that a user would notice
 - The tolerance is 1e-13 for each equation, of the size of its row times the largest unknown. The leftover error is the largest of any equation.
@@ -47,3 +48,6 @@
 - A bad time step is reported before a rod's sizes, and those before the temperatures'.
 - A NaN temperature is reported even for a steady state that wouldn't depend on it.
 - Where sources and fed flows nearly balance, the steady state is that of ones that do: each gives up a share of the excess, in proportion to its magnitude. The flows that are reported are the ones that were given.
+- The kind of step is decided afresh for each rod on each step, from its centered answer, and not from its stiffness. An unsolved rod's kind is `:backward`, since that's the step that failed.
+- A centered answer that's outside its range by no more than rounding, or only by a temperature that becomes 0, is brought back in and stays centered. One that's about that near the edge may get either kind.
+- Any source or fed flow that isn't 0 frees a rod from rule 15, even if another cancels it.
