@@ -7,7 +7,7 @@ must only panic explicitly
 import parallel
 import ./solver/plan { is_cut_of }
 import ./solver/rods/part { Part }
-import ./solver/rods/rod { are_sized_for, are_whole, is_outcome_for }
+import ./solver/rods/rod { are_sized_for, are_whole, is_outcome_for, is_step_for }
 import ./solver/rods/steady
 
 pub type Rod = rod.Rod
@@ -15,6 +15,8 @@ pub type Ends = rod.Ends
 pub type End = rod.End
 pub type Outcome = rod.Outcome
 pub type Reason = rod.Reason
+pub type Step = rod.Step
+pub type StepKind = rod.StepKind
 
 pub type Side = first | last
 
@@ -46,6 +48,7 @@ Refusal is Shown {
 pub type Model {
   pub readonly rods: List<Rod>,
   pub readonly time_step: F64,
+  pub readonly kind: StepKind,
   sizes: List<Size>,
   bounds: List<Int>,
   parts: List<Part>,
@@ -54,11 +57,13 @@ pub type Model {
   claim @sizes.size == @rods.size and every i, each in @rods { @sizes[i] == each.size() }
   claim every k, each in @parts { each.fits(@rods[@bounds[k]..@bounds[k + 1]]) }
 
-// A rod with bad numbers is kept too, and each step gives the reason.
-pub fn prepare(take rods: List<Rod>, time_step: F64) -> Model fails Refusal {
+// A rod with bad numbers is kept too, and each step gives the reason. One that can't be given a
+// centered step gets a backward one.
+pub fn prepare(take rods: List<Rod>, time_step: F64, kind: StepKind = :backward) -> Model
+    fails Refusal {
   claim succeeds == (time_step.is_finite() and time_step > 0.0 and are_whole(rods))
   claim if succeeds {
-    identical(result.rods, rods) and result.time_step == time_step
+    identical(result.rods, rods) and result.time_step == time_step and result.kind == kind
   }
 
   if not (time_step.is_finite() and time_step > 0.0) { fail :bad_time_step }
@@ -70,7 +75,7 @@ pub fn prepare(take rods: List<Rod>, time_step: F64) -> Model fails Refusal {
     bounds.size - 1,
     k => Part.prepare(rods[bounds[k]..bounds[k + 1]], time_step),
   )
-  Model { rods, time_step, sizes, bounds, parts }
+  Model { rods, time_step, kind, sizes, bounds, parts }
 }
 
 // Moves each rod's temperatures on by one time step, and returns the heat that came in through its
@@ -85,6 +90,10 @@ pub fn Model.step(self, edit temperatures: [List<F64>]) -> List<Outcome> fails R
   }
 
   claim if fails { identical(temperatures, old temperatures) }
+
+  if @kind is :centered {
+    return @step_centered(edit temperatures).map(each => each.outcome)
+  }
 
   check_sizes(@sizes, temperatures)
 
@@ -107,6 +116,62 @@ pub fn Model.step(self, edit temperatures: [List<F64>]) -> List<Outcome> fails R
   for k, own in by_part { outcomes[@bounds[k]..@bounds[k + 1]].copy_from(own) }
 
   outcomes
+}
+
+// The same as `step`, and also says which kind of step each rod got.
+pub fn Model.step_with_kinds(self, edit temperatures: [List<F64>]) -> List<Step> fails Refusal {
+  claim succeeds == are_sized_for(old temperatures, @rods)
+  claim if succeeds { result.size == @rods.size }
+  claim if succeeds {
+    every i, each in result {
+      is_step_for(each, @rods[i], (old temperatures)[i], temperatures[i])
+    }
+  }
+
+  claim if succeeds and @kind is :backward {
+    every each in result { each.kind is :backward }
+  }
+
+  claim if fails { identical(temperatures, old temperatures) }
+
+  match @kind {
+    :backward => @step(edit temperatures).map(outcome => Step { outcome, kind: :backward })
+    :centered => @step_centered(edit temperatures)
+  }
+}
+
+fn Model.step_centered(self, edit temperatures: [List<F64>]) -> List<Step> fails Refusal {
+  claim succeeds == are_sized_for(old temperatures, @rods)
+  claim if succeeds { result.size == @rods.size }
+  claim if succeeds {
+    every i, each in result {
+      is_step_for(each, @rods[i], (old temperatures)[i], temperatures[i])
+    }
+  }
+
+  claim if fails { identical(temperatures, old temperatures) }
+
+  check_sizes(@sizes, temperatures)
+
+  by_part = parallel.map_parts(edit temperatures, @bounds, (k, edit own) => {
+    invariant every i in @bounds[k]..temperatures.size {
+      identical(temperatures[i], (old temperatures)[i])
+    }
+
+    prove identical(own, (old temperatures)[@bounds[k]..@bounds[k + 1]])
+    @parts[k].step_centered(@rods[@bounds[k]..@bounds[k + 1]], @time_step, edit own)
+  })
+
+  prove every k, own in by_part {
+    every i in @bounds[k]..@bounds[k + 1] {
+      is_step_for(own[i - @bounds[k]], @rods[i], (old temperatures)[i], temperatures[i])
+    }
+  }
+
+  var steps = List.filled(@rods.size, Step { outcome: :solved_ring, kind: :backward })
+  for k, own in by_part { steps[@bounds[k]..@bounds[k + 1]].copy_from(own) }
+
+  steps
 }
 
 // Replaces each rod's temperatures with those that no step would change, and returns the flow in

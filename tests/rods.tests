@@ -1,6 +1,6 @@
 // Rods for the tests to step.
 
-import diffusion { End, Ends, Outcome, Rod, prepare }
+import diffusion { End, Ends, Outcome, Rod, Step, prepare }
 import random { Rng }
 
 pub const insulated = Ends.open(:fed(0.0), :fed(0.0))
@@ -58,6 +58,12 @@ pub fn step_one(rod: Rod, time_step: F64, start: [F64]) -> (List<F64>, Outcome) 
   var temperatures = [copy start]
   outcome = prepare([rod], time_step).step(edit temperatures)[0]
   (temperatures[0], outcome)
+}
+
+pub fn center_one(rod: Rod, time_step: F64, start: [F64]) -> (List<F64>, Step) {
+  var temperatures = [copy start]
+  step = prepare([rod], time_step, :centered).step_with_kinds(edit temperatures)[0]
+  (temperatures[0], step)
 }
 
 // Expects each number to be right to 12 digits.

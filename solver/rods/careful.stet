@@ -2,15 +2,19 @@
 
 must only panic explicitly
 
+import ../answer { tolerance }
 import ./network { Network, Solution }
-import ./rod { End, Outcome, Rod, is_outcome_for }
-import ./wide { Wide, one, sum, zero }
+import ./rod { End, Outcome, Rod, is_outcome_for, is_stepped }
+import ./wide { Wide, one, sum, two, zero }
 
 // A rod's heat is accounted for to this share of the amounts involved.
 pub const heat_tolerance = 1e-12
 
 // Sources that give and take this many times those amounts would hide them in their own rounding.
 const max_cancellation = 1e18
+
+// Temperatures that are moved by this share of the largest still meet their equations.
+pub const slight_overshoot = 0.25 * tolerance
 
 pub fn step(rod: Rod, time_step: F64, edit temperatures: List<F64>) -> Outcome {
   require rod.is_whole(), temperatures.size == rod.size()
@@ -20,13 +24,96 @@ pub fn step(rod: Rod, time_step: F64, edit temperatures: List<F64>) -> Outcome {
   if rod.flaw(temperatures) is some(reason) { return :unsolved(reason) }
 
   (network, time) = (Network(rod), Wide(time_step))
-  cells = List.filled_by(rod.size(), i => Cell {
+  cells = cells_of(network, time, temperatures)
+  var solution = step_backward(rod, network, time, cells)
+  if not keeps_heat(cells, solution) { return :unsolved(:singular) }
+
+  add_fed_heat(edit solution, rod, time)
+  solution.deliver(rod, edit temperatures)
+}
+
+// Returns none, and changes nothing, if the rod can't be given a centered step.
+//
+// A backward step of half the time reaches the average of the previous and new temperatures, so
+// this takes one and goes as far again. Working out the previous inflows would lose a long step's
+// heat.
+pub fn step_centered(rod: Rod, time_step: F64, edit temperatures: List<F64>) -> Outcome? {
+  require rod.is_whole(), temperatures.size == rod.size()
+
+  claim match result {
+    none => identical(temperatures, old temperatures)
+    else => is_stepped(result, rod, temperatures)
+  }
+
+  if rod.flaw(temperatures) is not none { return none }
+
+  (network, time) = (Network(rod), Wide(time_step))
+  half = time.times(Wide(0.5))
+  midway = step_backward(rod, network, half, cells_of(network, half, temperatures))
+  var solution = Solution {
+    temperatures: List.filled_by(rod.size(), i => {
+      midway.temperatures[i].times(two).minus(Wide(temperatures[i]))
+    }),
+    first: midway.first.times(two),
+    last: midway.last.times(two),
+  }
+
+  if not rod.is_driven() and not bring_into_range(edit solution.temperatures, rod, temperatures) {
+    return none
+  }
+
+  if not keeps_heat(cells_of(network, time, temperatures), solution) { return none }
+
+  add_fed_heat(edit solution, rod, time)
+  outcome = solution.deliver(rod, edit temperatures)
+  if outcome is :unsolved(_) { none } else { outcome }
+}
+
+// Returns false if that moves a temperature by more than its equations allow.
+fn bring_into_range(edit temperatures: [Wide], rod: Rod, previous: [F64]) -> Bool {
+  require temperatures.size == previous.size
+
+  (low, high) = with_room_to_flush(rod.range(previous), F64.smallest_normal())
+  var overshoot = 0.0, largest = F64.smallest_normal()
+  for i, edit temperature in temperatures {
+    found = temperature.rounded()
+    nearest = min(max(found, low), high)
+    if nearest != found { temperature = Wide(nearest) }
+    overshoot = max(overshoot, (found - nearest).abs())
+    largest = max(largest, max(nearest.abs(), previous[i].abs()))
+  }
+
+  overshoot <= slight_overshoot * largest
+}
+
+// A temperature under `smallest` becomes 0, so it doesn't leave a range that ends there.
+pub inline fn with_room_to_flush(range: (F64, F64), smallest: F64) -> (F64, F64) {
+  (low, high) = range
+  faint = (1.0 - F64.epsilon()) * smallest
+  (
+    if low.abs() < smallest { -faint } else { low },
+    if high.abs() < smallest { faint } else { high },
+  )
+}
+
+fn cells_of(network: Network, time: Wide, temperatures: [F64]) -> List<Cell> {
+  require temperatures.size == network.masses.size
+
+  claim result.size == temperatures.size
+
+  List.filled_by(temperatures.size, i => Cell {
     mass: network.masses[i],
     start: Wide(temperatures[i]),
     gain: time.times(network.supplies[i]),
   })
+}
 
-  var solution = match rod.ends {
+fn step_backward(rod: Rod, network: Network, time: Wide, cells: [Cell]) -> Solution {
+  require cells.size == network.masses.size
+
+  claim result.temperatures.size == cells.size
+
+  match rod.ends {
     :ring => step_ring(cells, network.resistances[..cells.size].map(each => time.over(each)))
     :open(first, last) => {
       var links = network.resistances.map(resistance => time.over(resistance))
@@ -35,16 +122,14 @@ pub fn step(rod: Rod, time_step: F64, edit temperatures: List<F64>) -> Outcome {
       step_open(cells, links, network.first_outside, network.last_outside)
     }
   }
+}
 
-  if not keeps_heat(cells, solution) { return :unsolved(:singular) }
-
-  // So far, fed flows have counted as sources.
+// Until this, fed flows count as sources.
+fn add_fed_heat(edit solution: Solution, rod: Rod, time: Wide) {
   if rod.ends is :open(first, last) {
     solution.first = solution.first.plus(time.times(Wide(first.flow())))
     solution.last = solution.last.plus(time.times(Wide(last.flow())))
   }
-
-  solution.deliver(rod, edit temperatures)
 }
 
 // `gain` is the heat that a cell's supply gives it in one step.

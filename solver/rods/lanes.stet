@@ -5,7 +5,7 @@ must only panic explicitly
 import math
 import ../interleave { deinterleave, interleave, per_lane }
 import ../plan { Group }
-import ./rod { End, Outcome, Rod, are_sized_for, are_whole }
+import ./rod { End, Outcome, Rod, are_sized_for, are_whole, is_stepped }
 import ./sweeps { Factors, Pair, Row, Scratch, Upcoming, Verdict, magnification }
 
 // `seats` has the position of the rod in each lane. Lanes from `count` on repeat the last one.
@@ -29,14 +29,6 @@ pub spec fn is_lineup(seats: [Size], rods: [Rod]) -> Bool {
     every i in 0..j {
       seats[i] != seats[j] and rods[seats[i]].size() >= rods[seats[j]].size()
     }
-  }
-}
-
-pub spec fn is_stepped(outcome: Outcome?, rod: Rod, temperatures: [F64]) -> Bool {
-  temperatures.size == rod.size() and match outcome {
-    some(:solved(_, _)) => rod.ends is not :ring
-    some(:solved_ring) => rod.ends is :ring
-    else => false
   }
 }
 
@@ -125,8 +117,8 @@ fn fill_lane<n>(edit factors: Factors<n>, lane: Size, rod: Rod, time_step: F64) 
   (factors.first_link[lane], factors.last_link[lane]) = (links[0], links[size])
 }
 
-// Steps each rod whose answer passes its checks, and gives it an outcome. The `next` group is only
-// fetched from memory.
+// Steps each rod that has no outcome yet and whose answer passes its checks, and gives it one. The
+// `next` group is only fetched from memory.
 pub fn Lanes.step(
   self,
   rods: [Rod],
@@ -145,19 +137,25 @@ pub fn Lanes.step(
       or is_stepped(outcomes[i], rod, temperatures[i])
   }
 
-  Verdict { is_sound, inflows } = @attempt(rods, time_step, next, temperatures, edit scratch)
+  if @seats.all(seat => outcomes[seat] is not none) { return }
 
-  // A lane that isn't sound still needs its temperatures, so it's given a spare list to fill.
+  Verdict { is_sound, inflows } = @attempt(rods, time_step, next, temperatures, edit scratch)
+  is_kept: [Bool; n] = per_lane(k => k < @count and is_sound[k] and outcomes[@seats[k]] is none)
+
+  // A lane that isn't kept still needs its temperatures, so it's given a spare list to fill.
   var lists = [List<F64>(); n]
   for lane, seat in @seats {
     invariant every k in 0..lane { lists[k].size == @sizes[k] }
     invariant every i in 0..rods.size {
       identical(temperatures[i], (old temperatures)[i])
-        or any k in 0..lane { k < @count and is_sound[k] and @seats[k] == i }
+        or any k in 0..lane { is_kept[k] and @seats[k] == i }
     }
 
-    is_kept = lane < @count and is_sound[lane]
-    lists[lane] = if is_kept { temperatures[seat].take() } else { List.filled(@sizes[lane], 0.0) }
+    lists[lane] = if is_kept[lane] {
+      temperatures[seat].take()
+    } else {
+      List.filled(@sizes[lane], 0.0)
+    }
   }
 
   deinterleave(scratch.x[..@sizes[0]], 1.0 / magnification, edit lists)
@@ -166,10 +164,10 @@ pub fn Lanes.step(
       (identical(outcomes[i], (old outcomes)[i])
           and identical(temperatures[i], (old temperatures)[i]))
         or is_stepped(outcomes[i], rod, temperatures[i])
-        or any k in lane..n { k < @count and is_sound[k] and @seats[k] == i }
+        or any k in lane..n { is_kept[k] and @seats[k] == i }
     }
 
-    if not (lane < @count and is_sound[lane]) { continue }
+    if not is_kept[lane] { continue }
 
     temperatures[seat] = lists[lane].take()
     (first, last) = (inflows.first[lane], inflows.last[lane])

@@ -74,19 +74,9 @@ pub fn Solution.deliver(self, rod: Rod, edit temperatures: List<F64>) -> Outcome
   if rod.ends is :ring { :solved_ring } else { :solved(first, last) }
 }
 
-// Each true temperature is an average of the previous and outside ones, so this only undoes
-// rounding.
+// Each true temperature is an average of the previous and outside ones, or a centered step has
+// already been checked against them. So this only undoes rounding.
 fn keep_in_range(edit temperatures: [F64], rod: Rod, previous: [F64]) {
-  var low = F64.infinity(), high = -F64.infinity()
-  for temperature in previous {
-    (low, high) = (min(low, temperature), max(high, temperature))
-  }
-
-  if rod.ends is :open(first, last) {
-    for end in [first, last] {
-      if end.outside() is some(outside) { (low, high) = (min(low, outside), max(high, outside)) }
-    }
-  }
-
+  (low, high) = rod.range(previous)
   for edit temperature in temperatures { temperature = min(max(temperature, low), high) }
 }

@@ -5,8 +5,10 @@ must only panic explicitly
 
 import ../plan { Group, lane_count, max_padding }
 import ./careful
-import ./lanes { Lanes, is_lineup, is_stepped }
-import ./rod { Outcome, Rod, are_sized_for, are_whole, is_outcome_for }
+import ./lanes { Lanes, is_lineup }
+import ./rod {
+  Outcome, Rod, Step, StepKind, are_sized_for, are_whole, is_outcome_for, is_step_for, is_stepped,
+}
 import ./sweeps { Scratch, is_ordinary }
 
 pub type Part { wide: List<Lanes<lane_count>> = [], narrow: List<Lanes<1>> = [] }
@@ -73,10 +75,55 @@ pub fn Part.step(
     is_outcome_for(result[i], rod, (old temperatures)[i], temperatures[i])
   }
 
+  @step_the_rest(rods, time_step, edit temperatures, List.filled(rods.size, none))
+}
+
+// Gives each rod a centered step if it can, and otherwise just what `step` would.
+pub fn Part.step_centered(
+  self,
+  rods: [Rod],
+  time_step: F64,
+  edit temperatures: [List<F64>],
+) -> List<Step> {
+  proved require are_whole(rods), @fits(rods), are_sized_for(temperatures, rods)
+
+  claim result.size == temperatures.size
+  claim every i, rod in rods {
+    is_step_for(result[i], rod, (old temperatures)[i], temperatures[i])
+  }
+
+  centered =
+    List.filled_by(rods.size, i => careful.step_centered(rods[i], time_step, edit temperatures[i]))
+  outcomes = @step_the_rest(rods, time_step, edit temperatures, centered)
+  List.filled_by(rods.size, i => {
+    Step { outcome: outcomes[i], kind: if centered[i] is none { :backward } else { :centered } }
+  })
+}
+
+// Gives a backward step to each rod that has no outcome yet.
+fn Part.step_the_rest(
+  self,
+  rods: [Rod],
+  time_step: F64,
+  edit temperatures: [List<F64>],
+  take so_far: List<Outcome?>,
+) -> List<Outcome> {
+  proved require are_whole(rods), @fits(rods), are_sized_for(temperatures, rods)
+  proved require so_far.size == rods.size
+  proved require every i, rod in rods {
+    so_far[i] is none or is_stepped(so_far[i], rod, temperatures[i])
+  }
+
+  claim result.size == temperatures.size
+  claim every i, rod in rods {
+    is_outcome_for(result[i], rod, (old temperatures)[i], temperatures[i])
+      and (so_far[i] is none or result[i] is not :unsolved(_))
+  }
+
   // The groups read the rods out of order, which the processor wouldn't fetch ahead for.
   for i in 0..rods.size { rods.prefetch(i) }
 
-  var outcomes = List<Outcome?>.filled(rods.size, none)
+  var outcomes = so_far
   step_all(@wide, rods, time_step, edit temperatures, edit outcomes)
   step_all(@narrow, rods, time_step, edit temperatures, edit outcomes)
   List.filled_by(rods.size, i => {

@@ -24,6 +24,13 @@ pub type End = held(outside: F64) | exchanging(outside: F64, coefficient: F64) |
 // state.
 pub type Outcome = solved(first: F64, last: F64) | solved_ring | unsolved(Reason)
 
+// A `backward` step takes each cell's inflows at the new temperatures. A `centered` one, also
+// called Crank-Nicolson, averages those and the inflows at the previous temperatures.
+pub type StepKind = backward | centered
+
+// A rod's outcome, and the kind of step that it came from. Only a backward step can be unsolved.
+pub data Step { outcome: Outcome, kind: StepKind }
+
 // Why a rod kept its temperatures. It's the first of these that applies.
 pub type Reason = not_finite | not_positive | no_steady_state | overflow | singular
 
@@ -69,6 +76,20 @@ pub spec fn is_outcome_for(outcome: Outcome, rod: Rod, before: [F64], after: [F6
   }
 }
 
+// The same for a step, which is only centered if it's solved.
+pub spec fn is_step_for(step: Step, rod: Rod, before: [F64], after: [F64]) -> Bool {
+  is_outcome_for(step.outcome, rod, before, after)
+    and (step.kind is :backward or step.outcome is not :unsolved(_))
+}
+
+pub spec fn is_stepped(outcome: Outcome?, rod: Rod, temperatures: [F64]) -> Bool {
+  temperatures.size == rod.size() and match outcome {
+    some(:solved(_, _)) => rod.ends is not :ring
+    some(:solved_ring) => rod.ends is :ring
+    else => false
+  }
+}
+
 internal fn End.outside(self) -> F64? {
   match self {
     :held(outside) | :exchanging(outside, _) => outside
@@ -107,6 +128,22 @@ internal fn Rod.flaw(self, temperatures: [F64]) -> Reason? {
   if not is_finite { return :not_finite }
   if not @is_made_of(number => number > 0.0) { return :not_positive }
   none
+}
+
+// The lowest and highest of its previous and outside temperatures.
+internal fn Rod.range(self, previous: [F64]) -> (F64, F64) {
+  var low = F64.infinity(), high = -F64.infinity()
+  for temperature in previous {
+    (low, high) = (min(low, temperature), max(high, temperature))
+  }
+
+  if @ends is :open(first, last) {
+    for end in [first, last] {
+      if end.outside() is some(outside) { (low, high) = (min(low, outside), max(high, outside)) }
+    }
+  }
+
+  (low, high)
 }
 
 // Whether it has a source or a fed flow.

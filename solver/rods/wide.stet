@@ -12,6 +12,7 @@ const root_of_unit = unit.sqrt()
 
 pub const zero = Wide { high: 0.0, low: 0.0, scale: 0.0 }
 pub const one = Wide { high: 1.0, low: 0.0, scale: 0.0 }
+pub const two = Wide { high: 2.0, low: 0.0, scale: 0.0 }
 
 // The number has to be finite.
 pub fn Wide.new(number: F64) -> Wide { normalized(number, 0.0, 0.0) }

@@ -1,0 +1,176 @@
+// Centered steps, and the rods that get backward ones instead.
+
+import diffusion { Ends, Outcome, Rod, Step, StepKind, prepare, settle }
+import math { pi }
+import ./rods { center_one, expect_near, inflows, insulated, plain_rod, step_one, wall }
+
+const cold = Ends.open(:held(0.0), :held(0.0))
+
+fn centered(outcome: Outcome) -> Step { Step { outcome, kind: :centered } }
+fn backward(outcome: Outcome) -> Step { Step { outcome, kind: :backward } }
+
+fn expect_centered(rod: Rod, time_step: F64, start: [F64], wanted: [F64]) {
+  (after, step) = center_one(rod, time_step, start)
+  expect step.kind == :centered
+  expect_near(after, wanted)
+}
+
+fn expect_falls_back(rod: Rod, time_step: F64, start: [F64]) {
+  (after, outcome) = step_one(rod, time_step, start)
+  expect center_one(rod, time_step, start) == (after, backward(outcome))
+}
+
+test "a whole batch of rods and rings takes the kind of step that was chosen" {
+  rods = [
+    plain_rod(3, insulated),
+    plain_rod(3, :ring),
+    plain_rod(2, :ring),
+    plain_rod(1, :ring, [2.0]),
+  ]
+
+  kind = each(StepKind.all)
+  model = if kind is :centered { prepare(rods, 0.5, kind: :centered) } else { prepare(rods, 0.5) }
+  wanted: List<List<F64>> = match kind {
+    :centered => [[138.0, 60.0, 12.0], [90.0, 60.0, 60.0], [3.0, 3.0], [6.0]]
+    :backward => [[154.0, 42.0, 14.0], [126.0, 42.0, 42.0], [4.0, 2.0], [6.0]]
+  }
+
+  var temperatures: List<List<F64>> = [[210.0, 0.0, 0.0], [210.0, 0.0, 0.0], [6.0, 0.0], [5.0]]
+  var without_kinds = copy temperatures
+  outcomes = [Outcome.solved(0.0, 0.0), :solved_ring, :solved_ring, :solved_ring].list()
+  expect model.step_with_kinds(edit temperatures) == outcomes.map(outcome => Step { outcome, kind })
+  for at, cells in wanted { expect_near(temperatures[at], cells) }
+  expect model.step(edit without_kinds) == outcomes and without_kinds == temperatures
+}
+
+test "an outside temperature applies to the whole step, and a steady state stays" {
+  var model = prepare([wall(53.0)], 1.0, :centered), temperatures: List<List<F64>> = [[0.0, 0.0]]
+  for (outside, wanted, heat) in [
+    (53.0, [30.0, 6.0], [76.0, -4.0]),
+    (0.0, [282.0 / 53.0, 438.0 / 53.0], [-1872.0 / 53.0, -504.0 / 53.0]),
+    (10.0, [7.5, 3.75], [5.0, -5.0]),
+  ] {
+    model.set_outside(0, :first, outside)
+    if outside == 10.0 {
+      _ = settle(model.rods, edit temperatures)
+      expect_near(temperatures[0], wanted)
+    }
+
+    step = model.step_with_kinds(edit temperatures)[0]
+    expect step.kind == :centered
+    expect_near(temperatures[0], wanted)
+    expect_near(inflows(step.outcome), heat)
+  }
+}
+
+test "fed flows and sources add their heat to a centered step" {
+  rod = plain_rod(2, :open(:fed(3.0), :fed(-1.0)), [0.0, 8.0])
+  (temperatures, step) = center_one(rod, 1.0, [0.0, 0.0])
+  expect_near(temperatures, [4.0, 6.0])
+  expect step == centered(:solved(3.0, -1.0))
+}
+
+test "a slab that cools for four hours is far more accurate in centered steps" {
+  (kind, count, wanted) = each(
+    (StepKind.centered, 16, "8.2737"),
+    (StepKind.centered, 32, "8.3050"),
+    (StepKind.backward, 16, "9.9089"),
+    (StepKind.backward, 32, "9.1159"),
+  )
+
+  slab = Rod {
+    widths: [0.002; 100],
+    conductivities: [1.4; 100],
+    capacities: [2e6; 100],
+    ends: cold,
+  }
+
+  model = prepare([slab], 14_400.0 / F64(count), kind)
+  var temperatures = [List.filled_by(100, i => 100.0 * (pi * (F64(i) + 0.5) / 100.0).sin())]
+  for _ in 0..count {
+    expect model.step_with_kinds(edit temperatures)[0].kind == kind
+  }
+
+  expect temperatures[0][49].to_fixed(4) == wanted
+}
+
+test "a bad rod keeps its temperatures, and the others are still centered" {
+  good = plain_rod(3, insulated)
+  bad = Rod { ..good, conductivities: [1.0, 0.0, 1.0] }
+  start: List<F64> = [210.0, 0.0, 0.0]
+  var temperatures = [start, start, [210.0, F64.nan(), 0.0], start]
+  steps = prepare([good, bad, bad, good], 0.5, :centered).step_with_kinds(edit temperatures)
+
+  (alone, step) = center_one(good, 0.5, start)
+  expect step == centered(:solved(0.0, 0.0))
+  expect steps == [step, backward(:unsolved(:not_positive)), backward(:unsolved(:not_finite)), step]
+  expect temperatures[0] == alone and temperatures[3] == alone and temperatures[1] == start
+  expect temperatures[2][0] == 210.0 and temperatures[2][1].is_nan() and temperatures[2][2] == 0.0
+}
+
+test "whole calls are refused as they are without the option" {
+  rods = [plain_rod(3, insulated); 4]
+  expect prepare(rods, each(0.0, -1.0, F64.nan(), F64.infinity()), :centered) fails :bad_time_step
+
+  model = prepare(rods, 0.5, :centered)
+  given: List<List<F64>> = [[210.0, 0.0, 0.0], [210.0, 0.0, 0.0], [210.0, 0.0, 0.0], [210.0, 0.0]]
+  var temperatures = copy given
+  expect model.step(edit temperatures) fails :size(3, 3, 2)
+  expect model.step_with_kinds(edit temperatures) fails :size(3, 3, 2)
+  expect model.step_with_kinds(edit temperatures[..3]) fails :count(4, 3)
+  expect temperatures == given
+}
+
+// A lone plain cell between held ends reaches their temperature in a centered step of 0.5.
+test "a rod gets a backward step just when a centered one would leave its range" {
+  (outside, start) = each((0.0, 1.0), (0.0, -1e-290), (5.0, 10.0), (100.0, 20.0), (0.0, 1e250))
+  rod = plain_rod(1, :open(:held(outside), :held(outside)))
+  expect_centered(rod, 0.25, [start], [outside + (start - outside) / 3.0])
+  expect_centered(rod, 0.5, [start], [outside])
+  expect_falls_back(rod, each(0.500000000001, 1.0, 1e20, 1e300), [start])
+}
+
+test "one rod's overshoot is its own, and only costs it that step" {
+  model = prepare([plain_rod(9, cold); 2], 2.0, :centered)
+  var temperatures: List<List<F64>> = [[0.0; 9], [0.0; 9]]
+  temperatures[0][4] = 1.0
+  kinds = List.filled_by(2, _ => model.step_with_kinds(edit temperatures).map(step => step.kind))
+  expect kinds == [[:backward, :centered], [:centered, :centered]]
+}
+
+test "a rod with a source or a fed flow has no range to leave, even if they cancel" {
+  expect_centered(plain_rod(1, cold, [1e-300]), 1.0, [3.0], [-1.0])
+  expect_centered(plain_rod(1, :open(:held(0.0), :fed(7.0)), [-7.0]), 2.0, [3.0], [-1.0])
+  expect_falls_back(plain_rod(1, cold, [0.0]), 1.0, [3.0])
+}
+
+test "an overshoot that's faint enough to become 0 stays in a range that ends at 0" {
+  (width, sign) = (each(1.0, 1e40), each(1.0, -1.0))
+  rod = Rod { ..plain_rod(1, cold), widths: [width], conductivities: [width * width] }
+  expect_centered(rod, 1.0, [sign * 6e-308], [0.0])
+  expect_falls_back(rod, 1.0, [sign * 9e-308])
+}
+
+test "an even temperature stays exactly as it is, and centered" {
+  ends = each(insulated, :ring, :open(:held(20.1), :exchanging(20.1, 0.3)))
+  even = [20.1].repeat(each(1, 100, 5000))
+  (after, step) = center_one(plain_rod(even.size, ends), each(5e-324, 7.7, 1e7, 1e25, 1e300), even)
+  expect after == even and step.kind == :centered
+  expect step.outcome == :solved_ring or step.outcome == :solved(0.0, 0.0)
+}
+
+test "a centered step that overflows gives way to a backward one, and only fails if that does" {
+  // The cell would swing to twice its steady temperature of 1.5e308.
+  light = Rod { ..plain_rod(1, cold, [6e298]), conductivities: [1e-10], capacities: [1e-20] }
+  expect_falls_back(light, 1.0, [0.0])
+  expect step_one(light, 1.0, [0.0]).1 is :solved(_, _)
+
+  expect center_one(plain_rod(2, :ring, [1e300, 0.0]), 1e10, [1.0, 2.0])
+    == ([1.0, 2.0], backward(:unsolved(:overflow)))
+}
+
+test "sources that cancel are too stiff to center only for the very longest steps" {
+  ring = plain_rod(4, :ring, [1.0, 0.0, -1.0, 0.0])
+  expect_centered(ring, each(1e14, 1e17), [8.0, 0.0, 0.0, 0.0], [-3.0, 4.0, 3.0, 4.0])
+  expect center_one(ring, 1e40, [8.0; 4]) == ([8.0; 4], backward(:unsolved(:singular)))
+}
