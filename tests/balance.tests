@@ -116,17 +116,24 @@ pub fn expect_keeps_heat(rod: Rod, before: [F64], after: [F64], given: [Exact]) 
     .is_near(total(given), allowed.plus(Exact(5e-324)))
 }
 
-pub fn expect_in_range(rod: Rod, before: [F64], after: [F64]) {
-  expect after.all(temperature => temperature == 0.0 or temperature.abs() >= F64.smallest_normal())
-  if rod.sources.any(source => source != 0.0) or ends_of(rod).any(end => fed_flow(end) != 0.0) {
-    return
-  }
+pub fn is_driven(rod: Rod) -> Bool {
+  rod.sources.any(source => source != 0.0) or ends_of(rod).any(end => fed_flow(end) != 0.0)
+}
 
+fn with_outside_temperatures(rod: Rod, before: [F64]) -> List<F64> {
   var known = copy before
   for end in ends_of(rod) {
     if end is :held(outside) | :exchanging(outside, _) { known.push(outside) }
   }
 
+  known
+}
+
+pub fn expect_in_range(rod: Rod, before: [F64], after: [F64]) {
+  expect after.all(temperature => temperature == 0.0 or temperature.abs() >= F64.smallest_normal())
+  if is_driven(rod) { return }
+
+  known = with_outside_temperatures(rod, before)
   for temperature in after {
     slack = if temperature == 0.0 { faintest } else { 0.0 }
     expect known.any(other => other <= temperature + slack)
@@ -135,8 +142,9 @@ pub fn expect_in_range(rod: Rod, before: [F64], after: [F64]) {
 }
 
 // Nothing comes through a ring's ends, or an end that's fed, but what it's fed. What's reported for
-// any other is its flow over this time, as nearly as its cell's temperature can show.
-fn expect_true_inflows(rod: Rod, time: Exact, after: [F64], outcome: Outcome) {
+// any other is its flow over this time, averaged over these states of the rod, as nearly as its
+// cell's temperature can show.
+fn expect_true_inflows(rod: Rod, time: Exact, states: [[F64]], outcome: Outcome) {
   :open(first, last) = rod.ends else {
     expect outcome == :solved_ring
     return
@@ -145,9 +153,10 @@ fn expect_true_inflows(rod: Rod, time: Exact, after: [F64], outcome: Outcome) {
   [at_first, at_last] = rods.inflows(outcome)
   for (end, i, found) in [(first, 0, at_first), (last, rod.size() - 1, at_last)] {
     Contact { conductance, outside, .. } = with_end(rod, i, end)
-    flow = conductance.times(Exact(outside).minus(Exact(after[i]))).plus(Exact(fed_flow(end)))
-    blur =
-      Exact(1e-12).times(magnitude([Exact(largest(after)), Exact(outside)])).plus(Exact(faintest))
+    edge = total(states.map(state => Exact(state[i]))).over(Exact(F64(states.size)))
+    flow = conductance.times(Exact(outside).minus(edge)).plus(Exact(fed_flow(end)))
+    size = Exact(largest(states.map(largest)))
+    blur = Exact(1e-12).times(magnitude([size, Exact(outside)])).plus(Exact(faintest))
     allowed = conductance.times(blur).plus(flow.abs().times(Exact(1e-15)))
     expect Exact(found).is_near(time.times(flow), time.times(allowed).plus(Exact(5e-324)))
   }
@@ -155,13 +164,85 @@ fn expect_true_inflows(rod: Rod, time: Exact, after: [F64], outcome: Outcome) {
 
 pub fn expect_stepped(rod: Rod, time_step: F64, before: [F64], after: [F64], outcome: Outcome) {
   time = Exact(time_step)
-  expect_true_inflows(rod, time, after, outcome)
+  expect_true_inflows(rod, time, [after], outcome)
   expect_equations_hold(rod, time, before, after)
   expect_in_range(rod, before, after)
+  expect_keeps_heat(rod, before, after, given_in_step(rod, time, outcome))
+}
 
+fn given_in_step(rod: Rod, time: Exact, outcome: Outcome) -> List<Exact> {
   var given = [time.times(total(rod.sources.map(source => Exact(source))))].list()
   if outcome is :solved(first, last) { given.extend([Exact(first), Exact(last)]) }
-  expect_keeps_heat(rod, before, after, given)
+  given
+}
+
+fn expect_centered_equations_hold(rod: Rod, time: Exact, before: [F64], after: [F64]) {
+  (half, size) = (time.doubled(-1), Exact(largest(before + after)))
+  for i, temperature in after {
+    (earlier, later, own) = (inflow(rod, i, before), inflow(rod, i, after), mass(rod, i))
+    growth = own.times(Exact(temperature).minus(Exact(before[i])))
+    allowed = own.plus(half.times(later.weight)).times(Exact(1e-13)).times(size)
+    zeros =
+      half.times(later.weight_of_zeros).plus(if temperature == 0.0 { own } else { Exact(0.0) })
+
+    // The right side's terms in the previous temperatures would add next to nothing to `allowed`.
+    slack =
+      zeros.times(Exact(faintest)).plus(time.times(later.given).times(Exact(right_side_rounding)))
+    expect growth.is_near(half.times(earlier.net.plus(later.net)), allowed.plus(slack))
+  }
+}
+
+pub fn expect_centered(rod: Rod, time_step: F64, before: [F64], after: [F64], outcome: Outcome) {
+  time = Exact(time_step)
+  expect_true_inflows(rod, time, [before, after], outcome)
+  expect_centered_equations_hold(rod, time, before, after)
+  expect_in_range(rod, before, after)
+  expect_keeps_heat(rod, before, after, given_in_step(rod, time, outcome))
+}
+
+// Writes out a centered step's equations, and solves them by Gauss-Jordan elimination.
+fn exactly_centered(rod: Rod, time_step: F64, before: [F64]) -> List<Exact> {
+  (n, half) = (rod.size(), Exact(time_step).doubled(-1))
+  var rows = List.filled_by(n, i => {
+    var row = List.filled(n + 1, Exact(0.0))
+    flows = inflow(rod, i, before).net.plus(inflow(rod, i, [0.0].repeat(n)).net)
+    (row[i], row[n]) = (mass(rod, i), mass(rod, i).times(Exact(before[i])).plus(half.times(flows)))
+    for Contact { conductance, cell, .. } in contacts(rod, i) {
+      row[i] = row[i].plus(half.times(conductance))
+      if cell is some(at) { row[at] = row[at].minus(half.times(conductance)) }
+    }
+
+    row
+  })
+
+  for i in 0..n {
+    pivot_row = rows[i].map(entry => entry.over(rows[i][i]).in_lowest_terms())
+    for edit row in rows {
+      multiplier = copy row[i]
+      for j in i..=n {
+        row[j] = row[j].minus(multiplier.times(pivot_row[j])).in_lowest_terms()
+      }
+    }
+
+    rows[i] = pivot_row
+  }
+
+  rows.map(row => copy row[n])
+}
+
+// How far a centered step would truly go outside the rod's range, or a negative number if it's
+// inside.
+pub fn overshoot(rod: Rod, time_step: F64, before: [F64]) -> Exact {
+  known = with_outside_temperatures(rod, before).sorted_by(temperature => temperature)
+  (low, high) = (Exact(known[0]), Exact(known[known.size - 1]))
+  distances = exactly_centered(rod, time_step, before)
+    .flat_map(each => [low.minus(each), each.minus(high)].list())
+  var most = copy distances[0]
+  for distance in distances {
+    if most.is_at_most(distance) { most = distance }
+  }
+
+  most
 }
 
 // The package may leave this much of a closed rod's supplies unbalanced.
@@ -176,7 +257,7 @@ pub fn expect_settled(rod: Rod, before: [F64], after: [F64], outcome: Outcome) {
     return
   }
 
-  expect_true_inflows(rod, Exact(1.0), after, outcome)
+  expect_true_inflows(rod, Exact(1.0), [after], outcome)
   expect_in_range(rod, before, after)
   if is_closed { expect_keeps_heat(rod, before, after, []) }
   for i in 0..rod.size() {

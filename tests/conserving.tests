@@ -1,21 +1,39 @@
 import diffusion { Ends, Rod }
 import random
-import ./balance { expect_stepped, is_stiffer_than }
-import ./rods { drawn, expect_near, inflows, plain_rod, scaled, step_one }
+import ./balance { expect_centered, expect_stepped, is_driven, is_stiffer_than, overshoot }
+import ./exact { Exact }
+import ./plain { faintest, largest }
+import ./rods { center_one, drawn, expect_near, inflows, plain_rod, scaled, step_one }
 
 type Cells = Int where 1 <= it <= 12
 
+type FewCells = Int where 1 <= it <= 5
+
+fn expect_too_stiff(rod: Rod, time_step: F64) {
+  expect is_stiffer_than(rod, time_step, 1e17)
+
+  var supplies = copy rod.sources
+  if rod.ends is :open(:fed(flow), _) { supplies.push(flow) }
+  if rod.ends is :open(_, :fed(flow)) { supplies.push(flow) }
+  expect supplies.any(supply => supply > 0.0) and supplies.any(supply => supply < 0.0)
+}
+
+// Steps the rod with and without the option.
 fn expect_steps(rod: Rod, time_step: F64, before: [F64]) {
   (after, outcome) = step_one(rod, time_step, before)
   if outcome is :unsolved(:singular) {
-    expect is_stiffer_than(rod, time_step, 1e17) and after == before
-
-    var supplies = copy rod.sources
-    if rod.ends is :open(:fed(flow), _) { supplies.push(flow) }
-    if rod.ends is :open(_, :fed(flow)) { supplies.push(flow) }
-    expect supplies.any(supply => supply > 0.0) and supplies.any(supply => supply < 0.0)
+    expect_too_stiff(rod, time_step)
+    expect after == before
   } else {
     expect_stepped(rod, time_step, before, after, outcome)
+  }
+
+  (with_option, step) = center_one(rod, time_step, before)
+  if step.kind is :centered {
+    expect_centered(rod, time_step, before, with_option, step.outcome)
+  } else {
+    expect with_option == after and step.outcome == outcome
+    if is_driven(rod) { expect_too_stiff(rod, time_step) }
   }
 }
 
@@ -47,6 +65,27 @@ test "so does one whose units are beyond an F64" (cells: Cells, seed: u32) {
   }
 
   expect_steps(stretched, scaled(edit rng, 300.0), before)
+}
+
+test "a rod with no supplies is centered just when its exact answer is in range" (
+  cells: FewCells,
+  seed: u32,
+) {
+  var rng = random.new(seed)
+  for (decades, warmth) in [(0.0, 1.0), (1.0, 1.0), (6.0, 1e200), (0.5, 1e-307)] {
+    var (rod, before) = drawn(edit rng, cells, decades, warmth)
+    rod.sources = []
+    if rod.ends is :open(:fed(_), last) { rod.ends = :open(:fed(0.0), last) }
+    if rod.ends is :open(first, :fed(_)) { rod.ends = :open(first, :fed(0.0)) }
+
+    time_step = scaled(edit rng, if rng.chance(0.8) { 2.0 } else { 20.0 })
+    (after, step) = center_one(rod, time_step, before)
+    beyond = overshoot(rod, time_step, before)
+    expect match step.kind {
+      :centered => beyond.is_at_most(Exact(1e-13 * largest(before + after) + faintest))
+      :backward => not beyond.is_at_most(Exact(0.0))
+    }
+  }
 }
 
 test "a source that all but cancels a cell's heat leaves the right digits" {

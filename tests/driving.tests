@@ -1,6 +1,6 @@
 // Changing what drives a model, between its steps.
 
-import diffusion { Side, prepare }
+import diffusion { Side, StepKind, prepare }
 import random
 import ./rods { drawn, expect_near, inflows, insulated, plain_rod, wall }
 
@@ -14,10 +14,11 @@ test "an outside temperature is changed without preparing again" {
 }
 
 test "a model that's been changed steps like one that was prepared that way" (seed: u32) {
+  kind = each(StepKind.all)
   var rng = random.new(seed)
   batch = List.filled_by(12, _ => drawn(edit rng, rng.between(1, 10), 1.0))
   var wanted = batch.map(each => copy each.0), temperatures = batch.map(each => copy each.1)
-  var model = prepare(wanted, 0.7)
+  var model = prepare(wanted, 0.7, kind)
   for _ in 0..3 {
     for at, edit rod in wanted {
       rod.sources = List.filled_by(rod.size() * rng.below(2), _ => rng.float())
@@ -41,7 +42,7 @@ test "a model that's been changed steps like one that was prepared that way" (se
     }
 
     var afresh = copy temperatures
-    expect model.step(edit temperatures) == prepare(wanted, 0.7).step(edit afresh)
+    expect model.step(edit temperatures) == prepare(wanted, 0.7, kind).step(edit afresh)
     expect temperatures == afresh and model.rods == wanted
   }
 }

@@ -1,5 +1,6 @@
 // Fractions, for tests that can't afford to round.
 
+import arrays
 import big { Integer }
 
 pub type Exact { top: Integer, bottom: Integer }
@@ -22,6 +23,16 @@ fn reduced(top: Integer, bottom: Integer) -> Exact {
     top: if bottom.negative { top.shr(twos).neg() } else { top.shr(twos) },
     bottom: bottom.abs().shr(twos),
   }
+}
+
+// A long chain of operations needs this to keep its numbers short.
+pub fn Exact.in_lowest_terms(self) -> Exact {
+  common = Integer { negative: false, magnitude: @top.magnitude.gcd(@bottom.magnitude) }
+  [top, bottom] = arrays.map([@top, @bottom], each => {
+    (each.div_rem_truncated(common) else panic("a division by 0")).quotient
+  })
+
+  Exact { top, bottom }
 }
 
 pub fn Exact.plus(self, other: Exact) -> Exact {

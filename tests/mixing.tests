@@ -2,7 +2,7 @@
 
 import diffusion { Rod, prepare, settle }
 import random { Rng }
-import ./rods { drawn, scaled, step_one }
+import ./rods { center_one, drawn, scaled, step_one }
 
 type Cells = Int where 1 <= it <= 30
 type Sizes = List<Cells> where it.size <= 40
@@ -29,8 +29,9 @@ fn expect_independent(sizes: [Size], seed: u32) {
   var rng = random.new(seed)
   batch = sizes.map(size => any_rod(edit rng, size))
   (all, time_step) = (batch.map(each => copy each.0), scaled(edit rng, 12.0))
-  var stepped = batch.map(each => copy each.1), settled = copy stepped
+  var stepped = batch.map(each => copy each.1), settled = copy stepped, centered = copy stepped
   step_outcomes = prepare(all, time_step).step(edit stepped)
+  steps = prepare(all, time_step, :centered).step_with_kinds(edit centered)
   steady_outcomes = settle(all, edit settled)
   expect step_outcomes.size == sizes.size and steady_outcomes.size == sizes.size
 
@@ -38,6 +39,12 @@ fn expect_independent(sizes: [Size], seed: u32) {
     (alone, outcome) = step_one(rod, time_step, start)
     expect step_outcomes[at] == outcome and bits(stepped[at]) == bits(alone)
     if outcome is :unsolved(_) { expect bits(alone) == bits(start) }
+
+    (with_option, step) = center_one(rod, time_step, start)
+    expect steps[at] == step and bits(centered[at]) == bits(with_option)
+    if step.kind is :backward {
+      expect step.outcome == outcome and bits(with_option) == bits(alone)
+    }
 
     var steady = [copy start]
     expect [steady_outcomes[at]] == settle([rod], edit steady)

@@ -3,7 +3,9 @@ import random
 import tridiagonal { Matrix }
 import ./balance { expect_settled }
 import ./plain { largest }
-import ./rods { drawn, expect_near, inflows, insulated, plain_rod, scaled, step_one, wall }
+import ./rods {
+  center_one, drawn, expect_near, inflows, insulated, plain_rod, scaled, step_one, wall,
+}
 
 type Cells = Int where 1 <= it <= 12
 
@@ -140,6 +142,10 @@ test "a step leaves a steady state as it is, and a long one arrives there" (
 
   (same, _) = step_one(rod, scaled(edit rng, 1.0), steady)
   for i, temperature in steady { expect same[i].is_near(temperature, 1e-12 * size) }
+
+  (centered, step) = center_one(rod, scaled(edit rng, 1.0), steady)
+  expect step.kind == :centered
+  for i, temperature in steady { expect centered[i].is_near(temperature, 1e-12 * size) }
 
   // A longer step would show what the rounding in `balanced` left over.
   (arrived, _) = step_one(rod, 1e10, before)
