@@ -44,7 +44,8 @@ Refusal is Shown {
   }
 }
 
-// A batch of rods that's ready to be stepped.
+// A batch of rods that's ready to be stepped. Its `parts` are for backward steps, which a model of
+// either kind may need.
 pub type Model {
   pub readonly rods: List<Rod>,
   pub readonly time_step: F64,
@@ -52,10 +53,13 @@ pub type Model {
   sizes: List<Size>,
   bounds: List<Int>,
   parts: List<Part>,
+  centered_parts: List<Part>,
 } where bounds.size == parts.size + 1
+  claim @centered_parts.size == if @kind is :centered { @parts.size } else { 0 }
   claim are_whole(@rods) and is_cut_of(@bounds, @rods.size)
   claim @sizes.size == @rods.size and every i, each in @rods { @sizes[i] == each.size() }
   claim every k, each in @parts { each.fits(@rods[@bounds[k]..@bounds[k + 1]]) }
+  claim every k, each in @centered_parts { each.fits(@rods[@bounds[k]..@bounds[k + 1]]) }
 
 // A rod with bad numbers is kept too, and each step gives the reason. One that can't be given a
 // centered step gets a backward one.
@@ -71,11 +75,26 @@ pub fn prepare(take rods: List<Rod>, time_step: F64, kind: StepKind = :backward)
 
   sizes = rods.map(each => each.size())
   bounds = plan.part_bounds(sizes)
-  parts = parallel.filled_by(
+  parts = prepare_parts(rods, bounds, time_step, :backward)
+  centered_parts: List<Part> = if kind is :centered {
+    prepare_parts(rods, bounds, time_step, kind)
+  } else {
+    []
+  }
+
+  Model { rods, time_step, kind, sizes, bounds, parts, centered_parts }
+}
+
+fn prepare_parts(rods: [Rod], bounds: [Int], time_step: F64, kind: StepKind) -> List<Part> {
+  proved require are_whole(rods), is_cut_of(bounds, rods.size)
+
+  claim result.size == bounds.size - 1
+  claim every k, each in result { each.fits(rods[bounds[k]..bounds[k + 1]]) }
+
+  parallel.filled_by(
     bounds.size - 1,
-    k => Part.prepare(rods[bounds[k]..bounds[k + 1]], time_step),
+    k => Part.prepare(rods[bounds[k]..bounds[k + 1]], time_step, kind),
   )
-  Model { rods, time_step, kind, sizes, bounds, parts }
 }
 
 // Moves each rod's temperatures on by one time step, and returns the heat that came in through its
@@ -141,6 +160,8 @@ pub fn Model.step_with_kinds(self, edit temperatures: [List<F64>]) -> List<Step>
 }
 
 fn Model.step_centered(self, edit temperatures: [List<F64>]) -> List<Step> fails Refusal {
+  proved require @kind is :centered
+
   claim succeeds == are_sized_for(old temperatures, @rods)
   claim if succeeds { result.size == @rods.size }
   claim if succeeds {
@@ -159,7 +180,12 @@ fn Model.step_centered(self, edit temperatures: [List<F64>]) -> List<Step> fails
     }
 
     prove identical(own, (old temperatures)[@bounds[k]..@bounds[k + 1]])
-    @parts[k].step_centered(@rods[@bounds[k]..@bounds[k + 1]], @time_step, edit own)
+    @centered_parts[k].step_centered(
+      @parts[k],
+      @rods[@bounds[k]..@bounds[k + 1]],
+      @time_step,
+      edit own,
+    )
   })
 
   prove every k, own in by_part {

@@ -5,11 +5,17 @@ must only panic explicitly
 import math
 import ../interleave { deinterleave, interleave, per_lane }
 import ../plan { Group }
-import ./rod { End, Outcome, Rod, are_sized_for, are_whole, is_stepped }
+import ./rod { End, Outcome, Rod, StepKind, are_sized_for, are_whole, is_stepped }
 import ./sweeps { Factors, Pair, Row, Scratch, Upcoming, Verdict, magnification }
 
 // `seats` has the position of the rod in each lane. Lanes from `count` on repeat the last one.
-pub type Lanes<n> { seats: [Size; n], sizes: [Size; n], count: Size, factors: Factors<n> }
+pub type Lanes<n> {
+  seats: [Size; n],
+  sizes: [Size; n],
+  count: Size,
+  kind: StepKind,
+  factors: Factors<n>,
+}
   claim @factors.rows.size == @sizes[0]
   claim every k in 0..n { 1 <= @sizes[n - 1] <= @sizes[k] <= @sizes[0] }
   claim every k in 0..n {
@@ -33,7 +39,7 @@ pub spec fn is_lineup(seats: [Size], rods: [Rod]) -> Bool {
 }
 
 // The rods and the time step have to be ordinary.
-pub fn Lanes.prepare(rods: [Rod], group: Group, time_step: F64) -> Lanes<n> {
+pub fn Lanes.prepare(rods: [Rod], group: Group, time_step: F64, kind: StepKind) -> Lanes<n> {
   proved require are_whole(rods), is_lineup(group, rods)
 
   claim result.fits(rods)
@@ -48,8 +54,17 @@ pub fn Lanes.prepare(rods: [Rod], group: Group, time_step: F64) -> Lanes<n> {
     uptake: zeros,
   }
 
-  for lane, seat in seats { fill_lane(edit factors, lane, rods[seat], time_step) }
-  Lanes { seats, sizes: per_lane(lane => rods[seats[lane]].size()), count: group.size, factors }
+  for lane, seat in seats {
+    fill_lane(edit factors, lane, rods[seat], swept_time(time_step, kind))
+  }
+
+  sizes: [Size; n] = per_lane(lane => rods[seats[lane]].size())
+  Lanes { seats, sizes, count: group.size, kind, factors }
+}
+
+// A centered step starts with a backward one of half the time.
+fn swept_time(time_step: F64, kind: StepKind) -> F64 {
+  if kind is :centered { 0.5 * time_step } else { time_step }
 }
 
 // The heat that crosses each face in a step, for each degree of difference. Face i comes before
@@ -117,8 +132,9 @@ fn fill_lane<n>(edit factors: Factors<n>, lane: Size, rod: Rod, time_step: F64) 
   (factors.first_link[lane], factors.last_link[lane]) = (links[0], links[size])
 }
 
-// Steps each rod that has no outcome yet and whose answer passes its checks, and gives it one. The
-// `next` group is only fetched from memory.
+// Steps each rod that has no outcome yet and whose answer passes its checks, and gives it one. Adds
+// to `overshooting` the position of each whose centered step would leave its range. The `next`
+// group is only fetched from memory.
 pub fn Lanes.step(
   self,
   rods: [Rod],
@@ -127,6 +143,7 @@ pub fn Lanes.step(
   edit scratch: Scratch<n>,
   edit temperatures: [List<F64>],
   edit outcomes: [Outcome?],
+  edit overshooting: List<Size>,
 ) {
   proved require are_whole(rods), @fits(rods), next.fits(rods)
   proved require are_sized_for(temperatures, rods), outcomes.size == rods.size
@@ -139,8 +156,18 @@ pub fn Lanes.step(
 
   if @seats.all(seat => outcomes[seat] is not none) { return }
 
-  Verdict { is_sound, inflows } = @attempt(rods, time_step, next, temperatures, edit scratch)
+  Verdict { is_sound, overshoots, inflows } =
+    @attempt(rods, time_step, next, temperatures, edit scratch)
+
+  // The sweeps see no gain where a source cancels a fed flow, but that rod has no range to leave.
+  for lane, seat in @seats {
+    if overshoots[lane] and not rods[seat].has_end(end => end.flow() != 0.0) {
+      overshooting.push(seat)
+    }
+  }
+
   is_kept: [Bool; n] = per_lane(k => k < @count and is_sound[k] and outcomes[@seats[k]] is none)
+  if not is_kept.has(true) { return }
 
   // A lane that isn't kept still needs its temperatures, so it's given a spare list to fill.
   var lists = [List<F64>(); n]
@@ -191,7 +218,7 @@ fn Lanes.attempt(
 
   scratch.make_room(@sizes[0])
   interleave(@lists_in(temperatures), magnification, 0.0, edit scratch.starts[..@sizes[0]])
-  @gather_gains(rods, magnification * time_step, edit scratch.gains[..@sizes[0]])
+  @gather_gains(rods, magnification * swept_time(time_step, @kind), edit scratch.gains[..@sizes[0]])
 
   var outside = Pair<n> { first: [0.0; n], last: [0.0; n] }, fed = copy outside
   for lane, seat in @seats {
@@ -206,7 +233,7 @@ fn Lanes.attempt(
     sources: next.sources_in(rods),
   }
 
-  @factors.step(@sizes, outside, fed, upcoming, edit scratch)
+  @factors.step(@kind, @sizes, outside, fed, upcoming, edit scratch)
 }
 
 inline fn Lanes.lists_in(self, lists: [List<F64>]) -> [[F64]; n] {

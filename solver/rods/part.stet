@@ -20,7 +20,7 @@ spec fn all_fit<n>(groups: [Lanes<n>], rods: [Rod]) -> Bool {
   every group in groups { group.fits(rods) }
 }
 
-pub fn Part.prepare(rods: [Rod], time_step: F64) -> Part {
+pub fn Part.prepare(rods: [Rod], time_step: F64, kind: StepKind) -> Part {
   proved require are_whole(rods)
 
   claim result.fits(rods)
@@ -35,10 +35,10 @@ pub fn Part.prepare(rods: [Rod], time_step: F64) -> Part {
     next = order[done..].first_items(lane_count)
     own_rows = next.sum(at => Int(rods[at].size()))
     if lane_count * rods[next[0]].size() <= max_padding * own_rows {
-      part.wide.push(Lanes<lane_count>.prepare(rods, copy next, time_step))
+      part.wide.push(Lanes<lane_count>.prepare(rods, copy next, time_step, kind))
       done += next.size
     } else {
-      part.narrow.push(Lanes<1>.prepare(rods, [next[0]], time_step))
+      part.narrow.push(Lanes<1>.prepare(rods, [next[0]], time_step, kind))
       done += 1
     }
   }
@@ -62,6 +62,7 @@ fn ordinary_rods(rods: [Rod]) -> List<Size> {
   order
 }
 
+// The part has to be prepared for backward steps.
 pub fn Part.step(
   self,
   rods: [Rod],
@@ -78,23 +79,35 @@ pub fn Part.step(
   @step_the_rest(rods, time_step, edit temperatures, List.filled(rods.size, none))
 }
 
-// Gives each rod a centered step if it can, and otherwise just what `step` would.
+// Gives each rod a centered step if it can, and otherwise just what `backward.step` would. The part
+// itself has to be prepared for centered steps.
 pub fn Part.step_centered(
   self,
+  backward: Part,
   rods: [Rod],
   time_step: F64,
   edit temperatures: [List<F64>],
 ) -> List<Step> {
   proved require are_whole(rods), @fits(rods), are_sized_for(temperatures, rods)
+  proved require backward.fits(rods)
 
   claim result.size == temperatures.size
   claim every i, rod in rods {
     is_step_for(result[i], rod, (old temperatures)[i], temperatures[i])
   }
 
-  centered =
-    List.filled_by(rods.size, i => careful.step_centered(rods[i], time_step, edit temperatures[i]))
-  outcomes = @step_the_rest(rods, time_step, edit temperatures, centered)
+  var centered = List<Outcome?>.filled(rods.size, none), overshoots = List.filled(rods.size, false)
+  for at in @step_in_lanes(rods, time_step, edit temperatures, edit centered) {
+    overshoots[at] = true
+  }
+
+  for i, rod in rods {
+    if centered[i] is none and not overshoots[i] {
+      centered[i] = careful.step_centered(rod, time_step, edit temperatures[i])
+    }
+  }
+
+  outcomes = backward.step_the_rest(rods, time_step, edit temperatures, centered)
   List.filled_by(rods.size, i => {
     Step { outcome: outcomes[i], kind: if centered[i] is none { :backward } else { :centered } }
   })
@@ -120,15 +133,38 @@ fn Part.step_the_rest(
       and (so_far[i] is none or result[i] is not :unsolved(_))
   }
 
-  // The groups read the rods out of order, which the processor wouldn't fetch ahead for.
-  for i in 0..rods.size { rods.prefetch(i) }
-
   var outcomes = so_far
-  step_all(@wide, rods, time_step, edit temperatures, edit outcomes)
-  step_all(@narrow, rods, time_step, edit temperatures, edit outcomes)
+  _ = @step_in_lanes(rods, time_step, edit temperatures, edit outcomes)
   List.filled_by(rods.size, i => {
     outcomes[i] else careful.step(rods[i], time_step, edit temperatures[i])
   })
+}
+
+// Returns the positions of the rods whose centered step would leave their range.
+fn Part.step_in_lanes(
+  self,
+  rods: [Rod],
+  time_step: F64,
+  edit temperatures: [List<F64>],
+  edit outcomes: [Outcome?],
+) -> List<Size> {
+  proved require are_whole(rods), @fits(rods)
+  proved require are_sized_for(temperatures, rods), outcomes.size == rods.size
+
+  claim every at in result { at < rods.size }
+  claim every i, rod in rods {
+    (identical(outcomes[i], (old outcomes)[i])
+        and identical(temperatures[i], (old temperatures)[i]))
+      or is_stepped(outcomes[i], rod, temperatures[i])
+  }
+
+  // The groups read the rods out of order, which the processor wouldn't fetch ahead for.
+  for i in 0..rods.size { rods.prefetch(i) }
+
+  var overshooting = List<Size>()
+  step_all(@wide, rods, time_step, edit temperatures, edit outcomes, edit overshooting)
+  step_all(@narrow, rods, time_step, edit temperatures, edit outcomes, edit overshooting)
+  overshooting
 }
 
 fn step_all<n>(
@@ -137,6 +173,7 @@ fn step_all<n>(
   time_step: F64,
   edit temperatures: [List<F64>],
   edit outcomes: [Outcome?],
+  edit overshooting: List<Size>,
 ) {
   proved require are_whole(rods), all_fit(groups, rods)
   proved require are_sized_for(temperatures, rods), outcomes.size == rods.size
@@ -150,6 +187,14 @@ fn step_all<n>(
   var scratch = Scratch<n> {}
   for at, group in groups {
     next = groups[min(at + 1, groups.size - 1)]
-    group.step(rods, time_step, next, edit scratch, edit temperatures, edit outcomes)
+    group.step(
+      rods,
+      time_step,
+      next,
+      edit scratch,
+      edit temperatures,
+      edit outcomes,
+      edit overshooting,
+    )
   }
 }

@@ -7,11 +7,20 @@ type Sizes = List<Cells> where it.size <= 20
 
 // Steps only the rods that the lanes can.
 fn step_in_lanes(rods: [Rod], time_step: F64, edit temperatures: [List<F64>]) -> List<Outcome?> {
-  part = Part.prepare(rods, time_step)
   var outcomes = List<Outcome?>.filled(rods.size, none)
-  step_all(part.wide, rods, time_step, edit temperatures, edit outcomes)
-  step_all(part.narrow, rods, time_step, edit temperatures, edit outcomes)
+  _ = Part.prepare(rods, time_step, :backward)
+    .step_in_lanes(rods, time_step, edit temperatures, edit outcomes)
   outcomes
+}
+
+// The kind of step that the lanes choose for each rod, or none if they leave that to wide numbers.
+fn center_in_lanes(rods: [Rod], time_step: F64, edit temperatures: [List<F64>]) -> List<StepKind?> {
+  var outcomes = List<Outcome?>.filled(rods.size, none)
+  overshooting = Part.prepare(rods, time_step, :centered)
+    .step_in_lanes(rods, time_step, edit temperatures, edit outcomes)
+  List.filled_by(rods.size, i => {
+    if outcomes[i] is not none { :centered } else if overshooting.has(i) { :backward } else { none }
+  })
 }
 
 // Nothing here is below 0, and the outside temperatures are 0, so no digits cancel.
@@ -65,4 +74,49 @@ test "a long step of thousands of even cells stays in the lanes" {
   rod = Rod { ..plain_rod(4000, ends), capacities: [0.1].repeat(4000) }
   var temperatures = [[100.0] + [0.3].repeat(3999)]
   expect step_in_lanes([rod], each(7.7, 3e7, 1e12, 1e25), edit temperatures) != [none]
+}
+
+test "the lanes choose an ordinary rod's kind of step, and center it as the careful step does" (
+  sizes: Sizes,
+  seed: u32,
+) {
+  var rng = random.new(seed), rods = List<Rod>(), starts = List<List<F64>>()
+  warmth = [1.0, 1e60, 1e-290, 1e-307][rng.below(4)]
+  for size in sizes {
+    rods.push(drawn(edit rng, size + 8, 0.5, warmth).0)
+    starts.push(List.filled_by(size + 8, _ => warmth * (2.0 * rng.float() - 1.0)))
+  }
+
+  time_step = scaled(edit rng, 1.5)
+  var temperatures = copy starts
+  for at, kind in center_in_lanes(rods, time_step, edit temperatures) {
+    is_centered = careful.step_centered(rods[at], time_step, edit starts[at]) is not none
+    expect kind == if is_centered { StepKind.centered } else { :backward }
+    for i, temperature in starts[at] {
+      expect temperatures[at][i].is_near(temperature, 1e-13 * (warmth + temperature.abs()))
+    }
+  }
+}
+
+test "a long centered step of thousands of even cells stays in the lanes" {
+  ends = each(insulated, :ring, :open(:held(1.0), :fed(0.0)), :open(:held(1.0), :held(2.0)))
+  rod = Rod { ..plain_rod(4000, ends, [each(0.0, 1e-30); 4000]), capacities: [0.1].repeat(4000) }
+  var temperatures = [[100.0] + [0.3].repeat(3999)]
+  expect center_in_lanes([rod], each(7.7, 3e7, 1e12, 1e25), edit temperatures) != [none]
+}
+
+test "a rod stays in the lanes as it nears its outside temperature, and overshoots by ever less" {
+  cells = each(10, 500)
+  (rod, time_step) =
+    (plain_rod(cells, :open(:held(20.1), :fed(0.0))), each(0.1, 0.5, 2.0) * F64(cells * cells))
+  var temperatures = [[100.0].repeat(cells)]
+  for _ in 0..200 {
+    kind = center_in_lanes([rod], time_step, edit temperatures)[0]
+    expect kind is not none
+    if kind == :backward {
+      expect step_in_lanes([rod], time_step, edit temperatures) != [none]
+    }
+  }
+
+  expect temperatures[0].all(temperature => temperature.is_near(20.1, 1e-10))
 }

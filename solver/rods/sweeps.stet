@@ -7,7 +7,8 @@ import ../answer { flushed, tolerance }
 import ../chains { dropped }
 import ../errors { larger }
 import ../interleave { prefetch_for_row }
-import ./careful { heat_tolerance }
+import ./careful { heat_tolerance, slight_overshoot, with_room_to_flush }
+import ./rod { StepKind }
 
 // As in block.stet, the lanes work at a larger size to stay clear of subnormal numbers. Here that
 // has to leave room for multiplying by a mass too.
@@ -88,13 +89,16 @@ pub fn Scratch.make_room(edit self, size: Size) {
 // What the next group will need, which is only fetched from memory.
 pub data Upcoming<n> { rows: [Row<n>], temperatures: [[F64]; n], sources: [[F64]; n] }
 
-// Whether each lane's answer will do, and the heat that came in through its ends.
-pub data Verdict<n> { is_sound: [Bool; n], inflows: Pair<n> }
+// Whether each lane's answer will do, and the heat that came in through its ends. A centered step
+// that `overshoots` isn't sound, and would leave its range in wide numbers too.
+pub data Verdict<n> { is_sound: [Bool; n], overshoots: [Bool; n], inflows: Pair<n> }
 
 // Leaves the new temperatures in `scratch.x`. All of `scratch` is magnified. An end with no outside
 // temperature has 0 for it. `fed` is the heat that each end is fed, which `scratch.gains` includes.
+// For a centered step, the factors and gains are for half the time, and `fed` is for all of it.
 pub simd fn Factors.step(
   self,
+  kind: StepKind,
   sizes: [Size; n],
   given_outside: Pair<n>,
   fed: Pair<n>,
@@ -124,29 +128,61 @@ pub simd fn Factors.step(
   }
 
   @sweep_down(starts, gains, outside.first, edit x, upcoming)
-  largest = @sweep_up(outside.last, limits, edit x, upcoming)
+  var largest = @sweep_up(outside.last, limits, edit x, upcoming), overshoot = [0.0; n]
+  if kind is :centered {
+    overshoot = @go_as_far_again(starts, limits, edit largest, edit x)
+    (outside, inflows) = (outside.scaled(2.0), inflows.scaled(2.0))
+  }
 
-  var edges = Pair<n> { first: x[0], last: [0.0; n] }
-  for k, size in sizes { edges.last[k] = x[size - 1][k] }
+  var edges = Pair<n> { first: levels(kind, starts[0], x[0]), last: [0.0; n] }
+  for k, size in sizes {
+    edges.last[k] = levels(kind, starts[size - 1], x[size - 1])[k]
+  }
+
   are_borne_out = @check_inflows(inflows, outside, edges, largest)
 
   // The check takes a ring's two ends from the temperatures that it will return.
   for k in 0..n {
     is_ring = @uptake[k] != 0.0
-    outside.first[k] = if is_ring { limits.applied(k, outside.last[k]) } else { outside.first[k] }
-    outside.last[k] = if is_ring { x[0][k] } else { outside.last[k] }
+    outside.first[k] = if is_ring { edges.last[k] } else { outside.first[k] }
+    outside.last[k] = if is_ring { edges.first[k] } else { outside.last[k] }
   }
 
-  var is_sound = @check_and_flush(starts, gains, outside, inflows, largest, edit x)
+  // Each kind gets a loop of its own, with no choice left in it.
+  (meets_equations, keeps_heat) = match kind {
+    :backward => @check_and_flush(:backward, starts, gains, outside, inflows, largest, edit x)
+    :centered => @check_and_flush(:centered, starts, gains, outside, inflows, largest, edit x)
+  }
+
+  var is_sound = [false; n], overshoots = [false; n]
   inflows = inflows.scaled(1.0 / magnification)
   for k in 0..n {
     inflows.first[k] += fed.first[k]
     inflows.last[k] += fed.last[k]
     is_finite = inflows.first[k].is_finite() & inflows.last[k].is_finite()
-    is_sound[k] = is_sound[k] & are_borne_out[k] & is_finite
+    overshoots[k] = overshoot[k] > largest[k] * max_overshoot(sizes[k], meets_equations[k])
+    is_sound[k] =
+      meets_equations[k] & keeps_heat[k] & are_borne_out[k] & is_finite & (not overshoots[k])
   }
 
-  Verdict { is_sound, inflows }
+  Verdict { is_sound, overshoots, inflows }
+}
+
+// Up to this share of its largest temperature, a centered step's overshoot may just be rounding.
+// That adds up along a rod, but smoothly, so undoing it doesn't upset the equations.
+inline fn max_overshoot(size: Size, meets_equations: Bool) -> F64 {
+  if meets_equations { max(slight_overshoot, rounding * F64(size)) } else { slight_overshoot }
+}
+
+// Links carry heat by differences in these. A centered step's links are halved, so it adds the
+// previous and new temperatures instead of averaging them.
+inline fn levels<n>(kind: StepKind, start: [F64; n], end: [F64; n]) -> [F64; n] {
+  var all = end
+  if kind is :centered {
+    for k in 0..n { all[k] += start[k] }
+  }
+
+  all
 }
 
 inline fn Pair.scaled(self, scale: F64) -> Pair<n> {
@@ -161,7 +197,7 @@ inline fn Pair.scaled(self, scale: F64) -> Pair<n> {
 // The range that each rod's true temperatures are in. A rod with any gains has no limits.
 data Limits<n> { low: [F64; n], high: [F64; n] }
 
-// This only undoes rounding, and leaves a NaN for the check to find.
+// This leaves a NaN for the check to find.
 inline fn Limits.applied(self, lane: Size, temperature: F64) -> F64 {
   require lane < n
 
@@ -278,7 +314,42 @@ inline fn Factors.sweep_up(
   largest
 }
 
-// Returns whether the heat through each end is what its `edges`, the end cells' temperatures, would
+// Turns a backward step of half the time into a centered one, and returns the most that it had to
+// move a temperature to keep it in range. `largest` then covers the temperatures before and after.
+inline fn Factors.go_as_far_again(
+  self,
+  starts: [[F64; n]],
+  limits: Limits<n>,
+  edit largest: [F64; n],
+  edit x: [[F64; n]],
+) -> [F64; n] {
+  require starts.size == @rows.size, x.size == @rows.size
+
+  var roomy = limits, most = largest, overshoot = [0.0; n]
+  for k in 0..n {
+    (roomy.low[k], roomy.high[k]) = with_room_to_flush((limits.low[k], limits.high[k]), smallest)
+  }
+
+  for i, row in @rows {
+    start = starts[i]
+    var here = x[i]
+    for k in 0..n {
+      found = here[k].mul_add(2.0, -start[k])
+      nearest = roomy.applied(k, found)
+      here[k] = if row.is_padding(k) { 0.0 } else { nearest }
+      moved = if row.is_padding(k) { 0.0 } else { (found - nearest).abs() }
+      overshoot[k] = larger(moved, overshoot[k])
+      most[k] = larger(larger(here[k].abs(), start[k].abs()), most[k])
+    }
+
+    x[i] = here
+  }
+
+  largest = most
+  overshoot
+}
+
+// Returns whether the heat through each end is what its `edges`, the end cells' levels, would
 // let in, as nearly as they can show. Sources that cancel can leave the two apart.
 inline fn Factors.check_inflows(
   self,
@@ -303,17 +374,19 @@ inline fn is_let_in(heat: F64, link: F64, outside: F64, edge: F64, largest: F64)
     <= link * (0.9 * heat_tolerance * (largest + outside.abs()))
 }
 
-// Returns whether each lane meets its equations and keeps its heat, with room for the rounding in
-// its factors and in this check. As in the careful step, gains only count by their total.
+// Returns whether each lane meets its equations, and whether it keeps its heat, with room for the
+// rounding in its factors and in this check. As in the careful step, gains only count by their
+// total.
 inline fn Factors.check_and_flush(
   self,
+  kind: StepKind,
   starts: [[F64; n]],
   gains: [[F64; n]],
   outside: Pair<n>,
   inflows: Pair<n>,
   largest: [F64; n],
   edit x: [[F64; n]],
-) -> [Bool; n] {
+) -> ([Bool; n], [Bool; n]) {
   require starts.size == @rows.size, gains.size == @rows.size, x.size == @rows.size
 
   // `taken` is a compensated sum, since a plain one's rounding would grow with the rod's length.
@@ -321,9 +394,9 @@ inline fn Factors.check_and_flush(
   var taken = [0.0; n], lost = [0.0; n], heat = [0.0; n], net = [0.0; n], gross = [0.0; n]
   var after = outside.last, excess = [0.0; n]
   for i, row in reverse @rows {
-    (start, gain) = (starts[i], gains[i])
+    (start, level) = (starts[i], levels(kind, starts[i], x[i]))
     (before, link) = if i > 0 {
-      (x[i - 1], @rows[i - 1].link)
+      (levels(kind, starts[i - 1], x[i - 1]), @rows[i - 1].link)
     } else {
       (outside.first, @first_link)
     }
@@ -331,10 +404,11 @@ inline fn Factors.check_and_flush(
     var here = x[i]
     for k in 0..n {
       (mass, onward_link) = (row.mass[k], row.link[k])
-      need = mass.mul_add(here[k] - start[k], -gain[k])
-      inflow = link[k].mul_add(before[k] - here[k], onward_link * (after[k] - here[k]))
+      gain = if kind is :centered { 2.0 * gains[i][k] } else { gains[i][k] }
+      need = mass.mul_add(here[k] - start[k], -gain)
+      inflow = link[k].mul_add(before[k] - level[k], onward_link * (after[k] - level[k]))
       neighbors = link[k].mul_add(before[k].abs(), onward_link * after[k].abs())
-      terms = mass.mul_add(start[k].abs(), gain[k].abs() + neighbors)
+      terms = mass.mul_add(start[k].abs(), gain.abs() + neighbors)
       error = rounding.mul_add(terms, (need - inflow).abs())
       allowed = (mass + link[k] + onward_link) * (0.9 * tolerance * largest[k])
       excess[k] += if row.is_padding(k) { 0.0 } else { larger(0.0, error - allowed) }
@@ -343,21 +417,22 @@ inline fn Factors.check_and_flush(
       sum = taken[k] + term
       (taken[k], lost[k]) = (sum, (sum - taken[k]) - term)
       heat[k] = mass.mul_add(start[k].abs() + larger(here[k].abs(), smallest), heat[k])
-      (net[k], gross[k]) = (net[k] + gain[k], gross[k] + gain[k].abs())
+      (net[k], gross[k]) = (net[k] + gain, gross[k] + gain.abs())
 
-      after[k] = if row.is_padding(k) { after[k] } else { here[k] }
+      after[k] = if row.is_padding(k) { after[k] } else { level[k] }
       here[k] = flushed(here[k], smallest)
     }
 
     x[i] = here
   }
 
-  var is_sound = [false; n]
+  var meets_equations = [false; n], keeps_heat = [false; n]
   for k in 0..n {
     amounts = heat[k] + net[k].abs() + inflows.first[k].abs() + inflows.last[k].abs()
     error = (taken[k] - inflows.first[k] - inflows.last[k]).abs() + rounding * (gross[k] + amounts)
-    is_sound[k] = (excess[k] == 0.0) & (error - 0.9 * heat_tolerance * amounts <= 0.0)
+    meets_equations[k] = excess[k] == 0.0
+    keeps_heat[k] = error - 0.9 * heat_tolerance * amounts <= 0.0
   }
 
-  is_sound
+  (meets_equations, keeps_heat)
 }
