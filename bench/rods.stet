@@ -44,10 +44,12 @@ fn compare(count: Size, shortest: Size, longest: Size) {
   var temperatures = rods.map(rod => copy rod.widths)
   solving = best_time(cells, () => { _ = factors.solve_in_place(edit temperatures) })
   stepping = best_time(cells, () => { _ = model.step(edit temperatures) })
+  centered = diffusion.prepare(copy model.rods, 1.0, :centered)
+  centering = best_time(cells, () => { _ = centered.step(edit temperatures) })
   preparing = best_time(cells, () => { _ = diffusion.prepare(copy model.rods, 1.0) })
   settling = best_time(cells, () => { _ = diffusion.settle(model.rods, edit temperatures) })
   Console.print(
-    "{count} of {shortest} to {longest}: solve {solving}, step {stepping}, prepare {preparing}, settle {settling}"
+    "{count} of {shortest} to {longest}: solve {solving}, step {stepping}, centered {centering}, prepare {preparing}, settle {settling}"
   )
 }
 

@@ -1,6 +1,6 @@
 // Steps and settles rods of a million cells, whose rounding has the most room to add up.
 
-import diffusion { Ends, Outcome, Rod }
+import diffusion { Ends, Outcome, Rod, StepKind }
 import math
 import parallel
 import random
@@ -35,11 +35,12 @@ fn check_heat(rod: Rod, before: [F64], after: [F64], outcome: Outcome, what: Str
 }
 
 // Apart from the two at the ends, every cell has the same equation.
-fn check_equations(time_step: F64, before: [F64], after: [F64]) {
-  link = 0.7 * time_step
-  allowed = 1e-13 * (0.1 + 4.0 * link) * (after.max() else 0.0)
+fn check_equations(time_step: F64, kind: StepKind, before: [F64], after: [F64]) {
+  states = if kind is :centered { [before, after].list() } else { [after].list() }
+  link = 0.7 * time_step / F64(states.size)
+  allowed = 1e-13 * (0.1 + 4.0 * link) * (states.map(state => state.max() else 0.0).max() else 0.0)
   for i in 1..after.size - 1 {
-    inflow = link * ((after[i - 1] - after[i]) + (after[i + 1] - after[i]))
+    inflow = link * states.sum(state => (state[i - 1] - state[i]) + (state[i + 1] - state[i]))
     if not (0.1 * (after[i] - before[i])).is_near(inflow, allowed) {
       fail Wrong { what: "cell {i} misses its equation in a step of {time_step}" }
     }
@@ -57,7 +58,7 @@ fn check_long_rods(cells: Size) {
     var temperatures = List.filled(rods.size, before)
     for at, outcome in diffusion.prepare(copy rods, time_step).step(edit temperatures) {
       check_heat(rods[at], before, temperatures[at], outcome, "a step of {time_step} of rod {at}")
-      check_equations(time_step, before, temperatures[at])
+      check_equations(time_step, :backward, before, temperatures[at])
     }
   }
 
@@ -67,11 +68,37 @@ fn check_long_rods(cells: Size) {
   }
 }
 
+// Half a wave, between ends that are held at its mean, fades as a whole. A centered step takes it
+// past them just when the time step × its rate of fading is over 2. On a ring it's a whole wave.
+fn check_long_centered_rods(cells: Size) {
+  rods = [even_rod(cells, :open(:held(1.0), :held(1.0))), even_rod(cells, :ring)].list()
+  angles = [math.pi / F64(cells), math.tau / F64(cells)]
+  before = List.filled_by(2, at => {
+    List.filled_by(cells, i => 1.0 + 0.5 * (angles[at] * (F64(i) + 0.5)).sin())
+  })
+
+  rate = 7.0 * angles[0] * angles[0]
+  for fading in [1e-9, 1e-3, 1.9, 2.1, 1e9] {
+    time_step = fading / rate
+    var temperatures = copy before
+    for at, step in diffusion.prepare(copy rods, time_step, :centered)
+        .step_with_kinds(edit temperatures) {
+      what = "a centered step of {time_step} of rod {at}"
+      if (step.kind is :backward) != (at == 0 and fading > 2.0) {
+        fail Wrong { what: "{what} was {step.kind}" }
+      }
+
+      check_heat(rods[at], before[at], temperatures[at], step.outcome, what)
+      check_equations(time_step, step.kind, before[at], temperatures[at])
+    }
+  }
+}
+
 // Several cores step the same model at once, each with temperatures of its own.
-fn check_shared_model() {
+fn check_shared_model(kind: StepKind) {
   var rng = random.new(1)
   rods = List.filled_by(2000, i => even_rod(rng.between(1, 100), [insulated, :ring][i % 2]))
-  model = diffusion.prepare(rods, 2.0)
+  model = diffusion.prepare(rods, 2.0, kind)
   rounds = List.filled_by(16, _ => rods.map(rod => List.filled_by(rod.size(), _ => rng.float())))
   together = parallel.map(rounds, start => stepped(model, start))
   if together != rounds.map(start => stepped(model, start)) {
@@ -86,6 +113,10 @@ fn stepped(model: diffusion.Model, start: [List<F64>]) -> (List<Outcome>, List<L
 }
 
 fn main() {
-  for cells in [30_000, 1_000_000] { check_long_rods(cells) }
-  check_shared_model()
+  for cells in [30_000, 1_000_000] {
+    check_long_rods(cells)
+    check_long_centered_rods(cells)
+  }
+
+  for kind in StepKind.all { check_shared_model(kind) }
 }

@@ -1,7 +1,8 @@
 // Checks that a step of many rods costs at most three times as much as solving their systems in
-// place, and at most three times as much once they've cooled as at the start.
+// place, and at most three times as much once they've cooled as at the start. Centered steps may
+// cost three times as much as backward ones.
 
-import diffusion { End, Ends, Model, Rod }
+import diffusion { End, Ends, Model, Rod, StepKind }
 import random
 import tridiagonal { Factors, Matrix }
 
@@ -11,6 +12,8 @@ fn plain_rod(cells: Size, ends: Ends) -> Rod {
   ones = [1.0].repeat(cells)
   Rod { widths: ones, conductivities: ones, capacities: ones, ends }
 }
+
+const cold = Ends.open(:held(0.0), :held(0.0))
 
 fn advance(model: Model, edit temperatures: [List<F64>]) {
   for outcome in model.step(edit temperatures) {
@@ -76,16 +79,33 @@ fn check_beside_systems(count: Size, shortest: Size, longest: Size, step: F64) {
   if not keeps_pace(() => time_solve(factors, warm), () => time_step(model, warm)) {
     fail Wrong { what: "{count} rods of up to {longest} cells are slow" }
   }
+
+  // The rods that overshoot are stepped twice, and they share their lanes with those that don't.
+  centered = diffusion.prepare(rods, step, :centered)
+  if not keeps_pace(() => time_step(model, warm), () => time_step(centered, warm)) {
+    fail Wrong { what: "{count} rods of up to {longest} cells are slow to center" }
+  }
 }
 
-// Starts every cell at 1, and times one step in every `stride`.
-fn check_cools_to_nothing(rods: [Rod], step: F64, steps: Size, stride: Size) {
-  name = "{rods.size} rods from {rods[0].size()} cells"
-  model = diffusion.prepare(copy rods, step)
+// Starts every cell at 1, and times one step in every `stride`. Returns how many of the rods' steps
+// were backward.
+fn check_cools_to_nothing(
+  rods: [Rod],
+  step: F64,
+  steps: Size,
+  stride: Size,
+  kind: StepKind,
+) -> Int {
+  name = "{rods.size} {kind} rods from {rods[0].size()} cells"
+  model = diffusion.prepare(copy rods, step, kind)
   warm = rods.map(rod => [1.0].repeat(rod.size()))
-  var temperatures = copy warm
+  var temperatures = copy warm, backward = 0
   for done in 1..=steps {
-    advance(model, edit temperatures)
+    for taken in model.step_with_kinds(edit temperatures) {
+      if taken.outcome is :unsolved(reason) { fail reason }
+      if taken.kind is :backward { backward += 1 }
+    }
+
     if temperatures.any(cells => cells.any(cell => cell < 0.0)) {
       fail Wrong { what: "{name} went below 0 after {done} steps" }
     }
@@ -99,16 +119,18 @@ fn check_cools_to_nothing(rods: [Rod], step: F64, steps: Size, stride: Size) {
   if temperatures.any(cells => cells.any(cell => cell != 0.0)) {
     fail Wrong { what: "{name} still have heat after {steps} steps" }
   }
+
+  backward
 }
 
 // Heat from one cell fades to nothing long before the far end, or the far side of a ring.
-fn check_fading_with_distance(count: Size, ends: Ends) {
-  model = diffusion.prepare([plain_rod(3000, ends)].repeat(count), 0.1)
+fn check_fading_with_distance(count: Size, ends: Ends, kind: StepKind) {
+  model = diffusion.prepare([plain_rod(3000, ends)].repeat(count), 0.1, kind)
   warm = List.filled(count, [1.0].repeat(3000))
   spike =
     List.filled_by(count, at => List.filled_by(3000, i => if i == 14 * at { 1.0 } else { 0.0 }))
   if not keeps_pace(() => time_step(model, warm), () => time_step(model, spike)) {
-    fail Wrong { what: "{count} rods with one hot cell are slow" }
+    fail Wrong { what: "{count} {kind} rods with one hot cell are slow" }
   }
 }
 
@@ -116,21 +138,26 @@ fn main() {
   check_beside_systems(20_000, 8, 512, step: 1.0)
   check_beside_systems(2000, 8, 256, step: 1e12)
   check_beside_systems(100_000, 4, 16, step: 1.0)
+  check_beside_systems(2000, 8, 256, step: 30.0)
 
-  cold = Ends.open(:held(0.0), :held(0.0))
-  check_cools_to_nothing([plain_rod(16, cold)].repeat(1000), 1.0, 30_000, stride: 250)
+  short_rods = [plain_rod(16, cold)].repeat(1000)
+  _ = check_cools_to_nothing(short_rods, 1.0, 30_000, stride: 250, kind: :backward)
+  if check_cools_to_nothing(short_rods, 0.5, 40_000, stride: 250, kind: :centered) != 0 {
+    fail Wrong { what: "rods that never overshoot got backward steps" }
+  }
 
-  // These lose at least a third of their heat in each step. The last has a lane to itself.
-  check_cools_to_nothing([plain_rod(1, cold)].repeat(500), 0.2, 1800, stride: 10)
-  check_cools_to_nothing(
-    List.filled_by(100, i => plain_rod(8 + i % 57, cold)),
-    300.0,
-    1800,
-    stride: 10,
-  )
-  check_cools_to_nothing([plain_rod(3000, cold)], 6e5, 1800, stride: 10)
+  for kind in StepKind.all {
+    // These lose at least a third of their heat in each step. The last has a lane to itself.
+    for (rods, step) in [
+      ([plain_rod(1, cold)].repeat(500), 0.2),
+      (List.filled_by(100, i => plain_rod(8 + i % 57, cold)), 300.0),
+      ([plain_rod(3000, cold)].list(), 6e5),
+    ] {
+      _ = check_cools_to_nothing(rods, step, 1800, stride: 10, kind: kind)
+    }
 
-  for count in [1, 200] {
-    for ends in [cold, :ring] { check_fading_with_distance(count, ends) }
+    for count in [1, 200] {
+      for ends in [cold, :ring] { check_fading_with_distance(count, ends, kind) }
+    }
   }
 }
