@@ -102,6 +102,14 @@ pub fn Part.step_centered(
   }
 
   for i, rod in rods {
+    invariant every j, each in rods {
+      if centered[j] is none {
+        identical(temperatures[j], (old temperatures)[j])
+      } else {
+        is_stepped(centered[j], each, temperatures[j])
+      }
+    }
+
     if centered[i] is none and not overshoots[i] {
       centered[i] = careful.step_centered(rod, time_step, edit temperatures[i])
     }
