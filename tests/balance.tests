@@ -230,13 +230,21 @@ fn exactly_centered(rod: Rod, time_step: F64, before: [F64]) -> List<Exact> {
   rows.map(row => copy row[n])
 }
 
-// How far a centered step would truly go outside the rod's range, or a negative number if it's
-// inside.
+// How far a centered step would truly go outside the rod's range, once its subnormal temperatures
+// have become 0. It's negative if the step stays inside.
 pub fn overshoot(rod: Rod, time_step: F64, before: [F64]) -> Exact {
   known = with_outside_temperatures(rod, before).sorted_by(temperature => temperature)
   (low, high) = (Exact(known[0]), Exact(known[known.size - 1]))
-  distances = exactly_centered(rod, time_step, before)
-    .flat_map(each => [low.minus(each), each.minus(high)].list())
+  distances = exactly_centered(rod, time_step, before).flat_map(exact => {
+    kept = if Exact(F64.smallest_normal()).is_at_most(exact.abs()) {
+      copy exact
+    } else {
+      Exact(0.0)
+    }
+
+    [low.minus(kept), kept.minus(high)].list()
+  })
+
   var most = copy distances[0]
   for distance in distances {
     if most.is_at_most(distance) { most = distance }

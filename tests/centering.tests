@@ -151,6 +151,12 @@ test "an overshoot that's faint enough to become 0 stays in a range that ends at
   expect_falls_back(rod, 1.0, [sign * 9e-308])
 }
 
+test "so does one in a range that ends at a temperature which would become 0 too" {
+  // The cell would go to -2e-308, which is further than 2.3e-308 from the range.
+  rod = plain_rod(1, :open(:held(1e-308), :held(1e-308)))
+  expect_centered(rod, 1.0, [1e-307], [0.0])
+}
+
 test "an even temperature stays exactly as it is, and centered" {
   ends = each(insulated, :ring, :open(:held(20.1), :exchanging(20.1, 0.3)))
   even = [20.1].repeat(each(1, 100, 5000))
