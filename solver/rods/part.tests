@@ -120,3 +120,17 @@ test "a rod stays in the lanes as it nears its outside temperature, and overshoo
 
   expect temperatures[0].all(temperature => temperature.is_near(20.1, 1e-10))
 }
+
+test "rounding that adds up along a rod isn't taken for an overshoot" {
+  // The ends all but insulate it, so it truly stays in the middle of a very narrow range.
+  ends = Ends.open(:exchanging(20.1 - 1e-12, 1e-20), :exchanging(20.1 + 1e-12, 1e-20))
+  rod = Rod { ..plain_rod(4000, ends), capacities: [each(0.1, 0.3, 0.7, 1.0); 4000] }
+  var temperatures = [[20.1].repeat(4000)]
+  expect center_in_lanes([rod], each(3e7, 1e12), edit temperatures) == [:centered]
+}
+
+test "one cell's overshoot is found in the lanes, though it's no larger than that" {
+  var temperatures = [[20.1].repeat(4000)]
+  temperatures[0][2000] += 2e-11
+  expect center_in_lanes([plain_rod(4000, insulated)], 100.0, edit temperatures) == [:backward]
+}
