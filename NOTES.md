@@ -22,7 +22,7 @@
 16. A rod's answer, and the kind of step that it gets, don't depend on the other rods, even bad ones.
 17. No step would change a steady state. A rod with no held or exchanging end keeps its heat there, or has none if its sources and fed flows add up to more than 1e-12 of their magnitudes.
 18. Stepping a large, ordinary batch takes at most three times as long as solving its systems in place, and fades as they do. With centered steps it takes at most three times as long again, and fades likewise.
-19. If I choose centered steps, a rod gets one unless that would overflow or break rule 14 or 15. Otherwise it gets just the backward step, or the reason, that it would without the option. I can tell which kind it got.
+19. If I choose centered steps, a rod with good numbers gets one unless that would overflow, or break rule 14 or 15. Otherwise it gets just the backward step, or the reason, that it would without the option. I can tell which kind it got.
 
 ## Other rules that a user would notice
 - The tolerance is 1e-13 for each equation, of the size of its row times the largest unknown. The leftover error is the largest of any equation.

@@ -103,8 +103,9 @@ A cell's heat is its width × capacity × temperature, and its half resistance i
 
 | Call | What it does |
 |-|-|
-| `diffusion.prepare(rods, time_step)` | A model of a mixed batch, which keeps the rods as `model.rods`. |
-| `model.step(edit temperatures)` | Adds to each cell's heat the time step × its source and its inflows at the new temperatures. Returns an outcome for each rod, with the heat that came in through each end. |
+| `diffusion.prepare(rods, time_step, kind)` | A model of a mixed batch, which keeps the rods as `model.rods`. `kind` is `:backward` (the default) or `:centered`. |
+| `model.step(edit temperatures)` | Adds to each cell's heat the time step × its source and its inflows, which a backward step takes at the new temperatures. Returns an outcome for each rod, with the heat that came in through each end. |
+| `model.step_with_kinds(edit temperatures)` | The same, but returns each rod's `outcome` with the `kind` of step that it got. |
 | `model.set_outside(rod, side, temperature)`, `model.set_flow(rod, side, flow)` | Changes an end between steps. `side` is `:first` or `:last`, and has to be that kind of end. |
 | `model.set_sources(rod, sources)` | Replaces a rod's sources. An empty list removes them. |
 | `diffusion.settle(rods, edit temperatures)` | Finds the temperatures that no step would change, and returns the flow in through each end. A rod with no held or exchanging end keeps its heat. |
@@ -117,10 +118,40 @@ Mismatched sizes, a rod with no cells, or a time step that isn't finite and posi
 
 **The limit on stiffness is 1e17.** A rod's stiffness is the time step × the conductance between two neighbors, over the width × capacity of either, wherever that's largest. No rod is too stiff below that. Above it, a rod is still stepped, by any time step, unless it has sources or fed flows that cancel each other. It's `:singular` once what those give and take in a step is about 1e18 times its heat and all else that comes in. A steady state has no such limit.
 
-In a step:
-- Each cell's equation holds to the same `tolerance` as a system's. As there, a temperature under 2.3e-308 may become 0. If the terms on its right side cancel, it may also be off by 1e-30 of them.
+In a step of either kind:
+- Each cell's equation holds to the same `tolerance` as a system's. For a centered step, that goes by the rod's largest temperature before or after it. As there, a temperature under 2.3e-308 may become 0. It may also be off by 1e-30 of the terms on its right side, which only shows if they cancel.
 - A rod's heat changes by what's reported through its ends plus what its sources gave, however long the step. That's to within 1e-12 of the summed magnitudes of those amounts and of each cell's heat, before and after.
 - With no sources or fed flow, no cell leaves the range of its rod's previous and outside temperatures, even by rounding. That goes for a steady state too.
+
+### Centered steps
+A centered step, also called Crank-Nicolson, takes the average of each cell's inflows at the previous and the new temperatures. So does the heat that it reports through an end. The outside temperatures, fed flows and sources that are set when you step apply to the whole step. Choose it for a whole batch, as you prepare it:
+
+```stet
+import numerics/tridiagonal/diffusion { Rod }
+
+fn main() {
+  ones: List<F64> = [1.0, 1.0, 1.0]
+  ring = Rod { widths: ones, conductivities: ones, capacities: ones, ends: :ring }
+  model = diffusion.prepare([ring], time_step: 0.5, kind: :centered)
+
+  var temperatures: List<List<F64>> = [[210.0, 0.0, 0.0]]
+  for step in model.step_with_kinds(edit temperatures) {
+    if step.outcome is :unsolved(reason) { fail reason }
+    Console.print("{step.kind}: {temperatures[0]}")  // centered: 90, 60 and 60
+  }
+}
+```
+
+**It's worth it when you care how temperatures change on the way,** and they change smoothly. Halving the time step then quarters the error, where with backward steps it only halves it. A concrete slab that cools for four hours in steps of 15 minutes ends 0.5% too cool with centered steps, and 19% too warm with backward ones. A centered step usually takes 10 to 50% longer.
+
+**It isn't worth it for steps that are long enough to all but settle a rod.** A backward step smooths out sharp differences, and a long centered one turns them over, so that they swing back and forth and fade slowly. To find where a rod ends up, use `settle`.
+
+A rod gets a backward step instead, just as it would without the option, if:
+- It has no sources or fed flow, and a centered step would take a cell out of the range above by more than rounding. That's common in the first long step after a sudden change, and the backward step usually smooths the rod enough for the next to be centered.
+- A centered step would overflow, or the rod is too stiff for one.
+- Its numbers are bad.
+
+That's decided for each rod on each step, and a rod is only `:unsolved` if its backward step is. If a rod keeps getting backward steps, it has their accuracy, so shorten the time step. A rod with a source or a fed flow has no range to keep to, so nothing stops it from swinging. After a sudden change to one, take short steps, or a step or two of a backward model.
 
 ## Speed
 All of these are from a busy four-core Xeon with AVX-512, where runs differ by a third or more.
@@ -158,19 +189,22 @@ Stepping a model costs about the same all the way down to nothing, and at most t
 
 These are nanoseconds for each cell on four cores, from bench/rods.stet. A quarter of the rods are rings, and all have sources.
 
-| Rods | `solve_in_place` of such systems | `step` | `prepare` | `settle` |
-|-|-:|-:|-:|-:|
-| 20,000 of 8 to 512 cells | 1.4 | 2.7 | 25 | 30 |
-| 200,000 of 4 to 16 | 3.3 | 7.8 | 47 | 38 |
-| 1,000 of 1,000 to 4,000 | 2.4 | 4.4 | 23 | 28 |
-| One of 1,000,000 | 11 | 29 | 53 | 147 |
+| Rods | `solve_in_place` of such systems | `step` | Centered `step` | `prepare` | `settle` |
+|-|-:|-:|-:|-:|-:|
+| 20,000 of 8 to 512 cells | 1.1 | 2.0 | 2.1 | 16 | 20 |
+| 200,000 of 4 to 16 | 2.0 | 4.8 | 5.6 | 25 | 28 |
+| 1,000 of 1,000 to 4,000 | 1.5 | 2.7 | 2.9 | 14 | 20 |
+| One of 1,000,000 | 6.9 | 14 | 18 | 36 | 105 |
+
+A rod that can't be centered is stepped twice, so a batch with many of those takes a little over twice as long as without the option.
 
 Rods also cost about the same all the way down to nothing. A rod is stepped by itself in numbers of 31 digits, which takes about 40 times as long, where F64s wouldn't keep the rules above:
 - Its time step, or a width, conductivity, capacity or coefficient, is outside 1e-30 to 1e30, or its heat or temperatures are above about 1e150.
 - Its sources and fed flows cancel, and give and take over about 1,000 times its heat in one step.
-- It has more than some thousands of cells, and a step that's long enough to spread heat across them.
+- It has more than some thousands of cells, and a step that's long enough to spread heat across them. That starts at fewer cells for a centered step.
+- A centered step takes it out of range, and its only sources are cancelled exactly by flows that are fed to the same cells.
 
-A model takes seven numbers for each cell, or eight with sources. While a rod is settled or stepped by itself, it needs up to about 30 more.
+A model takes seven numbers for each cell, or eight with sources, and four more for centered steps. While a rod is settled or stepped by itself, it needs up to about 30 more.
 
 Kept factors usually take three numbers for each unknown, or two where the systems that share the lanes are all symmetric. A system that needs row swaps takes about 15 more. A spline takes 44 bytes for each point, so that reading a value needs no division and seldom a search.
 
@@ -183,8 +217,9 @@ Kept factors usually take three numbers for each unknown, or two where the syste
 - `factors.solve_in_place` keeps each list's length, leaves an unsolved system's right side alone, and changes nothing when it refuses.
 - If `fit_all` accepts the curves, it returns a spline for each, in order, whose knots are that curve's points. The same goes for `fit`.
 - From a spline's first knot up to its last, the lookup finds the piece that covers x. The value, slope and curvature that it reads there are only tested.
-- `diffusion.prepare`, `model.step` and `diffusion.settle` fail just when the sizes don't match, a rod has no cells or the time step is bad. They then change nothing, and nor does a `set_` call that fails.
-- `model.step` and `diffusion.settle` give one outcome for each rod, in your order, and only a ring gets a ring's. Each list keeps its length, and an unsolved rod keeps its temperatures. The new temperatures and the reasons are only checked or tested, as below.
+- `diffusion.prepare`, `model.step`, `model.step_with_kinds` and `diffusion.settle` fail just when the sizes don't match, a rod has no cells or the time step is bad. They then change nothing, and nor does a `set_` call that fails.
+- `model.step`, `model.step_with_kinds` and `diffusion.settle` give one outcome for each rod, in your order, and only a ring gets a ring's. Each list keeps its length, and an unsolved rod keeps its temperatures. The new temperatures and the reasons are only checked or tested, as below.
+- A step is only reported as centered if you chose that and the rod was solved. Which rods get one is only checked and tested.
 - No index or slice in the package is out of range.
 
 solver/promise.stet has the exact meaning of an answer. The proofs assume the claims of Stet's own libraries, and that work on several cores has a plain loop's result.
@@ -192,6 +227,7 @@ solver/promise.stet has the exact meaning of an answer. The proofs assume the cl
 **Checked on every call:**
 - Each solution is only returned if its equations meet the tolerance, in floating point. The lanes check the numbers that you get back, and the solver with row swaps checks them just before it turns those under 2.3e-308 to 0. That the check measures them by the solution's own largest unknown, and allows no more than it should for those zeros, is only tested.
 - A rod's step is only returned if its heat adds up, in floating point. The lanes check its equations too, and the heat through its ends. That's all before temperatures under 2.3e-308 become 0, and for a rod that's stepped by itself, before they're rounded to F64s.
+- With no sources or fed flow, a centered step is compared with its rod's range, and only kept if it's inside or all but inside. It's then brought into that range before those checks.
 - `matrix.times(x)` panics if x has the wrong size.
 - Fitting a spline would panic if its equations were called singular. They're diagonally dominant, and no test has reached that, the package's only call of `panic`.
 
@@ -201,10 +237,11 @@ solver/promise.stet has the exact meaning of an answer. The proofs assume the cl
 - Small pivots are rerouted, and singular matrices are reported, including those that rounding or their units disguise, or that are dominant only in their last digits.
 - An answer doesn't depend on the rest of the batch, on whether the factors were kept, or on whether it's written in place.
 - Good curves are fitted and bad ones refused, including a periodic one that repeats its first point, in any units. Splines pass smoothly through their points, end as asked, and agree with the textbook's at very large and very small scales. So does their curvature where two points nearly coincide.
-- In exact arithmetic, steps and steady states of drawn rods meet their equations, keep their heat, stay in range, and report what their ends let in. That includes huge and faint temperatures, and cells of very different sizes. None is too stiff below the limit, or without sources and fed flows of both signs. test/long_rods.stet checks rods of a million cells.
-- A rod's answer doesn't depend on the rest of its batch, its troubles are reported in order, and a model that's been changed steps like one that was prepared that way. test/rod_pace.stet times steps beside solves, and as rods cool.
+- In exact arithmetic, steps of both kinds and steady states of drawn rods meet their equations, keep their heat, stay in range, and report what their ends let in. That includes huge and faint temperatures, and cells of very different sizes. None is too stiff below the limit, or without sources and fed flows of both signs. test/long_rods.stet checks rods of a million cells.
+- A rod of up to five cells with no sources or fed flow is centered just when an exact solver's answer is in range, rounding apart. A rod that isn't centered gets the same bits as without the option.
+- A rod's answer and its kind of step don't depend on the rest of its batch, its troubles are reported in order, and a model that's been changed steps like one that was prepared that way. test/rod_pace.stet times steps beside solves, centered steps beside backward ones, and both as rods cool.
 
 ## Where things are
 tridiagonal.stet, spline.stet and diffusion.stet are what callers import. In solver/, plan cuts a batch into parts and groups each part's systems, and part is one core's work. interleave puts a group in lanes, chains and rings eliminate there, and errors checks their equations. careful and band are the solver with row swaps, and block chooses between the two. knots lays a spline out for reading. promise and proofs/ are only for claims.
 
-Rods don't use those matrices, since a diagonal that adds a cell's capacity to a long step's conductances has already lost its heat. In solver/rods/, rod describes one, and part is one core's work. lanes puts a group in lanes, and sweeps steps and checks it there. careful steps a rod by itself and steady settles one, both from its network, in wide numbers.
+Rods don't use those matrices, since a diagonal that adds a cell's capacity to a long step's conductances has already lost its heat. In solver/rods/, rod describes one, and part is one core's work. lanes puts a group in lanes, and sweeps steps and checks it there. careful steps a rod by itself and steady settles one, both from its network, in wide numbers. A centered step is a backward one of half the time, taken as far again.
