@@ -166,7 +166,13 @@ pub fn Lanes.step(
     }
   }
 
-  is_kept: [Bool; n] = per_lane(k => k < @count and is_sound[k] and outcomes[@seats[k]] is none)
+  var is_kept = [false; n]
+  for lane, seat in @seats {
+    invariant every k in 0..n { not is_kept[k] or k < @count }
+
+    is_kept[lane] = lane < @count and is_sound[lane] and outcomes[seat] is none
+  }
+
   if not is_kept.has(true) { return }
 
   // A lane that isn't kept still needs its temperatures, so it's given a spare list to fill.
