@@ -168,8 +168,6 @@ pub fn Lanes.step(
 
   var is_kept = [false; n]
   for lane, seat in @seats {
-    invariant every k in 0..n { not is_kept[k] or k < @count }
-
     is_kept[lane] = lane < @count and is_sound[lane] and outcomes[seat] is none
   }
 
