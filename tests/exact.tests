@@ -1,6 +1,5 @@
 // Fractions, for tests that can't afford to round.
 
-import arrays
 import big { Integer }
 
 pub type Exact { top: Integer, bottom: Integer }
@@ -28,11 +27,11 @@ fn reduced(top: Integer, bottom: Integer) -> Exact {
 // A long chain of operations needs this to keep its numbers short.
 pub fn Exact.in_lowest_terms(self) -> Exact {
   common = Integer { negative: false, magnitude: @top.magnitude.gcd(@bottom.magnitude) }
-  [top, bottom] = arrays.map([@top, @bottom], each => {
-    (each.div_rem_truncated(common) else panic("a division by 0")).quotient
-  })
+  Exact { top: quotient(@top, common), bottom: quotient(@bottom, common) }
+}
 
-  Exact { top, bottom }
+fn quotient(number: Integer, divisor: Integer) -> Integer {
+  (number.div_rem_truncated(divisor) else panic("a division by 0")).quotient
 }
 
 pub fn Exact.plus(self, other: Exact) -> Exact {
