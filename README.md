@@ -209,24 +209,24 @@ A model takes seven numbers for each cell, or eight with sources, and four more 
 Kept factors usually take three numbers for each unknown, or two where the systems that share the lanes are all symmetric. A system that needs row swaps takes about 15 more. A spline takes 44 bytes for each point, so that reading a value needs no division and seldom a search.
 
 ## What's proved, checked and tested
-**Proved,** for calls that return:
+**Proved,** for calls that return. The proofs are about sizes, refusals and what's left unchanged. They don't show that a solution, a spline's value or a temperature is accurate, or that a good system, curve or rod gets an answer. Those are only checked or tested, as below.
 - `Matrix.open`, `Matrix.ring`, `solve`, `factors.solve` and `factors.solve_in_place` fail just when the sizes that they're given don't match. A matrix holds the numbers that it was given.
-- All three ways of solving give one answer for each system, in your order, and each solution is as long as its system. No system is skipped or mistaken for another, since its answer is one of these:
-  - A `:lanes` solution that was put back into that system's own equations, none of which was off by more than its `residual`. That's as measured in floating point, and usually at 2^256 times the true size. That the residual is no larger than it should be is only tested.
-  - Just what the solver with row swaps gives for that system by itself. Only that solver can call a system singular, or leave it unsolved. That it's right to is only tested.
+- All three ways of solving give one answer for each system, in your order, and each solution is as long as its system.
+- A `:lanes` solution misses none of its own system's equations by more than its `residual`, as measured in floating point, usually at 2^256 times the true size. That the residual is no larger than it should be is only tested.
+- Any other answer, such as `:singular`, is just what the solver with row swaps gives for that system by itself.
 - `factors.solve_in_place` keeps each list's length, leaves an unsolved system's right side alone, and changes nothing when it refuses.
-- If `fit_all` accepts the curves, it returns a spline for each, in order, whose knots are that curve's points. The same goes for `fit`.
-- From a spline's first knot up to its last, the lookup finds the piece that covers x. The value, slope and curvature that it reads there are only tested.
+- If `fit` or `fit_all` accepts your curves, you get a spline for each, in order, whose pieces start and end at that curve's xs. It holds the ys that you gave.
+- From a spline's first point up to its last, reading it at x uses the piece that covers x.
 - `diffusion.prepare`, `model.step`, `model.step_with_kinds` and `diffusion.settle` fail just when the sizes don't match, a rod has no cells or the time step is bad. They then change nothing, and nor does a `set_` call that fails.
-- `model.step`, `model.step_with_kinds` and `diffusion.settle` give one outcome for each rod, in your order, and only a ring gets a ring's. Each list keeps its length, and an unsolved rod keeps its temperatures. The new temperatures and the reasons are only checked or tested, as below.
-- A step is only reported as centered if you chose that and the rod was solved. Which rods get one is only checked and tested.
+- `model.step`, `model.step_with_kinds` and `diffusion.settle` give as many outcomes as there are rods. Each list of temperatures keeps its length, a rod that's reported as unsolved keeps its temperatures, and a solved one is reported as a ring just when it is one. That each rod gets its own temperatures, end heats and reason, and not another rod's, is only tested.
+- A step is only reported as centered if you chose that and the rod was solved. That a rod gets the right kind of step, and the kind that's reported, is only tested.
 - No index or slice in the package is out of range.
 
 solver/promise.stet has the exact meaning of an answer. The proofs assume the claims of Stet's own libraries, and that work on several cores has a plain loop's result.
 
 **Checked on every call:**
 - Each solution is only returned if its equations meet the tolerance, in floating point. The lanes check the numbers that you get back, and the solver with row swaps checks them just before it turns those under 2.3e-308 to 0. That the check measures them by the solution's own largest unknown, and allows no more than it should for those zeros, is only tested.
-- A rod's step is only returned if its heat adds up, in floating point. The lanes check its equations too, and the heat through its ends. That's all before temperatures under 2.3e-308 become 0, and for a rod that's stepped by itself, before they're rounded to F64s.
+- A rod's step is only returned if its heat adds up, in floating point. In the lanes, its equations and the heat through each end are checked too. For a rod that's stepped by itself, those are only tested, and so is every steady state. The checks come before temperatures under 2.3e-308 become 0, and before a rod that's stepped by itself is rounded to F64s.
 - With no sources or fed flow, a centered step is compared with its rod's range, and only kept if it's inside or all but inside. It's then brought into that range before those checks.
 - `matrix.times(x)` panics if x has the wrong size.
 - Fitting a spline would panic if its equations were called singular. They're diagonally dominant, and no test has reached that, the package's only call of `panic`.
