@@ -15,6 +15,11 @@ fn expect_centered(rod: Rod, time_step: F64, start: [F64], wanted: [F64]) {
   expect_near(after, wanted)
 }
 
+// A slab of concrete that's 20 cm thick.
+fn slab(ends: Ends, sources: [F64] = []) -> Rod {
+  Rod { widths: [0.002; 100], conductivities: [1.4; 100], capacities: [2e6; 100], ends, sources }
+}
+
 fn expect_falls_back(rod: Rod, time_step: F64, start: [F64]) {
   (after, outcome) = step_one(rod, time_step, start)
   expect center_one(rod, time_step, start) == (after, backward(outcome))
@@ -78,14 +83,7 @@ test "a slab that cools for four hours is far more accurate in centered steps" {
     (StepKind.backward, 32, "9.1159"),
   )
 
-  slab = Rod {
-    widths: [0.002; 100],
-    conductivities: [1.4; 100],
-    capacities: [2e6; 100],
-    ends: cold,
-  }
-
-  model = prepare([slab], 14_400.0 / F64(count), kind)
+  model = prepare([slab(cold)], 14_400.0 / F64(count), kind)
   var temperatures = [List.filled_by(100, i => 100.0 * (pi * (F64(i) + 0.5) / 100.0).sin())]
   for _ in 0..count {
     expect model.step_with_kinds(edit temperatures)[0].kind == kind
@@ -136,6 +134,45 @@ test "one rod's overshoot is its own, and only costs it that step" {
   temperatures[0][4] = 1.0
   kinds = List.filled_by(2, _ => model.step_with_kinds(edit temperatures).map(step => step.kind))
   expect kinds == [[:backward, :centered], [:centered, :centered]]
+}
+
+test "a slight source doesn't let a cooling slab swing" {
+  rod = slab(:open(:held(293.0), :held(293.0)), [each(0.0, 1e-9); 100])
+  model = prepare([rod], 900.0, :centered)
+  var temperatures = [[1000.0].repeat(100)]
+  for count in 1..=16 {
+    kind = model.step_with_kinds(edit temperatures)[0].kind
+    expect kind == if count is 1 | 14 { StepKind.backward } else { :centered }
+    if count == 1 { expect temperatures[0][0].to_fixed(4) == "321.1257" }
+  }
+
+  expect temperatures[0][0].to_fixed(4) == "294.2161"
+  expect temperatures[0][49].to_fixed(4) == "369.1802"
+}
+
+test "a source or a fed flow only widens the range, to what its cell would reach by itself" {
+  for (rod, time_step, start, wanted, heat) in [
+    (plain_rod(1, cold, [0.25]), 1.0, 1.0, 0.25, [-0.5, -0.5]),
+    (plain_rod(1, :open(:held(0.0), :fed(1.0))), 2.0, 8.0, 2.0, [-8.0, 2.0]),
+  ] {
+    (after, step) = center_one(rod, time_step, [start])
+    expect step.kind == :backward
+    expect_near(after, [wanted])
+    expect_near(inflows(step.outcome), heat)
+  }
+
+  expect_centered(plain_rod(1, cold, [-3.0]), 1.0, [1.0], [-4.0 / 3.0])
+}
+
+test "a slab that its sources warm beyond all other temperatures stays centered" {
+  rod = slab(:open(:exchanging(20.0, 25.0), :exchanging(20.0, 25.0)), [2.0; 100])
+  model = prepare([rod], 900.0, :centered)
+  var temperatures = [[20.0].repeat(100)]
+  for _ in 0..16 {
+    expect model.step_with_kinds(edit temperatures)[0].kind == :centered
+  }
+
+  expect temperatures[0][49].to_fixed(4) == "25.0029"
 }
 
 test "a rod with a source or a fed flow has no range to leave, even if they cancel" {
