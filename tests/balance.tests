@@ -1,7 +1,7 @@
 // The ticket's rules for a rod, in exact arithmetic. This shares none of the package's own.
 
 import diffusion { End, Outcome, Rod }
-import ./exact { Exact, magnitude, total }
+import ./exact { Exact, greatest, least, magnitude, total }
 import ./plain { faintest, largest }
 import ./rods
 
@@ -141,6 +141,28 @@ pub fn expect_in_range(rod: Rod, before: [F64], after: [F64]) {
   }
 }
 
+// The lowest and highest of the previous and outside temperatures, and of what each cell would
+// reach by itself.
+fn range_of_step(rod: Rod, time: Exact, before: [F64]) -> (Exact, Exact) {
+  reached = List.filled_by(rod.size(), i => {
+    Exact(before[i]).plus(time.times(total(supplies(rod, i))).over(mass(rod, i)))
+  })
+
+  all = with_outside_temperatures(rod, before).map(temperature => Exact(temperature)) + reached
+  (least(all), greatest(all))
+}
+
+// This holds with sources and fed flows too, but then only to within rounding.
+fn expect_within_reach(rod: Rod, time: Exact, before: [F64], after: [F64]) {
+  (low, high) = range_of_step(rod, time, before)
+  rounding = Exact(1e-13).times(Exact(largest(before + after)))
+  for temperature in after {
+    slack = rounding.plus(Exact(if temperature == 0.0 { faintest } else { 0.0 }))
+    expect low.minus(slack).is_at_most(Exact(temperature))
+    expect Exact(temperature).is_at_most(high.plus(slack))
+  }
+}
+
 // Nothing comes through a ring's ends, or an end that's fed, but what it's fed. What's reported for
 // any other is its flow over this time, averaged over these states of the rod, as nearly as its
 // cell's temperature can show.
@@ -167,6 +189,7 @@ pub fn expect_stepped(rod: Rod, time_step: F64, before: [F64], after: [F64], out
   expect_true_inflows(rod, time, [after], outcome)
   expect_equations_hold(rod, time, before, after)
   expect_in_range(rod, before, after)
+  expect_within_reach(rod, time, before, after)
   expect_keeps_heat(rod, before, after, given_in_step(rod, time, outcome))
 }
 
@@ -197,6 +220,7 @@ pub fn expect_centered(rod: Rod, time_step: F64, before: [F64], after: [F64], ou
   expect_true_inflows(rod, time, [before, after], outcome)
   expect_centered_equations_hold(rod, time, before, after)
   expect_in_range(rod, before, after)
+  expect_within_reach(rod, time, before, after)
   expect_keeps_heat(rod, before, after, given_in_step(rod, time, outcome))
 }
 
@@ -233,8 +257,7 @@ fn exactly_centered(rod: Rod, time_step: F64, before: [F64]) -> List<Exact> {
 // How far a centered step would truly go outside the rod's range, once its subnormal temperatures
 // have become 0. It's negative if the step stays inside.
 pub fn overshoot(rod: Rod, time_step: F64, before: [F64]) -> Exact {
-  known = with_outside_temperatures(rod, before).sorted_by(temperature => temperature)
-  (low, high) = (Exact(known[0]), Exact(known[known.size - 1]))
+  (low, high) = range_of_step(rod, Exact(time_step), before)
   distances = exactly_centered(rod, time_step, before).flat_map(exact => {
     kept = if Exact(F64.smallest_normal()).is_at_most(exact.abs()) {
       copy exact
@@ -245,12 +268,7 @@ pub fn overshoot(rod: Rod, time_step: F64, before: [F64]) -> Exact {
     [low.minus(kept), kept.minus(high)].list()
   })
 
-  var most = copy distances[0]
-  for distance in distances {
-    if most.is_at_most(distance) { most = distance }
-  }
-
-  most
+  greatest(distances)
 }
 
 // The package may leave this much of a closed rod's supplies unbalanced.

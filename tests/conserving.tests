@@ -18,6 +18,10 @@ fn expect_too_stiff(rod: Rod, time_step: F64) {
   expect supplies.any(supply => supply > 0.0) and supplies.any(supply => supply < 0.0)
 }
 
+fn overshoots(rod: Rod, time_step: F64, before: [F64]) -> Bool {
+  not overshoot(rod, time_step, before).is_at_most(Exact(0.0))
+}
+
 // Steps the rod with and without the option.
 fn expect_steps(rod: Rod, time_step: F64, before: [F64]) {
   (after, outcome) = step_one(rod, time_step, before)
@@ -33,7 +37,9 @@ fn expect_steps(rod: Rod, time_step: F64, before: [F64]) {
     expect_centered(rod, time_step, before, with_option, step.outcome)
   } else {
     expect with_option == after and step.outcome == outcome
-    if is_driven(rod) { expect_too_stiff(rod, time_step) }
+    if is_driven(rod) and not overshoots(rod, time_step, before) {
+      expect_too_stiff(rod, time_step)
+    }
   }
 }
 
@@ -67,23 +73,33 @@ test "so does one whose units are beyond an F64" (cells: Cells, seed: u32) {
   expect_steps(stretched, scaled(edit rng, 300.0), before)
 }
 
-test "a rod with no supplies is centered just when its exact answer is in range" (
+// The same rod, with its sources and fed flows multiplied by `strength`.
+fn with_supplies(rod: Rod, strength: F64) -> Rod {
+  var changed = Rod { ..rod, sources: rod.sources.map(source => strength * source) }
+  if changed.ends is :open(:fed(flow), last) { changed.ends = :open(:fed(strength * flow), last) }
+  if changed.ends is :open(first, :fed(flow)) { changed.ends = :open(first, :fed(strength * flow)) }
+  changed
+}
+
+fn expect_right_kind(rod: Rod, time_step: F64, before: [F64]) {
+  (after, step) = center_one(rod, time_step, before)
+  beyond = overshoot(rod, time_step, before)
+  match step.kind {
+    :centered => expect beyond.is_at_most(Exact(1e-13 * largest(before + after) + faintest))
+    :backward => if beyond.is_at_most(Exact(0.0)) { expect_too_stiff(rod, time_step) }
+  }
+}
+
+test "a rod is centered just when its exact answer is in range, however strong its supplies" (
   cells: FewCells,
   seed: u32,
 ) {
   var rng = random.new(seed)
   for (decades, warmth) in [(0.0, 1.0), (1.0, 1.0), (6.0, 1e200), (0.5, 1e-307)] {
-    var (rod, before) = drawn(edit rng, cells, decades, warmth)
-    rod.sources = []
-    if rod.ends is :open(:fed(_), last) { rod.ends = :open(:fed(0.0), last) }
-    if rod.ends is :open(first, :fed(_)) { rod.ends = :open(first, :fed(0.0)) }
-
+    (rod, before) = drawn(edit rng, cells, decades, warmth)
     time_step = scaled(edit rng, if rng.chance(0.8) { 2.0 } else { 20.0 })
-    (after, step) = center_one(rod, time_step, before)
-    beyond = overshoot(rod, time_step, before)
-    expect match step.kind {
-      :centered => beyond.is_at_most(Exact(1e-13 * largest(before + after) + faintest))
-      :backward => not beyond.is_at_most(Exact(0.0))
+    for strength in [0.0, [1.0, 0.1, 1e-9][rng.below(3)] / max(time_step, 1.0)] {
+      expect_right_kind(with_supplies(rod, strength), time_step, before)
     }
   }
 }

@@ -38,7 +38,8 @@ pub fn Exact.plus(self, other: Exact) -> Exact {
   reduced(@top.mul(other.bottom).add(other.top.mul(@bottom)), @bottom.mul(other.bottom))
 }
 
-pub fn Exact.minus(self, other: Exact) -> Exact { @plus(Exact { ..other, top: other.top.neg() }) }
+pub fn Exact.negated(self) -> Exact { Exact { ..self, top: @top.neg() } }
+pub fn Exact.minus(self, other: Exact) -> Exact { @plus(other.negated()) }
 
 pub fn Exact.times(self, other: Exact) -> Exact {
   reduced(@top.mul(other.top), @bottom.mul(other.bottom))
@@ -62,3 +63,16 @@ pub fn total(terms: [Exact]) -> Exact {
 }
 
 pub fn magnitude(terms: [Exact]) -> Exact { total(terms.map(term => term.abs())) }
+
+pub fn greatest(numbers: [Exact]) -> Exact {
+  var most = copy numbers[0]
+  for number in numbers {
+    if most.is_at_most(number) { most = number }
+  }
+
+  most
+}
+
+pub fn least(numbers: [Exact]) -> Exact {
+  greatest(numbers.map(number => number.negated())).negated()
+}
