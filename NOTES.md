@@ -1,7 +1,7 @@
 # Notes
 
 ## Open questions about the spec
-- May a centered step overshoot? A long one can leave the range of rule 15: a plain cell at 1, between ends held at 0, would go to -1/3 in a step of 1. The ticket for centered steps doesn't name that rule, so I kept it. Such a rod gets a backward step, and is reported that way. A rod with a source or a fed flow has no such range, so it stays centered, and can swing back and forth.
+None.
 
 ## Rules that must always hold
 1. I get one answer for each system, in the order that I gave them, and each solution is as long as its system.
@@ -22,7 +22,8 @@
 16. A rod's answer, and the kind of step that it gets, don't depend on the other rods, even bad ones.
 17. No step would change a steady state. A rod with no held or exchanging end keeps its heat there, or has none if its sources and fed flows add up to more than 1e-12 of their magnitudes.
 18. Stepping a large, ordinary batch takes at most three times as long as solving its systems in place, and fades as they do. With centered steps it takes at most three times as long again, and fades likewise.
-19. If I choose centered steps, a rod with good numbers gets one unless that would overflow, or break rule 14 or 15. Otherwise it gets just the backward step, or the reason, that it would without the option. I can tell which kind it got.
+19. If I choose centered steps, a rod with good numbers gets one unless that would overflow, or break rule 14, 15 or 20. Otherwise it gets just the backward step, or the reason, that it would without the option. I can tell which kind it got.
+20. No centered step leaves its range by more than rounding, with or without sources and fed flows. The range takes in the previous and outside temperatures, and what each cell would reach by itself: its previous temperature + the time step × (its source + any flow fed to it) / (its width × capacity). This too allows for a temperature becoming 0.
 
 ## Other rules that a user would notice
 - The tolerance is 1e-13 for each equation, of the size of its row times the largest unknown. The leftover error is the largest of any equation.
@@ -50,4 +51,4 @@
 - Where sources and fed flows nearly balance, the steady state is that of ones that do: each gives up a share of the excess, in proportion to its magnitude. The flows that are reported are the ones that were given.
 - The kind of step is decided afresh for each rod on each step, from its centered answer, and not from its stiffness. An unsolved rod's kind is `:backward`, since that's the step that failed.
 - A centered answer that's outside its range by no more than rounding, or only by a temperature that becomes 0, is brought back in and stays centered. One that's about that near the edge may get either kind.
-- Any source or fed flow that isn't 0 frees a rod from rule 15, even if another cancels it.
+- With a source or a fed flow, a centered step may end outside its range by rounding, which is at most 1e-13 of the largest temperature before or after.

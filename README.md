@@ -147,11 +147,13 @@ fn main() {
 **It isn't worth it for steps that are long enough to all but settle a rod.** A backward step smooths out sharp differences, and a long centered one turns them over, so that they swing back and forth and fade slowly. To find where a rod ends up, use `settle`.
 
 A rod gets a backward step instead, just as it would without the option, if:
-- It has no sources or fed flow, and a centered step would take a cell out of the range above by more than rounding. That's common in the first long step after a sudden change, and the backward step usually smooths the rod enough for the next to be centered.
+- A centered step would take a cell out of the rod's range by more than rounding. That's common in the first long step after a sudden change, and the backward step usually smooths the rod enough for the next to be centered.
 - A centered step would overflow, or the rod is too stiff for one.
 - Its numbers are bad.
 
-That's decided for each rod on each step, and a rod is only `:unsolved` if its backward step is. If a rod keeps getting backward steps, it has their accuracy, so shorten the time step. A rod with a source or a fed flow has no range to keep to, so nothing stops it from swinging. After a sudden change to one, take short steps, or a step or two of a backward model.
+That's decided for each rod on each step, and a rod is only `:unsolved` if its backward step is. If a rod keeps getting backward steps, it has their accuracy, so shorten the time step.
+
+A rod's range takes in its previous and outside temperatures, and what each cell would reach by itself: its previous temperature + the time step × (its source + any flow fed to it) / (its width × capacity). So sources and fed flows only widen it, and **a strong source can still leave room to swing.** After a sudden change to such a rod, take short steps, or a step or two of a backward model.
 
 ## Speed
 All of these are from a busy four-core Xeon with AVX-512, where runs differ by a third or more.
@@ -202,7 +204,7 @@ Rods also cost about the same all the way down to nothing. A rod is stepped by i
 - Its time step, or a width, conductivity, capacity or coefficient, is outside 1e-30 to 1e30, or its heat or temperatures are above about 1e150.
 - Its sources and fed flows cancel, and give and take over about 1,000 times its heat in one step.
 - It has more than some thousands of cells, and a step that's long enough to spread heat across them. That starts at fewer cells for a centered step.
-- A centered step takes it out of range, and its only sources are cancelled exactly by flows that are fed to the same cells.
+- It has sources or fed flows, and a centered step ends too near the edge of its range for F64s to tell which side it's on.
 
 A model takes seven numbers for each cell, or eight with sources, and four more for centered steps. While a rod is settled or stepped by itself, it needs up to about 30 more.
 
@@ -227,7 +229,7 @@ solver/promise.stet has the exact meaning of an answer. The proofs assume the cl
 **Checked on every call:**
 - Each solution is only returned if its equations meet the tolerance, in floating point. The lanes check the numbers that you get back, and the solver with row swaps checks them just before it turns those under 2.3e-308 to 0. That the check measures them by the solution's own largest unknown, and allows no more than it should for those zeros, is only tested.
 - A rod's step is only returned if its heat adds up, in floating point. In the lanes, its equations and the heat through each end are checked too. For a rod that's stepped by itself, those are only tested, and so is every steady state. The checks come before temperatures under 2.3e-308 become 0, and before a rod that's stepped by itself is rounded to F64s.
-- With no sources or fed flow, a centered step is compared with its rod's range, and only kept if it's inside or all but inside. It's then brought into that range before those checks.
+- A centered step is compared with its rod's range, and only kept if it's inside or all but inside. It's then brought into that range before those checks, or to within rounding of it if the rod has sources or fed flows.
 - `matrix.times(x)` panics if x has the wrong size.
 - Fitting a spline would panic if its equations were called singular. They're diagonally dominant, and no test has reached that, the package's only call of `panic`.
 
@@ -238,7 +240,7 @@ solver/promise.stet has the exact meaning of an answer. The proofs assume the cl
 - An answer doesn't depend on the rest of the batch, on whether the factors were kept, or on whether it's written in place.
 - Good curves are fitted and bad ones refused, including a periodic one that repeats its first point, in any units. Splines pass smoothly through their points, end as asked, and agree with the textbook's at very large and very small scales. So does their curvature where two points nearly coincide.
 - In exact arithmetic, steps of both kinds and steady states of drawn rods meet their equations, keep their heat, stay in range, and report what their ends let in. That includes huge and faint temperatures, and cells of very different sizes. None is too stiff below the limit, or without sources and fed flows of both signs. test/long_rods.stet checks rods of a million cells.
-- A rod of up to five cells with no sources or fed flow is centered just when an exact solver's answer is in range, rounding apart. A rod that isn't centered gets the same bits as without the option.
+- A rod of up to five cells, with or without sources and fed flows, is centered just when an exact solver's answer is in range, rounding and stiffness apart. A rod that isn't centered gets the same bits as without the option.
 - A rod's answer and its kind of step don't depend on the rest of its batch, its troubles are reported in order, and a model that's been changed steps like one that was prepared that way. test/rod_pace.stet times steps beside solves, centered steps beside backward ones, and both as rods cool.
 
 ## Where things are

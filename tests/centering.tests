@@ -2,6 +2,7 @@
 
 import diffusion { Ends, Outcome, Rod, Step, StepKind, prepare, settle }
 import math { pi }
+import random
 import ./rods { center_one, expect_near, inflows, insulated, plain_rod, step_one, wall }
 
 const cold = Ends.open(:held(0.0), :held(0.0))
@@ -175,10 +176,31 @@ test "a slab that its sources warm beyond all other temperatures stays centered"
   expect temperatures[0][49].to_fixed(4) == "25.0029"
 }
 
-test "a rod with a source or a fed flow has no range to leave, even if they cancel" {
-  expect_centered(plain_rod(1, cold, [1e-300]), 1.0, [3.0], [-1.0])
-  expect_centered(plain_rod(1, :open(:held(0.0), :fed(7.0)), [-7.0]), 2.0, [3.0], [-1.0])
-  expect_falls_back(plain_rod(1, cold, [0.0]), 1.0, [3.0])
+test "a faint source, or one that a fed flow cancels, leaves no room to swing" {
+  expect_falls_back(plain_rod(1, cold, [each(1e-300, 0.0)]), 1.0, [3.0])
+  expect_falls_back(plain_rod(1, :open(:held(0.0), :fed(7.0)), [-7.0]), 2.0, [3.0])
+}
+
+// The cell would go to (source - 1) / 3, and reach 1 + source by itself. Wide numbers take the
+// wider one.
+test "a source lets a cell go just as far as it would by itself" {
+  (width, sign) = (each(1.0, 1e40), each(1.0, -1.0))
+  rod = Rod { ..plain_rod(1, cold), widths: [width], conductivities: [width * width] }
+  expect_centered(Rod { ..rod, sources: [-2.0 * sign * width] }, 1.0, [sign], [-sign])
+  expect_falls_back(Rod { ..rod, sources: [-1.999999999999 * sign * width] }, 1.0, [sign])
+}
+
+test "a rod that's warmed evenly stays centered, though every cell is on the edge of its range" {
+  var rng = random.new(1)
+  cells = each(1, 100, 20_000)
+  capacities = List.filled_by(cells, _ => F64(1.0).ldexp(rng.between(-10, 10)))
+  rate = each(0.3, -7.1)
+  sources = capacities.map(capacity => rate * capacity)
+  rod = Rod { ..plain_rod(cells, each(insulated, :ring), sources), capacities }
+  time_step = each(0.7, 3e4, 1e9, 1e15)
+  (after, step) = center_one(rod, time_step, [20.1].repeat(cells))
+  expect step.kind == :centered
+  expect_near(after, [20.1 + rate * time_step].repeat(cells))
 }
 
 test "an overshoot that's faint enough to become 0 stays in a range that ends at 0" {

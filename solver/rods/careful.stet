@@ -58,22 +58,22 @@ pub fn step_centered(rod: Rod, time_step: F64, edit temperatures: List<F64>) -> 
     last: midway.last.times(two),
   }
 
-  if not rod.is_driven() and not bring_into_range(edit solution.temperatures, rod, temperatures) {
-    return none
-  }
-
-  if not keeps_heat(cells_of(network, time, temperatures), solution) { return none }
+  cells = cells_of(network, time, temperatures)
+  if not bring_into_range(edit solution.temperatures, rod, temperatures, cells) { return none }
+  if not keeps_heat(cells, solution) { return none }
 
   add_fed_heat(edit solution, rod, time)
   outcome = solution.deliver(rod, edit temperatures)
   if outcome is :unsolved(_) { none } else { outcome }
 }
 
-// Returns false if that moves a temperature by more than its equations allow.
-fn bring_into_range(edit temperatures: [Wide], rod: Rod, previous: [F64]) -> Bool {
+// Returns false if that moves a temperature by more than its equations allow. Besides the previous
+// and outside temperatures, the range takes in what each cell would reach by itself.
+fn bring_into_range(edit temperatures: [Wide], rod: Rod, previous: [F64], cells: [Cell]) -> Bool {
   require temperatures.size == previous.size
 
-  (low, high) = with_room_to_flush(rod.range(previous), F64.smallest_normal())
+  reached = cells.map(cell => cell.start.plus(cell.gain.over(cell.mass)).rounded())
+  (low, high) = with_room_to_flush(rod.range(previous + reached), F64.smallest_normal())
   var overshoot = 0.0, largest = F64.smallest_normal()
   for i, edit temperature in temperatures {
     found = temperature.rounded()

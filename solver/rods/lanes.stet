@@ -159,11 +159,8 @@ pub fn Lanes.step(
   Verdict { is_sound, overshoots, inflows } =
     @attempt(rods, time_step, next, temperatures, edit scratch)
 
-  // The sweeps see no gain where a source cancels a fed flow, but that rod has no range to leave.
   for lane, seat in @seats {
-    if overshoots[lane] and not rods[seat].has_end(end => end.flow() != 0.0) {
-      overshooting.push(seat)
-    }
+    if overshoots[lane] { overshooting.push(seat) }
   }
 
   var is_kept = [false; n]

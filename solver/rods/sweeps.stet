@@ -114,7 +114,7 @@ pub simd fn Factors.step(
   gains = scratch.gains[..@rows.size]
   edit x = scratch.x[..@rows.size]
   var outside = given_outside.scaled(magnification)
-  var (inflows, limits) = @survey(starts, gains, outside, upcoming)
+  var (inflows, range, is_driven) = @survey(starts, gains, outside, upcoming)
 
   // A ring's ends are both held at its last cell's temperature, where they give it nothing.
   for k in 0..n {
@@ -128,8 +128,10 @@ pub simd fn Factors.step(
   }
 
   @sweep_down(starts, gains, outside.first, edit x, upcoming)
-  var largest = @sweep_up(outside.last, limits, edit x, upcoming), overshoot = [0.0; n]
+  var largest = @sweep_up(outside.last, range.lifted(is_driven), edit x, upcoming)
+  var overshoot = [0.0; n]
   if kind is :centered {
+    limits = @widened(range, is_driven, starts, gains, largest)
     overshoot = @go_as_far_again(starts, limits, edit largest, edit x)
     (outside, inflows) = (outside.scaled(2.0), inflows.scaled(2.0))
   }
@@ -160,7 +162,8 @@ pub simd fn Factors.step(
     inflows.first[k] += fed.first[k]
     inflows.last[k] += fed.last[k]
     is_finite = inflows.first[k].is_finite() & inflows.last[k].is_finite()
-    overshoots[k] = overshoot[k] > largest[k] * max_overshoot(sizes[k], meets_equations[k])
+    overshoots[k] =
+      overshoot[k] > largest[k] * max_overshoot(sizes[k], meets_equations[k], is_driven[k])
     is_sound[k] =
       meets_equations[k] & keeps_heat[k] & are_borne_out[k] & is_finite & (not overshoots[k])
   }
@@ -169,9 +172,14 @@ pub simd fn Factors.step(
 }
 
 // Up to this share of its largest temperature, a centered step's overshoot may just be rounding.
-// That adds up along a rod, but smoothly, so undoing it doesn't upset the equations.
-inline fn max_overshoot(size: Size, meets_equations: Bool) -> F64 {
-  if meets_equations { max(slight_overshoot, rounding * F64(size)) } else { slight_overshoot }
+// That adds up along a rod, but smoothly, so undoing it seldom upsets the equations. Where it does,
+// a driven rod is left to wide numbers, since its even warming can put every cell on the edge.
+inline fn max_overshoot(size: Size, meets_equations: Bool, is_driven: Bool) -> F64 {
+  if meets_equations | is_driven {
+    max(slight_overshoot, rounding * F64(size))
+  } else {
+    slight_overshoot
+  }
 }
 
 // Links carry heat by differences in these. A centered step's links are halved, so it adds the
@@ -194,8 +202,19 @@ inline fn Pair.scaled(self, scale: F64) -> Pair<n> {
   pair
 }
 
-// The range that each rod's true temperatures are in. A rod with any gains has no limits.
+// The range that each rod's temperatures are kept in.
 data Limits<n> { low: [F64; n], high: [F64; n] }
+
+// A backward step can't swing, so a rod with any gains is left as it rounds.
+inline fn Limits.lifted(self, is_driven: [Bool; n]) -> Limits<n> {
+  var limits = self
+  for k in 0..n {
+    limits.low[k] = if is_driven[k] { -F64.infinity() } else { @low[k] }
+    limits.high[k] = if is_driven[k] { F64.infinity() } else { @high[k] }
+  }
+
+  limits
+}
 
 // This leaves a NaN for the check to find.
 inline fn Limits.applied(self, lane: Size, temperature: F64) -> F64 {
@@ -209,14 +228,15 @@ inline fn smaller(next: F64, so_far: F64) -> F64 {
 }
 
 // Returns the heat that comes from each outside temperature. Each end gives its share of what every
-// cell needs to reach that temperature, the other end included.
+// cell needs to reach that temperature, the other end included. Also returns the range of each
+// rod's previous and outside temperatures, and whether it has any gains.
 inline fn Factors.survey(
   self,
   starts: [[F64; n]],
   gains: [[F64; n]],
   outside: Pair<n>,
   upcoming: Upcoming<n>,
-) -> (Pair<n>, Limits<n>) {
+) -> (Pair<n>, Limits<n>, [Bool; n]) {
   require starts.size == @rows.size, gains.size == @rows.size, @rows.size >= 1
 
   var first = [0.0; n], last = [0.0; n], low = starts[0], high = starts[0], most_gain = [0.0; n]
@@ -246,16 +266,17 @@ inline fn Factors.survey(
     }
   }
 
+  var is_driven = [false; n]
   for k in 0..n {
     is_open = @uptake[k] == 0.0
     before = if is_open & (@first_link[k] != 0.0) { outside.first[k] } else { low[k] }
     after = if is_open & (@last_link[k] != 0.0) { outside.last[k] } else { low[k] }
-    is_driven = most_gain[k] != 0.0
-    low[k] = if is_driven { -F64.infinity() } else { smaller(before, smaller(after, low[k])) }
-    high[k] = if is_driven { F64.infinity() } else { larger(before, larger(after, high[k])) }
+    low[k] = smaller(before, smaller(after, low[k]))
+    high[k] = larger(before, larger(after, high[k]))
+    is_driven[k] = most_gain[k] != 0.0
   }
 
-  (Pair { first, last }, Limits { low, high })
+  (Pair { first, last }, Limits { low, high }, is_driven)
 }
 
 inline fn Factors.sweep_down(
@@ -312,6 +333,39 @@ inline fn Factors.sweep_up(
   }
 
   largest
+}
+
+// Takes in what each cell would reach by itself, with twice these gains. Those edges are rounded
+// too, so a driven rod gets room for that, and an answer that's on one of them isn't moved.
+inline fn Factors.widened(
+  self,
+  range: Limits<n>,
+  is_driven: [Bool; n],
+  starts: [[F64; n]],
+  gains: [[F64; n]],
+  largest: [F64; n],
+) -> Limits<n> {
+  require starts.size == @rows.size, gains.size == @rows.size
+
+  if not is_driven.has(true) { return range }
+
+  var low = range.low, high = range.high
+  for i, row in @rows {
+    for k in 0..n {
+      // Padding has neither gain nor mass, and its NaN is passed over.
+      reached = (gains[i][k] / row.mass[k]).mul_add(2.0, starts[i][k])
+      (low[k], high[k]) = (smaller(reached, low[k]), larger(reached, high[k]))
+    }
+  }
+
+  for k in 0..n {
+    if is_driven[k] {
+      low[k] -= slight_overshoot * larger(low[k].abs(), largest[k])
+      high[k] += slight_overshoot * larger(high[k].abs(), largest[k])
+    }
+  }
+
+  Limits { low, high }
 }
 
 // Turns a backward step of half the time into a centered one, and returns the most that it had to
