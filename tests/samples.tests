@@ -80,3 +80,11 @@ pub fn solve_every_way(matrices: [Matrix], right_sides: [List<F64>]) -> List<Ans
 
   answers
 }
+
+// Expects the same answer by every way of solving, alone or in the lanes beside dominant systems.
+pub fn solve_among_others(matrix: Matrix, right_side: [F64]) -> Answer {
+  answer = solve_every_way([matrix], [copy right_side])[0]
+  other = uniform(matrix.size(), 1.0, 4.0, 1.0, matrix.is_ring)
+  expect solve_every_way([other, matrix, other], [copy right_side; 3])[1] == answer
+  answer
+}
