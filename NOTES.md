@@ -1,7 +1,7 @@
 # Notes
 
 ## Open questions about the spec
-None.
+- May a ring that the lanes solve change its answer, to meet the tolerance in its dominant units? The lanes judge an answer in the units that it's given in. If a ring is barely dominant in other units, its first equation can miss the tolerance in those. Of small rings whose diagonal entries were 1.0001 times the rest of their rows, or less, a few in a hundred did, and the worst held to 1.1e-12. None did at 1.001 times. The ticket asks both for that tolerance and that the lanes keep their answers and their speed. Only the second is listed as a must, so I kept it.
 
 ## Rules that must always hold
 1. I get one answer for each system, in the order that I gave them, and each solution is as long as its system.

@@ -118,19 +118,22 @@ fn weight_of_zeros(matrix: Matrix, x: [F64], i: Int) -> F64 {
 // Expects each equation to hold within the tolerance, and the residual to be the true one. The
 // errors are worked out exactly, and the package's own may be off by a few roundings.
 pub fn expect_satisfies(matrix: Matrix, right_side: [F64], solution: Solution) {
-  expect solution.x.size == matrix.size()
+  expect_within_tolerance(matrix, right_side, solution.x)
+  expect_true_residual(matrix, right_side, solution)
+}
+
+pub fn expect_within_tolerance(matrix: Matrix, right_side: [F64], unknowns: [F64], tolerance: F64 = 1e-13) {
+  expect unknowns.size == matrix.size()
 
   // A faint solution is enlarged, so that nothing here underflows.
-  bits = if largest(solution.x) < 1e-200 { 600 } else { 0 }
-  (wanted, x) = (doubled(right_side, bits), doubled(solution.x, bits))
+  bits = if largest(unknowns) < 1e-200 { 600 } else { 0 }
+  (wanted, x) = (doubled(right_side, bits), doubled(unknowns, bits))
   size = largest(x)
   for i in 0..matrix.size() {
     rounding = 4.0 * F64.epsilon() * size * weight(matrix, i)
     lost = faintest.ldexp(bits) * weight_of_zeros(matrix, x, i)
-    expect miss(matrix, wanted, x, i).error <= 1e-13 * size * weight(matrix, i) + rounding + lost
+    expect miss(matrix, wanted, x, i).error <= tolerance * size * weight(matrix, i) + rounding + lost
   }
-
-  expect_true_residual(matrix, right_side, solution)
 }
 
 pub fn expect_true_residual(matrix: Matrix, right_side: [F64], solution: Solution) {

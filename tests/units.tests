@@ -1,8 +1,11 @@
 // Systems that are dominant in some units of their unknowns, and are given in others.
 
+import random { Rng }
 import tridiagonal { Matrix }
-import ./plain { expect_satisfies }
-import ./samples { matrix_of, solve_among_others, uniform }
+import ./plain { expect_satisfies, expect_within_tolerance }
+import ./samples { in_units, matrix_of, numbers, solve_among_others, uniform }
+
+type Length = Int where 1 <= it <= 120
 
 // Rows of (1, 4, 1) with column i multiplied by units[i], whose terms are then all 1.
 fn expect_solved_in(units: [F64], is_ring: Bool) {
@@ -45,6 +48,66 @@ test "steady growth isn't singular" {
 test "a singular matrix is still reported when its units shrink all along it" {
   diagonal = List.filled_by(35, i => if 0 < i < 34 { 2.0 } else { 1.0 })
   insulated = Matrix.open([-1.0; 34], diagonal, [-1.0; 34])
-  matrix = samples.in_units(insulated, [0; 35], List.filled_by(35, i => -3 * i))
+  matrix = in_units(insulated, [0; 35], List.filled_by(35, i => -3 * i))
   expect solve_among_others(matrix, [each(0.0, 1.0); 35]) == :unsolved(:singular)
+}
+
+// Each diagonal entry is `excess` times the rest of its row. Where no signs cancel, as in half of
+// these, a slight excess leaves the matrix as badly conditioned as a dominant one can be.
+fn dominant_by(edit rng: Rng, excess: F64, size: Size, is_ring: Bool) -> Matrix {
+  is_signed = rng.chance(0.5)
+  links = List.filled_by(2, _ => {
+    share = [0.0, 0.8, 1.0, 1.0][rng.below(4)]
+    numbers(edit rng, size).map(link => {
+      if not rng.chance(share) { 0.0 } else if is_signed { link } else { -link.abs() }
+    })
+  })
+
+  hollow = matrix_of(links[0], [0.0].repeat(size), links[1], is_ring)
+  diagonal = List.filled_by(size, i => {
+    rest = hollow.lower[i].abs() + hollow.upper[i].abs()
+    entry = if rest == 0.0 { 1.0 } else { excess * rest }
+    if is_signed and rng.chance(0.5) { -entry } else { entry }
+  })
+
+  matrix_of(links[0], diagonal, links[1], is_ring)
+}
+
+// Powers of two that wander or drift, by small steps or by leaps, between about 1e-90 and 1e90.
+fn drawn_units(edit rng: Rng, size: Size) -> List<Int> {
+  (stride, drift) = ([1, 4, 30, 600][rng.below(4)], rng.between(-1, 1))
+  var bits = rng.between(-300, 300)
+  List.filled_by(size, _ => {
+    bits = (bits + drift * stride + rng.between(-stride, stride)).clamp(-300, 300)
+    bits
+  })
+}
+
+test "a dominant system is solved in any units, and meets the tolerance in its own" (
+  size: Length,
+  is_ring: Bool,
+  seed: u32,
+) {
+  var rng = random.new(seed)
+  for excess in [1.0000401, 1.01, 3.0] {
+    dominant = dominant_by(edit rng, excess, size, is_ring)
+    chosen = numbers(edit rng, size).map(number => if rng.chance(0.2) { 0.0 } else { number })
+    right_side = if rng.chance(0.5) { dominant.times(chosen) } else { chosen }
+    (rows, columns) = (List.filled_by(size, _ => rng.between(-20, 20)), drawn_units(edit rng, size))
+
+    matrix = in_units(dominant, rows, columns)
+    given = List.filled_by(size, i => right_side[i].ldexp(rows[i]))
+    solution = solve_among_others(matrix, given).solution()
+    expect_satisfies(matrix, given, solution)
+
+    // The lanes have to keep their answers, even for the rings in NOTES.md's open question.
+    is_in_question = is_ring and excess < 1.01 and solution.method == :lanes
+    put_back = List.filled_by(size, i => solution.x[i].ldexp(columns[i]))
+    expect_within_tolerance(
+      dominant,
+      right_side,
+      put_back,
+      if is_in_question { 1e-11 } else { 1e-13 },
+    )
+  }
 }
