@@ -122,7 +122,12 @@ pub fn expect_satisfies(matrix: Matrix, right_side: [F64], solution: Solution) {
   expect_true_residual(matrix, right_side, solution)
 }
 
-pub fn expect_within_tolerance(matrix: Matrix, right_side: [F64], unknowns: [F64], tolerance: F64 = 1e-13) {
+pub fn expect_within_tolerance(
+  matrix: Matrix,
+  right_side: [F64],
+  unknowns: [F64],
+  tolerance: F64 = 1e-13,
+) {
   expect unknowns.size == matrix.size()
 
   // A faint solution is enlarged, so that nothing here underflows.
@@ -132,7 +137,8 @@ pub fn expect_within_tolerance(matrix: Matrix, right_side: [F64], unknowns: [F64
   for i in 0..matrix.size() {
     rounding = 4.0 * F64.epsilon() * size * weight(matrix, i)
     lost = faintest.ldexp(bits) * weight_of_zeros(matrix, x, i)
-    expect miss(matrix, wanted, x, i).error <= tolerance * size * weight(matrix, i) + rounding + lost
+    expect miss(matrix, wanted, x, i).error
+      <= tolerance * size * weight(matrix, i) + rounding + lost
   }
 }
 

@@ -4,7 +4,7 @@ must only panic explicitly
 
 import ../answer { flushed }
 import ./rod { End, Outcome, Rod, is_outcome_for }
-import ./wide { Wide, one, zero }
+import ../wide { Wide, one, zero }
 
 // A cell's mass is its width times its capacity, and its supply is its source plus any flow that
 // it's fed. Face i comes before cell i, and there's one more after the last cell. A ring's first

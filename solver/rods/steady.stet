@@ -7,7 +7,7 @@ must only panic explicitly
 
 import ./network { Network, Solution }
 import ./rod { Outcome, Rod, are_sized_for, are_whole, is_outcome_for }
-import ./wide { Wide, sum, zero }
+import ../wide { Wide, sum, zero }
 
 // Sources and fed flows balance if their sum is within this share of their magnitudes.
 const max_imbalance = 1e-12

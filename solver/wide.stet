@@ -1,4 +1,4 @@
-// Numbers with about 31 digits, and no limit to their range, for rods that an F64 can't follow.
+// Numbers with about 31 digits, and no limit to their range, for work that an F64 can't follow.
 
 must only panic explicitly
 
