@@ -2,12 +2,13 @@
 
 ## Open questions about the spec
 - May a ring that the lanes solve change its answer, to meet the tolerance in its dominant units? The lanes judge an answer in the units that it's given in. If a ring is barely dominant in other units, its first equation can miss the tolerance in those. Of small rings whose diagonal entries were 1.0001 times the rest of their rows, or less, a few in a hundred did, and the worst held to 1.1e-12. None did at 1.001 times. The ticket asks both for that tolerance and that the lanes keep their answers and their speed. Only the second is listed as a must, so I kept it.
+- Must a dominant system be solved where only exact arithmetic keeps its unknowns in range? If it magnifies an error by about 1e340 or more, and its right side cancels that growth exactly, a rounding in the 31st digit overflows. It's then called singular.
 
 ## Rules that must always hold
 1. I get one answer for each system, in the order that I gave them, and each solution is as long as its system.
 2. A solution satisfies my equations within the tolerance, agrees with a plain solver's, and comes with its true leftover error.
 3. A small or zero pivot never costs me an answer: if my system is well conditioned, it's solved.
-4. A singular system is reported as singular, and never given numbers.
+4. A singular system is reported as singular, and never given numbers, in any units and at any length.
 5. My system's answer doesn't depend on what else is in the batch, even if that's singular or full of NaNs.
 6. Kept factors give the same answers as solving afresh, however often I use them, and in place or not.
 7. A spline passes through my points, has no jump in its slope or curvature, and ends as I asked.
@@ -24,10 +25,13 @@
 18. Stepping a large, ordinary batch takes at most three times as long as solving its systems in place, and fades as they do. With centered steps it takes at most three times as long again, and fades likewise.
 19. If I choose centered steps, a rod with good numbers gets one unless that would overflow, or break rule 14, 15 or 20. Otherwise it gets just the backward step, or the reason, that it would without the option. I can tell which kind it got.
 20. No centered step leaves its range by more than rounding, with or without sources and fed flows. The range takes in the previous and outside temperatures, and what each cell would reach by itself: its previous temperature + the time step × (its source + any flow fed to it) / (its width × capacity). This too allows for a temperature becoming 0.
+21. If my system, open or ring, is dominant in some units of its unknowns, it's solved in any units, and its answer meets the tolerance in the dominant ones. Dominant means that each diagonal entry is more than 0.50001 of the sum of its row's magnitudes. This is for entries and unknowns that are 0, or between 1e-100 and 1e100 in magnitude, and the open questions have its two exceptions.
 
 ## Other rules that a user would notice
 - The tolerance is 1e-13 for each equation, of the size of its row times the largest unknown. The leftover error is the largest of any equation.
-- A matrix is singular from a condition of 1e15, after its rows and then its columns are scaled. So the units of an unknown may matter: rows of (1, 4, 1) whose first column is multiplied by 1e16 count as singular.
+- A matrix that isn't dominant in any units is singular from a condition of 1e15, after its rows and then its columns are scaled.
+- A system that's dominant in some units is judged like any other if it has a subnormal entry, or if an unknown or one of its terms overflows. So growth that passes the largest F64 is usually `:singular`, and not `:overflow`.
+- Any answer from the careful solver has the method `:pivoting`, even if no rows were swapped.
 - A curve whose slopes are too small for an F64 is fitted.
 - Adding the package may take a minute or two, to prove its indexes safe.
 - A system leaves the lanes if a pivot changes the next row by more than 64 times its size, if its condition may be above 1e12, or if its answer misses the tolerance. A ring also does if cutting out its first unknown leaves such a system, or one whose unknowns move over 64 times as far as that one.

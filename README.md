@@ -1,5 +1,5 @@
 # tridiagonal
-A Stet package that solves many tridiagonal linear systems together, fits cubic splines with them, and steps diffusion along rods. The systems may have any lengths, and any of them may wrap around into a ring. They're grouped by length and solved eight at a time, one in each SIMD lane, on all cores. A system with a dangerously small pivot is solved again with row swaps, or reported as singular.
+A Stet package that solves many tridiagonal linear systems together, fits cubic splines with them, and steps diffusion along rods. The systems may have any lengths, and any of them may wrap around into a ring. They're grouped by length and solved eight at a time, one in each SIMD lane, on all cores. A system with a dangerously small pivot is solved again by a careful solver, with row swaps if it needs them, or reported as singular.
 
 Add it to your project with `stet add PATH/TO/THIS/FOLDER numerics/tridiagonal`. It needs no permissions. Adding it, and your first `stet release`, each take a minute or two to prove its indexes safe.
 
@@ -46,9 +46,15 @@ Equation i is `lower * x[i - 1] + diagonal * x[i] + upper * x[i + 1] = right_sid
 
 A matrix keeps the `diagonal` that it's given, and a ring keeps all three lists, with any spare room in them. They're only copied if you go on using them.
 
-A solution has the unknowns `x`, the `method` that found them (`:lanes` or `:pivoting`), and the leftover error `residual`, which is the most by which the two sides of any equation differ. A system with no solution is `:singular`, `:not_finite` (it holds a NaN or an infinity) or `:overflow`, and doesn't affect the others.
+A solution has the unknowns `x`, the `method` that found them (`:lanes`, or `:pivoting` for the careful solver), and the leftover error `residual`, which is the most by which the two sides of any equation differ. A system with no solution is `:singular`, `:not_finite` (it holds a NaN or an infinity) or `:overflow`, and doesn't affect the others.
 
-Each equation holds to within `tolerance` (1e-13), times the sum of its coefficients' magnitudes, times the largest unknown's. As with any solver, the error in `x` itself can be larger by the matrix's condition number. From about 1e15 on, that could leave no correct digit, and the matrix counts as singular. That's judged after scaling each row, and then each column. So keep neighboring unknowns in units that are far less than 1e15 apart: beyond that, a solvable system may be called singular, or an unknown with tiny coefficients may come back with no correct digit.
+Each equation holds to within `tolerance` (1e-13), times the sum of its coefficients' magnitudes, times the largest unknown's. As with any solver, the error in `x` itself can be larger by the matrix's condition number. From about 1e15 on, that could leave no correct digit, and the matrix counts as singular, unless it's dominant in some units. That's judged after scaling each row, and then each column.
+
+**A dominant system is solved in any units.** A system is dominant if each diagonal entry is more than 0.50001 of the sum of its row's magnitudes. If yours is, in some units of its unknowns, it's solved in whichever you give it in, and its answer meets the tolerance in the dominant units too. That holds where its entries and unknowns, zeros apart, are between 1e-100 and 1e100 in magnitude. It has two exceptions:
+- A barely dominant ring that's solved by `:lanes` only has to meet the tolerance in the units that you gave. In its dominant ones, it may be off by about ten times as much.
+- If rounding alone could grow beyond an F64, and only an exact cancellation keeps the true unknowns small, the system may be called singular.
+
+**For other systems, units may still matter.** A solvable one may be called singular, and an unknown that's far smaller than the largest may have no correct digit, however near its neighbors' units are. So choose units in which the unknowns are of about one size.
 
 An unknown smaller than 2.3e-308 may come back as 0, whatever the size of the others, which keeps a cooling model fast. So an equation may also be off by 2.3e-308 times the coefficient of each of its unknowns that's 0, and by no more. Larger unknowns keep their digits, and `residual` is the leftover error of the numbers that you get back.
 
@@ -185,7 +191,7 @@ These are nanoseconds for each unknown, from bench/main.stet. The textbook loop 
 Large batches mostly wait for memory. Very short systems and lone ones are slower than the textbook loop, since each still gets its pivots and its leftover error checked.
 
 Stepping a model costs about the same all the way down to nothing, and at most three times its cost at the start, for rods and rings and all three ways of solving. These cases can be slower than that once they're faint:
-- A system that's solved with row swaps (`:pivoting`), which includes a ring of one. It's about ten times slower than the lanes to begin with, and slower still while its unknowns are between about 1e-290 and 0.
+- A system that goes to the careful solver (`:pivoting`), which includes a ring of one. It's about ten times slower than the lanes to begin with, or twenty if it's dominant in some units, and may be slower still while its unknowns are between about 1e-290 and 0.
 - A right side that itself holds subnormal numbers, which takes about three times as long. A solution never holds any, but scaling one down between steps can make them.
 - A matrix with entries under about 1e-50, other than zeros.
 
@@ -208,14 +214,14 @@ Rods also cost about the same all the way down to nothing. A rod is stepped by i
 
 A model takes seven numbers for each cell, or eight with sources, and four more for centered steps. While a rod is settled or stepped by itself, it needs up to about 30 more.
 
-Kept factors usually take three numbers for each unknown, or two where the systems that share the lanes are all symmetric. A system that needs row swaps takes about 15 more. A spline takes 44 bytes for each point, so that reading a value needs no division and seldom a search.
+Kept factors usually take three numbers for each unknown, or two where the systems that share the lanes are all symmetric. A system that needs the careful solver takes up to about 15 more. A spline takes 44 bytes for each point, so that reading a value needs no division and seldom a search.
 
 ## What's proved, checked and tested
 **Proved,** for calls that return. The proofs are about sizes, refusals and what's left unchanged. They don't show that a solution, a spline's value or a temperature is accurate, or that a good system, curve or rod gets an answer. Those are only checked or tested, as below.
 - `Matrix.open`, `Matrix.ring`, `solve`, `factors.solve` and `factors.solve_in_place` fail just when the sizes that they're given don't match. A matrix holds the numbers that it was given.
 - All three ways of solving give one answer for each system, in your order, and each solution is as long as its system.
 - A `:lanes` solution misses none of its own system's equations by more than its `residual`, as measured in floating point, usually at 2^256 times the true size. That the residual is no larger than it should be is only tested.
-- Any other answer, such as `:singular`, is just what the solver with row swaps gives for that system by itself.
+- Any other answer, such as `:singular`, is just what the careful solver gives for that system by itself.
 - `factors.solve_in_place` keeps each list's length, leaves an unsolved system's right side alone, and changes nothing when it refuses.
 - If `fit` or `fit_all` accepts your curves, you get a spline for each, in order, whose pieces start and end at that curve's xs. It holds the ys that you gave.
 - From a spline's first point up to its last, reading it at x uses the piece that covers x.
@@ -227,7 +233,7 @@ Kept factors usually take three numbers for each unknown, or two where the syste
 solver/promise.stet has the exact meaning of an answer. The proofs assume the claims of Stet's own libraries, and that work on several cores has a plain loop's result.
 
 **Checked on every call:**
-- Each solution is only returned if its equations meet the tolerance, in floating point. The lanes check the numbers that you get back, and the solver with row swaps checks them just before it turns those under 2.3e-308 to 0. That the check measures them by the solution's own largest unknown, and allows no more than it should for those zeros, is only tested.
+- Each solution is only returned if its equations meet the tolerance, in floating point. The lanes check the numbers that you get back, and the careful solver checks them just before it turns those under 2.3e-308 to 0. For a system that's dominant in some units, it works in numbers of 31 digits, and checks those before it rounds them. These checks are in the units that you gave. That the check measures them by the solution's own largest unknown, and allows no more than it should for those zeros, is only tested.
 - A rod's step is only returned if its heat adds up, in floating point. In the lanes, its equations and the heat through each end are checked too. For a rod that's stepped by itself, those are only tested, and so is every steady state. The checks come before temperatures under 2.3e-308 become 0, and before a rod that's stepped by itself is rounded to F64s.
 - A centered step is compared with its rod's range, and only kept if it's inside or all but inside. It's then brought into that range before those checks, or to within rounding of it if the rod has sources or fed flows.
 - `matrix.times(x)` panics if x has the wrong size.
@@ -236,6 +242,7 @@ solver/promise.stet has the exact meaning of an answer. The proofs assume the cl
 **Only tested,** on generated batches, and on systems of up to two million unknowns:
 - Solutions agree with a plain dense solver. In exact arithmetic too, they meet the tolerance and have the leftover error that's reported, to within a few roundings. That includes huge and tiny right sides, entries of very different sizes, and systems whose first answer misses the tolerance.
 - A faint solution has the digits of a warmer copy of its system, apart from the unknowns that come back as 0. Cooling rods and rings reach 0, and test/cooling.stet times them on the way.
+- Dominant systems are solved in units that wander, drift or leap, and meet the tolerance in their dominant ones.
 - Small pivots are rerouted, and singular matrices are reported, including those that rounding or their units disguise, or that are dominant only in their last digits.
 - An answer doesn't depend on the rest of the batch, on whether the factors were kept, or on whether it's written in place.
 - Good curves are fitted and bad ones refused, including a periodic one that repeats its first point, in any units. Splines pass smoothly through their points, end as asked, and agree with the textbook's at very large and very small scales. So does their curvature where two points nearly coincide.
@@ -244,6 +251,6 @@ solver/promise.stet has the exact meaning of an answer. The proofs assume the cl
 - A rod's answer and its kind of step don't depend on the rest of its batch, its troubles are reported in order, and a model that's been changed steps like one that was prepared that way. test/rod_pace.stet times steps beside solves, centered steps beside backward ones, and both as rods cool.
 
 ## Where things are
-tridiagonal.stet, spline.stet and diffusion.stet are what callers import. In solver/, plan cuts a batch into parts and groups each part's systems, and part is one core's work. interleave puts a group in lanes, chains and rings eliminate there, and errors checks their equations. careful and band are the solver with row swaps, and block chooses between the two. knots lays a spline out for reading. promise and proofs/ are only for claims.
+tridiagonal.stet, spline.stet and diffusion.stet are what callers import. In solver/, plan cuts a batch into parts and groups each part's systems, and part is one core's work. interleave puts a group in lanes, chains and rings eliminate there, and errors checks their equations. careful is the other solver, and block chooses between the two. It swaps rows with band, or leaves a system that's dominant in some units to dominant, which works in wide's numbers. knots lays a spline out for reading. promise and proofs/ are only for claims.
 
 Rods don't use those matrices, since a diagonal that adds a cell's capacity to a long step's conductances has already lost its heat. In solver/rods/, rod describes one, and part is one core's work. lanes puts a group in lanes, and sweeps steps and checks it there. careful steps a rod by itself and steady settles one, both from its network, in wide numbers. A centered step is a backward one of half the time, taken as far again.

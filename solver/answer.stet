@@ -20,7 +20,8 @@ pub data Solution { x: List<F64>, residual: F64, method: Method }
 // An answer without its unknowns, for a system that was solved in place.
 pub type Outcome = solved(residual: F64, method: Method) | unsolved(Reason)
 
-// Whether a solution came from the fast elimination, or had to be found with row swaps.
+// Whether a solution came from the fast elimination, or from the careful solver, which swaps rows
+// where a system needs that.
 pub type Method = lanes | pivoting
 
 // - `singular`: the matrix is singular, or so nearly that an answer could have no correct digit.

@@ -1,9 +1,11 @@
-// The careful solver, which takes one system at a time, scales its rows and swaps them.
+// The careful solver, which takes one system at a time. Unless that's dominant in some units, it
+// scales its rows and swaps them.
 
 must only panic explicitly
 
 import ./answer { Answer, Reason, Solution, flushed, tolerance }
 import ./band { Band, BandRow }
+import ./dominant { Dominant }
 import ./matrix { Exponent, Matrix }
 
 // Rounding turns most singular matrices into ones whose condition is 1e16 or more, and whose pivots
@@ -45,7 +47,7 @@ fn answer_from(verdict: Verdict, right_side: [F64]) -> Answer? {
 }
 
 // A matrix's factors, or the reason that it has none.
-type Verdict = factored(Pivoted) | refused(Reason)
+type Verdict = dominant(Dominant) | factored(Pivoted) | refused(Reason)
 
 // Row i of `scaled` is the `given` row divided by 2^exponents[i], which only rounds an entry that
 // becomes subnormal. So the units that an equation is written in hardly affect the choice of
@@ -57,7 +59,11 @@ type Pivoted { given: Matrix, scaled: Matrix, exponents: List<Exponent>, band: B
 
 // Whether it can take a right side of this size.
 fn Verdict.fits(self, size: Size) -> Bool {
-  if self is :factored(pivoted) { pivoted.scaled.size() == size } else { true }
+  match self {
+    :dominant(dominant) => dominant.matrix.size() == size
+    :factored(pivoted) => pivoted.scaled.size() == size
+    :refused(_) => true
+  }
 }
 
 fn Verdict.on(matrix: Matrix) -> Verdict {
@@ -67,16 +73,24 @@ fn Verdict.on(matrix: Matrix) -> Verdict {
     return :refused(:not_finite)
   }
 
+  if Dominant.factor(matrix) is some(dominant) { return :dominant(dominant) }
+  :factored(Pivoted.factor(matrix) else return :refused(:singular))
+}
+
+// The matrix has to be finite. Returns none if it's singular.
+fn Pivoted.factor(matrix: Matrix) -> Pivoted? {
+  claim if result is some(pivoted) { pivoted.scaled.size() == matrix.size() }
+
   exponents: List<Exponent> = List.filled_by(matrix.size(), i => {
     max(matrix.diagonal[i].abs(), max(matrix.lower[i].abs(), matrix.upper[i].abs())).frexp().1
   })
 
   scaled = matrix.scaled_down(exponents)
-  band = Band.factor(band_rows(scaled)) else return :refused(:singular)
+  band = try Band.factor(band_rows(scaled))
   is_regular = band.condition(column_sizes(scaled)) < singular_condition  // False for a NaN.
-  if not is_regular { return :refused(:singular) }
+  if not is_regular { return none }
 
-  :factored(Pivoted { given: matrix, scaled, exponents, band })
+  Pivoted { given: matrix, scaled, exponents, band }
 }
 
 fn Verdict.solve(self, right_side: [F64]) -> Answer {
@@ -89,6 +103,13 @@ fn Verdict.solve(self, right_side: [F64]) -> Answer {
   if not is_finite(right_side) { return :unsolved(:not_finite) }
 
   match self {
+    :dominant(dominant) => {
+      if dominant.solve(right_side) is some(solution) { return :solved(solution) }
+
+      // Its numbers are extreme. Scaled rows may still cope, or else they give the reason.
+      pivoted = Pivoted.factor(dominant.matrix) else return :unsolved(:singular)
+      pivoted.solve(right_side)
+    }
     :factored(pivoted) => pivoted.solve(right_side)
     :refused(reason) => :unsolved(reason)
   }

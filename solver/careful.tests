@@ -1,7 +1,5 @@
 fn pivoted(diagonal: F64) -> Pivoted {
-  :factored(found) =
-    Verdict.on(Matrix.open([0.25], [diagonal; 2], [0.25])) else panic("it's regular")
-  copy found
+  Pivoted.factor(Matrix.open([0.25], [diagonal; 2], [0.25])) else panic("it's regular")
 }
 
 test "each equation has to be within the tolerance, by the largest unknown" {

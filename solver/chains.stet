@@ -20,7 +20,7 @@ pub const max_condition = 1e12
 
 // A row is dominant if its diagonal entry has more than this share of its weight. A matrix of such
 // rows has no growth and a condition under 1e10, even as a ring, so it needs no closer look.
-const dominant_share = 0.50001
+pub const dominant_share = 0.50001
 
 // A shorter system is padded with equations that each set one unknown to its right side.
 //

@@ -68,6 +68,12 @@ test "nor do the units of its equations and unknowns" (size: SmallSize, is_ring:
   }
 }
 
+test "nor does the rounding of subnormal entries" {
+  // The second column would be (-1.4, 1.4 * 1.4) times the smallest F64, if that weren't rounded.
+  matrix = Matrix.open([-1.4], [1.0, 1e-323], [-5e-324])
+  expect solve_one(matrix, [0.0, 5e-324]) == :unsolved(:singular)
+}
+
 test "steady heat flow with no way out is singular" (size: LongSize, is_ring: Bool, seed: u32) {
   var rng = random.new(seed)
   var upper = List.filled_by(size, _ => -0.5 - rng.float())
@@ -78,8 +84,18 @@ test "steady heat flow with no way out is singular" (size: LongSize, is_ring: Bo
 }
 
 test "a matrix whose inverse is huge is singular, though its pivots are all 1" {
-  matrix = uniform(each(100, 2000), 0.0, 1.0, -2.0, is_ring: false)
-  expect solve_one(matrix, [1.0].repeat(matrix.size())) == :unsolved(:singular)
+  size = each(100, 2000)
+  diagonal = [1.0] + [-1.0].repeat(size - 1)
+  matrix = matrix_of([1.0].repeat(size), diagonal, [-2.0].repeat(size), is_ring: false)
+  expect solve_one(matrix, [1.0].repeat(size)) == :unsolved(:singular)
+}
+
+test "one that's dominant in some units is solved, as long as its unknowns fit in an F64" {
+  x = solve_one(uniform(100, 0.0, 1.0, -2.0, is_ring: false), [1.0; 100]).solution().x
+  for i, unknown in x { expect unknown == F64(1.0).ldexp(100 - i) - 1.0 }
+
+  longer = uniform(2000, 0.0, 1.0, -2.0, is_ring: false)
+  expect solve_one(longer, [1.0].repeat(2000)) == :unsolved(:singular)
 }
 
 test "a ring of one whose entries cancel out is singular" {

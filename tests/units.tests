@@ -3,7 +3,7 @@
 import random { Rng }
 import tridiagonal { Matrix }
 import ./plain { expect_satisfies, expect_within_tolerance }
-import ./samples { in_units, matrix_of, numbers, solve_among_others, uniform }
+import ./samples { in_units, matrix_of, numbers, solve_among_others, solve_one, uniform }
 
 type Length = Int where 1 <= it <= 120
 
@@ -43,6 +43,25 @@ test "steady growth isn't singular" {
   for i, unknown in solve_among_others(matrix, [100.0].repeat(size)).solution().x {
     expect unknown.is_near(2000.0 * (F64(1.05).powi(i + 1) - 1.0), 1e-12 * unknown)
   }
+}
+
+test "a ring is solved though its unknowns are what's left of far larger numbers" {
+  (size, peak, stride) = (66, each(0..66), each(-8, -3, 3, 8))
+  columns = List.filled_by(size, i => stride * min((i - peak).abs(), size - (i - peak).abs()))
+  dominant = uniform(size, each(-2.0, -1.0), 3.0, each(0.0, -0.5), is_ring: true)
+  matrix = in_units(dominant, [0].repeat(size), columns)
+  right_side = matrix.times([1.0].repeat(size))
+  solution = solve_one(matrix, right_side).solution()
+  expect_satisfies(matrix, right_side, solution)
+  put_back = List.filled_by(size, i => solution.x[i].ldexp(columns[i]))
+  expect_within_tolerance(dominant, right_side, put_back)
+}
+
+test "growth that the right side holds back exactly leaves no rounding to grow" {
+  (lower, upper) = each((-9.0, 0.0), (0.0, -9.0))
+  matrix = uniform(2000, lower, 3.0, upper, is_ring: false)
+  ones = [1.0].repeat(2000)
+  expect solve_one(matrix, matrix.times(ones)).solution().x == ones
 }
 
 test "a singular matrix is still reported when its units shrink all along it" {
