@@ -1,7 +1,9 @@
 import random { Rng }
 import tridiagonal { Matrix, solve }
 import ./plain { expect_agrees, expect_satisfies }
-import ./samples { in_units, matrix_of, numbers, right_sides_for, sample, solve_one, uniform }
+import ./samples {
+  in_units, matrix_of, numbers, right_sides_for, sample, solve_among_others, solve_one, uniform,
+}
 
 type SmallSize = Int where 1 <= it <= 7
 type LongSize = Int where 2 <= it <= 300
@@ -167,4 +169,27 @@ test "nor do such units hide that a matrix is singular" {
   )
   expect matrix.times([1.0, 1.0 / unit, 1.0]) == [0.0; 3]
   expect solve_one(matrix, [-923.0, -412.0, -656.0]) == :unsolved(:singular)
+}
+
+// A wall whose middle link conducts far better than the rest, behind two unrelated equations in the
+// wrong order. Its ends have these links to a temperature of 1.
+fn swapped_wall(size: Size, middle_link: F64, end_link: F64) -> (Matrix, List<F64>) {
+  var links = [1.0].repeat(size + 1), right_side = [0.0].repeat(size)
+  (links[0], links[size / 2], links[size]) = (end_link, middle_link, end_link)
+  (right_side[0], right_side[size - 1]) = (1.0, 1.0)
+  outer = [1.0, 0.0] + links[1..size].map(link => -link)
+  diagonal = [0.0, 0.0] + List.filled_by(size, i => links[i] + links[i + 1])
+  (Matrix.open(outer, diagonal, outer), [1.0, 1.0] + right_side)
+}
+
+test "a zero pivot doesn't make a long wall singular" {
+  (size, middle_link) = each((20_000, 2e7), (100_000, 1e6))
+  (matrix, right_side) = swapped_wall(size, middle_link, end_link: 1.0)
+  x = solve_among_others(matrix, right_side).solution().x
+  expect x.all(unknown => unknown.is_near(1.0, 1e-4))
+}
+
+test "that wall is singular if its ends are insulated" {
+  (matrix, right_side) = swapped_wall(100_000, 1e6, end_link: 0.0)
+  expect solve_among_others(matrix, right_side) == :unsolved(:singular)
 }
