@@ -7,7 +7,7 @@
 ## Rules that must always hold
 1. I get one answer for each system, in the order that I gave them, and each solution is as long as its system.
 2. A solution satisfies my equations within the tolerance, agrees with a plain solver's, and comes with its true leftover error.
-3. A small or zero pivot never costs me an answer: if my system is well conditioned, it's solved.
+3. A small or zero pivot never costs me an answer: however long my system is, it isn't singular if its condition is under 1e12. That's by largest row sums, once each row's magnitudes are scaled to add up to 1.
 4. A singular system is reported as singular, and never given numbers, in any units and at any length.
 5. My system's answer doesn't depend on what else is in the batch, even if that's singular or full of NaNs.
 6. Kept factors give the same answers as solving afresh, however often I use them, and in place or not.
@@ -29,7 +29,7 @@
 
 ## Other rules that a user would notice
 - The tolerance is 1e-13 for each equation, of the size of its row times the largest unknown. The leftover error is the largest of any equation.
-- A matrix that isn't dominant in any units is singular from a condition of 1e15, after its rows and then its columns are scaled.
+- A matrix that isn't dominant in any units is singular if two estimates of its condition are both high: 2e12 or more by row sums, and 1e15 or more by column sums, after its rows and then its columns are scaled.
 - A system that's dominant in some units is judged like any other if it has a subnormal entry, or if an unknown or one of its terms overflows. So growth that passes the largest F64 is usually `:singular`, and not `:overflow`.
 - Any answer from the careful solver has the method `:pivoting`, even if no rows were swapped.
 - A curve whose slopes are too small for an F64 is fitted.

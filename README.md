@@ -48,7 +48,7 @@ A matrix keeps the `diagonal` that it's given, and a ring keeps all three lists,
 
 A solution has the unknowns `x`, the `method` that found them (`:lanes`, or `:pivoting` for the careful solver), and the leftover error `residual`, which is the most by which the two sides of any equation differ. A system with no solution is `:singular`, `:not_finite` (it holds a NaN or an infinity) or `:overflow`, and doesn't affect the others.
 
-Each equation holds to within `tolerance` (1e-13), times the sum of its coefficients' magnitudes, times the largest unknown's. As with any solver, the error in `x` itself can be larger by the matrix's condition number. From about 1e15 on, that could leave no correct digit, and the matrix counts as singular, unless it's dominant in some units. That's judged after scaling each row, and then each column.
+Each equation holds to within `tolerance` (1e-13), times the sum of its coefficients' magnitudes, times the largest unknown's. As with any solver, the error in `x` itself can be larger by the matrix's condition number. A matrix isn't singular if that's under 1e12, however long it is and whatever its pivots. That's its condition by largest row sums, once each row's magnitudes are scaled to add up to 1. Above that, it's singular if an answer could have no correct digit: from a condition of about 1e15 by column sums, after scaling each row and then each column. A long matrix can reach that soon after 1e12. One that's dominant in some units has no such limit.
 
 **A dominant system is solved in any units.** A system is dominant if each diagonal entry is more than 0.50001 of the sum of its row's magnitudes. If yours is, in some units of its unknowns, it's solved in whichever you give it in, and its answer meets the tolerance in the dominant units too. That holds where its entries and unknowns, zeros apart, are between 1e-100 and 1e100 in magnitude. It has two exceptions:
 - A barely dominant ring that's solved by `:lanes` only has to meet the tolerance in the units that you gave. In its dominant ones, it may be off by about ten times as much.
@@ -243,6 +243,7 @@ solver/promise.stet has the exact meaning of an answer. The proofs assume the cl
 - Solutions agree with a plain dense solver. In exact arithmetic too, they meet the tolerance and have the leftover error that's reported, to within a few roundings. That includes huge and tiny right sides, entries of very different sizes, and systems whose first answer misses the tolerance.
 - A faint solution has the digits of a warmer copy of its system, apart from the unknowns that come back as 0. Cooling rods and rings reach 0, and test/cooling.stet times them on the way.
 - Dominant systems are solved in units that wander, drift or leap, and meet the tolerance in their dominant ones.
+- Long systems with zero pivots are solved up to a condition of 1e12, and exactly singular ones like them are reported, in any units.
 - Small pivots are rerouted, and singular matrices are reported, including those that rounding or their units disguise, or that are dominant only in their last digits.
 - An answer doesn't depend on the rest of the batch, on whether the factors were kept, or on whether it's written in place.
 - Good curves are fitted and bad ones refused, including a periodic one that repeats its first point, in any units. Splines pass smoothly through their points, end as asked, and agree with the textbook's at very large and very small scales. So does their curvature where two points nearly coincide.

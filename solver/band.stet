@@ -112,7 +112,7 @@ const probe_size = F64(2.0).powi(-500)
 // its size. This is one round of Hager's method. It's never too high, and it's close when the
 // matrix is nearly singular, since one direction then dominates the inverse. It's NaN or infinite
 // if the inverse overflows.
-pub fn Band.condition(self, column_sizes: [F64]) -> F64 {
+pub fn Band.condition_by_columns(self, column_sizes: [F64]) -> F64 {
   require column_sizes.size == @steps.size
 
   // The probe is irregular, so that a symmetry of the matrix can't hide that direction from it.
@@ -124,5 +124,23 @@ pub fn Band.condition(self, column_sizes: [F64]) -> F64 {
 
   var estimate = 0.0
   for sum in @solve_transposed(signed) { estimate = max(estimate, sum.abs()) }
+  estimate
+}
+
+// The same by largest row sums, if each row were divided by its size. It may be half as high.
+pub fn Band.condition_by_rows(self, row_sizes: [F64]) -> F64 {
+  require row_sizes.size == @steps.size
+
+  var rng = random.new(0)
+  response = @solve_transposed(List.filled_by(row_sizes.size, _ => 1.0 + rng.float()))
+  if not response.all(number => number.is_finite()) { return F64.infinity() }
+
+  // These are irregular too, so that two equal rows can't cancel if their signs were missed.
+  signed = List.filled_by(response.size, i => {
+    (row_sizes[i] * (1.0 - 0.5 * rng.float())).copysign(response[i])
+  })
+
+  var estimate = 0.0
+  for sum in @solve(signed) { estimate = max(estimate, sum.abs()) }
   estimate
 }

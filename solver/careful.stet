@@ -12,6 +12,10 @@ import ./matrix { Exponent, Matrix }
 // needn't look small. So a matrix is judged by its condition, with some room to spare.
 const singular_condition = 1e15
 
+// That goes by column sums, which can be larger than row sums by about a matrix's length. So one
+// whose condition by rows is under 1e12 is solved too, as in the lanes, with room for rounding.
+const solvable_condition = 2e12
+
 pub type Careful { pub readonly matrix: ProofOnly<Matrix>, verdict: Verdict }
   claim identical(verdict_on(@matrix), some(@verdict))
   claim @verdict.fits(@matrix.size())
@@ -87,7 +91,10 @@ fn Pivoted.factor(matrix: Matrix) -> Pivoted? {
 
   scaled = matrix.scaled_down(exponents)
   band = try Band.factor(band_rows(scaled))
-  is_regular = band.condition(column_sizes(scaled)) < singular_condition  // False for a NaN.
+
+  // Each of these is false for a NaN.
+  is_regular = band.condition_by_columns(column_sizes(scaled)) < singular_condition
+    or band.condition_by_rows(row_sizes(scaled)) < solvable_condition
   if not is_regular { return none }
 
   Pivoted { given: matrix, scaled, exponents, band }
@@ -165,6 +172,18 @@ fn column_sizes(matrix: Matrix) -> List<F64> {
     below = matrix.lower[if i + 1 < size { i + 1 } else { 0 }]
     sum = above.abs() + matrix.diagonal[i].abs() + below.abs()
     sizes[place(matrix, i)] = max(sum, F64.smallest_normal())
+  }
+
+  sizes
+}
+
+// The sum of the magnitudes in each row of the band, also before any entries are added together.
+fn row_sizes(matrix: Matrix) -> List<F64> {
+  claim result.size == matrix.size()
+
+  var sizes = List.filled(matrix.size(), 0.0)
+  for i, diagonal in matrix.diagonal {
+    sizes[place(matrix, i)] = matrix.lower[i].abs() + diagonal.abs() + matrix.upper[i].abs()
   }
 
   sizes

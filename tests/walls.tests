@@ -45,10 +45,9 @@ test "a long system with zero pivots is solved if its condition is under 1e12" (
   wall = drawn_wall(edit rng, end_link: 1.0)
   matrix = disguised(edit rng, wall)
   right_side = matrix.times(numbers(edit rng, matrix.size()))
-  match solve_one(matrix, right_side) {
-    :solved(solution) => expect_satisfies(matrix, right_side, solution)
-    :unsolved(reason) => expect reason == :singular and condition(wall) >= 1e12
-  }
+  answer = solve_one(matrix, right_side)
+  if answer == :unsolved(:singular) and condition(wall) >= 1e12 { return }
+  expect_satisfies(matrix, right_side, answer.solution())
 }
 
 test "a long singular one is still reported, in any units" (seed: u32) {
