@@ -232,6 +232,24 @@ test "a spline's value at NaN is NaN" {
   expect fit([0.0, 1.0], [0.0, 1.0], each(Ends.natural, :periodic(2.0))).value(F64.nan()).is_nan()
 }
 
+test "so are its slope and its curvature" {
+  ends = each(Ends.natural, :clamped(0.0, 0.0), :clamped(1.0, -1.0), :periodic(3.0))
+  Sample { value, slope, curvature } = fit([0.0, 1.0, 2.0], [0.0, 1.0, 0.0], ends).at(F64.nan())
+  expect value.is_nan() and slope.is_nan() and curvature.is_nan()
+}
+
+test "a level end keeps its y all the way to infinity" {
+  (ys, ends) = each(([1.0, 1.0, 1.0], Ends.natural), ([3.0, 5.0, 7.0], Ends.clamped(0.0, 0.0)))
+  spline = fit([0.0, 1.0, 2.0], ys, ends)
+  for (x, y) in [(-F64.infinity(), ys[0]), (F64.infinity(), ys[2])] {
+    expect spline.at(x) == Sample { value: y, slope: 0.0, curvature: 0.0 } and spline.value(x) == y
+  }
+}
+
+test "so does one that's read further from its points than an F64 can hold" {
+  expect fit([-1.1e308, -1e308], [3.0, 7.0], :clamped(0.0, 0.0)).value(1e308) == 7.0
+}
+
 test "a bad curve is refused" {
   (two, nan) = ([0.0, 1.0], F64.nan())
   expect fit(two, [1.0]) fails :sizes_differ
