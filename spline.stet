@@ -310,8 +310,25 @@ fn with_last(numbers: [F64], last: F64) -> List<F64> {
 // A spline's value at some x, and its first and second derivatives there.
 pub data Sample { value: F64, slope: F64, curvature: F64 }
 
+// The y of the end that x is beyond, if the spline is level there and doesn't repeat.
+pub spec fn Spline.level_at(self, x: F64) -> F64? {
+  (first, last) = (@knots.first(), @knots.last())
+  if @ends is :periodic(_) { return none }
+  if x < first.x and first.slope == 0.0 { return first.y }
+  if x > last.x and last.slope == 0.0 { return last.y }
+  none
+}
+
 // Beyond its points, a periodic spline repeats, and any other carries on in a straight line.
 pub fn Spline.at(self, x: F64) -> Sample {
+  claim if x.is_nan() {
+    result.value.is_nan() and result.slope.is_nan() and result.curvature.is_nan()
+  }
+
+  claim if @level_at(x) is some(y) {
+    identical(result.value, y) and result.slope == 0.0 and result.curvature == 0.0
+  }
+
   (first, last) = (@knots.first(), @knots.last())
   if first.x <= x <= last.x { return @within(x) }
   if @ends is :periodic(period) { return @within(first.x + (x - first.x).floor_mod(period)) }
@@ -321,6 +338,9 @@ pub fn Spline.at(self, x: F64) -> Sample {
 }
 
 pub inline fn Spline.value(self, x: F64) -> F64 {
+  claim if x.is_nan() { result.is_nan() }
+  claim if @level_at(x) is some(y) { identical(result, y) }
+
   if @knots.is_quick_at(x) { @knots.before(x).cubic(x) } else { @at(x).value }
 }
 
