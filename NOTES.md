@@ -26,6 +26,7 @@
 19. If I choose centered steps, a rod with good numbers gets one unless that would overflow, or break rule 14, 15 or 20. Otherwise it gets just the backward step, or the reason, that it would without the option. I can tell which kind it got.
 20. No centered step leaves its range by more than rounding, with or without sources and fed flows. The range takes in the previous and outside temperatures, and what each cell would reach by itself: its previous temperature + the time step × (its source + any flow fed to it) / (its width × capacity). This too allows for a temperature becoming 0.
 21. If my system, open or ring, is dominant in some units of its unknowns, it's solved in any units, and its answer meets the tolerance in the dominant ones. Dominant means that each diagonal entry is more than 0.50001 of the sum of its row's magnitudes. This is for entries and unknowns that are 0, or between 1e-100 and 1e100 in magnitude, and the open questions have its two exceptions.
+22. At NaN, my spline's value, slope and curvature are all NaN. Beyond an end whose slope is 0, its value is that end's y, however far out.
 
 ## Other rules that a user would notice
 - The tolerance is 1e-13 for each equation, of the size of its row times the largest unknown. The leftover error is the largest of any equation.
@@ -45,7 +46,7 @@
 - One bad curve fails all of `fit_all`, and the failure says which it is: the first with bad points or ends, or else the first whose slopes overflow.
 - A period that's too short is reported after any problem with the points themselves, and before an overflow.
 - A curve is refused as `:overflow` if it's too steep for an F64 between two points, or within a few times of that, even where its slopes at the points are finite.
-- A spline reads as NaN or infinite at an x that's further from its points than an F64 can hold. So does the curvature on a piece where that overflows.
+- A spline reads as NaN or infinite at an x that's further from its points than an F64 can hold, unless that's beyond an end whose slope is 0. So does the curvature on a piece where that overflows. A periodic spline has no ends, so even a flat one is NaN at infinity.
 - The curvature at a point is only as exact as the slopes, divided by the wider of the gaps beside it. So it's mostly rounding where both gaps are tiny, or a clamped end's only gap is.
 - A rod's trouble is reported by each step, and not by preparing. So a NaN source, flow or outside temperature can be replaced, and the rod then carries on.
 - Sources and fed flows that cancel count toward the 1e-12 of rule 14 only by their total, so they can't drift a rod's heat. Where that can't be met, the rod is too stiff.

@@ -63,7 +63,7 @@ An unknown smaller than 2.3e-308 may come back as 0, whatever the size of the ot
 |-|-|
 | `spline.fit(xs, ys, ends)` | A spline through two or more points, in order of increasing x. `ends` is `:natural` (the default), `:clamped(first_slope, last_slope)` or `:periodic(period)`. Don't repeat a periodic curve's first point at its end. |
 | `spline.fit_all(curves)` | A spline for each `Curve { xs, ys, ends }`, fitted side by side on all cores. |
-| `s.value(x)`, `s.at(x)` | The value, or the value, slope and curvature. Beyond its points, a periodic spline repeats, and any other carries on in a straight line. |
+| `s.value(x)`, `s.at(x)` | The value, or the value, slope and curvature. Beyond its points, a periodic spline repeats, and any other carries on in a straight line. Where an end's slope is 0, the value beyond it is that end's y, however far out. At NaN, all three are NaN. |
 
 A periodic curve is refused as `:period_too_short` if the gap from its last point to the end of its period is less than 1e-9 of the period. That catches a first point that's repeated and falls just short by rounding, unless the xs are so far from 0, at about a million periods or more, that they round by more. Points may be as close as you like anywhere else.
 
@@ -225,6 +225,7 @@ Kept factors usually take three numbers for each unknown, or two where the syste
 - `factors.solve_in_place` keeps each list's length, leaves an unsolved system's right side alone, and changes nothing when it refuses.
 - If `fit` or `fit_all` accepts your curves, you get a spline for each, in order, whose pieces start and end at that curve's xs. It holds the ys that you gave.
 - From a spline's first point up to its last, reading it at x uses the piece that covers x.
+- At NaN, a spline's value, slope and curvature are NaN. Beyond an end whose fitted slope is 0, one that isn't periodic has that end's y, and no slope or curvature, even at infinity. That a flat curve or an end clamped to 0 is fitted with that slope is only tested.
 - `diffusion.prepare`, `model.step`, `model.step_with_kinds` and `diffusion.settle` fail just when the sizes don't match, a rod has no cells or the time step is bad. They then change nothing, and nor does a `set_` call that fails.
 - `model.step`, `model.step_with_kinds` and `diffusion.settle` give as many outcomes as there are rods. Each list of temperatures keeps its length, a rod that's reported as unsolved keeps its temperatures, and a solved one is reported as a ring just when it is one. That each rod gets its own temperatures, end heats and reason, and not another rod's, is only tested.
 - A step is only reported as centered if you chose that and the rod was solved. That a rod gets the right kind of step, and the kind that's reported, is only tested.

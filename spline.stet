@@ -331,10 +331,13 @@ pub fn Spline.at(self, x: F64) -> Sample {
 
   (first, last) = (@knots.first(), @knots.last())
   if first.x <= x <= last.x { return @within(x) }
+  if x.is_nan() { return Sample { value: x, slope: x, curvature: x } }
   if @ends is :periodic(period) { return @within(first.x + (x - first.x).floor_mod(period)) }
 
+  // The distance may be infinite, and 0 times that is NaN.
   end = if x < first.x { first } else { last }
-  Sample { value: end.y + end.slope * (x - end.x), slope: end.slope, curvature: 0.0 }
+  value = if end.slope == 0.0 { end.y } else { end.y + end.slope * (x - end.x) }
+  Sample { value, slope: end.slope, curvature: 0.0 }
 }
 
 pub inline fn Spline.value(self, x: F64) -> F64 {
