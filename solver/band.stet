@@ -88,6 +88,8 @@ pub fn Band.solve(self, take right_side: List<F64>) -> List<F64> {
 fn Band.solve_transposed(self, take right_side: List<F64>) -> List<F64> {
   require right_side.size == @steps.size
 
+  claim result.size == @steps.size
+
   var x = right_side
   x.grow_by(4, 0.0)
   for i, step in @steps {
