@@ -191,7 +191,7 @@ These are nanoseconds for each unknown, from bench/main.stet. The textbook loop 
 Large batches mostly wait for memory. Very short systems and lone ones are slower than the textbook loop, since each still gets its pivots and its leftover error checked.
 
 Stepping a model costs about the same all the way down to nothing, and at most three times its cost at the start, for rods and rings and all three ways of solving. These cases can be slower than that once they're faint:
-- A system that goes to the careful solver (`:pivoting`), which includes a ring of one. It's about ten times slower than the lanes to begin with, or twenty if it's dominant in some units, and may be slower still while its unknowns are between about 1e-290 and 0.
+- A system that goes to the careful solver (`:pivoting`), which includes a ring of one. It's about ten times slower than the lanes to begin with, and may be slower still while its unknowns are between about 1e-290 and 0. One that's dominant in some units takes up to about six times as long as one that needs row swaps.
 - A right side that itself holds subnormal numbers, which takes about three times as long. A solution never holds any, but scaling one down between steps can make them.
 - A matrix with entries under about 1e-50, other than zeros.
 

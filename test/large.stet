@@ -106,6 +106,24 @@ fn check_swapped_wall(size: Size, middle_link: F64, end_link: F64) {
   }
 }
 
+// Rows of (1, 4, 1), whose units fall by tenths and rise again, over and over.
+fn check_mixed_units(size: Size, is_ring: Bool) {
+  units = List.filled_by(size, i => F64(10.0).powi(-(i % 200 - 100).abs()))
+  diagonal = units.map(unit => 4.0 * unit)
+  matrix = if is_ring {
+    Matrix.ring(units[size - 1..] + units[..size - 1], diagonal, units[1..] + units[..1])
+  } else {
+    Matrix.open(units[..size - 1], diagonal, units[1..])
+  }
+
+  right_side = List.filled_by(size, i => if is_ring or 0 < i < size - 1 { 6.0 } else { 5.0 })
+  for i, unknown in tridiagonal.solve([matrix], [right_side])[0].solution().x {
+    if not (unknown * units[i]).is_near(1.0, 1e-12) {
+      fail Wrong { what: "unknown {i} of {size} in mixed units is {unknown}" }
+    }
+  }
+}
+
 // Several cores use the same factors at once, each for right sides of its own.
 fn check_shared_factors() {
   var rng = random.new(1)
@@ -126,5 +144,6 @@ fn main() {
   check_shared_factors()
   check_singular(1_000_000)
   check_carried_row(2_000_000)
+  for is_ring in [false, true] { check_mixed_units(1_000_000, is_ring) }
   for end_link in [1.0, 0.0] { check_swapped_wall(1_000_000, 1e4, end_link) }
 }

@@ -70,8 +70,10 @@ fn check_long_rods(cells: Size) {
 
 // Half a wave, between ends that are held at its mean, fades as a whole. A centered step takes it
 // past them just when the time step × its rate of fading is over 2. On a ring it's a whole wave.
-fn check_long_centered_rods(cells: Size) {
-  rods = [even_rod(cells, :open(:held(1.0), :held(1.0))), even_rod(cells, :ring)].list()
+// Sources that are too faint to show in its heat change none of that.
+fn check_long_centered_rods(cells: Size, sources: [F64]) {
+  rods =
+    [Ends.open(:held(1.0), :held(1.0)), :ring].map(ends => Rod { ..even_rod(cells, ends), sources })
   angles = [math.pi / F64(cells), math.tau / F64(cells)]
   before = List.filled_by(2, at => {
     List.filled_by(cells, i => 1.0 + 0.5 * (angles[at] * (F64(i) + 0.5)).sin())
@@ -115,7 +117,8 @@ fn stepped(model: diffusion.Model, start: [List<F64>]) -> (List<Outcome>, List<L
 fn main() {
   for cells in [30_000, 1_000_000] {
     check_long_rods(cells)
-    check_long_centered_rods(cells)
+    check_long_centered_rods(cells, [])
+    check_long_centered_rods(cells, [1e-40].repeat(cells))
   }
 
   for kind in StepKind.all { check_shared_model(kind) }
