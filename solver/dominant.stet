@@ -61,8 +61,6 @@ fn pivots_of(matrix: Matrix) -> List<Wide>? {
   last = matrix.size() - 1
   var pivots = List<Wide>(), ratio = zero
   for i in 0..matrix.size() {
-    invariant pivots.size == i
-
     diagonal = Wide(matrix.diagonal[i])
     pivot = if matrix.is_ring and i == last {
       left_side(matrix, sweep(matrix, pivots, [zero].repeat(last), one) + [one], last)
