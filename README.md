@@ -243,7 +243,7 @@ solver/promise.stet has the exact meaning of an answer. The proofs assume the cl
 **Only tested,** on generated batches, and on systems of up to two million unknowns:
 - Solutions agree with a plain dense solver. In exact arithmetic too, they meet the tolerance and have the leftover error that's reported, to within a few roundings. That includes huge and tiny right sides, entries of very different sizes, and systems whose first answer misses the tolerance.
 - A faint solution has the digits of a warmer copy of its system, apart from the unknowns that come back as 0. Cooling rods and rings reach 0, and test/cooling.stet times them on the way.
-- Dominant systems are solved in units that wander, drift or leap, and meet the tolerance in their dominant ones.
+- Dominant systems are solved in units that wander, drift or leap, and meet the tolerance in their dominant ones. A barely dominant ring in the lanes is only held to 1e-11 there.
 - Long systems with zero pivots are solved up to a condition of 1e12, and exactly singular ones like them are reported, in any units.
 - Small pivots are rerouted, and singular matrices are reported, including those that rounding or their units disguise, or that are dominant only in their last digits.
 - An answer doesn't depend on the rest of the batch, on whether the factors were kept, or on whether it's written in place.
