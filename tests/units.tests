@@ -119,14 +119,9 @@ test "a dominant system is solved in any units, and meets the tolerance in its o
     solution = solve_among_others(matrix, given).solution()
     expect_satisfies(matrix, given, solution)
 
-    // The lanes have to keep their answers, even for the rings in NOTES.md's open question.
-    is_in_question = is_ring and excess < 1.01 and solution.method == :lanes
+    // The lanes only hold a barely dominant ring to the tolerance in the units that it's given in.
+    is_excepted = is_ring and excess < 1.01 and solution.method == :lanes
     put_back = List.filled_by(size, i => solution.x[i].ldexp(columns[i]))
-    expect_within_tolerance(
-      dominant,
-      right_side,
-      put_back,
-      if is_in_question { 1e-11 } else { 1e-13 },
-    )
+    expect_within_tolerance(dominant, right_side, put_back, if is_excepted { 1e-11 } else { 1e-13 })
   }
 }
