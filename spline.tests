@@ -1,7 +1,7 @@
 import math { tau }
 import random { Rng }
-import ./tests/plain
-import ./tests/samples
+import ./tests/helpers/plain
+import ./tests/helpers/samples
 
 type Kind = natural | clamped | periodic
 type PointCount = Int where 2 <= it <= 30

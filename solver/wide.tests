@@ -1,5 +1,5 @@
 import random { Rng }
-import /tests/exact { Exact }
+import /tests/helpers/exact { Exact }
 
 fn Wide.exactly(self) -> Exact {
   Exact(@high).plus(Exact(@low)).doubled(unit_bits * @scale.to_int_clamped())

@@ -1,5 +1,5 @@
 import random
-import /tests/rods { drawn, insulated, plain_rod, scaled }
+import /tests/helpers/rods { drawn, insulated, plain_rod, scaled }
 import ./rod { End, Ends }
 
 type Cells = Int where 1 <= it <= 40

@@ -1,7 +1,9 @@
+// Singular matrices, and ones that nearly are.
+
 import random { Rng }
 import tridiagonal { Matrix, solve }
-import ./plain { expect_agrees, expect_satisfies }
-import ./samples {
+import ../helpers/plain { expect_agrees, expect_satisfies }
+import ../helpers/samples {
   in_units, matrix_of, numbers, right_sides_for, sample, solve_among_others, solve_one, uniform,
 }
 

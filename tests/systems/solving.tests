@@ -1,7 +1,9 @@
+// Solving systems afresh, and what's reported or refused.
+
 import random
 import tridiagonal { Matrix, Mismatch, Reason, solve }
-import ./plain { expect_agrees, expect_satisfies }
-import ./samples { Shapes, numbers, solve_one, uniform }
+import ../helpers/plain { expect_agrees, expect_satisfies }
+import ../helpers/samples { Shapes, numbers, solve_one, uniform }
 
 test "a mixed batch agrees with the plain solver, in order" (shapes: Shapes, seed: u32) {
   var rng = random.new(seed)

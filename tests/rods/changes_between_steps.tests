@@ -2,7 +2,7 @@
 
 import diffusion { Side, StepKind, prepare }
 import random
-import ./rods { drawn, expect_near, inflows, insulated, plain_rod, wall }
+import ../helpers/rods { drawn, expect_near, inflows, insulated, plain_rod, wall }
 
 test "an outside temperature is changed without preparing again" {
   var model = prepare([wall(19.0)], 1.5), temperatures: List<List<F64>> = [[0.0, 0.0]]

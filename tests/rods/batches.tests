@@ -2,7 +2,7 @@
 
 import diffusion { Rod, prepare, settle }
 import random { Rng }
-import ./rods { center_one, drawn, scaled, step_one }
+import ../helpers/rods { center_one, drawn, scaled, step_one }
 
 type Cells = Int where 1 <= it <= 30
 type Sizes = List<Cells> where it.size <= 40

@@ -3,7 +3,7 @@
 import diffusion { Ends, Outcome, Rod, Step, StepKind, prepare, settle }
 import math { pi }
 import random
-import ./rods { center_one, expect_near, inflows, insulated, plain_rod, step_one, wall }
+import ../helpers/rods { center_one, expect_near, inflows, insulated, plain_rod, step_one, wall }
 
 const cold = Ends.open(:held(0.0), :held(0.0))
 

@@ -1,6 +1,8 @@
+// Backward steps, and the troubles and refusals that a step reports.
+
 import diffusion { Ends, Outcome, Rod, prepare }
 import math
-import ./rods { expect_near, inflows, insulated, plain_rod, step_one, wall }
+import ../helpers/rods { expect_near, inflows, insulated, plain_rod, step_one, wall }
 
 test "rods and rings of any length are stepped together" {
   rods = [

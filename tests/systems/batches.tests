@@ -1,7 +1,11 @@
+// A system's answer and its method don't depend on the others in its batch.
+
 import random
 import tridiagonal { Matrix, solve }
-import ./plain { expect_satisfies }
-import ./samples { Shapes, numbers, right_sides_for, sample, solve_every_way, solve_one, uniform }
+import ../helpers/plain { expect_satisfies }
+import ../helpers/samples {
+  Shapes, numbers, right_sides_for, sample, solve_every_way, solve_one, uniform,
+}
 
 test "an answer doesn't depend on the rest of the batch" (shapes: Shapes, seed: u32) {
   var rng = random.new(seed)

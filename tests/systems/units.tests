@@ -2,8 +2,8 @@
 
 import random { Rng }
 import tridiagonal { Matrix }
-import ./plain { expect_satisfies, expect_within_tolerance }
-import ./samples { in_units, matrix_of, numbers, solve_among_others, solve_one, uniform }
+import ../helpers/plain { expect_satisfies, expect_within_tolerance }
+import ../helpers/samples { in_units, matrix_of, numbers, solve_among_others, solve_one, uniform }
 
 type Length = Int where 1 <= it <= 120
 

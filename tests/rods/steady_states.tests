@@ -1,9 +1,11 @@
+// The temperatures that rods settle at.
+
 import diffusion { Outcome, Rod, prepare, settle }
 import random
 import tridiagonal { Matrix }
-import ./balance { expect_settled }
-import ./plain { largest }
-import ./rods {
+import ../helpers/rod_rules { expect_settled }
+import ../helpers/plain { largest }
+import ../helpers/rods {
   center_one, drawn, expect_near, inflows, insulated, plain_rod, scaled, step_one, wall,
 }
 

@@ -1,4 +1,4 @@
-// The ticket's rules for a rod, in exact arithmetic. This shares none of the package's own.
+// The rules for a rod, in exact arithmetic. This shares none of the package's own.
 
 import diffusion { End, Outcome, Rod }
 import ./exact { Exact, greatest, least, magnitude, total }

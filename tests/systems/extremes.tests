@@ -1,6 +1,8 @@
+// Systems whose numbers are huge, tiny or not finite.
+
 import random
-import ./plain { largest }
-import ./samples { Shape, in_units, matrix_of, numbers, sample, solve_one }
+import ../helpers/plain { largest }
+import ../helpers/samples { Shape, in_units, matrix_of, numbers, sample, solve_one }
 
 type Exponent = Int where -1000 <= it <= 1000
 

@@ -2,8 +2,8 @@
 
 import random { Rng }
 import tridiagonal { Matrix }
-import ./plain { expect_satisfies, largest, textbook }
-import ./samples { in_units, matrix_of, numbers, solve_one }
+import ../helpers/plain { expect_satisfies, largest, textbook }
+import ../helpers/samples { in_units, matrix_of, numbers, solve_one }
 
 // Links are whole numbers, so that a wall whose ends have none is exactly singular. One is stronger
 // than the rest, by about as much as takes the condition to 1e12.

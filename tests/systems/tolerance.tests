@@ -2,8 +2,8 @@
 
 import random
 import tridiagonal { Matrix, solve }
-import ./plain { expect_satisfies, expect_true_residual }
-import ./samples { Shapes, matrix_of, numbers, right_sides_for, solve_every_way }
+import ../helpers/plain { expect_satisfies, expect_true_residual }
+import ../helpers/samples { Shapes, matrix_of, numbers, right_sides_for, solve_every_way }
 
 // The second is too large for the lanes to magnify, so they solve it again without that. At the
 // last, an error could be far beyond the tolerance and still less than the smallest normal number.

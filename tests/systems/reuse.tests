@@ -1,7 +1,9 @@
+// Kept factors, and solving in place.
+
 import math { tau }
 import random
 import tridiagonal { factor, solve }
-import ./samples { Shapes, right_sides_for, uniform }
+import ../helpers/samples { Shapes, right_sides_for, uniform }
 
 test "kept factors give the same answers as solving afresh" (shapes: Shapes, seed: u32) {
   var rng = random.new(seed)

@@ -1,9 +1,13 @@
+// Steps of drawn and awkward rods, judged in exact arithmetic.
+
 import diffusion { Ends, Rod }
 import random
-import ./balance { expect_centered, expect_stepped, is_driven, is_stiffer_than, overshoot }
-import ./exact { Exact }
-import ./plain { faintest, largest }
-import ./rods { center_one, drawn, expect_near, inflows, plain_rod, scaled, step_one }
+import ../helpers/rod_rules {
+  expect_centered, expect_stepped, is_driven, is_stiffer_than, overshoot,
+}
+import ../helpers/exact { Exact }
+import ../helpers/plain { faintest, largest }
+import ../helpers/rods { center_one, drawn, expect_near, inflows, plain_rod, scaled, step_one }
 
 type Cells = Int where 1 <= it <= 12
 

@@ -1,7 +1,9 @@
+// Solutions that fade toward the smallest F64.
+
 import random { Rng }
 import tridiagonal { Matrix, Solution, factor, solve }
-import ./plain { doubled, expect_satisfies, faintest, largest, textbook }
-import ./samples { Shapes, matrix_of, numbers, solve_every_way, solve_one, uniform }
+import ../helpers/plain { doubled, expect_satisfies, faintest, largest, textbook }
+import ../helpers/samples { Shapes, matrix_of, numbers, solve_every_way, solve_one, uniform }
 
 type Cells = Int where 2 <= it <= 400
 type Short = Int where 2 <= it <= 12
