@@ -88,3 +88,16 @@ pub fn solve_among_others(matrix: Matrix, right_side: [F64]) -> Answer {
   expect solve_every_way([other, matrix, other], [copy right_side; 3])[1] == answer
   answer
 }
+
+pub fn whole_numbers(edit rng: Rng, size: Size, limit: Int) -> List<F64> {
+  List.filled_by(size, _ => F64(rng.below(2 * limit + 1) - limit))
+}
+
+// The diagonal is chosen so that the matrix takes a list of 1s and -1s exactly to zero.
+pub fn singular_matrix(edit rng: Rng, size: Size, is_ring: Bool) -> Matrix {
+  lower = whole_numbers(edit rng, size, 1000)
+  upper = whole_numbers(edit rng, size, 1000)
+  signs = numbers(edit rng, size).map(number => F64(1.0).copysign(number))
+  rest = matrix_of(lower, [0.0].repeat(size), upper, is_ring).times(signs)
+  matrix_of(lower, List.filled_by(size, i => -rest[i] * signs[i]), upper, is_ring)
+}

@@ -1,11 +1,42 @@
-// Systems that are dominant in some units of their unknowns, and are given in others.
+// Systems whose equations or unknowns are in very different units.
 
 import random { Rng }
 import tridiagonal { Matrix }
 import ../helpers/plain { expect_satisfies, expect_within_tolerance }
-import ../helpers/samples { in_units, matrix_of, numbers, solve_among_others, solve_one, uniform }
+import ../helpers/samples {
+  in_units, matrix_of, numbers, sample, singular_matrix, solve_among_others, solve_one, uniform,
+}
 
+type SmallSize = Int where 1 <= it <= 7
 type Length = Int where 1 <= it <= 120
+
+test "the units of an equation don't change the answer" (is_ring: Bool, seed: u32) {
+  var rng = random.new(seed)
+  matrix = sample(edit rng, :dominant, 8, is_ring)
+  right_side = numbers(edit rng, 8)
+  units = List.filled_by(8, _ => F64(10.0).powi(rng.below(281) - 140))
+  lists = [matrix.lower, matrix.diagonal, matrix.upper, right_side].map(
+    list => List.filled_by(8, i => list[i] * units[i])
+  )
+
+  scaled = matrix_of(lists[0], lists[1], lists[2], is_ring)
+  solution = solve_one(scaled, lists[3]).solution()
+  expect_satisfies(scaled, lists[3], solution)
+  for i, unknown in solve_one(matrix, right_side).solution().x {
+    expect solution.x[i].is_near(unknown, 1e-13)
+  }
+}
+
+test "an unknown in much smaller units doesn't make a matrix singular" {
+  x = solve_one(Matrix.open([1.0], [1.0, -1e-30], [1e-30]), [3.0, 1.0]).solution().x
+  expect x[0].is_near(2.0, 1e-14) and x[1].is_near(1e30, 1e16)
+}
+
+test "however small those units are" {
+  unit = F64(1.0).ldexp(-each(500, 1000, 1023, 1050))
+  x = solve_one(Matrix.open([1.0], [1.0, -unit], [unit]), [3.0 * unit, unit]).solution().x
+  expect x == [if 2.0 * unit < F64.smallest_normal() { 0.0 } else { 2.0 * unit }, 1.0]
+}
 
 // Rows of (1, 4, 1) with column i multiplied by units[i], whose terms are then all 1.
 fn expect_solved_in(units: [F64], is_ring: Bool) {
@@ -37,6 +68,14 @@ test "one unknown in much larger units doesn't make a dominant matrix singular" 
   expect_solved_in([1e16, 1.0, 1.0], is_ring: false)
 }
 
+test "a system that's dominant in some units is solved, as long as its unknowns fit in an F64" {
+  x = solve_one(uniform(100, 0.0, 1.0, -2.0, is_ring: false), [1.0; 100]).solution().x
+  for i, unknown in x { expect unknown == F64(1.0).ldexp(100 - i) - 1.0 }
+
+  longer = uniform(2000, 0.0, 1.0, -2.0, is_ring: false)
+  expect solve_one(longer, [1.0].repeat(2000)) == :unsolved(:singular)
+}
+
 test "steady growth isn't singular" {
   size = each(700, 1000)
   matrix = uniform(size, -1.05, 1.0, 0.0, is_ring: false)
@@ -62,6 +101,35 @@ test "growth that the right side holds back exactly leaves no rounding to grow" 
   matrix = uniform(2000, lower, 3.0, upper, is_ring: false)
   ones = [1.0].repeat(2000)
   expect solve_one(matrix, matrix.times(ones)).solution().x == ones
+}
+
+// No whole number is rounded by these powers of two, so the matrix stays exactly singular.
+test "the units of its equations and unknowns don't hide a singular matrix" (
+  size: SmallSize,
+  is_ring: Bool,
+  seed: u32,
+) {
+  var rng = random.new(seed)
+  for _ in 0..50 {
+    rows = List.filled_by(size, _ => if rng.chance(0.5) { 0 } else { rng.below(1000) })
+    columns = List.filled_by(size, _ => {
+      [0, 0, -rng.below(1075), -rng.between(950, 1074)][rng.below(4)]
+    })
+
+    matrix = in_units(samples.singular_matrix(edit rng, size, is_ring), rows, columns)
+    expect solve_one(matrix, matrix.times([1.0].repeat(size))) == :unsolved(:singular)
+  }
+}
+
+test "nor does one unknown in much smaller units" {
+  unit = F64(1.0).ldexp(-1000)
+  matrix = Matrix.ring(
+    [-16.0, -560.0, 656.0 * unit],
+    [-907.0, 412.0 * unit, 160.0],
+    [923.0 * unit, 148.0, -816.0],
+  )
+  expect matrix.times([1.0, 1.0 / unit, 1.0]) == [0.0; 3]
+  expect solve_one(matrix, [-923.0, -412.0, -656.0]) == :unsolved(:singular)
 }
 
 test "a singular matrix is still reported when its units shrink all along it" {

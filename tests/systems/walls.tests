@@ -3,7 +3,7 @@
 import random { Rng }
 import tridiagonal { Matrix }
 import ../helpers/plain { expect_satisfies, largest, textbook }
-import ../helpers/samples { in_units, matrix_of, numbers, solve_one }
+import ../helpers/samples { in_units, matrix_of, numbers, solve_among_others, solve_one }
 
 // Links are whole numbers, so that a wall whose ends have none is exactly singular. One is stronger
 // than the rest, by about as much as takes the condition to 1e12.
@@ -56,4 +56,27 @@ test "a long singular one is still reported, in any units" (seed: u32) {
   (n, spread) = (singular.size(), [0, 2, 30, 300][rng.below(4)])
   matrix = in_units(singular, [0].repeat(n), List.filled_by(n, _ => rng.between(-spread, spread)))
   expect solve_one(matrix, matrix.times(numbers(edit rng, n))) == :unsolved(:singular)
+}
+
+// A wall whose middle link conducts far better than the rest, behind two unrelated equations in the
+// wrong order. Its ends have these links to a temperature of 1.
+fn swapped_wall(size: Size, middle_link: F64, end_link: F64) -> (Matrix, List<F64>) {
+  var links = [1.0].repeat(size + 1), right_side = [0.0].repeat(size)
+  (links[0], links[size / 2], links[size]) = (end_link, middle_link, end_link)
+  (right_side[0], right_side[size - 1]) = (1.0, 1.0)
+  outer = [1.0, 0.0] + links[1..size].map(link => -link)
+  diagonal = [0.0, 0.0] + List.filled_by(size, i => links[i] + links[i + 1])
+  (Matrix.open(outer, diagonal, outer), [1.0, 1.0] + right_side)
+}
+
+test "a zero pivot doesn't make a long wall singular" {
+  (size, middle_link) = each((20_000, 2e7), (100_000, 1e6))
+  (matrix, right_side) = swapped_wall(size, middle_link, end_link: 1.0)
+  x = solve_among_others(matrix, right_side).solution().x
+  expect x.all(unknown => unknown.is_near(1.0, 1e-4))
+}
+
+test "that wall is singular if its ends are insulated" {
+  (matrix, right_side) = swapped_wall(100_000, 1e6, end_link: 0.0)
+  expect solve_among_others(matrix, right_side) == :unsolved(:singular)
 }
