@@ -2,6 +2,7 @@
 // times what the first did.
 
 import tridiagonal { Answer, Factors, Matrix }
+import /tests/helpers/pace { keeps_pace }
 
 data Wrong { what: Text }
 
@@ -52,25 +53,13 @@ fn Model.time_step(self, heat: [List<F64>]) -> Duration {
   Clock.monotonic() - start
 }
 
-// The two take turns, and each keeps its best time, so that a busy machine can't fail this.
-fn Model.keeps_pace(self, warm: [List<F64>], cooled: [List<F64>]) -> Bool {
-  var best_warm = 1h, best_cooled = 1h
-  for round in 1..=200 {
-    best_warm = min(best_warm, @time_step(warm))
-    best_cooled = min(best_cooled, @time_step(cooled))
-    if round >= 3 and best_cooled <= best_warm * 3 { return true }
-  }
-
-  false
-}
-
 // Starts every cell at 1, and times one step in every `stride`. Returns what heat is left.
 fn Model.cool(self, steps: Size, stride: Size) -> List<List<F64>> {
   warm = @matrices.map(matrix => [1.0].repeat(matrix.size()))
   var heat = copy warm
   for step in 1..=steps {
     @step(edit heat)
-    if step % stride == 0 and not @keeps_pace(warm, heat) {
+    if step % stride == 0 and not keeps_pace(() => @time_step(warm), () => @time_step(heat)) {
       fail Wrong { what: "{@name} are slow after {step} steps" }
     }
   }

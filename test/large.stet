@@ -4,6 +4,7 @@
 import parallel
 import random { Rng }
 import tridiagonal { Matrix }
+import /tests/helpers/fixtures { swapped_wall }
 
 data Wrong { what: Text }
 
@@ -88,15 +89,10 @@ fn check_carried_row(size: Size) {
   if residual > 1e-14 { fail Wrong { what: "a carried row is off by {residual}" } }
 }
 
-// A wall whose middle link conducts far better than the rest, behind two unrelated equations in the
-// wrong order. Its ends have these links to a temperature of 1, and without them it's singular.
+// Without its end links, the wall is singular.
 fn check_swapped_wall(size: Size, middle_link: F64, end_link: F64) {
-  var links = [1.0].repeat(size + 1), right_side = [1.0, 1.0] + [0.0].repeat(size)
-  (links[0], links[size / 2], links[size]) = (end_link, middle_link, end_link)
-  (right_side[2], right_side[size + 1]) = (1.0, 1.0)
-  outer = [1.0, 0.0] + links[1..size].map(link => -link)
-  diagonal = [0.0, 0.0] + List.filled_by(size, i => links[i] + links[i + 1])
-  is_right = match tridiagonal.solve([Matrix.open(outer, diagonal, outer)], [right_side])[0] {
+  (matrix, right_side) = swapped_wall(size, middle_link, end_link)
+  is_right = match tridiagonal.solve([matrix], [right_side])[0] {
     :solved(solution) => end_link != 0.0 and solution.x.all(unknown => unknown.is_near(1.0, 1e-4))
     :unsolved(reason) => end_link == 0.0 and reason == :singular
   }

@@ -4,10 +4,9 @@ import diffusion { Ends, Outcome, Rod, StepKind }
 import math
 import parallel
 import random
+import /tests/helpers/fixtures { insulated }
 
 data Wrong { what: Text }
-
-const insulated = Ends.open(:fed(0.0), :fed(0.0))
 
 // Every cell rounds the same way. Widths of 1 keep each cell's heat to one product.
 fn even_rod(cells: Size, ends: Ends) -> Rod {

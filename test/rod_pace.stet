@@ -5,15 +5,10 @@
 import diffusion { End, Ends, Model, Rod, StepKind }
 import random
 import tridiagonal { Factors, Matrix }
+import /tests/helpers/fixtures { cold, plain_rod }
+import /tests/helpers/pace { keeps_pace }
 
 data Wrong { what: Text }
-
-fn plain_rod(cells: Size, ends: Ends) -> Rod {
-  ones = [1.0].repeat(cells)
-  Rod { widths: ones, conductivities: ones, capacities: ones, ends }
-}
-
-const cold = Ends.open(:held(0.0), :held(0.0))
 
 fn advance(model: Model, edit temperatures: [List<F64>]) {
   for outcome in model.step(edit temperatures) {
@@ -33,21 +28,6 @@ fn time_solve(factors: Factors, from: [List<F64>]) -> Duration {
   start = Clock.monotonic()
   _ = factors.solve_in_place(edit values)
   Clock.monotonic() - start
-}
-
-// The two take turns, and each keeps its best time, so that a busy machine can't fail this.
-fn keeps_pace<E>(
-  time_base: fn() -> Duration fails E,
-  time_other: fn() -> Duration fails E,
-) -> Bool {
-  var best_base = 1h, best_other = 1h
-  for round in 1..=200 {
-    best_base = min(best_base, time_base())
-    best_other = min(best_other, time_other())
-    if round >= 3 and best_other <= best_base * 3 { return true }
-  }
-
-  false
 }
 
 fn check_beside_systems(count: Size, shortest: Size, longest: Size, step: F64) {

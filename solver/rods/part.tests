@@ -1,5 +1,6 @@
 import random
-import /tests/helpers/rods { drawn, insulated, plain_rod, scaled }
+import /tests/helpers/fixtures { insulated, plain_rod }
+import /tests/helpers/rods { drawn, scaled }
 import ./rod { End, Ends }
 
 type Cells = Int where 1 <= it <= 40

@@ -3,14 +3,6 @@
 import diffusion { End, Ends, Outcome, Rod, Step, prepare }
 import random { Rng }
 
-pub const insulated = Ends.open(:fed(0.0), :fed(0.0))
-
-// Each cell has a width, a conductivity and a capacity of 1.
-pub fn plain_rod(cells: Size, ends: Ends, sources: [F64] = []) -> Rod {
-  ones = [1.0].repeat(cells)
-  Rod { widths: ones, conductivities: ones, capacities: ones, ends, sources }
-}
-
 pub fn wall(first_outside: F64) -> Rod {
   ends = Ends.open(:held(first_outside), :exchanging(0.0, 2.0))
   Rod { widths: [1.0, 2.0], conductivities: [1.0, 4.0], capacities: [2.0, 1.0], ends }

@@ -7,7 +7,8 @@ import ../helpers/rod_rules {
 }
 import ../helpers/exact { Exact }
 import ../helpers/plain { faintest, largest }
-import ../helpers/rods { center_one, drawn, expect_near, inflows, plain_rod, scaled, step_one }
+import ../helpers/fixtures { insulated, plain_rod }
+import ../helpers/rods { center_one, drawn, expect_near, inflows, scaled, step_one }
 
 type Cells = Int where 1 <= it <= 12
 
@@ -71,7 +72,7 @@ test "so does one whose units are beyond an F64" (cells: Cells, seed: u32) {
     widths: rod.widths.map(each => each * width),
     conductivities: rod.conductivities.map(each => each * conductivity),
     capacities: rod.capacities.map(each => each * conductivity),
-    ends: if rod.ends is :ring { :ring } else { rods.insulated },
+    ends: if rod.ends is :ring { :ring } else { insulated },
   }
 
   expect_steps(stretched, scaled(edit rng, 300.0), before)
@@ -109,7 +110,7 @@ test "a rod is centered just when its exact answer is in range, however strong i
 }
 
 test "a source that all but cancels a cell's heat leaves the right digits" {
-  rod = Rod { ..plain_rod(2, rods.insulated, [-0.3, -0.3]), capacities: [0.1, 0.1] }
+  rod = Rod { ..plain_rod(2, insulated, [-0.3, -0.3]), capacities: [0.1, 0.1] }
   expect_steps(rod, 0.7, [2.1, each(2.1, 2.1000001)])
 }
 

@@ -1,8 +1,9 @@
 // Backward steps, and the troubles and refusals that a step reports.
 
-import diffusion { Ends, Outcome, Rod, prepare }
+import diffusion { Ends, Rod, prepare }
 import math
-import ../helpers/rods { expect_near, inflows, insulated, plain_rod, step_one, wall }
+import ../helpers/fixtures { insulated, plain_rod }
+import ../helpers/rods { expect_near, inflows, step_one, wall }
 
 test "rods and rings of any length are stepped together" {
   rods = [

@@ -3,9 +3,8 @@
 import diffusion { Ends, Outcome, Rod, Step, StepKind, prepare, settle }
 import math { pi }
 import random
-import ../helpers/rods { center_one, expect_near, inflows, insulated, plain_rod, step_one, wall }
-
-const cold = Ends.open(:held(0.0), :held(0.0))
+import ../helpers/fixtures { cold, insulated, plain_rod }
+import ../helpers/rods { center_one, expect_near, inflows, step_one, wall }
 
 fn centered(outcome: Outcome) -> Step { Step { outcome, kind: :centered } }
 fn backward(outcome: Outcome) -> Step { Step { outcome, kind: :backward } }

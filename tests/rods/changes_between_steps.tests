@@ -2,7 +2,8 @@
 
 import diffusion { Side, StepKind, prepare }
 import random
-import ../helpers/rods { drawn, expect_near, inflows, insulated, plain_rod, wall }
+import ../helpers/fixtures { insulated, plain_rod }
+import ../helpers/rods { drawn, expect_near, inflows, wall }
 
 test "an outside temperature is changed without preparing again" {
   var model = prepare([wall(19.0)], 1.5), temperatures: List<List<F64>> = [[0.0, 0.0]]

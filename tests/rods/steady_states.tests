@@ -5,9 +5,8 @@ import random
 import tridiagonal { Matrix }
 import ../helpers/rod_rules { expect_settled }
 import ../helpers/plain { largest }
-import ../helpers/rods {
-  center_one, drawn, expect_near, inflows, insulated, plain_rod, scaled, step_one, wall,
-}
+import ../helpers/fixtures { insulated, plain_rod }
+import ../helpers/rods { center_one, drawn, expect_near, inflows, scaled, step_one, wall }
 
 type Cells = Int where 1 <= it <= 12
 

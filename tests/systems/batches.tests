@@ -3,9 +3,7 @@
 import random
 import tridiagonal { Matrix, solve }
 import ../helpers/plain { expect_satisfies }
-import ../helpers/samples {
-  Shapes, numbers, right_sides_for, sample, solve_every_way, solve_one, uniform,
-}
+import ../helpers/samples { Shapes, right_sides_for, sample, solve_every_way, solve_one, uniform }
 
 test "an answer doesn't depend on the rest of the batch" (shapes: Shapes, seed: u32) {
   var rng = random.new(seed)

@@ -1,7 +1,7 @@
 // Solutions that fade toward the smallest F64.
 
 import random { Rng }
-import tridiagonal { Matrix, Solution, factor, solve }
+import tridiagonal { Solution, factor, solve }
 import ../helpers/plain { doubled, expect_satisfies, faintest, largest, textbook }
 import ../helpers/samples { Shapes, matrix_of, numbers, solve_every_way, solve_one, uniform }
 

@@ -3,7 +3,9 @@
 import random
 import tridiagonal { Matrix, solve }
 import ../helpers/plain { expect_agrees }
-import ../helpers/samples { matrix_of, numbers, right_sides_for, sample, solve_one, uniform }
+import ../helpers/samples {
+  matrix_of, numbers, right_sides_for, sample, singular_matrix, solve_one, uniform, whole_numbers,
+}
 
 type SmallSize = Int where 1 <= it <= 7
 type LongSize = Int where 2 <= it <= 300
@@ -25,7 +27,7 @@ fn determinant(rows: [List<F64>]) -> F64 {
 test "a small matrix is singular just when its determinant is 0" (size: SmallSize, seed: u32) {
   var rng = random.new(seed)
   for _ in 0..10 {
-    lists = List.filled_by(4, _ => samples.whole_numbers(edit rng, size, 3))
+    lists = List.filled_by(4, _ => whole_numbers(edit rng, size, 3))
     matrix = matrix_of(lists[0], lists[1], lists[2], rng.chance(0.5))
     answer = solve_one(matrix, lists[3])
     if determinant(plain.dense(matrix)) == 0.0 {
@@ -38,7 +40,7 @@ test "a small matrix is singular just when its determinant is 0" (size: SmallSiz
 
 test "rounding doesn't hide a singular matrix" (size: LongSize, is_ring: Bool, seed: u32) {
   var rng = random.new(seed)
-  matrix = samples.singular_matrix(edit rng, size, is_ring)
+  matrix = singular_matrix(edit rng, size, is_ring)
   expect solve_one(matrix, numbers(edit rng, size)) == :unsolved(:singular)
   expect solve_one(matrix, matrix.times(numbers(edit rng, size))) == :unsolved(:singular)
 }

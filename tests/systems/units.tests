@@ -116,7 +116,7 @@ test "the units of its equations and unknowns don't hide a singular matrix" (
       [0, 0, -rng.below(1075), -rng.between(950, 1074)][rng.below(4)]
     })
 
-    matrix = in_units(samples.singular_matrix(edit rng, size, is_ring), rows, columns)
+    matrix = in_units(singular_matrix(edit rng, size, is_ring), rows, columns)
     expect solve_one(matrix, matrix.times([1.0].repeat(size))) == :unsolved(:singular)
   }
 }

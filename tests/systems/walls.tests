@@ -2,6 +2,7 @@
 
 import random { Rng }
 import tridiagonal { Matrix }
+import ../helpers/fixtures { swapped_wall }
 import ../helpers/plain { expect_satisfies, largest, textbook }
 import ../helpers/samples { in_units, matrix_of, numbers, solve_among_others, solve_one }
 
@@ -56,17 +57,6 @@ test "a long singular one is still reported, in any units" (seed: u32) {
   (n, spread) = (singular.size(), [0, 2, 30, 300][rng.below(4)])
   matrix = in_units(singular, [0].repeat(n), List.filled_by(n, _ => rng.between(-spread, spread)))
   expect solve_one(matrix, matrix.times(numbers(edit rng, n))) == :unsolved(:singular)
-}
-
-// A wall whose middle link conducts far better than the rest, behind two unrelated equations in the
-// wrong order. Its ends have these links to a temperature of 1.
-fn swapped_wall(size: Size, middle_link: F64, end_link: F64) -> (Matrix, List<F64>) {
-  var links = [1.0].repeat(size + 1), right_side = [0.0].repeat(size)
-  (links[0], links[size / 2], links[size]) = (end_link, middle_link, end_link)
-  (right_side[0], right_side[size - 1]) = (1.0, 1.0)
-  outer = [1.0, 0.0] + links[1..size].map(link => -link)
-  diagonal = [0.0, 0.0] + List.filled_by(size, i => links[i] + links[i + 1])
-  (Matrix.open(outer, diagonal, outer), [1.0, 1.0] + right_side)
 }
 
 test "a zero pivot doesn't make a long wall singular" {
