@@ -1,6 +1,6 @@
 // The rules for a rod, in exact arithmetic. This shares none of the package's own.
 
-import diffusion { End, Outcome, Rod }
+import diffusion { End, Outcome, Rod, Step, StepKind }
 import ./exact { Exact, greatest, least, magnitude, total }
 import ./plain { faintest, largest }
 import ./rods
@@ -88,16 +88,30 @@ fn inflow(rod: Rod, i: Size, temperatures: [F64]) -> Inflow {
   }
 }
 
-fn expect_equations_hold(rod: Rod, time: Exact, before: [F64], after: [F64]) {
+// The states of a rod whose inflows a step averages.
+fn averaged(kind: StepKind, before: [F64], after: [F64]) -> List<[F64]> {
+  match kind {
+    :backward => [after]
+    :centered => [before, after]
+  }
+}
+
+fn expect_equations_hold(rod: Rod, time: Exact, kind: StepKind, before: [F64], after: [F64]) {
+  states = averaged(kind, before, after)
+  (share, size) = (time.over(Exact(F64(states.size))), Exact(largest(states.map(largest))))
   for i, temperature in after {
-    (flow, own) = (inflow(rod, i, after), mass(rod, i))
+    (flows, own) = (states.map(state => inflow(rod, i, state)), mass(rod, i))
+    latest = flows[flows.size - 1]
     growth = own.times(Exact(temperature).minus(Exact(before[i])))
-    weight = own.plus(time.times(flow.weight))
-    zeros = time.times(flow.weight_of_zeros).plus(if temperature == 0.0 { own } else { Exact(0.0) })
-    given = own.times(Exact(before[i].abs())).plus(time.times(flow.given))
-    allowed = weight.times(Exact(1e-13)).times(Exact(largest(after)))
+    allowed = own.plus(share.times(latest.weight)).times(Exact(1e-13)).times(size)
+    zeros =
+      share.times(latest.weight_of_zeros).plus(if temperature == 0.0 { own } else { Exact(0.0) })
+
+    // A centered step's `size` already covers the previous temperatures.
+    previous = own.times(Exact(if kind is :backward { before[i].abs() } else { 0.0 }))
+    given = previous.plus(time.times(latest.given))
     slack = zeros.times(Exact(faintest)).plus(given.times(Exact(right_side_rounding)))
-    expect growth.is_near(time.times(flow.net), allowed.plus(slack))
+    expect growth.is_near(share.times(total(flows.map(flow => copy flow.net))), allowed.plus(slack))
   }
 }
 
@@ -184,44 +198,20 @@ fn expect_true_inflows(rod: Rod, time: Exact, states: [[F64]], outcome: Outcome)
   }
 }
 
-pub fn expect_stepped(rod: Rod, time_step: F64, before: [F64], after: [F64], outcome: Outcome) {
+// Expects every rule for that kind of step to hold.
+pub fn expect_stepped(rod: Rod, time_step: F64, before: [F64], after: [F64], step: Step) {
   time = Exact(time_step)
-  expect_true_inflows(rod, time, [after], outcome)
-  expect_equations_hold(rod, time, before, after)
+  expect_true_inflows(rod, time, averaged(step.kind, before, after), step.outcome)
+  expect_equations_hold(rod, time, step.kind, before, after)
   expect_in_range(rod, before, after)
   expect_within_reach(rod, time, before, after)
-  expect_keeps_heat(rod, before, after, given_in_step(rod, time, outcome))
+  expect_keeps_heat(rod, before, after, given_in_step(rod, time, step.outcome))
 }
 
 fn given_in_step(rod: Rod, time: Exact, outcome: Outcome) -> List<Exact> {
   var given = [time.times(total(rod.sources.map(source => Exact(source))))].list()
   if outcome is :solved(first, last) { given.extend([Exact(first), Exact(last)]) }
   given
-}
-
-fn expect_centered_equations_hold(rod: Rod, time: Exact, before: [F64], after: [F64]) {
-  (half, size) = (time.doubled(-1), Exact(largest(before + after)))
-  for i, temperature in after {
-    (earlier, later, own) = (inflow(rod, i, before), inflow(rod, i, after), mass(rod, i))
-    growth = own.times(Exact(temperature).minus(Exact(before[i])))
-    allowed = own.plus(half.times(later.weight)).times(Exact(1e-13)).times(size)
-    zeros =
-      half.times(later.weight_of_zeros).plus(if temperature == 0.0 { own } else { Exact(0.0) })
-
-    // The right side's terms in the previous temperatures would add next to nothing to `allowed`.
-    slack =
-      zeros.times(Exact(faintest)).plus(time.times(later.given).times(Exact(right_side_rounding)))
-    expect growth.is_near(half.times(earlier.net.plus(later.net)), allowed.plus(slack))
-  }
-}
-
-pub fn expect_centered(rod: Rod, time_step: F64, before: [F64], after: [F64], outcome: Outcome) {
-  time = Exact(time_step)
-  expect_true_inflows(rod, time, [before, after], outcome)
-  expect_centered_equations_hold(rod, time, before, after)
-  expect_in_range(rod, before, after)
-  expect_within_reach(rod, time, before, after)
-  expect_keeps_heat(rod, before, after, given_in_step(rod, time, outcome))
 }
 
 // Writes out a centered step's equations, and solves them by Gauss-Jordan elimination.

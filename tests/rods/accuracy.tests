@@ -1,10 +1,8 @@
 // Steps of drawn and awkward rods, judged in exact arithmetic.
 
-import diffusion { Ends, Rod }
+import diffusion { Ends, Rod, Step }
 import random
-import ../helpers/rod_rules {
-  expect_centered, expect_stepped, is_driven, is_stiffer_than, overshoot,
-}
+import ../helpers/rod_rules { expect_stepped, is_driven, is_stiffer_than, overshoot }
 import ../helpers/exact { Exact }
 import ../helpers/plain { faintest, largest }
 import ../helpers/fixtures { insulated, plain_rod }
@@ -34,12 +32,12 @@ fn expect_steps(rod: Rod, time_step: F64, before: [F64]) {
     expect_too_stiff(rod, time_step)
     expect after == before
   } else {
-    expect_stepped(rod, time_step, before, after, outcome)
+    expect_stepped(rod, time_step, before, after, Step { outcome, kind: :backward })
   }
 
   (with_option, step) = center_one(rod, time_step, before)
   if step.kind is :centered {
-    expect_centered(rod, time_step, before, with_option, step.outcome)
+    expect_stepped(rod, time_step, before, with_option, step)
   } else {
     expect with_option == after and step.outcome == outcome
     if is_driven(rod) and not overshoots(rod, time_step, before) {

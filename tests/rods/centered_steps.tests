@@ -9,7 +9,7 @@ import ../helpers/rods { center_one, expect_near, inflows, step_one, wall }
 fn centered(outcome: Outcome) -> Step { Step { outcome, kind: :centered } }
 fn backward(outcome: Outcome) -> Step { Step { outcome, kind: :backward } }
 
-fn expect_centered(rod: Rod, time_step: F64, start: [F64], wanted: [F64]) {
+fn expect_centered_step_to(rod: Rod, time_step: F64, start: [F64], wanted: [F64]) {
   (after, step) = center_one(rod, time_step, start)
   expect step.kind == :centered
   expect_near(after, wanted)
@@ -123,8 +123,8 @@ test "whole calls are refused as they are without the option" {
 test "a rod gets a backward step just when a centered one would leave its range" {
   (outside, start) = each((0.0, 1.0), (0.0, -1e-290), (5.0, 10.0), (100.0, 20.0), (0.0, 1e250))
   rod = plain_rod(1, :open(:held(outside), :held(outside)))
-  expect_centered(rod, 0.25, [start], [outside + (start - outside) / 3.0])
-  expect_centered(rod, 0.5, [start], [outside])
+  expect_centered_step_to(rod, 0.25, [start], [outside + (start - outside) / 3.0])
+  expect_centered_step_to(rod, 0.5, [start], [outside])
   expect_falls_back(rod, each(0.500000000001, 1.0, 1e20, 1e300), [start])
 }
 
@@ -161,7 +161,7 @@ test "a source or a fed flow only widens the range, to what its cell would reach
     expect_near(inflows(step.outcome), heat)
   }
 
-  expect_centered(plain_rod(1, cold, [-3.0]), 1.0, [1.0], [-4.0 / 3.0])
+  expect_centered_step_to(plain_rod(1, cold, [-3.0]), 1.0, [1.0], [-4.0 / 3.0])
 }
 
 test "a slab that its sources warm beyond all other temperatures stays centered" {
@@ -185,7 +185,7 @@ test "a faint source, or one that a fed flow cancels, leaves no room to swing" {
 test "a source lets a cell go just as far as it would by itself" {
   (width, sign) = (each(1.0, 1e40), each(1.0, -1.0))
   rod = Rod { ..plain_rod(1, cold), widths: [width], conductivities: [width * width] }
-  expect_centered(Rod { ..rod, sources: [-2.0 * sign * width] }, 1.0, [sign], [-sign])
+  expect_centered_step_to(Rod { ..rod, sources: [-2.0 * sign * width] }, 1.0, [sign], [-sign])
   expect_falls_back(Rod { ..rod, sources: [-1.999999999999 * sign * width] }, 1.0, [sign])
 }
 
@@ -205,14 +205,14 @@ test "a rod that's warmed evenly stays centered, though every cell is on the edg
 test "an overshoot that's faint enough to become 0 stays in a range that ends at 0" {
   (width, sign) = (each(1.0, 1e40), each(1.0, -1.0))
   rod = Rod { ..plain_rod(1, cold), widths: [width], conductivities: [width * width] }
-  expect_centered(rod, 1.0, [sign * 6e-308], [0.0])
+  expect_centered_step_to(rod, 1.0, [sign * 6e-308], [0.0])
   expect_falls_back(rod, 1.0, [sign * 9e-308])
 }
 
 test "so does one in a range that ends at a temperature which would become 0 too" {
   // The cell would go to -2e-308, which is further than 2.3e-308 from the range.
   rod = plain_rod(1, :open(:held(1e-308), :held(1e-308)))
-  expect_centered(rod, 1.0, [1e-307], [0.0])
+  expect_centered_step_to(rod, 1.0, [1e-307], [0.0])
 }
 
 test "an even temperature stays exactly as it is, and centered" {
@@ -235,6 +235,6 @@ test "a centered step that overflows gives way to a backward one, and only fails
 
 test "sources that cancel are too stiff to center only for the very longest steps" {
   ring = plain_rod(4, :ring, [1.0, 0.0, -1.0, 0.0])
-  expect_centered(ring, each(1e14, 1e17), [8.0, 0.0, 0.0, 0.0], [-3.0, 4.0, 3.0, 4.0])
+  expect_centered_step_to(ring, each(1e14, 1e17), [8.0, 0.0, 0.0, 0.0], [-3.0, 4.0, 3.0, 4.0])
   expect center_one(ring, 1e40, [8.0; 4]) == ([8.0; 4], backward(:unsolved(:singular)))
 }
