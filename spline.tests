@@ -250,6 +250,29 @@ test "so does one that's read further from its points than an F64 can hold" {
   expect fit([-1.1e308, -1e308], [3.0, 7.0], :clamped(0.0, 0.0)).value(1e308) == 7.0
 }
 
+test "a spline with one level end and one steep one is read on both sides of its points" {
+  spline = fit([0.0, 1.0], [0.0, 1.0], :clamped(0.0, 3.0))
+  for (x, value, slope, curvature) in [
+    (-F64.infinity(), 0.0, 0.0, 0.0),
+    (0.5, 0.125, 0.75, 3.0),
+    (2.0, 4.0, 3.0, 0.0),
+    (F64.infinity(), F64.infinity(), 3.0, 0.0),
+  ] {
+    expect spline.at(x) == Sample { value, slope, curvature }
+  }
+}
+
+test "a periodic spline of two points repeats, and is NaN at infinity" {
+  spline = fit([0.0, 1.0], [0.0, 1.0], :periodic(2.0))
+  expect spline.at(0.25) == Sample { value: 0.15625, slope: 1.125, curvature: 3.0 }
+  expect spline.at(-0.25) == Sample { value: 0.15625, slope: -1.125, curvature: 3.0 }
+
+  Sample { value, slope, curvature } = spline.at(F64.infinity())
+  expect value.is_nan() and slope.is_nan() and curvature.is_nan()
+}
+
+expect fit_all([]).is_empty()
+
 test "a bad curve is refused" {
   (two, nan) = ([0.0, 1.0], F64.nan())
   expect fit(two, [1.0]) fails :sizes_differ

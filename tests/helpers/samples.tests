@@ -63,6 +63,9 @@ pub fn solve_one(matrix: Matrix, right_side: [F64]) -> Answer {
   solve([matrix], [copy right_side])[0]
 }
 
+// Unlike the numbers, these are equal for two NaNs, and differ for 0 and -0.
+pub fn bits(list: [F64]) -> List<u64> { list.map(number => number.bits()) }
+
 // Solves afresh, and expects kept factors to give the same answers, in place or not.
 pub fn solve_every_way(matrices: [Matrix], right_sides: [List<F64>]) -> List<Answer> {
   answers = solve(matrices, right_sides)
@@ -74,7 +77,8 @@ pub fn solve_every_way(matrices: [Matrix], right_sides: [List<F64>]) -> List<Ans
     match answers[i] {
       :solved(solution) =>
         expect outcome == :solved(solution.residual, solution.method) and values[i] == solution.x
-      :unsolved(reason) => expect outcome == :unsolved(reason) and values[i] == right_sides[i]
+      :unsolved(reason) =>
+        expect outcome == :unsolved(reason) and bits(values[i]) == bits(right_sides[i])
     }
   }
 

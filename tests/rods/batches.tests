@@ -3,6 +3,7 @@
 import diffusion { Rod, prepare, settle }
 import random { Rng }
 import ../helpers/rods { center_one, drawn, scaled, step_one }
+import ../helpers/samples { bits }
 
 type Cells = Int where 1 <= it <= 30
 type Sizes = List<Cells> where it.size <= 40
@@ -22,8 +23,6 @@ fn any_rod(edit rng: Rng, cells: Size) -> (Rod, List<F64>) {
 
   (rod, start)
 }
-
-fn bits(numbers: [F64]) -> List<u64> { numbers.map(number => number.bits()) }
 
 fn expect_independent(sizes: [Size], seed: u32) {
   var rng = random.new(seed)

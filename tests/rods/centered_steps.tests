@@ -48,6 +48,16 @@ test "a whole batch of rods and rings takes the kind of step that was chosen" {
   expect model.step(edit without_kinds) == outcomes and without_kinds == temperatures
 }
 
+test "a ring in huge units gets the same step of either kind as a plain one beside it" {
+  plain = plain_rod(2, :ring, [3.0, -3.0])
+  huge = Rod { ..plain, widths: [1e40; 2], conductivities: [1e80; 2], sources: [3e40, -3e40] }
+  (kind, wanted) = each((StepKind.backward, [4.875, 1.125]), (StepKind.centered, [4.5, 1.5]))
+  var temperatures: List<List<F64>> = [[6.0, 0.0], [6.0, 0.0]]
+  steps = prepare([plain, huge], 0.25, kind).step_with_kinds(edit temperatures)
+  expect steps == [Step { outcome: :solved_ring, kind }; 2]
+  for cells in temperatures { expect_near(cells, wanted) }
+}
+
 test "an outside temperature applies to the whole step, and a steady state stays" {
   var model = prepare([wall(53.0)], 1.0, :centered), temperatures: List<List<F64>> = [[0.0, 0.0]]
   for (outside, wanted, heat) in [

@@ -1,8 +1,8 @@
 // Changing what drives a model, between its steps.
 
-import diffusion { Side, StepKind, prepare }
+import diffusion { Refusal, Side, StepKind, prepare }
 import random
-import ../helpers/fixtures { insulated, plain_rod }
+import ../helpers/fixtures { cold, insulated, plain_rod }
 import ../helpers/rods { drawn, expect_near, inflows, wall }
 
 test "an outside temperature is changed without preparing again" {
@@ -48,6 +48,21 @@ test "a model that's been changed steps like one that was prepared that way" (se
   }
 }
 
+test "a rod's kind of step follows its source as that's set and removed" {
+  var model = prepare([plain_rod(1, cold)], 1.0, :centered), temperatures: List<List<F64>> = [[1.0]]
+  for (sources, kind, wanted, heat) in [
+    (List<F64>(), StepKind.backward, 0.2, -0.4),
+    ([-3.0].list(), StepKind.centered, -16.0 / 15.0, 13.0 / 15.0),
+    (List<F64>(), StepKind.backward, -16.0 / 75.0, 32.0 / 75.0),
+  ] {
+    model.set_sources(0, sources)
+    step = model.step_with_kinds(edit temperatures)[0]
+    expect step.kind == kind
+    expect_near(temperatures[0], [wanted])
+    expect_near(inflows(step.outcome), [heat, heat])
+  }
+}
+
 test "a rod carries on once its NaN has been replaced" {
   var model = prepare([wall(F64.nan())], 1.5), temperatures: List<List<F64>> = [[0.0, 0.0]]
   expect model.step(edit temperatures) == [:unsolved(:not_finite)]
@@ -71,4 +86,24 @@ test "a change that doesn't fit its rod is refused" {
   expect model.set_sources(3, []) fails :no_such_rod(3)
   expect model.set_sources(1, [1.0]) fails :size(1, 2, 1)
   expect model.rods == given
+}
+
+test "refusals read as sentences" {
+  ring = plain_rod(2, :ring)
+  with_empty = [ring, plain_rod(0, :ring)].list()
+  expect refusal_of(() => { _ = prepare(with_empty, 0.0) })
+    == "the time step isn't finite and positive"
+  expect refusal_of(() => { _ = prepare(with_empty, 1.0) }) == "rod 1 has no cells"
+
+  var model = prepare([ring], 1.0)
+  expect refusal_of(() => model.set_sources(0, [1.0; 3]))
+    == "rod 0 has 2 cells, and was given 3 numbers"
+  expect refusal_of(() => model.set_flow(0, :first, 1.0))
+    == "rod 0 doesn't have that kind of end there"
+  expect refusal_of(() => model.set_outside(1, :first, 1.0)) == "there's no rod 1"
+}
+
+fn refusal_of(call: fn() fails Refusal) -> Text? {
+  call() catch refusal { return "{refusal}" }
+  none
 }

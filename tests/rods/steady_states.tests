@@ -1,6 +1,6 @@
 // The temperatures that rods settle at.
 
-import diffusion { Outcome, Rod, prepare, settle }
+import diffusion { End, Outcome, Rod, prepare, settle }
 import random
 import tridiagonal { Matrix }
 import ../helpers/rod_rules { expect_settled }
@@ -22,6 +22,18 @@ test "a wall's steady state has the same flow all through it" {
   (temperatures, outcome) = settle_one(model.rods[0], [60.0 / 19.0, 39.0 / 19.0])
   expect_near(temperatures, [7.5, 3.75])
   expect_near(inflows(outcome), [5.0, -5.0])
+}
+
+test "what's fed at either end leaves by the other" {
+  (fed, exchanging) = (End.fed(2.0), End.exchanging(10.0, 2.0))
+  for (first, last, wanted, flows) in [
+    (fed, exchanging, [14.0, 12.0], [2.0, -2.0]),
+    (exchanging, fed, [12.0, 14.0], [-2.0, 2.0]),
+  ] {
+    (temperatures, outcome) = settle_one(plain_rod(2, :open(first, last)), [0.0, 0.0])
+    expect_near(temperatures, wanted)
+    expect_near(inflows(outcome), flows)
+  }
 }
 
 test "a closed rod keeps its heat, or has no steady state" {

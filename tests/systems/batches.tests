@@ -1,7 +1,7 @@
 // A system's answer and its method don't depend on the others in its batch.
 
 import random
-import tridiagonal { Matrix, solve }
+import tridiagonal { Matrix, Solution, solve }
 import ../helpers/plain { expect_satisfies }
 import ../helpers/samples { Shapes, right_sides_for, sample, solve_every_way, solve_one, uniform }
 
@@ -89,4 +89,26 @@ test "a ring leaves the lanes if an unknown moves over 64 times as far as its fi
   (pull, expected) = each((60.0, "lanes"), (70.0, "pivoting"))
   matrix = Matrix.ring([0.0, pull, 0.0], [1.0; 3], [0.0; 3])
   expect solve_one(matrix, [1.0; 3]).solution().method.name == expected
+}
+
+test "each system of a batch of odd ones gets its own answer, by every way of solving" {
+  ones = Matrix.open([1.0], [1.0, 1.0], [1.0])
+  matrices = [
+    Matrix.open([1.0], [0.0, 0.0], [1.0]),
+    ones,
+    Matrix.ring([], [], []),
+    Matrix.ring([1.0], [2.0], [5.0]),
+    ones,
+    Matrix.open([1.0], [2.0, 2.0], [1.0]),
+  ]
+
+  right_sides: List<List<F64>> = [[2.0, 3.0], [1.0, F64.nan()], [], [16.0], [1.0, 1.0], [4.0, 5.0]]
+  answers = solve_every_way(matrices, right_sides)
+  expect answers[1] == :unsolved(:not_finite) and answers[4] == :unsolved(:singular)
+  expect answers[2].solution().x.is_empty()
+  expect answers[0].solution() == Solution { x: [3.0, 2.0], residual: 0.0, method: :pivoting }
+  expect answers[3].solution() == Solution { x: [2.0], residual: 0.0, method: :pivoting }
+
+  Solution { x, method, .. } = answers[5].solution()
+  expect method == :lanes and x[0].is_near(1.0, 1e-12) and x[1].is_near(2.0, 1e-12)
 }

@@ -59,6 +59,17 @@ test "solving in place gives the same answers, and leaves an unsolved right side
   }
 }
 
+test "kept factors still solve after a right side whose growth overflows" {
+  factors = factor([uniform(100, 0.0, 1.0, -2.0, is_ring: false)])
+  var values = [[1e300].repeat(100)]
+  expect factors.solve_in_place(edit values) == [:unsolved(:singular)]
+  expect values[0] == [1e300; 100]
+
+  values[0] = [0.0].repeat(99) + [1.0]
+  expect factors.solve_in_place(edit values)[0] is :solved(residual, _) and residual == 0.0
+  expect values[0] == List.filled_by(100, i => F64(1.0).ldexp(99 - i))
+}
+
 test "a wave of heat on a ring fades at the rate that theory gives" {
   sizes = [16, 17, 24, 25]
   factors = factor(sizes.map(size => uniform(size, -0.5, 2.0, -0.5, is_ring: true)))
