@@ -8,8 +8,9 @@ import ./answer { Answer, Outcome, Solution }
 import ./careful { Careful }
 import ./chains { Chains, Diagonals, FactorRows, Leftover, Limits, Scratch, Upcoming }
 import ./interleave {
-  deinterleave, interleave, is_scaled_from, is_scaled_into, lane_of, one_changes_nothing, per_lane,
+  deinterleave, interleave, is_scaled_from, is_scaled_into, lane_of, one_changes_nothing,
 }
+import ./lanewise { per_lane }
 import ./matrix { Matrix }
 import ./plan { Group, fits_a_lane, is_group_of, lane_count }
 import ./promise { Check, is_answer_to, is_outcome_of }
@@ -424,7 +425,6 @@ fn Lanes.attempt(
   upcoming: Upcoming<n>,
   edit scratch: Scratch<n>,
 ) -> Leftover<n> {
-  proved require limits.floor <= 1.0
   proved require identical(scale, magnification) or identical(scale, 1.0)
   proved require every k in 0..n {
     sides[k].size == @matrices[min(k, @matrices.size - 1)].size()

@@ -6,8 +6,9 @@
 must only panic explicitly
 
 import ./answer { flushed }
-import ./errors { Equation, Tally, flushing_loss, fused_left_side, is_met, larger }
-import ./interleave { interleaved, lane_of, per_lane, prefetch_for_row }
+import ./errors { Equation, Tally, flushing_loss, fused_left_side, is_met }
+import ./interleave { interleaved, lane_of, prefetch_for_row }
+import ./lanewise { all_flushed, dropped, larger, per_lane }
 import ./matrix { Matrix, Row }
 
 // A pivot is dangerously small if clearing the entry below it changes the next row by more than
@@ -354,7 +355,6 @@ pub fn Chains.solve(
   edit scratch: Scratch<n>,
 ) -> Leftover<n> {
   require scratch.has_room(@size())
-  proved require limits.floor <= 1.0
 
   claim scratch.has_room(@size())
   claim every k in 0..n { not (result.largest[k] < 0.0) }
@@ -393,7 +393,6 @@ pub simd fn Chains.sweep_down(
   upcoming: [[F64]; n],
 ) {
   require right_side.size == @pivots.size, x.size == @pivots.size, ratios.size == @pivots.size
-  proved require floor <= 1.0
 
   claim @has_ratios(ratios)
 
@@ -427,7 +426,6 @@ pub simd fn sweep_up<n>(
   ratios: [[F64; n]],
 ) -> [F64; n] {
   require ratios.size == x.size
-  proved require floor <= 1.0
 
   var last = outside, largest = [0.0; n]
   for k in 0..n { largest[k] = outside[k].abs() }
@@ -453,7 +451,6 @@ pub simd fn Chains.sweep_up_and_check(
   upcoming: Upcoming<n>,
 ) -> Leftover<n> {
   require right_side.size == @pivots.size, x.size == @pivots.size, ratios.size == @pivots.size
-  proved require limits.floor <= 1.0
 
   claim every k in 0..n {
     every i in 0..@size() {
@@ -557,33 +554,9 @@ inline fn unknown_above<n>(
   ratio: [F64; n],
   floor: F64,
 ) -> [F64; n] {
-  proved require floor <= 1.0
-
   var unknown = [0.0; n]
   for k in 0..n {
     unknown[k] = dropped<n>((-ratio[k]).mul_add(below[k], swept[k]), floor)
-  }
-
-  unknown
-}
-
-pub inline fn all_flushed<n>(unknowns: [F64; n], smallest: F64) -> [F64; n] {
-  claim every k in 0..n { identical(result[k], flushed(unknowns[k], smallest)) }
-
-  var all = [0.0; n]
-  for k in 0..n { all[k] = flushed(unknowns[k], smallest) }
-  all
-}
-
-// One lane by itself waits for each row's arithmetic, and a choice between two numbers would add to
-// that wait. The check here keeps this a branch, which the processor predicts. The `proved require`
-// shows that it never fails, where a plain one would have it optimized away.
-pub inline fn dropped<n>(unknown: F64, floor: F64) -> F64 {
-  proved require floor <= 1.0
-
-  if unknown.abs() < floor {
-    if n == 1 and floor > 1.0 { never }
-    return 0.0
   }
 
   unknown

@@ -4,6 +4,7 @@
 must only panic explicitly
 
 import ./answer { tolerance }
+import ./lanewise { larger }
 import ./matrix { Row }
 
 internal spec fn left_side(row: Row, before: F64, here: F64, after: F64) -> F64 {
@@ -146,11 +147,6 @@ internal inline fn Tally.add(
 // This subtracts, so that an infinite error fails even when the allowance is infinite too.
 internal inline fn is_tolerable(error: F64, weight: F64, largest: F64) -> Bool {
   error - weight * (tolerance * largest) <= 0.0
-}
-
-// Unlike `max`, this is one instruction, because it passes over a NaN in `next`.
-internal inline fn larger(next: F64, so_far: F64) -> F64 {
-  if next > so_far { next } else { so_far }
 }
 
 spec fn Tally.has_grown_from(self, earlier: Tally<n>, lane: Int) -> Bool {

@@ -2,13 +2,6 @@
 
 must only panic explicitly
 
-// Returns `f(lane)` for each lane.
-pub inline fn per_lane<n, T: Copy>(f: fn(Size) -> T) -> [T; n] {
-  var all = [f(0); n]
-  for lane in 1..n { all[lane] = f(lane) }
-  all
-}
-
 // The lists are scattered in memory, and often end before the processor would fetch ahead itself.
 // A loop that calls this for each row asks for all of them, one cache line at a time.
 pub inline fn prefetch_for_row<n>(lists: [[F64]; n], row: Size) {

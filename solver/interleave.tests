@@ -1,3 +1,5 @@
+import ./lanewise { per_lane }
+
 type Extra = Int where 0 <= it <= 19
 
 test "each list fills its own lane, is padded, and comes back" (

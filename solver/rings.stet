@@ -8,11 +8,11 @@
 must only panic explicitly
 
 import ./chains {
-  Chains, Diagonals, Leftover, Limits, Scratch, Upcoming, all_flushed, dropped, is_dominant,
-  max_condition, max_growth, sweep_up,
+  Chains, Diagonals, Leftover, Limits, Scratch, Upcoming, is_dominant, max_condition, max_growth,
+  sweep_up,
 }
-import ./errors { flushing_loss, fused_left_side, is_met, is_tolerable, larger, left_side }
-import ./interleave { per_lane }
+import ./errors { flushing_loss, fused_left_side, is_met, is_tolerable, left_side }
+import ./lanewise { all_flushed, dropped, larger, per_lane }
 import ./matrix { Matrix, Row }
 
 // The equation that was cut out of one ring. `last` is the ring's last row, before any padding.
@@ -175,7 +175,6 @@ pub fn Rings.solve(
   edit scratch: Scratch<n>,
 ) -> Leftover<n> {
   require scratch.has_room(@chains.size() + 1)
-  proved require limits.floor <= 1.0
 
   claim scratch.has_room(@chains.size() + 1)
   claim every k in 0..n { not (result.largest[k] < 0.0) }

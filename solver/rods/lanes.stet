@@ -3,7 +3,8 @@
 must only panic explicitly
 
 import math
-import ../interleave { deinterleave, interleave, per_lane }
+import ../interleave { deinterleave, interleave }
+import ../lanewise { per_lane }
 import ../plan { Group }
 import ./rod { End, Outcome, Rod, StepKind, are_sized_for, are_whole, is_stepped }
 import ./sweeps { Factors, Pair, Row, Scratch, Upcoming, Verdict, magnification }

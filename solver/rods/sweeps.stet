@@ -4,9 +4,8 @@
 must only panic explicitly
 
 import ../answer { flushed, tolerance }
-import ../chains { dropped }
-import ../errors { larger }
 import ../interleave { prefetch_for_row }
+import ../lanewise { dropped, larger, smaller }
 import ./careful { heat_tolerance, slight_overshoot, with_room_to_flush }
 import ./rod { StepKind }
 
@@ -22,15 +21,9 @@ const max_ordinary = 1e30
 pub fn is_ordinary(number: F64) -> Bool { min_ordinary <= number <= max_ordinary }
 
 // The sweeps drop a temperature that's under its floor, and heat that would raise no cell by as
-// much. They read these from their factors, since `dropped` would lose its branch if it saw a
-// constant.
-pub type Floors { temperature: F64, heat: F64 }
-  claim @temperature <= 1.0 and @heat <= 1.0
-
-pub const floors = Floors {
-  temperature: 1e-20 * smallest,
-  heat: 1e-20 * smallest * min_ordinary * min_ordinary,
-}
+// much.
+const temperature_floor = 1e-20 * smallest
+const heat_floor = temperature_floor * min_ordinary * min_ordinary
 
 // At most this share of an amount is rounding, by the time that it's checked.
 const rounding = 4.0 * F64.epsilon()
@@ -64,7 +57,6 @@ pub data Factors<n> {
   first_link: [F64; n],
   last_link: [F64; n],
   uptake: [F64; n],
-  floors: Floors = floors,
 }
 
 // A number for each end of each rod.
@@ -120,7 +112,7 @@ pub simd fn Factors.step(
   for k in 0..n {
     is_ring = @uptake[k] != 0.0
     heat = -(inflows.first[k] + inflows.last[k])
-    seam = dropped<n>(heat / if is_ring { @uptake[k] } else { 1.0 }, @floors.temperature)
+    seam = dropped<n>(heat / if is_ring { @uptake[k] } else { 1.0 }, temperature_floor)
     outside.first[k] = if is_ring { seam } else { outside.first[k] }
     outside.last[k] = if is_ring { seam } else { outside.last[k] }
     inflows.first[k] = if is_ring { 0.0 } else { inflows.first[k] }
@@ -223,10 +215,6 @@ inline fn Limits.applied(self, lane: Size, temperature: F64) -> F64 {
   smaller(@high[lane], larger(@low[lane], temperature))
 }
 
-inline fn smaller(next: F64, so_far: F64) -> F64 {
-  if next < so_far { next } else { so_far }
-}
-
 // Returns the heat that comes from each outside temperature. Each end gives its share of what every
 // cell needs to reach that temperature, the other end included. Also returns the range of each
 // rod's previous and outside temperatures, and whether it has any gains.
@@ -242,8 +230,8 @@ inline fn Factors.survey(
   var first = [0.0; n], last = [0.0; n], low = starts[0], high = starts[0], most_gain = [0.0; n]
   for k in 0..n {
     difference = outside.first[k] - outside.last[k]
-    first[k] = dropped<n>(@last_link[k] * difference, @floors.heat)
-    last[k] = dropped<n>(@first_link[k] * -difference, @floors.heat)
+    first[k] = dropped<n>(@last_link[k] * difference, heat_floor)
+    last[k] = dropped<n>(@first_link[k] * -difference, heat_floor)
   }
 
   // The two sums start from opposite ends, and each fills the time that the other waits.
@@ -252,7 +240,7 @@ inline fn Factors.survey(
     prefetch_for_row(upcoming.sources, i)
     for k in 0..n {
       need = row.mass[k].mul_add(outside.last[k] - starts[i][k], -gains[i][k])
-      last[k] = dropped<n>((last[k] + need) * row.onward(k), @floors.heat)
+      last[k] = dropped<n>((last[k] + need) * row.onward(k), heat_floor)
 
       start = if row.is_padding(k) { starts[0][k] } else { starts[i][k] }
       (low[k], high[k]) = (smaller(start, low[k]), larger(start, high[k]))
@@ -262,7 +250,7 @@ inline fn Factors.survey(
     j = @rows.size - 1 - i
     for k in 0..n {
       need = @rows[j].mass[k].mul_add(outside.first[k] - starts[j][k], -gains[j][k])
-      first[k] = dropped<n>((first[k] + need) * @rows[j].back[k], @floors.heat)
+      first[k] = dropped<n>((first[k] + need) * @rows[j].back[k], heat_floor)
     }
   }
 
@@ -295,7 +283,7 @@ inline fn Factors.sweep_down(
     var swept = [0.0; n]
     for k in 0..n {
       own = row.mass[k].mul_add(starts[i][k], gains[i][k])
-      heat[k] = dropped<n>(share[k].mul_add(heat[k], own), @floors.heat)
+      heat[k] = dropped<n>(share[k].mul_add(heat[k], own), heat_floor)
       swept[k] = heat[k] * row.inverse[k]
       share[k] = row.onward(k)
     }
@@ -319,7 +307,7 @@ inline fn Factors.sweep_up(
     if n > 1 and i % 2 == 0 { upcoming.rows.prefetch(@rows.size - 1 - i / 2) }
     var here = x[i]
     for k in 0..n {
-      next[k] = dropped<n>(row.onward(k).mul_add(next[k], here[k]), @floors.temperature)
+      next[k] = dropped<n>(row.onward(k).mul_add(next[k], here[k]), temperature_floor)
       here[k] = limits.applied(k, next[k])
       largest[k] = larger(if row.is_padding(k) { 0.0 } else { here[k].abs() }, largest[k])
     }
