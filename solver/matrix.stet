@@ -105,6 +105,8 @@ pub fn Matrix.times(self, x: [F64]) -> List<F64> {
   })
 }
 
+internal fn are_finite(numbers: [F64]) -> Bool { numbers.all(number => number.is_finite()) }
+
 // As much as `frexp` may return.
 internal type Exponent = Int where -1100 <= it <= 1100
 
