@@ -1,5 +1,7 @@
 // What a caller gets for each system.
 
+import ./matrix { Matrix }
+
 // In a solution, the two sides of each equation differ by at most this much, times the sum of the
 // magnitudes of that equation's coefficients, times the magnitude of the largest unknown. They
 // may also differ by what they lost when an unknown under 2.3e-308 came back as 0.
@@ -37,6 +39,31 @@ Reason is Shown {
       :overflow => "the solution is too large"
     }
   }
+}
+
+// How both careful solvers end. It flushes the unknowns, and measures the leftover error of the
+// numbers that the caller gets, in the caller's units. `error_if_overflowed` stands in for an
+// equation whose terms don't fit in those. Returns none if the leftover error doesn't either.
+internal inline fn careful_solution(
+  matrix: Matrix,
+  right_side: [F64],
+  take unknowns: List<F64>,
+  error_if_overflowed: fn(Size) -> F64,
+) -> Solution? {
+  require right_side.size == matrix.size(), unknowns.size == matrix.size()
+
+  claim if result is some(solution) {
+    solution.x.size == right_side.size and solution.method == :pivoting
+  }
+
+  var x = unknowns, residual = 0.0
+  for edit unknown in x { unknown = flushed(unknown, F64.smallest_normal()) }
+  for i, left_side in matrix.times(x) {
+    error = right_side[i] - left_side
+    residual = max(residual, (if error.is_finite() { error } else { error_if_overflowed(i) }).abs())
+  }
+
+  if residual.is_finite() { Solution { x, residual, method: :pivoting } } else { none }
 }
 
 // Returns the solution, for a caller to whom an unsolved system is a failure.

@@ -6,7 +6,7 @@
 
 must only panic explicitly
 
-import ./answer { Solution, flushed, tolerance }
+import ./answer { Solution, careful_solution, tolerance }
 import ./chains { dominant_share }
 import ./matrix { Matrix }
 import ./wide { Wide, one, zero }
@@ -122,7 +122,10 @@ pub fn Dominant.solve(self, right_side: [F64]) -> Solution? {
   for _ in 0..max_passes {
     for i, change in @substitute(leftover) { x[i] = x[i].plus(change) }
     for i, wanted in right_side { leftover[i] = Wide(wanted).minus(left_side(@matrix, x, i)) }
-    if @is_within_tolerance(x, leftover) { return @rounded(x, right_side) }
+    if @is_within_tolerance(x, leftover) {
+      rounded = x.map(unknown => unknown.rounded())
+      return careful_solution(@matrix, right_side, rounded, _ => F64.infinity())
+    }
   }
 
   none
@@ -160,23 +163,4 @@ fn Dominant.is_within_tolerance(self, x: [Wide], leftover: [Wide]) -> Bool {
   }
 
   true
-}
-
-// The leftover error is that of the numbers which the caller gets.
-fn Dominant.rounded(self, unknowns: [Wide], right_side: [F64]) -> Solution? {
-  require unknowns.size == @matrix.size(), right_side.size == unknowns.size
-
-  claim if result is some(solution) {
-    solution.x.size == right_side.size and solution.method == :pivoting
-  }
-
-  x = unknowns.map(unknown => flushed(unknown.rounded(), F64.smallest_normal()))
-  var residual = 0.0
-  for i, left in @matrix.times(x) {
-    error = (right_side[i] - left).abs()
-    if not error.is_finite() { return none }
-    residual = max(residual, error)
-  }
-
-  Solution { x, residual, method: :pivoting }
 }

@@ -2,7 +2,7 @@
 
 must only panic explicitly
 
-import ./answer { Answer, Solution, flushed, tolerance }
+import ./answer { Answer, careful_solution, tolerance }
 import ./band { Band, BandRow }
 import ./matrix { Exponent, Matrix, are_finite }
 
@@ -131,13 +131,12 @@ pub fn Pivoted.solve(self, right_side: [F64]) -> Answer {
     if not (are_finite(x) and are_finite(leftover)) { return :unsolved(:overflow) }
 
     if @is_within_tolerance(x, leftover) {
-      for edit unknown in x {
-        unknown = flushed(unknown.ldexp(-lift), F64.smallest_normal())
-      }
+      for edit unknown in x { unknown = unknown.ldexp(-lift) }
 
-      residual = @residual(right_side, x, leftover, lift)
-      if not residual.is_finite() { return :unsolved(:overflow) }
-      return :solved(Solution { x, residual, method: :pivoting })
+      // Scaling a row can round its error to zero, so `leftover` is only the last resort.
+      solution =
+        careful_solution(@matrix, right_side, x, i => leftover[i].ldexp(@exponents[i] - lift))
+      return :solved(solution else return :unsolved(:overflow))
     }
   }
 
@@ -164,21 +163,6 @@ fn Pivoted.lift_for(self, right_side: [F64]) -> Lift {
   }
 
   lift
-}
-
-// Scaling a row can round its error to zero, so that's measured again in the caller's own units.
-// The scaled `leftover` is only needed where a term overflows in those.
-fn Pivoted.residual(self, right_side: [F64], x: [F64], leftover: [F64], lift: Lift) -> F64 {
-  require right_side.size == @scaled.size(), x.size == right_side.size, leftover.size == x.size
-
-  var residual = 0.0
-  for i, left_side in @matrix.times(x) {
-    var error = right_side[i] - left_side
-    if not error.is_finite() { error = leftover[i].ldexp(@exponents[i] - lift) }
-    residual = max(residual, error.abs())
-  }
-
-  residual
 }
 
 fn Pivoted.substitute(self, right_side: [F64]) -> List<F64> {
