@@ -4,6 +4,7 @@
 must only panic explicitly
 
 import random
+import ./matrix { are_finite }
 
 // One row's entries, from two places left of the diagonal to two places right of it.
 pub type BandRow = [F64; 5]
@@ -106,43 +107,38 @@ fn Band.solve_transposed(self, take right_side: List<F64>) -> List<F64> {
   x
 }
 
-// Only the signs of the response to a probe are used, and an overflow loses them. With a probe this
-// faint, that takes a condition of over 1e130, however small a column is.
-const probe_size = F64(2.0).powi(-500)
+// A condition number goes by the largest sum of magnitudes in any column, or in any row.
+pub type Sums = columns | rows
 
-// Estimates the 1-norm condition number that the matrix would have if each column were divided by
-// its size. This is one round of Hager's method. It's never too high, and it's close when the
-// matrix is nearly singular, since one direction then dominates the inverse. It's NaN or infinite
-// if the inverse overflows.
-pub fn Band.condition_by_columns(self, column_sizes: [F64]) -> F64 {
-  require column_sizes.size == @steps.size
+// Only the signs of the response to a probe are used, and an overflow loses them. A column may be
+// as small as any F64, so that probe is faint enough that an overflow takes a condition of over
+// 1e130. Rows come scaled to a size of about 1, so theirs has no such need.
+table probe_size(sums: Sums) -> F64 {
+  :columns => F64(2.0).powi(-500)
+  :rows    => 1.0
+}
+
+// Estimates the condition number that the matrix would have if each of its columns, or each of its
+// rows, were divided by its size. This is one round of Hager's method. It's never too high, and
+// it's close when the matrix is nearly singular, since one direction then dominates the inverse.
+// By rows, it may then still be half as high. It's NaN or infinite if the inverse overflows.
+pub inline fn Band.condition(self, sums: Sums, sizes: [F64]) -> F64 {
+  require sizes.size == @steps.size
 
   // The probe is irregular, so that a symmetry of the matrix can't hide that direction from it.
   var rng = random.new(0)
-  response = @solve(List.filled_by(column_sizes.size, _ => probe_size * (1.0 + rng.float())))
-  if not response.all(number => number.is_finite()) { return F64.infinity() }
+  probe = List.filled_by(sizes.size, _ => probe_size(sums) * (1.0 + rng.float()))
+  response = if sums is :columns { @solve(probe) } else { @solve_transposed(probe) }
+  if not are_finite(response) { return F64.infinity() }
 
-  signed = List.filled_by(response.size, i => column_sizes[i].copysign(response[i]))
-
-  var estimate = 0.0
-  for sum in @solve_transposed(signed) { estimate = max(estimate, sum.abs()) }
-  estimate
-}
-
-// The same by largest row sums, if each row were divided by its size. It may be half as high.
-pub fn Band.condition_by_rows(self, row_sizes: [F64]) -> F64 {
-  require row_sizes.size == @steps.size
-
-  var rng = random.new(0)
-  response = @solve_transposed(List.filled_by(row_sizes.size, _ => 1.0 + rng.float()))
-  if not response.all(number => number.is_finite()) { return F64.infinity() }
-
-  // These are irregular too, so that two equal rows can't cancel if their signs were missed.
+  // Rows get irregular shares too, so that two equal ones can't cancel if their signs were missed.
   signed = List.filled_by(response.size, i => {
-    (row_sizes[i] * (1.0 - 0.5 * rng.float())).copysign(response[i])
+    share = if sums is :rows { 1.0 - 0.5 * rng.float() } else { 1.0 }
+    (share * sizes[i]).copysign(response[i])
   })
 
+  totals = if sums is :columns { @solve_transposed(signed) } else { @solve(signed) }
   var estimate = 0.0
-  for sum in @solve(signed) { estimate = max(estimate, sum.abs()) }
+  for total in totals { estimate = max(estimate, total.abs()) }
   estimate
 }

@@ -27,14 +27,14 @@ test "the transposed solve uses the columns as equations" {
 
 test "the condition of a nearly singular matrix is found" {
   band = Band.factor([[0.0, 0.0, 1.0, 1.0, 0.0], [0.0, 1.0, 1.000001, 0.0, 0.0]]) else panic("none")
-  expect band.condition_by_columns([2.0, 2.0]).is_near(4e6, 10.0)
-  expect 2e6 <= band.condition_by_rows([2.0, 2.0]) <= 4e6 + 10.0
+  expect band.condition(:columns, [2.0, 2.0]).is_near(4e6, 10.0)
+  expect 2e6 <= band.condition(:rows, [2.0, 2.0]) <= 4e6 + 10.0
 }
 
 test "the condition is infinite if the inverse overflows" {
   tiny = F64(1.0).ldexp(-600)
   steep = [[0.0, 0.0, tiny, 1.0, 0.0]; 5]
   band = Band.factor(steep[..] + [[0.0, 0.0, 1.0, 0.0, 0.0]]) else panic("no pivot is zero")
-  expect band.condition_by_columns([tiny, 1.0, 1.0, 1.0, 1.0, 2.0]) == F64.infinity()
-  expect band.condition_by_rows([1.0; 6]) == F64.infinity()
+  expect band.condition(:columns, [tiny, 1.0, 1.0, 1.0, 1.0, 2.0]) == F64.infinity()
+  expect band.condition(:rows, [1.0; 6]) == F64.infinity()
 }

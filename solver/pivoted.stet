@@ -39,8 +39,8 @@ pub fn Pivoted.factor(matrix: Matrix) -> Pivoted? {
   band = try Band.factor(band_rows(scaled))
 
   // Each of these is false for a NaN.
-  is_regular = band.condition_by_columns(column_sizes(scaled)) < singular_condition
-    or band.condition_by_rows(row_sizes(scaled)) < solvable_condition
+  is_regular = band.condition(:columns, column_sizes(scaled)) < singular_condition
+    or band.condition(:rows, row_sizes(scaled)) < solvable_condition
   if not is_regular { return none }
 
   Pivoted { matrix, scaled, exponents, band }
