@@ -9,7 +9,7 @@ import ./solver/answer
 import ./solver/matrix
 import ./solver/part { Part }
 import ./solver/plan { is_cut_of }
-import ./solver/promise { are_answers_to, are_sides_for, is_answer_to, is_outcome_of }
+import ./solver/promise { are_answers_to, is_answer_to, is_outcome_of }
 
 pub type Matrix = matrix.Matrix
 pub type BadDiagonals = matrix.BadDiagonals

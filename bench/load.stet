@@ -1,5 +1,5 @@
-// Times the four jobs in TICKET.md, written as an ordinary caller would write them. Name the jobs
-// to run, as in `tmp/load diffusion splines`, or none to run them all.
+// Times typical jobs, written as an ordinary caller would write them. Name the jobs to run, as in
+// `tmp/load diffusion splines`, or none to run them all.
 
 import random { Rng }
 import spline { Curve, Ends }

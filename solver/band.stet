@@ -11,18 +11,18 @@ pub type BandRow = [F64; 5]
 
 // How one column was cleared. The row that was `swap` places down became the pivot row, and
 // `multipliers` times it were taken from the two rows below. `row` starts at the pivot.
-type Step { swap: u8 where it <= 2, multipliers: [F64; 2], row: [F64; 5] }
+type Clearing { swap: u8 where it <= 2, multipliers: [F64; 2], row: [F64; 5] }
 
-pub type Band { steps: List<Step> }
+pub type Band { clearings: List<Clearing> }
 
-pub fn Band.size(self) -> Size { @steps.size }
+pub fn Band.size(self) -> Size { @clearings.size }
 
 // Returns none if a column has no pivot but zero.
 pub fn Band.factor(rows: [BandRow]) -> Band? {
   claim if result is some(band) { band.size() == rows.size }
 
-  var steps = List<Step>()
-  steps.reserve(rows.size)
+  var clearings = List<Clearing>()
+  clearings.reserve(rows.size)
 
   // Only three rows have an entry in the column that's being cleared. Each starts at that column.
   var window = [shifted(shifted(row_at(rows, 0))), shifted(row_at(rows, 1)), row_at(rows, 2)]
@@ -36,7 +36,7 @@ pub fn Band.factor(rows: [BandRow]) -> Band? {
     if row[0] == 0.0 { return none }
 
     multipliers = [window[1][0] / row[0], window[2][0] / row[0]]
-    steps.push(Step { swap, multipliers, row })
+    clearings.push(Clearing { swap, multipliers, row })
     window = [
       reduced(window[1], multipliers[0], row),
       reduced(window[2], multipliers[1], row),
@@ -44,7 +44,7 @@ pub fn Band.factor(rows: [BandRow]) -> Band? {
     ]
   }
 
-  Band { steps }
+  Band { clearings }
 }
 
 // Rows of zeros follow the last one, so that the last columns aren't special.
@@ -63,47 +63,47 @@ fn reduced(row: [F64; 5], multiplier: F64, pivot_row: [F64; 5]) -> [F64; 5] {
 
 // Turns a right side into the solution.
 pub fn Band.solve(self, take right_side: List<F64>) -> List<F64> {
-  require right_side.size == @steps.size
+  require right_side.size == @clearings.size
 
-  claim result.size == @steps.size
+  claim result.size == @clearings.size
 
   var x = right_side
   x.grow_by(4, 0.0)
-  for i, step in @steps {
-    x.swap(i, i + step.swap)
-    x[i + 1] -= step.multipliers[0] * x[i]
-    x[i + 2] -= step.multipliers[1] * x[i]
+  for i, clearing in @clearings {
+    x.swap(i, i + clearing.swap)
+    x[i + 1] -= clearing.multipliers[0] * x[i]
+    x[i + 2] -= clearing.multipliers[1] * x[i]
   }
 
-  for i, step in reverse @steps {
+  for i, clearing in reverse @clearings {
     var rest = x[i]
-    for k in reverse 1..5 { rest -= step.row[k] * x[i + k] }
-    x[i] = rest / step.row[0]
+    for k in reverse 1..5 { rest -= clearing.row[k] * x[i + k] }
+    x[i] = rest / clearing.row[0]
   }
 
-  x.truncate(@steps.size)
+  x.truncate(@clearings.size)
   x
 }
 
-// Solves with the matrix's transpose, by going through the steps of `solve` backward.
+// Solves with the matrix's transpose, by going through the work of `solve` backward.
 fn Band.solve_transposed(self, take right_side: List<F64>) -> List<F64> {
-  require right_side.size == @steps.size
+  require right_side.size == @clearings.size
 
-  claim result.size == @steps.size
+  claim result.size == @clearings.size
 
   var x = right_side
   x.grow_by(4, 0.0)
-  for i, step in @steps {
-    x[i] /= step.row[0]
-    for k in 1..5 { x[i + k] -= step.row[k] * x[i] }
+  for i, clearing in @clearings {
+    x[i] /= clearing.row[0]
+    for k in 1..5 { x[i + k] -= clearing.row[k] * x[i] }
   }
 
-  for i, step in reverse @steps {
-    x[i] -= step.multipliers[0] * x[i + 1] + step.multipliers[1] * x[i + 2]
-    x.swap(i, i + step.swap)
+  for i, clearing in reverse @clearings {
+    x[i] -= clearing.multipliers[0] * x[i + 1] + clearing.multipliers[1] * x[i + 2]
+    x.swap(i, i + clearing.swap)
   }
 
-  x.truncate(@steps.size)
+  x.truncate(@clearings.size)
   x
 }
 
@@ -123,7 +123,7 @@ table probe_size(sums: Sums) -> F64 {
 // it's close when the matrix is nearly singular, since one direction then dominates the inverse.
 // By rows, it may then still be half as high. It's NaN or infinite if the inverse overflows.
 pub inline fn Band.condition(self, sums: Sums, sizes: [F64]) -> F64 {
-  require sizes.size == @steps.size
+  require sizes.size == @clearings.size
 
   // The probe is irregular, so that a symmetry of the matrix can't hide that direction from it.
   var rng = random.new(0)

@@ -6,7 +6,7 @@ part proofs/block
 
 import ./answer { Answer, Outcome, Solution }
 import ./careful { Careful }
-import ./chains { Chains, Diagonals, FactorRows, Leftover, Limits, Scratch, Upcoming }
+import ./chains { Chains, Cutoffs, Diagonals, FactorRows, Leftover, Scratch, Upcoming }
 import ./interleave {
   deinterleave, interleave, is_scaled_from, is_scaled_into, lane_of, one_changes_nothing,
 }
@@ -24,19 +24,19 @@ const magnified_smallest = magnification * F64.smallest_normal()
 
 // What the sweeps drop is far below the last digit of any unknown that's kept, even at the lanes'
 // worst condition.
-const magnified_limits = Limits {
+const magnified_cutoffs = Cutoffs {
   floor: 1e-28 * magnified_smallest,
   smallest: magnified_smallest,
   least: magnified_smallest,
 }
 
-pub type Block = wide(Lanes<lane_count>) | narrow(Lanes<1>) | careful(Careful)
+pub type Block = together(Lanes<lane_count>) | alone(Lanes<1>) | careful(Careful)
 
 // The matrices that it was made from, in the order of its lanes.
 pub spec fn Block.matrices(self) -> [Matrix] {
   match self {
-    :wide(lanes) => lanes.matrices
-    :narrow(lanes) => lanes.matrices
+    :together(lanes) => lanes.matrices
+    :alone(lanes) => lanes.matrices
     :careful(careful) => [careful.matrix]
   }
 }
@@ -60,7 +60,7 @@ pub spec fn is_seating(group: Group, members: [Matrix], lists: [List<F64>]) -> B
   }
 }
 
-pub data Workspace { wide: Scratch<lane_count> = Scratch {}, narrow: Scratch<1> = Scratch {} }
+pub data Workspace { together: Scratch<lane_count> = Scratch {}, alone: Scratch<1> = Scratch {} }
 
 // Here and below, the lists of the `next` group are only fetched from memory.
 pub fn Block.factor(
@@ -77,9 +77,9 @@ pub fn Block.factor(
   if not fits_a_lane(first) {
     :careful(Careful.factor(first))
   } else if group.size == 1 {
-    :narrow(Lanes<1>.factor(matrices, group, next, edit workspace.narrow))
+    :alone(Lanes<1>.factor(matrices, group, next, edit workspace.alone))
   } else {
-    :wide(Lanes<lane_count>.factor(matrices, group, next, edit workspace.wide))
+    :together(Lanes<lane_count>.factor(matrices, group, next, edit workspace.together))
   }
 }
 
@@ -105,10 +105,10 @@ pub fn Block.solve(
   }
 
   match self {
-    :wide(lanes) =>
-      lanes.solve(right_sides, group, next, next_factors, edit workspace.wide, edit answers)
-    :narrow(lanes) =>
-      lanes.solve(right_sides, group, next, [[]; 3], edit workspace.narrow, edit answers)
+    :together(lanes) =>
+      lanes.solve(right_sides, group, next, next_factors, edit workspace.together, edit answers)
+    :alone(lanes) =>
+      lanes.solve(right_sides, group, next, [[]; 3], edit workspace.alone, edit answers)
     :careful(careful) => answers[group[0]] = careful.solve(right_sides[group[0]])
   }
 }
@@ -136,16 +136,16 @@ pub fn Block.solve_in_place(
   }
 
   match self {
-    :wide(lanes) => lanes.solve_in_place(
+    :together(lanes) => lanes.solve_in_place(
       edit values,
       group,
       next,
       next_factors,
-      edit workspace.wide,
+      edit workspace.together,
       edit outcomes,
     )
-    :narrow(lanes) =>
-      lanes.solve_in_place(edit values, group, next, [[]; 3], edit workspace.narrow, edit outcomes)
+    :alone(lanes) =>
+      lanes.solve_in_place(edit values, group, next, [[]; 3], edit workspace.alone, edit outcomes)
     :careful(careful) => {
       answer = careful.solve(values[group[0]])
       outcomes[group[0]] = answer.into_outcome(edit values[group[0]])
@@ -157,13 +157,13 @@ pub fn Block.solve_in_place(
 pub fn Block.shrink(edit self) {
   claim identical(@matrices(), (old self).matrices())
 
-  if edit self is :wide(lanes) { lanes.shrink() }
-  if edit self is :narrow(lanes) { lanes.shrink() }
+  if edit self is :together(lanes) { lanes.shrink() }
+  if edit self is :alone(lanes) { lanes.shrink() }
 }
 
 // What's worth fetching before this block is solved. One lane needs no such help.
 pub fn Block.rows(self) -> FactorRows<lane_count> {
-  if self is :wide(lanes) { lanes.rows() } else { [[]; 3] }
+  if self is :together(lanes) { lanes.rows() } else { [[]; 3] }
 }
 
 // Only claims read `matrices`, which has the caller's matrix for each lane that's in use.
@@ -309,7 +309,7 @@ fn Lanes.solve(
     factors: next_factors,
   }
 
-  leftover = @attempt(sides, magnification, magnified_limits, upcoming, edit scratch)
+  leftover = @attempt(sides, magnification, magnified_cutoffs, upcoming, edit scratch)
 
   for lane, side in sides { xs[lane].grow_by(side.size, 0.0) }
   deinterleave(scratch.x[..sides[0].size], 1.0 / magnification, edit xs)
@@ -350,7 +350,7 @@ fn Lanes.solve_in_place(
   following = lists_of<n>(values, next)
   upcoming = Upcoming { right_sides: following, solutions: following, factors: next_factors }
   sides = lists_of<n>(values, group)
-  leftover = @attempt(sides, magnification, magnified_limits, upcoming, edit scratch)
+  leftover = @attempt(sides, magnification, magnified_cutoffs, upcoming, edit scratch)
 
   // A lane that isn't settled still needs its right side, so it's given a spare list to fill.
   sizes: [Size; n] = per_lane(lane => values[seated(group, lane)].size)
@@ -421,7 +421,7 @@ fn Lanes.attempt(
   self,
   sides: [[F64]; n],
   scale: F64,
-  limits: Limits,
+  cutoffs: Cutoffs,
   upcoming: Upcoming<n>,
   edit scratch: Scratch<n>,
 ) -> Leftover<n> {
@@ -442,8 +442,8 @@ fn Lanes.attempt(
   interleave(sides, scale, 0.0, edit scratch.right_side[..sides[0].size])
   spec wanted = scratch.right_side
   leftover = match @factors {
-    :open(chains) => chains.solve(limits, upcoming, edit scratch)
-    :ring(rings) => rings.solve(limits, upcoming, edit scratch)
+    :open(chains) => chains.solve(cutoffs, upcoming, edit scratch)
+    :ring(rings) => rings.solve(cutoffs, upcoming, edit scratch)
   }
 
   prove every lane, matrix in @matrices {
@@ -458,7 +458,7 @@ fn Lanes.attempt(
       scale,
       wanted,
       scratch.x,
-      limits.smallest,
+      cutoffs.smallest,
       leftover,
     )
   }
@@ -492,9 +492,14 @@ fn Lanes.solve_again(self, lane: Size, right_side: [F64]) -> Answer {
   alone = Lanes<1>.factor([matrix], [0], [0], edit scratch)
   sides = [right_side]
   upcoming = Upcoming { right_sides: sides, solutions: sides, factors: alone.rows() }
-  var limits = Limits { floor: 0.0, smallest: F64.smallest_normal(), least: F64.smallest_normal() }
-  limits.least = alone.attempt(sides, 1.0, limits, upcoming, edit scratch).largest[0]
-  leftover = alone.attempt(sides, 1.0, limits, upcoming, edit scratch)
+  var cutoffs = Cutoffs {
+    floor: 0.0,
+    smallest: F64.smallest_normal(),
+    least: F64.smallest_normal(),
+  }
+
+  cutoffs.least = alone.attempt(sides, 1.0, cutoffs, upcoming, edit scratch).largest[0]
+  leftover = alone.attempt(sides, 1.0, cutoffs, upcoming, edit scratch)
   if not leftover.is_small[0] { return Careful.factor(matrix).solve(right_side) }
 
   :solved(Solution {

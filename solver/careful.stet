@@ -8,14 +8,14 @@ import ./dominant { Dominant }
 import ./matrix { Matrix, are_finite }
 import ./pivoted { Pivoted }
 
-pub type Careful { pub readonly matrix: ProofOnly<Matrix>, verdict: Verdict }
-  claim identical(verdict_on(@matrix), some(@verdict))
-  claim @verdict.fits(@matrix.size())
+pub type Careful { pub readonly matrix: ProofOnly<Matrix>, choice: Choice }
+  claim identical(choice_for(@matrix), some(@choice))
+  claim @choice.fits(@matrix.size())
 
 pub fn Careful.factor(matrix: Matrix) -> Careful {
   claim identical(result.matrix, matrix)
 
-  Careful { matrix: proof_only(matrix), verdict: Verdict.on(matrix) }
+  Careful { matrix: proof_only(matrix), choice: Choice.of(matrix) }
 }
 
 pub fn Careful.solve(self, right_side: [F64]) -> Answer {
@@ -23,30 +23,30 @@ pub fn Careful.solve(self, right_side: [F64]) -> Answer {
 
   claim is_careful_answer(result, @matrix, right_side)
 
-  @verdict.solve(right_side)
+  @choice.solve(right_side)
 }
 
 // Whether this is the answer that the careful solver gives to this very system.
 pub spec fn is_careful_answer(answer: Answer, matrix: Matrix, right_side: [F64]) -> Bool {
-  verdict_on(matrix) is some(verdict)
-    and identical(answer_from(verdict, right_side), some(answer))
+  choice_for(matrix) is some(choice)
+    and identical(answer_from(choice, right_side), some(answer))
     and if answer is :solved(solution) {
       solution.x.size == matrix.size() and solution.method == :pivoting
     }
 }
 
 // These two are for claims, to which an optional result is none if the call doesn't return.
-fn verdict_on(matrix: Matrix) -> Verdict? { Verdict.on(matrix) }
+fn choice_for(matrix: Matrix) -> Choice? { Choice.of(matrix) }
 
-fn answer_from(verdict: Verdict, right_side: [F64]) -> Answer? {
-  if verdict.fits(right_side.size) { verdict.solve(right_side) } else { none }
+fn answer_from(choice: Choice, right_side: [F64]) -> Answer? {
+  if choice.fits(right_side.size) { choice.solve(right_side) } else { none }
 }
 
-// A matrix's factors, or the reason that it has none.
-type Verdict = dominant(Dominant) | pivoted(Pivoted) | refused(Reason)
+// The solver that a matrix gets, with its factors, or the reason that it gets none.
+type Choice = dominant(Dominant) | pivoted(Pivoted) | refused(Reason)
 
 // Whether it can take a right side of this size.
-fn Verdict.fits(self, size: Size) -> Bool {
+fn Choice.fits(self, size: Size) -> Bool {
   match self {
     :dominant(dominant) => dominant.matrix.size() == size
     :pivoted(pivoted) => pivoted.matrix.size() == size
@@ -54,7 +54,7 @@ fn Verdict.fits(self, size: Size) -> Bool {
   }
 }
 
-fn Verdict.on(matrix: Matrix) -> Verdict {
+fn Choice.of(matrix: Matrix) -> Choice {
   claim result.fits(matrix.size())
 
   if not (are_finite(matrix.lower) and are_finite(matrix.diagonal) and are_finite(matrix.upper)) {
@@ -65,7 +65,7 @@ fn Verdict.on(matrix: Matrix) -> Verdict {
   :pivoted(Pivoted.factor(matrix) else return :refused(:singular))
 }
 
-fn Verdict.solve(self, right_side: [F64]) -> Answer {
+fn Choice.solve(self, right_side: [F64]) -> Answer {
   require @fits(right_side.size)
 
   claim if result is :solved(solution) {

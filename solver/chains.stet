@@ -86,7 +86,7 @@ pub data Leftover<n> { residual: [F64; n], is_small: [Bool; n], largest: [F64; n
 
 // The sweeps drop any number under `floor`. An unknown under `smallest` is flushed to 0, but only
 // once its neighbors have been worked out from it. The largest is taken to be at least `least`.
-pub data Limits { floor: F64, smallest: F64, least: F64 where not (it < 0.0) }
+pub data Cutoffs { floor: F64, smallest: F64, least: F64 where not (it < 0.0) }
 
 // A list for each lane and each diagonal, with a number for every equation.
 pub data Diagonals<n> { lower: [[F64]; n], diagonal: [[F64]; n], upper: [[F64]; n] }
@@ -350,7 +350,7 @@ internal spec fn Chains.is_met_at(
 // Solves for the right sides in `scratch`, and leaves the unknowns there too.
 pub fn Chains.solve(
   self,
-  limits: Limits,
+  cutoffs: Cutoffs,
   upcoming: Upcoming<n>,
   edit scratch: Scratch<n>,
 ) -> Leftover<n> {
@@ -367,7 +367,7 @@ pub fn Chains.solve(
           old scratch.right_side,
           0.0,
           scratch.x,
-          limits.smallest,
+          cutoffs.smallest,
           result.residual[k],
           result.largest[k],
         )
@@ -378,8 +378,8 @@ pub fn Chains.solve(
   right_side = scratch.right_side[..@pivots.size]
   edit x = scratch.x[..@pivots.size]
   edit ratios = scratch.ratios[..@pivots.size]
-  @sweep_down(right_side, [0.0; n], limits.floor, edit x, edit ratios, upcoming.right_sides)
-  @sweep_up_and_check(right_side, [0.0; n], limits, edit x, ratios, upcoming)
+  @sweep_down(right_side, [0.0; n], cutoffs.floor, edit x, edit ratios, upcoming.right_sides)
+  @sweep_up_and_check(right_side, [0.0; n], cutoffs, edit x, ratios, upcoming)
 }
 
 // The first half of a solve, given the unknown that's `outside` both ends of the chain.
@@ -445,7 +445,7 @@ pub simd fn Chains.sweep_up_and_check(
   self,
   right_side: [[F64; n]],
   outside: [F64; n],
-  limits: Limits,
+  cutoffs: Cutoffs,
   edit x: [[F64; n]],
   ratios: [[F64; n]],
   upcoming: Upcoming<n>,
@@ -455,14 +455,14 @@ pub simd fn Chains.sweep_up_and_check(
   claim every k in 0..n {
     every i in 0..@size() {
       if @has_ratios(ratios) and result.is_small[k] {
-        edge = flushed(outside[k], limits.smallest)
+        edge = flushed(outside[k], cutoffs.smallest)
         @is_met_at(
           i,
           k,
           right_side,
           edge,
           x,
-          limits.smallest,
+          cutoffs.smallest,
           result.residual[k],
           result.largest[k],
         )
@@ -474,29 +474,30 @@ pub simd fn Chains.sweep_up_and_check(
 
   // The tolerance isn't judged by anything larger than the lane's own numbers, or `least`.
   claim every k in 0..n {
-    identical(result.largest[k], limits.least)
-      or result.largest[k] == flushed(outside[k], limits.smallest).abs()
+    identical(result.largest[k], cutoffs.least)
+      or result.largest[k] == flushed(outside[k], cutoffs.smallest).abs()
       or any i in 0..x.size { result.largest[k] == x[i][k].abs() }
   }
 
   var unflushed = outside
   if not x.is_empty() {
-    unflushed = unknown_above(outside, x[x.size - 1], ratios[x.size - 1], limits.floor)
+    unflushed = unknown_above(outside, x[x.size - 1], ratios[x.size - 1], cutoffs.floor)
   }
 
-  edge = all_flushed(outside, limits.smallest)
-  var after = edge, here = if x.is_empty() { edge } else { all_flushed(unflushed, limits.smallest) }
+  edge = all_flushed(outside, cutoffs.smallest)
+  var after = edge
+  var here = if x.is_empty() { edge } else { all_flushed(unflushed, cutoffs.smallest) }
 
   var tally = Tally<n> { residual: [0.0; n], misses: [0.0; n], largest: [0.0; n] }
   for k in 0..n {
-    tally.largest[k] = larger(here[k].abs(), larger(edge[k].abs(), limits.least))
+    tally.largest[k] = larger(here[k].abs(), larger(edge[k].abs(), cutoffs.least))
   }
 
   for i in reverse 0..x.size {
     invariant identical(after, if i < x.size { x[i] } else { edge })
     invariant i > 0 or identical(here, edge)
     invariant every k in 0..n {
-      identical(tally.largest[k], limits.least)
+      identical(tally.largest[k], cutoffs.least)
         or tally.largest[k] == edge[k].abs()
         or tally.largest[k] == here[k].abs()
         or any j in i..x.size { tally.largest[k] == x[j][k].abs() }
@@ -514,7 +515,7 @@ pub simd fn Chains.sweep_up_and_check(
           right: right_side[j][k],
         }
 
-        if @has_ratios(ratios) { tally.covers(k, equation, limits.smallest) }
+        if @has_ratios(ratios) { tally.covers(k, equation, cutoffs.smallest) }
       }
     }
 
@@ -527,10 +528,10 @@ pub simd fn Chains.sweep_up_and_check(
     x[i] = here
     ratio = if i > 0 { ratios[i - 1] } else { [0.0; n] }
     if i > 0 {
-      unflushed = unknown_above(unflushed, x[i - 1], ratio, limits.floor)
+      unflushed = unknown_above(unflushed, x[i - 1], ratio, cutoffs.floor)
     }
 
-    before = if i > 0 { all_flushed(unflushed, limits.smallest) } else { edge }
+    before = if i > 0 { all_flushed(unflushed, cutoffs.smallest) } else { edge }
     (lower, diagonal, upper) = (@lower[i], @diagonal_at(i, ratio), @upper()[i])
     prove every k in 0..n {
       if @has_ratios(ratios) {
@@ -538,7 +539,7 @@ pub simd fn Chains.sweep_up_and_check(
       }
     }
 
-    tally.add(lower, diagonal, upper, before, here, after, right_side[i], limits.smallest)
+    tally.add(lower, diagonal, upper, before, here, after, right_side[i], cutoffs.smallest)
     (after, here) = (here, before)
   }
 

@@ -1,6 +1,6 @@
 import random
 
-const no_limits = Limits { floor: 0.0, smallest: 0.0, least: 0.0 }
+const no_cutoffs = Cutoffs { floor: 0.0, smallest: 0.0, least: 0.0 }
 
 fn nothing_upcoming<n>() -> Upcoming<n> {
   Upcoming { right_sides: [[]; n], solutions: [[]; n], factors: [[]; 3] }
@@ -30,7 +30,7 @@ test "two systems of different lengths are solved side by side" {
   leftover = chains.sweep_up_and_check(
     right_side,
     [0.0; 2],
-    no_limits,
+    no_cutoffs,
     edit x,
     ratios,
     nothing_upcoming<2>(),
@@ -59,7 +59,7 @@ fn leftover_of(x: F64, y: F64) -> Leftover<1> {
   Chains { ..chains, diagonal: [[2.0], [4.0]] }.sweep_up_and_check(
     [[3.0], [5.0]],
     [0.0],
-    no_limits,
+    no_cutoffs,
     edit unknowns,
     [[0.0]; 2],
     nothing_upcoming<1>(),

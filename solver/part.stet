@@ -3,7 +3,7 @@
 must only panic explicitly
 
 import ./answer { Answer, Outcome }
-import ./block { Block, Workspace, are_members, is_seating }
+import ./block { Block, Workspace, are_members }
 import ./matrix { Matrix }
 import ./plan { Group, seats }
 import ./promise { are_answers_to, are_sides_for, is_answer_to, is_outcome_of }

@@ -8,7 +8,7 @@
 must only panic explicitly
 
 import ./chains {
-  Chains, Diagonals, Leftover, Limits, Scratch, Upcoming, is_dominant, max_condition, max_growth,
+  Chains, Cutoffs, Diagonals, Leftover, Scratch, Upcoming, is_dominant, max_condition, max_growth,
   sweep_up,
 }
 import ./errors { flushing_loss, fused_left_side, is_met, is_tolerable, left_side }
@@ -170,7 +170,7 @@ fn pad_with<n>(edit right_side: [[F64; n]], cuts: [Cut; n], first: [F64; n]) {
 // Solves for the right sides in `scratch`, and leaves the unknowns there too.
 pub fn Rings.solve(
   self,
-  limits: Limits,
+  cutoffs: Cutoffs,
   upcoming: Upcoming<n>,
   edit scratch: Scratch<n>,
 ) -> Leftover<n> {
@@ -186,7 +186,7 @@ pub fn Rings.solve(
           k,
           old scratch.right_side,
           scratch.x,
-          limits.smallest,
+          cutoffs.smallest,
           result.residual[k],
           result.largest[k],
         )
@@ -202,46 +202,46 @@ pub fn Rings.solve(
   @chains.sweep_down(
     right_side[1..],
     [0.0; n],
-    limits.floor,
+    cutoffs.floor,
     edit x[1..],
     edit ratios,
     upcoming.right_sides,
   )
-  _ = sweep_up([0.0; n], limits.floor, edit x[1..], ratios)
+  _ = sweep_up([0.0; n], cutoffs.floor, edit x[1..], ratios)
 
   var first = [0.0; n]
   for k, cut in @cuts {
     neighbors = (cut.upper * @inverse[k]) * x[1][k] + (cut.lower * @inverse[k]) * x[cut.last][k]
-    first[k] = dropped<n>(right_side[0][k] * @inverse[k] - neighbors, limits.floor)
+    first[k] = dropped<n>(right_side[0][k] * @inverse[k] - neighbors, cutoffs.floor)
   }
 
   pad_with(edit right_side, @cuts, first)
   @chains.sweep_down(
     right_side[1..],
     first,
-    limits.floor,
+    cutoffs.floor,
     edit x[1..],
     edit ratios,
     upcoming.right_sides,
   )
 
   // The padding's equation is checked too, and mustn't add to the ring's leftover error.
-  x[0] = all_flushed(first, limits.smallest)
+  x[0] = all_flushed(first, cutoffs.smallest)
   pad_with(edit right_side, @cuts, x[0])
   prove every k in 0..n {
     every i in 0..@size_of(k) { identical(right_side[i][k], wanted[i][k]) }
   }
 
-  rest = @chains.sweep_up_and_check(right_side[1..], first, limits, edit x[1..], ratios, upcoming)
+  rest = @chains.sweep_up_and_check(right_side[1..], first, cutoffs, edit x[1..], ratios, upcoming)
   prove every k in 0..n {
     every i in 1..@size_of(k) {
       if rest.is_small[k] and x[if @size_of(k) < size { @size_of(k) } else { 0 }][k] == x[0][k] {
-        @is_met_at(i, k, right_side, x, limits.smallest, rest.residual[k], rest.largest[k])
+        @is_met_at(i, k, right_side, x, cutoffs.smallest, rest.residual[k], rest.largest[k])
       }
     }
   }
 
-  @check_cuts(right_side, x, limits.smallest, rest)
+  @check_cuts(right_side, x, cutoffs.smallest, rest)
 }
 
 // Adds each ring's first equation to what was found for the `rest`.

@@ -4,7 +4,7 @@ must only panic explicitly
 
 import ../answer { tolerance }
 import ./network { Network, Solution }
-import ./rod { End, Outcome, Rod, is_outcome_for, is_stepped }
+import ./rod { Outcome, Rod, is_outcome_for, is_stepped }
 import ../wide { Wide, one, sum, two, zero }
 
 // A rod's heat is accounted for to this share of the amounts involved.

@@ -7,7 +7,7 @@ import ../interleave { deinterleave, interleave }
 import ../lanewise { per_lane }
 import ../plan { Group }
 import ./rod { End, Outcome, Rod, StepKind, are_sized_for, are_whole, is_stepped }
-import ./sweeps { Factors, Pair, Row, Scratch, Upcoming, Verdict, magnification }
+import ./sweeps { CellFactors, Factors, Pair, Scratch, Upcoming, Verdict, magnification }
 
 // `seats` has the position of the rod in each lane. Lanes from `count` on repeat the last one.
 pub type Lanes<n> {
@@ -47,7 +47,7 @@ pub fn Lanes.prepare(rods: [Rod], group: Group, time_step: F64, kind: StepKind) 
 
   seats: [Size; n] = per_lane(lane => group[min(lane, group.size - 1)])
   (zeros, ones) = ([0.0; n], [1.0; n])
-  padding = Row<n> { mass: zeros, link: zeros, inverse: zeros, back: ones }
+  padding = CellFactors<n> { mass: zeros, link: zeros, inverse: zeros, back: ones }
   var factors = Factors<n> {
     rows: List.filled(rods[seats[0]].size(), padding),
     first_link: zeros,

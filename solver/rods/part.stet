@@ -3,7 +3,7 @@
 
 must only panic explicitly
 
-import ../plan { Group, lane_count, max_padding }
+import ../plan { lane_count, max_padding }
 import ./careful
 import ./lanes { Lanes, is_lineup }
 import ./rod {
@@ -11,10 +11,12 @@ import ./rod {
 }
 import ./sweeps { Scratch, is_ordinary }
 
-pub type Part { wide: List<Lanes<lane_count>> = [], narrow: List<Lanes<1>> = [] }
+pub type Part { together: List<Lanes<lane_count>> = [], alone: List<Lanes<1>> = [] }
 
 // Whether it was prepared for rods of these sizes.
-pub spec fn Part.fits(self, rods: [Rod]) -> Bool { all_fit(@wide, rods) and all_fit(@narrow, rods) }
+pub spec fn Part.fits(self, rods: [Rod]) -> Bool {
+  all_fit(@together, rods) and all_fit(@alone, rods)
+}
 
 spec fn all_fit<n>(groups: [Lanes<n>], rods: [Rod]) -> Bool {
   every group in groups { group.fits(rods) }
@@ -35,10 +37,10 @@ pub fn Part.prepare(rods: [Rod], time_step: F64, kind: StepKind) -> Part {
     next = order[done..].first_items(lane_count)
     own_rows = next.sum(at => Int(rods[at].size()))
     if lane_count * rods[next[0]].size() <= max_padding * own_rows {
-      part.wide.push(Lanes<lane_count>.prepare(rods, copy next, time_step, kind))
+      part.together.push(Lanes<lane_count>.prepare(rods, copy next, time_step, kind))
       done += next.size
     } else {
-      part.narrow.push(Lanes<1>.prepare(rods, [next[0]], time_step, kind))
+      part.alone.push(Lanes<1>.prepare(rods, [next[0]], time_step, kind))
       done += 1
     }
   }
@@ -170,8 +172,8 @@ fn Part.step_in_lanes(
   for i in 0..rods.size { rods.prefetch(i) }
 
   var overshooting = List<Size>()
-  step_all(@wide, rods, time_step, edit temperatures, edit outcomes, edit overshooting)
-  step_all(@narrow, rods, time_step, edit temperatures, edit outcomes, edit overshooting)
+  step_all(@together, rods, time_step, edit temperatures, edit outcomes, edit overshooting)
+  step_all(@alone, rods, time_step, edit temperatures, edit outcomes, edit overshooting)
   overshooting
 }
 

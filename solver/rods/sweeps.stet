@@ -34,17 +34,17 @@ const rounding = 4.0 * F64.epsilon()
 //
 // A row with no inverse just takes the temperature that follows it. That's so for a ring's last
 // cell, which is worked out beforehand, and for padding, which has no mass either.
-pub data Row<n> { mass: [F64; n], link: [F64; n], inverse: [F64; n], back: [F64; n] }
+pub data CellFactors<n> { mass: [F64; n], link: [F64; n], inverse: [F64; n], back: [F64; n] }
 
 // A rod that's by itself is never padded.
-inline fn Row.is_padding(self, lane: Size) -> Bool {
+inline fn CellFactors.is_padding(self, lane: Size) -> Bool {
   require lane < n
 
   n > 1 and @mass[lane] == 0.0
 }
 
 // Of the heat that reaches a cell from before it, it hands this share toward the last end.
-pub inline fn Row.onward(self, lane: Size) -> F64 {
+pub inline fn CellFactors.onward(self, lane: Size) -> F64 {
   require lane < n
 
   if @inverse[lane] == 0.0 { 1.0 } else { @link[lane] * @inverse[lane] }
@@ -53,7 +53,7 @@ pub inline fn Row.onward(self, lane: Size) -> F64 {
 // A ring's `first_link` is its seam, and its `uptake` is the heat that it takes to warm its last
 // cell by a degree, with what the others draw from that. An open rod has no uptake.
 pub data Factors<n> {
-  rows: List<Row<n>>,
+  rows: List<CellFactors<n>>,
   first_link: [F64; n],
   last_link: [F64; n],
   uptake: [F64; n],
@@ -79,7 +79,7 @@ pub fn Scratch.make_room(edit self, size: Size) {
 }
 
 // What the next group will need, which is only fetched from memory.
-pub data Upcoming<n> { rows: [Row<n>], temperatures: [[F64]; n], sources: [[F64]; n] }
+pub data Upcoming<n> { rows: [CellFactors<n>], temperatures: [[F64]; n], sources: [[F64]; n] }
 
 // Whether each lane's answer will do, and the heat that came in through its ends. A centered step
 // that `overshoots` isn't sound, and would leave its range in wide numbers too.
@@ -120,7 +120,7 @@ pub simd fn Factors.step(
   }
 
   @sweep_down(starts, gains, outside.first, edit x, upcoming)
-  var largest = @sweep_up(outside.last, range.lifted(is_driven), edit x, upcoming)
+  var largest = @sweep_up(outside.last, range.unless_driven(is_driven), edit x, upcoming)
   var overshoot = [0.0; n]
   if kind is :centered {
     limits = @widened(range, is_driven, starts, gains, largest)
@@ -195,10 +195,10 @@ inline fn Pair.scaled(self, scale: F64) -> Pair<n> {
 }
 
 // The range that each rod's temperatures are kept in.
-data Limits<n> { low: [F64; n], high: [F64; n] }
+data Range<n> { low: [F64; n], high: [F64; n] }
 
 // A backward step can't swing, so a rod with any gains is left as it rounds.
-inline fn Limits.lifted(self, is_driven: [Bool; n]) -> Limits<n> {
+inline fn Range.unless_driven(self, is_driven: [Bool; n]) -> Range<n> {
   var limits = self
   for k in 0..n {
     limits.low[k] = if is_driven[k] { -F64.infinity() } else { @low[k] }
@@ -209,7 +209,7 @@ inline fn Limits.lifted(self, is_driven: [Bool; n]) -> Limits<n> {
 }
 
 // This leaves a NaN for the check to find.
-inline fn Limits.applied(self, lane: Size, temperature: F64) -> F64 {
+inline fn Range.applied(self, lane: Size, temperature: F64) -> F64 {
   require lane < n
 
   smaller(@high[lane], larger(@low[lane], temperature))
@@ -224,7 +224,7 @@ inline fn Factors.survey(
   gains: [[F64; n]],
   outside: Pair<n>,
   upcoming: Upcoming<n>,
-) -> (Pair<n>, Limits<n>, [Bool; n]) {
+) -> (Pair<n>, Range<n>, [Bool; n]) {
   require starts.size == @rows.size, gains.size == @rows.size, @rows.size >= 1
 
   var first = [0.0; n], last = [0.0; n], low = starts[0], high = starts[0], most_gain = [0.0; n]
@@ -264,7 +264,7 @@ inline fn Factors.survey(
     is_driven[k] = most_gain[k] != 0.0
   }
 
-  (Pair { first, last }, Limits { low, high }, is_driven)
+  (Pair { first, last }, Range { low, high }, is_driven)
 }
 
 inline fn Factors.sweep_down(
@@ -296,7 +296,7 @@ inline fn Factors.sweep_down(
 inline fn Factors.sweep_up(
   self,
   last_outside: [F64; n],
-  limits: Limits<n>,
+  limits: Range<n>,
   edit x: [[F64; n]],
   upcoming: Upcoming<n>,
 ) -> [F64; n] {
@@ -327,12 +327,12 @@ inline fn Factors.sweep_up(
 // too, so a driven rod gets room for that, and an answer that's on one of them isn't moved.
 inline fn Factors.widened(
   self,
-  range: Limits<n>,
+  range: Range<n>,
   is_driven: [Bool; n],
   starts: [[F64; n]],
   gains: [[F64; n]],
   largest: [F64; n],
-) -> Limits<n> {
+) -> Range<n> {
   require starts.size == @rows.size, gains.size == @rows.size
 
   if not is_driven.has(true) { return range }
@@ -353,7 +353,7 @@ inline fn Factors.widened(
     }
   }
 
-  Limits { low, high }
+  Range { low, high }
 }
 
 // Turns a backward step of half the time into a centered one, and returns the most that it had to
@@ -361,7 +361,7 @@ inline fn Factors.widened(
 inline fn Factors.go_as_far_again(
   self,
   starts: [[F64; n]],
-  limits: Limits<n>,
+  limits: Range<n>,
   edit largest: [F64; n],
   edit x: [[F64; n]],
 ) -> [F64; n] {
