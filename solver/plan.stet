@@ -10,7 +10,7 @@ pub const lane_count = 8
 
 // Every lane is padded to its group's longest system. Once the padded lanes would hold this many
 // times the systems' own rows, they'd be no faster than solving the systems one by one.
-pub const max_padding = 3
+const max_padding = 3
 
 // This many systems have enough of each length to need little padding, and their lists are still
 // near each other in memory.
@@ -133,11 +133,19 @@ fn add_groups(edit found: List<Group>, take systems: List<Size>, matrices: [Matr
       seats(found, system) == seats(old found, system) + order[..at].count(each => each == system)
     }
 
-    next = order[at..].first_items(lane_count)
-    padded_rows = lane_count * matrices[next[0]].size()
-    own_rows = next.sum(system => Int(matrices[system].size()))
-    count = if padded_rows <= max_padding * own_rows { next.size } else { 1 }
-    found.push(copy next[..count])
-    at += count
+    group = first_group(order[at..], system => matrices[system].size())
+    at += group.size
+    found.push(group)
   }
+}
+
+// The group that starts a queue of systems or rods, which comes longest first. It fills the lanes,
+// unless that would take so much padding that the first is better off alone.
+pub inline fn first_group(queue: [Size], size_of: fn(Size) -> Size) -> Group {
+  require queue.size >= 1
+
+  next = queue.first_items(lane_count)
+  padded_rows = lane_count * size_of(next[0])
+  own_rows = next.sum(at => Int(size_of(at)))
+  copy next[..if padded_rows <= max_padding * own_rows { next.size } else { 1 }]
 }

@@ -3,7 +3,7 @@
 
 must only panic explicitly
 
-import ../plan { lane_count, max_padding }
+import ../plan { first_group, lane_count }
 import ./careful
 import ./lanes { Lanes, is_lineup }
 import ./rod {
@@ -34,14 +34,12 @@ pub fn Part.prepare(rods: [Rod], time_step: F64, kind: StepKind) -> Part {
   while done < order.size {
     decreases order.size - done
 
-    next = order[done..].first_items(lane_count)
-    own_rows = next.sum(at => Int(rods[at].size()))
-    if lane_count * rods[next[0]].size() <= max_padding * own_rows {
-      part.together.push(Lanes<lane_count>.prepare(rods, copy next, time_step, kind))
-      done += next.size
+    group = first_group(order[done..], at => rods[at].size())
+    done += group.size
+    if group.size == 1 {
+      part.alone.push(Lanes<1>.prepare(rods, group, time_step, kind))
     } else {
-      part.alone.push(Lanes<1>.prepare(rods, [next[0]], time_step, kind))
-      done += 1
+      part.together.push(Lanes<lane_count>.prepare(rods, group, time_step, kind))
     }
   }
 
