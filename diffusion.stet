@@ -44,8 +44,7 @@ Refusal is Shown {
   }
 }
 
-// A batch of rods that's ready to be stepped. Its `parts` are for backward steps, which a model of
-// either kind may need.
+// A batch of rods that's ready to be stepped.
 pub type Model {
   pub readonly rods: List<Rod>,
   pub readonly time_step: F64,
@@ -53,13 +52,10 @@ pub type Model {
   sizes: List<Size>,
   bounds: List<Int>,
   parts: List<Part>,
-  centered_parts: List<Part>,
 } where bounds.size == parts.size + 1
-  claim @centered_parts.size == if @kind is :centered { @parts.size } else { 0 }
   claim are_whole(@rods) and is_cut_of(@bounds, @rods.size)
   claim @sizes.size == @rods.size and every i, each in @rods { @sizes[i] == each.size() }
-  claim every k, each in @parts { each.fits(@rods[@bounds[k]..@bounds[k + 1]]) }
-  claim every k, each in @centered_parts { each.fits(@rods[@bounds[k]..@bounds[k + 1]]) }
+  claim are_parts_of(@parts, @rods, @bounds, @kind)
 
 // A rod with bad numbers is kept too, and each step gives the reason. One that can't be given a
 // centered step gets a backward one.
@@ -75,26 +71,11 @@ pub fn prepare(take rods: List<Rod>, time_step: F64, kind: StepKind = :backward)
 
   sizes = rods.map(each => each.size())
   bounds = plan.part_bounds(sizes)
-  parts = prepare_parts(rods, bounds, time_step, :backward)
-  centered_parts: List<Part> = if kind is :centered {
-    prepare_parts(rods, bounds, time_step, kind)
-  } else {
-    []
-  }
+  parts = parallel.filled_by(bounds.size - 1, k => {
+    Part.prepare(rods[bounds[k]..bounds[k + 1]], time_step, kind)
+  })
 
-  Model { rods, time_step, kind, sizes, bounds, parts, centered_parts }
-}
-
-fn prepare_parts(rods: [Rod], bounds: [Int], time_step: F64, kind: StepKind) -> List<Part> {
-  proved require are_whole(rods), is_cut_of(bounds, rods.size)
-
-  claim result.size == bounds.size - 1
-  claim every k, each in result { each.fits(rods[bounds[k]..bounds[k + 1]]) }
-
-  parallel.filled_by(
-    bounds.size - 1,
-    k => Part.prepare(rods[bounds[k]..bounds[k + 1]], time_step, kind),
-  )
+  Model { rods, time_step, kind, sizes, bounds, parts }
 }
 
 // Moves each rod's temperatures on by one time step, and returns the heat that came in through its
@@ -110,31 +91,9 @@ pub fn Model.step(self, edit temperatures: [List<F64>]) -> List<Outcome> fails R
 
   claim if fails { identical(temperatures, old temperatures) }
 
-  if @kind is :centered {
-    return @step_centered(edit temperatures).map(each => each.outcome)
-  }
-
   check_sizes(@sizes, temperatures)
-
-  by_part = parallel.map_parts(edit temperatures, @bounds, (k, edit own) => {
-    invariant every i in @bounds[k]..temperatures.size {
-      identical(temperatures[i], (old temperatures)[i])
-    }
-
-    prove identical(own, (old temperatures)[@bounds[k]..@bounds[k + 1]])
-    @parts[k].step(@rods[@bounds[k]..@bounds[k + 1]], @time_step, edit own)
-  })
-
-  prove every k, own in by_part {
-    every i in @bounds[k]..@bounds[k + 1] {
-      is_outcome_for(own[i - @bounds[k]], @rods[i], (old temperatures)[i], temperatures[i])
-    }
-  }
-
-  var outcomes = List.filled(@rods.size, Outcome.solved_ring)
-  for k, own in by_part { outcomes[@bounds[k]..@bounds[k + 1]].copy_from(own) }
-
-  outcomes
+  by_part = in_parts(:step(@parts, @time_step), @rods, @bounds, edit temperatures)
+  gathered(by_part, @bounds, step => step.outcome)
 }
 
 // The same as `step`, and also says which kind of step each rod got.
@@ -153,51 +112,9 @@ pub fn Model.step_with_kinds(self, edit temperatures: [List<F64>]) -> List<Step>
 
   claim if fails { identical(temperatures, old temperatures) }
 
-  match @kind {
-    :backward => @step(edit temperatures).map(outcome => Step { outcome, kind: :backward })
-    :centered => @step_centered(edit temperatures)
-  }
-}
-
-fn Model.step_centered(self, edit temperatures: [List<F64>]) -> List<Step> fails Refusal {
-  proved require @kind is :centered
-
-  claim succeeds == are_sized_for(old temperatures, @rods)
-  claim if succeeds { result.size == @rods.size }
-  claim if succeeds {
-    every i, each in result {
-      is_step_for(each, @rods[i], (old temperatures)[i], temperatures[i])
-    }
-  }
-
-  claim if fails { identical(temperatures, old temperatures) }
-
   check_sizes(@sizes, temperatures)
-
-  by_part = parallel.map_parts(edit temperatures, @bounds, (k, edit own) => {
-    invariant every i in @bounds[k]..temperatures.size {
-      identical(temperatures[i], (old temperatures)[i])
-    }
-
-    prove identical(own, (old temperatures)[@bounds[k]..@bounds[k + 1]])
-    @centered_parts[k].step_centered(
-      @parts[k],
-      @rods[@bounds[k]..@bounds[k + 1]],
-      @time_step,
-      edit own,
-    )
-  })
-
-  prove every k, own in by_part {
-    every i in @bounds[k]..@bounds[k + 1] {
-      is_step_for(own[i - @bounds[k]], @rods[i], (old temperatures)[i], temperatures[i])
-    }
-  }
-
-  var steps = List.filled(@rods.size, Step { outcome: :solved_ring, kind: :backward })
-  for k, own in by_part { steps[@bounds[k]..@bounds[k + 1]].copy_from(own) }
-
-  steps
+  by_part = in_parts(:step(@parts, @time_step), @rods, @bounds, edit temperatures)
+  gathered(by_part, @bounds, step => step)
 }
 
 // Replaces each rod's temperatures with those that no step would change, and returns the flow in
@@ -218,25 +135,83 @@ pub fn settle(rods: [Rod], edit temperatures: [List<F64>]) -> List<Outcome> fail
   check_sizes(sizes, temperatures)
 
   bounds = plan.part_bounds(sizes)
-  by_part = parallel.map_parts(edit temperatures, bounds, (k, edit own) => {
+  gathered(in_parts(:settle, rods, bounds, edit temperatures), bounds, step => step.outcome)
+}
+
+type Job = step(parts: [Part], time_step: F64) | settle
+
+// Does a job on all cores, and returns the steps of each part's rods.
+fn in_parts(
+  job: Job,
+  rods: [Rod],
+  bounds: [Int],
+  edit temperatures: [List<F64>],
+) -> List<List<Step>> {
+  proved require are_whole(rods), are_sized_for(temperatures, rods), is_cut_of(bounds, rods.size)
+  proved require if job is :step(parts, _) {
+    are_parts_of(parts, rods, bounds, :backward) or are_parts_of(parts, rods, bounds, :centered)
+  }
+
+  claim is_cut_by(result, bounds)
+  claim every k, steps in result {
+    every i in bounds[k]..bounds[k + 1] {
+      is_step_for(steps[i - bounds[k]], rods[i], (old temperatures)[i], temperatures[i])
+    }
+  }
+
+  claim if job is :step(parts, _) and are_parts_of(parts, rods, bounds, :backward) {
+    every steps in result {
+      every step in steps { step.kind is :backward }
+    }
+  }
+
+  parallel.map_parts(edit temperatures, bounds, (k, edit own) => {
     invariant every i in bounds[k]..temperatures.size {
       identical(temperatures[i], (old temperatures)[i])
     }
 
     prove identical(own, (old temperatures)[bounds[k]..bounds[k + 1]])
-    steady.settle_all(rods[bounds[k]..bounds[k + 1]], edit own)
-  })
-
-  prove every k, own in by_part {
-    every i in bounds[k]..bounds[k + 1] {
-      is_outcome_for(own[i - bounds[k]], rods[i], (old temperatures)[i], temperatures[i])
+    own_rods = rods[bounds[k]..bounds[k + 1]]
+    match job {
+      :step(parts, time_step) => parts[k].step(own_rods, time_step, edit own)
+      :settle => steady.settle_all(own_rods, edit own)
     }
+  })
+}
+
+// Joins the parts' steps, and keeps what's `wanted` of each.
+inline fn gathered<T: Owned>(
+  by_part: [List<Step>],
+  bounds: [Int],
+  wanted: pure fn(Step) -> T,
+) -> List<T> {
+  proved require is_cut_by(by_part, bounds), is_cut_of(bounds, bounds[by_part.size])
+
+  var all = List<T>()
+  all.reserve_exact(bounds[by_part.size])
+  for k, steps in by_part {
+    invariant all.size == bounds[k]
+    invariant every j in 0..k {
+      every i in bounds[j]..bounds[j + 1] { identical(all[i], wanted(by_part[j][i - bounds[j]])) }
+    }
+
+    for step in steps { all.push(wanted(step)) }
   }
 
-  var outcomes = List.filled(rods.size, Outcome.solved_ring)
-  for k, own in by_part { outcomes[bounds[k]..bounds[k + 1]].copy_from(own) }
+  all
+}
 
-  outcomes
+// Whether each part was prepared for its run of the rods, and for this kind of step.
+spec fn are_parts_of(parts: [Part], rods: [Rod], bounds: [Int], kind: StepKind) -> Bool {
+  is_cut_of(bounds, rods.size)
+    and parts.size == bounds.size - 1
+    and every k, each in parts { each.fits(rods[bounds[k]..bounds[k + 1]], kind) }
+}
+
+// Whether there's a list for each part, with a step for each of its rods.
+spec fn is_cut_by(by_part: [List<Step>], bounds: [Int]) -> Bool {
+  by_part.size == bounds.size - 1
+    and every k, steps in by_part { steps.size == bounds[k + 1] - bounds[k] }
 }
 
 // Changes the outside temperature of an end that's held or exchanging.

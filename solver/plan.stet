@@ -133,19 +133,19 @@ fn add_groups(edit found: List<Group>, take systems: List<Size>, matrices: [Matr
       seats(found, system) == seats(old found, system) + order[..at].count(each => each == system)
     }
 
-    group = first_group(order[at..], system => matrices[system].size())
+    group = first_group(order[at..], matrices, matrix => matrix.size())
     at += group.size
     found.push(group)
   }
 }
 
-// The group that starts a queue of systems or rods, which comes longest first. It fills the lanes,
-// unless that would take so much padding that the first is better off alone.
-pub inline fn first_group(queue: [Size], size_of: fn(Size) -> Size) -> Group {
-  require queue.size >= 1
+// The group that starts a `queue` of positions in a batch of systems or rods, longest first. It
+// fills the lanes, unless that would take so much padding that the first is better off alone.
+pub inline fn first_group<T>(queue: [Size], batch: [T], size_of: pure fn(T) -> Size) -> Group {
+  proved require queue.size >= 1, every at in queue { at < batch.size }
 
   next = queue.first_items(lane_count)
-  padded_rows = lane_count * size_of(next[0])
-  own_rows = next.sum(at => Int(size_of(at)))
+  padded_rows = lane_count * size_of(batch[next[0]])
+  own_rows = next.sum(at => Int(size_of(batch[at])))
   copy next[..if padded_rows <= max_padding * own_rows { next.size } else { 1 }]
 }

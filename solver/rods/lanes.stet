@@ -6,7 +6,7 @@ import math
 import ../interleave { deinterleave, interleave }
 import ../lanewise { per_lane }
 import ../plan { Group }
-import ./rod { End, Outcome, Rod, StepKind, are_sized_for, are_whole, is_stepped }
+import ./rod { End, Outcome, Rod, Step, StepKind, are_sized_for, are_whole, is_stepped }
 import ./sweeps { CellFactors, Factors, Pair, Scratch, Upcoming, Verdict, magnification }
 
 // `seats` has the position of the rod in each lane. Lanes from `count` on repeat the last one.
@@ -14,7 +14,7 @@ pub type Lanes<n> {
   seats: [Size; n],
   sizes: [Size; n],
   count: Size,
-  kind: StepKind,
+  pub readonly kind: StepKind,
   factors: Factors<n>,
 }
   claim @factors.rows.size == @sizes[0]
@@ -43,7 +43,7 @@ pub spec fn is_lineup(seats: [Size], rods: [Rod]) -> Bool {
 pub fn Lanes.prepare(rods: [Rod], group: Group, time_step: F64, kind: StepKind) -> Lanes<n> {
   proved require are_whole(rods), is_lineup(group, rods)
 
-  claim result.fits(rods)
+  claim result.fits(rods) and result.kind == kind
 
   seats: [Size; n] = per_lane(lane => group[min(lane, group.size - 1)])
   (zeros, ones) = ([0.0; n], [1.0; n])
@@ -133,9 +133,29 @@ fn fill_lane<n>(edit factors: Factors<n>, lane: Size, rod: Rod, time_step: F64) 
   (factors.first_link[lane], factors.last_link[lane]) = (links[0], links[size])
 }
 
-// Steps each rod that has no outcome yet and whose answer passes its checks, and gives it one. Adds
-// to `overshooting` the position of each whose centered step would leave its range. The `next`
-// group is only fetched from memory.
+// How far a rod has got with one step. If it `overshoots`, a centered step would leave its range,
+// even in wide numbers.
+pub type Progress = waiting | overshoots | stepped(Step)
+
+// Whether a rod has either been given this kind of step, or has kept its temperatures and any step
+// that it had.
+pub spec fn has_advanced(
+  kind: StepKind,
+  rod: Rod,
+  earlier: Progress,
+  before: [F64],
+  later: Progress,
+  after: [F64],
+) -> Bool {
+  if later is :stepped(step) and earlier is not :stepped(_) {
+    step.kind == kind and is_stepped(step.outcome, rod, after)
+  } else {
+    identical(after, before) and (earlier is not :stepped(_) or identical(later, earlier))
+  }
+}
+
+// Steps each rod that hasn't been stepped yet, if its answer passes its checks. The `next` group is
+// only fetched from memory.
 pub fn Lanes.step(
   self,
   rods: [Rod],
@@ -143,30 +163,35 @@ pub fn Lanes.step(
   next: Lanes<n>,
   edit scratch: Scratch<n>,
   edit temperatures: [List<F64>],
-  edit outcomes: [Outcome?],
-  edit overshooting: List<Size>,
+  edit progress: [Progress],
 ) {
   proved require are_whole(rods), @fits(rods), next.fits(rods)
-  proved require are_sized_for(temperatures, rods), outcomes.size == rods.size
+  proved require are_sized_for(temperatures, rods), progress.size == rods.size
 
   claim every i, rod in rods {
-    (identical(outcomes[i], (old outcomes)[i])
-        and identical(temperatures[i], (old temperatures)[i]))
-      or is_stepped(outcomes[i], rod, temperatures[i])
+    has_advanced(@kind, rod, (old progress)[i], (old temperatures)[i], progress[i], temperatures[i])
   }
 
-  if @seats.all(seat => outcomes[seat] is not none) { return }
+  if @seats.all(seat => progress[seat] is :stepped(_)) { return }
 
   Verdict { is_sound, overshoots, inflows } =
     @attempt(rods, time_step, next, temperatures, edit scratch)
 
-  for lane, seat in @seats {
-    if overshoots[lane] { overshooting.push(seat) }
-  }
-
   var is_kept = [false; n]
   for lane, seat in @seats {
-    is_kept[lane] = lane < @count and is_sound[lane] and outcomes[seat] is none
+    invariant every i in 0..rods.size {
+      identical(progress[i], (old progress)[i])
+        or (progress[i] is :overshoots and (old progress)[i] is not :stepped(_))
+    }
+
+    invariant every k in 0..n {
+      if is_kept[k] { k < @count and (old progress)[@seats[k]] is not :stepped(_) }
+    }
+
+    if lane >= @count or progress[seat] is :stepped(_) { continue }
+
+    is_kept[lane] = is_sound[lane]
+    if overshoots[lane] { progress[seat] = :overshoots }
   }
 
   if not is_kept.has(true) { return }
@@ -190,17 +215,25 @@ pub fn Lanes.step(
   deinterleave(scratch.x[..@sizes[0]], 1.0 / magnification, edit lists)
   for lane, seat in @seats {
     invariant every i, rod in rods {
-      (identical(outcomes[i], (old outcomes)[i])
-          and identical(temperatures[i], (old temperatures)[i]))
-        or is_stepped(outcomes[i], rod, temperatures[i])
-        or any k in lane..n { is_kept[k] and @seats[k] == i }
+      has_advanced(
+        @kind,
+        rod,
+        (old progress)[i],
+        (old temperatures)[i],
+        progress[i],
+        temperatures[i],
+      )
+        or any k in lane..n {
+          is_kept[k] and @seats[k] == i and (old progress)[i] is not :stepped(_)
+        }
     }
 
     if not is_kept[lane] { continue }
 
     temperatures[seat] = lists[lane].take()
     (first, last) = (inflows.first[lane], inflows.last[lane])
-    outcomes[seat] = if rods[seat].ends is :ring { :solved_ring } else { :solved(first, last) }
+    outcome: Outcome = if rods[seat].ends is :ring { :solved_ring } else { :solved(first, last) }
+    progress[seat] = :stepped(Step { outcome, kind: @kind })
   }
 }
 

@@ -6,21 +6,24 @@
 must only panic explicitly
 
 import ./network { Network, Solution }
-import ./rod { Outcome, Rod, are_sized_for, are_whole, is_outcome_for }
+import ./rod { Outcome, Rod, Step, are_sized_for, are_whole, is_outcome_for, is_step_for }
 import ../wide { Wide, sum, zero }
 
 // Sources and fed flows balance if their sum is within this share of their magnitudes.
 const max_imbalance = 1e-12
 
-pub fn settle_all(rods: [Rod], edit temperatures: [List<F64>]) -> List<Outcome> {
+// A steady state is where an endless backward step would arrive, and is reported as one.
+pub fn settle_all(rods: [Rod], edit temperatures: [List<F64>]) -> List<Step> {
   proved require are_whole(rods), are_sized_for(temperatures, rods)
 
   claim result.size == temperatures.size
   claim every i, rod in rods {
-    is_outcome_for(result[i], rod, (old temperatures)[i], temperatures[i])
+    is_step_for(result[i], rod, (old temperatures)[i], temperatures[i])
   }
 
-  List.filled_by(rods.size, i => settle(rods[i], edit temperatures[i]))
+  List.filled_by(rods.size, i => {
+    Step { outcome: settle(rods[i], edit temperatures[i]), kind: :backward }
+  })
 }
 
 fn settle(rod: Rod, edit temperatures: List<F64>) -> Outcome {

@@ -1,26 +1,36 @@
 import random
 import /tests/helpers/fixtures { insulated, plain_rod }
 import /tests/helpers/rods { drawn, scaled }
-import ./rod { End, Ends }
+import ./careful
+import ./rod { End, Ends, Outcome }
 
 type Cells = Int where 1 <= it <= 40
 type Sizes = List<Cells> where it.size <= 20
 
+fn try_in_lanes(
+  kind: StepKind,
+  rods: [Rod],
+  time_step: F64,
+  edit temperatures: [List<F64>],
+) -> List<Progress> {
+  var progress = List.filled(rods.size, Progress.waiting)
+  Groups.prepare(rods, time_step, kind).step(rods, time_step, edit temperatures, edit progress)
+  progress
+}
+
 // Steps only the rods that the lanes can.
 fn step_in_lanes(rods: [Rod], time_step: F64, edit temperatures: [List<F64>]) -> List<Outcome?> {
-  var outcomes = List<Outcome?>.filled(rods.size, none)
-  _ = Part.prepare(rods, time_step, :backward)
-    .step_in_lanes(rods, time_step, edit temperatures, edit outcomes)
-  outcomes
+  try_in_lanes(:backward, rods, time_step, edit temperatures).map(progress => {
+    if progress is :stepped(step) { step.outcome } else { none }
+  })
 }
 
 // The kind of step that the lanes choose for each rod, or none if they leave that to wide numbers.
 fn center_in_lanes(rods: [Rod], time_step: F64, edit temperatures: [List<F64>]) -> List<StepKind?> {
-  var outcomes = List<Outcome?>.filled(rods.size, none)
-  overshooting = Part.prepare(rods, time_step, :centered)
-    .step_in_lanes(rods, time_step, edit temperatures, edit outcomes)
-  List.filled_by(rods.size, i => {
-    if outcomes[i] is not none { :centered } else if overshooting.has(i) { :backward } else { none }
+  try_in_lanes(:centered, rods, time_step, edit temperatures).map(progress => match progress {
+    :stepped(step) => step.kind
+    :overshoots => :backward
+    :waiting => none
   })
 }
 
