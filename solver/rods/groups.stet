@@ -3,9 +3,9 @@
 must only panic explicitly
 
 import ../plan { first_group, lane_count }
-import ./lanes { Lanes, Progress, has_advanced, is_lineup }
+import ./factors { is_ordinary }
+import ./lanes { Lanes, Progress, Scratch, has_advanced, is_lineup }
 import ./rod { Rod, StepKind, are_sized_for, are_whole }
-import ./sweeps { Scratch, is_ordinary }
 
 pub type Groups {
   pub readonly kind: StepKind,

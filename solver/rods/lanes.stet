@@ -6,8 +6,9 @@ import math
 import ../interleave { deinterleave, interleave }
 import ../lanewise { per_lane }
 import ../plan { Group }
+import ./factors { CellFactors, Factors, Given, Pair, magnification }
 import ./rod { End, Outcome, Rod, Step, StepKind, are_sized_for, are_whole, is_stepped }
-import ./sweeps { CellFactors, Factors, Pair, Scratch, Upcoming, Verdict, magnification }
+import ./sweeps { Upcoming, Verdict }
 
 // `seats` has the position of the rod in each lane. Lanes from `count` on repeat the last one.
 pub type Lanes<n> {
@@ -133,6 +134,22 @@ fn fill_lane<n>(edit factors: Factors<n>, lane: Size, rod: Rod, time_step: F64) 
   (factors.first_link[lane], factors.last_link[lane]) = (links[0], links[size])
 }
 
+// The temperatures before a step, the heat that sources and fed flows give, and the temperatures
+// after it. One group after another uses these, so they stay in the cache.
+pub data Scratch<n> {
+  starts: List<[F64; n]> = [],
+  gains: List<[F64; n]> = [],
+  x: List<[F64; n]> = [],
+}
+
+fn Scratch.make_room(edit self, size: Size) {
+  claim size <= @starts.size and size <= @gains.size and size <= @x.size
+
+  @starts.grow_to(size, [0.0; n])
+  @gains.grow_to(size, [0.0; n])
+  @x.grow_to(size, [0.0; n])
+}
+
 // How far a rod has got with one step. If it `overshoots`, a centered step would leave its range,
 // even in wide numbers.
 pub type Progress = waiting | overshoots | stepped(Step)
@@ -174,7 +191,7 @@ pub fn Lanes.step(
 
   if @seats.all(seat => progress[seat] is :stepped(_)) { return }
 
-  Verdict { is_sound, overshoots, inflows } =
+  Verdict { is_sound, overshoots, heat_in } =
     @attempt(rods, time_step, next, temperatures, edit scratch)
 
   var is_kept = [false; n]
@@ -231,7 +248,7 @@ pub fn Lanes.step(
     if not is_kept[lane] { continue }
 
     temperatures[seat] = lists[lane].take()
-    (first, last) = (inflows.first[lane], inflows.last[lane])
+    (first, last) = (heat_in.first[lane], heat_in.last[lane])
     outcome: Outcome = if rods[seat].ends is :ring { :solved_ring } else { :solved(first, last) }
     progress[seat] = :stepped(Step { outcome, kind: @kind })
   }
@@ -268,7 +285,19 @@ fn Lanes.attempt(
     sources: next.sources_in(rods),
   }
 
-  @factors.step(@kind, @sizes, outside, fed, upcoming, edit scratch)
+  given = Given<n> {
+    sizes: @sizes,
+    starts: scratch.starts[..@sizes[0]],
+    gains: scratch.gains[..@sizes[0]],
+    outside: outside.scaled(magnification),
+    fed,
+  }
+
+  edit x = scratch.x[..@sizes[0]]
+  match @kind {
+    :backward => sweeps.step_backward(@factors, given, upcoming, edit x)
+    :centered => sweeps.step_centered(@factors, given, upcoming, edit x)
+  }
 }
 
 inline fn Lanes.lists_in(self, lists: [List<F64>]) -> [[F64]; n] {

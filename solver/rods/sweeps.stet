@@ -3,164 +3,124 @@
 
 must only panic explicitly
 
-import ../answer { flushed, tolerance }
 import ../interleave { prefetch_for_row }
 import ../lanewise { dropped, larger, smaller }
-import ./careful { heat_tolerance, slight_overshoot, with_room_to_flush }
-import ./rod { StepKind }
-
-// As in block.stet, the lanes work at a larger size to stay clear of subnormal numbers. Here that
-// has to leave room for multiplying by a mass too.
-pub const magnification = F64(2.0).powi(512)
-const smallest = magnification * F64.smallest_normal()
-
-// Products of numbers in this range are far from overflowing, or from losing digits.
-const min_ordinary = 1e-30
-const max_ordinary = 1e30
-
-pub fn is_ordinary(number: F64) -> Bool { min_ordinary <= number <= max_ordinary }
+import ./careful { slight_overshoot, with_room_to_flush }
+import ./checks { Checks, check_and_flush }
+import ./factors {
+  CellFactors, Factors, Given, Pair, magnification, min_ordinary, rounding, smallest,
+}
 
 // The sweeps drop a temperature that's under its floor, and heat that would raise no cell by as
 // much.
 const temperature_floor = 1e-20 * smallest
 const heat_floor = temperature_floor * min_ordinary * min_ordinary
 
-// At most this share of an amount is rounding, by the time that it's checked.
-const rounding = 4.0 * F64.epsilon()
-
-// One cell of each rod. `link` leads to the next cell or the last end, and `inverse` is 1 over the
-// pivot. Of the heat that reaches the cell from there on, it hands the share `back` toward the
-// first end.
-//
-// A row with no inverse just takes the temperature that follows it. That's so for a ring's last
-// cell, which is worked out beforehand, and for padding, which has no mass either.
-pub data CellFactors<n> { mass: [F64; n], link: [F64; n], inverse: [F64; n], back: [F64; n] }
-
-// A rod that's by itself is never padded.
-inline fn CellFactors.is_padding(self, lane: Size) -> Bool {
-  require lane < n
-
-  n > 1 and @mass[lane] == 0.0
-}
-
-// Of the heat that reaches a cell from before it, it hands this share toward the last end.
-pub inline fn CellFactors.onward(self, lane: Size) -> F64 {
-  require lane < n
-
-  if @inverse[lane] == 0.0 { 1.0 } else { @link[lane] * @inverse[lane] }
-}
-
-// A ring's `first_link` is its seam, and its `uptake` is the heat that it takes to warm its last
-// cell by a degree, with what the others draw from that. An open rod has no uptake.
-pub data Factors<n> {
-  rows: List<CellFactors<n>>,
-  first_link: [F64; n],
-  last_link: [F64; n],
-  uptake: [F64; n],
-}
-
-// A number for each end of each rod.
-pub data Pair<n> { first: [F64; n], last: [F64; n] }
-
-// The temperatures before a step, the heat that sources and fed flows give, and the temperatures
-// after it. One group after another uses these, so they stay in the cache.
-pub data Scratch<n> {
-  starts: List<[F64; n]> = [],
-  gains: List<[F64; n]> = [],
-  x: List<[F64; n]> = [],
-}
-
-pub fn Scratch.make_room(edit self, size: Size) {
-  claim size <= @starts.size and size <= @gains.size and size <= @x.size
-
-  @starts.grow_to(size, [0.0; n])
-  @gains.grow_to(size, [0.0; n])
-  @x.grow_to(size, [0.0; n])
-}
-
 // What the next group will need, which is only fetched from memory.
 pub data Upcoming<n> { rows: [CellFactors<n>], temperatures: [[F64]; n], sources: [[F64]; n] }
 
 // Whether each lane's answer will do, and the heat that came in through its ends. A centered step
 // that `overshoots` isn't sound, and would leave its range in wide numbers too.
-pub data Verdict<n> { is_sound: [Bool; n], overshoots: [Bool; n], inflows: Pair<n> }
+pub data Verdict<n> { is_sound: [Bool; n], overshoots: [Bool; n], heat_in: Pair<n> }
 
-// Leaves the new temperatures in `scratch.x`. All of `scratch` is magnified. An end with no outside
-// temperature has 0 for it. `fed` is the heat that each end is fed, which `scratch.gains` includes.
-// For a centered step, the factors and gains are for half the time, and `fed` is for all of it.
-pub simd fn Factors.step(
-  self,
-  kind: StepKind,
-  sizes: [Size; n],
-  given_outside: Pair<n>,
-  fed: Pair<n>,
+// Each of these leaves the new temperatures in x, magnified.
+pub simd fn step_backward<n>(
+  factors: Factors<n>,
+  given: Given<n>,
   upcoming: Upcoming<n>,
-  edit scratch: Scratch<n>,
+  edit x: [[F64; n]],
 ) -> Verdict<n> {
-  require 1 <= @rows.size <= min(scratch.starts.size, min(scratch.gains.size, scratch.x.size))
-  proved require every size in sizes { 1 <= size <= @rows.size }
+  require factors.matches(given, x)
+  proved require every size in given.sizes { 1 <= size <= x.size }
 
-  claim scratch.x.size == (old scratch).x.size
+  Swept { inflows, largest, .. } = sweep(factors, given, upcoming, edit x)
+  checks = check_and_flush(:backward, factors, given, inflows, largest, edit x)
+  verdict_on(checks, inflows, given.fed, overshoots: [false; n])
+}
 
-  starts = scratch.starts[..@rows.size]
-  gains = scratch.gains[..@rows.size]
-  edit x = scratch.x[..@rows.size]
-  var outside = given_outside.scaled(magnification)
-  var (inflows, range, is_driven) = @survey(starts, gains, outside, upcoming)
+// A backward step of half the time reaches the average of the previous and new temperatures.
+pub simd fn step_centered<n>(
+  factors: Factors<n>,
+  given: Given<n>,
+  upcoming: Upcoming<n>,
+  edit x: [[F64; n]],
+) -> Verdict<n> {
+  require factors.matches(given, x)
+  proved require every size in given.sizes { 1 <= size <= x.size }
 
-  // A ring's ends are both held at its last cell's temperature, where they give it nothing.
+  midway = sweep(factors, given, upcoming, edit x)
+  range =
+    widened(factors, midway.range, midway.is_driven, given.starts, given.gains, midway.largest)
+  (largest, moved) = go_as_far_again(factors, given, range, midway.largest, edit x)
+  inflows = midway.inflows.scaled(2.0)
+  checks = check_and_flush(:centered, factors, given, inflows, largest, edit x)
+  var overshoots = [false; n]
   for k in 0..n {
-    is_ring = @uptake[k] != 0.0
-    heat = -(inflows.first[k] + inflows.last[k])
-    seam = dropped<n>(heat / if is_ring { @uptake[k] } else { 1.0 }, temperature_floor)
-    outside.first[k] = if is_ring { seam } else { outside.first[k] }
-    outside.last[k] = if is_ring { seam } else { outside.last[k] }
-    inflows.first[k] = if is_ring { 0.0 } else { inflows.first[k] }
-    inflows.last[k] = if is_ring { 0.0 } else { inflows.last[k] }
+    overshoots[k] = moved[k]
+      > largest[k] * max_overshoot(given.sizes[k], checks.meets_equations[k], midway.is_driven[k])
   }
 
-  @sweep_down(starts, gains, outside.first, edit x, upcoming)
-  var largest = @sweep_up(outside.last, range.unless_driven(is_driven), edit x, upcoming)
-  var overshoot = [0.0; n]
-  if kind is :centered {
-    limits = @widened(range, is_driven, starts, gains, largest)
-    overshoot = @go_as_far_again(starts, limits, edit largest, edit x)
-    (outside, inflows) = (outside.scaled(2.0), inflows.scaled(2.0))
-  }
+  verdict_on(checks, inflows, given.fed, overshoots)
+}
 
-  var edges = Pair<n> { first: levels(kind, starts[0], x[0]), last: [0.0; n] }
-  for k, size in sizes {
-    edges.last[k] = levels(kind, starts[size - 1], x[size - 1])[k]
-  }
-
-  are_borne_out = @check_inflows(inflows, outside, edges, largest)
-
-  // The check takes a ring's two ends from the temperatures that it will return.
+inline fn verdict_on<n>(
+  checks: Checks<n>,
+  inflows: Pair<n>,
+  fed: Pair<n>,
+  overshoots: [Bool; n],
+) -> Verdict<n> {
+  var heat_in = inflows.scaled(1.0 / magnification), is_sound = [false; n]
   for k in 0..n {
-    is_ring = @uptake[k] != 0.0
-    outside.first[k] = if is_ring { edges.last[k] } else { outside.first[k] }
-    outside.last[k] = if is_ring { edges.first[k] } else { outside.last[k] }
+    heat_in.first[k] += fed.first[k]
+    heat_in.last[k] += fed.last[k]
+    is_finite = heat_in.first[k].is_finite() & heat_in.last[k].is_finite()
+    passes = checks.meets_equations[k] & checks.keeps_heat[k] & checks.has_true_inflows[k]
+    is_sound[k] = passes & is_finite & (not overshoots[k])
   }
 
-  // Each kind gets a loop of its own, with no choice left in it.
-  (meets_equations, keeps_heat) = match kind {
-    :backward => @check_and_flush(:backward, starts, gains, outside, inflows, largest, edit x)
-    :centered => @check_and_flush(:centered, starts, gains, outside, inflows, largest, edit x)
-  }
+  Verdict { is_sound, overshoots, heat_in }
+}
 
-  var is_sound = [false; n], overshoots = [false; n]
-  inflows = inflows.scaled(1.0 / magnification)
+// `inflows` is the heat that came from each outside temperature. `largest` is the magnitude of the
+// largest new temperature, or a NaN if one overflowed.
+data Swept<n> { inflows: Pair<n>, largest: [F64; n], range: Range<n>, is_driven: [Bool; n] }
+
+// Takes a backward step, and leaves its temperatures in x.
+inline fn sweep<n>(
+  factors: Factors<n>,
+  given: Given<n>,
+  upcoming: Upcoming<n>,
+  edit x: [[F64; n]],
+) -> Swept<n> {
+  require factors.matches(given, x)
+
+  (drawn, range, is_driven) = survey(factors, given, upcoming)
+  (held, inflows) = close_seams(factors, given.outside, drawn)
+  sweep_down(factors, given, held.first, upcoming, edit x)
+  largest = sweep_up(factors, held.last, range.unless_driven(is_driven), upcoming, edit x)
+  Swept { inflows, largest, range, is_driven }
+}
+
+// Returns the temperatures that each rod's ends are held at, and the heat that those give it. An
+// open rod's are its `outside` ones, which give what's `drawn` from them. A ring's are both its
+// last cell's new temperature, which is the one at which they give nothing.
+inline fn close_seams<n>(
+  factors: Factors<n>,
+  outside: Pair<n>,
+  drawn: Pair<n>,
+) -> (Pair<n>, Pair<n>) {
+  var held = outside, inflows = drawn
   for k in 0..n {
-    inflows.first[k] += fed.first[k]
-    inflows.last[k] += fed.last[k]
-    is_finite = inflows.first[k].is_finite() & inflows.last[k].is_finite()
-    overshoots[k] =
-      overshoot[k] > largest[k] * max_overshoot(sizes[k], meets_equations[k], is_driven[k])
-    is_sound[k] =
-      meets_equations[k] & keeps_heat[k] & are_borne_out[k] & is_finite & (not overshoots[k])
+    is_ring = factors.is_ring(k)
+    heat = -(drawn.first[k] + drawn.last[k])
+    seam = dropped<n>(heat / if is_ring { factors.uptake[k] } else { 1.0 }, temperature_floor)
+    held.first[k] = if is_ring { seam } else { outside.first[k] }
+    held.last[k] = if is_ring { seam } else { outside.last[k] }
+    inflows.first[k] = if is_ring { 0.0 } else { drawn.first[k] }
+    inflows.last[k] = if is_ring { 0.0 } else { drawn.last[k] }
   }
 
-  Verdict { is_sound, overshoots, inflows }
+  (held, inflows)
 }
 
 // Up to this share of its largest temperature, a centered step's overshoot may just be rounding.
@@ -172,26 +132,6 @@ inline fn max_overshoot(size: Size, meets_equations: Bool, is_driven: Bool) -> F
   } else {
     slight_overshoot
   }
-}
-
-// Links carry heat by differences in these. A centered step's links are halved, so it adds the
-// previous and new temperatures instead of averaging them.
-inline fn levels<n>(kind: StepKind, start: [F64; n], end: [F64; n]) -> [F64; n] {
-  var all = end
-  if kind is :centered {
-    for k in 0..n { all[k] += start[k] }
-  }
-
-  all
-}
-
-inline fn Pair.scaled(self, scale: F64) -> Pair<n> {
-  var pair = self
-  for k in 0..n {
-    (pair.first[k], pair.last[k]) = (scale * @first[k], scale * @last[k])
-  }
-
-  pair
 }
 
 // The range that each rod's temperatures are kept in.
@@ -218,24 +158,23 @@ inline fn Range.applied(self, lane: Size, temperature: F64) -> F64 {
 // Returns the heat that comes from each outside temperature. Each end gives its share of what every
 // cell needs to reach that temperature, the other end included. Also returns the range of each
 // rod's previous and outside temperatures, and whether it has any gains.
-inline fn Factors.survey(
-  self,
-  starts: [[F64; n]],
-  gains: [[F64; n]],
-  outside: Pair<n>,
+inline fn survey<n>(
+  factors: Factors<n>,
+  given: Given<n>,
   upcoming: Upcoming<n>,
 ) -> (Pair<n>, Range<n>, [Bool; n]) {
-  require starts.size == @rows.size, gains.size == @rows.size, @rows.size >= 1
+  require factors.matches(given, given.starts)
 
+  Given { starts, gains, outside, .. } = given
   var first = [0.0; n], last = [0.0; n], low = starts[0], high = starts[0], most_gain = [0.0; n]
   for k in 0..n {
     difference = outside.first[k] - outside.last[k]
-    first[k] = dropped<n>(@last_link[k] * difference, heat_floor)
-    last[k] = dropped<n>(@first_link[k] * -difference, heat_floor)
+    first[k] = dropped<n>(factors.last_link[k] * difference, heat_floor)
+    last[k] = dropped<n>(factors.first_link[k] * -difference, heat_floor)
   }
 
   // The two sums start from opposite ends, and each fills the time that the other waits.
-  for i, row in @rows {
+  for i, row in factors.rows {
     prefetch_for_row(upcoming.temperatures, i)
     prefetch_for_row(upcoming.sources, i)
     for k in 0..n {
@@ -247,18 +186,18 @@ inline fn Factors.survey(
       most_gain[k] = larger(gains[i][k].abs(), most_gain[k])
     }
 
-    j = @rows.size - 1 - i
+    j = factors.rows.size - 1 - i
     for k in 0..n {
-      need = @rows[j].mass[k].mul_add(outside.first[k] - starts[j][k], -gains[j][k])
-      first[k] = dropped<n>((first[k] + need) * @rows[j].back[k], heat_floor)
+      need = factors.rows[j].mass[k].mul_add(outside.first[k] - starts[j][k], -gains[j][k])
+      first[k] = dropped<n>((first[k] + need) * factors.rows[j].back[k], heat_floor)
     }
   }
 
   var is_driven = [false; n]
   for k in 0..n {
-    is_open = @uptake[k] == 0.0
-    before = if is_open & (@first_link[k] != 0.0) { outside.first[k] } else { low[k] }
-    after = if is_open & (@last_link[k] != 0.0) { outside.last[k] } else { low[k] }
+    is_open = not factors.is_ring(k)
+    before = if is_open & (factors.first_link[k] != 0.0) { outside.first[k] } else { low[k] }
+    after = if is_open & (factors.last_link[k] != 0.0) { outside.last[k] } else { low[k] }
     low[k] = smaller(before, smaller(after, low[k]))
     high[k] = larger(before, larger(after, high[k]))
     is_driven[k] = most_gain[k] != 0.0
@@ -267,18 +206,18 @@ inline fn Factors.survey(
   (Pair { first, last }, Range { low, high }, is_driven)
 }
 
-inline fn Factors.sweep_down(
-  self,
-  starts: [[F64; n]],
-  gains: [[F64; n]],
-  first_outside: [F64; n],
-  edit x: [[F64; n]],
+inline fn sweep_down<n>(
+  factors: Factors<n>,
+  given: Given<n>,
+  first_held: [F64; n],
   upcoming: Upcoming<n>,
+  edit x: [[F64; n]],
 ) {
-  require starts.size == @rows.size, gains.size == @rows.size, x.size == @rows.size
+  require factors.matches(given, x)
 
-  var heat = first_outside, share = @first_link
-  for i, row in @rows {
+  Given { starts, gains, .. } = given
+  var heat = first_held, share = factors.first_link
+  for i, row in factors.rows {
     if n > 1 and i % 2 == 0 { upcoming.rows.prefetch(i / 2) }
     var swept = [0.0; n]
     for k in 0..n {
@@ -293,29 +232,29 @@ inline fn Factors.sweep_down(
 }
 
 // Returns the magnitude of each lane's largest temperature, or a NaN if one overflowed.
-inline fn Factors.sweep_up(
-  self,
-  last_outside: [F64; n],
-  limits: Range<n>,
-  edit x: [[F64; n]],
+inline fn sweep_up<n>(
+  factors: Factors<n>,
+  last_held: [F64; n],
+  range: Range<n>,
   upcoming: Upcoming<n>,
+  edit x: [[F64; n]],
 ) -> [F64; n] {
-  require x.size == @rows.size
+  require x.size == factors.rows.size
 
-  var next = last_outside, largest = [smallest; n]
-  for i, row in reverse @rows {
-    if n > 1 and i % 2 == 0 { upcoming.rows.prefetch(@rows.size - 1 - i / 2) }
+  var next = last_held, largest = [smallest; n]
+  for i, row in reverse factors.rows {
+    if n > 1 and i % 2 == 0 { upcoming.rows.prefetch(factors.rows.size - 1 - i / 2) }
     var here = x[i]
     for k in 0..n {
       next[k] = dropped<n>(row.onward(k).mul_add(next[k], here[k]), temperature_floor)
-      here[k] = limits.applied(k, next[k])
+      here[k] = range.applied(k, next[k])
       largest[k] = larger(if row.is_padding(k) { 0.0 } else { here[k].abs() }, largest[k])
     }
 
     x[i] = here
   }
 
-  // An overflow in any row has been carried to the first, though the limits may have hidden it.
+  // An overflow in any row has been carried to the first, though the range may have hidden it.
   for k in 0..n {
     largest[k] = if next[k].is_finite() { largest[k] } else { F64.nan() }
   }
@@ -325,20 +264,20 @@ inline fn Factors.sweep_up(
 
 // Takes in what each cell would reach by itself, with twice these gains. Those edges are rounded
 // too, so a driven rod gets room for that, and an answer that's on one of them isn't moved.
-inline fn Factors.widened(
-  self,
+inline fn widened<n>(
+  factors: Factors<n>,
   range: Range<n>,
   is_driven: [Bool; n],
   starts: [[F64; n]],
   gains: [[F64; n]],
   largest: [F64; n],
 ) -> Range<n> {
-  require starts.size == @rows.size, gains.size == @rows.size
+  require starts.size == factors.rows.size, gains.size == factors.rows.size
 
   if not is_driven.has(true) { return range }
 
   var low = range.low, high = range.high
-  for i, row in @rows {
+  for i, row in factors.rows {
     for k in 0..n {
       // Padding has neither gain nor mass, and its NaN is passed over.
       reached = (gains[i][k] / row.mass[k]).mul_add(2.0, starts[i][k])
@@ -358,22 +297,22 @@ inline fn Factors.widened(
 
 // Turns a backward step of half the time into a centered one, and returns the most that it had to
 // move a temperature to keep it in range. `largest` then covers the temperatures before and after.
-inline fn Factors.go_as_far_again(
-  self,
-  starts: [[F64; n]],
-  limits: Range<n>,
-  edit largest: [F64; n],
+inline fn go_as_far_again<n>(
+  factors: Factors<n>,
+  given: Given<n>,
+  range: Range<n>,
+  largest: [F64; n],
   edit x: [[F64; n]],
-) -> [F64; n] {
-  require starts.size == @rows.size, x.size == @rows.size
+) -> ([F64; n], [F64; n]) {
+  require factors.matches(given, x)
 
-  var roomy = limits, most = largest, overshoot = [0.0; n]
+  var roomy = range, most = largest, overshoot = [0.0; n]
   for k in 0..n {
-    (roomy.low[k], roomy.high[k]) = with_room_to_flush((limits.low[k], limits.high[k]), smallest)
+    (roomy.low[k], roomy.high[k]) = with_room_to_flush((range.low[k], range.high[k]), smallest)
   }
 
-  for i, row in @rows {
-    start = starts[i]
+  for i, row in factors.rows {
+    start = given.starts[i]
     var here = x[i]
     for k in 0..n {
       found = here[k].mul_add(2.0, -start[k])
@@ -387,94 +326,5 @@ inline fn Factors.go_as_far_again(
     x[i] = here
   }
 
-  largest = most
-  overshoot
-}
-
-// Returns whether the heat through each end is what its `edges`, the end cells' levels, would
-// let in, as nearly as they can show. Sources that cancel can leave the two apart.
-inline fn Factors.check_inflows(
-  self,
-  inflows: Pair<n>,
-  outside: Pair<n>,
-  edges: Pair<n>,
-  largest: [F64; n],
-) -> [Bool; n] {
-  var all = [false; n]
-  for k in 0..n {
-    first =
-      is_let_in(inflows.first[k], @first_link[k], outside.first[k], edges.first[k], largest[k])
-    last = is_let_in(inflows.last[k], @last_link[k], outside.last[k], edges.last[k], largest[k])
-    all[k] = (first & last) | (@uptake[k] != 0.0)
-  }
-
-  all
-}
-
-inline fn is_let_in(heat: F64, link: F64, outside: F64, edge: F64, largest: F64) -> Bool {
-  (heat - link * (outside - edge)).abs()
-    <= link * (0.9 * heat_tolerance * (largest + outside.abs()))
-}
-
-// Returns whether each lane meets its equations, and whether it keeps its heat, with room for the
-// rounding in its factors and in this check. As in the careful step, gains only count by their
-// total.
-inline fn Factors.check_and_flush(
-  self,
-  kind: StepKind,
-  starts: [[F64; n]],
-  gains: [[F64; n]],
-  outside: Pair<n>,
-  inflows: Pair<n>,
-  largest: [F64; n],
-  edit x: [[F64; n]],
-) -> ([Bool; n], [Bool; n]) {
-  require starts.size == @rows.size, gains.size == @rows.size, x.size == @rows.size
-
-  // `taken` is a compensated sum, since a plain one's rounding would grow with the rod's length.
-  // A NaN stays in `excess`.
-  var taken = [0.0; n], lost = [0.0; n], heat = [0.0; n], net = [0.0; n], gross = [0.0; n]
-  var after = outside.last, excess = [0.0; n]
-  for i, row in reverse @rows {
-    (start, level) = (starts[i], levels(kind, starts[i], x[i]))
-    (before, link) = if i > 0 {
-      (levels(kind, starts[i - 1], x[i - 1]), @rows[i - 1].link)
-    } else {
-      (outside.first, @first_link)
-    }
-
-    var here = x[i]
-    for k in 0..n {
-      (mass, onward_link) = (row.mass[k], row.link[k])
-      gain = if kind is :centered { 2.0 * gains[i][k] } else { gains[i][k] }
-      need = mass.mul_add(here[k] - start[k], -gain)
-      inflow = link[k].mul_add(before[k] - level[k], onward_link * (after[k] - level[k]))
-      neighbors = link[k].mul_add(before[k].abs(), onward_link * after[k].abs())
-      terms = mass.mul_add(start[k].abs(), gain.abs() + neighbors)
-      error = rounding.mul_add(terms, (need - inflow).abs())
-      allowed = (mass + link[k] + onward_link) * (0.9 * tolerance * largest[k])
-      excess[k] += if row.is_padding(k) { 0.0 } else { larger(0.0, error - allowed) }
-
-      term = need - lost[k]
-      sum = taken[k] + term
-      (taken[k], lost[k]) = (sum, (sum - taken[k]) - term)
-      heat[k] = mass.mul_add(start[k].abs() + larger(here[k].abs(), smallest), heat[k])
-      (net[k], gross[k]) = (net[k] + gain, gross[k] + gain.abs())
-
-      after[k] = if row.is_padding(k) { after[k] } else { level[k] }
-      here[k] = flushed(here[k], smallest)
-    }
-
-    x[i] = here
-  }
-
-  var meets_equations = [false; n], keeps_heat = [false; n]
-  for k in 0..n {
-    amounts = heat[k] + net[k].abs() + inflows.first[k].abs() + inflows.last[k].abs()
-    error = (taken[k] - inflows.first[k] - inflows.last[k]).abs() + rounding * (gross[k] + amounts)
-    meets_equations[k] = excess[k] == 0.0
-    keeps_heat[k] = error - 0.9 * heat_tolerance * amounts <= 0.0
-  }
-
-  (meets_equations, keeps_heat)
+  (most, overshoot)
 }
