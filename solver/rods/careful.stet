@@ -2,8 +2,8 @@
 
 must only panic explicitly
 
-import ../answer { tolerance }
 import ./network { Network, Solution }
+import ./range { slight_overshoot, with_room_to_flush }
 import ./rod { Outcome, Rod, is_outcome_for, is_stepped }
 import ../wide { Wide, one, sum, two, zero }
 
@@ -12,9 +12,6 @@ pub const heat_tolerance = 1e-12
 
 // Sources that give and take this many times those amounts would hide them in their own rounding.
 const max_cancellation = 1e18
-
-// Temperatures that are moved by this share of the largest still meet their equations.
-pub const slight_overshoot = 0.25 * tolerance
 
 pub fn step(rod: Rod, time_step: F64, edit temperatures: List<F64>) -> Outcome {
   require rod.is_whole(), temperatures.size == rod.size()
@@ -84,16 +81,6 @@ fn bring_into_range(edit temperatures: [Wide], rod: Rod, previous: [F64], cells:
   }
 
   overshoot <= slight_overshoot * largest
-}
-
-// A temperature under `smallest` becomes 0, so it doesn't leave a range that ends there.
-pub inline fn with_room_to_flush(range: (F64, F64), smallest: F64) -> (F64, F64) {
-  (low, high) = range
-  faint = (1.0 - F64.epsilon()) * smallest
-  (
-    if low.abs() < smallest { -faint } else { low },
-    if high.abs() < smallest { faint } else { high },
-  )
 }
 
 fn cells_of(network: Network, time: Wide, temperatures: [F64]) -> List<Cell> {

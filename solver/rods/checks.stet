@@ -25,7 +25,7 @@ pub inline fn check_and_flush<n>(
   largest: [F64; n],
   edit x: [[F64; n]],
 ) -> Checks<n> {
-  require factors.matches(given, x)
+  require factors.matches(given), x.size == factors.rows.size
   proved require every size in given.sizes { 1 <= size <= x.size }
 
   var edges = Pair<n> { first: levels(kind, given.starts[0], x[0]), last: [0.0; n] }
@@ -113,7 +113,7 @@ inline fn check_cells<n>(
   largest: [F64; n],
   edit x: [[F64; n]],
 ) -> ([Bool; n], [Bool; n]) {
-  require factors.matches(given, x)
+  require factors.matches(given), x.size == factors.rows.size
 
   Given { starts, gains, .. } = given
 

@@ -77,10 +77,7 @@ pub data Given<n> {
   fed: Pair<n>,
 }
 
-// Whether these, and x, are for the same rows as the factors.
-pub inline fn Factors.matches(self, given: Given<n>, x: [[F64; n]]) -> Bool {
-  1 <= @rows.size
-    and given.starts.size == @rows.size
-    and given.gains.size == @rows.size
-    and x.size == @rows.size
+// Whether they have the same rows.
+pub inline fn Factors.matches(self, given: Given<n>) -> Bool {
+  @rows.size >= 1 and given.starts.size == @rows.size and given.gains.size == @rows.size
 }

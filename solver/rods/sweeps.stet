@@ -4,12 +4,10 @@
 must only panic explicitly
 
 import ../interleave { prefetch_for_row }
-import ../lanewise { dropped, larger, smaller }
-import ./careful { slight_overshoot, with_room_to_flush }
+import ../lanewise { dropped, larger }
 import ./checks { Checks, check_and_flush }
-import ./factors {
-  CellFactors, Factors, Given, Pair, magnification, min_ordinary, rounding, smallest,
-}
+import ./factors { CellFactors, Factors, Given, Pair, magnification, min_ordinary, smallest }
+import ./range { Extremes, Range }
 
 // The sweeps drop a temperature that's under its floor, and heat that would raise no cell by as
 // much.
@@ -30,7 +28,7 @@ pub simd fn step_backward<n>(
   upcoming: Upcoming<n>,
   edit x: [[F64; n]],
 ) -> Verdict<n> {
-  require factors.matches(given, x)
+  require factors.matches(given), x.size == factors.rows.size
   proved require every size in given.sizes { 1 <= size <= x.size }
 
   Swept { inflows, largest, .. } = sweep(factors, given, upcoming, edit x)
@@ -45,21 +43,15 @@ pub simd fn step_centered<n>(
   upcoming: Upcoming<n>,
   edit x: [[F64; n]],
 ) -> Verdict<n> {
-  require factors.matches(given, x)
+  require factors.matches(given), x.size == factors.rows.size
   proved require every size in given.sizes { 1 <= size <= x.size }
 
   midway = sweep(factors, given, upcoming, edit x)
-  range =
-    widened(factors, midway.range, midway.is_driven, given.starts, given.gains, midway.largest)
+  range = midway.extremes.centered_range(factors, given, midway.largest)
   (largest, moved) = go_as_far_again(factors, given, range, midway.largest, edit x)
   inflows = midway.inflows.scaled(2.0)
   checks = check_and_flush(:centered, factors, given, inflows, largest, edit x)
-  var overshoots = [false; n]
-  for k in 0..n {
-    overshoots[k] = moved[k]
-      > largest[k] * max_overshoot(given.sizes[k], checks.meets_equations[k], midway.is_driven[k])
-  }
-
+  overshoots = midway.extremes.overshoots(moved, largest, given.sizes, checks.meets_equations)
   verdict_on(checks, inflows, given.fed, overshoots)
 }
 
@@ -83,7 +75,7 @@ inline fn verdict_on<n>(
 
 // `inflows` is the heat that came from each outside temperature. `largest` is the magnitude of the
 // largest new temperature, or a NaN if one overflowed.
-data Swept<n> { inflows: Pair<n>, largest: [F64; n], range: Range<n>, is_driven: [Bool; n] }
+data Swept<n> { inflows: Pair<n>, largest: [F64; n], extremes: Extremes<n> }
 
 // Takes a backward step, and leaves its temperatures in x.
 inline fn sweep<n>(
@@ -92,13 +84,13 @@ inline fn sweep<n>(
   upcoming: Upcoming<n>,
   edit x: [[F64; n]],
 ) -> Swept<n> {
-  require factors.matches(given, x)
+  require factors.matches(given), x.size == factors.rows.size
 
-  (drawn, range, is_driven) = survey(factors, given, upcoming)
+  (drawn, extremes) = survey(factors, given, upcoming)
   (held, inflows) = close_seams(factors, given.outside, drawn)
   sweep_down(factors, given, held.first, upcoming, edit x)
-  largest = sweep_up(factors, held.last, range.unless_driven(is_driven), upcoming, edit x)
-  Swept { inflows, largest, range, is_driven }
+  largest = sweep_up(factors, held.last, extremes.backward_range(), upcoming, edit x)
+  Swept { inflows, largest, extremes }
 }
 
 // Returns the temperatures that each rod's ends are held at, and the heat that those give it. An
@@ -123,50 +115,18 @@ inline fn close_seams<n>(
   (held, inflows)
 }
 
-// Up to this share of its largest temperature, a centered step's overshoot may just be rounding.
-// That adds up along a rod, but smoothly, so undoing it seldom upsets the equations. Where it does,
-// a driven rod is left to wide numbers, since its even warming can put every cell on the edge.
-inline fn max_overshoot(size: Size, meets_equations: Bool, is_driven: Bool) -> F64 {
-  if meets_equations | is_driven {
-    max(slight_overshoot, rounding * F64(size))
-  } else {
-    slight_overshoot
-  }
-}
-
-// The range that each rod's temperatures are kept in.
-data Range<n> { low: [F64; n], high: [F64; n] }
-
-// A backward step can't swing, so a rod with any gains is left as it rounds.
-inline fn Range.unless_driven(self, is_driven: [Bool; n]) -> Range<n> {
-  var limits = self
-  for k in 0..n {
-    limits.low[k] = if is_driven[k] { -F64.infinity() } else { @low[k] }
-    limits.high[k] = if is_driven[k] { F64.infinity() } else { @high[k] }
-  }
-
-  limits
-}
-
-// This leaves a NaN for the check to find.
-inline fn Range.applied(self, lane: Size, temperature: F64) -> F64 {
-  require lane < n
-
-  smaller(@high[lane], larger(@low[lane], temperature))
-}
-
 // Returns the heat that comes from each outside temperature. Each end gives its share of what every
-// cell needs to reach that temperature, the other end included. Also returns the range of each
-// rod's previous and outside temperatures, and whether it has any gains.
+// cell needs to reach that temperature, the other end included. The extremes are gathered on the
+// way.
 inline fn survey<n>(
   factors: Factors<n>,
   given: Given<n>,
   upcoming: Upcoming<n>,
-) -> (Pair<n>, Range<n>, [Bool; n]) {
-  require factors.matches(given, given.starts)
+) -> (Pair<n>, Extremes<n>) {
+  require factors.matches(given)
 
   Given { starts, gains, outside, .. } = given
-  var first = [0.0; n], last = [0.0; n], low = starts[0], high = starts[0], most_gain = [0.0; n]
+  var first = [0.0; n], last = [0.0; n], extremes = Extremes<n>.new(starts[0])
   for k in 0..n {
     difference = outside.first[k] - outside.last[k]
     first[k] = dropped<n>(factors.last_link[k] * difference, heat_floor)
@@ -182,8 +142,7 @@ inline fn survey<n>(
       last[k] = dropped<n>((last[k] + need) * row.onward(k), heat_floor)
 
       start = if row.is_padding(k) { starts[0][k] } else { starts[i][k] }
-      (low[k], high[k]) = (smaller(start, low[k]), larger(start, high[k]))
-      most_gain[k] = larger(gains[i][k].abs(), most_gain[k])
+      extremes.take_in_cell(k, start, gains[i][k])
     }
 
     j = factors.rows.size - 1 - i
@@ -193,17 +152,8 @@ inline fn survey<n>(
     }
   }
 
-  var is_driven = [false; n]
-  for k in 0..n {
-    is_open = not factors.is_ring(k)
-    before = if is_open & (factors.first_link[k] != 0.0) { outside.first[k] } else { low[k] }
-    after = if is_open & (factors.last_link[k] != 0.0) { outside.last[k] } else { low[k] }
-    low[k] = smaller(before, smaller(after, low[k]))
-    high[k] = larger(before, larger(after, high[k]))
-    is_driven[k] = most_gain[k] != 0.0
-  }
-
-  (Pair { first, last }, Range { low, high }, is_driven)
+  extremes.take_in_ends(factors, outside)
+  (Pair { first, last }, extremes)
 }
 
 inline fn sweep_down<n>(
@@ -213,7 +163,7 @@ inline fn sweep_down<n>(
   upcoming: Upcoming<n>,
   edit x: [[F64; n]],
 ) {
-  require factors.matches(given, x)
+  require factors.matches(given), x.size == factors.rows.size
 
   Given { starts, gains, .. } = given
   var heat = first_held, share = factors.first_link
@@ -247,7 +197,7 @@ inline fn sweep_up<n>(
     var here = x[i]
     for k in 0..n {
       next[k] = dropped<n>(row.onward(k).mul_add(next[k], here[k]), temperature_floor)
-      here[k] = range.applied(k, next[k])
+      here[k] = range.nearest(k, next[k])
       largest[k] = larger(if row.is_padding(k) { 0.0 } else { here[k].abs() }, largest[k])
     }
 
@@ -262,69 +212,32 @@ inline fn sweep_up<n>(
   largest
 }
 
-// Takes in what each cell would reach by itself, with twice these gains. Those edges are rounded
-// too, so a driven rod gets room for that, and an answer that's on one of them isn't moved.
-inline fn widened<n>(
-  factors: Factors<n>,
-  range: Range<n>,
-  is_driven: [Bool; n],
-  starts: [[F64; n]],
-  gains: [[F64; n]],
-  largest: [F64; n],
-) -> Range<n> {
-  require starts.size == factors.rows.size, gains.size == factors.rows.size
-
-  if not is_driven.has(true) { return range }
-
-  var low = range.low, high = range.high
-  for i, row in factors.rows {
-    for k in 0..n {
-      // Padding has neither gain nor mass, and its NaN is passed over.
-      reached = (gains[i][k] / row.mass[k]).mul_add(2.0, starts[i][k])
-      (low[k], high[k]) = (smaller(reached, low[k]), larger(reached, high[k]))
-    }
-  }
-
-  for k in 0..n {
-    if is_driven[k] {
-      low[k] -= slight_overshoot * larger(low[k].abs(), largest[k])
-      high[k] += slight_overshoot * larger(high[k].abs(), largest[k])
-    }
-  }
-
-  Range { low, high }
-}
-
-// Turns a backward step of half the time into a centered one, and returns the most that it had to
-// move a temperature to keep it in range. `largest` then covers the temperatures before and after.
+// Turns a backward step of half the time into a centered one. Returns the magnitude of the largest
+// temperature before, midway or after, and the most that one had to be moved to keep it in range.
 inline fn go_as_far_again<n>(
   factors: Factors<n>,
   given: Given<n>,
   range: Range<n>,
-  largest: [F64; n],
+  largest_midway: [F64; n],
   edit x: [[F64; n]],
 ) -> ([F64; n], [F64; n]) {
-  require factors.matches(given, x)
+  require factors.matches(given), x.size == factors.rows.size
 
-  var roomy = range, most = largest, overshoot = [0.0; n]
-  for k in 0..n {
-    (roomy.low[k], roomy.high[k]) = with_room_to_flush((range.low[k], range.high[k]), smallest)
-  }
-
+  var largest = largest_midway, most_moved = [0.0; n]
   for i, row in factors.rows {
     start = given.starts[i]
     var here = x[i]
     for k in 0..n {
       found = here[k].mul_add(2.0, -start[k])
-      nearest = roomy.applied(k, found)
+      nearest = range.nearest(k, found)
       here[k] = if row.is_padding(k) { 0.0 } else { nearest }
       moved = if row.is_padding(k) { 0.0 } else { (found - nearest).abs() }
-      overshoot[k] = larger(moved, overshoot[k])
-      most[k] = larger(larger(here[k].abs(), start[k].abs()), most[k])
+      most_moved[k] = larger(moved, most_moved[k])
+      largest[k] = larger(larger(here[k].abs(), start[k].abs()), largest[k])
     }
 
     x[i] = here
   }
 
-  (most, overshoot)
+  (largest, most_moved)
 }
