@@ -151,7 +151,7 @@ fn Scratch.make_room(edit self, size: Size) {
 }
 
 // How far a rod has got with one step. If it `overshoots`, a centered step would leave its range,
-// even in wide numbers.
+// even in wide numbers. It's `stepped` once it has its outcome, solved or not.
 pub type Progress = waiting | overshoots | stepped(Step)
 
 // Whether a rod has either been given this kind of step, or has kept its temperatures and any step

@@ -63,8 +63,21 @@ pub fn Part.step(self, rods: [Rod], time_step: F64, edit temperatures: [List<F64
   }
 
   @backward.step(rods, time_step, edit temperatures, edit progress)
-  List.filled_by(rods.size, i => {
-    if progress[i] is :stepped(step) { return step }
-    Step { outcome: careful.step(rods[i], time_step, edit temperatures[i]), kind: :backward }
-  })
+  for i, rod in rods {
+    invariant every j, each in rods {
+      if progress[j] is :stepped(step) {
+        is_step_for(step, each, (old temperatures)[j], temperatures[j])
+          and (step.kind is :backward or @centered is not none)
+      } else {
+        j >= i and identical(temperatures[j], (old temperatures)[j])
+      }
+    }
+
+    if progress[i] is :stepped(_) { continue }
+
+    outcome = careful.step(rod, time_step, edit temperatures[i])
+    progress[i] = :stepped(Step { outcome, kind: :backward })
+  }
+
+  progress.map(each => if each is :stepped(step) { step } else { never })
 }
