@@ -138,6 +138,7 @@ pub fn settle(rods: [Rod], edit temperatures: [List<F64>]) -> List<Outcome> fail
   gathered(in_parts(:settle, rods, bounds, edit temperatures), bounds, step => step.outcome)
 }
 
+// What a call does to its rods. To step them, it needs the parts that they were prepared in.
 type Job = step(parts: [Part], time_step: F64) | settle
 
 // Does a job on all cores, and returns the steps of each part's rods.

@@ -77,7 +77,7 @@ pub data Given<n> {
   fed: Pair<n>,
 }
 
-// Whether they have the same rows.
+// Whether the step has a start and a gain for each row.
 pub inline fn Factors.matches(self, given: Given<n>) -> Bool {
   @rows.size >= 1 and given.starts.size == @rows.size and given.gains.size == @rows.size
 }

@@ -59,7 +59,7 @@ pub inline fn Extremes.take_in_ends(edit self, factors: Factors<n>, outside: Pai
   }
 }
 
-// Whether a rod has a source or a fed flow.
+// Whether any cell gains or loses heat by a source or a fed flow.
 inline fn Extremes.is_driven(self, lane: Size) -> Bool {
   require lane < n
 

@@ -21,7 +21,7 @@ pub data Upcoming<n> { rows: [CellFactors<n>], temperatures: [[F64]; n], sources
 // that `overshoots` isn't sound, and would leave its range in wide numbers too.
 pub data Verdict<n> { is_sound: [Bool; n], overshoots: [Bool; n], heat_in: Pair<n> }
 
-// Each of these leaves the new temperatures in x, magnified.
+// Leaves the new temperatures in x, magnified.
 pub simd fn step_backward<n>(
   factors: Factors<n>,
   given: Given<n>,
@@ -36,7 +36,8 @@ pub simd fn step_backward<n>(
   verdict_on(checks, inflows, given.fed, overshoots: [false; n])
 }
 
-// A backward step of half the time reaches the average of the previous and new temperatures.
+// The same for a centered step. A backward one of half the time reaches the average of the previous
+// and new temperatures, so this takes one and goes as far again.
 pub simd fn step_centered<n>(
   factors: Factors<n>,
   given: Given<n>,
