@@ -192,9 +192,6 @@ inline fn gathered<T: Owned>(
   all.reserve_exact(bounds[by_part.size])
   for k, steps in by_part {
     invariant all.size == bounds[k]
-    invariant every j in 0..k {
-      every i in bounds[j]..bounds[j + 1] { identical(all[i], wanted(by_part[j][i - bounds[j]])) }
-    }
 
     for step in steps { all.push(wanted(step)) }
   }

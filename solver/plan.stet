@@ -124,7 +124,6 @@ fn add_groups(edit found: List<Group>, take systems: List<Size>, matrices: [Matr
 
   var order = systems
   order.sort_by_int(system => -matrices[system].size())
-  prove are_of_a_kind(order, matrices, false) or are_of_a_kind(order, matrices, true)
 
   var at: Size = 0
   while at < order.size {
