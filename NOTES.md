@@ -58,3 +58,8 @@ The same input gives the same answer on any number of cores.
 - Where sources and fed flows nearly balance, the steady state is that of ones that do: each gives up a share of the excess, in proportion to its magnitude. The flows that are reported are the ones that were given.
 - A rod's kind of step goes by its centered answer, and not by its stiffness. An unsolved rod's kind is `:backward`, since that's the step that failed.
 - A centered answer that's outside its range by no more than rounding, or only by a temperature that becomes 0, is brought back in and stays centered. One that's about that near the edge may get either kind.
+- A rod is stepped in numbers of 31 digits if:
+  - Its time step, or a width, conductivity, capacity or coefficient, is outside 1e-30 to 1e30, or its heat or temperatures are above about 1e150.
+  - Its sources and fed flows cancel, and give and take over about 1,000 times its heat in one step.
+  - It has more than some thousands of cells, and a step that's long enough to spread heat across them. That starts at fewer cells for a centered step.
+  - It has sources or fed flows, and a centered step ends too near the edge of its range for F64s to tell which side it's on.
